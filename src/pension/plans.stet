@@ -1,0 +1,68 @@
+// What a plan supplies: hour thresholds, break rules and a vesting schedule.
+import time { Month }
+
+// The hours in one threshold or one record. A leap year has 8,784.
+pub type Hours = TotalHours where 0 <= it <= 8784
+pub type TotalHours = Decimal(2)
+pub type Percent = Int where 0 <= it <= 100
+pub type BreakCount = Size where it >= 1
+
+pub data Plan {
+  year_start_month: Month = 1,  // Each plan year begins on the first of this month.
+  hours: Thresholds = Thresholds {},
+  breaks: BreakRules = BreakRules {},
+  vesting: Schedule,
+}
+
+pub data Thresholds {
+  service_at_least: Hours = 1000,  // Working this many in a year earns a year of service.
+  break_at_most: Hours = 500,      // A year with no more than this many is a break.
+  leave_cap: Hours = 501,          // One protected leave is credited with no more than this many.
+} where break_at_most < service_at_least, "break_at_most must be below service_at_least"
+
+// What breaks do to earlier service. A rule that the plan leaves out doesn't apply.
+pub data BreakRules {
+  // The one-year holdout: a break suspends earlier service until the next year of service.
+  suspend: Bool = false,
+  // The rule of parity: this many breaks in a row erase the service of a worker who owns nothing.
+  // A worker with more years of service than that keeps them until the breaks are as many.
+  erase_after: BreakCount? = none,
+  // The five-break rule: after this many breaks in a row, later service no longer raises the
+  // percentage that the worker owns of what was earned before them.
+  freeze_after: BreakCount? = none,
+}
+
+// A worker with at least this many years of service owns this much.
+pub data Step { years: Size, percent: Percent }
+
+pub type Schedule = List<Step>
+  where is_rising(it),
+    "needs one or more steps, with years that rise and percentages that never fall"
+
+fn is_rising(steps: [Step]) -> Bool {
+  steps.size > 0 and every at in 1..steps.size {
+    steps[at - 1].years < steps[at].years and steps[at - 1].percent <= steps[at].percent
+  }
+}
+
+// Returns the percentage that this many years of service own.
+pub fn Plan.percent_for(self, years: Int) -> Percent {
+  // It's the best of the steps that were reached, and nothing before the first.
+  claim every step in @vesting {
+    if step.years <= years { step.percent <= result }
+  }
+
+  claim result == 0 or any step in @vesting { step.years <= years and step.percent == result }
+
+  var best: Percent = 0
+  for step in @vesting {
+    if step.years <= years { best = max(best, step.percent) }
+  }
+
+  best
+}
+
+pub proof fn more_service_never_owns_less(plan: Plan, fewer: Int, more: Int) {
+  require fewer <= more
+  claim plan.percent_for(fewer) <= plan.percent_for(more)
+}
