@@ -1,0 +1,44 @@
+import ./samples { day, on }
+
+fn two_employments() -> List<Event> {
+  [
+    on("1990-05-05", :birth),
+    on("2020-01-06", :hire),
+    on("2020-01-06", :hours(7.5)),
+    on("2020-01-06", :termination),
+    on("2021-03-01", :rehire),
+    on("2021-04-01", :leave(300)),
+    on("2021-08-31", :hours(400)),
+    on("2021-08-31", :termination),
+  ]
+}
+
+test "events are put in order, even within a day" {
+  history = History.new(two_employments().reversed())
+  expect history == History.new(two_employments())
+  expect history.employments.map(employment => "{employment.hired}") == ["2020-01-06", "2021-03-01"]
+  expect history.worked.sum(record => record.hours) == 407.5
+}
+
+test "an event that contradicts the rest is refused" {
+  (event, conflict) = each(
+    (on("2021-08-31", :hours(400)), Conflict.repeated),
+    (on("2021-04-01", :leave(10)), Conflict.repeated),
+    (on("2021-03-01", :hire), Conflict.repeated),
+    (on("1991-01-01", :birth), Conflict.late_birth),
+    (on("2021-08-31", :rehire), Conflict.already_employed),
+    (on("2019-01-01", :rehire), Conflict.never_employed),
+    (on("2020-01-05", :hours(8)), Conflict.not_employed),
+    (on("2020-01-07", :leave(8)), Conflict.not_employed),
+    (on("2021-09-01", :termination), Conflict.not_employed),
+  )
+  expect History.new(two_employments() + [event]) fails InvalidHistory {
+    date: event.date,
+    conflict,
+  }
+}
+
+test "an earlier view knows nothing of what came later" {
+  earlier = History.new(two_employments()).through(day("2021-03-31"))
+  expect earlier == History.new(two_employments()[..5])
+}
