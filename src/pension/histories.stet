@@ -1,5 +1,6 @@
 // One worker's events, checked against each other and put in order.
 import time { Date }
+import ./calendar { Period }
 import ./plans { Hours }
 
 pub data Event { date: Date, kind: EventKind }
@@ -98,4 +99,11 @@ pub fn History.through(self, day: Date) -> History {
     worked: @worked.filter(record => record.date <= day),
     leaves: @leaves.filter(leave => leave.date <= day),
   }
+}
+
+// Returns the records that are dated in a period. They have to be in order, as a History's are.
+pub fn dated_in(period: Period, records: [DatedHours]) -> [DatedHours] {
+  start = records.partition_point(record => record.date < period.first)
+  end = records.partition_point(record => record.date <= period.last)
+  records[start..end]
 }

@@ -2,8 +2,8 @@
 import time { Month }
 
 // The hours in one threshold or one record. A leap year has 8,784.
-pub type Hours = TotalHours where 0 <= it <= 8784
-pub type TotalHours = Decimal(2)
+pub type Hours = TotalHours where it <= 8784
+pub type TotalHours = Decimal(2) where it >= 0
 pub type Percent = Int where 0 <= it <= 100
 pub type BreakCount = Size where it >= 1
 

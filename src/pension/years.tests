@@ -34,3 +34,33 @@ test "hours on either side of a plan year's end go to different years" {
   expect found.map(year => "{year.period.first} {year.worked}")
     == ["2000-07-01 900.00", "2001-07-01 100.00"]
 }
+
+test "leave prevents a break in the year that it begins" {
+  events = yearly([2000, 100]) + [on("2002-02-01", :leave(1900))]
+  expect kinds(events, "2003-12-31") == [:service, :protected, :break_in_service]
+  expect classified(events, "2003-12-31").map(year => year.leave) == [0, 501, 0]
+}
+
+test "leave that isn't needed protects the next year, and no later one" {
+  leave = on("2001-12-31", :leave(501))
+  expect kinds(yearly([600]) + [leave], "2003-12-31") == [:neutral, :protected, :break_in_service]
+  expect kinds(yearly([600, 600]) + [leave], "2003-12-31")
+    == [:neutral, :neutral, :break_in_service]
+}
+
+test "a year that's protected by one leave passes the next leave on" {
+  events = yearly([2000]) + [on("2001-11-01", :leave(600)), on("2002-11-01", :leave(600))]
+  expect kinds(events, "2004-12-31") == [:service, :protected, :protected, :break_in_service]
+}
+
+test "leave never earns service, however much of it the plan credits" {
+  plan = Plan { ..graded_plan(), hours: Thresholds { leave_cap: 2000 } }
+  events = yearly([0, 0, 999.99]) + [
+    on("2001-02-01", :leave(2000)),
+    on("2001-12-01", :leave(2000)),
+    on("2002-12-01", :leave(2000)),
+  ]
+  found = classify(plan, History.new(events), day("2003-12-31"))
+  expect found.all(year => year.leave == 2000)
+  expect found.map(year => year.kind) == [:protected, :protected, :neutral]
+}
