@@ -20,3 +20,8 @@ pub fn graded_plan() -> Plan {
     vesting: List.filled_by(5, at => Step { years: at + 2, percent: 20 * (at + 1) }),
   }
 }
+
+// Vests nothing until these years of service, and then everything. It has every break rule.
+pub fn cliff_plan(years: Size) -> Plan {
+  Plan { ..graded_plan(), vesting: [Step { years, percent: 100 }] }
+}
