@@ -1,4 +1,5 @@
 // Replays classified years into service that counts, is suspended or is erased.
+import time { Date }
 import ./plans { BreakRules, Percent, Plan }
 import ./years { Year, YearKind }
 
@@ -127,4 +128,34 @@ fn Service.take_break(edit self, rules: BreakRules) -> Change? {
   @suspended = kept
   @counted = 0
   :suspended(kept)
+}
+
+// Of what was earned before a long run of breaks, the worker owns this percentage for good.
+pub data FrozenShare { earned_before: Date, percent: Percent, frozen_on: Date }
+
+// Lists the shares that the rows of a `replay` have frozen, oldest first.
+pub fn frozen_shares(rules: BreakRules, rows: [Row]) -> List<FrozenShare> {
+  // A share is frozen at all that the worker owned on that day.
+  claim every share in result {
+    any row in rows {
+      row.year.period.last == share.frozen_on and row.service.percent == share.percent
+    }
+  }
+
+  needed = rules.freeze_after else return []
+  var shares = List<FrozenShare>()
+  for at, row in rows {
+    if row.year.kind != :break_in_service or row.service.breaks_in_a_row != needed { continue }
+
+    // There's nothing to freeze if the worker owns it all, or began with these breaks.
+    first_break = at + 1 - needed
+    if row.service.percent == 100 or first_break == 0 { continue }
+    shares.push(FrozenShare {
+      earned_before: rows[first_break].year.period.first,
+      percent: row.service.percent,
+      frozen_on: row.year.period.last,
+    })
+  }
+
+  shares
 }

@@ -1,0 +1,63 @@
+// The library's front door: replays a worker's history under a plan.
+import time { Date }
+import ./histories { History }
+import ./plans { Percent, Plan }
+import ./vesting { FrozenShare, Row, Service }
+import ./years
+
+// Where a worker stands at the end of a day.
+pub data Statement {
+  as_of: Date,
+  service: Service,
+  frozen: List<FrozenShare>,
+  rows: List<Row>,  // One for each plan year since the first hire.
+}
+
+// Events after `as_of` are ignored, so one history answers for any day.
+pub fn replay(plan: Plan, history: History, as_of: Date) -> Statement {
+  // A percentage that a worker already owns never falls.
+  claim if succeeds { vesting.never_falls(result.rows) }
+  claim if succeeds {
+    every row in result.rows { row.service.percent <= result.service.percent }
+  }
+
+  claim if succeeds {
+    result.service.percent == plan.percent_for(result.service.kept())
+  }
+
+  // Leave can prevent a break, but only work earns a year of service.
+  claim if succeeds {
+    every row in result.rows { years.has_right_kind(row.year, plan.hours, as_of) }
+  }
+
+  claim if succeeds {
+    result.service.kept() + result.service.erased
+      == result.rows.count(row => row.year.worked >= plan.hours.service_at_least)
+  }
+
+  // No hour is counted twice: each plan year has one row, with just the hours that are dated in it.
+  claim if succeeds {
+    every row in result.rows { years.has_own_hours(row.year, plan, history, as_of) }
+  }
+
+  claim if succeeds {
+    every at, row in result.rows { row.year.number == result.rows[0].year.number + at }
+  }
+
+  claim if succeeds and not result.rows.is_empty() {
+    result.rows.sum(row => row.year.worked.units)
+      == history.worked.filter(record => record.date <= as_of).sum(record => record.hours.units)
+  }
+
+  // Service is erased only by the rule of parity, and suspended service comes back whole.
+  claim if succeeds { vesting.is_fair(plan, result.rows) }
+
+  rows = vesting.replay(plan, years.classify(plan, history, as_of))
+  service = rows.last()?.service else Service.new(plan)
+  Statement { as_of, service, frozen: vesting.frozen_shares(plan.breaks, rows), rows }
+}
+
+// Returns the percentage that the worker owns of the pension that was earned on a given day.
+pub fn Statement.percent_owned(self, earned_on: Date) -> Percent {
+  @frozen.first_where(share => earned_on < share.earned_before)?.percent else @service.percent
+}

@@ -1,0 +1,35 @@
+import ./plans { Hours }
+import ./samples { day, graded_plan, yearly }
+
+fn after_years(hours: [Hours]) -> Statement {
+  replay(graded_plan(), History.new(yearly(hours)), day("{2000 + hours.size}-12-31"))
+}
+
+test "each long absence leaves what came before it at its own percentage" {
+  statement = after_years([2000, 2000, 0, 0, 0, 0, 0, 2000, 0, 0, 0, 0, 0, 0, 2000])
+  expect statement.frozen == [
+    FrozenShare { earned_before: day("2003-01-01"), percent: 20, frozen_on: day("2007-12-31") },
+    FrozenShare { earned_before: day("2009-01-01"), percent: 40, frozen_on: day("2013-12-31") },
+  ]
+  expect ["2002-12-31", "2003-01-01", "2008-12-31", "2015-06-01"].map(
+    date => statement.percent_owned(day(date))
+  ) == [20, 40, 40, 60]
+}
+
+test "after four breaks, later service still raises the earlier percentage" {
+  expect after_years([2000, 2000, 0, 0, 0, 0, 2000]).percent_owned(day("2002-06-01")) == 40
+}
+
+test "nothing is frozen for a worker who owns it all, or has had only breaks" {
+  expect after_years([2000, 2000, 2000, 2000, 2000, 2000, 0, 0, 0, 0, 0]).frozen == []
+  expect after_years([0, 0, 0, 0, 0]).frozen == []
+}
+
+test "the open year after a freeze doesn't freeze again" {
+  history = History.new(yearly([2000, 2000]))
+  expect replay(graded_plan(), history, day("2008-06-01")).frozen.size == 1
+}
+
+test "a worker who hasn't been hired has no service" {
+  expect after_years([]).rows == [] and after_years([]).service == Service { percent: 0 }
+}
