@@ -1,5 +1,6 @@
-// What a plan supplies: hour thresholds, break rules and a vesting schedule.
-import time { Month }
+// What a plan supplies: hour thresholds, rules for entry and for breaks, and a vesting schedule.
+import time { Date, Month }
+import ./calendar { OutsideCalendar }
 
 // The hours in one threshold or one record. A leap year has 8,784.
 pub type Hours = TotalHours where it <= 8784
@@ -10,6 +11,7 @@ pub type BreakCount = Size where it >= 1
 pub data Plan {
   year_start_month: Month = 1,  // Each plan year begins on the first of this month.
   hours: Thresholds = Thresholds {},
+  entry: EntryRules = EntryRules {},
   breaks: BreakRules = BreakRules {},
   vesting: Schedule,
 }
@@ -19,6 +21,29 @@ pub data Thresholds {
   break_at_most: Hours = 500,      // A year with no more than this many is a break.
   leave_cap: Hours = 501,          // One protected leave is credited with no more than this many.
 } where break_at_most < service_at_least, "break_at_most must be below service_at_least"
+
+// A worker enters on the first entry date by which they have this service and this age.
+pub data EntryRules { years: Size = 1, age: Size = 0, dates: EntryDates = :semiannual }
+
+// Entry dates are this many months apart, counting from the start of the plan year.
+pub table EntryDates | months_apart: Int? {
+  immediate          | none
+  monthly            | 1
+  quarterly          | 3
+  semiannual         | 6
+  annual             | 12
+}
+
+// If entry needs no service, then suspending or erasing service has no effect on it.
+pub fn EntryRules.needs_service(self) -> Bool { @years > 0 }
+
+// Returns the first entry date that's on or after a day.
+pub fn Plan.entry_date_from(self, day: Date) -> Date {
+  months_apart = @entry.dates.months_apart else return day
+  months_past = (day.month - @year_start_month).floor_mod(months_apart)
+  if months_past == 0 and day.day == 1 { return day }
+  day.with_day(1).plus_months(months_apart - months_past) else fail OutsideCalendar {}
+}
 
 // What breaks do to earlier service. A rule that the plan leaves out doesn't apply.
 pub data BreakRules {

@@ -1,6 +1,7 @@
 // The library's front door: replays a worker's history under a plan.
 import time { Date }
 import ./histories { History }
+import ./participation { Participation }
 import ./plans { Percent, Plan }
 import ./vesting { FrozenShare, Row, Service }
 import ./years
@@ -8,6 +9,7 @@ import ./years
 // Where a worker stands at the end of a day.
 pub data Statement {
   as_of: Date,
+  participation: Participation,
   service: Service,
   frozen: List<FrozenShare>,
   rows: List<Row>,  // One for each plan year since the first hire.
@@ -54,7 +56,10 @@ pub fn replay(plan: Plan, history: History, as_of: Date) -> Statement {
 
   rows = vesting.replay(plan, years.classify(plan, history, as_of))
   service = rows.last()?.service else Service.new(plan)
-  Statement { as_of, service, frozen: vesting.frozen_shares(plan.breaks, rows), rows }
+  frozen = vesting.frozen_shares(plan.breaks, rows)
+  known = history.through(as_of)
+  entry = participation.replay(plan, known, rows, as_of)
+  Statement { as_of, participation: entry, service, frozen, rows }
 }
 
 // Returns the percentage that the worker owns of the pension that was earned on a given day.
