@@ -6,10 +6,16 @@ import ./plans { Plan }
 import ./vesting { Row }
 
 pub data Participation {
+  years: Size = 0,  // The years of service that count toward entry, up to as many as it needs.
   // The first of the plan's entry dates that the worker has qualified for, whether or not they were
   // employed on it. It may be in the future, and is lost when service is erased.
-  eligible_on: Date?,
-  entries: List<Entry>,
+  eligible_on: Date? = none,
+  entries: List<Entry> = [],
+}
+
+// Says whether the worker can have earned any pension before a day.
+pub fn Participation.began_before(self, day: Date) -> Bool {
+  @entries.any(entry => entry.date < day)
 }
 
 // One stretch in the plan, which lasts through a termination or an erasure.
@@ -40,22 +46,28 @@ fn Career.overlaps(self, first: Date, last: Date?) -> Bool {
 
 // `known` is the history through `as_of`, and `rows` are its replay for vesting.
 pub fn replay(plan: Plan, known: History, rows: [Row], as_of: Date) -> Participation {
-  var participation = Participation { eligible_on: none, entries: [] }
-  for career in careers(plan, rows) {
-    employments = known.employments.filter(job => career.overlaps(job.hired, job.terminated))
-    participation.eligible_on = none
-    first = employments.first() else continue
-    eligible_on = eligibility_date(plan, known, rows, career, first.hired) else continue
-    participation.eligible_on = eligible_on
+  all = careers(plan, rows).map(career => replay_career(plan, known, rows, as_of, career))
+  Participation { ..all[all.size - 1], entries: all.flat_map(career => career.entries) }
+}
 
-    suspended_on = suspension_date(plan, known, rows, career, employments)
-    for employment in employments {
-      entry = entry_for(employment, career, eligible_on, suspended_on, as_of) else continue
-      participation.entries.push(entry)
-    }
-  }
+fn replay_career(
+  plan: Plan,
+  known: History,
+  rows: [Row],
+  as_of: Date,
+  career: Career,
+) -> Participation {
+  employments = known.employments.filter(job => career.overlaps(job.hired, job.terminated))
+  hired = employments.first()?.hired else return Participation {}
+  of_age_on = of_age_date(plan, known) else hired
+  served = qualifying_years(plan, known, rows, career, hired)
+  if served.size < plan.entry.years { return Participation { years: served.size } }
 
-  participation
+  served_on = if served.last() is some(period) { calendar.day_after(period.last) } else { hired }
+  eligible_on = plan.entry_date_from(max(served_on, of_age_on))
+  suspended_on = suspension_date(plan, known, rows, career, employments)
+  entries = employments.filter_map(job => entry_for(job, career, eligible_on, suspended_on, as_of))
+  Participation { years: served.size, eligible_on, entries }
 }
 
 fn careers(plan: Plan, rows: [Row]) -> List<Career> {
@@ -72,24 +84,24 @@ fn careers(plan: Plan, rows: [Row]) -> List<Career> {
 
 // Service for entry is measured over the first twelve months, and then over each plan year that
 // begins after the hire. Those overlap, so an hour can count twice here, though never for vesting.
-fn eligibility_date(plan: Plan, known: History, rows: [Row], career: Career, hired: Date) -> Date? {
-  of_age_on = if plan.entry.age == 0 {
-    hired
-  } else {
-    calendar.anniversary(known.birth else fail MissingBirth {}, plan.entry.age)
-  }
-
+fn qualifying_years(
+  plan: Plan,
+  known: History,
+  rows: [Row],
+  career: Career,
+  hired: Date,
+) -> List<Period> {
   var served = service_years(rows).filter(period => period.first > hired)
   if served_from(plan, known, hired) is some(period) { served.insert(0, period) }
   served.retain(period => career.has(period.last))
+  served.truncate(plan.entry.years)
+  served
+}
 
-  served_on = if plan.entry.needs_service() {
-    calendar.day_after((try served.get(plan.entry.years - 1)).last)
-  } else {
-    hired
-  }
-
-  plan.entry_date_from(max(served_on, of_age_on))
+// Returns the day on which the worker reaches the entry age, if the plan has one.
+fn of_age_date(plan: Plan, known: History) -> Date? {
+  if plan.entry.age == 0 { return none }
+  calendar.anniversary(known.birth else fail MissingBirth {}, plan.entry.age)
 }
 
 // Returns the end of the first break that no year of service has followed in this career. For

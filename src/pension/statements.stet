@@ -1,5 +1,6 @@
 // The library's front door: replays a worker's history under a plan.
 import time { Date }
+import ./absences { Forecast }
 import ./histories { History }
 import ./participation { Participation }
 import ./plans { Percent, Plan }
@@ -12,7 +13,8 @@ pub data Statement {
   participation: Participation,
   service: Service,
   frozen: List<FrozenShare>,
-  rows: List<Row>,  // One for each plan year since the first hire.
+  absence: Forecast,  // What would follow if the worker worked no more hours.
+  rows: List<Row>,    // One for each plan year since the first hire.
 }
 
 // Events after `as_of` are ignored, so one history answers for any day.
@@ -56,10 +58,12 @@ pub fn replay(plan: Plan, history: History, as_of: Date) -> Statement {
 
   rows = vesting.replay(plan, years.classify(plan, history, as_of))
   service = rows.last()?.service else Service.new(plan)
-  frozen = vesting.frozen_shares(plan.breaks, rows)
   known = history.through(as_of)
-  entry = participation.replay(plan, known, rows, as_of)
-  Statement { as_of, participation: entry, service, frozen, rows }
+  member = participation.replay(plan, known, rows, as_of)
+  shares = vesting.frozen_shares(plan.breaks, rows)
+  frozen = shares.filter(share => member.began_before(share.earned_before))
+  absence = absences.forecast(plan, known, as_of, service, member)
+  Statement { as_of, participation: member, service, frozen, absence, rows }
 }
 
 // Returns the percentage that the worker owns of the pension that was earned on a given day.

@@ -20,8 +20,9 @@ test "after four breaks, later service still raises the earlier percentage" {
   expect after_years([2000, 2000, 0, 0, 0, 0, 2000]).percent_owned(day("2002-06-01")) == 40
 }
 
-test "nothing is frozen for a worker who owns it all, or has had only breaks" {
+test "nothing is frozen for a worker who owns it all, never entered, or has had only breaks" {
   expect after_years([2000, 2000, 2000, 2000, 2000, 2000, 0, 0, 0, 0, 0]).frozen == []
+  expect after_years([700, 0, 0, 0, 0, 0]).frozen == []
   expect after_years([0, 0, 0, 0, 0]).frozen == []
 }
 

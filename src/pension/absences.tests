@@ -1,0 +1,62 @@
+import ./histories { Event }
+import ./plans { BreakRules }
+import ./samples { cliff_plan, day, graded_plan, on, yearly }
+import ./statements
+
+fn absence(plan: Plan, events: [Event], as_of: Str) -> Forecast {
+  statements.replay(plan, History.new(events), day(as_of)).absence
+}
+
+test "a worker who owns nothing stands to lose it all" {
+  expect absence(graded_plan(), yearly([2000, 700]), "2002-12-31") == Forecast {
+    break_on: day("2003-12-31"),
+    suspended_on: day("2003-12-31"),
+    erased_on: day("2007-12-31"),
+    frozen_on: day("2007-12-31"),
+  }
+}
+
+test "breaks already taken count, until the cost has been paid" {
+  events = yearly([2000, 2000])
+  expect absence(graded_plan(), events, each("2004-06-01", "2007-12-30")).costly_on()
+    == day("2007-12-31")
+  expect absence(graded_plan(), events, "2007-12-31") == Forecast { break_on: day("2008-12-31") }
+}
+
+test "leave puts the date off by a year" {
+  events = yearly([2000, 2000]) + [on("2002-12-01", :leave(600))]
+  expect absence(graded_plan(), events, "2002-12-31").costly_on() == day("2008-12-31")
+}
+
+test "long service puts off an erasure, but not a freeze" {
+  found = absence(cliff_plan(10), yearly(List.filled(8, 2000)), "2008-12-31")
+  expect found.erased_on == day("2016-12-31") and found.costly_on() == day("2013-12-31")
+}
+
+test "a year that counts only toward entry is worth keeping" {
+  events = [
+    on("2001-07-01", :hire),
+    on("2001-12-31", :hours(600)),
+    on("2002-05-31", :hours(600)),
+    on("2002-05-31", :termination),
+  ]
+  expect absence(graded_plan(), events, "2002-06-01")
+    == Forecast { break_on: day("2003-12-31"), erased_on: day("2007-12-31") }
+}
+
+test "no absence is costly with full vesting, nothing to lose, or no rule that takes anything" {
+  expect absence(cliff_plan(2), yearly([2000, 2000]), "2002-12-31").costly_on() is none
+  expect absence(graded_plan(), yearly([700]), "2001-12-31").costly_on() is none
+  expect absence(graded_plan(), [], "2001-12-31") == Forecast {}
+
+  lenient = Plan { ..graded_plan(), breaks: BreakRules { suspend: true } }
+  expect absence(lenient, yearly([2000]), "2001-12-31").costly_on() is none
+}
+
+test "a forecast that would run off the calendar is refused" {
+  expect absence(
+    graded_plan(),
+    [on("9997-01-01", :hire)],
+    "9997-06-01",
+  ) fails calendar.OutsideCalendar {}
+}
