@@ -1,4 +1,5 @@
 // What a plan supplies: hour thresholds, rules for entry and for breaks, and a vesting schedule.
+import json { Json }
 import time { Date, Month }
 import ./calendar { OutsideCalendar }
 
@@ -15,6 +16,8 @@ pub data Plan {
   breaks: BreakRules = BreakRules {},
   vesting: Schedule,
 }
+
+pub Plan is Json
 
 pub data Thresholds {
   service_at_least: Hours = 1000,  // Working this many in a year earns a year of service.

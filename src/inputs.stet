@@ -1,0 +1,48 @@
+// Reads the command's two formats: a plan in JSON, and workers' events in CSV.
+import csv
+import json
+import time { Date }
+import ./pension/histories { Event, EventKind }
+import ./pension/plans { Hours, Plan }
+
+// Unknown names are refused, since a misspelled break rule would otherwise be turned off.
+pub fn parse_plan(text: Str) -> Plan { json.decode_strict<Plan>(text) }
+
+type WorkerName = Text where not it.is_empty(), "can't be blank"
+type EventName = birth | hire | rehire | leave | hours | termination
+
+data Line { worker: WorkerName, date: Date, event: EventName, hours: Hours? }
+Line is csv.Csv
+
+pub data MisplacedHours { line: Int }
+
+pub MisplacedHours is Shown {
+  fn text(self) -> Text {
+    "line {@line}: give hours for the events hours and leave, and for no others"
+  }
+}
+
+// Returns each worker's events, with the workers in the order that they first appear.
+pub fn parse_events(text: Str) -> Map<Text, List<Event>> {
+  var by_worker = Map<Text, List<Event>>(), reader = csv.named_reader(text, ',')
+  while reader.next() {
+    // Cells are trimmed, so that a stray space can't split one worker's history in two.
+    line = reader.decode<Line>(csv.RecordOptions { trim_cells: true })
+    kind = line.kind() else fail MisplacedHours { line: reader.line }
+    by_worker.get_or_insert(line.worker, []).push(Event { date: line.date, kind })
+  }
+
+  by_worker
+}
+
+fn Line.kind(self) -> EventKind? {
+  if (@hours is not none) != (@event is :hours | :leave) { return none }
+  match @event {
+    :birth => :birth
+    :hire => :hire
+    :rehire => :rehire
+    :leave => :leave(try @hours)
+    :hours => :hours(try @hours)
+    :termination => :termination
+  }
+}

@@ -1,0 +1,48 @@
+import ./pension/plans { EntryRules, Step }
+import ./pension/samples { graded_plan, on }
+
+const example_plan: Str = embed "../example/plan.json"
+const header = "worker,date,event,hours\n"
+
+test "a plan is read whole, and needs only its schedule" {
+  expect parse_plan(example_plan) == Plan { ..graded_plan(), entry: EntryRules { age: 21 } }
+  expect parse_plan(`{"vesting": [{"years": 3, "percent": 100}]}`)
+    == Plan { vesting: [Step { years: 3, percent: 100 }] }
+}
+
+test "a plan that's misspelled or makes no sense is refused" {
+  (right, wrong) = each(
+    (`"erase_after"`, `"erase"`),
+    (`"erase_after": 5`, `"erase_after": 0`),
+    (`"break_at_most": 500`, `"break_at_most": 1000`),
+    (`"percent": 60`, `"percent": 30`),
+    (`"percent": 100`, `"percent": 101`),
+    (`"year_start_month": 1`, `"year_start_month": 13`),
+  )
+  expect parse_plan(example_plan.replace(right, wrong)) fails json.Error { .. }
+}
+
+test "events are gathered by worker" {
+  found = parse_events(
+    header + "Bo,2020-01-06,hire,\nAl,2020-01-07,hire,\n Bo , 2020-01-31 ,hours,7.25\n"
+  )
+  expect found.keys() == ["Bo", "Al"]
+  expect found.get("Bo") == [on("2020-01-06", :hire), on("2020-01-31", :hours(7.25))]
+}
+
+test "a bad cell is refused, with its line" {
+  line = each(
+    ",2020-01-06,hire,",
+    "Al,2020-02-30,hire,",
+    "Al,2020-01-06,fired,",
+    "Al,2020-01-06,hours,-1",
+    "Al,2020-01-06,hours,8784.01",
+    "Al,2020-01-06,hours,0.001",
+  )
+  expect parse_events(header + line) fails csv.RecordError { line: 2, .. }
+}
+
+test "hours go with work and leave, and nothing else" {
+  line = each("Al,2020-01-06,hire,8", "Al,2020-01-06,hours,", "Al,2020-01-06,leave,")
+  expect parse_events(header + line) fails MisplacedHours { line: 2 }
+}
