@@ -14,6 +14,12 @@ type EventName = birth | hire | rehire | leave | hours | termination
 data Line { worker: WorkerName, date: Date, event: EventName, hours: Hours? }
 Line is csv.Csv
 
+pub data MissingColumn { name: Text }
+
+pub MissingColumn is Shown {
+  fn text(self) -> Text { "the first line has to name the column {@name}" }
+}
+
 pub data MisplacedHours { line: Int }
 
 pub MisplacedHours is Shown {
@@ -25,6 +31,10 @@ pub MisplacedHours is Shown {
 // Returns each worker's events, with the workers in the order that they first appear.
 pub fn parse_events(text: Str) -> Map<Text, List<Event>> {
   var by_worker = Map<Text, List<Event>>(), reader = csv.named_reader(text, ',')
+  for name in csv.column_names<Line>() {
+    if not reader.names.has(name) { fail MissingColumn { name } }
+  }
+
   while reader.next() {
     // Cells are trimmed, so that a stray space can't split one worker's history in two.
     line = reader.decode<Line>(csv.RecordOptions { trim_cells: true })

@@ -1,0 +1,101 @@
+// Writes out a worker's statement.
+import printf
+import time { Date }
+import unicode
+import ./pension/absences { Forecast }
+import ./pension/participation { Entry, Participation }
+import ./pension/plans { TotalHours }
+import ./pension/statements { Statement }
+import ./pension/vesting { Change, Row }
+
+pub fn as_text(worker: Str, statement: Statement) -> Text {
+  title = "{printf.replace_control_chars(worker)}, as of {statement.as_of}\n"
+  if statement.rows.is_empty() { return title + "Not hired yet.\n\n" }
+
+  lines = entry_lines(statement.participation)
+    + ownership_lines(statement)
+    + absence_lines(statement.absence)
+  title + year_table(statement.rows) + lines.join("\n") + "\n\n"
+}
+
+fn year_table(rows: [Row]) -> Text {
+  var cells: List<List<Text>> = [
+    ["Plan year", "Worked", "Leave", "Kind", "Counted", "Owned", "Earlier service"],
+  ]
+  for row in rows {
+    year = row.year
+    kind = if year.kind == :break_in_service { "break" } else { year.kind.name }
+    var line: List<Text> = [
+      "{year.period.first}",
+      hours_text(year.worked),
+      hours_text(year.leave),
+      kind,
+      "{row.service.counted}",
+      "{row.service.percent}%",
+    ]
+    if row.change is some(change) { line.push(change_text(change)) }
+    cells.push(line)
+  }
+
+  unicode.format_table(cells, [:left, :right, :right, :left, :right, :right])
+}
+
+fn hours_text(hours: TotalHours) -> Text { hours.text().without_trailing_zeros() }
+
+fn change_text(change: Change) -> Text {
+  match change {
+    :suspended(years) => "{years.with_noun("year", "years")} suspended"
+    :restored(years) => "{years.with_noun("year", "years")} restored"
+    :erased(0) => "erased"
+    :erased(years) => "{years.with_noun("year", "years")} erased"
+  }
+}
+
+fn entry_lines(member: Participation) -> List<Text> {
+  var lines = member.entries.map(entry_line)
+  match member.eligible_on {
+    none => lines.push("Needs more service to enter the plan.")
+    some(date) => if member.entries.all(entry => entry.date < date) {
+      lines.push("Eligible from {date}, but has to be employed to enter the plan.")
+    }
+  }
+
+  lines
+}
+
+fn entry_line(entry: Entry) -> Text {
+  ending = if entry.through is some(last_day) { ", through {last_day}" } else { "" }
+  match entry.status {
+    :entered => "Entered the plan on {entry.date}{ending}."
+    :upcoming => "Will enter the plan on {entry.date}, if still employed."
+    :held => "After a year of service, will be in the plan from {entry.date}{ending}."
+  }
+}
+
+fn ownership_lines(statement: Statement) -> List<Text> {
+  var lines = List<Text>(), since: Date? = none
+  for share in statement.frozen {
+    start = if since is some(date) { "since {date} and " } else { "" }
+    lines.push(
+      "Owns {share.percent}% of the pension earned {start}before {share.earned_before}, frozen on {share.frozen_on}."
+    )
+    since = share.earned_before
+  }
+
+  rest = if since is some(date) { " earned since {date}" } else { "" }
+  lines + ["Owns {statement.service.percent}% of the pension{rest}."]
+}
+
+fn absence_lines(absence: Forecast) -> List<Text> {
+  var lines: List<Text> = ["With no more hours:"]
+  if absence.break_on is some(date) { lines.push("  next break on {date}") }
+  if absence.suspended_on is some(date) { lines.push("  service suspended on {date}") }
+  if absence.erased_on is some(date) { lines.push("  service erased on {date}") }
+  if absence.frozen_on is some(date) { lines.push("  percentage frozen on {date}") }
+  lines.push(match absence.costly_on() {
+    some(date) => "An absence would become costly on {date}."
+    none => "An absence would take nothing more for good."
+  })
+
+  lines
+}
