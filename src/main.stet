@@ -1,4 +1,4 @@
-// pension PLAN EVENTS --as-of DATE
+// pension PLAN EVENTS --as-of DATE [--json]
 //
 // A small command that drives the library in pension/.
 import cli
@@ -15,6 +15,7 @@ data Options {
   plan: cli.File,    // the plan's rules, in JSON
   events: cli.File,  // CSV with the columns worker, date, event and hours
   as_of: Date,       // replay through the end of this day
+  json: Bool,        // print a line of JSON for each worker
 }
 
 Options is cli.Cli { plan as "PLAN", events as "EVENTS", as_of as "--as-of DATE" }
@@ -45,7 +46,13 @@ fn main() -> u8 {
       continue
     }
 
-    io.write_stdout(reports.as_text(worker, statement)) catch e {
+    report = if options.json {
+      reports.as_json(worker, statement)
+    } else {
+      reports.as_text(worker, statement)
+    }
+
+    io.write_stdout(report) catch e {
       return report_error(exit_output_lost, "the output is incomplete: {e}")
     }
   }

@@ -4,6 +4,7 @@ import server/scenarios { CommandResult, run_command, start_command, write_file 
 const example_plan: Str = embed "../example/plan.json"
 const example_events: Str = embed "../example/events.csv"
 const example_statements: Str = embed "../example/statements.txt"
+const example_json: Str = embed "../example/statements.jsonl"
 const example_arguments = "plan events --as-of 2024-06-30"
 
 fn with_example(scene: fn()) {
@@ -18,6 +19,12 @@ fn with_example(scene: fn()) {
 test "the example prints its statements" with scenarios {
   with_example(() => {
     expect run_command(example_arguments) == CommandResult { stdout: example_statements }
+  })
+}
+
+test "--json prints a line for each worker" with scenarios {
+  with_example(() => {
+    expect run_command("{example_arguments} --json") == CommandResult { stdout: example_json }
   })
 }
 

@@ -1,4 +1,6 @@
-// Writes out a worker's statement.
+// Writes out a worker's statement, as text for people or as JSON for programs.
+import format { Flat }
+import json { Json }
 import printf
 import time { Date }
 import unicode
@@ -7,6 +9,15 @@ import ./pension/participation { Entry, Participation }
 import ./pension/plans { TotalHours }
 import ./pension/statements { Statement }
 import ./pension/vesting { Change, Row }
+
+data Report { worker: Text, costly_on: Date?, statement: Flat<Statement> }
+Report is Json
+
+// Returns one line.
+pub fn as_json(worker: Str, statement: Statement) -> Text {
+  costly_on = statement.absence.costly_on()
+  json.encode(Report { worker, costly_on, statement: Flat(statement) }) + "\n"
+}
 
 pub fn as_text(worker: Str, statement: Statement) -> Text {
   title = "{printf.replace_control_chars(worker)}, as of {statement.as_of}\n"

@@ -1,4 +1,5 @@
 // The library's front door: replays a worker's history under a plan.
+import json { Json }
 import time { Date }
 import ./absences { Forecast }
 import ./histories { History }
@@ -16,6 +17,8 @@ pub data Statement {
   absence: Forecast,  // What would follow if the worker worked no more hours.
   rows: List<Row>,    // One for each plan year since the first hire.
 }
+
+pub Statement is Json
 
 // Events after `as_of` are ignored, so one history answers for any day.
 pub fn replay(plan: Plan, history: History, as_of: Date) -> Statement {
