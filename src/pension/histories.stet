@@ -86,6 +86,7 @@ fn History.add(edit self, event: Event) {
 
 // Returns the history as it stood at the end of a day.
 pub fn History.through(self, day: Date) -> History {
+  claim result.employments.is_empty() == @employments.all(job => job.hired > day)
   claim result.worked == @worked.filter(record => record.date <= day)
 
   var employments = @employments.filter(employment => employment.hired <= day)

@@ -51,6 +51,11 @@ pub fn replay(plan: Plan, history: History, as_of: Date) -> Statement {
     every at, row in result.rows { row.year.number == result.rows[0].year.number + at }
   }
 
+  // Nor is any hour left out.
+  claim if succeeds {
+    result.rows.is_empty() == history.employments.all(job => job.hired > as_of)
+  }
+
   claim if succeeds and not result.rows.is_empty() {
     result.rows.sum(row => row.year.worked.units)
       == history.worked.filter(record => record.date <= as_of).sum(record => record.hours.units)

@@ -33,7 +33,11 @@ pub fn classify(plan: Plan, history: History, as_of: Date) -> List<Year> {
     every at, year in result { year.number == result[0].number + at }
   }
 
-  // Between them, the years have all of the hours.
+  // Once the worker is hired, the years have all of the hours between them.
+  claim if succeeds {
+    result.is_empty() == history.employments.all(job => job.hired > as_of)
+  }
+
   claim if succeeds and not result.is_empty() {
     result.sum(year => year.worked.units)
       == history.worked.filter(record => record.date <= as_of).sum(record => record.hours.units)
