@@ -83,3 +83,24 @@ test "lost output isn't reported as success" with scenarios {
     expect process.wait_for_exit(1m) == 3
   })
 }
+
+test "a date or a count that runs off the calendar is refused" with scenarios {
+  with_example(() => {
+    reason = "the answer needs a date outside the years 0 to 9999"
+    refusal = CommandResult {
+      exit_code: 1,
+      stderr: "pension: Ana: {reason}\npension: Ben: {reason}\n",
+    }
+
+    expect run_command("plan events --as-of 9999-12-31") == refusal
+
+    for setting in [`"age": 21`, `"erase_after": 5`, `"freeze_after": 5`] {
+      write_file("plan", example_plan.replace(setting, "{setting}000000000000000"))
+      expect run_command(example_arguments) == refusal
+    }
+  })
+}
+
+test "the date is required" with scenarios {
+  with_example(() => { expect run_command("plan events").exit_code == 2 })
+}
