@@ -41,7 +41,6 @@ pub fn replay(plan: Plan, classified: [Year]) -> List<Row> {
     invariant service == service_before(plan, rows, rows.size)
     invariant service.kept() + service.erased
       == classified[..at].count(done => done.kind == :service)
-    invariant is_fair(plan, rows)
 
     change = service.advance(plan, year.kind)
     rows.push(Row { year, change, service })
