@@ -19,3 +19,28 @@
 5. My suspended years all come back as soon as I earn another year of service.
 6. Once I have entered the plan, that entry date stands, and it's a day on which I was employed.
 7. Staying away costs me nothing for good before the date that I was told.
+
+## Other rules
+- Vesting and breaks are measured over plan years, never over years from the hire.
+- The plan year of the first hire is a break if it has too few hours, however late the hire was.
+- A neutral or protected year ends a run of breaks, but doesn't restore suspended service.
+- Years that were erased don't count toward the breaks that a later erasure needs.
+- Years of vesting service decide when service is erased, and service toward entry goes with them.
+  That ends an entry even if the worker is still employed. One run of breaks erases only once.
+- The first twelve months overlap a plan year, so an hour can count twice toward entry.
+- A year toward entry is complete when its twelve months end, so entry is the next day at the
+  earliest. The date is reported as soon as the hours have been worked.
+- The twelve months from a rehire can release a held entry, but restore no vesting service.
+- Breaks have no effect on entry if the plan asks for no service.
+- Years before the entry age count toward vesting.
+- In a common year, the anniversary of February 29 is March 1.
+- A leave's hours are all credited from its first day. While its year is open, they're placed as if
+  no more hours will be worked.
+- Leaves that begin in one year may prevent its break together. Any that the year can spare go to
+  the next, the latest first. No leave is carried further than that.
+- Nothing is frozen for a worker who owns 100%, or who had no entry before the breaks began. A held
+  entry is enough.
+- Without `freeze_after`, one percentage covers all of a pension, even from before an erasure.
+- Events after the as-of date change no answer, but are still checked against the others.
+- A worker can't be rehired on the day of a termination, which is a day of employment.
+- A statement is refused if it or its forecast needs a date outside the years 0 to 9999.
