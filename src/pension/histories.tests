@@ -42,3 +42,10 @@ test "an earlier view knows nothing of what came later" {
   earlier = History.new(two_employments()).through(day("2021-03-31"))
   expect earlier == History.new(two_employments()[..5])
 }
+
+test "a view has every kind of event from its own day on, and not a day sooner" {
+  events = two_employments()
+  date = events[each(1..events.size)].date.plus_days(each(-1, 0)) else panic("it's a valid date")
+  expect History.new(events).through(date)
+    == History.new(events.filter(event => event.date <= date))
+}

@@ -1,5 +1,5 @@
 import ./histories { Event }
-import ./plans { BreakRules, EntryDates, EntryRules }
+import ./plans { BreakRules, EntryDates, EntryRules, Hours, Thresholds }
 import ./samples { day, graded_plan, on, yearly }
 import ./statements
 
@@ -45,6 +45,15 @@ test "a worker who falls short in the first twelve months qualifies by a plan ye
   expect entries(graded_plan(), events, "2003-01-01") == ["entered 2003-01-01"]
 }
 
+test "the twelve months from a hire need the plan's own hours, and no more" {
+  needed: Hours = each(750, 1500)
+  plan = Plan { ..graded_plan(), hours: Thresholds { service_at_least: needed } }
+  enough = spring_hire()[..2] + [on("2002-03-14", :hours(needed - 700))]
+  too_few = spring_hire()[..2] + [on("2002-03-14", :hours(needed - 700.01))]
+  expect entries(plan, enough, "2002-07-01") == ["entered 2002-07-01"]
+  expect entries(plan, too_few, "2002-07-01") == []
+}
+
 test "a hire on a plan year's first day doesn't earn that year twice" {
   plan = with_entry(EntryRules { years: 2 })
   expect entries(plan, yearly([2000, 700, 2000]), "2004-01-01") == ["entered 2004-01-01"]
@@ -55,6 +64,29 @@ test "a young worker waits for the entry age" {
   events = yearly([2000, 2000, 2000, 2000])
   expect entries(plan, events + [on("1984-02-29", :birth)], "2005-03-01") == ["entered 2005-03-01"]
   expect entries(plan, events, "2005-03-01") fails MissingBirth {}
+}
+
+test "a worker who comes of age waits for the plan's next entry date" {
+  (born, expected) = each(("1982-07-01", "2003-07-01"), ("1982-07-02", "2004-01-01"))
+  events = yearly([2000, 2000, 2000]) + [on(born, :birth)]
+  expect entries(with_entry(EntryRules { age: 21 }), events, "2004-01-01") == ["entered {expected}"]
+}
+
+test "the entry age still applies after an erasure" {
+  events = yearly([2000, 0, 0, 0, 0, 0, 2000, 2000]) + [on("1987-10-10", :birth)]
+  expect entries(with_entry(EntryRules { age: 21 }), events, "2009-01-01") == ["entered 2009-01-01"]
+}
+
+test "a worker whose last day is the entry date enters for that day" {
+  events = spring_hire() + [on("2002-07-01", :termination)]
+  expect entries(graded_plan(), events, each("2002-07-01", "2002-07-02"))
+    == ["entered 2002-07-01 to 2002-07-01"]
+}
+
+test "a termination cancels an upcoming entry on the same day" {
+  events = spring_hire() + [on("2002-06-30", :termination)]
+  expect entries(graded_plan(), events, "2002-06-29") == ["upcoming 2002-07-01"]
+  expect entries(graded_plan(), events, "2002-06-30") == []
 }
 
 test "a worker who is away on the entry date enters when rehired" {
@@ -71,6 +103,12 @@ test "after a suspension, an entry is held and then backdated to the rehire" {
 
   lenient = Plan { ..graded_plan(), breaks: BreakRules {} }
   expect entries(lenient, events, "2004-09-01") == [first_entry, "entered 2004-09-01"]
+}
+
+test "a break holds only the entries that come after its last day" {
+  (rehired, status) = each(("2002-12-31", "entered"), ("2003-01-01", "held"))
+  expect entries(graded_plan(), leaver() + [on(rehired, :rehire)], "2003-01-01")
+    == [first_entry, "{status} {rehired}"]
 }
 
 test "a held entry is dropped if the service is erased" {

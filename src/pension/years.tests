@@ -41,6 +41,11 @@ test "leave prevents a break in the year that it begins" {
   expect classified(events, "2003-12-31").map(year => year.leave) == [0, 501, 0]
 }
 
+test "a leave that begins on a year's last day protects it in that day's statement" {
+  events = yearly([2000, 100]) + [on("2002-12-31", :leave(501))]
+  expect kinds(events, "2002-12-31") == [:service, :protected]
+}
+
 test "leave that isn't needed protects the next year, and no later one" {
   leave = on("2001-12-31", :leave(501))
   expect kinds(yearly([600]) + [leave], "2003-12-31") == [:neutral, :protected, :break_in_service]
