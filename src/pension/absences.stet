@@ -41,9 +41,12 @@ pub fn forecast(
   }
 
   for share in vesting.frozen_shares(plan.breaks, rows) {
-    if share.frozen_on > as_of and member.began_before(share.earned_before) {
-      found.frozen_on = share.frozen_on
-    }
+    // An erasure drops the held entries, and with them any pension that they would have earned.
+    is_erased = found.erased_on is some(day) and day <= share.frozen_on
+    has_pension = member.entries.any(
+      entry => entry.date < share.earned_before and not (is_erased and entry.status == :held)
+    )
+    if share.frozen_on > as_of and has_pension { found.frozen_on = share.frozen_on }
   }
 
   found

@@ -44,6 +44,20 @@ test "a year that counts only toward entry is worth keeping" {
     == Forecast { break_on: day("2003-12-31"), erased_on: day("2007-12-31") }
 }
 
+test "no freeze is forecast for a held entry that an erasure would drop first" {
+  // The worker qualifies, is away on the entry date, and comes back while service is suspended.
+  events = yearly([2000])
+    + [on("2001-12-31", :termination), on("2003-01-01", :rehire), on("2003-12-31", :hours(700))]
+  freeze_after = each(4, 5, 6)
+  plan = Plan { ..graded_plan(), breaks: BreakRules { ..graded_plan().breaks, freeze_after } }
+  found = absence(plan, events, "2003-12-31")
+  expect found.erased_on == day("2008-12-31")
+  expect found.frozen_on == if freeze_after == 4 { day("2007-12-31") } else { none }
+
+  later = statements.replay(plan, History.new(events), day("{2003 + freeze_after}-12-31"))
+  expect later.frozen.first()?.frozen_on == found.frozen_on
+}
+
 test "no absence is costly with full vesting, nothing to lose, or no rule that takes anything" {
   expect absence(cliff_plan(2), yearly([2000, 2000]), "2002-12-31").costly_on() is none
   expect absence(graded_plan(), yearly([700]), "2001-12-31").costly_on() is none

@@ -1,71 +1,129 @@
-// A plain model of the rules, which goes forward a month at a time as a clerk would. It calls none
-// of the library's logic.
+// A plain model of the rules, which goes forward a day at a time as a clerk would. It calls none of
+// the library's logic.
 import time { Date }
+import ./participation { Entry }
 import ./plans { Plan, TotalHours }
-import ./random_workers { Sample, WorkMonth, first_day, last_day }
-import ./statements
+import ./random_workers { Sample, WorkDay }
+import ./statements { Statement }
+import ./vesting { FrozenShare }
+
+// The hours that have been worked so far in twelve months.
+data Tally { began: Date, worked: TotalHours = 0 }
 
 data Clerk {
+  plan: Plan,
+  born: Date,
+
   // For vesting.
-  year_began: Int,
+  year: Tally,
+  leaves: List<TotalHours> = [],  // Those that began this year.
   carried_leave: TotalHours = 0,
+  closed_years: List<(TotalHours, TotalHours)> = [],  // The work and the leave in each.
   years: Int = 0,
   erased: Int = 0,
   is_suspended: Bool = false,
-  run_of_breaks: List<Int> = [],  // The month in which each began.
+  run_of_breaks: List<Date> = [],  // The day on which each began.
   breaks: List<Date> = [],
-  frozen: List<(Int, Int)> = [],  // The month in which the breaks began, and the percentage.
+  frozen: List<FrozenShare> = [],
 
   // For entry.
-  hires: List<Int> = [],
+  hires: List<Tally> = [],
   entry_years: Int = 0,
   is_eligible: Bool = false,
-  is_in_plan: Bool = false,
   is_held_out: Bool = false,
-  held: List<Int> = [],
-  entered: List<Int> = [],
+  entries: List<Entry> = [],
 }
 
-fn Clerk.percent(self, plan: Plan) -> Int {
-  plan.vesting.last_where(step => step.years <= @years)?.percent else 0
+fn whole_years(since: Date, today: Date) -> Int {
+  today.year - since.year - Int((today.month, today.day) < (since.month, since.day))
 }
 
-fn is_served(plan: Plan, months: [WorkMonth], since: Int) -> Bool {
-  months[max(since, 0)..].sum(month => month.worked) >= plan.hours.service_at_least
+fn Clerk.new(sample: Sample, hired: Date) -> Clerk {
+  var began = Date { year: hired.year, month: sample.plan.year_start_month, day: 1 }
+  if began > hired { began.year -= 1 }
+  Clerk { plan: sample.plan, born: sample.born, year: Tally { began } }
 }
 
-// Handles the last of these months, for entry.
-fn Clerk.take_month(edit self, plan: Plan, months: [WorkMonth]) {
-  now = months.size - 1
-  is_employed = months[now].is_employed
-  hired = months.find_last_where(month => not month.is_employed).map(at => at + 1) else 0
-  if is_employed { @hires.push_unique(hired) } else { @is_in_plan = false }
+fn Clerk.percent(self) -> Int {
+  @plan.vesting.last_where(step => step.years <= @years)?.percent else 0
+}
 
-  is_entry_month = (now - @year_began) % (plan.entry.dates.months_apart else 1) == 0
-  if is_entry_month and @entry_years >= plan.entry.years { @is_eligible = true }
-  if @is_eligible and is_employed and not @is_in_plan {
-    @is_in_plan = true
-    @held.push(now)
+fn Clerk.is_served(self, tally: Tally) -> Bool { tally.worked >= @plan.hours.service_at_least }
+
+// Returns true if these are the hours that make it a year of service.
+fn Tally.add(edit self, day: WorkDay, needed: TotalHours) -> Bool {
+  if whole_years(@began, day.date) > 0 { return false }
+  @worked += day.worked
+  @worked - day.worked < needed <= @worked
+}
+
+fn Clerk.take_day(edit self, day: WorkDay, tomorrow: Date) {
+  if day.is_hired { @hires.push(Tally { began: day.date }) }
+  @admit(day)
+  if day.leave > 0 { @leaves.push(min(day.leave, @plan.hours.leave_cap)) }
+  if day.worked > 0 { @take_hours(day) }
+  if day.is_terminated { @end_entry(day.date) }
+
+  if @hires.first() is some(first)
+      and @is_served(first)
+      and whole_years(first.began, day.date) == 0
+      and whole_years(first.began, tomorrow) == 1 {
+    @entry_years += 1
   }
 
-  if is_served(plan, months, @year_began)
-      or @hires.any(hire => now < hire + 12 and is_served(plan, months, hire)) {
+  if whole_years(@year.began, tomorrow) == 1 {
+    @close_year(day)
+    @year = Tally { began: tomorrow }
+  }
+}
+
+fn Clerk.admit(edit self, day: WorkDay) {
+  rules = @plan.entry
+  is_entry_date = match rules.dates.months_apart {
+    some(months) => day.date.day == 1 and @year.began.months_until(day.date) % months == 0
+    none => true
+  }
+
+  if is_entry_date and @entry_years >= rules.years and whole_years(@born, day.date) >= rules.age {
+    @is_eligible = true
+  }
+
+  if @is_eligible and day.is_employed and @entries.all(entry => entry.through is not none) {
+    @entries.push(Entry {
+      date: day.date,
+      through: none,
+      status: if @is_held_out { :held } else { :entered },
+    })
+  }
+}
+
+fn Clerk.end_entry(edit self, today: Date) {
+  for edit entry in @entries { entry.through = entry.through else today }
+}
+
+fn Clerk.take_hours(edit self, day: WorkDay) {
+  needed = @plan.hours.service_at_least
+  if @year.add(day, needed) {
+    @years += 1
+    @is_suspended = false
     @is_held_out = false
   }
 
-  if not @is_held_out { @entered += replace(edit @held, []) }
-  if @hires.first() == now - 11 and is_served(plan, months, now - 11) { @entry_years += 1 }
+  for edit hire in @hires {
+    if hire.add(day, needed) { @is_held_out = false }
+  }
+
+  if @is_held_out { return }
+  for edit entry in @entries { entry.status = :entered }
 }
 
-// Returns the leave that's credited to a year, and carries the rest.
-fn Clerk.credit_leave(edit self, plan: Plan, year: [WorkMonth]) -> TotalHours {
-  worked = year.sum(month => month.worked)
-  leaves = year.map(month => min(month.leave, plan.hours.leave_cap))
-  var credit: TotalHours = @carried_leave + leaves.sum()
-  is_hopeless = worked + credit <= plan.hours.break_at_most
+// Returns the leave that's credited to this year, and carries the rest.
+fn Clerk.credit_leave(edit self) -> TotalHours {
+  var credit: TotalHours = @carried_leave + @leaves.sum()
+  is_hopeless = @year.worked + credit <= @plan.hours.break_at_most
   @carried_leave = 0
-  for leave in reverse leaves {
-    if is_hopeless or worked + credit - leave > plan.hours.break_at_most {
+  while @leaves.pop() is some(leave) {
+    if is_hopeless or @year.worked + credit - leave > @plan.hours.break_at_most {
       credit -= leave
       @carried_leave += leave
     }
@@ -74,74 +132,73 @@ fn Clerk.credit_leave(edit self, plan: Plan, year: [WorkMonth]) -> TotalHours {
   credit
 }
 
-fn Clerk.close_year(edit self, plan: Plan, months: [WorkMonth]) {
-  year = months[max(@year_began, 0)..]
-  leave = @credit_leave(plan, year)
-  if is_served(plan, months, @year_began) {
-    @years += 1
-    @is_suspended = false
-    if @hires[0] < @year_began { @entry_years += 1 }
-  }
-
-  if year.sum(month => month.worked) + leave > plan.hours.break_at_most {
+fn Clerk.close_year(edit self, day: WorkDay) {
+  leave = @credit_leave()
+  @closed_years.push((@year.worked, leave))
+  if @is_served(@year) and @hires[0].began < @year.began { @entry_years += 1 }
+  if @year.worked + leave > @plan.hours.break_at_most {
     @run_of_breaks = []
   } else {
-    @breaks.push(last_day(months.size - 1))
-    @take_break(plan)
+    @take_break(day)
   }
-
-  @year_began += 12
 }
 
-fn Clerk.take_break(edit self, plan: Plan) {
-  @run_of_breaks.push(@year_began)
-  @is_suspended = plan.breaks.suspend
-  @is_held_out = plan.breaks.suspend and plan.entry.years > 0
-  if plan.breaks.freeze_after == @run_of_breaks.size and @percent(plan) < 100 {
-    @frozen.push((@run_of_breaks[0], @percent(plan)))
+fn Clerk.take_break(edit self, day: WorkDay) {
+  rules = @plan.breaks
+  @breaks.push(day.date)
+  @run_of_breaks.push(@year.began)
+  @is_suspended = rules.suspend
+  @is_held_out = rules.suspend and @plan.entry.years > 0
+  if rules.freeze_after == @run_of_breaks.size and @percent() < 100 {
+    @frozen.push(FrozenShare {
+      earned_before: @run_of_breaks[0],
+      percent: @percent(),
+      frozen_on: day.date,
+    })
   }
 
-  needed = plan.breaks.erase_after else return
-  if @percent(plan) > 0 or @run_of_breaks.size != max(needed, @years) { return }
+  needed = rules.erase_after else return
+  if @percent() > 0 or @run_of_breaks.size != max(needed, @years) { return }
   @erased += replace(edit @years, 0)
-  if plan.entry.years == 0 { return }
-  @hires = []
-  @held = []
+  if @plan.entry.years == 0 { return }
+
+  // Only an employment that goes on past today counts toward the next entry.
+  @hires = copy @hires.last_items(Int(day.is_employed and not day.is_terminated))
+  @entries.retain(entry => entry.status != :held)
+  @end_entry(day.date)
   @entry_years = 0
   @is_eligible = false
-  @is_in_plan = false
 }
 
-test "at the end of every plan year, the statement agrees with a clerk" (seed: u64) {
+fn Clerk.check(self, statement: Statement) {
+  closed = statement.rows.map(row => row.year).filter(year => year.period.last <= statement.as_of)
+  expect closed.map(year => (year.worked, year.leave)) == @closed_years
+
+  breaks = statement.rows.filter(row => row.year.kind == :break_in_service)
+  expect breaks.map(row => row.year.period.last) == @breaks
+  expect statement.service.counted == if @is_suspended { 0 } else { @years }
+  expect statement.service.suspended == if @is_suspended { @years } else { 0 }
+  expect statement.service.erased == @erased
+  expect statement.service.percent == @percent()
+
+  // The clerk doesn't look ahead.
+  member = statement.participation
+  expect member.entries.filter(entry => entry.date <= statement.as_of) == @entries
+  expect (member.eligible_on is some(date) and date <= statement.as_of) == @is_eligible
+  expect statement.frozen
+    == @frozen.filter(share => @entries.any(entry => entry.date < share.earned_before))
+}
+
+test "on any day, the statement agrees with a clerk" (seed: u64) {
   sample = Sample.new(seed)
   history = sample.history()
-  plan = sample.plan
-  hired = sample.months.find_where(month => month.is_employed) else return
-  var clerk = Clerk { year_began: hired - (hired + 1 - plan.year_start_month).floor_mod(12) }
-  for now in hired..sample.months.size {
-    clerk.take_month(plan, sample.months[..now + 1])
-    if now < clerk.year_began + 11 { continue }
-    clerk.close_year(plan, sample.months[..now + 1])
-
-    statement = statements.replay(plan, history, last_day(now))
-    breaks = statement.rows.filter(row => row.year.kind == :break_in_service)
-    expect breaks.map(row => row.year.period.last) == clerk.breaks
-    expect statement.service.counted == if clerk.is_suspended { 0 } else { clerk.years }
-    expect statement.service.suspended == if clerk.is_suspended { clerk.years } else { 0 }
-    expect statement.service.erased == clerk.erased
-    expect statement.service.percent == clerk.percent(plan)
-
-    entries = statement.participation.entries
-    expect entries.filter(entry => entry.status == :entered).map(entry => entry.date)
-      == clerk.entered.map(first_day)
-    expect entries
-        .filter(entry => entry.status == :held and entry.date <= last_day(now))
-        .map(entry => entry.date)
-      == clerk.held.map(first_day)
-
-    shares =
-      clerk.frozen.filter(((began, _)) => (clerk.entered + clerk.held).any(entry => entry < began))
-    expect statement.frozen.map(share => (share.earned_before, Int(share.percent)))
-      == shares.map(((began, percent)) => (first_day(began), percent))
+  hired = sample.days.find_where(day => day.is_hired) else return
+  var clerk = Clerk.new(sample, sample.days[hired].date)
+  for at in hired..sample.days.size - 1 {
+    day = sample.days[at]
+    clerk.take_day(day, sample.days[at + 1].date)
+    if day.has_statement {
+      clerk.check(statements.replay(sample.plan, history, day.date))
+    }
   }
 }

@@ -4,53 +4,122 @@ import time { Date }
 import ./histories { Event, History }
 import ./plans { BreakCount, BreakRules, EntryDates, EntryRules, Hours, Plan, Step, Thresholds }
 
-// A hire or a leave is on the first of its month, and hours or a termination on the last.
-pub data WorkMonth { is_employed: Bool, worked: Hours = 0, leave: Hours = 0 }
-pub data Sample { plan: Plan, months: List<WorkMonth> }
-
-// Months are numbered from January 2001.
-pub fn first_day(month: Int) -> Date {
-  Date { year: 2001 + month / 12, month: month % 12 + 1, day: 1 }
+pub data WorkDay {
+  date: Date,
+  is_employed: Bool,
+  is_hired: Bool = false,
+  is_terminated: Bool = false,
+  worked: Hours = 0,
+  leave: Hours = 0,
+  has_statement: Bool = false,  // A replay for every day would be too slow, so tests use these.
 }
 
-pub fn last_day(month: Int) -> Date { first_day(month).year_month().last_day() }
+// It has every day from the start of 2001.
+pub data Sample { plan: Plan, born: Date, days: List<WorkDay> }
 
-// Several of these add up to exactly 500 or 1,000.
+// Several of these add up to exactly one of the thresholds.
 const monthly_hours: List<Hours> = [0, 25, 50, 62.5, 100, 125, 200, 250]
 const leave_hours: List<Hours> = [100, 250, 500, 2000]
+const leave_caps: List<Hours> = [250, 501, 501, 2000]
+
+const service_and_break_hours: List<(Hours, Hours)> = [
+  (1000, 500),
+  (1000, 500),
+  (1000, 750),
+  (750, 500),
+  (500, 250),
+  (250, 0),
+  (1500, 1000),
+]
 
 pub fn Sample.new(seed: u64) -> Sample {
-  var rng = random.new(seed), months = List<WorkMonth>()
-  while months.size < 300 {
-    is_employed = rng.below(5) < 3
-    worked = monthly_hours[rng.below(monthly_hours.size)]
-    longest = [6, 30, 90][rng.below(3)]
-    for _ in 0..=rng.below(longest) {
-      leave = if rng.below(15) == 0 { leave_hours[rng.below(leave_hours.size)] } else { 0 }
-      months.push(
-        if is_employed {
-          WorkMonth { is_employed, worked, leave }
-        } else {
-          WorkMonth { is_employed }
-        }
-      )
+  var rng = random.new(seed), days = List<WorkDay>(), next = Date { year: 2001, month: 1, day: 1 }
+  plan = random_plan(edit rng)
+  born = random_day(edit rng, next, -12 * 16 - rng.below(48))
+  while next.year < 2026 {
+    last = max(next, random_end(edit rng, plan, next))
+    days += if rng.below(5) < 3 {
+      random_employment(edit rng, next, last)
+    } else {
+      next.through(last).map(date => WorkDay { date, is_employed: false })
     }
+
+    next = last.plus_days(1) else panic("a sample stays on the calendar")
   }
 
-  Sample { plan: random_plan(edit rng), months }
+  choose_statements(edit rng, plan, edit days)
+  Sample { plan, born, days }
+}
+
+fn pick<T: Copy>(edit rng: random.Rng, choices: [T]) -> T { choices[rng.below(choices.size)] }
+
+// Returns a day in the month that's this many from a date's. It favors a few days, so that events,
+// anniversaries and entry dates often fall together, or a day apart.
+fn random_day(edit rng: random.Rng, from: Date, months: Int) -> Date {
+  month = from.plus_months(months) else panic("a sample stays on the calendar")
+  any_day = rng.below(31) + 1
+  month.with_day(pick(edit rng, [1, 1, 1, 2, 14, 15, 31, 31, 31, any_day]))
+}
+
+// Returns the last day of an employment or an absence. Many end with a plan year, or a day sooner.
+fn random_end(edit rng: random.Rng, plan: Plan, began: Date) -> Date {
+  longest = pick(edit rng, [2, 6, 30, 30, 90, 90])
+  last = random_day(edit rng, began, rng.below(longest))
+  if rng.below(3) > 0 { return last }
+  new_year = Date { year: last.year, month: plan.year_start_month, day: 1 }
+  new_year.plus_days(pick(edit rng, [-1, -2])) else panic("a sample stays on the calendar")
+}
+
+fn random_employment(edit rng: random.Rng, hired: Date, terminated: Date) -> List<WorkDay> {
+  worked = pick(edit rng, monthly_hours)
+  var days = List<WorkDay>(), paid_on = hired, leave_on: Date? = none
+  for date in hired.through(terminated) {
+    if date == hired or date.day == 1 {
+      paid_on = random_day(edit rng, date, 0)
+      leave_on = if rng.below(15) == 0 { random_day(edit rng, date, 0) } else { none }
+    }
+
+    days.push(WorkDay {
+      date,
+      is_employed: true,
+      is_hired: date == hired,
+      is_terminated: date == terminated,
+      worked: if date == paid_on { worked } else { 0 },
+      leave: if leave_on == date { pick(edit rng, leave_hours) } else { 0 },
+    })
+  }
+
+  days
+}
+
+// Most statements are for a day on which something can change, or for the day before it.
+fn choose_statements(edit rng: random.Rng, plan: Plan, edit days: [WorkDay]) {
+  for at in 0..days.size - 1 {
+    tomorrow = days[at + 1].date
+    odds = if tomorrow.day == 1 and tomorrow.month == plan.year_start_month {
+      1
+    } else if days[at..at + 2].any(day => day.is_hired or day.is_terminated or day.leave > 0) {
+      2
+    } else if days[at..at + 2].any(day => day.date.day == 1 or day.worked > 0) {
+      3
+    } else {
+      200
+    }
+
+    days[at].has_statement = rng.below(odds) == 0
+  }
 }
 
 fn random_plan(edit rng: random.Rng) -> Plan {
   first_step = rng.below(8)
+  (service_at_least, break_at_most) = pick(edit rng, service_and_break_hours)
   Plan {
     year_start_month: rng.below(12) + 1,
-    hours: Thresholds {
-      break_at_most: if rng.below(4) == 0 { 750 } else { 500 },
-      leave_cap: if rng.below(4) == 0 { 2000 } else { 501 },
-    },
+    hours: Thresholds { service_at_least, break_at_most, leave_cap: pick(edit rng, leave_caps) },
     entry: EntryRules {
       years: rng.below(3),
-      dates: EntryDates.all[rng.below(EntryDates.all.size)],
+      age: pick(edit rng, [0, 0, 0, 18, 21, 25, 35]),
+      dates: pick(edit rng, EntryDates.all),
     },
     breaks: BreakRules {
       suspend: rng.below(3) > 0,
@@ -67,26 +136,22 @@ fn random_plan(edit rng: random.Rng) -> Plan {
 
 fn random_count(edit rng: random.Rng) -> BreakCount? { BreakCount.of(rng.below(6)) }
 
+pub fn Sample.statement_dates(self) -> List<Date> {
+  @days.filter(day => day.has_statement).map(day => day.date)
+}
+
+pub fn Sample.is_employed_on(self, date: Date) -> Bool {
+  @days[time.days_between(@days[0].date, date)].is_employed
+}
+
 pub fn Sample.history(self) -> History {
-  var events = List<Event>(), was_employed = false
-  for at, month in @months {
-    if month.is_employed and not was_employed {
-      events.push(Event { date: first_day(at), kind: :hire })
-    }
-
-    if was_employed and not month.is_employed {
-      events.push(Event { date: last_day(at - 1), kind: :termination })
-    }
-
-    if month.leave > 0 {
-      events.push(Event { date: first_day(at), kind: :leave(month.leave) })
-    }
-
-    if month.worked > 0 {
-      events.push(Event { date: last_day(at), kind: :hours(month.worked) })
-    }
-
-    was_employed = month.is_employed
+  var events: List<Event> = [Event { date: @born, kind: :birth }]
+  for day in @days {
+    date = day.date
+    if day.is_hired { events.push(Event { date, kind: :hire }) }
+    if day.is_terminated { events.push(Event { date, kind: :termination }) }
+    if day.leave > 0 { events.push(Event { date, kind: :leave(day.leave) }) }
+    if day.worked > 0 { events.push(Event { date, kind: :hours(day.worked) }) }
   }
 
   History.new(events)
