@@ -16,12 +16,67 @@ pub type EventKind =
 pub data Employment { hired: Date, terminated: Date? }
 pub data DatedHours { date: Date, hours: Hours }
 
-// Each list is in order of date, and all hours and leaves are dated within an employment.
 pub type History {
   pub readonly birth: Date? = none,
   pub readonly employments: List<Employment> = [],
   pub readonly worked: List<DatedHours> = [],
   pub readonly leaves: List<DatedHours> = [],
+}
+  // Each list is in order of date, and all hours and leaves are dated within an employment.
+  claim are_apart(@employments)
+  claim are_in_order(@worked), are_in_order(@leaves)
+  claim every record in @worked { is_employed_on(@employments, record.date) }
+  claim every leave in @leaves { is_employed_on(@employments, leave.date) }
+
+// Each employment ends before the next begins.
+pub spec fn are_apart(employments: [Employment]) -> Bool {
+  every later, job in employments {
+    job.has(job.hired) and every earlier in 0..later {
+      employments[earlier].terminated is some(last_day) and last_day < job.hired
+    }
+  }
+}
+
+// No two records have the same date.
+pub spec fn are_in_order(records: [DatedHours]) -> Bool {
+  every later in 0..records.size {
+    every earlier in 0..later { records[earlier].date < records[later].date }
+  }
+}
+
+pub spec fn Employment.has(self, day: Date) -> Bool { @hired <= day <= (@terminated else day) }
+
+pub spec fn is_employed_on(employments: [Employment], day: Date) -> Bool {
+  any job in employments { job.has(day) }
+}
+
+// Says whether the history has a record of this event, with its date and its hours.
+pub spec fn History.has(self, event: Event) -> Bool {
+  date = event.date
+  match event.kind {
+    :birth => @birth == date
+    :hire | :rehire => any job in @employments { job.hired == date }
+    :leave(hours) => @leaves.has(DatedHours { date, hours })
+    :hours(hours) => @worked.has(DatedHours { date, hours })
+    :termination => any job in @employments { job.terminated == date }
+  }
+}
+
+// Says whether each record comes from an event of its own kind.
+pub spec fn History.is_from(self, events: [Event]) -> Bool {
+  (if @birth is some(date) { events.has(Event { date, kind: :birth }) })
+    and (every job in @employments {
+      any event in events { event.date == job.hired and event.kind is :hire | :rehire }
+    })
+    and (every job in @employments {
+      if job.terminated is some(date) { events.has(Event { date, kind: :termination }) }
+    })
+    and (every work in @worked {
+      events.has(Event { date: work.date, kind: :hours(work.hours) })
+    })
+    and (every leave in @leaves {
+      events.has(Event { date: leave.date, kind: :leave(leave.hours) })
+    })
 }
 
 pub table Conflict | message: Str {
@@ -41,14 +96,32 @@ pub InvalidHistory is Shown {
 // The events may be in any order. Two of one kind on one day are refused, since a payroll file that
 // was loaded twice would otherwise double the worker's hours.
 pub fn History.new(events: [Event]) -> History {
+  // No event is lost, and none is made up or changes its kind, so leave never becomes work. Since
+  // no two of a list's records have the same date, none is there twice either.
+  claim if succeeds {
+    every event in events { result.has(event) }
+  }
+
+  claim if succeeds { result.is_from(events) }
+  claim if succeeds {
+    result.worked.sum(record => record.hours.units)
+      == events.sum(event => if event.kind is :hours(hours) { hours.units } else { 0 })
+  }
+
   in_order = events.sorted_by(position)
   var history = History {}
   for at, event in in_order {
+    invariant every done in in_order[..at] { history.has(done) }
+    invariant history.is_from(in_order[..at])
+    invariant history.worked.sum(record => record.hours.units)
+      == in_order[..at].sum(done => if done.kind is :hours(hours) { hours.units } else { 0 })
+
     is_repeat = at > 0 and position(in_order[at - 1]) == position(event)
     if is_repeat {
       fail InvalidHistory { date: event.date, conflict: :repeated }
     }
 
+    prove every done in in_order[..at] { position(done) < position(event) }
     history.add(event) catch conflict { fail InvalidHistory { date: event.date, conflict } }
   }
 
@@ -68,7 +141,23 @@ fn position(event: Event) -> (Date, Int) {
   (event.date, rank)
 }
 
+// Says whether all of the history's work and employments come before an event.
+spec fn History.is_before(self, event: Event) -> Bool {
+  (every job in @employments {
+    position(Event { date: job.hired, kind: :hire }) < position(event)
+      and (if job.terminated is some(date) { date < event.date })
+  })
+    and (every work in @worked {
+      position(Event { date: work.date, kind: :hours(work.hours) }) < position(event)
+    })
+    and (every leave in @leaves {
+      position(Event { date: leave.date, kind: :leave(leave.hours) }) < position(event)
+    })
+}
+
 fn History.add(edit self, event: Event) {
+  proved require @is_before(event)
+
   date = event.date
   is_employed = @employments.last() is some(latest) and latest.terminated is none
   match event.kind {
@@ -88,6 +177,12 @@ fn History.add(edit self, event: Event) {
 pub fn History.through(self, day: Date) -> History {
   claim result.employments.is_empty() == @employments.all(job => job.hired > day)
   claim result.worked == @worked.filter(record => record.date <= day)
+  claim result.leaves == @leaves.filter(leave => leave.date <= day)
+  claim result.birth == @birth
+
+  // It has the hires and the terminations through that day, and no later ones.
+  claim result.employments
+    == @employments.filter(job => job.hired <= day).map(job => job.through(day))
 
   var employments = @employments.filter(employment => employment.hired <= day)
   for edit employment in employments {
@@ -102,8 +197,18 @@ pub fn History.through(self, day: Date) -> History {
   }
 }
 
-// Returns the records that are dated in a period. They have to be in order, as a History's are.
+pub spec fn Employment.through(self, day: Date) -> Employment {
+  Employment {
+    hired: @hired,
+    terminated: if (@terminated else day) <= day { @terminated } else { none },
+  }
+}
+
+// Returns the records that are dated in a period.
 pub fn dated_in(period: Period, records: [DatedHours]) -> [DatedHours] {
+  proved require are_in_order(records)
+  claim result == records.filter(record => period.first <= record.date <= period.last)
+
   start = records.partition_point(record => record.date < period.first)
   end = records.partition_point(record => record.date <= period.last)
   records[start..end]

@@ -38,6 +38,40 @@ test "an event that contradicts the rest is refused" {
   }
 }
 
+// Says whether events agree with each other, by counting them and not by putting them in order.
+fn are_consistent(events: [Event]) -> Bool {
+  hires = events.filter(event => event.kind is :hire | :rehire)
+  events.all(event => {
+    begun = hires.count(hire => hire.date <= event.date)
+    ended = events.count(other => other.kind == :termination and other.date < event.date)
+    is_possible = match event.kind {
+      :birth =>
+        events.all(other => other == event or other.kind != :birth and other.date >= event.date)
+      :rehire => begun == ended + 1 and ended > 0
+      else => begun == ended + 1
+    }
+
+    is_possible and events.count(other => other == event) == 1
+  })
+}
+
+test "any four events in three days are accepted just if they agree with each other" {
+  kinds: List<EventKind> = [:birth, :hire, :rehire, :leave(8), :hours(8), :termination]
+  dates = day("2020-01-01").through(day("2020-01-03"))
+  choices = dates.flat_map(date => kinds.map(kind => Event { date, kind }))
+  var lists: List<List<Event>> = [[]]
+  for _ in 0..4 {
+    lists = lists.flat_map(events => choices.map(event => events + [event]))
+    for events in lists {
+      if are_consistent(events) {
+        expect History.new(events) succeeds
+      } else {
+        expect History.new(events) fails InvalidHistory { .. }
+      }
+    }
+  }
+}
+
 test "an earlier view knows nothing of what came later" {
   earlier = History.new(two_employments()).through(day("2021-03-31"))
   expect earlier == History.new(two_employments()[..5])

@@ -59,6 +59,7 @@ fn classify_totals(
   all_leaves: [DatedHours],
   as_of: Date,
 ) -> List<Year> {
+  proved require histories.are_in_order(all_leaves)
   claim if succeeds { result.map(year => year.worked) == totals }
   claim if succeeds {
     every at, year in result {
