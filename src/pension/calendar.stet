@@ -19,21 +19,77 @@ pub fn year_of(date: Date, start_month: Month) -> Int {
 }
 
 pub fn plan_year(number: Int, start_month: Month) -> Period {
-  twelve_months_from(Date.of(number, start_month, 1) else fail OutsideCalendar {})
+  claim if succeeds { is_plan_year(result, number, start_month) }
+
+  period = twelve_months_from(Date.of(number, start_month, 1) else fail OutsideCalendar {})
+  prove not have_passed(1, period.first, period.last)
+  prove if period.first.plus_months(11) is some(month) { month.with_day(31) <= period.last }
+  period
+}
+
+// A plan year runs from the first day of its first month through the last day of its twelfth.
+pub spec fn is_plan_year(period: Period, number: Int, start_month: Month) -> Bool {
+  (first, last) = (period.first, period.last)
+  first.year == number
+    and first.month == start_month
+    and first.day == 1
+    and (last.year - number) * 12 + last.month - start_month == 11
+    and last.day == time.days_in_month(last.year, last.month)
+}
+
+// Says whether this many years have passed since a date, as a day begins.
+pub spec fn have_passed(years: Int, since: Date, day: Date) -> Bool {
+  (day.year - years, day.month, day.day) >= (Int(since.year), since.month, since.day)
 }
 
 pub fn twelve_months_from(first: Date) -> Period {
-  last = anniversary(first, 1).plus_days(-1) else fail OutsideCalendar {}
-  Period { first, last }
+  claim if succeeds { result.first == first }
+  claim if succeeds {
+    every day: Date { (day > result.last) == have_passed(1, first, day) }
+  }
+
+  Period { first, last: day_before(anniversary(first, 1)) }
 }
 
 // In a common year, the anniversary of February 29 is March 1.
 pub fn anniversary(date: Date, years: Size) -> Date {
+  claim if succeeds {
+    every day: Date { (day >= result) == have_passed(years, date, day) }
+  }
+
   year = date.year + years
   Date.of(year, date.month, date.day) else Date.of(year, 3, 1) else fail OutsideCalendar {}
 }
 
-pub fn day_after(date: Date) -> Date { date.plus_days(1) else fail OutsideCalendar {} }
+pub fn day_after(date: Date) -> Date {
+  claim if succeeds {
+    every day: Date { (day >= result) == (day > date) }
+  }
+
+  next = date.plus_days(1) else fail OutsideCalendar {}
+  proof time.date_round_trip_from_day(time.epoch_day(date) + 1)
+  proof no_day_is_between(date, next)
+  next
+}
+
+fn day_before(date: Date) -> Date {
+  claim if succeeds {
+    every day: Date { (day > result) == (day >= date) }
+  }
+
+  previous = date.plus_days(-1) else fail OutsideCalendar {}
+  proof time.date_round_trip_from_day(time.epoch_day(date) - 1)
+  proof no_day_is_between(previous, date)
+  previous
+}
+
+proof fn no_day_is_between(date: Date, next: Date) {
+  require time.epoch_day(next) == time.epoch_day(date) + 1
+  claim every day: Date { (day > date) == (day >= next) } by {
+    time.epoch_day_is_monotonic(date, day)
+    time.epoch_day_is_monotonic(day, next)
+  }
+}
 
 test year_of {
   Date { year: 2020, month: 12, day: 31 }, 1 => 2020

@@ -204,6 +204,10 @@ pub spec fn Employment.through(self, day: Date) -> Employment {
   }
 }
 
+pub spec fn dated_through(day: Date, records: [DatedHours]) -> [DatedHours] {
+  records.filter(record => record.date <= day)
+}
+
 // Returns the records that are dated in a period.
 pub fn dated_in(period: Period, records: [DatedHours]) -> [DatedHours] {
   proved require are_in_order(records)

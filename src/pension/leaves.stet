@@ -18,13 +18,19 @@ pub fn place(thresholds: Thresholds, other_hours: TotalHours, leaves: [Hours]) -
     result.this_year == 0
   }
 
+  claim result.next_year.units == passed_on(thresholds, other_hours.units, leaves)
+
   total = leaves.sum(hours => min(hours, thresholds.leave_cap))
   prevents_break = other_hours <= thresholds.break_at_most < other_hours + total
   if not prevents_break { return Credit { this_year: 0, next_year: total } }
 
   // Pass on each leave that this year can spare, starting with the latest.
   var credit = Credit { this_year: total, next_year: 0 }
-  for hours in reverse leaves {
+  for at, hours in reverse leaves {
+    invariant credit.next_year.units
+        + spared(thresholds, other_hours.units + credit.this_year.units, leaves[..at])
+      == passed_on(thresholds, other_hours.units, leaves)
+
     capped = min(hours, thresholds.leave_cap)
     if other_hours + credit.this_year - capped > thresholds.break_at_most {
       credit.this_year -= capped
@@ -33,6 +39,29 @@ pub fn place(thresholds: Thresholds, other_hours: TotalHours, leaves: [Hours]) -
   }
 
   credit
+}
+
+// These spec functions count in hundredths of an hour.
+pub spec fn credit_for(thresholds: Thresholds, leaves: [Hours]) -> Int {
+  leaves.sum(hours => min(hours, thresholds.leave_cap).units)
+}
+
+// A year passes on all of its leaves, or if they prevent its break, those that it can spare.
+pub spec fn passed_on(thresholds: Thresholds, other: Int, leaves: [Hours]) -> Int {
+  credit = credit_for(thresholds, leaves)
+  prevents_break = other <= thresholds.break_at_most.units < other + credit
+  if prevents_break { spared(thresholds, other + credit, leaves) } else { credit }
+}
+
+// The whole leaves that a year with this total can do without, trying the latest first.
+spec fn spared(thresholds: Thresholds, total: Int, leaves: [Hours]) -> Int {
+  claim 0 <= result <= credit_for(thresholds, leaves)
+  claim result == 0 or total - result > thresholds.break_at_most.units
+
+  hours = leaves.last() else return 0
+  latest = min(hours, thresholds.leave_cap).units
+  given = if total - latest > thresholds.break_at_most.units { latest } else { 0 }
+  given + spared(thresholds, total - given, leaves[..leaves.size - 1])
 }
 
 test place {

@@ -42,6 +42,15 @@ pub fn replay(plan: Plan, history: History, as_of: Date) -> Statement {
       == result.rows.count(row => row.year.worked >= plan.hours.service_at_least)
   }
 
+  claim if succeeds {
+    every row in result.rows { years.wastes_no_leave(row.year, plan, history, as_of) }
+  }
+
+  // Each year's days, work, leave and kind all follow from the plan and the history.
+  claim if succeeds {
+    every row in result.rows { years.is_right(row.year, plan, history, as_of) }
+  }
+
   // No hour is counted twice: each plan year has one row, with just the hours that are dated in it.
   claim if succeeds {
     every row in result.rows { years.has_own_hours(row.year, plan, history, as_of) }
