@@ -73,12 +73,30 @@ pub fn replay(plan: Plan, history: History, as_of: Date) -> Statement {
   // Service is erased only by the rule of parity, and suspended service comes back whole.
   claim if succeeds { vesting.is_fair(plan, result.rows) }
 
+  // Service is suspended, restored and erased just when the plan says, and each row reports it.
+  claim if succeeds { vesting.follows_rules(plan, result.rows) }
+  claim if succeeds {
+    every row in result.rows { vesting.obeys_plan(plan.breaks, row) }
+  }
+
+  claim if succeeds {
+    result.service == (result.rows.last()?.service else Service.new(plan))
+  }
+
+  // A share is frozen just if a long enough run of breaks began after an entry.
+  claim if succeeds { result.has_right_shares(plan) }
+
+  // The worker owns the least share that covers a day, or else all that their service gives.
+  claim if succeeds { result.owns_least_share() }
+
   rows = vesting.replay(plan, years.classify(plan, history, as_of))
   service = rows.last()?.service else Service.new(plan)
   known = history.through(as_of)
   member = participation.replay(plan, known, rows, as_of)
   shares = vesting.frozen_shares(plan.breaks, rows)
   frozen = shares.filter(share => member.began_before(share.earned_before))
+  prove vesting.are_rising(frozen)
+  prove every share in frozen { share.percent <= service.percent }
   absence = absences.forecast(plan, known, as_of, service, member)
   Statement { as_of, participation: member, service, frozen, absence, rows }
 }
@@ -86,4 +104,29 @@ pub fn replay(plan: Plan, history: History, as_of: Date) -> Statement {
 // Returns the percentage that the worker owns of the pension that was earned on a given day.
 pub fn Statement.percent_owned(self, earned_on: Date) -> Percent {
   @frozen.first_where(share => earned_on < share.earned_before)?.percent else @service.percent
+}
+
+pub spec fn Statement.has_right_shares(self, plan: Plan) -> Bool {
+  (every share in @frozen {
+    @participation.began_before(share.earned_before)
+      and any at in 0..@rows.size { vesting.share_frozen_at(plan.breaks, @rows, at) == share }
+  })
+    and every at in 0..@rows.size {
+      if vesting.share_frozen_at(plan.breaks, @rows, at) is some(share)
+          and @participation.began_before(share.earned_before) {
+        @frozen.has(share)
+      }
+    }
+}
+
+pub spec fn Statement.owns_least_share(self) -> Bool {
+  every earned_on: Date {
+    owned = @percent_owned(earned_on)
+    owned <= @service.percent
+      and (every share in @frozen {
+        if earned_on < share.earned_before { owned <= share.percent }
+      })
+      and (owned == @service.percent
+        or any share in @frozen { earned_on < share.earned_before and owned == share.percent })
+  }
 }

@@ -29,6 +29,9 @@ pub fn replay(plan: Plan, classified: [Year]) -> List<Row> {
   claim result.map(row => row.year) == classified
   claim never_falls(result)
   claim is_fair(plan, result)
+  claim follows_rules(plan, result)
+  claim every row in result { obeys_plan(plan.breaks, row) }
+  claim every at, row in result { row.service.breaks_in_a_row <= at + 1 }
   claim every row in result { row.service.percent == plan.percent_for(row.service.kept()) }
 
   // Each year of service is in exactly one place.
@@ -85,6 +88,55 @@ spec fn is_fair_step(rules: BreakRules, before: Service, kind: YearKind, after: 
     and (kind != :service or after.counted == before.kept() + 1 and after.suspended == 0)
 }
 
+// Service is suspended or erased only under a plan that says so, and then as soon as it says.
+pub spec fn obeys_plan(rules: BreakRules, row: Row) -> Bool {
+  service = row.service
+  suspends = if rules.suspend {
+    service.breaks_in_a_row == 0 or service.counted == 0
+  } else {
+    service.suspended == 0
+  }
+
+  erases = match rules.erase_after {
+    some(needed) => service.percent > 0
+      or service.kept() == 0
+      or service.breaks_in_a_row < max(needed, service.kept())
+    none => service.erased == 0
+  }
+
+  suspends and erases
+}
+
+pub spec fn follows_rules(plan: Plan, rows: [Row]) -> Bool {
+  every at, row in rows { is_next(plan, service_before(plan, rows, at), row) }
+}
+
+// The service before a year, and the year's kind, decide all of the rest of its row.
+spec fn is_next(plan: Plan, before: Service, row: Row) -> Bool {
+  (kind, after, kept) = (row.year.kind, row.service, before.kept())
+  is_erased = kind == :break_in_service
+    and before.percent == 0
+    and plan.breaks.erase_after is some(needed)
+    and after.breaks_in_a_row == max(needed, kept)
+  is_suspended =
+    kind == :break_in_service and plan.breaks.suspend and before.counted > 0 and not is_erased
+  is_restored = kind == :service and before.suspended > 0
+  is_reported = match row.change {
+    some(:erased(count)) => is_erased and count == kept
+    some(:suspended(count)) => is_suspended and count == kept
+    some(:restored(count)) => is_restored and count == before.suspended
+    none => not (is_erased or is_suspended or is_restored)
+  }
+
+  is_reported
+    and is_fair_step(plan.breaks, before, kind, after)
+    and after.erased == before.erased + (if is_erased { kept } else { 0 })
+    and after.kept() == (if is_erased { 0 } else { kept + Int(kind == :service) })
+    and after.suspended
+      == (if is_suspended { kept } else if is_erased or is_restored { 0 } else { before.suspended })
+    and after.percent == plan.percent_for(after.kept())
+}
+
 fn Service.advance(edit self, plan: Plan, kind: YearKind) -> Change? {
   proved require @percent == plan.percent_for(@kept())
   claim @percent == plan.percent_for(@kept()) and @percent >= old @percent
@@ -132,6 +184,26 @@ fn Service.take_break(edit self, rules: BreakRules) -> Change? {
 // Of what was earned before a long run of breaks, the worker owns this percentage for good.
 pub data FrozenShare { earned_before: Date, percent: Percent, frozen_on: Date }
 
+// The break that makes a run long enough freezes what was earned before the run, at all that the
+// worker owns on that day, unless that's everything.
+pub spec fn share_frozen_at(rules: BreakRules, rows: [Row], at: Int) -> FrozenShare? {
+  row = rows.get(at) else return none
+  (breaks, percent) = (row.service.breaks_in_a_row, row.service.percent)
+  if row.year.kind != :break_in_service or rules.freeze_after != breaks { return none }
+  if percent == 100 or breaks > at { return none }
+  FrozenShare {
+    earned_before: rows[at + 1 - breaks].year.period.first,
+    percent,
+    frozen_on: row.year.period.last,
+  }
+}
+
+pub spec fn are_rising(shares: [FrozenShare]) -> Bool {
+  every later in 0..shares.size {
+    every earlier in 0..later { shares[earlier].percent <= shares[later].percent }
+  }
+}
+
 // Lists the shares that the rows of a `replay` have frozen, oldest first.
 pub fn frozen_shares(rules: BreakRules, rows: [Row]) -> List<FrozenShare> {
   // A share is frozen at all that the worker owned on that day.
@@ -141,9 +213,29 @@ pub fn frozen_shares(rules: BreakRules, rows: [Row]) -> List<FrozenShare> {
     }
   }
 
+  claim every share in result {
+    any at in 0..rows.size { share_frozen_at(rules, rows, at) == share }
+  }
+
+  claim every at in 0..rows.size {
+    if share_frozen_at(rules, rows, at) is some(share) { result.has(share) }
+  }
+
+  claim if never_falls(rows) { are_rising(result) }
+
   needed = rules.freeze_after else return []
   var shares = List<FrozenShare>()
   for at, row in rows {
+    invariant every share in shares {
+      any done in 0..at { share_frozen_at(rules, rows, done) == share }
+    }
+
+    invariant every done in 0..at {
+      if share_frozen_at(rules, rows, done) is some(share) { shares.has(share) }
+    }
+
+    invariant if never_falls(rows) { are_rising(shares) }
+
     if row.year.kind != :break_in_service or row.service.breaks_in_a_row != needed { continue }
 
     // There's nothing to freeze if the worker owns it all, or began with these breaks.
