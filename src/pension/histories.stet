@@ -184,6 +184,12 @@ pub fn History.through(self, day: Date) -> History {
   claim result.employments
     == @employments.filter(job => job.hired <= day).map(job => job.through(day))
 
+  claim every date: Date {
+    if date <= day {
+      is_employed_on(result.employments, date) == is_employed_on(@employments, date)
+    }
+  }
+
   var employments = @employments.filter(employment => employment.hired <= day)
   for edit employment in employments {
     if employment.terminated is some(last_day) and last_day > day { employment.terminated = none }

@@ -1,6 +1,9 @@
 // Decides when a worker enters the plan, and enters it again after a rehire.
+part proofs/participation
+
 import time { Date }
 import ./calendar { Period }
+import ./entry_rules { Facts, erases, is_between, lasts_past }
 import ./histories { Employment, History, dated_in }
 import ./plans { Plan }
 import ./vesting { Row }
@@ -44,9 +47,61 @@ fn Career.overlaps(self, first: Date, last: Date?) -> Bool {
   not is_earlier and not is_later
 }
 
+// It has just the entries that the rules give, each with its right status.
+pub spec fn Participation.is_right(self, facts: Facts, as_of: Date) -> Bool {
+  (every entry in @entries { entry.is_right(facts, as_of) })
+    and (every day: Date {
+      if facts.has_entry(day) { @has_entry(day) }
+    })
+    and @has_right_years(facts, facts.erased_before(none))
+}
+
+pub spec fn Participation.has_entry(self, day: Date) -> Bool {
+  any entry in @entries { entry.date == day }
+}
+
+spec fn Participation.has_right_years(self, facts: Facts, after: Date?) -> Bool {
+  hired = facts.first_hire(after) else return @years == 0
+  @years == min(facts.years_served(hired, after, none), facts.plan.entry.years)
+}
+
+spec fn Entry.is_right(self, facts: Facts, as_of: Date) -> Bool {
+  opaque
+  status: EntryStatus = if facts.is_held(@date) {
+    :held
+  } else if @date <= as_of {
+    :entered
+  } else {
+    :upcoming
+  }
+
+  facts.has_entry(@date) and @status == status
+}
+
+// It begins and ends with an erasure, or not at all, and has no other.
+spec fn Career.is_right(self, plan: Plan, rows: [Row]) -> Bool {
+  opaque
+  (if @after is some(day) {
+    any row in rows { erases(plan, row) and row.year.period.last == day }
+  })
+    and (if @through is some(day) {
+      @has(day) and any row in rows { erases(plan, row) and row.year.period.last == day }
+    })
+    and every row in rows {
+      if erases(plan, row) and @has(row.year.period.last) { @through == row.year.period.last }
+    }
+}
+
 // `known` is the history through `as_of`, and `rows` are its replay for vesting.
 pub fn replay(plan: Plan, known: History, rows: [Row], as_of: Date) -> Participation {
-  all = careers(plan, rows).map(career => replay_career(plan, known, rows, as_of, career))
+  proved require vesting.are_plan_years(plan, rows)
+  claim if succeeds { result.is_right(Facts { plan, known, rows }, as_of) }
+
+  spec facts = Facts { plan, known, rows }
+  found = careers(plan, rows)
+  all = found.map(career => replay_career(plan, known, rows, as_of, career))
+  prove every at, member in all { member.is_right_for(facts, as_of, found[at]) }
+  proof careers_add_up(facts, as_of, found, all)
   Participation { ..all[all.size - 1], entries: all.flat_map(career => career.entries) }
 }
 
@@ -57,20 +112,48 @@ fn replay_career(
   as_of: Date,
   career: Career,
 ) -> Participation {
+  proved require vesting.are_plan_years(plan, rows), career.is_right(plan, rows)
+  spec facts = Facts { plan, known, rows }
+  claim if succeeds { result.is_right_for(facts, as_of, career) }
+
+  proof career_begins_with_first_hire(facts, career)
+  proof no_entry_unless_admitted(facts, career)
   employments = known.employments.filter(job => career.overlaps(job.hired, job.terminated))
+  prove if employments.is_empty() { career.never_admits(facts) }
   hired = employments.first()?.hired else return Participation {}
   of_age_on = of_age_date(plan, known) else hired
   served = qualifying_years(plan, known, rows, career, hired)
+  prove if served.size < plan.entry.years { career.never_admits(facts) }
   if served.size < plan.entry.years { return Participation { years: served.size } }
 
   served_on = if served.last() is some(period) { calendar.day_after(period.last) } else { hired }
   eligible_on = plan.entry_date_from(max(served_on, of_age_on))
+  prove career.after is none or plan.entry.needs_service()
+  prove is_between(career.after, eligible_on, none) and hired <= eligible_on
+  prove if career.has(eligible_on) { facts.admits(career.after, eligible_on) }
+  prove every day: Date {
+    if day <= (career.through else day) and facts.admits(career.after, day) { eligible_on <= day }
+  } by {
+    prove served_on <= day
+    prove of_age_on <= day
+  }
+
+  proof if plan.entry.needs_service() { served_year_has_an_end(facts, career, hired) }
   suspended_on = suspension_date(plan, known, rows, career, employments)
   entries = employments.filter_map(job => entry_for(job, career, eligible_on, suspended_on, as_of))
+  proof entries_are_right(facts, career, eligible_on, suspended_on, as_of, entries)
   Participation { years: served.size, eligible_on, entries }
 }
 
 fn careers(plan: Plan, rows: [Row]) -> List<Career> {
+  proved require vesting.are_plan_years(plan, rows)
+  claim every career in result { career.is_right(plan, rows) }
+  claim every day: Date {
+    any career in result { career.has(day) }
+  }
+
+  claim result.last() is some(latest) and latest.through is none
+
   var found = List<Career>(), after: Date? = none
   for row in rows {
     if plan.entry.needs_service() and row.change is some(:erased(_)) {
@@ -91,9 +174,34 @@ fn qualifying_years(
   career: Career,
   hired: Date,
 ) -> List<Period> {
+  proved require vesting.are_plan_years(plan, rows)
+  spec facts = Facts { plan, known, rows }
+  claim if succeeds and career.through is none {
+    result.size == min(facts.years_served(hired, career.after, none), plan.entry.years)
+  }
+
+  claim if succeeds {
+    every day: Date {
+      if day <= (career.through else day) {
+        (facts.years_served(hired, career.after, day) >= plan.entry.years)
+          == (result.size >= plan.entry.years and is_between(result.last()?.last, day, none))
+      }
+    }
+  }
+
+  claim if succeeds { result.size <= career.years_served(facts, hired) }
+  claim if succeeds {
+    every period in result { career.has(period.last) and hired <= period.last }
+  }
+
   var served = service_years(rows).filter(period => period.first > hired)
-  if served_from(plan, known, hired) is some(period) { served.insert(0, period) }
+  spec later = served
+  prove later.filter(period => career.has(period.last)) == career.later_years(rows, hired)
+  first_year = served_from(plan, known, hired)
+  if first_year is some(period) { served.insert(0, period) }
+  prove served == if first_year is some(period) { [period] + later } else { later }
   served.retain(period => career.has(period.last))
+  proof qualifying_years_are_counted(facts, career, hired, first_year, served)
   served.truncate(plan.entry.years)
   served
 }
@@ -114,10 +222,55 @@ fn suspension_date(
   career: Career,
   employments: [Employment],
 ) -> Date? {
+  spec facts = Facts { plan, known, rows }
+  proved require vesting.are_plan_years(plan, rows), career.is_right(plan, rows)
+  proved require employments
+    == known.employments.filter(job => career.overlaps(job.hired, job.terminated))
+  proved require if plan.entry.needs_service() {
+    any end: Date { career.has(end) and facts.is_service_end(end, career.after) }
+  }
+
+  claim if succeeds {
+    every day: Date {
+      if career.has(day) { facts.is_held(day) == (result is some(end) and end < day) }
+    }
+  }
+
   if not plan.breaks.suspend or not plan.entry.needs_service() { return none }
 
   served = service_years(rows) + employments.filter_map(job => served_from(plan, known, job.hired))
+  prove every period in served { facts.is_service_end(period.last, career.after) }
+  prove every row in rows {
+    if row.year.kind == :service { served.has(row.year.period) }
+  }
+
+  prove every job in employments {
+    if served_from(plan, known, job.hired) is some(period) { served.has(period) }
+  }
+
+  prove every job in employments {
+    if entry_rules.first_year_end(plan, known, job.hired) is some(end) {
+      any period in served { period.last == end }
+    }
+  }
+
+  prove every job in known.employments {
+    if career.overlaps(job.hired, job.terminated) { employments.has(job) }
+  }
+
+  prove every end: Date {
+    if career.has(end) and facts.is_service_end(end, career.after) {
+      any period in served { period.last == end }
+    }
+  }
+
   last_served = try served.map(period => period.last).filter(day => career.has(day)).max()
+  prove career.has(last_served) and facts.is_service_end(last_served, career.after)
+  prove every period in served {
+    if career.has(period.last) { period.last <= last_served }
+  }
+
+  proof held_after_last_service(facts, career, last_served)
   row = try rows.first_where(
     row => row.year.kind == :break_in_service and row.year.period.last > last_served
   )
@@ -130,6 +283,10 @@ fn service_years(rows: [Row]) -> List<Period> {
 
 // Returns the twelve months from a hire, as soon as they have the hours for a year of service.
 fn served_from(plan: Plan, known: History, hired: Date) -> Period? {
+  claim if succeeds {
+    result?.last == entry_rules.first_year_end(plan, known, hired)
+  }
+
   period = calendar.twelve_months_from(hired)
   worked = dated_in(period, known.worked).sum(record => record.hours)
   if worked >= plan.hours.service_at_least { period } else { none }

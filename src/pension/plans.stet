@@ -40,8 +40,22 @@ pub table EntryDates | months_apart: Int? {
 // If entry needs no service, then suspending or erasing service has no effect on it.
 pub fn EntryRules.needs_service(self) -> Bool { @years > 0 }
 
+pub spec fn Plan.is_entry_date(self, day: Date) -> Bool {
+  months_apart = @entry.dates.months_apart else return true
+  day.day == 1 and (day.month + 12 - @year_start_month) % months_apart == 0
+}
+
 // Returns the first entry date that's on or after a day.
 pub fn Plan.entry_date_from(self, day: Date) -> Date {
+  claim if succeeds { result >= day and @is_entry_date(result) } by { cases @entry.dates }
+  claim if succeeds {
+    every other: Date {
+      if other >= day and @is_entry_date(other) { result <= other }
+    }
+  } by {
+    cases @entry.dates
+  }
+
   months_apart = @entry.dates.months_apart else return day
   months_past = (day.month - @year_start_month).floor_mod(months_apart)
   if months_past == 0 and day.day == 1 { return day }

@@ -2,6 +2,7 @@
 import json { Json }
 import time { Date }
 import ./absences { Forecast }
+import ./entry_rules { Facts }
 import ./histories { History }
 import ./participation { Participation }
 import ./plans { Percent, Plan }
@@ -89,12 +90,44 @@ pub fn replay(plan: Plan, history: History, as_of: Date) -> Statement {
   // The worker owns the least share that covers a day, or else all that their service gives.
   claim if succeeds { result.owns_least_share() }
 
+  // The entries are just those that the rules of entry give, each with its right status.
+  claim if succeeds {
+    result.participation.is_right(
+      Facts { plan, known: history.through(as_of), rows: result.rows },
+      as_of,
+    )
+  }
+
+  // Nobody has entered on a day that's still to come, or on which they weren't employed.
+  claim if succeeds {
+    every entry in result.participation.entries {
+      if entry.status == :entered {
+        entry.date <= as_of and histories.is_employed_on(history.employments, entry.date)
+      }
+    }
+  }
+
   rows = vesting.replay(plan, years.classify(plan, history, as_of))
+  prove every row in rows { years.is_right(row.year, plan, history, as_of) }
+  prove every row in rows { years.wastes_no_leave(row.year, plan, history, as_of) } by {
+    years.right_year_wastes_no_leave(row.year, plan, history, as_of)
+  }
+
   service = rows.last()?.service else Service.new(plan)
   known = history.through(as_of)
   member = participation.replay(plan, known, rows, as_of)
+  prove every entry in member.entries {
+    if entry.status == :entered {
+      entry.date <= as_of and histories.is_employed_on(known.employments, entry.date)
+    }
+  }
+
   shares = vesting.frozen_shares(plan.breaks, rows)
   frozen = shares.filter(share => member.began_before(share.earned_before))
+  prove every share in shares {
+    if member.began_before(share.earned_before) { frozen.has(share) }
+  }
+
   prove vesting.are_rising(frozen)
   prove every share in frozen { share.percent <= service.percent }
   absence = absences.forecast(plan, known, as_of, service, member)

@@ -1,5 +1,6 @@
 // Replays classified years into service that counts, is suspended or is erased.
 import time { Date }
+import ./calendar
 import ./plans { BreakRules, Percent, Plan }
 import ./years { Year, YearKind }
 
@@ -50,6 +51,14 @@ pub fn replay(plan: Plan, classified: [Year]) -> List<Row> {
   }
 
   rows
+}
+
+// The rows are for consecutive plan years.
+pub spec fn are_plan_years(plan: Plan, rows: [Row]) -> Bool {
+  every at, row in rows {
+    row.year.number == rows[0].year.number + at
+      and calendar.is_plan_year(row.year.period, row.year.number, plan.year_start_month)
+  }
 }
 
 pub spec fn never_falls(rows: [Row]) -> Bool {
@@ -187,6 +196,7 @@ pub data FrozenShare { earned_before: Date, percent: Percent, frozen_on: Date }
 // The break that makes a run long enough freezes what was earned before the run, at all that the
 // worker owns on that day, unless that's everything.
 pub spec fn share_frozen_at(rules: BreakRules, rows: [Row], at: Int) -> FrozenShare? {
+  opaque
   row = rows.get(at) else return none
   (breaks, percent) = (row.service.breaks_in_a_row, row.service.percent)
   if row.year.kind != :break_in_service or rules.freeze_after != breaks { return none }

@@ -145,6 +145,7 @@ pub spec fn has_right_kind(year: Year, thresholds: Thresholds, as_of: Date) -> B
 // No year is a break if leave could have prevented it. That's the leave that began in it, and all
 // that began the year before, if that year's work left no need for it.
 pub spec fn wastes_no_leave(year: Year, plan: Plan, history: History, as_of: Date) -> Bool {
+  opaque
   (start_month, limit) = (plan.year_start_month, plan.hours.break_at_most.units)
   known = dated_through(as_of, history.leaves)
   own = leaves.credit_for(plan.hours, leaves_in(known, start_month, year.number))
@@ -153,6 +154,14 @@ pub spec fn wastes_no_leave(year: Year, plan: Plan, history: History, as_of: Dat
     hundredths_in(dated_through(as_of, history.worked), start_month, year.number - 1) > limit
   year.kind != :break_in_service
     or year.worked.units + own + (if was_needless { earlier } else { 0 }) <= limit
+}
+
+pub proof fn right_year_wastes_no_leave(year: Year, plan: Plan, history: History, as_of: Date) {
+  require is_right(year, plan, history, as_of)
+  claim wastes_no_leave(year, plan, history, as_of)
+
+  (worked, known) = (dated_through(as_of, history.worked), dated_through(as_of, history.leaves))
+  unfold carried_into(plan, worked, known, year.number + 1) 2
 }
 
 spec fn leaves_in(all_leaves: [DatedHours], start_month: Month, number: Int) -> [Hours] {

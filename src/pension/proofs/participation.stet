@@ -1,0 +1,339 @@
+// Lemmas that tie the careers in participation.stet to the rules in entry_rules.stet.
+part of participation
+
+proof fn career_is_between_erasures(facts: Facts, career: Career) {
+  require career.is_right(facts.plan, facts.rows)
+  claim every day: Date {
+    career.has(day) == (facts.erased_before(day) == career.after)
+  }
+
+  claim every day: Date {
+    if career.has(day) { facts.is_erased_from(day) == (career.through is not none) }
+  }
+
+  claim if career.through is none { facts.erased_before(none) == career.after }
+}
+
+spec fn Career.employments(self, known: History) -> [Employment] {
+  known.employments.filter(job => @overlaps(job.hired, job.terminated))
+}
+
+proof fn career_begins_with_first_hire(facts: Facts, career: Career) {
+  claim match career.employments(facts.known).first() {
+    some(job) => facts.first_hire(career.after) == job.hired
+    none => if facts.first_hire(career.after) is some(hired) {
+      career.through is some(end) and end < hired
+    }
+  }
+
+  jobs = career.employments(facts.known)
+  prove histories.are_apart(jobs)
+  prove every job in facts.known.employments {
+    if career.overlaps(job.hired, job.terminated) { jobs.has(job) }
+  }
+
+  prove every job in jobs {
+    jobs[0].hired <= job.hired
+      and facts.known.employments.has(job)
+      and career.overlaps(job.hired, job.terminated)
+  }
+}
+
+spec fn is_whole_year(period: Period) -> Bool {
+  calendar.is_plan_year(period, period.first.year, period.first.month)
+}
+
+spec fn end_in_order(periods: [Period]) -> Bool {
+  every later in 0..periods.size {
+    every earlier in 0..later { periods[earlier].last <= periods[later].last }
+  }
+}
+
+// At least `count` periods end before a day just if the one in that place does.
+proof fn count_reaches(periods: [Period], count: Int, day: Date) {
+  require end_in_order(periods), count > 0
+  claim (periods.count(period => period.last < day) >= count)
+    == (periods.size >= count and periods[count - 1].last < day)
+
+  if periods.size >= count {
+    if periods[count - 1].last < day {
+      prove every period in periods[..count] { period.last < day }
+      prove periods[..count].count(period => period.last < day) == count
+    } else {
+      prove every period in periods[count - 1..] { period.last >= day }
+      prove periods[count - 1..].count(period => period.last < day) == 0
+    }
+  }
+}
+
+// Whatever counts toward entry is a year of service in the career.
+proof fn served_year_has_an_end(facts: Facts, career: Career, hired: Date) {
+  require facts.first_hire(career.after) == hired, career.years_served(facts, hired) > 0
+  claim any end: Date { career.has(end) and facts.is_service_end(end, career.after) }
+
+  if entry_rules.first_year_end(facts.plan, facts.known, hired) is some(end) and career.has(end) {
+    prove facts.is_service_end(end, career.after)
+  } else if facts.rows.first_where(row => career.counts(row, hired)) is some(row) {
+    prove facts.is_service_end(row.year.period.last, career.after)
+  }
+}
+
+spec fn Career.counts(self, row: Row, hired: Date) -> Bool {
+  row.year.kind == :service and row.year.period.first > hired and @has(row.year.period.last)
+}
+
+spec fn Career.years_served(self, facts: Facts, hired: Date) -> Int {
+  opaque
+  Int(entry_rules.first_year_end(facts.plan, facts.known, hired) is some(end) and @has(end))
+    + facts.rows.count(row => @counts(row, hired))
+}
+
+spec fn Career.later_years(self, rows: [Row], hired: Date) -> [Period] {
+  rows
+    .filter(row => row.year.kind == :service)
+    .map(row => row.year.period)
+    .filter(period => period.first > hired)
+    .filter(period => @has(period.last))
+}
+
+proof fn later_years_are_counted(career: Career, rows: [Row], hired: Date, day: Date) {
+  spec periods = career.later_years(rows, hired)
+  claim periods.size == rows.count(row => career.counts(row, hired))
+  claim if day <= (career.through else day) {
+    periods.count(period => period.last < day)
+      == rows.count(row => entry_rules.is_later_year(row, hired, career.after, day))
+  }
+
+  if rows.last() is some(row) {
+    later_years_are_counted(career, rows[..rows.size - 1], hired, day)
+    prove periods
+      == career.later_years(rows[..rows.size - 1], hired)
+        + (if career.counts(row, hired) { [row.year.period] } else { [] })
+  }
+}
+
+proof fn later_years_are_in_order(plan: Plan, career: Career, rows: [Row], hired: Date) {
+  require vesting.are_plan_years(plan, rows)
+
+  spec periods = career.later_years(rows, hired)
+  claim end_in_order(periods)
+  claim every period in periods {
+    career.has(period.last) and period.first > hired and is_whole_year(period)
+  }
+
+  prove every later in 0..rows.size {
+    every earlier in 0..later {
+      rows[earlier].year.period.last <= rows[later].year.period.last
+    }
+  }
+
+  prove every row in rows { is_whole_year(row.year.period) }
+  all = rows.filter(row => row.year.kind == :service).map(row => row.year.period)
+  prove end_in_order(all)
+  prove every period in all { is_whole_year(period) }
+  prove end_in_order(all.filter(period => period.first > hired))
+}
+
+proof fn qualifying_years_are_counted(
+  facts: Facts,
+  career: Career,
+  hired: Date,
+  first_year: Period?,
+  served: [Period],
+) {
+  spec later = career.later_years(facts.rows, hired)
+  spec needed = facts.plan.entry.years
+
+  require vesting.are_plan_years(facts.plan, facts.rows)
+  require first_year?.last == entry_rules.first_year_end(facts.plan, facts.known, hired)
+  require served
+    == if first_year is some(period) and career.has(period.last) { [period] + later } else { later }
+
+  claim served.size == career.years_served(facts, hired)
+  claim if career.through is none { served.size == facts.years_served(hired, career.after, none) }
+  claim every period in served { career.has(period.last) and hired <= period.last }
+  claim every day: Date {
+    if needed > 0 and day <= (career.through else day) {
+      (facts.years_served(hired, career.after, day) >= needed)
+        == (served.size >= needed and served[needed - 1].last < day)
+    }
+  } by {
+    later_years_are_counted(career, facts.rows, hired, day)
+    prove served.count(period => period.last < day) == facts.years_served(hired, career.after, day)
+    count_reaches(served, needed, day)
+  }
+
+  later_years_are_counted(career, facts.rows, hired, hired)
+  prove if career.through is none {
+    later.size == facts.rows.count(row => entry_rules.is_later_year(row, hired, career.after, none))
+  }
+
+  later_years_are_in_order(facts.plan, career, facts.rows, hired)
+  if first_year is some(first) {
+    prove every period in later { first.last <= period.last }
+  }
+
+  prove end_in_order(served)
+}
+
+// It's the first of the career's days that admits the worker, or else it's after the career.
+spec fn Career.first_admits(self, facts: Facts, eligible_on: Date) -> Bool {
+  is_between(@after, eligible_on, none)
+    and (if @has(eligible_on) { facts.admits(@after, eligible_on) })
+    and every day: Date {
+      if day <= (@through else day) and facts.admits(@after, day) { eligible_on <= day }
+    }
+}
+
+proof fn enters_when_first_employed(facts: Facts, career: Career, eligible_on: Date, day: Date) {
+  require career.first_admits(facts, eligible_on),
+    career.has(day),
+    facts.erased_before(day) == career.after
+  claim facts.enters_on(day)
+    == any job in facts.known.employments { job.has(day) and day == max(eligible_on, job.hired) }
+}
+
+// The entries are those that `entry_for` gives for the career's employments.
+proof fn entries_are_right(
+  facts: Facts,
+  career: Career,
+  eligible_on: Date,
+  suspended_on: Date?,
+  as_of: Date,
+  entries: [Entry],
+) {
+  require career.is_right(facts.plan, facts.rows), career.first_admits(facts, eligible_on)
+  require every day: Date {
+    if career.has(day) {
+      facts.is_held(day) == (suspended_on is some(end) and end < day)
+    }
+  }
+
+  require entries == career.employments(facts.known)
+    .filter_map(job => entry_for(job, career, eligible_on, suspended_on, as_of))
+  claim every entry in entries { entry.is_right(facts, as_of) }
+  claim every day: Date {
+    if career.has(day) and facts.has_entry(day) {
+      any entry in entries { entry.date == day }
+    }
+  }
+
+  career_is_between_erasures(facts, career)
+  jobs = career.employments(facts.known)
+  prove every job in jobs {
+    if entry_for(job, career, eligible_on, suspended_on, as_of) is some(entry) {
+      entry.is_right(facts, as_of)
+    }
+  } by {
+    day = max(eligible_on, job.hired)
+    prove facts.known.employments.has(job), career.has(day), job.has(day)
+    enters_when_first_employed(facts, career, eligible_on, day)
+  }
+
+  prove every day: Date {
+    if career.has(day) and facts.has_entry(day) {
+      any entry in entries { entry.date == day }
+    }
+  } by {
+    enters_when_first_employed(facts, career, eligible_on, day)
+    if facts.known.employments.first_where(
+      job => job.has(day) and day == max(eligible_on, job.hired)
+    ) is some(job) {
+      prove jobs.has(job)
+      prove entry_for(job, career, eligible_on, suspended_on, as_of) is some(entry)
+        and entry.date == day
+      prove entry_for(job, career, eligible_on, suspended_on, as_of) is some(entry)
+        and entries.has(entry)
+    }
+  }
+}
+
+spec fn Career.never_admits(self, facts: Facts) -> Bool {
+  every day: Date {
+    if day <= (@through else day) { not facts.admits(@after, day) }
+  }
+}
+
+proof fn no_entry_unless_admitted(facts: Facts, career: Career) {
+  require career.is_right(facts.plan, facts.rows)
+  claim if career.never_admits(facts) {
+    every day: Date { not (career.has(day) and facts.enters_on(day)) }
+  }
+
+  career_is_between_erasures(facts, career)
+}
+
+spec fn Participation.is_right_for(self, facts: Facts, as_of: Date, career: Career) -> Bool {
+  opaque
+  (every entry in @entries { entry.is_right(facts, as_of) })
+    and (every day: Date {
+      if career.has(day) and facts.has_entry(day) { @has_entry(day) }
+    })
+    and (if career.through is none { @has_right_years(facts, career.after) })
+}
+
+proof fn careers_add_up(facts: Facts, as_of: Date, found: [Career], all: [Participation]) {
+  require all.size == found.size,
+    every at, member in all { member.is_right_for(facts, as_of, found[at]) }
+  require every day: Date {
+    any career in found { career.has(day) }
+  }
+
+  require found.last() is some(latest)
+    and latest.through is none
+    and latest.is_right(facts.plan, facts.rows)
+
+  spec entries = all.flat_map(member => member.entries)
+  claim every entry in entries { entry.is_right(facts, as_of) }
+  claim every day: Date {
+    if facts.has_entry(day) {
+      any entry in entries { entry.date == day }
+    }
+  }
+
+  claim all[all.size - 1].has_right_years(facts, facts.erased_before(none)) by {
+    career_is_between_erasures(facts, found[found.size - 1])
+    prove all[all.size - 1].is_right_for(facts, as_of, found[found.size - 1])
+  }
+
+  prove every at, member in all {
+    every entry in member.entries { entry.is_right(facts, as_of) }
+  } by {
+    prove member.is_right_for(facts, as_of, found[at])
+  }
+
+  prove every day: Date {
+    if facts.has_entry(day) {
+      any entry in entries { entry.date == day }
+    }
+  } by {
+    if found.find_where(career => career.has(day)) is some(at) {
+      prove all[at].is_right_for(facts, as_of, found[at])
+      prove all[at].has_entry(day)
+      prove every entry in all[at].entries { entries.has(entry) }
+    }
+  }
+}
+
+proof fn held_after_last_service(facts: Facts, career: Career, last_served: Date) {
+  require career.is_right(facts.plan, facts.rows),
+    facts.plan.breaks.suspend,
+    facts.plan.entry.needs_service()
+  require career.has(last_served), facts.is_service_end(last_served, career.after)
+  require every end: Date {
+    if career.has(end) and facts.is_service_end(end, career.after) { end <= last_served }
+  }
+
+  claim every day: Date {
+    if career.has(day) {
+      facts.is_held(day) == any row in facts.rows {
+        row.year.kind == :break_in_service and last_served < row.year.period.last < day
+      }
+    }
+  }
+
+  career_is_between_erasures(facts, career)
+  prove every day: Date {
+    facts.has_served_since(day, career.after) == (day <= last_served)
+  }
+}
