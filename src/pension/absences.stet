@@ -5,7 +5,6 @@ import ./histories { History }
 import ./participation { Participation }
 import ./plans { Plan }
 import ./vesting { Service }
-import ./years
 
 // Each date is the last day of a plan year. It's none if that wouldn't happen, or already has.
 pub data Forecast {
@@ -27,7 +26,7 @@ pub fn forecast(
   service: Service,
   member: Participation,
 ) -> Forecast {
-  rows = vesting.replay(plan, years.classify(plan, known, horizon(plan, as_of, service)))
+  rows = vesting.rows_through(plan, known, horizon(plan, as_of, service))
 
   var found = Forecast {}
   for row in rows {

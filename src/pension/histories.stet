@@ -1,4 +1,6 @@
 // One worker's events, checked against each other and put in order.
+part proofs/histories
+
 import time { Date }
 import ./calendar { Period }
 import ./plans { Hours }
@@ -181,8 +183,7 @@ pub fn History.through(self, day: Date) -> History {
   claim result.birth == @birth
 
   // It has the hires and the terminations through that day, and no later ones.
-  claim result.employments
-    == @employments.filter(job => job.hired <= day).map(job => job.through(day))
+  claim result.employments == employments_through(day, self)
 
   claim every date: Date {
     if date <= day {
@@ -208,6 +209,18 @@ pub spec fn Employment.through(self, day: Date) -> Employment {
     hired: @hired,
     terminated: if (@terminated else day) <= day { @terminated } else { none },
   }
+}
+
+// Two histories have the same events through a day, whatever comes after it.
+pub spec fn agree_through(day: Date, a: History, b: History) -> Bool {
+  a.birth == b.birth
+    and employments_through(day, a) == employments_through(day, b)
+    and dated_through(day, a.worked) == dated_through(day, b.worked)
+    and dated_through(day, a.leaves) == dated_through(day, b.leaves)
+}
+
+pub spec fn employments_through(day: Date, history: History) -> [Employment] {
+  history.employments.filter(job => job.hired <= day).map(job => job.through(day))
 }
 
 pub spec fn dated_through(day: Date, records: [DatedHours]) -> [DatedHours] {

@@ -84,6 +84,9 @@ pub fn replay(plan: Plan, history: History, as_of: Date) -> Statement {
     result.service == (result.rows.last()?.service else Service.new(plan))
   }
 
+  // Together, these leave only one choice of rows.
+  claim if succeeds { vesting.is_replay(plan, history, as_of, result.rows) }
+
   // A share is frozen just if a long enough run of breaks began after an entry.
   claim if succeeds { result.has_right_shares(plan) }
 
@@ -107,7 +110,7 @@ pub fn replay(plan: Plan, history: History, as_of: Date) -> Statement {
     }
   }
 
-  rows = vesting.replay(plan, years.classify(plan, history, as_of))
+  rows = vesting.rows_through(plan, history, as_of)
   prove every row in rows { years.is_right(row.year, plan, history, as_of) }
   prove every row in rows { years.wastes_no_leave(row.year, plan, history, as_of) } by {
     years.right_year_wastes_no_leave(row.year, plan, history, as_of)

@@ -1,6 +1,9 @@
 // Replays classified years into service that counts, is suspended or is erased.
+part proofs/vesting
+
 import time { Date }
 import ./calendar
+import ./histories { History }
 import ./plans { BreakRules, Percent, Plan }
 import ./years { Year, YearKind }
 
@@ -25,6 +28,17 @@ pub fn Service.new(plan: Plan) -> Service { Service { percent: plan.percent_for(
 
 // The years that haven't been erased.
 pub fn Service.kept(self) -> Int { @counted + @suspended }
+
+// Returns a row for each plan year from the first hire through `as_of`.
+pub fn rows_through(plan: Plan, history: History, as_of: Date) -> List<Row> {
+  claim if succeeds { is_replay(plan, history, as_of, result) }
+  claim if succeeds and not result.is_empty() {
+    result.sum(row => row.year.worked.units)
+      == history.worked.filter(record => record.date <= as_of).sum(record => record.hours.units)
+  }
+
+  replay(plan, years.classify(plan, history, as_of))
+}
 
 pub fn replay(plan: Plan, classified: [Year]) -> List<Row> {
   claim result.map(row => row.year) == classified
@@ -51,6 +65,21 @@ pub fn replay(plan: Plan, classified: [Year]) -> List<Row> {
   }
 
   rows
+}
+
+// The rows are all that a history gives through a day. Only one list of rows can be.
+pub spec fn is_replay(plan: Plan, history: History, as_of: Date, rows: [Row]) -> Bool {
+  opaque
+  start_month = plan.year_start_month
+  are_plan_years(plan, rows)
+    and rows.is_empty() == history.employments.all(job => job.hired > as_of)
+    and (if rows.first() is some(row) {
+      row.year.number == calendar.year_of(history.employments[0].hired, start_month)
+    })
+    and (if rows.last() is some(row) { row.year.number == calendar.year_of(as_of, start_month) })
+    and (every row in rows { years.is_right(row.year, plan, history, as_of) })
+    and follows_rules(plan, rows)
+    and never_falls(rows)
 }
 
 // The rows are for consecutive plan years.

@@ -1,4 +1,6 @@
 // Adds up each plan year's hours, and decides what kind of year it was.
+part proofs/years
+
 import time { Date, Month }
 import ./calendar { Period, year_of }
 import ./histories { DatedHours, History, dated_in, dated_through }
@@ -154,14 +156,6 @@ pub spec fn wastes_no_leave(year: Year, plan: Plan, history: History, as_of: Dat
     hundredths_in(dated_through(as_of, history.worked), start_month, year.number - 1) > limit
   year.kind != :break_in_service
     or year.worked.units + own + (if was_needless { earlier } else { 0 }) <= limit
-}
-
-pub proof fn right_year_wastes_no_leave(year: Year, plan: Plan, history: History, as_of: Date) {
-  require is_right(year, plan, history, as_of)
-  claim wastes_no_leave(year, plan, history, as_of)
-
-  (worked, known) = (dated_through(as_of, history.worked), dated_through(as_of, history.leaves))
-  unfold carried_into(plan, worked, known, year.number + 1) 2
 }
 
 spec fn leaves_in(all_leaves: [DatedHours], start_month: Month, number: Int) -> [Hours] {

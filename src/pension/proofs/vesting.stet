@@ -1,0 +1,90 @@
+// Lemmas that compare the rows of two days' statements.
+part of vesting
+
+// The later rows keep each year that was over by this day, and each year of service.
+pub spec fn are_continued(rows: [Row], day: Date, later: [Row]) -> Bool {
+  rows.size <= later.size
+    and (every at in rows.size..later.size { later[at].year.period.last > day })
+    and every at, row in rows { is_continued(row, day, later[at]) }
+}
+
+pub spec fn is_continued(row: Row, day: Date, later: Row) -> Bool {
+  later.year.period == row.year.period
+    and later.service.percent >= row.service.percent
+    and (if row.year.kind == :service { later.year.kind == :service })
+    and if row.year.period.last <= day { later == row } else { row.year.kind is :open | :service }
+}
+
+pub proof fn rows_stand(
+  plan: Plan,
+  history: History,
+  day: Date,
+  rows: [Row],
+  later_history: History,
+  later_day: Date,
+  later: [Row],
+) {
+  require day <= later_day, histories.agree_through(day, history, later_history)
+  require is_replay(plan, history, day, rows), is_replay(plan, later_history, later_day, later)
+  claim are_continued(rows, day, later)
+
+  years_line_up(plan, history, day, rows, later_history, later_day, later)
+  prove follows_rules(plan, rows), follows_rules(plan, later)
+  prove every at in 0..rows.size { is_continued(rows[at], day, later[at]) } by {
+    years.year_stands(plan, history, day, rows[at].year, later_history, later_day, later[at].year)
+    prove if at > 0 {
+      rows[at - 1].year.period.last <= day and is_continued(rows[at - 1], day, later[at - 1])
+    }
+
+    same_kind_gives_same_row(plan, service_before(plan, rows, at), rows[at], later[at])
+  }
+}
+
+proof fn years_line_up(
+  plan: Plan,
+  history: History,
+  day: Date,
+  rows: [Row],
+  later_history: History,
+  later_day: Date,
+  later: [Row],
+) {
+  require day <= later_day, histories.agree_through(day, history, later_history)
+  require is_replay(plan, history, day, rows), is_replay(plan, later_history, later_day, later)
+  claim rows.size <= later.size
+  claim every at, row in rows { later[at].year.number == row.year.number }
+  claim every at in 0..rows.size - 1 { rows[at].year.period.last <= day }
+  claim every at in rows.size..later.size { later[at].year.period.last > day }
+
+  histories.earlier_employments_stand(history, day)
+  histories.earlier_employments_stand(later_history, day)
+}
+
+proof fn same_kind_gives_same_row(plan: Plan, before: Service, row: Row, other: Row) {
+  require is_next(plan, before, row), is_next(plan, before, other)
+  require before.percent == plan.percent_for(before.kept())
+  claim if row.year.kind == other.year.kind {
+    row.service == other.service and row.change == other.change
+  }
+
+  claim if row.year.kind == :open { other.service.percent >= row.service.percent }
+}
+
+pub proof fn frozen_shares_stand(rules: BreakRules, rows: [Row], day: Date, later: [Row], at: Int) {
+  require are_continued(rows, day, later)
+  claim if share_frozen_at(rules, rows, at) is some(share) {
+    share_frozen_at(rules, later, at) == share
+  }
+
+  claim if share_frozen_at(rules, later, at) is some(share) and share.frozen_on <= day {
+    at < rows.size and share_frozen_at(rules, rows, at) == share
+  }
+
+  if 0 <= at < rows.size {
+    prove is_continued(rows[at], day, later[at])
+    first_break = at + 1 - rows[at].service.breaks_in_a_row
+    if 0 <= first_break <= at {
+      prove is_continued(rows[first_break], day, later[first_break])
+    }
+  }
+}

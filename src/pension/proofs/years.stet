@@ -1,0 +1,86 @@
+// Lemmas about a year that follows from a history.
+part of years
+
+pub proof fn right_year_wastes_no_leave(year: Year, plan: Plan, history: History, as_of: Date) {
+  require is_right(year, plan, history, as_of)
+  claim wastes_no_leave(year, plan, history, as_of)
+
+  (worked, known) = (dated_through(as_of, history.worked), dated_through(as_of, history.leaves))
+  unfold carried_into(plan, worked, known, year.number + 1) 2
+}
+
+// Later events can add work to a year that's open, and change nothing in one that's over.
+pub proof fn year_stands(
+  plan: Plan,
+  history: History,
+  day: Date,
+  year: Year,
+  later_history: History,
+  later_day: Date,
+  later: Year,
+) {
+  require day <= later_day, histories.agree_through(day, history, later_history)
+  require is_right(year, plan, history, day), is_right(later, plan, later_history, later_day)
+  require later.number == year.number
+  claim later.period == year.period
+  claim if year.kind == :service { later.kind == :service }
+  claim if year.period.last <= day { later == year } else { year.kind is :open | :service }
+
+  start_month = plan.year_start_month
+  worked = dated_through(later_day, later_history.worked)
+  all_leaves = dated_through(later_day, later_history.leaves)
+  histories.earlier_records_stand(later_history.worked, day, later_day)
+  histories.earlier_records_stand(later_history.leaves, day, later_day)
+  prove hundredths_in(dated_through(day, worked), start_month, year.number)
+    <= hundredths_in(worked, start_month, year.number)
+  if year.period.last <= day {
+    closed_year_stands(plan, worked, all_leaves, day, year.number - 1)
+    closed_year_stands(plan, worked, all_leaves, day, year.number)
+  }
+}
+
+proof fn closed_year_stands(
+  plan: Plan,
+  worked: [DatedHours],
+  all_leaves: [DatedHours],
+  day: Date,
+  number: Int,
+) {
+  spec start_month = plan.year_start_month
+  spec known_work = dated_through(day, worked)
+  spec known_leaves = dated_through(day, all_leaves)
+
+  require every date: Date {
+    if year_of(date, start_month) <= number { date <= day }
+  }
+
+  decreases number + 2
+
+  claim hundredths_in(known_work, start_month, number) == hundredths_in(worked, start_month, number)
+  claim leaves_in(known_leaves, start_month, number) == leaves_in(all_leaves, start_month, number)
+  claim carried_into(plan, known_work, known_leaves, number + 1)
+    == carried_into(plan, worked, all_leaves, number + 1)
+
+  closed_year_keeps_leaves(all_leaves, start_month, day, number)
+  if number >= -1 {
+    closed_year_stands(plan, worked, all_leaves, day, number - 1)
+  }
+}
+
+proof fn closed_year_keeps_leaves(
+  all_leaves: [DatedHours],
+  start_month: Month,
+  day: Date,
+  number: Int,
+) {
+  require every leave in all_leaves {
+    if year_of(leave.date, start_month) == number { leave.date <= day }
+  }
+
+  claim dated_through(day, all_leaves).filter(leave => year_of(leave.date, start_month) == number)
+    == all_leaves.filter(leave => year_of(leave.date, start_month) == number)
+
+  if all_leaves.size > 0 {
+    closed_year_keeps_leaves(all_leaves[..all_leaves.size - 1], start_month, day, number)
+  }
+}
