@@ -1,10 +1,13 @@
 // The rules of entry, for claims. They ask about one day at a time, where the code in
 // participation.stet works out whole careers.
+part proofs/entry_rules
+
 import time { Date }
 import ./calendar { have_passed }
 import ./histories { Employment, History }
 import ./plans { Plan }
 import ./vesting { Row }
+import ./years
 
 // What's known of a worker on the day of a statement.
 pub spec data Facts { plan: Plan, known: History, rows: List<Row> }

@@ -1,7 +1,11 @@
 // The rules that compare one day's statement with a later day's. The history may have gained any
 // events between them, so long as they're dated after the first day. This file has only proofs.
+part proofs/over_time
+
 import time { Date }
+import ./entry_rules { Facts }
 import ./histories { History, agree_through }
+import ./participation { Participation }
 import ./plans { Plan }
 import ./statements { replay }
 import ./vesting
@@ -25,5 +29,38 @@ pub proof fn closed_years_stand(
   if replay(plan, history, day) returns earlier
       and replay(plan, later_history, later_day) returns later {
     vesting.rows_stand(plan, history, day, earlier.rows, later_history, later_day, later.rows)
+  }
+}
+
+// Once a worker has entered the plan, every later statement says that they entered on that day.
+pub proof fn entry_dates_stand(
+  plan: Plan,
+  history: History,
+  day: Date,
+  later_history: History,
+  later_day: Date,
+) {
+  require day <= later_day, agree_through(day, history, later_history)
+  claim if replay(plan, history, day) returns earlier
+      and replay(plan, later_history, later_day) returns later {
+    keeps_entries(earlier.participation, later.participation)
+  }
+
+  if replay(plan, history, day) returns earlier
+      and replay(plan, later_history, later_day) returns later {
+    facts = Facts { plan, known: history.through(day), rows: earlier.rows }
+    later_facts = Facts { plan, known: later_history.through(later_day), rows: later.rows }
+    entry_rules.facts_lead_on(facts, history, day, later_facts, later_history, later_day)
+    past_entries_stand(
+      earlier.participation, facts, day, later.participation, later_facts, later_day,
+    )
+  }
+}
+
+pub spec fn keeps_entries(earlier: Participation, later: Participation) -> Bool {
+  every entry in earlier.entries {
+    if entry.status == :entered {
+      any kept in later.entries { kept.date == entry.date and kept.status == :entered }
+    }
   }
 }

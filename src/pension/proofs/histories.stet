@@ -19,3 +19,32 @@ pub proof fn earlier_employments_stand(history: History, day: Date) {
   claim known.is_empty() == history.employments.all(job => job.hired > day)
   claim if known.first() is some(job) { job.hired == history.employments[0].hired }
 }
+
+// `known` is what a later history has of the work and the employments through a day.
+pub spec fn is_view_of(known: History, day: Date, later: History) -> Bool {
+  known.birth == later.birth
+    and known.worked == dated_through(day, later.worked)
+    and (every job in later.employments {
+      if job.hired <= day { known.employments.has(job.through(day)) }
+    })
+    and every seen in known.employments {
+      any job in later.employments { job.hired <= day and seen == job.through(day) }
+    }
+}
+
+pub proof fn earlier_view_stands(
+  history: History,
+  day: Date,
+  later_history: History,
+  later_day: Date,
+) {
+  require day <= later_day, agree_through(day, history, later_history)
+  claim is_view_of(history.through(day), day, later_history.through(later_day))
+
+  earlier_records_stand(later_history.worked, day, later_day)
+  earlier_employments_stand(later_history, day)
+  earlier_employments_stand(later_history, later_day)
+  prove every job in later_history.employments {
+    job.through(later_day).through(day) == job.through(day)
+  }
+}

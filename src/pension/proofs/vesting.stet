@@ -88,3 +88,41 @@ pub proof fn frozen_shares_stand(rules: BreakRules, rows: [Row], day: Date, late
     }
   }
 }
+
+// Only a break erases, and only a year that's over is a break.
+pub proof fn breaks_are_over(plan: Plan, history: History, day: Date, rows: [Row]) {
+  require is_replay(plan, history, day, rows)
+  claim every row in rows {
+    if row.change is some(:erased(_)) { row.year.kind == :break_in_service }
+  }
+
+  claim every row in rows {
+    if row.year.kind == :break_in_service { row.year.period.last <= day }
+  }
+
+  claim every row in rows { years.is_right(row.year, plan, history, day) }
+}
+
+pub proof fn open_year_ends_first(
+  plan: Plan,
+  history: History,
+  day: Date,
+  rows: [Row],
+  later_history: History,
+  later_day: Date,
+  later: [Row],
+) {
+  require is_replay(plan, history, day, rows), is_replay(plan, later_history, later_day, later)
+  claim every row in rows {
+    every other in later { not (day < other.year.period.last < row.year.period.last) }
+  }
+
+  prove every row in rows {
+    row.year.period.first <= day
+      and calendar.is_plan_year(row.year.period, row.year.number, plan.year_start_month)
+  }
+
+  prove every row in later {
+    calendar.is_plan_year(row.year.period, row.year.number, plan.year_start_month)
+  }
+}

@@ -84,3 +84,23 @@ proof fn closed_year_keeps_leaves(
     closed_year_keeps_leaves(all_leaves[..all_leaves.size - 1], start_month, day, number)
   }
 }
+
+// A year has at least the hours of any run of its days.
+pub proof fn year_has_hours_between(
+  year: Year,
+  plan: Plan,
+  history: History,
+  as_of: Date,
+  day: Date,
+  first: Date,
+  last: Date,
+) {
+  require is_right(year, plan, history, as_of), year.period.first <= first, day <= year.period.last
+
+  spec known = dated_through(day, dated_through(as_of, history.worked))
+  claim known.filter(record => first <= record.date <= last).sum(record => record.hours.units)
+    <= year.worked.units
+
+  prove known.filter(record => first <= record.date <= last).sum(record => record.hours.units)
+    <= hundredths_in(known, plan.year_start_month, year.number)
+}

@@ -1,0 +1,333 @@
+// Lemmas that compare what the rules of entry give on two days.
+part of entry_rules
+
+// How the facts on one day are related to those on a later day.
+pub spec fn Facts.lead_to(self, today: Date, later: Facts) -> Bool {
+  @plan == later.plan
+    and histories.is_view_of(@known, today, later.known)
+    and vesting.are_continued(@rows, today, later.rows)
+    and (every row in @rows {
+      if erases(@plan, row) { row.year.period.last <= today }
+    })
+    and (every row in @rows {
+      every other in later.rows { not (today < other.year.period.last < row.year.period.last) }
+    })
+    and @first_years_last(today, later)
+}
+
+// No erasure cuts short twelve months from a hire that already have their hours.
+spec fn Facts.first_years_last(self, today: Date, later: Facts) -> Bool {
+  opaque
+  every job in @known.employments {
+    every row in later.rows {
+      if erases(@plan, row) and first_year_end(@plan, @known, job.hired) is some(end) {
+        not (today < row.year.period.last < end)
+      }
+    }
+  }
+}
+
+pub proof fn facts_lead_on(
+  facts: Facts,
+  history: History,
+  today: Date,
+  later: Facts,
+  later_history: History,
+  later_day: Date,
+) {
+  spec plan = facts.plan
+
+  require later.plan == plan,
+    today <= later_day,
+    histories.agree_through(today, history, later_history)
+  require facts.known == history.through(today), later.known == later_history.through(later_day)
+  require vesting.is_replay(plan, history, today, facts.rows),
+    vesting.is_replay(plan, later_history, later_day, later.rows)
+
+  claim facts.lead_to(today, later)
+
+  histories.earlier_view_stands(history, today, later_history, later_day)
+  vesting.rows_stand(plan, history, today, facts.rows, later_history, later_day, later.rows)
+  vesting.breaks_are_over(plan, history, today, facts.rows)
+  vesting.breaks_are_over(plan, later_history, later_day, later.rows)
+
+  vesting.open_year_ends_first(
+    plan, history, today, facts.rows, later_history, later_day, later.rows,
+  )
+
+  // Those hours would all be in the year of the erasure, which then couldn't be a break.
+  prove every job in facts.known.employments {
+    every row in later.rows {
+      if erases(plan, row) and first_year_end(plan, facts.known, job.hired) is some(end) {
+        not (today < row.year.period.last < end)
+      }
+    }
+  } by {
+    first_year_prevents_break(
+      plan, facts.known, today, later_history, later_day, job.hired, row.year,
+    )
+  }
+}
+
+proof fn first_year_prevents_break(
+  plan: Plan,
+  known: History,
+  today: Date,
+  history: History,
+  as_of: Date,
+  hired: Date,
+  year: years.Year,
+) {
+  require years.is_right(year, plan, history, as_of)
+  require known.worked
+    == histories.dated_through(today, histories.dated_through(as_of, history.worked))
+  claim if first_year_end(plan, known, hired) is some(end) and today < year.period.last < end {
+    year.kind == :service
+  }
+
+  if first_year_end(plan, known, hired) is some(end) and today < year.period.last < end {
+    prove hundredths_between(known, hired, end) >= plan.hours.service_at_least.units
+    years.year_has_hours_between(year, plan, history, as_of, today, hired, end)
+  }
+}
+
+// A later statement finds no new entry on a day that has passed, and holds or drops none that was
+// made.
+pub proof fn past_entry_stands(facts: Facts, today: Date, later: Facts, day: Date) {
+  require facts.lead_to(today, later), day <= today
+  claim if later.has_entry(day) { facts.has_entry(day) }
+  claim if facts.has_entry(day) and not facts.is_held(day) {
+    later.has_entry(day) and not later.is_held(day)
+  }
+
+  past_day_enters_alike(facts, today, later, day)
+  past_hold_only_ends(facts, today, later, day)
+  prove if facts.is_erased_from(day) { later.is_erased_from(day) }
+}
+
+proof fn erasure_stands(facts: Facts, today: Date, later: Facts, day: Date?) {
+  require facts.lead_to(today, later)
+  require every row in later.rows {
+    not (erases(facts.plan, row) and is_between(today, row.year.period.last, day))
+  }
+
+  claim later.erased_before(day) == facts.erased_before(day)
+
+  closed_rows_are_shared(facts.rows, today, later.rows)
+}
+
+proof fn closed_rows_are_shared(rows: [Row], today: Date, later: [Row]) {
+  require vesting.are_continued(rows, today, later)
+  claim every row in rows {
+    if row.year.period.last <= today { later.has(row) }
+  }
+
+  claim every row in later {
+    if row.year.period.last <= today { rows.has(row) }
+  }
+}
+
+proof fn past_day_enters_alike(facts: Facts, today: Date, later: Facts, day: Date) {
+  require facts.lead_to(today, later), day <= today
+  claim later.enters_on(day) == facts.enters_on(day)
+
+  erasure_stands(facts, today, later, day)
+  after = facts.erased_before(day)
+  prove every date: Date {
+    if date <= today { later.admits(after, date) == facts.admits(after, date) }
+  } by {
+    past_day_admits_alike(facts, today, later, after, date)
+  }
+
+  prove histories.is_employed_on(later.known.employments, day)
+    == histories.is_employed_on(facts.known.employments, day)
+  prove (any job in later.known.employments { job.hired == day })
+    == (any job in facts.known.employments { job.hired == day })
+}
+
+proof fn past_day_admits_alike(facts: Facts, today: Date, later: Facts, after: Date?, day: Date) {
+  require facts.lead_to(today, later), day <= today, is_between(after, today, none)
+  claim later.admits(after, day) == facts.admits(after, day)
+
+  first_hire_stands(facts, today, later, after)
+  if facts.first_hire(after) is some(hired) {
+    first_year_stands(facts.plan, facts.known, today, later.known, hired)
+    past_years_count_alike(facts.rows, today, later.rows, hired, after, day)
+    prove later.years_served(hired, after, day) == facts.years_served(hired, after, day)
+  }
+}
+
+proof fn first_hire_stands(facts: Facts, today: Date, later: Facts, after: Date?) {
+  require histories.is_view_of(facts.known, today, later.known), is_between(after, today, none)
+  claim facts.first_hire(after)
+    == if later.first_hire(after) is some(hired) and hired <= today { hired } else { none }
+
+  prove every job in later.known.employments {
+    lasts_past(job.through(today), after) == lasts_past(job, after)
+  }
+}
+
+proof fn first_year_stands(plan: Plan, known: History, today: Date, later: History, hired: Date) {
+  require known.worked == histories.dated_through(today, later.worked)
+  claim if first_year_end(plan, known, hired) is some(end) {
+    first_year_end(plan, later, hired) == end
+  }
+
+  claim if first_year_end(plan, later, hired) is some(end) and end <= today {
+    first_year_end(plan, known, hired) == end
+  }
+
+  if calendar.twelve_months_from(hired) returns period {
+    hours_only_grow(later.worked, today, hired, period.last)
+  }
+}
+
+proof fn hours_only_grow(worked: [histories.DatedHours], today: Date, first: Date, last: Date) {
+  spec known = histories.dated_through(today, worked)
+    .filter(record => first <= record.date <= last)
+    .sum(record => record.hours.units)
+  spec all = worked.filter(record => first <= record.date <= last).sum(record => record.hours.units)
+  claim if last <= today { known == all } else { known <= all }
+
+  if worked.size > 0 {
+    hours_only_grow(worked[..worked.size - 1], today, first, last)
+  }
+}
+
+proof fn past_years_count_alike(
+  rows: [Row],
+  today: Date,
+  later: [Row],
+  hired: Date,
+  after: Date?,
+  day: Date,
+) {
+  require vesting.are_continued(rows, today, later), day <= today
+  claim later.count(row => is_later_year(row, hired, after, day))
+    == rows.count(row => is_later_year(row, hired, after, day))
+
+  prove every at, row in rows { vesting.is_continued(row, today, later[at]) }
+
+  rows_count_alike(rows, later, hired, after, day)
+}
+
+proof fn rows_count_alike(rows: [Row], later: [Row], hired: Date, after: Date?, before: Date?) {
+  require rows.size <= later.size
+  require every at, row in later {
+    is_later_year(row, hired, after, before)
+      == (at < rows.size and is_later_year(rows[at], hired, after, before))
+  }
+
+  decreases later.size
+  claim later.count(row => is_later_year(row, hired, after, before))
+    == rows.count(row => is_later_year(row, hired, after, before))
+
+  if later.size > 0 {
+    rows_count_alike(
+      rows[..min(rows.size, later.size - 1)],
+      later[..later.size - 1],
+      hired,
+      after,
+      before,
+    )
+  }
+}
+
+// A hold on a past day can end, though not once its service has been erased. None begins.
+proof fn past_hold_only_ends(facts: Facts, today: Date, later: Facts, day: Date) {
+  require facts.lead_to(today, later), day <= today
+  claim if later.is_held(day) { facts.is_held(day) }
+  claim if facts.is_held(day) and facts.is_erased_from(day) { later.is_held(day) }
+
+  erasure_stands(facts, today, later, day)
+  closed_rows_are_shared(facts.rows, today, later.rows)
+  after = facts.erased_before(day)
+  prove every since: Date {
+    if facts.has_served_since(since, after) { later.has_served_since(since, after) }
+  } by {
+    service_stands(facts, today, later, after, since)
+  }
+
+  if facts.is_erased_from(day) {
+    prove every since: Date {
+      if later.has_served_since(since, after) { facts.has_served_since(since, after) }
+    } by {
+      erased_career_gains_no_service(facts, today, later, day, since)
+    }
+  }
+}
+
+proof fn service_stands(facts: Facts, today: Date, later: Facts, after: Date?, since: Date) {
+  require facts.lead_to(today, later), is_between(after, today, none)
+  claim if facts.has_served_since(since, after) { later.has_served_since(since, after) }
+
+  prove every end: Date {
+    if facts.is_service_end(end, after) {
+      later.is_service_end(end, after) and later.erased_before(end) == facts.erased_before(end)
+    }
+  } by {
+    service_end_stands(facts, today, later, after, end)
+    no_erasure_before_service_ends(facts, today, later, after, end)
+    erasure_stands(facts, today, later, end)
+  }
+}
+
+proof fn no_erasure_before_service_ends(
+  facts: Facts,
+  today: Date,
+  later: Facts,
+  after: Date?,
+  end: Date,
+) {
+  require facts.lead_to(today, later), facts.is_service_end(end, after)
+  claim every row in later.rows {
+    not (erases(facts.plan, row) and today < row.year.period.last < end)
+  }
+}
+
+proof fn service_end_stands(facts: Facts, today: Date, later: Facts, after: Date?, end: Date) {
+  require facts.lead_to(today, later), is_between(after, today, none)
+  claim if facts.is_service_end(end, after) { later.is_service_end(end, after) }
+  claim if later.is_service_end(end, after) and end <= today { facts.is_service_end(end, after) }
+
+  closed_rows_are_shared(facts.rows, today, later.rows)
+  prove every job in later.known.employments {
+    lasts_past(job.through(today), after) == lasts_past(job, after)
+  }
+
+  if facts.known.employments.first_where(
+    job => lasts_past(job, after) and first_year_end(facts.plan, facts.known, job.hired) == end
+  ) is some(job) {
+    first_year_stands(facts.plan, facts.known, today, later.known, job.hired)
+  }
+
+  if later.known.employments.first_where(
+    job => lasts_past(job, after) and first_year_end(facts.plan, later.known, job.hired) == end
+  ) is some(job) {
+    first_year_stands(facts.plan, facts.known, today, later.known, job.hired)
+  }
+}
+
+proof fn erased_career_gains_no_service(
+  facts: Facts,
+  today: Date,
+  later: Facts,
+  day: Date,
+  since: Date,
+) {
+  require facts.lead_to(today, later), day <= today, facts.is_erased_from(day)
+
+  spec after = facts.erased_before(day)
+  claim if later.has_served_since(since, after) { facts.has_served_since(since, after) }
+
+  closed_rows_are_shared(facts.rows, today, later.rows)
+  prove every end: Date {
+    if later.is_service_end(end, after) and later.erased_before(end) == after {
+      facts.is_service_end(end, after) and facts.erased_before(end) == after
+    }
+  } by {
+    prove end <= today
+    service_end_stands(facts, today, later, after, end)
+    erasure_stands(facts, today, later, end)
+  }
+}
