@@ -7,8 +7,37 @@ import ./entry_rules { Facts }
 import ./histories { History, agree_through }
 import ./participation { Participation }
 import ./plans { Plan }
-import ./statements { replay }
+import ./statements { Statement, replay }
 import ./vesting
+
+// A percentage that a worker already owns never falls, whichever day's pension it's of, and whether
+// or not that has been frozen.
+pub proof fn owned_percentages_never_fall(
+  plan: Plan,
+  history: History,
+  day: Date,
+  later_history: History,
+  later_day: Date,
+  earned_on: Date,
+) {
+  require day <= later_day, agree_through(day, history, later_history)
+  claim if replay(plan, history, day) returns earlier
+      and replay(plan, later_history, later_day) returns later {
+    earlier.service.percent <= later.service.percent
+      and earlier.percent_owned(earned_on) <= later.percent_owned(earned_on)
+  }
+
+  if replay(plan, history, day) returns earlier
+      and replay(plan, later_history, later_day) returns later {
+    facts = Facts { plan, known: history.through(day), rows: earlier.rows }
+    later_facts = Facts { plan, known: later_history.through(later_day), rows: later.rows }
+    entry_rules.facts_lead_on(facts, history, day, later_facts, later_history, later_day)
+    past_entries_stand(
+      earlier.participation, facts, day, later.participation, later_facts, later_day,
+    )
+    no_share_takes_back(plan, earlier, day, later, earned_on)
+  }
+}
 
 // No later statement changes a year that's over.
 pub proof fn closed_years_stand(

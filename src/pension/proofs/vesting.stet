@@ -4,6 +4,7 @@ part of vesting
 // The later rows keep each year that was over by this day, and each year of service.
 pub spec fn are_continued(rows: [Row], day: Date, later: [Row]) -> Bool {
   rows.size <= later.size
+    and (every at in 0..rows.size - 1 { later[at].year.period.last <= day })
     and (every at in rows.size..later.size { later[at].year.period.last > day })
     and every at, row in rows { is_continued(row, day, later[at]) }
 }
@@ -124,5 +125,27 @@ pub proof fn open_year_ends_first(
 
   prove every row in later {
     calendar.is_plan_year(row.year.period, row.year.number, plan.year_start_month)
+  }
+}
+
+pub proof fn share_is_of_its_row(plan: Plan, rows: [Row], at: Int) {
+  require are_plan_years(plan, rows), 0 <= at < rows.size
+  claim if share_frozen_at(plan.breaks, rows, at) is some(share) {
+    share.earned_before <= share.frozen_on
+      and share.frozen_on == rows[at].year.period.last
+      and share.percent == rows[at].service.percent
+  }
+}
+
+pub proof fn later_rows_own_as_much(plan: Plan, rows: [Row], day: Date, later: [Row]) {
+  require are_continued(rows, day, later), never_falls(later), follows_rules(plan, later)
+
+  spec owned = (rows.last()?.service else Service.new(plan)).percent
+  claim every at, row in later {
+    if at >= rows.size - 1 { owned <= row.service.percent }
+  }
+
+  if rows.size > 0 {
+    prove is_continued(rows[rows.size - 1], day, later[rows.size - 1])
   }
 }
