@@ -1,10 +1,12 @@
 // Forecasts what would happen to a worker who worked no more hours.
+part proofs/absences
+
 import time { Date }
 import ./calendar
 import ./histories { History }
 import ./participation { Participation }
 import ./plans { Plan }
-import ./vesting { Service }
+import ./vesting { Row, Service }
 
 // Each date is the last day of a plan year. It's none if that wouldn't happen, or already has.
 pub data Forecast {
@@ -26,34 +28,133 @@ pub fn forecast(
   service: Service,
   member: Participation,
 ) -> Forecast {
-  rows = vesting.rows_through(plan, known, horizon(plan, as_of, service))
+  claim if succeeds { result.is_right(plan, known, as_of, service, member) }
+
+  last_day = horizon(plan, as_of, service)
+  rows = vesting.rows_through(plan, known, last_day)
 
   var found = Forecast {}
-  for row in rows {
+  for at, row in rows {
+    invariant found.frozen_on is none
+    invariant every done in rows[..at] {
+      if done.year.period.last > as_of and erases_something(done, member) {
+        is_by(found.erased_on, done.year.period.last)
+      }
+    }
+
+    invariant if found.erased_on is some(date) {
+      date > as_of and any done in rows {
+        done.year.period.last == date and erases_something(done, member)
+      }
+    }
+
     day = row.year.period.last
     if day <= as_of { continue }
-    if row.year.kind == :break_in_service and found.break_on is none { found.break_on = day }
-    if row.change is some(:suspended(_)) { found.suspended_on = day }
+    if row.year.kind == :break_in_service { keep_earliest(edit found.break_on, day) }
+    if row.change is some(:suspended(_)) { keep_earliest(edit found.suspended_on, day) }
     if row.change is some(:erased(lost)) and (lost > 0 or member.years > 0) {
-      found.erased_on = day
+      keep_earliest(edit found.erased_on, day)
     }
   }
 
-  for share in vesting.frozen_shares(plan.breaks, rows) {
+  shares = vesting.frozen_shares(plan.breaks, rows)
+  for at, share in shares {
+    invariant every done in shares[..at] {
+      if done.frozen_on > as_of and member.began_before(done.earned_before) {
+        is_by(found.erased_on, done.frozen_on) or is_by(found.frozen_on, done.frozen_on)
+      }
+    }
+
+    invariant if found.frozen_on is some(date) {
+      date > as_of and any done in shares {
+        done.frozen_on == date and member.began_before(done.earned_before)
+      }
+    }
+
     // An erasure drops the held entries, and with them any pension that they would have earned.
     is_erased = found.erased_on is some(day) and day <= share.frozen_on
     has_pension = member.entries.any(
       entry => entry.date < share.earned_before and not (is_erased and entry.status == :held)
     )
-    if share.frozen_on > as_of and has_pension { found.frozen_on = share.frozen_on }
+    if share.frozen_on > as_of and has_pension {
+      keep_earliest(edit found.frozen_on, share.frozen_on)
+    }
+  }
+
+  prove every day: Date {
+    is_by(found.costly_on(), day) == (is_by(found.erased_on, day) or is_by(found.frozen_on, day))
+  }
+
+  prove every day: Date {
+    is_by(found.costly_on(), day) == has_cost(plan, rows, member, as_of, day)
   }
 
   found
 }
 
+fn keep_earliest(edit earliest: Date?, day: Date) { earliest = min(earliest else day, day) }
+
+// The costly date is the first on which there's a cost, in rows that go far enough to show any.
+pub spec fn Forecast.is_right(
+  self,
+  plan: Plan,
+  known: History,
+  as_of: Date,
+  service: Service,
+  member: Participation,
+) -> Bool {
+  any last_day: Date {
+    any rows: List<Row> {
+      is_far_enough(plan, as_of, service, last_day)
+        and vesting.is_replay(plan, known, last_day, rows)
+        and every day: Date {
+          is_by(@costly_on(), day) == has_cost(plan, rows, member, as_of, day)
+        }
+    }
+  }
+}
+
+pub spec fn is_by(date: Date?, day: Date) -> Bool { date is some(known) and known <= day }
+
+// Says whether the rows erase or freeze anything after `as_of`, and by a later day.
+pub spec fn has_cost(
+  plan: Plan,
+  rows: [Row],
+  member: Participation,
+  as_of: Date,
+  day: Date,
+) -> Bool {
+  (any row in rows {
+    as_of < row.year.period.last <= day and erases_something(row, member)
+  })
+    or any at in 0..rows.size {
+      vesting.share_frozen_at(plan.breaks, rows, at) is some(share)
+        and as_of < share.frozen_on <= day
+        and member.began_before(share.earned_before)
+    }
+}
+
+pub spec fn erases_something(row: Row, member: Participation) -> Bool {
+  row.change is some(:erased(lost)) and (lost > 0 or member.years > 0)
+}
+
+spec fn is_far_enough(plan: Plan, as_of: Date, service: Service, last_day: Date) -> Bool {
+  start_month = plan.year_start_month
+  breaks = calendar.year_of(last_day, start_month) - calendar.year_of(as_of, start_month) - 1
+  breaks >= (plan.breaks.freeze_after else 0)
+    and (if plan.breaks.erase_after is some(needed) { breaks >= max(needed, service.kept()) })
+    and every day: Date {
+      if calendar.year_of(day, start_month) <= calendar.year_of(last_day, start_month) {
+        day <= last_day
+      }
+    }
+}
+
 // Returns a day by which every break rule has run its course. This year may not be a break, and
 // leave may protect the next, but all later years are breaks.
 fn horizon(plan: Plan, as_of: Date, service: Service) -> Date {
+  claim if succeeds { is_far_enough(plan, as_of, service, result) }
+
   to_erase = plan.breaks.erase_after.map(needed => max(needed, service.kept())) else 1
   to_freeze = plan.breaks.freeze_after else 1
   next_year = calendar.year_of(as_of, plan.year_start_month) + 1

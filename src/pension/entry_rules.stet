@@ -113,6 +113,13 @@ pub spec fn Facts.years_served(self, hired: Date, after: Date?, before: Date?) -
     + @rows.count(row => is_later_year(row, hired, after, before))
 }
 
+// The years since the latest erasure that count toward entry, up to as many as it needs.
+pub spec fn Facts.years_toward_entry(self) -> Int {
+  after = @erased_before(none)
+  hired = @first_hire(after) else return 0
+  min(@years_served(hired, after, none), @plan.entry.years)
+}
+
 pub spec fn is_later_year(row: Row, hired: Date, after: Date?, before: Date?) -> Bool {
   period = row.year.period
   row.year.kind == :service and period.first > hired and is_between(after, period.last, before)

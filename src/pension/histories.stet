@@ -211,6 +211,13 @@ pub spec fn Employment.through(self, day: Date) -> Employment {
   }
 }
 
+// The history has no event after a day.
+pub spec fn History.ends_by(self, day: Date) -> Bool {
+  (every job in @employments { job.hired <= day and (job.terminated else day) <= day })
+    and (every record in @worked { record.date <= day })
+    and every leave in @leaves { leave.date <= day }
+}
+
 // Two histories have the same events through a day, whatever comes after it.
 pub spec fn agree_through(day: Date, a: History, b: History) -> Bool {
   a.birth == b.birth

@@ -3,6 +3,7 @@
 part proofs/over_time
 
 import time { Date }
+import ./absences
 import ./entry_rules { Facts }
 import ./histories { History, agree_through }
 import ./participation { Participation }
@@ -92,4 +93,50 @@ pub spec fn keeps_entries(earlier: Participation, later: Participation) -> Bool 
       any kept in later.entries { kept.date == entry.date and kept.status == :entered }
     }
   }
+}
+
+// A worker who has no more events loses nothing for good before the costly date that they were
+// told, or ever, if they were told none. From that date on, they have lost something.
+pub proof fn costly_date_comes_true(plan: Plan, history: History, day: Date, later_day: Date) {
+  spec away = history.through(day)
+
+  require day <= later_day
+
+  claim if replay(plan, history, day) returns told and replay(plan, away, later_day) returns later {
+    loses_nothing(told, later)
+      == (if told.absence.costly_on() is some(costly_on) { later_day < costly_on })
+  }
+
+  if replay(plan, history, day) returns told and replay(plan, away, later_day) returns later {
+    histories.view_ends_by_its_day(history, day)
+    histories.ended_history_stands(away, day)
+    histories.ended_history_stands(away, later_day)
+    vesting.later_events_change_no_row(plan, history, day, told.rows, away)
+    absences.forecast_comes_true(
+      told.absence, plan, away, day, told.rows, told.participation, later_day, later.rows,
+    )
+    only_a_cost_is_a_loss(plan, away, day, told, later_day, later)
+  }
+}
+
+// The years that aren't erased, the entries' dates and the percentages are all as they were. A
+// suspension or a hold doesn't count, since coming back undoes it.
+pub spec fn loses_nothing(earlier: Statement, later: Statement) -> Bool {
+  keeps_service(earlier, later) and keeps_shares(earlier, later)
+}
+
+spec fn keeps_service(earlier: Statement, later: Statement) -> Bool {
+  later.service.kept() == earlier.service.kept()
+    and later.participation.years == earlier.participation.years
+    and every day: Date {
+      later.participation.has_entry(day) == earlier.participation.has_entry(day)
+    }
+}
+
+spec fn keeps_shares(earlier: Statement, later: Statement) -> Bool {
+  (every share in later.frozen { earlier.frozen.has(share) })
+    and (every share in earlier.frozen { later.frozen.has(share) })
+    and every earned_on: Date {
+      later.percent_owned(earned_on) == earlier.percent_owned(earned_on)
+    }
 }

@@ -53,16 +53,11 @@ pub spec fn Participation.is_right(self, facts: Facts, as_of: Date) -> Bool {
     and (every day: Date {
       if facts.has_entry(day) { @has_entry(day) }
     })
-    and @has_right_years(facts, facts.erased_before(none))
+    and @years == facts.years_toward_entry()
 }
 
 pub spec fn Participation.has_entry(self, day: Date) -> Bool {
   any entry in @entries { entry.date == day }
-}
-
-spec fn Participation.has_right_years(self, facts: Facts, after: Date?) -> Bool {
-  hired = facts.first_hire(after) else return @years == 0
-  @years == min(facts.years_served(hired, after, none), facts.plan.entry.years)
 }
 
 spec fn Entry.is_right(self, facts: Facts, as_of: Date) -> Bool {

@@ -80,9 +80,7 @@ pub fn replay(plan: Plan, history: History, as_of: Date) -> Statement {
     every row in result.rows { vesting.obeys_plan(plan.breaks, row) }
   }
 
-  claim if succeeds {
-    result.service == (result.rows.last()?.service else Service.new(plan))
-  }
+  claim if succeeds { result.service == vesting.latest_service(plan, result.rows) }
 
   // Together, these leave only one choice of rows.
   claim if succeeds { vesting.is_replay(plan, history, as_of, result.rows) }
@@ -108,6 +106,17 @@ pub fn replay(plan: Plan, history: History, as_of: Date) -> Statement {
         entry.date <= as_of and histories.is_employed_on(history.employments, entry.date)
       }
     }
+  }
+
+  // over_time.stet proves from this that the costly date comes true.
+  claim if succeeds {
+    result.absence.is_right(
+      plan,
+      history.through(as_of),
+      as_of,
+      result.service,
+      result.participation,
+    )
   }
 
   rows = vesting.rows_through(plan, history, as_of)

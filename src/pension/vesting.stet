@@ -102,6 +102,10 @@ pub spec fn is_fair(plan: Plan, rows: [Row]) -> Bool {
   }
 }
 
+pub spec fn latest_service(plan: Plan, rows: [Row]) -> Service {
+  service_before(plan, rows, rows.size)
+}
+
 spec fn service_before(plan: Plan, rows: [Row], at: Int) -> Service {
   if 0 < at <= rows.size { rows[at - 1].service } else { Service.new(plan) }
 }

@@ -113,18 +113,7 @@ proof fn erasure_stands(facts: Facts, today: Date, later: Facts, day: Date?) {
 
   claim later.erased_before(day) == facts.erased_before(day)
 
-  closed_rows_are_shared(facts.rows, today, later.rows)
-}
-
-proof fn closed_rows_are_shared(rows: [Row], today: Date, later: [Row]) {
-  require vesting.are_continued(rows, today, later)
-  claim every row in rows {
-    if row.year.period.last <= today { later.has(row) }
-  }
-
-  claim every row in later {
-    if row.year.period.last <= today { rows.has(row) }
-  }
+  vesting.closed_rows_are_shared(facts.rows, today, later.rows)
 }
 
 proof fn past_day_enters_alike(facts: Facts, today: Date, later: Facts, day: Date) {
@@ -240,7 +229,7 @@ proof fn past_hold_only_ends(facts: Facts, today: Date, later: Facts, day: Date)
   claim if facts.is_held(day) and facts.is_erased_from(day) { later.is_held(day) }
 
   erasure_stands(facts, today, later, day)
-  closed_rows_are_shared(facts.rows, today, later.rows)
+  vesting.closed_rows_are_shared(facts.rows, today, later.rows)
   after = facts.erased_before(day)
   prove every since: Date {
     if facts.has_served_since(since, after) { later.has_served_since(since, after) }
@@ -290,7 +279,7 @@ proof fn service_end_stands(facts: Facts, today: Date, later: Facts, after: Date
   claim if facts.is_service_end(end, after) { later.is_service_end(end, after) }
   claim if later.is_service_end(end, after) and end <= today { facts.is_service_end(end, after) }
 
-  closed_rows_are_shared(facts.rows, today, later.rows)
+  vesting.closed_rows_are_shared(facts.rows, today, later.rows)
   prove every job in later.known.employments {
     lasts_past(job.through(today), after) == lasts_past(job, after)
   }
@@ -320,7 +309,7 @@ proof fn erased_career_gains_no_service(
   spec after = facts.erased_before(day)
   claim if later.has_served_since(since, after) { facts.has_served_since(since, after) }
 
-  closed_rows_are_shared(facts.rows, today, later.rows)
+  vesting.closed_rows_are_shared(facts.rows, today, later.rows)
   prove every end: Date {
     if later.is_service_end(end, after) and later.erased_before(end) == after {
       facts.is_service_end(end, after) and facts.erased_before(end) == after
@@ -329,5 +318,104 @@ proof fn erased_career_gains_no_service(
     prove end <= today
     service_end_stands(facts, today, later, after, end)
     erasure_stands(facts, today, later, end)
+  }
+}
+
+spec fn Facts.stay_away(self, today: Date, later: Facts) -> Bool {
+  @lead_to(today, later) and later.known == @known and vesting.have_same_service(@rows, later.rows)
+}
+
+// A worker who stays away keeps their entries, until an erasure takes years that count toward one.
+pub proof fn absence_keeps_entries(facts: Facts, today: Date, later: Facts) {
+  require facts.stay_away(today, later)
+
+  spec is_erased = any row in later.rows {
+    erases(facts.plan, row) and row.year.period.last > today
+  }
+
+  claim later.years_toward_entry() == if is_erased { 0 } else { facts.years_toward_entry() } by {
+    absence_counts_alike(facts, today, later, later.erased_before(none), none)
+    if not is_erased { erasure_stands(facts, today, later, none) }
+  }
+
+  claim every day: Date {
+    if not is_erased or facts.years_toward_entry() == 0 {
+      later.has_entry(day) == facts.has_entry(day)
+    }
+  } by {
+    if facts.is_erased_from(day) {
+      past_day_enters_alike(facts, today, later, day)
+      past_hold_only_ends(facts, today, later, day)
+      prove later.is_erased_from(day)
+    } else {
+      absence_enters_alike(facts, today, later, day)
+      if not is_erased {
+        erasure_stands(facts, today, later, day)
+        vesting.closed_rows_are_shared(facts.rows, today, later.rows)
+        prove not later.is_erased_from(day)
+      } else {
+        no_entry_without_years(facts, day)
+      }
+    }
+  }
+}
+
+proof fn no_entry_without_years(facts: Facts, day: Date) {
+  require facts.plan.entry.needs_service(),
+    facts.years_toward_entry() == 0,
+    not facts.is_erased_from(day)
+  claim not facts.enters_on(day)
+
+  after = facts.erased_before(day)
+  prove after == facts.erased_before(none)
+  prove every date: Date { not facts.admits(after, date) } by {
+    if facts.first_hire(after) is some(hired) {
+      prove facts.years_served(hired, after, date) <= facts.years_served(hired, after, none)
+    }
+  }
+}
+
+proof fn absence_enters_alike(facts: Facts, today: Date, later: Facts, day: Date) {
+  require facts.stay_away(today, later)
+
+  spec after = later.erased_before(day)
+  claim later.enters_on(day) == (facts.enters_on(day) and after == facts.erased_before(day))
+
+  is_new = after is some(erased_on) and erased_on > today
+  prove every date: Date {
+    later.admits(after, date) == (facts.admits(after, date) and not is_new)
+  } by {
+    absence_counts_alike(facts, today, later, after, date)
+  }
+
+  if not is_new { erasure_stands(facts, today, later, day) }
+}
+
+proof fn absence_counts_alike(
+  facts: Facts,
+  today: Date,
+  later: Facts,
+  after: Date?,
+  before: Date?,
+) {
+  require facts.stay_away(today, later)
+  require if after is some(day) {
+    any row in later.rows { erases(facts.plan, row) and row.year.period.last == day }
+  }
+
+  claim later.first_hire(after) == facts.first_hire(after)
+  claim if facts.first_hire(after) is some(hired) {
+    served = facts.years_served(hired, after, before)
+    later.years_served(hired, after, before) == served
+      and (served == 0 or (after else today) <= today)
+  }
+
+  if facts.first_hire(after) is some(hired) {
+    prove every at, row in facts.rows { vesting.is_continued(row, today, later.rows[at]) }
+    rows_count_alike(facts.rows, later.rows, hired, after, before)
+    if after is some(day) and day > today {
+      prove every row in facts.rows { not is_later_year(row, hired, after, before) }
+      prove if first_year_end(facts.plan, facts.known, hired) is some(end) { end <= day }
+    }
   }
 }

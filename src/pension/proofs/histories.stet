@@ -48,3 +48,17 @@ pub proof fn earlier_view_stands(
     job.through(later_day).through(day) == job.through(day)
   }
 }
+
+pub proof fn view_ends_by_its_day(history: History, day: Date) {
+  claim history.through(day).ends_by(day)
+
+  earlier_employments_stand(history, day)
+}
+
+pub proof fn ended_history_stands(history: History, day: Date) {
+  require history.ends_by(day)
+  claim employments_through(day, history) == history.employments
+  claim dated_through(day, history.worked) == history.worked
+  claim dated_through(day, history.leaves) == history.leaves
+  claim history.through(day) == history
+}

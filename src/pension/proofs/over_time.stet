@@ -40,8 +40,8 @@ proof fn no_share_takes_back(
     vesting.never_falls(later.rows),
     vesting.follows_rules(plan, later.rows)
   require vesting.are_plan_years(plan, later.rows)
-  require earlier.service == (earlier.rows.last()?.service else vesting.Service.new(plan))
-  require later.service == (later.rows.last()?.service else vesting.Service.new(plan))
+  require earlier.service == vesting.latest_service(plan, earlier.rows)
+  require later.service == vesting.latest_service(plan, later.rows)
   require earlier.has_right_shares(plan), earlier.owns_least_share()
   require later.has_right_shares(plan), later.owns_least_share()
   require every entry in later.participation.entries {
@@ -63,6 +63,125 @@ proof fn no_share_takes_back(
       vesting.frozen_shares_stand(plan.breaks, earlier.rows, day, later.rows, at)
       vesting.share_is_of_its_row(plan, later.rows, at)
       prove if share.frozen_on <= day { earlier.participation.began_before(share.earned_before) }
+    }
+  }
+}
+
+// What `replay` claims of its statement, for a history that has no later events.
+spec fn is_statement(plan: Plan, known: History, day: Date, statement: Statement) -> Bool {
+  vesting.is_replay(plan, known, day, statement.rows)
+    and statement.service == vesting.latest_service(plan, statement.rows)
+    and statement.service.percent == plan.percent_for(statement.service.kept())
+    and statement.participation.is_right(Facts { plan, known, rows: statement.rows }, day)
+    and statement.has_right_shares(plan)
+    and statement.owns_least_share()
+}
+
+spec fn erases_something(told: Statement, day: Date, later: Statement) -> Bool {
+  any row in later.rows {
+    day < row.year.period.last and absences.erases_something(row, told.participation)
+  }
+}
+
+proof fn only_a_cost_is_a_loss(
+  plan: Plan,
+  away: History,
+  day: Date,
+  told: Statement,
+  later_day: Date,
+  later: Statement,
+) {
+  require day <= later_day,
+    away.ends_by(day),
+    is_statement(plan, away, day, told),
+    is_statement(plan, away, later_day, later)
+  claim loses_nothing(told, later)
+    == not absences.has_cost(plan, later.rows, told.participation, day, later_day)
+
+  only_erasure_loses_service(plan, away, day, told, later_day, later)
+  vesting.breaks_are_over(plan, away, later_day, later.rows)
+  if keeps_service(told, later) {
+    vesting.rows_stand(plan, away, day, told.rows, away, later_day, later.rows)
+    only_freeze_changes_shares(plan, told, day, later)
+    prove every at in 0..later.rows.size {
+      if vesting.share_frozen_at(plan.breaks, later.rows, at) is some(share) {
+        share.frozen_on <= later_day
+      }
+    }
+  }
+}
+
+proof fn only_erasure_loses_service(
+  plan: Plan,
+  away: History,
+  day: Date,
+  told: Statement,
+  later_day: Date,
+  later: Statement,
+) {
+  require day <= later_day,
+    away.ends_by(day),
+    is_statement(plan, away, day, told),
+    is_statement(plan, away, later_day, later)
+  claim keeps_service(told, later) == not erases_something(told, day, later)
+
+  histories.ended_history_stands(away, day)
+  histories.ended_history_stands(away, later_day)
+  facts = Facts { plan, known: away, rows: told.rows }
+  later_facts = Facts { plan, known: away, rows: later.rows }
+  entry_rules.facts_lead_on(facts, away, day, later_facts, away, later_day)
+  vesting.absence_adds_no_service(plan, away, day, told.rows, later_day, later.rows)
+  entry_rules.absence_keeps_entries(facts, day, later_facts)
+  has_just_the_right_entries(told.participation, facts, day)
+  has_just_the_right_entries(later.participation, later_facts, later_day)
+}
+
+proof fn has_just_the_right_entries(member: Participation, facts: Facts, as_of: Date) {
+  require member.is_right(facts, as_of)
+  claim every day: Date { member.has_entry(day) == facts.has_entry(day) }
+  claim member.years == facts.years_toward_entry(), member.years <= facts.plan.entry.years
+}
+
+proof fn only_freeze_changes_shares(plan: Plan, told: Statement, day: Date, later: Statement) {
+  require vesting.are_continued(told.rows, day, later.rows), keeps_service(told, later)
+  require later.service.percent == told.service.percent
+  require told.has_right_shares(plan), told.owns_least_share()
+  require later.has_right_shares(plan), later.owns_least_share()
+
+  spec is_frozen = any at in 0..later.rows.size {
+    vesting.share_frozen_at(plan.breaks, later.rows, at) is some(share)
+      and day < share.frozen_on
+      and told.participation.began_before(share.earned_before)
+  }
+
+  claim keeps_shares(told, later) == not is_frozen
+
+  prove every entry in told.participation.entries {
+    told.participation.has_entry(entry.date) and later.participation.has_entry(entry.date)
+  }
+
+  prove every entry in later.participation.entries {
+    told.participation.has_entry(entry.date) and later.participation.has_entry(entry.date)
+  }
+
+  prove every date: Date {
+    later.participation.began_before(date) == told.participation.began_before(date)
+  }
+
+  prove every at in 0..later.rows.size {
+    share = vesting.share_frozen_at(plan.breaks, later.rows, at)
+    vesting.share_frozen_at(plan.breaks, told.rows, at)
+        == (if absences.is_by(share?.frozen_on, day) { share } else { none })
+      and (at < told.rows.size or not absences.is_by(share?.frozen_on, day))
+  } by {
+    vesting.frozen_shares_stand(plan.breaks, told.rows, day, later.rows, at)
+  }
+
+  prove every share in told.frozen { share.frozen_on <= day and later.frozen.has(share) }
+  if not is_frozen {
+    prove every share in later.frozen { told.frozen.has(share) }
+    prove every earned_on: Date {
+      later.percent_owned(earned_on) == told.percent_owned(earned_on)
     }
   }
 }

@@ -263,6 +263,11 @@ proof fn no_entry_unless_admitted(facts: Facts, career: Career) {
   career_is_between_erasures(facts, career)
 }
 
+spec fn Participation.has_right_years(self, facts: Facts, after: Date?) -> Bool {
+  hired = facts.first_hire(after) else return @years == 0
+  @years == min(facts.years_served(hired, after, none), facts.plan.entry.years)
+}
+
 spec fn Participation.is_right_for(self, facts: Facts, as_of: Date, career: Career) -> Bool {
   opaque
   (every entry in @entries { entry.is_right(facts, as_of) })

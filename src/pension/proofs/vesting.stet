@@ -74,7 +74,7 @@ proof fn same_kind_gives_same_row(plan: Plan, before: Service, row: Row, other: 
 pub proof fn frozen_shares_stand(rules: BreakRules, rows: [Row], day: Date, later: [Row], at: Int) {
   require are_continued(rows, day, later)
   claim if share_frozen_at(rules, rows, at) is some(share) {
-    share_frozen_at(rules, later, at) == share
+    share_frozen_at(rules, later, at) == share and share.frozen_on <= day
   }
 
   claim if share_frozen_at(rules, later, at) is some(share) and share.frozen_on <= day {
@@ -140,12 +140,157 @@ pub proof fn share_is_of_its_row(plan: Plan, rows: [Row], at: Int) {
 pub proof fn later_rows_own_as_much(plan: Plan, rows: [Row], day: Date, later: [Row]) {
   require are_continued(rows, day, later), never_falls(later), follows_rules(plan, later)
 
-  spec owned = (rows.last()?.service else Service.new(plan)).percent
+  spec owned = latest_service(plan, rows).percent
   claim every at, row in later {
     if at >= rows.size - 1 { owned <= row.service.percent }
   }
 
   if rows.size > 0 {
     prove is_continued(rows[rows.size - 1], day, later[rows.size - 1])
+  }
+}
+
+pub proof fn closed_rows_are_shared(rows: [Row], day: Date, later: [Row]) {
+  require are_continued(rows, day, later)
+  claim every row in rows {
+    if row.year.period.last <= day { later.has(row) }
+  }
+
+  claim every row in later {
+    if row.year.period.last <= day { rows.has(row) }
+  }
+}
+
+pub proof fn later_events_change_no_row(
+  plan: Plan,
+  history: History,
+  day: Date,
+  rows: [Row],
+  other: History,
+) {
+  require histories.agree_through(day, history, other), is_replay(plan, history, day, rows)
+  claim is_replay(plan, other, day, rows)
+
+  histories.earlier_employments_stand(history, day)
+  histories.earlier_employments_stand(other, day)
+}
+
+pub spec fn have_same_service(rows: [Row], later: [Row]) -> Bool {
+  every at, row in later {
+    (row.year.kind == :service) == (at < rows.size and rows[at].year.kind == :service)
+  }
+}
+
+proof fn absence_earns_no_year(
+  plan: Plan,
+  away: History,
+  today: Date,
+  rows: [Row],
+  later_day: Date,
+  later: [Row],
+) {
+  require today <= later_day, away.ends_by(today)
+  require is_replay(plan, away, today, rows), is_replay(plan, away, later_day, later)
+  claim have_same_service(rows, later)
+
+  years_line_up(plan, away, today, rows, away, later_day, later)
+  prove rows.is_empty() == later.is_empty()
+  prove every at, row in later {
+    (row.year.kind == :service) == (at < rows.size and rows[at].year.kind == :service)
+  } by {
+    years.year_away_is_empty(plan, away, today, later_day, row.year)
+    if at < rows.size { prove years.is_right(rows[at].year, plan, away, today) }
+  }
+}
+
+// A worker who stays away keeps just today's years, until an erasure takes them.
+pub proof fn absence_adds_no_service(
+  plan: Plan,
+  away: History,
+  today: Date,
+  rows: [Row],
+  later_day: Date,
+  later: [Row],
+) {
+  spec kept = latest_service(plan, rows).kept()
+
+  require today <= later_day, away.ends_by(today)
+  require is_replay(plan, away, today, rows), is_replay(plan, away, later_day, later)
+
+  claim have_same_service(rows, later)
+  claim every row in later {
+    if row.year.period.last > today and row.change is some(:erased(lost)) { lost <= kept }
+  }
+
+  claim latest_service(plan, later).kept() == if erase_years_after(today, later) { 0 } else { kept }
+
+  absence_earns_no_year(plan, away, today, rows, later_day, later)
+  rows_stand(plan, away, today, rows, away, later_day, later)
+  prove follows_rules(plan, rows), follows_rules(plan, later)
+  only_erasure_changes_years(plan, rows, today, later, later.size)
+}
+
+pub spec fn erase_years_after(day: Date, rows: [Row]) -> Bool {
+  any row in rows {
+    row.year.period.last > day and row.change is some(:erased(lost)) and lost > 0
+  }
+}
+
+proof fn only_erasure_changes_years(
+  plan: Plan,
+  rows: [Row],
+  today: Date,
+  later: [Row],
+  count: Int,
+) {
+  spec kept = latest_service(plan, rows).kept()
+
+  require follows_rules(plan, rows), follows_rules(plan, later), rows.size <= count <= later.size
+  require are_continued(rows, today, later), have_same_service(rows, later)
+  decreases count
+
+  claim every row in later[..count] {
+    if row.year.period.last > today and row.change is some(:erased(lost)) { lost <= kept }
+  }
+
+  claim service_before(plan, later, count).kept()
+    == if erase_years_after(today, later[..count]) { 0 } else { kept }
+
+  at = count - 1
+  if count > rows.size {
+    only_erasure_changes_years(plan, rows, today, later, at)
+    prove is_next(plan, service_before(plan, later, at), later[at])
+  } else if count > 0 {
+    prove if at > 0 { is_continued(rows[at - 1], today, later[at - 1]) }
+    prove service_before(plan, later, at) == service_before(plan, rows, at)
+    prove is_continued(rows[at], today, later[at])
+    prove is_next(plan, service_before(plan, rows, at), rows[at]),
+      is_next(plan, service_before(plan, rows, at), later[at])
+  }
+}
+
+// For a worker who stays away, all of the years after the next are one run of breaks.
+pub proof fn absence_is_one_run(
+  plan: Plan,
+  away: History,
+  today: Date,
+  later_day: Date,
+  later: [Row],
+) {
+  spec next_year = calendar.year_of(today, plan.year_start_month) + 1
+
+  require today <= later_day, away.ends_by(today), is_replay(plan, away, later_day, later)
+
+  claim every at in 0..later.size {
+    if later[at].year.kind == :break_in_service {
+      later[at].service.breaks_in_a_row >= later[at].year.number - next_year
+    }
+  } by {
+    prove later[0].year.number < next_year
+    if at > 0 {
+      prove later[at - 1].year.period.last <= later_day
+      years.year_away_is_empty(plan, away, today, later_day, later[at - 1].year)
+      prove is_next(plan, later[at - 1].service, later[at])
+    }
   }
 }

@@ -104,3 +104,30 @@ pub proof fn year_has_hours_between(
   prove known.filter(record => first <= record.date <= last).sum(record => record.hours.units)
     <= hundredths_in(known, plan.year_start_month, year.number)
 }
+
+// With no more events, this year gains no work, later ones have none, and only the next has leave.
+pub proof fn year_away_is_empty(
+  plan: Plan,
+  away: History,
+  today: Date,
+  later_day: Date,
+  year: Year,
+) {
+  spec this_year = year_of(today, plan.year_start_month)
+
+  require today <= later_day, away.ends_by(today), is_right(year, plan, away, later_day)
+
+  claim has_own_hours(year, plan, away, today)
+  claim if year.number > this_year { year.kind != :service }
+  claim if year.number > this_year + 1 and year.period.last <= later_day {
+    year.kind == :break_in_service
+  }
+
+  histories.ended_history_stands(away, today)
+  histories.ended_history_stands(away, later_day)
+  if year.number > this_year + 1 {
+    prove leaves_in(away.leaves, plan.year_start_month, year.number - 1).size == 0
+    prove leaves_in(away.leaves, plan.year_start_month, year.number).size == 0
+    prove carried_into(plan, away.worked, away.leaves, year.number) == 0
+  }
+}

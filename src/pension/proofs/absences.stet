@@ -1,0 +1,108 @@
+// Lemmas that compare a forecast with what happens to a worker who stays away.
+part of absences
+
+pub proof fn forecast_comes_true(
+  found: Forecast,
+  plan: Plan,
+  away: History,
+  today: Date,
+  rows: [Row],
+  member: Participation,
+  later_day: Date,
+  later: [Row],
+) {
+  spec service = vesting.latest_service(plan, rows)
+
+  require today <= later_day,
+    away.ends_by(today),
+    found.is_right(plan, away, today, service, member)
+  require vesting.is_replay(plan, away, today, rows),
+    vesting.is_replay(plan, away, later_day, later)
+
+  claim is_by(found.costly_on(), later_day) == has_cost(plan, later, member, today, later_day)
+
+  prove every last_day: Date {
+    every future: List<Row> {
+      if is_far_enough(plan, today, service, last_day)
+          and vesting.is_replay(plan, away, last_day, future) {
+        has_cost(plan, future, member, today, later_day)
+          == has_cost(plan, later, member, today, later_day)
+      }
+    }
+  } by {
+    if later_day <= last_day {
+      cost_stands(plan, away, member, today, later_day, later, last_day, future)
+    } else {
+      cost_stands(plan, away, member, today, last_day, future, later_day, later)
+      nothing_is_past_the_horizon(plan, away, today, rows, member, last_day, later_day, later)
+    }
+  }
+}
+
+proof fn cost_stands(
+  plan: Plan,
+  away: History,
+  member: Participation,
+  today: Date,
+  day: Date,
+  rows: [Row],
+  later_day: Date,
+  later: [Row],
+) {
+  require day <= later_day,
+    vesting.is_replay(plan, away, day, rows),
+    vesting.is_replay(plan, away, later_day, later)
+  claim has_cost(plan, rows, member, today, day) == has_cost(plan, later, member, today, day)
+  claim has_cost(plan, rows, member, today, day) == has_cost(plan, rows, member, today, later_day)
+
+  vesting.rows_stand(plan, away, day, rows, away, later_day, later)
+  vesting.breaks_are_over(plan, away, day, rows)
+  vesting.closed_rows_are_shared(rows, day, later)
+  prove every at in 0..later.size {
+    share = vesting.share_frozen_at(plan.breaks, later, at)
+    vesting.share_frozen_at(plan.breaks, rows, at)
+        == (if is_by(share?.frozen_on, day) { share } else { none })
+      and (at < rows.size or not is_by(share?.frozen_on, day))
+  } by {
+    vesting.frozen_shares_stand(plan.breaks, rows, day, later, at)
+  }
+}
+
+proof fn nothing_is_past_the_horizon(
+  plan: Plan,
+  away: History,
+  today: Date,
+  rows: [Row],
+  member: Participation,
+  last_day: Date,
+  later_day: Date,
+  later: [Row],
+) {
+  require today <= later_day, last_day < later_day, away.ends_by(today)
+  require is_far_enough(plan, today, vesting.latest_service(plan, rows), last_day)
+  require vesting.is_replay(plan, away, today, rows),
+    vesting.is_replay(plan, away, later_day, later)
+  claim has_cost(plan, later, member, today, last_day)
+    == has_cost(plan, later, member, today, later_day)
+
+  vesting.absence_is_one_run(plan, away, today, later_day, later)
+  vesting.absence_adds_no_service(plan, away, today, rows, later_day, later)
+  prove vesting.follows_rules(plan, later), vesting.are_plan_years(plan, later)
+  prove every at, row in later {
+    if row.year.period.last > last_day {
+      row.change is not some(:erased(_)) and vesting.share_frozen_at(plan.breaks, later, at) is none
+    }
+  } by {
+    prove calendar.year_of(row.year.period.last, plan.year_start_month) == row.year.number
+    prove row.year.number > calendar.year_of(last_day, plan.year_start_month)
+    prove row.year.period.last > today
+  }
+
+  prove every at in 0..later.size {
+    if vesting.share_frozen_at(plan.breaks, later, at) is some(share) {
+      share.frozen_on <= last_day
+    }
+  } by {
+    vesting.share_is_of_its_row(plan, later, at)
+  }
+}
