@@ -29,7 +29,7 @@ data Clerk {
   // For entry.
   hires: List<Tally> = [],
   entry_years: Int = 0,
-  is_eligible: Bool = false,
+  eligible_on: Date? = none,
   is_held_out: Bool = false,
   entries: List<Entry> = [],
 }
@@ -85,10 +85,12 @@ fn Clerk.admit(edit self, day: WorkDay) {
   }
 
   if is_entry_date and @entry_years >= rules.years and whole_years(@born, day.date) >= rules.age {
-    @is_eligible = true
+    @eligible_on = @eligible_on else day.date
   }
 
-  if @is_eligible and day.is_employed and @entries.all(entry => entry.through is not none) {
+  if @eligible_on is not none
+      and day.is_employed
+      and @entries.all(entry => entry.through is not none) {
     @entries.push(Entry {
       date: day.date,
       through: none,
@@ -167,7 +169,7 @@ fn Clerk.take_break(edit self, day: WorkDay) {
   @entries.retain(entry => entry.status != :held)
   @end_entry(day.date)
   @entry_years = 0
-  @is_eligible = false
+  @eligible_on = none
 }
 
 fn Clerk.check(self, statement: Statement) {
@@ -184,7 +186,8 @@ fn Clerk.check(self, statement: Statement) {
   // The clerk doesn't look ahead.
   member = statement.participation
   expect member.entries.filter(entry => entry.date <= statement.as_of) == @entries
-  expect (member.eligible_on is some(date) and date <= statement.as_of) == @is_eligible
+  expect @eligible_on
+    == if member.eligible_on is some(date) and date <= statement.as_of { date } else { none }
   expect statement.frozen
     == @frozen.filter(share => @entries.any(entry => entry.date < share.earned_before))
 }
