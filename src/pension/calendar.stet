@@ -22,7 +22,6 @@ pub fn plan_year(number: Int, start_month: Month) -> Period {
   claim if succeeds { is_plan_year(result, number, start_month) }
 
   period = twelve_months_from(Date.of(number, start_month, 1) else fail OutsideCalendar {})
-  prove not have_passed(1, period.first, period.last)
   prove if period.first.plus_months(11) is some(month) { month.with_day(31) <= period.last }
   period
 }
@@ -67,7 +66,6 @@ pub fn day_after(date: Date) -> Date {
   }
 
   next = date.plus_days(1) else fail OutsideCalendar {}
-  proof time.date_round_trip_from_day(time.epoch_day(date) + 1)
   proof no_day_is_between(date, next)
   next
 }
@@ -78,7 +76,6 @@ fn day_before(date: Date) -> Date {
   }
 
   previous = date.plus_days(-1) else fail OutsideCalendar {}
-  proof time.date_round_trip_from_day(time.epoch_day(date) - 1)
   proof no_day_is_between(previous, date)
   previous
 }
@@ -87,7 +84,6 @@ proof fn no_day_is_between(date: Date, next: Date) {
   require time.epoch_day(next) == time.epoch_day(date) + 1
   claim every day: Date { (day > date) == (day >= next) } by {
     time.epoch_day_is_monotonic(date, day)
-    time.epoch_day_is_monotonic(day, next)
   }
 }
 

@@ -108,6 +108,7 @@ pub proof fn costly_date_comes_true(plan: Plan, history: History, day: Date, lat
   }
 
   if replay(plan, history, day) returns told and replay(plan, away, later_day) returns later {
+    // The worker's history has ended, so each later view of it is the same.
     histories.view_ends_by_its_day(history, day)
     histories.ended_history_stands(away, day)
     histories.ended_history_stands(away, later_day)

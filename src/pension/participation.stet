@@ -95,7 +95,6 @@ pub fn replay(plan: Plan, known: History, rows: [Row], as_of: Date) -> Participa
   spec facts = Facts { plan, known, rows }
   found = careers(plan, rows)
   all = found.map(career => replay_career(plan, known, rows, as_of, career))
-  prove every at, member in all { member.is_right_for(facts, as_of, found[at]) }
   proof careers_add_up(facts, as_of, found, all)
   Participation { ..all[all.size - 1], entries: all.flat_map(career => career.entries) }
 }

@@ -47,13 +47,11 @@ pub spec fn Plan.is_entry_date(self, day: Date) -> Bool {
 
 // Returns the first entry date that's on or after a day.
 pub fn Plan.entry_date_from(self, day: Date) -> Date {
-  claim if succeeds { result >= day and @is_entry_date(result) } by { cases @entry.dates }
+  claim if succeeds { result >= day and @is_entry_date(result) }
   claim if succeeds {
     every other: Date {
       if other >= day and @is_entry_date(other) { result <= other }
     }
-  } by {
-    cases @entry.dates
   }
 
   months_apart = @entry.dates.months_apart else return day

@@ -128,11 +128,6 @@ pub fn replay(plan: Plan, history: History, as_of: Date) -> Statement {
   service = rows.last()?.service else Service.new(plan)
   known = history.through(as_of)
   member = participation.replay(plan, known, rows, as_of)
-  prove every entry in member.entries {
-    if entry.status == :entered {
-      entry.date <= as_of and histories.is_employed_on(known.employments, entry.date)
-    }
-  }
 
   shares = vesting.frozen_shares(plan.breaks, rows)
   frozen = shares.filter(share => member.began_before(share.earned_before))
@@ -141,7 +136,6 @@ pub fn replay(plan: Plan, history: History, as_of: Date) -> Statement {
   }
 
   prove vesting.are_rising(frozen)
-  prove every share in frozen { share.percent <= service.percent }
   absence = absences.forecast(plan, known, as_of, service, member)
   Statement { as_of, participation: member, service, frozen, absence, rows }
 }

@@ -273,12 +273,6 @@ pub fn frozen_shares(rules: BreakRules, rows: [Row]) -> List<FrozenShare> {
       any done in 0..at { share_frozen_at(rules, rows, done) == share }
     }
 
-    invariant every done in 0..at {
-      if share_frozen_at(rules, rows, done) is some(share) { shares.has(share) }
-    }
-
-    invariant if never_falls(rows) { are_rising(shares) }
-
     if row.year.kind != :break_in_service or row.service.breaks_in_a_row != needed { continue }
 
     // There's nothing to freeze if the worker owns it all, or began with these breaks.

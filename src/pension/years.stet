@@ -54,6 +54,9 @@ pub fn classify(plan: Plan, history: History, as_of: Date) -> List<Year> {
   first = year_of(first_employment.hired, start_month)
   totals = totals_by_year(known.worked, start_month, first, year_of(as_of, start_month))
   prove first_employment.hired == history.employments[0].hired
+
+  // The totals run through this year.
+  prove totals.size == year_of(as_of, start_month) - first + 1
   classify_totals(plan, first, totals, known, as_of)
 }
 
@@ -77,7 +80,6 @@ fn classify_totals(
     }
   }
 
-  prove leaves_in(known.leaves, plan.year_start_month, first - 1).size == 0
   var classified = List<Year>(), carried: TotalHours = 0
   for at, worked in totals {
     invariant classified.map(year => year.worked) == totals[..at]

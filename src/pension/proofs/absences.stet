@@ -57,7 +57,6 @@ proof fn cost_stands(
 
   vesting.rows_stand(plan, away, day, rows, away, later_day, later)
   vesting.breaks_are_over(plan, away, day, rows)
-  vesting.closed_rows_are_shared(rows, day, later)
   prove every at in 0..later.size {
     share = vesting.share_frozen_at(plan.breaks, later, at)
     vesting.share_frozen_at(plan.breaks, rows, at)
@@ -88,21 +87,11 @@ proof fn nothing_is_past_the_horizon(
   vesting.absence_is_one_run(plan, away, today, later_day, later)
   vesting.absence_adds_no_service(plan, away, today, rows, later_day, later)
   prove vesting.follows_rules(plan, later), vesting.are_plan_years(plan, later)
+
+  // By then, the run of breaks is longer than the one that erases or freezes.
   prove every at, row in later {
     if row.year.period.last > last_day {
       row.change is not some(:erased(_)) and vesting.share_frozen_at(plan.breaks, later, at) is none
     }
-  } by {
-    prove calendar.year_of(row.year.period.last, plan.year_start_month) == row.year.number
-    prove row.year.number > calendar.year_of(last_day, plan.year_start_month)
-    prove row.year.period.last > today
-  }
-
-  prove every at in 0..later.size {
-    if vesting.share_frozen_at(plan.breaks, later, at) is some(share) {
-      share.frozen_on <= last_day
-    }
-  } by {
-    vesting.share_is_of_its_row(plan, later, at)
   }
 }

@@ -86,7 +86,6 @@ proof fn first_year_prevents_break(
   }
 
   if first_year_end(plan, known, hired) is some(end) and today < year.period.last < end {
-    prove hundredths_between(known, hired, end) >= plan.hours.service_at_least.units
     years.year_has_hours_between(year, plan, history, as_of, today, hired, end)
   }
 }
@@ -102,7 +101,6 @@ pub proof fn past_entry_stands(facts: Facts, today: Date, later: Facts, day: Dat
 
   past_day_enters_alike(facts, today, later, day)
   past_hold_only_ends(facts, today, later, day)
-  prove if facts.is_erased_from(day) { later.is_erased_from(day) }
 }
 
 proof fn erasure_stands(facts: Facts, today: Date, later: Facts, day: Date?) {
@@ -150,10 +148,6 @@ proof fn first_hire_stands(facts: Facts, today: Date, later: Facts, after: Date?
   require histories.is_view_of(facts.known, today, later.known), is_between(after, today, none)
   claim facts.first_hire(after)
     == if later.first_hire(after) is some(hired) and hired <= today { hired } else { none }
-
-  prove every job in later.known.employments {
-    lasts_past(job.through(today), after) == lasts_past(job, after)
-  }
 }
 
 proof fn first_year_stands(plan: Plan, known: History, today: Date, later: History, hired: Date) {
@@ -164,22 +158,6 @@ proof fn first_year_stands(plan: Plan, known: History, today: Date, later: Histo
 
   claim if first_year_end(plan, later, hired) is some(end) and end <= today {
     first_year_end(plan, known, hired) == end
-  }
-
-  if calendar.twelve_months_from(hired) returns period {
-    hours_only_grow(later.worked, today, hired, period.last)
-  }
-}
-
-proof fn hours_only_grow(worked: [histories.DatedHours], today: Date, first: Date, last: Date) {
-  spec known = histories.dated_through(today, worked)
-    .filter(record => first <= record.date <= last)
-    .sum(record => record.hours.units)
-  spec all = worked.filter(record => first <= record.date <= last).sum(record => record.hours.units)
-  claim if last <= today { known == all } else { known <= all }
-
-  if worked.size > 0 {
-    hours_only_grow(worked[..worked.size - 1], today, first, last)
   }
 }
 
@@ -194,8 +172,6 @@ proof fn past_years_count_alike(
   require vesting.are_continued(rows, today, later), day <= today
   claim later.count(row => is_later_year(row, hired, after, day))
     == rows.count(row => is_later_year(row, hired, after, day))
-
-  prove every at, row in rows { vesting.is_continued(row, today, later[at]) }
 
   rows_count_alike(rows, later, hired, after, day)
 }
@@ -229,7 +205,6 @@ proof fn past_hold_only_ends(facts: Facts, today: Date, later: Facts, day: Date)
   claim if facts.is_held(day) and facts.is_erased_from(day) { later.is_held(day) }
 
   erasure_stands(facts, today, later, day)
-  vesting.closed_rows_are_shared(facts.rows, today, later.rows)
   after = facts.erased_before(day)
   prove every since: Date {
     if facts.has_served_since(since, after) { later.has_served_since(since, after) }
@@ -257,7 +232,6 @@ proof fn service_stands(facts: Facts, today: Date, later: Facts, after: Date?, s
   } by {
     service_end_stands(facts, today, later, after, end)
     no_erasure_before_service_ends(facts, today, later, after, end)
-    erasure_stands(facts, today, later, end)
   }
 }
 
@@ -279,7 +253,6 @@ proof fn service_end_stands(facts: Facts, today: Date, later: Facts, after: Date
   claim if facts.is_service_end(end, after) { later.is_service_end(end, after) }
   claim if later.is_service_end(end, after) and end <= today { facts.is_service_end(end, after) }
 
-  vesting.closed_rows_are_shared(facts.rows, today, later.rows)
   prove every job in later.known.employments {
     lasts_past(job.through(today), after) == lasts_past(job, after)
   }
@@ -309,13 +282,11 @@ proof fn erased_career_gains_no_service(
   spec after = facts.erased_before(day)
   claim if later.has_served_since(since, after) { facts.has_served_since(since, after) }
 
-  vesting.closed_rows_are_shared(facts.rows, today, later.rows)
   prove every end: Date {
     if later.is_service_end(end, after) and later.erased_before(end) == after {
       facts.is_service_end(end, after) and facts.erased_before(end) == after
     }
   } by {
-    prove end <= today
     service_end_stands(facts, today, later, after, end)
     erasure_stands(facts, today, later, end)
   }
@@ -346,13 +317,10 @@ pub proof fn absence_keeps_entries(facts: Facts, today: Date, later: Facts) {
     if facts.is_erased_from(day) {
       past_day_enters_alike(facts, today, later, day)
       past_hold_only_ends(facts, today, later, day)
-      prove later.is_erased_from(day)
     } else {
       absence_enters_alike(facts, today, later, day)
       if not is_erased {
         erasure_stands(facts, today, later, day)
-        vesting.closed_rows_are_shared(facts.rows, today, later.rows)
-        prove not later.is_erased_from(day)
       } else {
         no_entry_without_years(facts, day)
       }
@@ -411,7 +379,6 @@ proof fn absence_counts_alike(
   }
 
   if facts.first_hire(after) is some(hired) {
-    prove every at, row in facts.rows { vesting.is_continued(row, today, later.rows[at]) }
     rows_count_alike(facts.rows, later.rows, hired, after, before)
     if after is some(day) and day > today {
       prove every row in facts.rows { not is_later_year(row, hired, after, before) }

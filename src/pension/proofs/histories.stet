@@ -51,8 +51,6 @@ pub proof fn earlier_view_stands(
 
 pub proof fn view_ends_by_its_day(history: History, day: Date) {
   claim history.through(day).ends_by(day)
-
-  earlier_employments_stand(history, day)
 }
 
 pub proof fn ended_history_stands(history: History, day: Date) {

@@ -62,7 +62,6 @@ proof fn no_share_takes_back(
     } by {
       vesting.frozen_shares_stand(plan.breaks, earlier.rows, day, later.rows, at)
       vesting.share_is_of_its_row(plan, later.rows, at)
-      prove if share.frozen_on <= day { earlier.participation.began_before(share.earned_before) }
     }
   }
 }
@@ -103,11 +102,6 @@ proof fn only_a_cost_is_a_loss(
   if keeps_service(told, later) {
     vesting.rows_stand(plan, away, day, told.rows, away, later_day, later.rows)
     only_freeze_changes_shares(plan, told, day, later)
-    prove every at in 0..later.rows.size {
-      if vesting.share_frozen_at(plan.breaks, later.rows, at) is some(share) {
-        share.frozen_on <= later_day
-      }
-    }
   }
 }
 
@@ -160,10 +154,6 @@ proof fn only_freeze_changes_shares(plan: Plan, told: Statement, day: Date, late
     told.participation.has_entry(entry.date) and later.participation.has_entry(entry.date)
   }
 
-  prove every entry in later.participation.entries {
-    told.participation.has_entry(entry.date) and later.participation.has_entry(entry.date)
-  }
-
   prove every date: Date {
     later.participation.began_before(date) == told.participation.began_before(date)
   }
@@ -173,15 +163,10 @@ proof fn only_freeze_changes_shares(plan: Plan, told: Statement, day: Date, late
     vesting.share_frozen_at(plan.breaks, told.rows, at)
         == (if absences.is_by(share?.frozen_on, day) { share } else { none })
       and (at < told.rows.size or not absences.is_by(share?.frozen_on, day))
-  } by {
-    vesting.frozen_shares_stand(plan.breaks, told.rows, day, later.rows, at)
   }
 
   prove every share in told.frozen { share.frozen_on <= day and later.frozen.has(share) }
   if not is_frozen {
     prove every share in later.frozen { told.frozen.has(share) }
-    prove every earned_on: Date {
-      later.percent_owned(earned_on) == told.percent_owned(earned_on)
-    }
   }
 }

@@ -28,15 +28,6 @@ proof fn career_begins_with_first_hire(facts: Facts, career: Career) {
 
   jobs = career.employments(facts.known)
   prove histories.are_apart(jobs)
-  prove every job in facts.known.employments {
-    if career.overlaps(job.hired, job.terminated) { jobs.has(job) }
-  }
-
-  prove every job in jobs {
-    jobs[0].hired <= job.hired
-      and facts.known.employments.has(job)
-      and career.overlaps(job.hired, job.terminated)
-  }
 }
 
 spec fn is_whole_year(period: Period) -> Bool {
@@ -54,28 +45,12 @@ proof fn count_reaches(periods: [Period], count: Int, day: Date) {
   require end_in_order(periods), count > 0
   claim (periods.count(period => period.last < day) >= count)
     == (periods.size >= count and periods[count - 1].last < day)
-
-  if periods.size >= count {
-    if periods[count - 1].last < day {
-      prove every period in periods[..count] { period.last < day }
-      prove periods[..count].count(period => period.last < day) == count
-    } else {
-      prove every period in periods[count - 1..] { period.last >= day }
-      prove periods[count - 1..].count(period => period.last < day) == 0
-    }
-  }
 }
 
 // Whatever counts toward entry is a year of service in the career.
 proof fn served_year_has_an_end(facts: Facts, career: Career, hired: Date) {
   require facts.first_hire(career.after) == hired, career.years_served(facts, hired) > 0
   claim any end: Date { career.has(end) and facts.is_service_end(end, career.after) }
-
-  if entry_rules.first_year_end(facts.plan, facts.known, hired) is some(end) and career.has(end) {
-    prove facts.is_service_end(end, career.after)
-  } else if facts.rows.first_where(row => career.counts(row, hired)) is some(row) {
-    prove facts.is_service_end(row.year.period.last, career.after)
-  }
 }
 
 spec fn Career.counts(self, row: Row, hired: Date) -> Bool {
@@ -121,13 +96,6 @@ proof fn later_years_are_in_order(plan: Plan, career: Career, rows: [Row], hired
     career.has(period.last) and period.first > hired and is_whole_year(period)
   }
 
-  prove every later in 0..rows.size {
-    every earlier in 0..later {
-      rows[earlier].year.period.last <= rows[later].year.period.last
-    }
-  }
-
-  prove every row in rows { is_whole_year(row.year.period) }
   all = rows.filter(row => row.year.kind == :service).map(row => row.year.period)
   prove end_in_order(all)
   prove every period in all { is_whole_year(period) }
@@ -259,8 +227,6 @@ proof fn no_entry_unless_admitted(facts: Facts, career: Career) {
   claim if career.never_admits(facts) {
     every day: Date { not (career.has(day) and facts.enters_on(day)) }
   }
-
-  career_is_between_erasures(facts, career)
 }
 
 spec fn Participation.has_right_years(self, facts: Facts, after: Date?) -> Bool {
@@ -296,16 +262,7 @@ proof fn careers_add_up(facts: Facts, as_of: Date, found: [Career], all: [Partic
     }
   }
 
-  claim all[all.size - 1].has_right_years(facts, facts.erased_before(none)) by {
-    career_is_between_erasures(facts, found[found.size - 1])
-    prove all[all.size - 1].is_right_for(facts, as_of, found[found.size - 1])
-  }
-
-  prove every at, member in all {
-    every entry in member.entries { entry.is_right(facts, as_of) }
-  } by {
-    prove member.is_right_for(facts, as_of, found[at])
-  }
+  claim all[all.size - 1].has_right_years(facts, facts.erased_before(none))
 
   prove every day: Date {
     if facts.has_entry(day) {
@@ -314,8 +271,6 @@ proof fn careers_add_up(facts: Facts, as_of: Date, found: [Career], all: [Partic
   } by {
     if found.find_where(career => career.has(day)) is some(at) {
       prove all[at].is_right_for(facts, as_of, found[at])
-      prove all[at].has_entry(day)
-      prove every entry in all[at].entries { entries.has(entry) }
     }
   }
 }

@@ -80,14 +80,6 @@ pub proof fn frozen_shares_stand(rules: BreakRules, rows: [Row], day: Date, late
   claim if share_frozen_at(rules, later, at) is some(share) and share.frozen_on <= day {
     at < rows.size and share_frozen_at(rules, rows, at) == share
   }
-
-  if 0 <= at < rows.size {
-    prove is_continued(rows[at], day, later[at])
-    first_break = at + 1 - rows[at].service.breaks_in_a_row
-    if 0 <= first_break <= at {
-      prove is_continued(rows[first_break], day, later[first_break])
-    }
-  }
 }
 
 // Only a break erases, and only a year that's over is a break.
@@ -117,15 +109,6 @@ pub proof fn open_year_ends_first(
   claim every row in rows {
     every other in later { not (day < other.year.period.last < row.year.period.last) }
   }
-
-  prove every row in rows {
-    row.year.period.first <= day
-      and calendar.is_plan_year(row.year.period, row.year.number, plan.year_start_month)
-  }
-
-  prove every row in later {
-    calendar.is_plan_year(row.year.period, row.year.number, plan.year_start_month)
-  }
 }
 
 pub proof fn share_is_of_its_row(plan: Plan, rows: [Row], at: Int) {
@@ -143,10 +126,6 @@ pub proof fn later_rows_own_as_much(plan: Plan, rows: [Row], day: Date, later: [
   spec owned = latest_service(plan, rows).percent
   claim every at, row in later {
     if at >= rows.size - 1 { owned <= row.service.percent }
-  }
-
-  if rows.size > 0 {
-    prove is_continued(rows[rows.size - 1], day, later[rows.size - 1])
   }
 }
 
@@ -193,7 +172,6 @@ proof fn absence_earns_no_year(
   require is_replay(plan, away, today, rows), is_replay(plan, away, later_day, later)
   claim have_same_service(rows, later)
 
-  years_line_up(plan, away, today, rows, away, later_day, later)
   prove rows.is_empty() == later.is_empty()
   prove every at, row in later {
     (row.year.kind == :service) == (at < rows.size and rows[at].year.kind == :service)
@@ -226,7 +204,6 @@ pub proof fn absence_adds_no_service(
 
   absence_earns_no_year(plan, away, today, rows, later_day, later)
   rows_stand(plan, away, today, rows, away, later_day, later)
-  prove follows_rules(plan, rows), follows_rules(plan, later)
   only_erasure_changes_years(plan, rows, today, later, later.size)
 }
 
@@ -257,16 +234,7 @@ proof fn only_erasure_changes_years(
     == if erase_years_after(today, later[..count]) { 0 } else { kept }
 
   at = count - 1
-  if count > rows.size {
-    only_erasure_changes_years(plan, rows, today, later, at)
-    prove is_next(plan, service_before(plan, later, at), later[at])
-  } else if count > 0 {
-    prove if at > 0 { is_continued(rows[at - 1], today, later[at - 1]) }
-    prove service_before(plan, later, at) == service_before(plan, rows, at)
-    prove is_continued(rows[at], today, later[at])
-    prove is_next(plan, service_before(plan, rows, at), rows[at]),
-      is_next(plan, service_before(plan, rows, at), later[at])
-  }
+  if count > rows.size { only_erasure_changes_years(plan, rows, today, later, at) }
 }
 
 // For a worker who stays away, all of the years after the next are one run of breaks.
@@ -286,9 +254,7 @@ pub proof fn absence_is_one_run(
       later[at].service.breaks_in_a_row >= later[at].year.number - next_year
     }
   } by {
-    prove later[0].year.number < next_year
     if at > 0 {
-      prove later[at - 1].year.period.last <= later_day
       years.year_away_is_empty(plan, away, today, later_day, later[at - 1].year)
       prove is_next(plan, later[at - 1].service, later[at])
     }

@@ -4,9 +4,6 @@ part of years
 pub proof fn right_year_wastes_no_leave(year: Year, plan: Plan, history: History, as_of: Date) {
   require is_right(year, plan, history, as_of)
   claim wastes_no_leave(year, plan, history, as_of)
-
-  (worked, known) = (dated_through(as_of, history.worked), dated_through(as_of, history.leaves))
-  unfold carried_into(plan, worked, known, year.number + 1) 2
 }
 
 // Later events can add work to a year that's open, and change nothing in one that's over.
@@ -123,7 +120,6 @@ pub proof fn year_away_is_empty(
     year.kind == :break_in_service
   }
 
-  histories.ended_history_stands(away, today)
   histories.ended_history_stands(away, later_day)
   if year.number > this_year + 1 {
     prove leaves_in(away.leaves, plan.year_start_month, year.number - 1).size == 0
