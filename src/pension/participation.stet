@@ -18,6 +18,8 @@ pub data Participation {
 
 // Says whether the worker can have earned any pension before a day.
 pub fn Participation.began_before(self, day: Date) -> Bool {
+  claim result == any entry in @entries { entry.date < day }
+
   @entries.any(entry => entry.date < day)
 }
 
@@ -73,20 +75,6 @@ spec fn Entry.is_right(self, facts: Facts, as_of: Date) -> Bool {
   facts.has_entry(@date) and @status == status
 }
 
-// It begins and ends with an erasure, or not at all, and has no other.
-spec fn Career.is_right(self, plan: Plan, rows: [Row]) -> Bool {
-  opaque
-  (if @after is some(day) {
-    any row in rows { erases(plan, row) and row.year.period.last == day }
-  })
-    and (if @through is some(day) {
-      @has(day) and any row in rows { erases(plan, row) and row.year.period.last == day }
-    })
-    and every row in rows {
-      if erases(plan, row) and @has(row.year.period.last) { @through == row.year.period.last }
-    }
-}
-
 // `known` is the history through `as_of`, and `rows` are its replay for vesting.
 pub fn replay(plan: Plan, known: History, rows: [Row], as_of: Date) -> Participation {
   proved require vesting.are_plan_years(plan, rows)
@@ -113,7 +101,6 @@ fn replay_career(
   proof career_begins_with_first_hire(facts, career)
   proof no_entry_unless_admitted(facts, career)
   employments = known.employments.filter(job => career.overlaps(job.hired, job.terminated))
-  prove if employments.is_empty() { career.never_admits(facts) }
   hired = employments.first()?.hired else return Participation {}
   of_age_on = of_age_date(plan, known) else hired
   served = qualifying_years(plan, known, rows, career, hired)
@@ -122,16 +109,7 @@ fn replay_career(
 
   served_on = if served.last() is some(period) { calendar.day_after(period.last) } else { hired }
   eligible_on = plan.entry_date_from(max(served_on, of_age_on))
-  prove career.after is none or plan.entry.needs_service()
-  prove is_between(career.after, eligible_on, none) and hired <= eligible_on
-  prove if career.has(eligible_on) { facts.admits(career.after, eligible_on) }
-  prove every day: Date {
-    if day <= (career.through else day) and facts.admits(career.after, day) { eligible_on <= day }
-  } by {
-    prove served_on <= day
-    prove of_age_on <= day
-  }
-
+  prove career.first_admits(facts, eligible_on)
   proof if plan.entry.needs_service() { served_year_has_an_end(facts, career, hired) }
   suspended_on = suspension_date(plan, known, rows, career, employments)
   entries = employments.filter_map(job => entry_for(job, career, eligible_on, suspended_on, as_of))
@@ -218,8 +196,7 @@ fn suspension_date(
 ) -> Date? {
   spec facts = Facts { plan, known, rows }
   proved require vesting.are_plan_years(plan, rows), career.is_right(plan, rows)
-  proved require employments
-    == known.employments.filter(job => career.overlaps(job.hired, job.terminated))
+  proved require employments == career.employments(known)
   proved require if plan.entry.needs_service() {
     any end: Date { career.has(end) and facts.is_service_end(end, career.after) }
   }
@@ -233,38 +210,9 @@ fn suspension_date(
   if not plan.breaks.suspend or not plan.entry.needs_service() { return none }
 
   served = service_years(rows) + employments.filter_map(job => served_from(plan, known, job.hired))
-  prove every period in served { facts.is_service_end(period.last, career.after) }
-  prove every row in rows {
-    if row.year.kind == :service { served.has(row.year.period) }
-  }
-
-  prove every job in employments {
-    if served_from(plan, known, job.hired) is some(period) { served.has(period) }
-  }
-
-  prove every job in employments {
-    if entry_rules.first_year_end(plan, known, job.hired) is some(end) {
-      any period in served { period.last == end }
-    }
-  }
-
-  prove every job in known.employments {
-    if career.overlaps(job.hired, job.terminated) { employments.has(job) }
-  }
-
-  prove every end: Date {
-    if career.has(end) and facts.is_service_end(end, career.after) {
-      any period in served { period.last == end }
-    }
-  }
-
+  proof service_ends_are_listed(facts, career, served)
   last_served = try served.map(period => period.last).filter(day => career.has(day)).max()
-  prove career.has(last_served) and facts.is_service_end(last_served, career.after)
-  prove every period in served {
-    if career.has(period.last) { period.last <= last_served }
-  }
-
-  proof held_after_last_service(facts, career, last_served)
+  proof held_after_last_service(facts, career, served, last_served)
   row = try rows.first_where(
     row => row.year.kind == :break_in_service and row.year.period.last > last_served
   )

@@ -23,7 +23,9 @@ pub Statement is Json
 
 // Events after `as_of` are ignored, so one history answers for any day.
 pub fn replay(plan: Plan, history: History, as_of: Date) -> Statement {
-  // A percentage that a worker already owns never falls.
+  claim if succeeds { result.as_of == as_of }
+
+  // A percentage that a worker already owns never falls. over_time.stet compares two statements.
   claim if succeeds { vesting.never_falls(result.rows) }
   claim if succeeds {
     every row in result.rows { row.service.percent <= result.service.percent }
@@ -128,7 +130,6 @@ pub fn replay(plan: Plan, history: History, as_of: Date) -> Statement {
   service = rows.last()?.service else Service.new(plan)
   known = history.through(as_of)
   member = participation.replay(plan, known, rows, as_of)
-
   shares = vesting.frozen_shares(plan.breaks, rows)
   frozen = shares.filter(share => member.began_before(share.earned_before))
   prove every share in shares {

@@ -1,6 +1,20 @@
 // Lemmas that tie the careers in participation.stet to the rules in entry_rules.stet.
 part of participation
 
+// It begins and ends with an erasure, or not at all, and has no other.
+spec fn Career.is_right(self, plan: Plan, rows: [Row]) -> Bool {
+  opaque
+  (if @after is some(day) {
+    any row in rows { erases(plan, row) and row.year.period.last == day }
+  })
+    and (if @through is some(day) {
+      @has(day) and any row in rows { erases(plan, row) and row.year.period.last == day }
+    })
+    and every row in rows {
+      if erases(plan, row) and @has(row.year.period.last) { @through == row.year.period.last }
+    }
+}
+
 proof fn career_is_between_erasures(facts: Facts, career: Career) {
   require career.is_right(facts.plan, facts.rows)
   claim every day: Date {
@@ -275,15 +289,58 @@ proof fn careers_add_up(facts: Facts, as_of: Date, found: [Career], all: [Partic
   }
 }
 
-proof fn held_after_last_service(facts: Facts, career: Career, last_served: Date) {
+// The periods are years of service, and include all that end in the career.
+spec fn Career.has_service(self, facts: Facts, served: [Period]) -> Bool {
+  (every period in served { facts.is_service_end(period.last, @after) }) and every end: Date {
+    if @has(end) and facts.is_service_end(end, @after) {
+      any period in served { period.last == end }
+    }
+  }
+}
+
+proof fn service_ends_are_listed(facts: Facts, career: Career, served: [Period]) {
+  spec jobs = career.employments(facts.known)
+  spec plan = facts.plan
+  spec known = facts.known
+
+  require every job in jobs { served_from(plan, known, job.hired) returns _ }
+  require served
+    == facts.rows.filter(row => row.year.kind == :service).map(row => row.year.period)
+      + jobs.filter_map(job => served_from(plan, known, job.hired))
+
+  claim career.has_service(facts, served)
+
+  prove every period in served { facts.is_service_end(period.last, career.after) }
+  prove every row in facts.rows {
+    if row.year.kind == :service { served.has(row.year.period) }
+  }
+
+  prove every job in jobs {
+    if served_from(plan, known, job.hired) is some(period) { served.has(period) }
+  }
+
+  prove every job in jobs {
+    if entry_rules.first_year_end(plan, known, job.hired) is some(end) {
+      any period in served { period.last == end }
+    }
+  }
+
+  prove every job in known.employments {
+    if career.overlaps(job.hired, job.terminated) { jobs.has(job) }
+  }
+}
+
+proof fn held_after_last_service(
+  facts: Facts,
+  career: Career,
+  served: [Period],
+  last_served: Date,
+) {
   require career.is_right(facts.plan, facts.rows),
     facts.plan.breaks.suspend,
     facts.plan.entry.needs_service()
-  require career.has(last_served), facts.is_service_end(last_served, career.after)
-  require every end: Date {
-    if career.has(end) and facts.is_service_end(end, career.after) { end <= last_served }
-  }
-
+  require career.has_service(facts, served)
+  require served.map(period => period.last).filter(day => career.has(day)).max() == last_served
   claim every day: Date {
     if career.has(day) {
       facts.is_held(day) == any row in facts.rows {
