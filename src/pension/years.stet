@@ -82,7 +82,10 @@ fn classify_totals(
 
   var classified = List<Year>(), carried: TotalHours = 0
   for at, worked in totals {
+    // Each total so far has its year.
     invariant classified.map(year => year.worked) == totals[..at]
+
+    // Those years are consecutive, and each follows from the history.
     invariant every done, year in classified {
       year.number == first + done and follows_from(year, plan, known.worked, known.leaves, as_of)
     }

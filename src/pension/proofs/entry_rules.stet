@@ -172,8 +172,6 @@ proof fn past_years_count_alike(
   require vesting.are_continued(rows, today, later), day <= today
   claim later.count(row => is_later_year(row, hired, after, day))
     == rows.count(row => is_later_year(row, hired, after, day))
-
-  rows_count_alike(rows, later, hired, after, day)
 }
 
 proof fn rows_count_alike(rows: [Row], later: [Row], hired: Date, after: Date?, before: Date?) {

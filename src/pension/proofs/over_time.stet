@@ -150,10 +150,6 @@ proof fn only_freeze_changes_shares(plan: Plan, told: Statement, day: Date, late
 
   claim keeps_shares(told, later) == not is_frozen
 
-  prove every entry in told.participation.entries {
-    told.participation.has_entry(entry.date) and later.participation.has_entry(entry.date)
-  }
-
   prove every date: Date {
     later.participation.began_before(date) == told.participation.began_before(date)
   }

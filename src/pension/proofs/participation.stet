@@ -277,16 +277,6 @@ proof fn careers_add_up(facts: Facts, as_of: Date, found: [Career], all: [Partic
   }
 
   claim all[all.size - 1].has_right_years(facts, facts.erased_before(none))
-
-  prove every day: Date {
-    if facts.has_entry(day) {
-      any entry in entries { entry.date == day }
-    }
-  } by {
-    if found.find_where(career => career.has(day)) is some(at) {
-      prove all[at].is_right_for(facts, as_of, found[at])
-    }
-  }
 }
 
 // The periods are years of service, and include all that end in the career.
@@ -310,23 +300,10 @@ proof fn service_ends_are_listed(facts: Facts, career: Career, served: [Period])
 
   claim career.has_service(facts, served)
 
-  prove every period in served { facts.is_service_end(period.last, career.after) }
-  prove every row in facts.rows {
-    if row.year.kind == :service { served.has(row.year.period) }
-  }
-
-  prove every job in jobs {
-    if served_from(plan, known, job.hired) is some(period) { served.has(period) }
-  }
-
   prove every job in jobs {
     if entry_rules.first_year_end(plan, known, job.hired) is some(end) {
       any period in served { period.last == end }
     }
-  }
-
-  prove every job in known.employments {
-    if career.overlaps(job.hired, job.terminated) { jobs.has(job) }
   }
 }
 

@@ -172,7 +172,6 @@ proof fn absence_earns_no_year(
   require is_replay(plan, away, today, rows), is_replay(plan, away, later_day, later)
   claim have_same_service(rows, later)
 
-  prove rows.is_empty() == later.is_empty()
   prove every at, row in later {
     (row.year.kind == :service) == (at < rows.size and rows[at].year.kind == :service)
   } by {
