@@ -9,6 +9,8 @@
   very short hours cost as much as years away. Some plans also ask for a termination.
 - **Does anything but service vest a worker?** Here, no. Retirement age, death, disability and
   changes to the plan are left to the caller.
+- **May a correction lower a percentage?** Here, yes. Each statement is replayed from the events that
+  it's given, so taking away earlier hours can take back a percentage or an entry date.
 
 ## Rules that must always hold
 1. A percentage that I already own never falls.

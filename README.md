@@ -55,23 +55,44 @@ and pass the result to `statements.replay(plan, history, as_of)`.
 [example/demo.stet](example/demo.stet) is a whole program that does so.
 
 ## What's proved, and what's tested
-These are proved of every statement that the library returns:
-- The owned percentage never falls from one of its years to a later one. It's what the schedule
-  gives for the years that haven't been erased.
-- Only hours that were worked earn a year of service. A year is a break just when it's over, and its
-  work and the leave credited to it together fall short.
-- Once a worker is hired, each hour in their `History` through the as-of date is counted in exactly
-  one plan year, the one that it's dated in. The counted, suspended and erased years add up to the
-  years earned.
-- Years of service are erased only if the worker owns nothing, and the breaks in a row have reached
-  both the plan's number and the worker's years. A year of service restores all that were suspended.
+**Proved of every `History`.** It has all of the events that it was given and no others, so leave
+never becomes work. Each record of hours or leave is there once, in order, within an employment.
 
-These are only tested, by examples, and most also on generated careers or against a plain model:
-- No later day's statement takes back an entry date or a percentage, frozen or not.
-- Entry dates, frozen shares, and that service is suspended and erased as soon as it should be.
-- A worker who stays away loses something for good on the costly date, and nothing sooner.
-- Each plan year's first and last days, finding its leaves, and carrying their credit to the next.
-- Turning events into a `History`, reading files and printing.
+**Proved of every statement that the library returns** (statements.stet):
+- The owned percentage is what the schedule gives for the years that haven't been erased, and never
+  falls from one year to a later one.
+- Each hour worked through the as-of date is counted in exactly one plan year, the one that it's
+  dated in. The counted, suspended and erased years add up to the years earned.
+- Only hours that were worked earn a year of service. A year is a break just when its twelve months
+  are over, and its work and leave together fall short. A leave is credited, up to the cap, to the
+  year in which it begins or to the next, and no year is a break that its own leaves could have saved.
+- Service is suspended and erased just when the plan says. It's erased only if the worker owns
+  nothing, and the breaks in a row have reached both the plan's number and the worker's years. A year
+  of service restores all that were suspended.
+- A share is frozen just if a long enough run of breaks began after an entry, at all that the worker
+  then owned, unless that was 100%. `percent_owned` gives the least share that covers a day, or else
+  the owned percentage.
+- The entries have just the dates and statuses that [the rules of entry](src/pension/entry_rules.stet)
+  give. Nobody has entered on a day when they weren't employed.
 
-Ranges and contradictory events are checked as they're read, and indexes and arithmetic at run time.
-[NOTES.md](NOTES.md) has the finer rules and the open questions.
+**Proved of two days' statements under one plan** ([over_time.stet](src/pension/over_time.stet)):
+- The later one lowers no percentage, frozen or not, takes back no date on which the worker entered,
+  and changes no year that was over. Any events may be added between them, if they're dated after
+  the first. A correction to earlier events isn't covered.
+- A worker who has no more events of any kind loses nothing for good before the costly date, or ever
+  if there's none. Their years that aren't erased, their entries' dates, their frozen shares and their
+  percentages all stay the same. From the costly date on, one of those has changed.
+
+**Only tested.** The proofs would allow a library that refused everything. These are checked by
+examples, and most also on generated careers, against a model that goes a day at a time:
+- Consistent events are accepted and get a statement, and contradictory ones are refused.
+- `eligible_on`, the day on which an entry ends, and that entries and frozen shares are each listed
+  once and in order.
+- A forecast's separate dates for a break, a suspension, an erasure and a freeze.
+- Reading the files, and printing.
+
+**Checked at run time.** Ranges and contradictory events are checked as they're read, and indexes and
+arithmetic as they run.
+
+The claims, the model and the code share one reading of the rules, which hasn't been compared with an
+outside reference. [NOTES.md](NOTES.md) has the finer rules and the open questions.
