@@ -55,8 +55,6 @@ pub fn classify(plan: Plan, history: History, as_of: Date) -> List<Year> {
   totals = totals_by_year(known.worked, start_month, first, year_of(as_of, start_month))
   prove first_employment.hired == history.employments[0].hired
 
-  // The totals run through this year.
-  prove totals.size == year_of(as_of, start_month) - first + 1
   classify_totals(plan, first, totals, known, as_of)
 }
 
@@ -209,6 +207,7 @@ fn totals_by_year(
   first: Int,
   last: Int,
 ) -> List<TotalHours> {
+  claim result.size == last - first + 1
   claim every at, total in result {
     total.units == hundredths_in(records, start_month, first + at)
   }
