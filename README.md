@@ -80,8 +80,8 @@ never becomes work. Each record of hours or leave is there once, in order, withi
   and changes no year that was over. Any events may be added between them, if they're dated after
   the first. A correction to earlier events isn't covered.
 - A worker who has no more events of any kind loses nothing for good before the costly date, or ever
-  if there's none. Their years that aren't erased, their entries' dates, their frozen shares and their
-  percentages all stay the same. From the costly date on, one of those has changed.
+  if there's none. Their unerased years toward vesting and entry, their entries' dates, their frozen
+  shares and their percentages all stay the same. From the costly date on, one of those has changed.
 
 **Only tested.** The proofs would allow a library that refused everything. These are checked by
 examples, and most also on generated careers, against a model that goes a day at a time:
