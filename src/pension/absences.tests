@@ -1,5 +1,5 @@
 import ./histories { Event }
-import ./plans { BreakRules }
+import ./plans { BreakRules, Step }
 import ./samples { cliff_plan, day, graded_plan, on, yearly }
 import ./statements
 
@@ -65,6 +65,27 @@ test "no absence is costly with full vesting, nothing to lose, or no rule that t
 
   lenient = Plan { ..graded_plan(), breaks: BreakRules { suspend: true } }
   expect absence(lenient, yearly([2000]), "2001-12-31").costly_on() is none
+}
+
+test "no absence is costly for a worker whose whole pension is already frozen" {
+  // The worker loses everything in 2007, and comes back in 2010 for too short a time to enter
+  // again.
+  events = yearly([2000]) + [
+    on("2002-05-31", :hours(700)),
+    on("2002-05-31", :termination),
+    on("2010-03-01", :rehire),
+    on("2010-07-30", :hours(700)),
+    on("2010-07-30", :termination),
+  ]
+  expect absence(graded_plan(), events, "2010-12-31") == Forecast { break_on: day("2011-12-31") }
+
+  later = statements.replay(graded_plan(), History.new(events), day("2015-12-31"))
+  expect later.frozen.map(share => share.frozen_on) == [day("2007-12-31")]
+}
+
+test "no absence is costly at the top of a schedule that stops short of 100%" {
+  plan = Plan { ..graded_plan(), vesting: [Step { years: 2, percent: 80 }] }
+  expect absence(plan, yearly([2000, 2000]), "2002-12-31").costly_on() is none
 }
 
 test "a forecast that would run off the calendar is refused" {
