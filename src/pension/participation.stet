@@ -62,6 +62,10 @@ pub spec fn Participation.has_entry(self, day: Date) -> Bool {
   any entry in @entries { entry.date == day }
 }
 
+pub spec fn Participation.is_in_plan_on(self, day: Date) -> Bool {
+  any entry in @entries { entry.date <= day <= (entry.through else day) }
+}
+
 spec fn Entry.is_right(self, facts: Facts, as_of: Date) -> Bool {
   opaque
   status: EntryStatus = if facts.is_held(@date) {

@@ -90,6 +90,11 @@ pub fn replay(plan: Plan, history: History, as_of: Date) -> Statement {
   // A share is frozen just if a long enough run of breaks began after an entry.
   claim if succeeds { result.has_right_shares(plan) }
 
+  // No freeze is idle, so none makes an absence costly for a worker with nothing to lose.
+  claim if succeeds {
+    every share in result.frozen { result.holds_something_down(plan, share) }
+  }
+
   // The worker owns the least share that covers a day, or else all that their service gives.
   claim if succeeds { result.owns_least_share() }
 
@@ -157,6 +162,16 @@ pub spec fn Statement.has_right_shares(self, plan: Plan) -> Bool {
         @frozen.has(share)
       }
     }
+}
+
+// More service could have raised the share's percentage, and the worker was in the plan on a day
+// that it covers and no earlier share does.
+spec fn Statement.holds_something_down(self, plan: Plan, share: FrozenShare) -> Bool {
+  (any step in plan.vesting { step.percent > share.percent }) and any day: Date {
+    day < share.earned_before
+      and @participation.is_in_plan_on(day)
+      and every other in @frozen { not (day < other.earned_before < share.earned_before) }
+  }
 }
 
 pub spec fn Statement.owns_least_share(self) -> Bool {
