@@ -40,8 +40,7 @@
   no more hours will be worked.
 - Leaves that begin in one year may prevent its break together. Any that the year can spare go to
   the next, the latest first. No leave is carried further than that.
-- Nothing is frozen for a worker who owns 100%, or who had no entry before the breaks began. A held
-  entry is enough, until an erasure drops it.
+- A held entry counts as time in the plan that can be frozen, until an erasure drops it.
 - Without `freeze_after`, one percentage covers all of a pension, even from before an erasure.
 - Events after the as-of date change no answer, but are still checked against the others.
 - A worker can't be rehired on the day of a termination, which is a day of employment.

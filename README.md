@@ -69,11 +69,13 @@ never becomes work. Each record of hours or leave is there once, in order, withi
 - Service is suspended and erased just when the plan says. It's erased only if the worker owns
   nothing, and the breaks in a row have reached both the plan's number and the worker's years. A year
   of service restores all that were suspended.
-- A share is frozen just if a long enough run of breaks began after an entry, at all that the worker
-  then owned, unless that was 100%. `percent_owned` gives the least share that covers a day, or else
-  the owned percentage.
-- The entries have just the dates and statuses that [the rules of entry](src/pension/entry_rules.stet)
-  give. Nobody has entered on a day when they weren't employed.
+- A long enough run of breaks freezes the pension from before it, at all that the worker then owned.
+  It does so just if they had a day in the plan that wasn't frozen yet, and more service could have
+  raised their percentage. `percent_owned` gives the least share that covers a day, or else the
+  owned percentage.
+- The entries have just the first days, last days and statuses that
+  [the rules of entry](src/pension/entry_rules.stet) give. Nobody has entered on a day when they
+  weren't employed.
 
 **Proved of two days' statements under one plan** ([over_time.stet](src/pension/over_time.stet)):
 - The later one lowers no percentage, frozen or not, takes back no date on which the worker entered,
@@ -86,8 +88,7 @@ never becomes work. Each record of hours or leave is there once, in order, withi
 **Only tested.** The proofs would allow a library that refused everything. These are checked by
 examples, and most also on generated careers, against a model that goes a day at a time:
 - Consistent events are accepted and get a statement, and contradictory ones are refused.
-- `eligible_on`, the day on which an entry ends, and that entries and frozen shares are each listed
-  once and in order.
+- `eligible_on`, and that entries and frozen shares are each listed once and in order.
 - A forecast's separate dates for a break, a suspension, an erasure and a freeze.
 - Reading the files, and printing.
 

@@ -36,3 +36,15 @@ awk 'BEGIN {
 "$PROGRAM" plan.json ages.csv --as-of 9989-12-31 > out
 expect_lines 999 '1 year erased$'
 expect_lines 999 '^Entered the plan'
+
+# Another comes back every second year, and each absence freezes a share.
+echo '{ "breaks": { "freeze_after": 1 }, "vesting": [{ "years": 9000, "percent": 100 }] }' > plan.json
+awk 'BEGIN {
+  print "worker,date,event,hours"
+  for (year = 0; year <= 9980; year += 2) {
+    printf "w,%04d-01-01,hire,\nw,%04d-12-31,hours,8784\n", year, year
+    printf "w,%04d-12-31,termination,\n", year
+  }
+}' > shares.csv
+"$PROGRAM" plan.json shares.csv --as-of 9989-12-31 > out
+expect_lines 4990 '^Owns 0% .* frozen on'

@@ -57,26 +57,26 @@ pub fn forecast(
     }
   }
 
-  shares = vesting.frozen_shares(plan.breaks, rows)
+  shares = vesting.frozen_shares(plan, rows)
   for at, share in shares {
     invariant every done in shares[..at] {
-      if done.frozen_on > as_of and member.began_before(done.earned_before) {
+      if done.frozen_on > as_of and member.has_pension_in(plan, rows, done) {
         is_by(found.erased_on, done.frozen_on) or is_by(found.frozen_on, done.frozen_on)
       }
     }
 
     invariant if found.frozen_on is some(date) {
       date > as_of and any done in shares {
-        done.frozen_on == date and member.began_before(done.earned_before)
+        done.frozen_on == date and member.has_pension_in(plan, rows, done)
       }
     }
 
+    if share.frozen_on <= as_of { continue }
+
     // An erasure drops the held entries, and with them any pension that they would have earned.
     is_erased = found.erased_on is some(day) and day <= share.frozen_on
-    has_pension = member.entries.any(
-      entry => entry.date < share.earned_before and not (is_erased and entry.status == :held)
-    )
-    if share.frozen_on > as_of and has_pension {
+    entries = member.entries.filter(entry => not (is_erased and entry.status == :held))
+    if participation.have_earned(entries, share, shares) {
       keep_earliest(edit found.frozen_on, share.frozen_on)
     }
   }
@@ -128,9 +128,9 @@ pub spec fn has_cost(
     as_of < row.year.period.last <= day and erases_something(row, member)
   })
     or any at in 0..rows.size {
-      vesting.share_frozen_at(plan.breaks, rows, at) is some(share)
+      vesting.share_frozen_at(plan, rows, at) is some(share)
         and as_of < share.frozen_on <= day
-        and member.began_before(share.earned_before)
+        and member.has_pension_in(plan, rows, share)
     }
 }
 

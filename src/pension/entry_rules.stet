@@ -39,6 +39,14 @@ pub spec fn Facts.has_entry(self, day: Date) -> Bool {
   @enters_on(day) and not (@is_held(day) and @is_erased_from(day))
 }
 
+// A termination or an erasure ends an entry, which still has that day.
+pub spec fn Facts.ends_before(self, entered: Date, day: Date) -> Bool {
+  opaque
+  (any job in @known.employments {
+    job.terminated is some(last_day) and entered <= last_day < day
+  }) or any row in @rows { erases(@plan, row) and entered <= row.year.period.last < day }
+}
+
 pub spec fn erases(plan: Plan, row: Row) -> Bool {
   plan.entry.needs_service() and row.change is some(:erased(_))
 }

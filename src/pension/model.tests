@@ -151,7 +151,8 @@ fn Clerk.take_break(edit self, day: WorkDay) {
   @run_of_breaks.push(@year.began)
   @is_suspended = rules.suspend
   @is_held_out = rules.suspend and @plan.entry.years > 0
-  if rules.freeze_after == @run_of_breaks.size and @percent() < 100 {
+  most = @plan.vesting[@plan.vesting.size - 1].percent
+  if rules.freeze_after == @run_of_breaks.size and @percent() < most {
     @frozen.push(FrozenShare {
       earned_before: @run_of_breaks[0],
       percent: @percent(),
@@ -172,6 +173,17 @@ fn Clerk.take_break(edit self, day: WorkDay) {
   @eligible_on = none
 }
 
+// Each share takes the time in the plan that comes before it, and leaves the rest for the next.
+fn Clerk.shares_with_pension(self) -> List<FrozenShare> {
+  var shares = List<FrozenShare>(), unfrozen = copy @entries
+  for share in @frozen {
+    if unfrozen.any(entry => entry.date < share.earned_before) { shares.push(share) }
+    unfrozen.retain(entry => entry.through is not some(last_day) or last_day >= share.earned_before)
+  }
+
+  shares
+}
+
 fn Clerk.check(self, statement: Statement) {
   closed = statement.rows.map(row => row.year).filter(year => year.period.last <= statement.as_of)
   expect closed.map(year => (year.worked, year.leave)) == @closed_years
@@ -188,8 +200,7 @@ fn Clerk.check(self, statement: Statement) {
   expect member.entries.filter(entry => entry.date <= statement.as_of) == @entries
   expect @eligible_on
     == if member.eligible_on is some(date) and date <= statement.as_of { date } else { none }
-  expect statement.frozen
-    == @frozen.filter(share => @entries.any(entry => entry.date < share.earned_before))
+  expect statement.frozen == @shares_with_pension()
 }
 
 test "on any day, the statement agrees with a clerk" (seed: u64) {

@@ -6,7 +6,7 @@ import ./calendar { Period }
 import ./entry_rules { Facts, erases, is_between, lasts_past }
 import ./histories { Employment, History, dated_in }
 import ./plans { Plan }
-import ./vesting { Row }
+import ./vesting { FrozenShare, Row }
 
 pub data Participation {
   years: Size = 0,  // The years of service that count toward entry, up to as many as it needs.
@@ -16,15 +16,27 @@ pub data Participation {
   entries: List<Entry> = [],
 }
 
-// Says whether the worker can have earned any pension before a day.
-pub fn Participation.began_before(self, day: Date) -> Bool {
-  claim result == any entry in @entries { entry.date < day }
-
-  @entries.any(entry => entry.date < day)
-}
-
 // One stretch in the plan, which lasts through a termination or an erasure.
 pub data Entry { date: Date, through: Date?, status: EntryStatus }
+
+pub spec fn Entry.has(self, day: Date) -> Bool { @date <= day <= (@through else day) }
+
+// Says whether any of the entries earned pension that `share` is the first of `shares` to freeze.
+pub fn have_earned(entries: [Entry], share: FrozenShare, shares: [FrozenShare]) -> Bool {
+  claim result == any day: Date {
+    (any entry in entries { entry.has(day) })
+      and day < share.earned_before
+      and every other in shares {
+        not (other.frozen_on < share.frozen_on and day < other.earned_before)
+      }
+  }
+
+  since = share.earned_since(shares)
+  entries.any(entry => {
+    first = max(entry.date, since else entry.date)
+    first < share.earned_before and first <= (entry.through else first)
+  })
+}
 
 pub type EntryStatus =
   | entered
@@ -49,7 +61,7 @@ fn Career.overlaps(self, first: Date, last: Date?) -> Bool {
   not is_earlier and not is_later
 }
 
-// It has just the entries that the rules give, each with its right status.
+// It has just the entries that the rules give, each with its right status and last day.
 pub spec fn Participation.is_right(self, facts: Facts, as_of: Date) -> Bool {
   (every entry in @entries { entry.is_right(facts, as_of) })
     and (every day: Date {
@@ -63,7 +75,21 @@ pub spec fn Participation.has_entry(self, day: Date) -> Bool {
 }
 
 pub spec fn Participation.is_in_plan_on(self, day: Date) -> Bool {
-  any entry in @entries { entry.date <= day <= (entry.through else day) }
+  any entry in @entries { entry.has(day) }
+}
+
+// The worker was in the plan on a day that a share covers, and that wasn't frozen already.
+pub spec fn Participation.has_pension_in(
+  self,
+  plan: Plan,
+  rows: [Row],
+  share: FrozenShare,
+) -> Bool {
+  any day: Date {
+    @is_in_plan_on(day)
+      and day < share.earned_before
+      and not vesting.was_frozen(plan, rows, day, share.frozen_on)
+  }
 }
 
 spec fn Entry.is_right(self, facts: Facts, as_of: Date) -> Bool {
@@ -76,7 +102,9 @@ spec fn Entry.is_right(self, facts: Facts, as_of: Date) -> Bool {
     :upcoming
   }
 
-  facts.has_entry(@date) and @status == status
+  facts.has_entry(@date) and @status == status and every day: Date {
+    (@through is some(last_day) and last_day < day) == facts.ends_before(@date, day)
+  }
 }
 
 // `known` is the history through `as_of`, and `rows` are its replay for vesting.

@@ -102,6 +102,11 @@ pub fn Plan.percent_for(self, years: Int) -> Percent {
   best
 }
 
+// Says whether any amount of service owns more than a percentage.
+pub fn Plan.can_raise(self, percent: Percent) -> Bool {
+  @vesting.any(step => step.percent > percent)
+}
+
 pub proof fn more_service_never_owns_less(plan: Plan, fewer: Int, more: Int) {
   require fewer <= more
   claim plan.percent_for(fewer) <= plan.percent_for(more)

@@ -129,7 +129,7 @@ fn random_plan(edit rng: random.Rng) -> Plan {
     vesting: [
       Step { years: first_step, percent: 30 },
       Step { years: first_step + 1, percent: 60 },
-      Step { years: first_step + 4, percent: 100 },
+      Step { years: first_step + 4, percent: pick(edit rng, [100, 100, 100, 80]) },
     ],
   }
 }

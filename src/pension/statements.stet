@@ -1,4 +1,6 @@
 // The library's front door: replays a worker's history under a plan.
+part proofs/statements
+
 import json { Json }
 import time { Date }
 import ./absences { Forecast }
@@ -87,7 +89,7 @@ pub fn replay(plan: Plan, history: History, as_of: Date) -> Statement {
   // Together, these leave only one choice of rows.
   claim if succeeds { vesting.is_replay(plan, history, as_of, result.rows) }
 
-  // A share is frozen just if a long enough run of breaks began after an entry.
+  // A share is frozen just if a long enough run of breaks finds pension that isn't frozen yet.
   claim if succeeds { result.has_right_shares(plan) }
 
   // No freeze is idle, so none makes an absence costly for a worker with nothing to lose.
@@ -95,10 +97,14 @@ pub fn replay(plan: Plan, history: History, as_of: Date) -> Statement {
     every share in result.frozen { result.holds_something_down(plan, share) }
   }
 
+  // Nor does any pension from before a long enough run of breaks escape its freeze.
+  claim if succeeds { result.freezes_all_pension(plan) }
+
   // The worker owns the least share that covers a day, or else all that their service gives.
   claim if succeeds { result.owns_least_share() }
 
-  // The entries are just those that the rules of entry give, each with its right status.
+  // The entries are just those that the rules of entry give, each with its right status and last
+  // day.
   claim if succeeds {
     result.participation.is_right(
       Facts { plan, known: history.through(as_of), rows: result.rows },
@@ -135,15 +141,18 @@ pub fn replay(plan: Plan, history: History, as_of: Date) -> Statement {
   service = rows.last()?.service else Service.new(plan)
   known = history.through(as_of)
   member = participation.replay(plan, known, rows, as_of)
-  shares = vesting.frozen_shares(plan.breaks, rows)
-  frozen = shares.filter(share => member.began_before(share.earned_before))
+  shares = vesting.frozen_shares(plan, rows)
+  frozen = shares.filter(share => participation.have_earned(member.entries, share, shares))
   prove every share in shares {
-    if member.began_before(share.earned_before) { frozen.has(share) }
+    if member.has_pension_in(plan, rows, share) { frozen.has(share) }
   }
 
   prove vesting.are_rising(frozen)
   absence = absences.forecast(plan, known, as_of, service, member)
-  Statement { as_of, participation: member, service, frozen, absence, rows }
+  statement = Statement { as_of, participation: member, service, frozen, absence, rows }
+  proof no_share_is_idle(plan, statement)
+  proof no_pension_escapes(plan, statement)
+  statement
 }
 
 // Returns the percentage that the worker owns of the pension that was earned on a given day.
@@ -153,12 +162,12 @@ pub fn Statement.percent_owned(self, earned_on: Date) -> Percent {
 
 pub spec fn Statement.has_right_shares(self, plan: Plan) -> Bool {
   (every share in @frozen {
-    @participation.began_before(share.earned_before)
-      and any at in 0..@rows.size { vesting.share_frozen_at(plan.breaks, @rows, at) == share }
+    @participation.has_pension_in(plan, @rows, share)
+      and any at in 0..@rows.size { vesting.share_frozen_at(plan, @rows, at) == share }
   })
     and every at in 0..@rows.size {
-      if vesting.share_frozen_at(plan.breaks, @rows, at) is some(share)
-          and @participation.began_before(share.earned_before) {
+      if vesting.share_frozen_at(plan, @rows, at) is some(share)
+          and @participation.has_pension_in(plan, @rows, share) {
         @frozen.has(share)
       }
     }
@@ -171,6 +180,18 @@ spec fn Statement.holds_something_down(self, plan: Plan, share: FrozenShare) -> 
     day < share.earned_before
       and @participation.is_in_plan_on(day)
       and every other in @frozen { not (day < other.earned_before < share.earned_before) }
+  }
+}
+
+spec fn Statement.freezes_all_pension(self, plan: Plan) -> Bool {
+  every at in 0..@rows.size {
+    every day: Date {
+      if @participation.is_in_plan_on(day)
+          and vesting.share_frozen_at(plan, @rows, at) is some(share)
+          and day < share.earned_before {
+        any kept in @frozen { day < kept.earned_before and kept.percent <= share.percent }
+      }
+    }
   }
 }
 

@@ -1,5 +1,5 @@
 import ./plans { Hours }
-import ./samples { day, graded_plan, yearly }
+import ./samples { day, graded_plan, on, yearly }
 
 fn after_years(hours: [Hours]) -> Statement {
   replay(graded_plan(), History.new(yearly(hours)), day("{2000 + hours.size}-12-31"))
@@ -24,6 +24,13 @@ test "nothing is frozen for a worker who owns it all, never entered, or has had 
   expect after_years([2000, 2000, 2000, 2000, 2000, 2000, 0, 0, 0, 0, 0]).frozen == []
   expect after_years([700, 0, 0, 0, 0, 0]).frozen == []
   expect after_years([0, 0, 0, 0, 0]).frozen == []
+}
+
+test "a second absence freezes even one day in the plan that the first left out" {
+  (terminated, shares) = each(("2002-12-31", 1), ("2003-01-01", 2))
+  events = yearly([2000, 700])
+    + [on(terminated, :termination), on("2010-03-01", :rehire), on("2010-07-30", :hours(700))]
+  expect replay(graded_plan(), History.new(events), day("2015-12-31")).frozen.size == shares
 }
 
 test "the open year after a freeze doesn't freeze again" {

@@ -227,18 +227,32 @@ fn Service.take_break(edit self, rules: BreakRules) -> Change? {
 pub data FrozenShare { earned_before: Date, percent: Percent, frozen_on: Date }
 
 // The break that makes a run long enough freezes what was earned before the run, at all that the
-// worker owns on that day, unless that's everything.
-pub spec fn share_frozen_at(rules: BreakRules, rows: [Row], at: Int) -> FrozenShare? {
+// worker owns on that day, unless no service could raise it.
+pub spec fn share_frozen_at(plan: Plan, rows: [Row], at: Int) -> FrozenShare? {
   opaque
   row = rows.get(at) else return none
   (breaks, percent) = (row.service.breaks_in_a_row, row.service.percent)
-  if row.year.kind != :break_in_service or rules.freeze_after != breaks { return none }
-  if percent == 100 or breaks > at { return none }
+  if row.year.kind != :break_in_service or plan.breaks.freeze_after != breaks { return none }
+  if not plan.can_raise(percent) or breaks > at { return none }
   FrozenShare {
     earned_before: rows[at + 1 - breaks].year.period.first,
     percent,
     frozen_on: row.year.period.last,
   }
+}
+
+// Says whether the pension of one day was frozen before another.
+pub spec fn was_frozen(plan: Plan, rows: [Row], earned_on: Date, before: Date) -> Bool {
+  any at in 0..rows.size {
+    share_frozen_at(plan, rows, at) is some(share)
+      and share.frozen_on < before
+      and earned_on < share.earned_before
+  }
+}
+
+// Returns the day on which the shares that were frozen before this one leave off.
+pub fn FrozenShare.earned_since(self, shares: [FrozenShare]) -> Date? {
+  shares.filter(other => other.frozen_on < @frozen_on).map(other => other.earned_before).max()
 }
 
 pub spec fn are_rising(shares: [FrozenShare]) -> Bool {
@@ -248,7 +262,7 @@ pub spec fn are_rising(shares: [FrozenShare]) -> Bool {
 }
 
 // Lists the shares that the rows of a `replay` have frozen, oldest first.
-pub fn frozen_shares(rules: BreakRules, rows: [Row]) -> List<FrozenShare> {
+pub fn frozen_shares(plan: Plan, rows: [Row]) -> List<FrozenShare> {
   // A share is frozen at all that the worker owned on that day.
   claim every share in result {
     any row in rows {
@@ -257,27 +271,27 @@ pub fn frozen_shares(rules: BreakRules, rows: [Row]) -> List<FrozenShare> {
   }
 
   claim every share in result {
-    any at in 0..rows.size { share_frozen_at(rules, rows, at) == share }
+    any at in 0..rows.size { share_frozen_at(plan, rows, at) == share }
   }
 
   claim every at in 0..rows.size {
-    if share_frozen_at(rules, rows, at) is some(share) { result.has(share) }
+    if share_frozen_at(plan, rows, at) is some(share) { result.has(share) }
   }
 
   claim if never_falls(rows) { are_rising(result) }
 
-  needed = rules.freeze_after else return []
+  needed = plan.breaks.freeze_after else return []
   var shares = List<FrozenShare>()
   for at, row in rows {
     invariant every share in shares {
-      any done in 0..at { share_frozen_at(rules, rows, done) == share }
+      any done in 0..at { share_frozen_at(plan, rows, done) == share }
     }
 
     if row.year.kind != :break_in_service or row.service.breaks_in_a_row != needed { continue }
 
-    // There's nothing to freeze if the worker owns it all, or began with these breaks.
+    // There's nothing to freeze if the worker owns all that they can, or began with these breaks.
     first_break = at + 1 - needed
-    if row.service.percent == 100 or first_break == 0 { continue }
+    if not plan.can_raise(row.service.percent) or first_break == 0 { continue }
     shares.push(FrozenShare {
       earned_before: rows[first_break].year.period.first,
       percent: row.service.percent,

@@ -57,13 +57,14 @@ proof fn cost_stands(
 
   vesting.rows_stand(plan, away, day, rows, away, later_day, later)
   vesting.breaks_are_over(plan, away, day, rows)
+  vesting.past_freezes_stand(plan, rows, day, later)
   prove every at in 0..later.size {
-    share = vesting.share_frozen_at(plan.breaks, later, at)
-    vesting.share_frozen_at(plan.breaks, rows, at)
+    share = vesting.share_frozen_at(plan, later, at)
+    vesting.share_frozen_at(plan, rows, at)
         == (if is_by(share?.frozen_on, day) { share } else { none })
       and (at < rows.size or not is_by(share?.frozen_on, day))
   } by {
-    vesting.frozen_shares_stand(plan.breaks, rows, day, later, at)
+    vesting.frozen_shares_stand(plan, rows, day, later, at)
   }
 }
 
@@ -91,7 +92,7 @@ proof fn nothing_is_past_the_horizon(
   // By then, the run of breaks is longer than the one that erases or freezes.
   prove every at, row in later {
     if row.year.period.last > last_day {
-      row.change is not some(:erased(_)) and vesting.share_frozen_at(plan.breaks, later, at) is none
+      row.change is not some(:erased(_)) and vesting.share_frozen_at(plan, later, at) is none
     }
   }
 }

@@ -103,6 +103,17 @@ pub proof fn past_entry_stands(facts: Facts, today: Date, later: Facts, day: Dat
   past_hold_only_ends(facts, today, later, day)
 }
 
+pub proof fn past_ends_stand(facts: Facts, today: Date, later: Facts) {
+  require facts.lead_to(today, later)
+  claim every entered: Date {
+    every day: Date {
+      if facts.ends_before(entered, day) { later.ends_before(entered, day) }
+    }
+  }
+
+  vesting.closed_rows_are_shared(facts.rows, today, later.rows)
+}
+
 proof fn erasure_stands(facts: Facts, today: Date, later: Facts, day: Date?) {
   require facts.lead_to(today, later)
   require every row in later.rows {
@@ -323,6 +334,37 @@ pub proof fn absence_keeps_entries(facts: Facts, today: Date, later: Facts) {
         no_entry_without_years(facts, day)
       }
     }
+  }
+}
+
+pub spec fn Facts.have_same_ends(self, later: Facts) -> Bool {
+  every entered: Date {
+    every day: Date {
+      if @has_entry(entered) {
+        later.ends_before(entered, day) == @ends_before(entered, day)
+      }
+    }
+  }
+}
+
+// An erasure that finds no years toward entry finds no entry to end.
+pub proof fn absence_keeps_ends(facts: Facts, today: Date, later: Facts) {
+  require facts.stay_away(today, later)
+  require facts.years_toward_entry() == 0 or every row in later.rows {
+    not (erases(facts.plan, row) and row.year.period.last > today)
+  }
+
+  claim facts.have_same_ends(later)
+
+  vesting.closed_rows_are_shared(facts.rows, today, later.rows)
+  prove every entered: Date {
+    if facts.plan.entry.needs_service()
+        and facts.years_toward_entry() == 0
+        and facts.has_entry(entered) {
+      facts.is_erased_from(entered)
+    }
+  } by {
+    if not facts.is_erased_from(entered) { no_entry_without_years(facts, entered) }
   }
 }
 

@@ -18,6 +18,11 @@ proof fn past_entries_stand(
     entry_rules.past_entry_stands(facts, day, later_facts, entry.date)
   }
 
+  claim every date: Date {
+    if date <= day and later.is_in_plan_on(date) { earlier.is_in_plan_on(date) }
+  }
+
+  entry_rules.past_ends_stand(facts, day, later_facts)
   prove every entry in earlier.entries {
     if entry.status == :entered {
       any kept in later.entries { kept.date == entry.date and kept.status == :entered }
@@ -44,23 +49,26 @@ proof fn no_share_takes_back(
   require later.service == vesting.latest_service(plan, later.rows)
   require earlier.has_right_shares(plan), earlier.owns_least_share()
   require later.has_right_shares(plan), later.owns_least_share()
-  require every entry in later.participation.entries {
-    if entry.date <= day { earlier.participation.has_entry(entry.date) }
+  require every date: Date {
+    if date <= day and later.participation.is_in_plan_on(date) {
+      earlier.participation.is_in_plan_on(date)
+    }
   }
 
   claim earlier.service.percent <= later.service.percent
   claim earlier.percent_owned(earned_on) <= later.percent_owned(earned_on)
 
   vesting.later_rows_own_as_much(plan, earlier.rows, day, later.rows)
+  vesting.past_freezes_stand(plan, earlier.rows, day, later.rows)
   prove every share in later.frozen {
     earlier.frozen.has(share) or share.percent >= earlier.service.percent
   } by {
     prove every at in 0..later.rows.size {
-      if vesting.share_frozen_at(plan.breaks, later.rows, at) == share {
+      if vesting.share_frozen_at(plan, later.rows, at) == share {
         earlier.frozen.has(share) or share.percent >= earlier.service.percent
       }
     } by {
-      vesting.frozen_shares_stand(plan.breaks, earlier.rows, day, later.rows, at)
+      vesting.frozen_shares_stand(plan, earlier.rows, day, later.rows, at)
       vesting.share_is_of_its_row(plan, later.rows, at)
     }
   }
@@ -118,6 +126,7 @@ proof fn only_erasure_loses_service(
     is_statement(plan, away, day, told),
     is_statement(plan, away, later_day, later)
   claim keeps_service(told, later) == not erases_something(told, day, later)
+  claim if keeps_service(told, later) { keeps_days(told.participation, later.participation) }
 
   histories.ended_history_stands(away, day)
   histories.ended_history_stands(away, later_day)
@@ -128,6 +137,30 @@ proof fn only_erasure_loses_service(
   entry_rules.absence_keeps_entries(facts, day, later_facts)
   has_just_the_right_entries(told.participation, facts, day)
   has_just_the_right_entries(later.participation, later_facts, later_day)
+  if keeps_service(told, later) {
+    entry_rules.absence_keeps_ends(facts, day, later_facts)
+    same_ends_give_same_days(
+      told.participation, facts, day, later.participation, later_facts, later_day,
+    )
+  }
+}
+
+spec fn keeps_days(earlier: Participation, later: Participation) -> Bool {
+  every day: Date { later.is_in_plan_on(day) == earlier.is_in_plan_on(day) }
+}
+
+proof fn same_ends_give_same_days(
+  earlier: Participation,
+  facts: Facts,
+  day: Date,
+  later: Participation,
+  later_facts: Facts,
+  later_day: Date,
+) {
+  require earlier.is_right(facts, day), later.is_right(later_facts, later_day)
+  require facts.have_same_ends(later_facts)
+  require every date: Date { later.has_entry(date) == earlier.has_entry(date) }
+  claim keeps_days(earlier, later)
 }
 
 proof fn has_just_the_right_entries(member: Participation, facts: Facts, as_of: Date) {
@@ -139,24 +172,22 @@ proof fn has_just_the_right_entries(member: Participation, facts: Facts, as_of: 
 proof fn only_freeze_changes_shares(plan: Plan, told: Statement, day: Date, later: Statement) {
   require vesting.are_continued(told.rows, day, later.rows), keeps_service(told, later)
   require later.service.percent == told.service.percent
+  require keeps_days(told.participation, later.participation)
   require told.has_right_shares(plan), told.owns_least_share()
   require later.has_right_shares(plan), later.owns_least_share()
 
   spec is_frozen = any at in 0..later.rows.size {
-    vesting.share_frozen_at(plan.breaks, later.rows, at) is some(share)
+    vesting.share_frozen_at(plan, later.rows, at) is some(share)
       and day < share.frozen_on
-      and told.participation.began_before(share.earned_before)
+      and told.participation.has_pension_in(plan, later.rows, share)
   }
 
   claim keeps_shares(told, later) == not is_frozen
 
-  prove every date: Date {
-    later.participation.began_before(date) == told.participation.began_before(date)
-  }
-
+  vesting.past_freezes_stand(plan, told.rows, day, later.rows)
   prove every at in 0..later.rows.size {
-    share = vesting.share_frozen_at(plan.breaks, later.rows, at)
-    vesting.share_frozen_at(plan.breaks, told.rows, at)
+    share = vesting.share_frozen_at(plan, later.rows, at)
+    vesting.share_frozen_at(plan, told.rows, at)
         == (if absences.is_by(share?.frozen_on, day) { share } else { none })
       and (at < told.rows.size or not absences.is_by(share?.frozen_on, day))
   }

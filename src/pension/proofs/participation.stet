@@ -175,6 +175,17 @@ proof fn enters_when_first_employed(facts: Facts, career: Career, eligible_on: D
     == any job in facts.known.employments { job.has(day) and day == max(eligible_on, job.hired) }
 }
 
+proof fn ends_with_job_or_career(facts: Facts, career: Career, job: Employment, entered: Date) {
+  require career.is_right(facts.plan, facts.rows), career.has(entered)
+  require facts.known.employments.has(job), job.has(entered)
+  claim every day: Date {
+    facts.ends_before(entered, day)
+      == ((job.terminated else day) < day or (career.through else day) < day)
+  }
+
+  prove histories.are_apart(facts.known.employments)
+}
+
 // The entries are those that `entry_for` gives for the career's employments.
 proof fn entries_are_right(
   facts: Facts,
@@ -210,6 +221,7 @@ proof fn entries_are_right(
     day = max(eligible_on, job.hired)
     prove facts.known.employments.has(job), career.has(day), job.has(day)
     enters_when_first_employed(facts, career, eligible_on, day)
+    ends_with_job_or_career(facts, career, job, day)
   }
 
   prove every day: Date {

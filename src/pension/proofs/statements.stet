@@ -1,0 +1,54 @@
+// Lemmas that tie a statement's frozen shares to the days on which the worker was in the plan.
+part of statements
+
+proof fn no_share_is_idle(plan: Plan, statement: Statement) {
+  require vesting.are_plan_years(plan, statement.rows), statement.has_right_shares(plan)
+  claim every share in statement.frozen { statement.holds_something_down(plan, share) }
+
+  prove every share in statement.frozen {
+    every other in statement.frozen {
+      if other.earned_before < share.earned_before { other.frozen_on < share.frozen_on }
+    }
+  }
+}
+
+// A day's pension is in this share, or else in an earlier one, which owns no more.
+proof fn share_covers_day(plan: Plan, statement: Statement, at: Int, day: Date) {
+  spec rows = statement.rows
+
+  require vesting.are_plan_years(plan, rows), vesting.never_falls(rows), 0 <= at < rows.size
+  require statement.has_right_shares(plan), statement.participation.is_in_plan_on(day)
+  decreases at
+
+  claim if vesting.share_frozen_at(plan, rows, at) is some(share) and day < share.earned_before {
+    any kept in statement.frozen { day < kept.earned_before and kept.percent <= share.percent }
+  }
+
+  if range_list(0, at).first_where(
+    earlier => vesting.share_frozen_at(plan, rows, earlier) is some(other)
+      and day < other.earned_before
+  ) is some(earlier) {
+    share_covers_day(plan, statement, earlier, day)
+  }
+}
+
+proof fn no_pension_escapes(plan: Plan, statement: Statement) {
+  spec rows = statement.rows
+
+  require vesting.are_plan_years(plan, rows), vesting.never_falls(rows)
+  require statement.has_right_shares(plan)
+
+  claim statement.freezes_all_pension(plan)
+
+  prove every at in 0..rows.size {
+    every day: Date {
+      if statement.participation.is_in_plan_on(day)
+          and vesting.share_frozen_at(plan, rows, at) is some(share)
+          and day < share.earned_before {
+        any kept in statement.frozen { day < kept.earned_before and kept.percent <= share.percent }
+      }
+    }
+  } by {
+    share_covers_day(plan, statement, at, day)
+  }
+}
