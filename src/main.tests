@@ -43,6 +43,33 @@ test "a worker who isn't in the plan is told why" with scenarios {
   })
 }
 
+test "an entry that a break would delay isn't promised outright" with scenarios {
+  with_example(() => {
+    // Di has the service, and is waiting to turn 21. Then 2023 is a break, which holds her entry.
+    write_file(
+      "events",
+      """
+        worker,date,event,hours
+        Di,2003-03-01,birth,
+        Di,2021-01-01,hire,
+        Di,2021-12-31,hours,1200
+        Di,2022-12-31,hours,600
+        Di,2023-12-31,hours,400
+        """,
+    )
+    (as_of, promise) = each(
+      ("2022-12-31", "Will enter the plan on 2024-07-01, if still employed."),
+      (
+        "2023-12-31",
+        "After a year of service, will be in the plan from 2024-07-01, if still employed.",
+      ),
+      ("2024-07-01", "After a year of service, will be in the plan from 2024-07-01."),
+    )
+    lines = run_command("plan events --as-of {as_of}").stdout
+    expect lines.contains("{promise} Breaks could delay that.\n")
+  })
+}
+
 test "workers with bad histories are named, and the others still get statements" with scenarios {
   with_example(() => {
     write_file(
