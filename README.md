@@ -32,6 +32,7 @@ A plan is JSON, as in [example/plan.json](example/plan.json). Only `vesting` is 
 Each year is one of `service`, `neutral` (between the thresholds), `protected` (a break but for
 leave), a break, or still `open`. A leave is credited to the year in which it begins if it prevents
 a break there, and otherwise to the next. An absence is *costly* once it erases or freezes something.
+An entry that's upcoming or held isn't certain, and the text says so if breaks could still delay it.
 
 ### The events
 Events are CSV, in any order, with the columns `worker`, `date`, `event` and `hours`, as in
@@ -52,7 +53,8 @@ fell in the first twelve months, and so may delay an entry.
 ## The library
 It's in src/pension/, and uses no files and no clock. Check a worker's events with `History.new`,
 and pass the result to `statements.replay(plan, history, as_of)`.
-[example/demo.stet](example/demo.stet) is a whole program that does so.
+[example/demo.stet](example/demo.stet) is a whole program that does so. Before you promise an entry
+to a worker, ask the statement's `breaks_could_delay`.
 
 ## What's proved, and what's tested
 **Proved of every `History`.** It has all of the events that it was given and no others, so leave
@@ -90,6 +92,7 @@ examples, and most also on generated careers, against a model that goes a day at
 - Consistent events are accepted and get a statement, and contradictory ones are refused.
 - `eligible_on`, and that entries and frozen shares are each listed once and in order.
 - A forecast's separate dates for a break, a suspension, an erasure and a freeze.
+- An upcoming or held entry comes true, unless the worker was warned that breaks could delay it.
 - Reading the files, and printing.
 
 **Checked at run time.** Ranges and contradictory events are checked as they're read, and indexes and

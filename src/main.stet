@@ -49,7 +49,7 @@ fn main() -> u8 {
     report = if options.json {
       reports.as_json(worker, statement)
     } else {
-      reports.as_text(worker, statement)
+      reports.as_text(worker, plan, statement)
     }
 
     io.write_stdout(report) catch e {

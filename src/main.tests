@@ -38,7 +38,7 @@ test "a worker who isn't in the plan is told why" with scenarios {
     expect lines.contains("Eligible from 2017-07-01, but has to be employed to enter the plan.")
 
     later = run_command("plan events --as-of 2023-01-01").stdout
-    expect later.contains("After a year of service, will be in the plan from 2022-09-06.")
+    expect later.contains("After a year of service, will be in the plan from 2022-09-06.\n")
     expect later.contains("Needs more service to enter the plan.")
   })
 }

@@ -5,8 +5,8 @@ import printf
 import time { Date }
 import unicode
 import ./pension/absences { Forecast }
-import ./pension/participation { Entry, Participation }
-import ./pension/plans { TotalHours }
+import ./pension/participation { Entry }
+import ./pension/plans { Plan, TotalHours }
 import ./pension/statements { Statement }
 import ./pension/vesting { Change, Row }
 
@@ -19,13 +19,12 @@ pub fn as_json(worker: Str, statement: Statement) -> Text {
   json.encode(Report { worker, costly_on, statement: Flat(statement) }) + "\n"
 }
 
-pub fn as_text(worker: Str, statement: Statement) -> Text {
+pub fn as_text(worker: Str, plan: Plan, statement: Statement) -> Text {
   title = "{printf.replace_control_chars(worker)}, as of {statement.as_of}\n"
   if statement.rows.is_empty() { return title + "Not hired yet.\n\n" }
 
-  lines = entry_lines(statement.participation)
-    + ownership_lines(statement)
-    + absence_lines(statement.absence)
+  lines =
+    entry_lines(plan, statement) + ownership_lines(statement) + absence_lines(statement.absence)
   title + year_table(statement.rows) + lines.join("\n") + "\n\n"
 }
 
@@ -62,8 +61,18 @@ fn change_text(change: Change) -> Text {
   }
 }
 
-fn entry_lines(member: Participation) -> List<Text> {
-  var lines = member.entries.map(entry_line)
+fn entry_lines(plan: Plan, statement: Statement) -> List<Text> {
+  member = statement.participation
+  var lines = member.entries.map(entry => {
+    warning = if statement.breaks_could_delay(plan, entry) {
+      " Breaks could delay that."
+    } else {
+      ""
+    }
+
+    entry_line(entry, statement.as_of) + warning
+  })
+
   match member.eligible_on {
     none => lines.push("Needs more service to enter the plan.")
     some(date) => if member.entries.all(entry => entry.date < date) {
@@ -74,12 +83,13 @@ fn entry_lines(member: Participation) -> List<Text> {
   lines
 }
 
-fn entry_line(entry: Entry) -> Text {
+fn entry_line(entry: Entry, as_of: Date) -> Text {
   ending = if entry.through is some(last_day) { ", through {last_day}" } else { "" }
+  condition = if entry.date > as_of { ", if still employed" } else { "" }
   match entry.status {
     :entered => "Entered the plan on {entry.date}{ending}."
-    :upcoming => "Will enter the plan on {entry.date}, if still employed."
-    :held => "After a year of service, will be in the plan from {entry.date}{ending}."
+    :upcoming => "Will enter the plan on {entry.date}{condition}."
+    :held => "After a year of service, will be in the plan from {entry.date}{ending}{condition}."
   }
 }
 

@@ -5,7 +5,11 @@ import ./pension/samples { day, graded_plan, yearly }
 
 fn text_after(worker: Str, hours: [Hours]) -> Text {
   as_of = day("{2000 + hours.size}-12-31")
-  as_text(worker, statements.replay(graded_plan(), History.new(yearly(hours)), as_of))
+  as_text(
+    worker,
+    graded_plan(),
+    statements.replay(graded_plan(), History.new(yearly(hours)), as_of),
+  )
 }
 
 test "a second frozen share begins where the first ends" {
@@ -39,7 +43,7 @@ test "a worker who meets the terms of a promised entry gets it, unless warned of
   all = sample.statement_dates().map(as_of => statements.replay(sample.plan, history, as_of))
   for at, told in all {
     for entry in told.participation.entries.filter(entry => entry.status != :entered) {
-      text = as_text("Al", told)
+      text = as_text("Al", sample.plan, told)
       line = text.lines()
           .first_where(line => line.contains("the plan") and line.contains("{entry.date}"))
         else panic("each entry has a line")

@@ -40,7 +40,7 @@ pub fn have_earned(entries: [Entry], share: FrozenShare, shares: [FrozenShare]) 
 
 pub type EntryStatus =
   | entered
-  | upcoming  // The worker will enter if they're still employed on the date.
+  | upcoming  // The worker will enter if they're employed on the date, unless breaks delay it.
   | held      // Service is suspended. The entry is backdated to this date if it's restored.
 
 pub data MissingBirth {}

@@ -6,7 +6,7 @@ import time { Date }
 import ./absences { Forecast }
 import ./entry_rules { Facts }
 import ./histories { History }
-import ./participation { Participation }
+import ./participation { Entry, Participation }
 import ./plans { Percent, Plan }
 import ./vesting { FrozenShare, Row, Service }
 import ./years
@@ -158,6 +158,24 @@ pub fn replay(plan: Plan, history: History, as_of: Date) -> Statement {
 // Returns the percentage that the worker owns of the pension that was earned on a given day.
 pub fn Statement.percent_owned(self, earned_on: Date) -> Percent {
   @frozen.first_where(share => earned_on < share.earned_before)?.percent else @service.percent
+}
+
+// Says whether breaks could still hold or drop one of the statement's entries, for a worker who is
+// employed on its date and, if it's held, earns a year of service.
+pub fn Statement.breaks_could_delay(self, plan: Plan, entry: Entry) -> Bool {
+  if entry.status == :entered or not plan.entry.needs_service() { return false }
+  can_erase = plan.breaks.erase_after is not none and @service.percent == 0
+  if entry.status == :held and can_erase { return true }
+  if not plan.breaks.suspend and not can_erase { return false }
+
+  // A run that has already erased forecasts no erasure, but a new run could still bring one.
+  soonest = if plan.breaks.suspend {
+    @absence.break_on
+  } else {
+    @absence.erased_on else @absence.break_on
+  }
+
+  soonest is some(day) and day < entry.date
 }
 
 pub spec fn Statement.has_right_shares(self, plan: Plan) -> Bool {

@@ -1,4 +1,4 @@
-import ./plans { Hours }
+import ./plans { BreakRules, EntryRules, Hours }
 import ./samples { day, graded_plan, on, yearly }
 
 fn after_years(hours: [Hours]) -> Statement {
@@ -40,4 +40,19 @@ test "the open year after a freeze doesn't freeze again" {
 
 test "a worker who hasn't been hired has no service" {
   expect after_years([]).rows == [] and after_years([]).service == Service { percent: 0 }
+}
+
+test "only a rule that could act before an upcoming entry can delay it" {
+  // The worker comes of age as 2005 begins, after three years that could be breaks.
+  history = History.new(yearly([2000]) + [on("1984-01-01", :birth)])
+  (breaks, years, could_delay) = each(
+    (BreakRules {}, 1, false),
+    (BreakRules { suspend: true }, 1, true),
+    (BreakRules { suspend: true }, 0, false),
+    (BreakRules { erase_after: 3 }, 1, true),
+    (BreakRules { erase_after: 4 }, 1, false),
+  )
+  plan = Plan { ..graded_plan(), breaks, entry: EntryRules { years, age: 21 } }
+  statement = replay(plan, history, day("2001-12-31"))
+  expect statement.breaks_could_delay(plan, statement.participation.entries[0]) == could_delay
 }
