@@ -30,9 +30,21 @@ test "events are gathered by worker" {
   expect found.get("Bo") == [on("2020-01-06", :hire), on("2020-01-31", :hours(7.25))]
 }
 
+test "a name is one worker, however its accents and the spaces around it were typed" {
+  name = each("Jose\u{301}", "Jos\u{e9}\u{a0}", "\u{3000}Jos\u{e9}")
+  found = parse_events(header + "Jos\u{e9},2018-01-01,hire,\n{name},2020-01-01,hire,\n")
+  expect found.keys() == ["Jos\u{e9}"]
+}
+
+test "names that differ in case or in accents are different workers" {
+  lines = ["Jos\u{e9}", "Jose", "JOSE"].map(name => "{name},2020-01-01,hire,\n")
+  expect parse_events(header + lines.join("")).size == 3
+}
+
 test "a bad cell is refused, with its line" {
   line = each(
     ",2020-01-06,hire,",
+    "\u{a0},2020-01-06,hire,",
     "Al,2020-02-30,hire,",
     "Al,2020-01-06,fired,",
     "Al,2020-01-06,hours,-1",
