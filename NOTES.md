@@ -43,5 +43,6 @@
 - A held entry counts as time in the plan that can be frozen, until an erasure drops it.
 - Without `freeze_after`, one percentage covers all of a pension, even from before an erasure.
 - Events after the as-of date change no answer, but are still checked against the others.
+- Spaces around a worker's name, and how its accents are encoded, don't matter. Its case does.
 - A worker can't be rehired on the day of a termination, which is a day of employment.
 - A statement is refused if it or its forecast needs a date outside the years 0 to 9999.

@@ -2,13 +2,14 @@
 import csv
 import json
 import time { Date }
+import unicode
 import ./pension/histories { Event, EventKind }
 import ./pension/plans { Hours, Plan }
 
 // Unknown names are refused, since a misspelled break rule would otherwise be turned off.
 pub fn parse_plan(text: Str) -> Plan { json.decode_strict<Plan>(text) }
 
-type WorkerName = Text where not it.is_empty(), "can't be blank"
+type WorkerName = Text where not unicode.trim(it).is_empty(), "can't be blank"
 type EventName = birth | hire | rehire | leave | hours | termination
 
 data Line { worker: WorkerName, date: Date, event: EventName, hours: Hours? }
@@ -36,10 +37,12 @@ pub fn parse_events(text: Str) -> Map<Text, List<Event>> {
   }
 
   while reader.next() {
-    // Cells are trimmed, so that a stray space can't split one worker's history in two.
     line = reader.decode<Line>(csv.RecordOptions { trim_cells: true })
     kind = line.kind() else fail MisplacedHours { line: reader.line }
-    by_worker.get_or_insert(line.worker, []).push(Event { date: line.date, kind })
+
+    // Neither a stray space nor the way an accent is encoded may split one worker's history in two.
+    worker = unicode.nfc(unicode.trim(line.worker))
+    by_worker.get_or_insert(worker, []).push(Event { date: line.date, kind })
   }
 
   by_worker
