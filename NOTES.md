@@ -10,7 +10,17 @@
 - **Does anything but service vest a worker?** Here, no. Retirement age, death, disability and
   changes to the plan are left to the caller.
 - **May a correction lower a percentage?** Here, yes. Each statement is replayed from the events that
-  it's given, so taking away earlier hours can take back a percentage or an entry date.
+  it's given, so taking away earlier hours can take back a percentage or an entry date. Adding hours
+  or a leave can lower a percentage too, as the next question shows.
+- **Should pension from the first year of the breaks be frozen?** Here, no. A worker who leaves in
+  April with 500 hours can come to own all of those months' pension. With 501 hours, or a leave, the
+  breaks begin a year later, and those months are frozen with the rest.
+- **Should a worker be told when to be back?** Here, no. The costly date is the day of the loss, and
+  one who returns before it still loses, unless there's time to work enough hours to avoid that break.
+- **Should the forecast suppose that a worker quits?** Here, no: only the hours stop. One who quits
+  before an upcoming entry misses it at once, and the freeze that was forecast may never come.
+- **Should impossible hours be refused?** Here, only one record at a time. A year may add up to more
+  hours than it has, and the same work counts twice if it's given under two dates.
 
 ## Rules that must always hold
 1. A percentage that I already own never falls.
@@ -20,7 +30,8 @@
    says, and at least as many as I had years of service.
 5. My suspended years all come back as soon as I earn another year of service.
 6. Once I have entered the plan, that entry date stands, and it's a day on which I was employed.
-7. Staying away costs me nothing for good before the date that I was told.
+7. Working no more hours costs me nothing for good before the date that I was told. If I was told a
+   date, I have something to lose on it.
 
 ## Other rules
 - Vesting and breaks are measured over plan years, never over years from the hire.

@@ -47,8 +47,8 @@ that a payroll file that's loaded twice is refused.
 | `hours` | A day of employment, on which they all count. Date final pay on the last day | Worked: 0 to 8784, to two places |
 | `leave` | The day of employment on which a protected leave begins | Missed, in the same range |
 
-Give hours by pay period if you can. Yearly totals are exact for vesting, but can't show which hours
-fell in the first twelve months, and so may delay an entry.
+Give hours by pay period if you can. Totals for each plan year are exact for vesting, but can't show
+which hours fell in the first twelve months, and so may delay an entry.
 
 ## The library
 It's in src/pension/, and uses no files and no clock. Check a worker's events with `History.new`,
@@ -83,9 +83,10 @@ never becomes work. Each record of hours or leave is there once, in order, withi
 - The later one lowers no percentage, frozen or not, takes back no date on which the worker entered,
   and changes no year that was over. Any events may be added between them, if they're dated after
   the first. A correction to earlier events isn't covered.
-- A worker who has no more events of any kind loses nothing for good before the costly date, or ever
-  if there's none. Their unerased years toward vesting and entry, their entries' dates, their frozen
-  shares and their percentages all stay the same. From the costly date on, one of those has changed.
+- A worker who has no more events, not even a termination, loses nothing for good before the costly
+  date, or ever if there's none. Their unerased years toward vesting and entry, their entries' dates,
+  their frozen shares and their percentages all stay the same. From the costly date on, one of those
+  has changed.
 
 **Only tested.** The proofs would allow a library that refused everything. These are checked by
 examples, and most also on generated careers, against a model that goes a day at a time:
