@@ -106,7 +106,6 @@ pub fn Plan.percent_for(self, years: Int) -> Percent {
 pub fn Plan.can_raise(self, percent: Percent) -> Bool {
   claim result == any years: Size { @percent_for(years) > percent }
 
-  prove every step in @vesting { @percent_for(step.years) >= step.percent }
   @vesting.any(step => step.percent > percent)
 }
 

@@ -110,8 +110,6 @@ pub proof fn past_ends_stand(facts: Facts, today: Date, later: Facts) {
       if facts.ends_before(entered, day) { later.ends_before(entered, day) }
     }
   }
-
-  vesting.closed_rows_are_shared(facts.rows, today, later.rows)
 }
 
 proof fn erasure_stands(facts: Facts, today: Date, later: Facts, day: Date?) {

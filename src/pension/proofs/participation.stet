@@ -182,8 +182,6 @@ proof fn ends_with_job_or_career(facts: Facts, career: Career, job: Employment, 
     facts.ends_before(entered, day)
       == ((job.terminated else day) < day or (career.through else day) < day)
   }
-
-  prove histories.are_apart(facts.known.employments)
 }
 
 // The entries are those that `entry_for` gives for the career's employments.

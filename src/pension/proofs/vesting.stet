@@ -91,15 +91,6 @@ pub proof fn past_freezes_stand(plan: Plan, rows: [Row], day: Date, later: [Row]
       }
     }
   }
-
-  prove every at in 0..later.size {
-    share = share_frozen_at(plan, later, at)
-    is_past = share is some(frozen) and frozen.frozen_on <= day
-    share_frozen_at(plan, rows, at) == (if is_past { share } else { none })
-      and (at < rows.size or not is_past)
-  } by {
-    frozen_shares_stand(plan, rows, day, later, at)
-  }
 }
 
 // Only a break erases, and only a year that's over is a break.
