@@ -1,39 +1,44 @@
 # Notes
 
 ## Open questions for the owner
-- **Which law?** SPEC.md names none. The rules follow the hours method of US plans (ERISA sections
-  202 and 203), with every number taken from the plan. Nothing checks that a plan is lawful.
-- **What makes an absence "costly"?** Here, a loss that coming back can't undo: service is erased,
-  or a percentage is frozen. The dates of the next break and of a suspension are given beside it.
-- **Can a worker who is still employed have a break?** Here, yes. Only hours decide, so years of
-  very short hours cost as much as years away. Some plans also ask for a termination.
-- **Does anything but service vest a worker?** Here, no. Retirement age, death, disability and
-  changes to the plan are left to the caller.
-- **May a correction lower a percentage?** Here, yes. Each statement is replayed from the events that
-  it's given, so taking away earlier hours can take back a percentage or an entry date. Adding hours
-  or a leave can lower a percentage too, as the next question shows.
-- **Should pension from the first year of the breaks be frozen?** Here, no. A worker who leaves in
-  April with 500 hours can come to own all of those months' pension. With 501 hours, or a leave, the
-  breaks begin a year later, and those months are frozen with the rest.
-- **Should a worker be told when to be back?** Here, no. The costly date is the day of the loss, and
-  one who returns before it still loses, unless there's time to work enough hours to avoid that break.
-- **Should the forecast suppose that a worker quits?** Here, no: only the hours stop. One who quits
-  before an upcoming entry misses it at once, and the freeze that was forecast may never come.
-- **Should impossible hours be refused?** Here, only one record at a time. A year may add up to more
-  hours than it has, and the same work counts twice if it's given under two dates.
+- **Does rule 8 cover pension that only an early rehire brings?** Here, no. Say that a worker left
+  just before entering, and that the plan freezes after two breaks and erases after five. The costly
+  date is the erasure's. If they're rehired before the breaks begin, they enter, and if they then work
+  no hours until the days that they were told, that new pension is frozen sooner. They keep all that
+  they had. Covering it would move the costly date, and a statement after the rehire does move it.
 
 ## Rules that must always hold
-1. A percentage that I already own never falls.
+1. For the same earlier events, a percentage that I already own never falls.
 2. Hours credited for my protected leave can prevent a break, but never earn a year of service.
 3. None of my hours is counted twice toward vesting, and none is left out.
 4. My service is erased only if I own nothing, and only after as many breaks in a row as the plan
    says, and at least as many as I had years of service.
 5. My suspended years all come back as soon as I earn another year of service.
-6. Once I have entered the plan, that entry date stands, and it's a day on which I was employed.
+6. Once I have entered the plan, that entry date stands for the same earlier events, and it's a day
+   on which I was employed.
 7. Working no more hours costs me nothing for good before the date that I was told. If I was told a
    date, I have something to lose on it.
+8. If I work more than the hours that I was told, in the days that I was told, and nothing else
+   changes but a rehire, I lose nothing for good through the costly date.
+9. If I work just those hours and no more, that year is still a break.
+10. The text and the JSON warn about the same entries.
 
 ## Other rules
+- The rules are the hours method of US plans (ERISA sections 202 and 203), with every number taken
+  from the plan. Nothing checks that a plan is lawful.
+- "Costly" is a loss that coming back can't undo: service is erased, or a percentage is frozen.
+- The forecast supposes only that hours stop. One who quits before an upcoming entry misses it at once.
+- Every costly date comes with the hours to exceed, and the first day for working them. That's the
+  start of the plan year that ends on the costly date, or the day after the as-of date if it's later.
+- Those hours are the most that could be worked from then through the costly date with that year still
+  a break, supposing no other hours or leaves. They may be 0, and are given even if too few days are
+  left or the worker would need a rehire.
+- Hours alone make a break, even for a worker who is still employed.
+- Pension from the first year of a run of breaks isn't frozen by that run.
+- Only service vests a worker, for now. Retirement age, death, disability and changes to the plan are
+  left to the caller.
+- A correction of earlier events may lower a percentage or take back an entry, even by adding hours.
+- Hours are checked a record at a time.
 - Vesting and breaks are measured over plan years, never over years from the hire.
 - The plan year of the first hire is a break if it has too few hours, however late the hire was.
 - A neutral or protected year ends a run of breaks, but doesn't restore suspended service.
