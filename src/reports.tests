@@ -1,7 +1,7 @@
-import ./pension/histories { History }
-import ./pension/plans { Hours }
+import ./pension/histories { Event, History }
+import ./pension/plans { BreakRules, EntryRules, Hours, Step }
 import ./pension/random_workers { Sample }
-import ./pension/samples { day, graded_plan, yearly }
+import ./pension/samples { day, graded_plan, on, yearly }
 
 fn text_after(worker: Str, hours: [Hours]) -> Text {
   as_of = day("{2000 + hours.size}-12-31")
@@ -56,4 +56,51 @@ test "a worker who meets the terms of a promised entry gets it, unless warned of
       )
     }
   }
+}
+
+fn text_on(as_of: Str, plan: Plan, events: [Event]) -> Text {
+  as_text("Al", plan, statements.replay(plan, History.new(events), day(as_of)))
+}
+
+test "an entry that a new run of breaks could take is warned about" {
+  // Flo's first run has already erased, so no erasure is forecast.
+  plan = Plan {
+    entry: EntryRules { age: 21 },
+    breaks: BreakRules { erase_after: 1 },
+    vesting: [Step { years: 3, percent: 100 }],
+  }
+
+  flo = [
+    on("2005-03-01", :birth),
+    on("2021-07-01", :hire),
+    on("2021-12-31", :hours(500)),
+    on("2022-06-30", :hours(500)),
+  ]
+  expect text_on("2022-12-31", plan, flo)
+    .contains("\nWill enter the plan on 2026-07-01, if still employed. Breaks could delay that.\n")
+
+  later = History.new(flo + [on("2023-12-31", :hours(600))])
+  expect statements.replay(plan, later, day("2026-07-01")).participation.entries == []
+}
+
+// This worker has the service to enter by the end of 2022, and is waiting to turn 21.
+fn waiting_to_enter(born: Str) -> List<Event> {
+  [
+    on(born, :birth),
+    on("2021-01-01", :hire),
+    on("2021-12-31", :hours(1200)),
+    on("2022-12-31", :hours(600)),
+  ]
+}
+
+test "a break can't delay an entry on its own last day, but can delay one on the next" {
+  plan = Plan { ..graded_plan(), entry: EntryRules { age: 21, dates: :immediate } }
+  (born, line) = each(
+    ("2002-12-31", "Will enter the plan on 2023-12-31, if still employed."),
+    (
+      "2003-01-01",
+      "Will enter the plan on 2024-01-01, if still employed. Breaks could delay that.",
+    ),
+  )
+  expect text_on("2022-12-31", plan, waiting_to_enter(born)).contains("\n{line}\n")
 }
