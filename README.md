@@ -33,6 +33,7 @@ Each year is one of `service`, `neutral` (between the thresholds), `protected` (
 leave), a break, or still `open`. A leave is credited to the year in which it begins if it prevents
 a break there, and otherwise to the next. An absence is *costly* once it erases or freezes something.
 An entry that's upcoming or held isn't certain, and the text says so if breaks could still delay it.
+In the command's JSON, every entry has `breaks_could_delay`, which is true just when the text warns.
 
 ### The events
 Events are CSV, in any order, with the columns `worker`, `date`, `event` and `hours`, as in

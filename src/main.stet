@@ -47,7 +47,7 @@ fn main() -> u8 {
     }
 
     report = if options.json {
-      reports.as_json(worker, statement)
+      reports.as_json(worker, plan, statement)
     } else {
       reports.as_text(worker, plan, statement)
     }

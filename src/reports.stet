@@ -8,15 +8,47 @@ import ./pension/absences { Forecast }
 import ./pension/participation { Entry }
 import ./pension/plans { Plan, TotalHours }
 import ./pension/statements { Statement }
-import ./pension/vesting { Change, Row }
+import ./pension/vesting { Change, FrozenShare, Row, Service }
 
-data Report { worker: Text, costly_on: Date?, statement: Flat<Statement> }
+// A statement, with the answers that a library caller would get from its methods.
+data Report {
+  worker: Text,
+  costly_on: Date?,
+  as_of: Date,
+  participation: ParticipationReport,
+  service: Service,
+  frozen: List<FrozenShare>,
+  absence: Forecast,
+  rows: List<Row>,
+}
+
+data ParticipationReport { years: Size, eligible_on: Date?, entries: List<EntryReport> }
+data EntryReport { entry: Flat<Entry>, breaks_could_delay: Bool }
+
 Report is Json
 
 // Returns one line.
-pub fn as_json(worker: Str, statement: Statement) -> Text {
-  costly_on = statement.absence.costly_on()
-  json.encode(Report { worker, costly_on, statement: Flat(statement) }) + "\n"
+pub fn as_json(worker: Str, plan: Plan, statement: Statement) -> Text {
+  Statement { as_of, participation, service, frozen, absence, rows } = statement
+  entries = participation.entries.map(entry => EntryReport {
+    entry: Flat(entry),
+    breaks_could_delay: statement.breaks_could_delay(plan, entry),
+  })
+
+  json.encode(Report {
+    worker,
+    costly_on: absence.costly_on(),
+    as_of,
+    participation: ParticipationReport {
+      years: participation.years,
+      eligible_on: participation.eligible_on,
+      entries,
+    },
+    service,
+    frozen,
+    absence,
+    rows,
+  }) + "\n"
 }
 
 pub fn as_text(worker: Str, plan: Plan, statement: Statement) -> Text {

@@ -104,3 +104,38 @@ test "a break can't delay an entry on its own last day, but can delay one on the
   )
   expect text_on("2022-12-31", plan, waiting_to_enter(born)).contains("\n{line}\n")
 }
+
+fn json_on(as_of: Str, plan: Plan, events: [Event]) -> Text {
+  as_json("Al", plan, statements.replay(plan, History.new(events), day(as_of)))
+}
+
+test "the JSON says whether breaks could delay an entry" {
+  plan = Plan { ..graded_plan(), entry: EntryRules { age: 21 } }
+  (as_of, hours_in_2023, members) = each(
+    ("2022-12-31", 600, `"status":"upcoming","breaks_could_delay":true`),
+    ("2023-12-31", 600, `"status":"upcoming","breaks_could_delay":false`),
+    ("2023-12-31", 400, `"status":"held","breaks_could_delay":true`),
+  )
+  di = waiting_to_enter("2003-03-01") + [on("2023-12-31", :hours(Hours(hours_in_2023)))]
+  expect json_on(as_of, plan, di).contains(`"entries":[{"date":"2024-07-01",` + members + "}]")
+}
+
+test "the JSON has the whole statement, and warns about the same entries as the text" (seed: u64) {
+  sample = Sample.new(seed)
+  (plan, history, dates) = (sample.plan, sample.history(), sample.statement_dates())
+  for at in 0..dates.size by 5 {
+    statement = statements.replay(plan, history, dates[at])
+    (text, line) = (as_text("Al", plan, statement), as_json("Al", plan, statement))
+    expect json.decode<Statement>(line) == statement
+
+    report = json.parse(line)
+    var warned = List<Text>()
+    for entry in report.at("participation").at("entries").items() {
+      if entry.at("breaks_could_delay").bool() { warned.push(entry.at("date").text()) }
+    }
+
+    warnings = text.lines().filter(each => each.ends_with(" Breaks could delay that."))
+    expect warnings.size == warned.size
+    for index, date in warned { expect warnings[index].contains(date) }
+  }
+}
