@@ -35,6 +35,11 @@ a break there, and otherwise to the next. An absence is *costly* once it erases 
 An entry that's upcoming or held isn't certain, and the text says so if breaks could still delay it.
 In the command's JSON, every entry has `breaks_could_delay`, which is true just when the text warns.
 
+The costly date is the day of the loss, and not a date to be back by. So it comes with the hours that
+the worker has to exceed, and the first day for working them: a line in the text, and
+`absence.to_avoid` in the JSON and the library. They allow for the work and the leave that the costly
+year already has. They may be 0, and are given even if too few days are left or a rehire is needed.
+
 ### The events
 Events are CSV, in any order, with the columns `worker`, `date`, `event` and `hours`, as in
 [example/events.csv](example/events.csv). A worker can have each kind of event only once a day, so
@@ -50,6 +55,9 @@ that a payroll file that's loaded twice is refused.
 
 Give hours by pay period if you can. Totals for each plan year are exact for vesting, but can't show
 which hours fell in the first twelve months, and so may delay an entry.
+
+Hours are checked a record at a time. A year may add up to more hours than it has, and the same work
+counts twice if it's given under two dates.
 
 ## The library
 It's in src/pension/, and uses no files and no clock. Check a worker's events with `History.new`,

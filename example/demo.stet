@@ -20,4 +20,7 @@ fn main() {
   statement = statements.replay(plan, history, Date { year: 2024, month: 6, day: 30 })
   Console.print("{statement.service.suspended} years are suspended")
   if statement.absence.costly_on() is some(date) { Console.print("they'll be lost on {date}") }
+  if statement.absence.to_avoid is some(chance) {
+    Console.print("unless more than {chance.more_than} hours are worked from {chance.from}")
+  }
 }

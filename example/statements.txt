@@ -20,6 +20,7 @@ With no more hours:
   service suspended on 2025-12-31
   percentage frozen on 2029-12-31
 An absence would become costly on 2029-12-31.
+The last chance to avoid that is to work more than 500 hours from 2029-01-01 through 2029-12-31.
 
 Ben, as of 2024-06-30
 Plan year   Worked  Leave  Kind     Counted  Owned  Earlier service
@@ -41,4 +42,5 @@ With no more hours:
   service erased on 2028-12-31
   percentage frozen on 2028-12-31
 An absence would become costly on 2028-12-31.
+The last chance to avoid that is to work more than 500 hours from 2028-01-01 through 2028-12-31.
 

@@ -145,10 +145,13 @@ fn absence_lines(absence: Forecast) -> List<Text> {
   if absence.suspended_on is some(date) { lines.push("  service suspended on {date}") }
   if absence.erased_on is some(date) { lines.push("  service erased on {date}") }
   if absence.frozen_on is some(date) { lines.push("  percentage frozen on {date}") }
-  lines.push(match absence.costly_on() {
-    some(date) => "An absence would become costly on {date}."
-    none => "An absence would take nothing more for good."
-  })
+  costly_on =
+    absence.costly_on() else return lines + ["An absence would take nothing more for good."]
 
-  lines
+  chance = absence.to_avoid else panic("every costly date comes with a last chance")
+  hours = hours_text(chance.more_than)
+  lines + [
+    "An absence would become costly on {costly_on}.",
+    "The last chance to avoid that is to work more than {hours} hours from {chance.from} through {costly_on}.",
+  ]
 }

@@ -1,7 +1,7 @@
 import ./pension/histories { Event, History }
 import ./pension/plans { BreakRules, EntryRules, Hours, Step }
 import ./pension/random_workers { Sample }
-import ./pension/samples { day, graded_plan, on, yearly }
+import ./pension/samples { cal_rehired, day, eve, eve_plan, example_plan, graded_plan, on, yearly }
 
 fn text_after(worker: Str, hours: [Hours]) -> Text {
   as_of = day("{2000 + hours.size}-12-31")
@@ -110,14 +110,14 @@ fn json_on(as_of: Str, plan: Plan, events: [Event]) -> Text {
 }
 
 test "the JSON says whether breaks could delay an entry" {
-  plan = Plan { ..graded_plan(), entry: EntryRules { age: 21 } }
   (as_of, hours_in_2023, members) = each(
     ("2022-12-31", 600, `"status":"upcoming","breaks_could_delay":true`),
     ("2023-12-31", 600, `"status":"upcoming","breaks_could_delay":false`),
     ("2023-12-31", 400, `"status":"held","breaks_could_delay":true`),
   )
   di = waiting_to_enter("2003-03-01") + [on("2023-12-31", :hours(Hours(hours_in_2023)))]
-  expect json_on(as_of, plan, di).contains(`"entries":[{"date":"2024-07-01",` + members + "}]")
+  expect json_on(as_of, example_plan(), di)
+    .contains(`"entries":[{"date":"2024-07-01",` + members + "}]")
 }
 
 test "the JSON has the whole statement, and warns about the same entries as the text" (seed: u64) {
@@ -138,4 +138,24 @@ test "the JSON has the whole statement, and warns about the same entries as the 
     expect warnings.size == warned.size
     for index, date in warned { expect warnings[index].contains(date) }
   }
+}
+
+test "a costly date comes with the last chance to avoid it" {
+  expect text_on("2022-11-15", example_plan(), cal_rehired()).ends_with(
+    "\nAn absence would become costly on 2022-12-31.\n"
+      + "The last chance to avoid that is to work more than 319.5 hours from 2022-11-16 through 2022-12-31.\n\n"
+  )
+  expect json_on("2022-11-15", example_plan(), cal_rehired())
+    .contains(`,"to_avoid":{"from":"2022-11-16","more_than":319.50}},"rows":`)
+}
+
+test "with no costly date, there's nothing to avoid" {
+  events = eve() + [on("2023-06-30", :hours(1000))]
+  text = text_on("2023-06-30", eve_plan(), events)
+  expect text.contains("\nOwns 100% of the pension.\n")
+  expect text.ends_with("\nAn absence would take nothing more for good.\n\n")
+
+  line = json_on("2023-06-30", eve_plan(), events)
+  expect not line.contains("to_avoid")
+  expect line.contains(`[{"date":"2021-07-01","status":"entered","breaks_could_delay":false}]`)
 }

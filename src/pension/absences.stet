@@ -5,7 +5,7 @@ import time { Date }
 import ./calendar
 import ./histories { History }
 import ./participation { Participation }
-import ./plans { Plan }
+import ./plans { Hours, Plan }
 import ./vesting { Row, Service }
 
 // Each date is the last day of a plan year. It's none if that wouldn't happen, or already has.
@@ -14,7 +14,12 @@ pub data Forecast {
   suspended_on: Date? = none,
   erased_on: Date? = none,
   frozen_on: Date? = none,
+  to_avoid: LastChance? = none,  // It's there just if there's a costly date.
 }
+
+// To avoid the costly date, a worker has to work more than these hours from this day through it.
+// Too few days may be left for that, and the worker may need a rehire.
+pub data LastChance { from: Date, more_than: Hours }
 
 // The first day on which the worker would lose something that coming back can't restore.
 pub fn Forecast.costly_on(self) -> Date? { [@erased_on, @frozen_on].filter_map(day => day).min() }
@@ -78,6 +83,15 @@ pub fn forecast(
     entries = member.entries.filter(entry => not (is_erased and entry.status == :held))
     if participation.have_earned(entries, share, shares) {
       keep_earliest(edit found.frozen_on, share.frozen_on)
+    }
+  }
+
+  if found.costly_on() is some(costly_on) {
+    row = rows.first_where(row => row.year.period.last == costly_on)
+      else panic("a costly date ends one of the forecast's years")
+    found.to_avoid = LastChance {
+      from: max(row.year.period.first, calendar.day_after(as_of)),
+      more_than: row.year.room_in_break(plan, known),
     }
   }
 

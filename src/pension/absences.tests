@@ -1,11 +1,15 @@
 import ./histories { Event }
-import ./plans { BreakRules, Step }
-import ./samples { cliff_plan, day, graded_plan, on, yearly }
+import ./plans { BreakRules, Step, Thresholds }
+import ./samples {
+  cal, cal_rehired, cliff_plan, day, eve, eve_plan, example_plan, graded_plan, on, yearly,
+}
 import ./statements
 
 fn absence(plan: Plan, events: [Event], as_of: Str) -> Forecast {
   statements.replay(plan, History.new(events), day(as_of)).absence
 }
+
+fn chance(from: Str, more_than: Hours) -> LastChance { LastChance { from: day(from), more_than } }
 
 test "a worker who owns nothing stands to lose it all" {
   expect absence(graded_plan(), yearly([2000, 700]), "2002-12-31") == Forecast {
@@ -13,6 +17,7 @@ test "a worker who owns nothing stands to lose it all" {
     suspended_on: day("2003-12-31"),
     erased_on: day("2007-12-31"),
     frozen_on: day("2007-12-31"),
+    to_avoid: chance("2007-01-01", 500),
   }
 }
 
@@ -40,8 +45,11 @@ test "a year that counts only toward entry is worth keeping" {
     on("2002-05-31", :hours(600)),
     on("2002-05-31", :termination),
   ]
-  expect absence(graded_plan(), events, "2002-06-01")
-    == Forecast { break_on: day("2003-12-31"), erased_on: day("2007-12-31") }
+  expect absence(graded_plan(), events, "2002-06-01") == Forecast {
+    break_on: day("2003-12-31"),
+    erased_on: day("2007-12-31"),
+    to_avoid: chance("2007-01-01", 500),
+  }
 }
 
 test "no freeze is forecast for a held entry that an erasure would drop first" {
@@ -94,4 +102,60 @@ test "a forecast that would run off the calendar is refused" {
     [on("9997-01-01", :hire)],
     "9997-06-01",
   ) fails calendar.OutsideCalendar {}
+}
+
+test "the last chance begins with the costly year, or tomorrow if that's later" {
+  (as_of, from) = each(
+    ("2020-06-30", "2022-01-01"),
+    ("2021-12-31", "2022-01-01"),
+    ("2022-01-01", "2022-01-02"),
+    ("2022-06-30", "2022-07-01"),
+    ("2022-12-30", "2022-12-31"),  // One day is too few, and Cal would need a rehire.
+  )
+  found = absence(example_plan(), cal(), as_of)
+  expect found.costly_on() == day("2022-12-31") and found.to_avoid == chance(from, 500)
+}
+
+// Returns the statement for the end of 2022, with these hours on its last day.
+fn after_working(hours: Hours, events: [Event]) -> statements.Statement {
+  history = History.new(events + [on("2022-12-31", :hours(hours))])
+  statements.replay(example_plan(), history, day("2022-12-31"))
+}
+
+test "the hours to exceed allow for those already worked" {
+  expect absence(example_plan(), cal_rehired(), "2022-11-15").to_avoid
+    == chance("2022-11-16", 319.5)
+  expect after_working(319.5, cal_rehired()).rows.last()?.change == some(:erased(1))
+
+  saved = after_working(319.51, cal_rehired())
+  expect saved.service.erased == 0 and saved.absence.costly_on() == day("2027-12-31")
+  expect saved.absence.to_avoid == chance("2027-01-01", 500)
+}
+
+test "the hours to exceed allow for a leave that the year's row doesn't show yet" {
+  events = cal_rehired() + [on("2022-11-16", :leave(200))]
+  told = statements.replay(example_plan(), History.new(events), day("2022-11-30"))
+  expect told.rows.last()?.year.leave == some(0)
+  expect told.absence.to_avoid == chance("2022-12-01", 119.5)
+  expect after_working(119.5, events).rows.last()?.year.kind == some(:break_in_service)
+
+  saved = after_working(119.51, events)
+  expect saved.rows.last()?.year.kind == some(:protected) and saved.service.erased == 0
+}
+
+test "the hours to exceed allow for a leave from the year before" {
+  found = absence(eve_plan(), eve(), "2022-05-31")
+  expect found.costly_on() == day("2023-06-30") and found.to_avoid == chance("2022-07-01", 135)
+}
+
+test "a leave lowers the hours to exceed only once it has begun, and only up to the cap" {
+  plan = Plan { ..example_plan(), hours: Thresholds { leave_cap: 100 } }
+  events = cal_rehired() + [on("2022-11-16", :leave(900)), on("2022-11-17", :leave(19.5))]
+  expect absence(plan, events, "2022-11-15").to_avoid == chance("2022-11-16", 319.5)
+  expect absence(plan, events, "2022-11-17").to_avoid == chance("2022-11-18", 200)
+}
+
+test "the hours to exceed may be none at all" {
+  events = cal_rehired() + [on("2022-11-16", :leave(319.5))]
+  expect absence(example_plan(), events, "2022-11-30").to_avoid == chance("2022-12-01", 0)
 }

@@ -1,7 +1,7 @@
 // Short ways to write the plans and histories that tests use.
 import time { Date }
 import ./histories { Event, EventKind }
-import ./plans { BreakRules, Hours, Plan, Step }
+import ./plans { BreakRules, EntryRules, Hours, Plan, Step, Thresholds }
 
 pub fn day(text: Str) -> Date { Date.parse(text) else panic("a test's date is valid") }
 pub fn on(date: Str, kind: EventKind) -> Event { Event { date: day(date), kind } }
@@ -24,4 +24,41 @@ pub fn graded_plan() -> Plan {
 // Vests nothing until these years of service, and then everything. It has every break rule.
 pub fn cliff_plan(years: Size) -> Plan {
   Plan { ..graded_plan(), vesting: [Step { years, percent: 100 }] }
+}
+
+// The same as example/plan.json.
+pub fn example_plan() -> Plan { Plan { ..graded_plan(), entry: EntryRules { age: 21 } } }
+
+// Cal leaves with one year of service, which the example's plan erases on 2022-12-31.
+pub fn cal() -> List<Event> {
+  [
+    on("1990-05-05", :birth),
+    on("2016-01-04", :hire),
+    on("2016-12-31", :hours(1900)),
+    on("2017-05-31", :hours(800)),
+    on("2017-05-31", :termination),
+  ]
+}
+
+pub fn cal_rehired() -> List<Event> {
+  cal() + [on("2022-10-17", :rehire), on("2022-11-15", :hours(180.5))]
+}
+
+// Eve owns half of her pension, and begins a leave that her second year has no need for.
+pub fn eve() -> List<Event> {
+  [
+    on("2020-07-01", :hire),
+    on("2021-06-30", :hours(2000)),
+    on("2022-04-29", :hours(1700)),
+    on("2022-05-02", :leave(300)),
+  ]
+}
+
+pub fn eve_plan() -> Plan {
+  Plan {
+    year_start_month: 7,
+    hours: Thresholds { break_at_most: 435 },
+    breaks: BreakRules { freeze_after: 1 },
+    vesting: [Step { years: 2, percent: 50 }, Step { years: 3, percent: 100 }],
+  }
 }

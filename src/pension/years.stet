@@ -105,6 +105,13 @@ fn classify_totals(
   classified
 }
 
+// Returns the most work that a break could gain and still be one. The leaves that began in it count
+// too: a break passes them on, but the year would keep them if they were enough to protect it.
+pub fn Year.room_in_break(self, plan: Plan, known: History) -> Hours {
+  begun = dated_in(@period, known.leaves).sum(leave => min(leave.hours, plan.hours.leave_cap))
+  plan.hours.break_at_most - @worked - @leave - begun
+}
+
 // Every part of a year is what the history through `as_of` makes it.
 pub spec fn is_right(year: Year, plan: Plan, history: History, as_of: Date) -> Bool {
   follows_from(
