@@ -184,6 +184,34 @@ fn Clerk.shares_with_pension(self) -> List<FrozenShare> {
   shares
 }
 
+// Says whether the year that ends on a day would be a break, with these hours in it and no others.
+fn Clerk.would_break(self, last_day: Date, hours: TotalHours) -> Bool {
+  var clerk = copy self
+  for _ in 0..whole_years(@year.began, last_day) {
+    _ = clerk.credit_leave()
+    clerk.year.worked = 0
+  }
+
+  clerk.year.worked += hours
+  leave = clerk.credit_leave()
+  clerk.year.worked + leave <= @plan.hours.break_at_most
+}
+
+fn Clerk.check_last_chance(self, statement: Statement) {
+  costly_on = statement.absence.costly_on() else {
+    expect statement.absence.to_avoid is none
+    return
+  }
+
+  chance = statement.absence.to_avoid else panic("a costly date needs a last chance")
+  year_began = Date { ..@year.began, year: @year.began.year + whole_years(@year.began, costly_on) }
+  expect chance.from
+    == if year_began > statement.as_of { some(year_began) } else { statement.as_of.plus_days(1) }
+
+  expect @would_break(costly_on, chance.more_than)
+  expect not @would_break(costly_on, chance.more_than + 0.01)
+}
+
 fn Clerk.check(self, statement: Statement) {
   closed = statement.rows.map(row => row.year).filter(year => year.period.last <= statement.as_of)
   expect closed.map(year => (year.worked, year.leave)) == @closed_years
@@ -201,6 +229,7 @@ fn Clerk.check(self, statement: Statement) {
   expect @eligible_on
     == if member.eligible_on is some(date) and date <= statement.as_of { date } else { none }
   expect statement.frozen == @shares_with_pension()
+  @check_last_chance(statement)
 }
 
 test "on any day, the statement agrees with a clerk" (seed: u64) {

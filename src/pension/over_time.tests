@@ -1,9 +1,11 @@
 // The rules that compare one day's statement with a later day's.
+import random
 import time { Date }
 import ./calendar
-import ./histories { History }
-import ./plans { Plan }
+import ./histories { Event, History }
+import ./plans { BreakRules, Hours, Plan }
 import ./random_workers { Sample }
+import ./samples { cliff_plan, day, on }
 import ./statements { Statement }
 import ./vesting { FrozenShare }
 
@@ -67,7 +69,7 @@ fn expect_first_on(
   safe_through = forecast?.plus_days(-1) else calendar.anniversary(today, 30)
   expect safe_through >= today
   expect not has_happened(statements.replay(plan, away, safe_through))
-  if forecast is some(day) { expect has_happened(statements.replay(plan, away, day)) }
+  if forecast is some(date) { expect has_happened(statements.replay(plan, away, date)) }
 }
 
 test "a worker who stays away loses something on the costly date, and nothing sooner" (seed: u64) {
@@ -116,4 +118,80 @@ test "each date of a forecast comes true for a worker who stays away" (seed: u64
       later.frozen.any(share => share.frozen_on > as_of)
     })
   }
+}
+
+// Returns the first day, the last, or any between them.
+fn day_between(edit rng: random.Rng, first: Date, last: Date) -> Date {
+  days = time.days_between(first, last)
+  first.plus_days([0, days, rng.below(days + 1)][rng.below(3)]) else panic("it's on the calendar")
+}
+
+// The worker does these hours in one or two records from `first` through `last`.
+fn random_work(edit rng: random.Rng, hours: Hours, first: Date, last: Date) -> List<Event> {
+  date = day_between(edit rng, first, last)
+  if date == last or hours < 100 { return [Event { date, kind: :hours(hours) }] }
+  [Event { date, kind: :hours(100) }, Event { date: last, kind: :hours(hours - 100) }]
+}
+
+fn expect_all_kept(told: Statement, later: Statement) {
+  (had, has) = (holdings(told, told), holdings(later, told))
+  expect has.years >= had.years and later.service.erased == told.service.erased
+  expect has.years_toward_entry >= had.years_toward_entry
+  expect had.eligible_on is none or has.eligible_on == had.eligible_on
+  expect has.entries.first_items(had.entries.size) == had.entries
+  expect has.percent >= had.percent
+  for at, owned in had.owned_by_year { expect has.owned_by_year[at] >= owned }
+
+  // Any new share holds only days that a rehire brought into the plan.
+  expect has.frozen.first_items(had.frozen.size) == had.frozen
+  if has.frozen.get(had.frozen.size) is some(share) {
+    expect not participation.have_earned(told.participation.entries, share, has.frozen)
+  }
+}
+
+test "more than the hours that were told loses nothing, and just those leave a break" (seed: u64) {
+  sample = Sample.new(seed)
+  (plan, events, dates) = (sample.plan, sample.events(), sample.statement_dates())
+  var rng = random.new(seed)
+  for at in 0..dates.size by 10 {
+    known = events.filter(event => event.date <= dates[at])
+    history = History.new(known)
+    told = statements.replay(plan, history, dates[at])
+    costly_on = told.absence.costly_on() else continue
+    chance = told.absence.to_avoid else panic("a costly date needs a last chance")
+
+    back_on = day_between(edit rng, calendar.day_after(told.as_of), costly_on)
+    is_away = history.employments.last()?.terminated is not none
+    rehire: List<Event> = if is_away { [Event { date: back_on, kind: :rehire }] } else { [] }
+    extras: List<Hours> = [0, 0.01, 2000]
+    for extra in extras {
+      work = random_work(edit rng, chance.more_than + extra, max(back_on, chance.from), costly_on)
+      later = statements.replay(plan, History.new(known + rehire + work), costly_on)
+      expect (later.rows.last()?.year.kind == some(:break_in_service)) == (extra == 0)
+      if extra == 0 { continue }
+      expect_all_kept(told, later)
+      if not is_away or back_on >= chance.from { expect later.frozen == told.frozen }
+    }
+  }
+}
+
+test "an early rehire can bring new pension that's frozen before the costly date" {
+  // The worker leaves a month before entering, so has nothing to freeze until the rehire.
+  plan = Plan { ..cliff_plan(3), breaks: BreakRules { erase_after: 5, freeze_after: 2 } }
+  history = History.new([
+    on("2020-03-01", :hire),
+    on("2020-12-31", :hours(1200)),
+    on("2021-05-31", :hours(600)),
+    on("2021-05-31", :termination),
+    on("2021-10-01", :rehire),
+    on("2026-12-31", :hours(501)),
+  ])
+  told = statements.replay(plan, history, day("2021-06-30"))
+  expect told.absence.costly_on() == day("2026-12-31")
+
+  later = statements.replay(plan, history, day("2026-12-31"))
+  expect_all_kept(told, later)
+  expect later.frozen.map(share => share.frozen_on) == [day("2023-12-31")]
+  expect statements.replay(plan, history, day("2021-10-01")).absence.costly_on()
+    == day("2023-12-31")
 }

@@ -144,7 +144,9 @@ pub fn Sample.is_employed_on(self, date: Date) -> Bool {
   @days[time.days_between(@days[0].date, date)].is_employed
 }
 
-pub fn Sample.history(self) -> History {
+pub fn Sample.history(self) -> History { History.new(@events()) }
+
+pub fn Sample.events(self) -> List<Event> {
   var events: List<Event> = [Event { date: @born, kind: :birth }]
   for day in @days {
     date = day.date
@@ -154,5 +156,5 @@ pub fn Sample.history(self) -> History {
     if day.worked > 0 { events.push(Event { date, kind: :hours(day.worked) }) }
   }
 
-  History.new(events)
+  events
 }
