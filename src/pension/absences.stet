@@ -7,6 +7,7 @@ import ./histories { History }
 import ./participation { Participation }
 import ./plans { Hours, Plan }
 import ./vesting { Row, Service }
+import ./years
 
 // Each date is the last day of a plan year. It's none if that wouldn't happen, or already has.
 pub data Forecast {
@@ -33,7 +34,9 @@ pub fn forecast(
   service: Service,
   member: Participation,
 ) -> Forecast {
+  proved require known.ends_by(as_of)
   claim if succeeds { result.is_right(plan, known, as_of, service, member) }
+  claim if succeeds { result.has_right_last_chance(plan, known, as_of) }
 
   last_day = horizon(plan, as_of, service)
   rows = vesting.rows_through(plan, known, last_day)
@@ -86,15 +89,6 @@ pub fn forecast(
     }
   }
 
-  if found.costly_on() is some(costly_on) {
-    row = rows.first_where(row => row.year.period.last == costly_on)
-      else panic("a costly date ends one of the forecast's years")
-    found.to_avoid = LastChance {
-      from: max(row.year.period.first, calendar.day_after(as_of)),
-      more_than: row.year.room_in_break(plan, known),
-    }
-  }
-
   prove every day: Date {
     is_by(found.costly_on(), day) == (is_by(found.erased_on, day) or is_by(found.frozen_on, day))
   }
@@ -103,7 +97,28 @@ pub fn forecast(
     is_by(found.costly_on(), day) == has_cost(plan, rows, member, as_of, day)
   }
 
-  found
+  costly_on = found.costly_on() else return found
+  proof cost_comes_with_a_break(plan, known, last_day, rows, member, as_of, costly_on)
+  Forecast { ..found, to_avoid: last_chance(plan, known, as_of, rows, costly_on) }
+}
+
+// A cost comes only as a break ends, so it's avoided if that year isn't one.
+fn last_chance(
+  plan: Plan,
+  known: History,
+  as_of: Date,
+  rows: [Row],
+  costly_on: Date,
+) -> LastChance {
+  proved require as_of < costly_on, ends_a_break(plan, known, rows, costly_on)
+  claim if succeeds { result.is_right(plan, known, as_of, costly_on) }
+
+  year = rows.first_where(row => row.year.period.last == costly_on)?.year
+    else panic("a costly date ends one of the forecast's years")
+  LastChance {
+    from: max(year.period.first, calendar.day_after(as_of)),
+    more_than: year.room_in_break(plan, known),
+  }
 }
 
 fn keep_earliest(edit earliest: Date?, day: Date) { earliest = min(earliest else day, day) }
@@ -126,6 +141,30 @@ pub spec fn Forecast.is_right(
         }
     }
   }
+}
+
+pub spec fn Forecast.has_right_last_chance(self, plan: Plan, known: History, as_of: Date) -> Bool {
+  costly_on = @costly_on() else return @to_avoid is none
+  @to_avoid is some(chance) and chance.is_right(plan, known, as_of, costly_on)
+}
+
+// It has just the days of the costly year that are still to come, and the hours by which that year
+// is short of the most that a break can have.
+pub spec fn LastChance.is_right(
+  self,
+  plan: Plan,
+  known: History,
+  as_of: Date,
+  costly_on: Date,
+) -> Bool {
+  opaque
+  number = calendar.year_of(costly_on, plan.year_start_month)
+  as_of < @from <= costly_on
+    and @more_than.units + years.available_to(plan, known, number) == plan.hours.break_at_most.units
+    and every day: Date {
+      (@from <= day <= costly_on)
+        == (day > as_of and calendar.year_of(day, plan.year_start_month) == number)
+    }
 }
 
 pub spec fn is_by(date: Date?, day: Date) -> Bool { date is some(known) and known <= day }

@@ -132,6 +132,11 @@ pub fn replay(plan: Plan, history: History, as_of: Date) -> Statement {
     )
   }
 
+  // Every costly date comes with a last chance, and over_time.stet proves that it's exact.
+  claim if succeeds {
+    result.absence.has_right_last_chance(plan, history.through(as_of), as_of)
+  }
+
   rows = vesting.rows_through(plan, history, as_of)
   prove every row in rows { years.is_right(row.year, plan, history, as_of) }
   prove every row in rows { years.wastes_no_leave(row.year, plan, history, as_of) } by {
@@ -148,6 +153,7 @@ pub fn replay(plan: Plan, history: History, as_of: Date) -> Statement {
   }
 
   prove vesting.are_rising(frozen)
+  proof histories.view_ends_by_its_day(history, as_of)
   absence = absences.forecast(plan, known, as_of, service, member)
   statement = Statement { as_of, participation: member, service, frozen, absence, rows }
   proof no_share_is_idle(plan, statement)

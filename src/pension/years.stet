@@ -108,8 +108,24 @@ fn classify_totals(
 // Returns the most work that a break could gain and still be one. The leaves that began in it count
 // too: a break passes them on, but the year would keep them if they were enough to protect it.
 pub fn Year.room_in_break(self, plan: Plan, known: History) -> Hours {
-  begun = dated_in(@period, known.leaves).sum(leave => min(leave.hours, plan.hours.leave_cap))
-  plan.hours.break_at_most - @worked - @leave - begun
+  proved require @is_break_of(plan, known)
+  claim result.units == plan.hours.break_at_most.units - available_to(plan, known, @number)
+
+  begun = dated_in(@period, known.leaves).map(record => record.hours)
+  prove begun == leaves_in(known.leaves, plan.year_start_month, @number)
+  credit = begun.sum(hours => min(hours, plan.hours.leave_cap))
+  plan.hours.break_at_most - @worked - @leave - credit
+}
+
+pub spec fn Year.is_break_of(self, plan: Plan, known: History) -> Bool {
+  @kind == :break_in_service and follows_from(self, plan, known.worked, known.leaves, @period.last)
+}
+
+// All the hundredths of an hour that could keep a year from being a break.
+pub spec fn available_to(plan: Plan, known: History, number: Int) -> Int {
+  hundredths_in(known.worked, plan.year_start_month, number)
+    + carried_into(plan, known.worked, known.leaves, number)
+    + leaves.credit_for(plan.hours, leaves_in(known.leaves, plan.year_start_month, number))
 }
 
 // Every part of a year is what the history through `as_of` makes it.

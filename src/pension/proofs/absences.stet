@@ -96,3 +96,46 @@ proof fn nothing_is_past_the_horizon(
     }
   }
 }
+
+spec fn ends_a_break(plan: Plan, known: History, rows: [Row], day: Date) -> Bool {
+  opaque
+  every row in rows {
+    if row.year.period.last == day { row.year.is_break_of(plan, known) }
+  }
+}
+
+proof fn cost_comes_with_a_break(
+  plan: Plan,
+  away: History,
+  last_day: Date,
+  rows: [Row],
+  member: Participation,
+  today: Date,
+  costly_on: Date,
+) {
+  require away.ends_by(today), vesting.is_replay(plan, away, last_day, rows)
+  require every day: Date {
+    (costly_on <= day) == has_cost(plan, rows, member, today, day)
+  }
+
+  claim today < costly_on <= last_day, ends_a_break(plan, away, rows, costly_on)
+
+  vesting.breaks_are_over(plan, away, last_day, rows)
+  prove has_cost(plan, rows, member, today, costly_on)
+  prove every row in rows {
+    if row.year.period.last < costly_on {
+      not has_cost(plan, rows, member, today, row.year.period.last)
+    }
+  }
+
+  prove any row in rows {
+    row.year.period.last == costly_on and row.year.kind == :break_in_service
+  }
+
+  prove today < costly_on <= last_day
+  histories.ended_history_stands(away, last_day)
+  prove vesting.are_plan_years(plan, rows)
+  prove every row in rows {
+    if row.year.period.last == costly_on { row.year.kind == :break_in_service }
+  }
+}
