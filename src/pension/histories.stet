@@ -218,6 +218,11 @@ pub spec fn History.ends_by(self, day: Date) -> Bool {
     and every leave in @leaves { leave.date <= day }
 }
 
+// The hundredths of an hour that were worked after a day.
+pub spec fn History.hundredths_after(self, day: Date) -> Int {
+  @worked.filter(work => work.date > day).sum(work => work.hours.units)
+}
+
 // Two histories have the same events through a day, whatever comes after it.
 pub spec fn agree_through(day: Date, a: History, b: History) -> Bool {
   a.birth == b.birth

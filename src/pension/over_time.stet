@@ -141,3 +141,56 @@ spec fn keeps_shares(earlier: Statement, later: Statement) -> Bool {
       later.percent_owned(earned_on) == earlier.percent_owned(earned_on)
     }
 }
+
+// A worker is told their last chance on one day. They have no more leaves, and work only in the
+// days that they were told, whenever they're rehired. The costly year is then a break just if they
+// work no more than the hours that they were told. If they work more, they keep what they had.
+pub proof fn last_chance_is_exact(plan: Plan, history: History, day: Date) {
+  require every leave in history.leaves { leave.date <= day }
+
+  claim if replay(plan, history, day) returns told
+      and told.absence.costly_on() is some(costly_on)
+      and told.absence.to_avoid is some(chance)
+      and history.worked.all(work => work.date <= day or chance.from <= work.date <= costly_on)
+      and replay(plan, history, costly_on) returns later {
+    is_enough = history.hundredths_after(day) > chance.more_than.units
+    ends_with_break(later) == not is_enough and (if is_enough { takes_nothing(plan, told, later) })
+  }
+
+  if replay(plan, history, day) returns told
+      and told.absence.costly_on() is some(costly_on)
+      and told.absence.to_avoid is some(chance)
+      and history.worked.all(work => work.date <= day or chance.from <= work.date <= costly_on)
+      and replay(plan, history, costly_on) returns later {
+    away = history.through(day)
+    histories.ended_leaves_stand(history, day)
+    prove day < costly_on
+    absences.last_chance_comes_true(
+      told.absence, plan, away, day, told.service, told.participation, costly_on, chance, history,
+      later.rows,
+    )
+    if history.hundredths_after(day) > chance.more_than.units {
+      vesting.rows_stand(plan, history, day, told.rows, history, costly_on, later.rows)
+      vesting.breaks_are_over(plan, history, costly_on, later.rows)
+      no_cost_takes_nothing(plan, told, later)
+    }
+  }
+}
+
+pub spec fn ends_with_break(statement: Statement) -> Bool {
+  statement.rows.last() is some(row)
+    and row.year.period.last == statement.as_of
+    and row.year.kind == :break_in_service
+}
+
+// No year of service is erased, toward vesting or entry, and no new share freezes any of the time
+// in the plan that the earlier statement had.
+pub spec fn takes_nothing(plan: Plan, earlier: Statement, later: Statement) -> Bool {
+  later.service.kept() >= earlier.service.kept()
+    and later.service.erased == earlier.service.erased
+    and not erases_something(earlier, earlier.as_of, later)
+    and every share in later.frozen {
+      share.frozen_on <= earlier.as_of
+        or not earlier.participation.has_pension_in(plan, later.rows, share)
+    }
+}

@@ -57,15 +57,7 @@ proof fn cost_stands(
 
   vesting.rows_stand(plan, away, day, rows, away, later_day, later)
   vesting.breaks_are_over(plan, away, day, rows)
-  vesting.past_freezes_stand(plan, rows, day, later)
-  prove every at in 0..later.size {
-    share = vesting.share_frozen_at(plan, later, at)
-    vesting.share_frozen_at(plan, rows, at)
-        == (if is_by(share?.frozen_on, day) { share } else { none })
-      and (at < rows.size or not is_by(share?.frozen_on, day))
-  } by {
-    vesting.frozen_shares_stand(plan, rows, day, later, at)
-  }
+  same_past_has_same_cost(plan, rows, member, today, day, later)
 }
 
 proof fn nothing_is_past_the_horizon(
@@ -137,5 +129,120 @@ proof fn cost_comes_with_a_break(
   prove vesting.are_plan_years(plan, rows)
   prove every row in rows {
     if row.year.period.last == costly_on { row.year.kind == :break_in_service }
+  }
+}
+
+// Rows that part from the forecast only in the costly year have no cost, unless that's a break.
+proof fn no_cost_without_last_break(
+  plan: Plan,
+  future: [Row],
+  member: Participation,
+  today: Date,
+  costly_on: Date,
+  later: [Row],
+) {
+  spec end = later.size - 1
+
+  require 0 < later.size <= future.size, every at in 0..end { later[at] == future[at] }
+  require vesting.are_plan_years(plan, later), vesting.are_plan_years(plan, future)
+  require vesting.follows_rules(plan, later)
+  require later[end].year.period.last == costly_on, later[end].year.kind != :break_in_service
+  require every day: Date {
+    if day < costly_on { not has_cost(plan, future, member, today, day) }
+  }
+
+  claim not has_cost(plan, later, member, today, costly_on)
+
+  prove later[end].change is not some(:erased(_)), vesting.share_frozen_at(plan, later, end) is none
+  if end > 0 {
+    eve = later[end - 1].year.period.last
+    prove eve < costly_on
+    prove not has_cost(plan, future, member, today, eve)
+    prove vesting.are_continued(later[..end], eve, later)
+    prove vesting.are_continued(later[..end], eve, future)
+    same_past_has_same_cost(plan, later[..end], member, today, eve, future)
+    same_past_has_same_cost(plan, later[..end], member, today, eve, later)
+    prove every at in 0..end { later[at].year.period.last <= eve }
+    prove every at in 0..end {
+      if vesting.share_frozen_at(plan, later, at) is some(share) { share.frozen_on <= eve }
+    }
+  }
+}
+
+proof fn same_past_has_same_cost(
+  plan: Plan,
+  rows: [Row],
+  member: Participation,
+  today: Date,
+  day: Date,
+  later: [Row],
+) {
+  require vesting.are_continued(rows, day, later)
+  claim has_cost(plan, rows, member, today, day) == has_cost(plan, later, member, today, day)
+
+  vesting.past_freezes_stand(plan, rows, day, later)
+  prove every at in 0..later.size {
+    share = vesting.share_frozen_at(plan, later, at)
+    vesting.share_frozen_at(plan, rows, at)
+        == (if is_by(share?.frozen_on, day) { share } else { none })
+      and (at < rows.size or not is_by(share?.frozen_on, day))
+  } by {
+    vesting.frozen_shares_stand(plan, rows, day, later, at)
+  }
+}
+
+pub proof fn last_chance_comes_true(
+  found: Forecast,
+  plan: Plan,
+  away: History,
+  today: Date,
+  service: Service,
+  member: Participation,
+  costly_on: Date,
+  chance: LastChance,
+  back: History,
+  later: [Row],
+) {
+  spec added = back.hundredths_after(today)
+  spec is_short = added <= chance.more_than.units
+  spec is_right_end = later.last() is some(row)
+    and row.year.period.last == costly_on
+    and (row.year.kind == :break_in_service) == is_short
+
+  require found.is_right(plan, away, today, service, member), found.costly_on() == costly_on
+  require chance.is_right(plan, away, today, costly_on), away == back.through(today)
+  require back.leaves == away.leaves, vesting.is_replay(plan, back, costly_on, later)
+  require every work in back.worked { work.date <= today or chance.from <= work.date <= costly_on }
+
+  claim is_right_end
+  claim is_short or not has_cost(plan, later, member, today, costly_on)
+
+  histories.view_ends_by_its_day(back, today)
+  histories.earlier_employments_stand(back, today)
+  years.later_work_is_gained(
+    plan,
+    away,
+    today,
+    back,
+    calendar.year_of(costly_on, plan.year_start_month),
+  )
+  prove every last_day: Date {
+    every future: List<Row> {
+      if vesting.is_replay(plan, away, last_day, future) and every day: Date {
+        (costly_on <= day) == has_cost(plan, future, member, today, day)
+      } {
+        is_right_end and (is_short or not has_cost(plan, later, member, today, costly_on))
+      }
+    }
+  } by {
+    cost_comes_with_a_break(plan, away, last_day, future, member, today, costly_on)
+    prove has_cost(plan, future, member, today, costly_on)
+    prove away.employments.size > 0
+    vesting.gained_work_decides_last_row(
+      plan, away, last_day, future, back, costly_on, later, added,
+    )
+    if not is_short {
+      no_cost_without_last_break(plan, future, member, today, costly_on, later)
+    }
   }
 }

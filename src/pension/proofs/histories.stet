@@ -60,3 +60,8 @@ pub proof fn ended_history_stands(history: History, day: Date) {
   claim dated_through(day, history.leaves) == history.leaves
   claim history.through(day) == history
 }
+
+pub proof fn ended_leaves_stand(history: History, day: Date) {
+  require every leave in history.leaves { leave.date <= day }
+  claim history.through(day).leaves == history.leaves
+}

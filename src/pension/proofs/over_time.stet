@@ -197,3 +197,20 @@ proof fn only_freeze_changes_shares(plan: Plan, told: Statement, day: Date, late
     prove every share in later.frozen { told.frozen.has(share) }
   }
 }
+
+proof fn no_cost_takes_nothing(plan: Plan, told: Statement, later: Statement) {
+  require vesting.are_continued(told.rows, told.as_of, later.rows), later.has_right_shares(plan)
+  require vesting.follows_rules(plan, told.rows), vesting.follows_rules(plan, later.rows)
+  require told.service == vesting.latest_service(plan, told.rows)
+  require later.service == vesting.latest_service(plan, later.rows)
+  require every row in later.rows {
+    if row.year.kind == :break_in_service { row.year.period.last <= later.as_of }
+  }
+
+  require not absences.has_cost(plan, later.rows, told.participation, told.as_of, later.as_of)
+  claim takes_nothing(plan, told, later)
+
+  prove not erases_something(told, told.as_of, later)
+
+  vesting.years_stand_unless_erased(plan, told.rows, told.as_of, later.rows, later.rows.size)
+}

@@ -270,3 +270,102 @@ pub proof fn absence_is_one_run(
     }
   }
 }
+
+// `later` ends with the year that gained the work, and `rows` go at least as far without it.
+pub proof fn gained_work_decides_last_row(
+  plan: Plan,
+  away: History,
+  last_day: Date,
+  rows: [Row],
+  back: History,
+  later_day: Date,
+  later: [Row],
+  added: Int,
+) {
+  spec number = calendar.year_of(later_day, plan.year_start_month)
+
+  require years.gains_work(plan, away, back, number, added), later_day <= last_day
+  require away.ends_by(later_day), every work in back.worked { work.date <= later_day }
+  require is_replay(plan, away, last_day, rows), is_replay(plan, back, later_day, later)
+  require away.employments.size > 0, back.employments.size > 0
+  require away.employments[0].hired == back.employments[0].hired
+  require every day: Date {
+    if calendar.year_of(day, plan.year_start_month) == number { day <= later_day }
+  }
+
+  claim 0 < later.size <= rows.size
+  claim later[later.size - 1].year.period.last == later_day
+  claim every at in 0..later.size - 1 { later[at] == rows[at] }
+  claim (later[later.size - 1].year.kind == :break_in_service)
+    == (years.available_to(plan, away, number) + added <= plan.hours.break_at_most.units)
+
+  histories.ended_history_stands(away, last_day)
+  histories.ended_history_stands(away, later_day)
+  prove histories.dated_through(later_day, back.worked) == back.worked
+  prove 0 < later.size <= rows.size
+  end = later.size - 1
+  prove later[end].year.number == number, later[end].year.period.last == later_day
+  prove every at in 0..later.size { later[at].year.number == rows[at].year.number }
+  prove every at in 0..end { later[at].year == rows[at].year } by {
+    years.gained_work_decides_its_year(
+      plan,
+      away,
+      last_day,
+      rows[at].year,
+      back,
+      later_day,
+      later[at].year,
+      number,
+      added,
+    )
+  }
+
+  years.gained_work_decides_its_year(
+    plan,
+    away,
+    last_day,
+    rows[end].year,
+    back,
+    later_day,
+    later[end].year,
+    number,
+    added,
+  )
+  same_years_give_same_rows(plan, rows, later, end)
+}
+
+proof fn same_years_give_same_rows(plan: Plan, rows: [Row], other: [Row], count: Int) {
+  require follows_rules(plan, rows), follows_rules(plan, other)
+  require 0 <= count <= min(rows.size, other.size)
+  require every at in 0..count { other[at].year == rows[at].year }
+  decreases count
+  claim every at in 0..count { other[at] == rows[at] }
+
+  if count > 0 {
+    at = count - 1
+    same_years_give_same_rows(plan, rows, other, at)
+    same_kind_gives_same_row(plan, service_before(plan, rows, at), rows[at], other[at])
+  }
+}
+
+// Whatever the worker does, only an erasure takes years away.
+pub proof fn years_stand_unless_erased(
+  plan: Plan,
+  rows: [Row],
+  today: Date,
+  later: [Row],
+  count: Int,
+) {
+  spec service = latest_service(plan, rows)
+
+  require follows_rules(plan, rows), follows_rules(plan, later), rows.size <= count <= later.size
+  require are_continued(rows, today, later), not erase_years_after(today, later)
+  decreases count
+
+  claim service_before(plan, later, count).kept() >= service.kept()
+  claim service_before(plan, later, count).erased == service.erased
+
+  if count > rows.size {
+    years_stand_unless_erased(plan, rows, today, later, count - 1)
+  }
+}

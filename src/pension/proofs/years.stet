@@ -127,3 +127,107 @@ pub proof fn year_away_is_empty(
     prove carried_into(plan, away.worked, away.leaves, year.number) == 0
   }
 }
+
+// `back` is `away` with work added to one plan year, and with the same leaves.
+pub spec fn gains_work(plan: Plan, away: History, back: History, number: Int, added: Int) -> Bool {
+  back.leaves == away.leaves and every other: Int {
+    hundredths_in(back.worked, plan.year_start_month, other)
+      == hundredths_in(away.worked, plan.year_start_month, other)
+        + (if other == number { added } else { 0 })
+  }
+}
+
+pub proof fn later_work_is_gained(
+  plan: Plan,
+  away: History,
+  today: Date,
+  back: History,
+  number: Int,
+) {
+  require back.leaves == away.leaves, away.worked == dated_through(today, back.worked)
+  require every work in back.worked {
+    work.date <= today or year_of(work.date, plan.year_start_month) == number
+  }
+
+  claim gains_work(plan, away, back, number, back.hundredths_after(today))
+
+  prove every other: Int {
+    hundredths_in(back.worked, plan.year_start_month, other)
+      == hundredths_in(away.worked, plan.year_start_month, other)
+        + (if other == number { back.hundredths_after(today) } else { 0 })
+  } by {
+    later_work_adds_up(back.worked, plan.year_start_month, today, number, other)
+  }
+}
+
+proof fn later_work_adds_up(
+  worked: [DatedHours],
+  start_month: Month,
+  today: Date,
+  number: Int,
+  other: Int,
+) {
+  require every work in worked {
+    work.date <= today or year_of(work.date, start_month) == number
+  }
+
+  spec added = worked.filter(work => work.date > today).sum(work => work.hours.units)
+  claim hundredths_in(worked, start_month, other)
+    == hundredths_in(dated_through(today, worked), start_month, other)
+      + (if other == number { added } else { 0 })
+
+  if worked.size > 0 {
+    later_work_adds_up(worked[..worked.size - 1], start_month, today, number, other)
+  }
+}
+
+proof fn gained_work_moves_no_earlier_leave(
+  plan: Plan,
+  away: History,
+  back: History,
+  number: Int,
+  added: Int,
+  other: Int,
+) {
+  require gains_work(plan, away, back, number, added), other <= number
+  decreases other + 1
+  claim carried_into(plan, back.worked, back.leaves, other)
+    == carried_into(plan, away.worked, away.leaves, other)
+
+  if other >= 0 {
+    gained_work_moves_no_earlier_leave(plan, away, back, number, added, other - 1)
+  }
+}
+
+// Added work changes no earlier year, and its own is a break just if it still falls short.
+pub proof fn gained_work_decides_its_year(
+  plan: Plan,
+  away: History,
+  last_day: Date,
+  year: Year,
+  back: History,
+  later_day: Date,
+  later: Year,
+  number: Int,
+  added: Int,
+) {
+  require gains_work(plan, away, back, number, added), year.number == later.number <= number
+  require dated_through(last_day, away.worked) == away.worked
+  require dated_through(last_day, away.leaves) == away.leaves
+  require dated_through(later_day, back.worked) == back.worked
+  require dated_through(later_day, back.leaves) == back.leaves
+  require is_right(year, plan, away, last_day), is_right(later, plan, back, later_day)
+  require later.period.last <= later_day <= last_day
+
+  claim if later.number < number {
+    later == year
+  } else {
+    (later.kind == :break_in_service)
+      == (available_to(plan, away, number) + added <= plan.hours.break_at_most.units)
+  }
+
+  gained_work_moves_no_earlier_leave(plan, away, back, number, added, later.number)
+  if later.number < number {
+    gained_work_moves_no_earlier_leave(plan, away, back, number, added, later.number + 1)
+  }
+}
