@@ -164,7 +164,6 @@ pub proof fn last_chance_is_exact(plan: Plan, history: History, day: Date) {
       and replay(plan, history, costly_on) returns later {
     away = history.through(day)
     histories.ended_leaves_stand(history, day)
-    prove day < costly_on
     absences.last_chance_comes_true(
       told.absence, plan, away, day, told.service, told.participation, costly_on, chance, history,
       later.rows,

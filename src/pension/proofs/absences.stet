@@ -124,12 +124,7 @@ proof fn cost_comes_with_a_break(
     row.year.period.last == costly_on and row.year.kind == :break_in_service
   }
 
-  prove today < costly_on <= last_day
   histories.ended_history_stands(away, last_day)
-  prove vesting.are_plan_years(plan, rows)
-  prove every row in rows {
-    if row.year.period.last == costly_on { row.year.kind == :break_in_service }
-  }
 }
 
 // Rows that part from the forecast only in the costly year have no cost, unless that's a break.
@@ -153,19 +148,10 @@ proof fn no_cost_without_last_break(
 
   claim not has_cost(plan, later, member, today, costly_on)
 
-  prove later[end].change is not some(:erased(_)), vesting.share_frozen_at(plan, later, end) is none
   if end > 0 {
     eve = later[end - 1].year.period.last
-    prove eve < costly_on
-    prove not has_cost(plan, future, member, today, eve)
-    prove vesting.are_continued(later[..end], eve, later)
-    prove vesting.are_continued(later[..end], eve, future)
     same_past_has_same_cost(plan, later[..end], member, today, eve, future)
     same_past_has_same_cost(plan, later[..end], member, today, eve, later)
-    prove every at in 0..end { later[at].year.period.last <= eve }
-    prove every at in 0..end {
-      if vesting.share_frozen_at(plan, later, at) is some(share) { share.frozen_on <= eve }
-    }
   }
 }
 
@@ -181,14 +167,6 @@ proof fn same_past_has_same_cost(
   claim has_cost(plan, rows, member, today, day) == has_cost(plan, later, member, today, day)
 
   vesting.past_freezes_stand(plan, rows, day, later)
-  prove every at in 0..later.size {
-    share = vesting.share_frozen_at(plan, later, at)
-    vesting.share_frozen_at(plan, rows, at)
-        == (if is_by(share?.frozen_on, day) { share } else { none })
-      and (at < rows.size or not is_by(share?.frozen_on, day))
-  } by {
-    vesting.frozen_shares_stand(plan, rows, day, later, at)
-  }
 }
 
 pub proof fn last_chance_comes_true(
@@ -217,7 +195,6 @@ pub proof fn last_chance_comes_true(
   claim is_right_end
   claim is_short or not has_cost(plan, later, member, today, costly_on)
 
-  histories.view_ends_by_its_day(back, today)
   histories.earlier_employments_stand(back, today)
   years.later_work_is_gained(
     plan,
@@ -236,7 +213,6 @@ pub proof fn last_chance_comes_true(
     }
   } by {
     cost_comes_with_a_break(plan, away, last_day, future, member, today, costly_on)
-    prove has_cost(plan, future, member, today, costly_on)
     prove away.employments.size > 0
     vesting.gained_work_decides_last_row(
       plan, away, last_day, future, back, costly_on, later, added,

@@ -210,7 +210,5 @@ proof fn no_cost_takes_nothing(plan: Plan, told: Statement, later: Statement) {
   require not absences.has_cost(plan, later.rows, told.participation, told.as_of, later.as_of)
   claim takes_nothing(plan, told, later)
 
-  prove not erases_something(told, told.as_of, later)
-
   vesting.years_stand_unless_erased(plan, told.rows, told.as_of, later.rows, later.rows.size)
 }

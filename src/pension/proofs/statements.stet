@@ -31,8 +31,10 @@ proof fn share_covers_day(plan: Plan, statement: Statement, at: Int, day: Date) 
     share_covers_day(plan, statement, earlier, day)
   } else if vesting.share_frozen_at(plan, rows, at) is some(share) and day < share.earned_before {
     prove not vesting.was_frozen(plan, rows, day, share.frozen_on)
+
+    // No earlier share has the day, so it's pension in this one.
     prove statement.participation.has_pension_in(plan, rows, share)
-    prove statement.frozen.has(share)
+    prove statement.frozen.has(share)  // So the statement keeps this share.
   }
 }
 

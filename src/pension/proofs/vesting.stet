@@ -302,7 +302,6 @@ pub proof fn gained_work_decides_last_row(
   histories.ended_history_stands(away, last_day)
   histories.ended_history_stands(away, later_day)
   prove histories.dated_through(later_day, back.worked) == back.worked
-  prove 0 < later.size <= rows.size
   end = later.size - 1
   prove later[end].year.number == number, later[end].year.period.last == later_day
   prove every at in 0..later.size { later[at].year.number == rows[at].year.number }
@@ -344,7 +343,6 @@ proof fn same_years_give_same_rows(plan: Plan, rows: [Row], other: [Row], count:
   if count > 0 {
     at = count - 1
     same_years_give_same_rows(plan, rows, other, at)
-    same_kind_gives_same_row(plan, service_before(plan, rows, at), rows[at], other[at])
   }
 }
 

@@ -150,35 +150,6 @@ pub proof fn later_work_is_gained(
   }
 
   claim gains_work(plan, away, back, number, back.hundredths_after(today))
-
-  prove every other: Int {
-    hundredths_in(back.worked, plan.year_start_month, other)
-      == hundredths_in(away.worked, plan.year_start_month, other)
-        + (if other == number { back.hundredths_after(today) } else { 0 })
-  } by {
-    later_work_adds_up(back.worked, plan.year_start_month, today, number, other)
-  }
-}
-
-proof fn later_work_adds_up(
-  worked: [DatedHours],
-  start_month: Month,
-  today: Date,
-  number: Int,
-  other: Int,
-) {
-  require every work in worked {
-    work.date <= today or year_of(work.date, start_month) == number
-  }
-
-  spec added = worked.filter(work => work.date > today).sum(work => work.hours.units)
-  claim hundredths_in(worked, start_month, other)
-    == hundredths_in(dated_through(today, worked), start_month, other)
-      + (if other == number { added } else { 0 })
-
-  if worked.size > 0 {
-    later_work_adds_up(worked[..worked.size - 1], start_month, today, number, other)
-  }
 }
 
 proof fn gained_work_moves_no_earlier_leave(
