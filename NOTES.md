@@ -19,7 +19,7 @@
 7. Working no more hours costs me nothing for good before the date that I was told. If I was told a
    date, I have something to lose on it.
 8. If I work more than the hours that I was told, in the days that I was told, and nothing else
-   changes but a rehire, I lose nothing for good through the costly date.
+   changes but a rehire, I lose nothing for good through the costly date (see the open question).
 9. If I work just those hours and no more, that year is still a break.
 10. The text and the JSON warn about the same entries.
 

@@ -2,7 +2,8 @@
 
 A library that replays a worker's hires, hours, leaves and rehires under a pension plan. It
 classifies each year, and suspends, restores or erases earlier service. It returns entry dates, owned
-percentages and the date on which another absence would become costly. A small command drives it.
+percentages, the date on which another absence would become costly, and the hours that would avoid
+that. A small command drives it.
 
 ## The command
 
@@ -63,7 +64,8 @@ counts twice if it's given under two dates.
 It's in src/pension/, and uses no files and no clock. Check a worker's events with `History.new`,
 and pass the result to `statements.replay(plan, history, as_of)`.
 [example/demo.stet](example/demo.stet) is a whole program that does so. Before you promise an entry
-to a worker, ask the statement's `breaks_could_delay`.
+to a worker, ask the statement's `breaks_could_delay`. If you encode a `Statement` as JSON yourself,
+its entries don't have that warning.
 
 ## What's proved, and what's tested
 **Proved of every `History`.** It has all of the events that it was given and no others, so leave
@@ -87,6 +89,8 @@ never becomes work. Each record of hours or leave is there once, in order, withi
 - The entries have just the first days, last days and statuses that
   [the rules of entry](src/pension/entry_rules.stet) give. Nobody has entered on a day when they
   weren't employed.
+- There's a `to_avoid` just if there's a costly date. Its days are those of the costly year that come
+  after the as-of date.
 
 **Proved of two days' statements under one plan** ([over_time.stet](src/pension/over_time.stet)):
 - The later one lowers no percentage, frozen or not, takes back no date on which the worker entered,
@@ -96,6 +100,10 @@ never becomes work. Each record of hours or leave is there once, in order, withi
   date, or ever if there's none. Their unerased years toward vesting and entry, their entries' dates,
   their frozen shares and their percentages all stay the same. From the costly date on, one of those
   has changed.
+- For a worker who has no more leaves, and works only in the days of `to_avoid`, the costly year is a
+  break just if they work no more than its hours. If they work more, then through the costly date none
+  of their years is erased, and none of the time in the plan that they had is newly frozen. That holds
+  whenever they're rehired, though an early rehire can bring new pension that's frozen sooner (NOTES.md).
 
 **Only tested.** The proofs would allow a library that refused everything. These are checked by
 examples, and most also on generated careers, against a model that goes a day at a time:
@@ -103,10 +111,12 @@ examples, and most also on generated careers, against a model that goes a day at
 - `eligible_on`, and that entries and frozen shares are each listed once and in order.
 - A forecast's separate dates for a break, a suspension, an erasure and a freeze.
 - An upcoming or held entry comes true, unless the worker was warned that breaks could delay it.
-- Reading the files, and printing.
+- A worker who exceeds the hours of `to_avoid` keeps the dates of their upcoming and held entries, and
+  has no new frozen share at all unless they were rehired before its first day.
+- Reading the files, and printing, including that the text and the JSON warn about the same entries.
 
 **Checked at run time.** Ranges and contradictory events are checked as they're read, and indexes and
 arithmetic as they run.
 
 The claims, the model and the code share one reading of the rules, which hasn't been compared with an
-outside reference. [NOTES.md](NOTES.md) has the finer rules and the open questions.
+outside reference. [NOTES.md](NOTES.md) has the finer rules and an open question.

@@ -36,6 +36,8 @@ awk 'BEGIN {
 "$PROGRAM" plan.json ages.csv --as-of 9989-12-31 > out
 expect_lines 999 '1 year erased$'
 expect_lines 999 '^Entered the plan'
+"$PROGRAM" plan.json ages.csv --as-of 9985-06-30 > out
+expect_lines 1 '^The last chance .* more than 500 hours from 9985-07-01 through 9985-12-31.$'
 
 # Another comes back every second year, and each absence freezes a share.
 echo '{ "breaks": { "freeze_after": 1 }, "vesting": [{ "years": 9000, "percent": 100 }] }' > plan.json
@@ -48,3 +50,5 @@ awk 'BEGIN {
 }' > shares.csv
 "$PROGRAM" plan.json shares.csv --as-of 9989-12-31 > out
 expect_lines 4990 '^Owns 0% .* frozen on'
+"$PROGRAM" plan.json shares.csv --as-of 9980-12-31 --json > out
+expect_lines 1 '"to_avoid":{"from":"9981-01-01","more_than":500.00}'
