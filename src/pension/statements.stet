@@ -144,6 +144,7 @@ pub fn replay(plan: Plan, history: History, as_of: Date) -> Statement {
   }
 
   service = rows.last()?.service else Service.new(plan)
+  proof years_are_all_placed(plan, as_of, rows)
   known = history.through(as_of)
   member = participation.replay(plan, known, rows, as_of)
   shares = vesting.frozen_shares(plan, rows)

@@ -58,3 +58,17 @@ proof fn no_pension_escapes(plan: Plan, statement: Statement) {
     share_covers_day(plan, statement, at, day)
   }
 }
+
+// Each year with enough work is kept or erased. Saying so here spares `replay` a long search.
+proof fn years_are_all_placed(plan: Plan, as_of: Date, rows: [Row]) {
+  spec service = vesting.latest_service(plan, rows)
+
+  require vesting.follows_rules(plan, rows)
+  require every row in rows { years.has_right_kind(row.year, plan.hours, as_of) }
+  decreases rows.size
+
+  claim service.kept() + service.erased
+    == rows.count(row => row.year.worked >= plan.hours.service_at_least)
+
+  if rows.size > 0 { years_are_all_placed(plan, as_of, rows[..rows.size - 1]) }
+}
