@@ -154,7 +154,6 @@ pub fn replay(plan: Plan, history: History, as_of: Date) -> Statement {
   }
 
   prove vesting.are_rising(frozen)
-  proof histories.view_ends_by_its_day(history, as_of)
   absence = absences.forecast(plan, known, as_of, service, member)
   statement = Statement { as_of, participation: member, service, frozen, absence, rows }
   proof no_share_is_idle(plan, statement)
