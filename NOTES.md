@@ -1,11 +1,7 @@
 # Notes
 
 ## Open questions for the owner
-- **Does rule 8 cover pension that only an early rehire brings?** Here, no. Say that a worker left
-  just before entering, and that the plan freezes after two breaks and erases after five. The costly
-  date is the erasure's. If they're rehired before the breaks begin, they enter, and if they then work
-  no hours until the days that they were told, that new pension is frozen sooner. They keep all that
-  they had. Covering it would move the costly date, and a statement after the rehire does move it.
+None.
 
 ## Rules that must always hold
 1. For the same earlier events, a percentage that I already own never falls.
@@ -17,26 +13,49 @@
 6. Once I have entered the plan, that entry date stands for the same earlier events, and it's a day
    on which I was employed.
 7. Working no more hours costs me nothing for good before the date that I was told. If I was told a
-   date, I have something to lose on it.
+   costly date, I have something to lose on it.
 8. If I work more than the hours that I was told, in the days that I was told, and nothing else
-   changes but a rehire, I lose nothing for good through the costly date (see the open question).
+   changes but a rehire, then through the costly date I lose nothing for good that I had when told.
 9. If I work just those hours and no more, that year is still a break.
 10. The text and the JSON warn about the same entries.
+11. From the day that full vesting applies, I own all of my pension that wasn't frozen before it, and
+    nothing more of mine is ever erased or frozen.
+12. Full vesting never earns me a year of service, and changes no plan year that ended before it
+    applied.
+13. If I'm told that an absence would take nothing more for good, then leaving, with no more hours,
+    gets none of my service erased and none of my pension frozen.
 
 ## Other rules
 - The rules are the hours method of US plans (ERISA sections 202 and 203), with every number taken
   from the plan. Nothing checks that a plan is lawful.
 - "Costly" is a loss that coming back can't undo: service is erased, or a percentage is frozen.
-- The forecast supposes only that hours stop. One who quits before an upcoming entry misses it at once.
+- The forecast supposes only that hours stop, so a worker who is employed reaches the retirement date.
+  One who quits before an upcoming entry misses it at once.
+- Where the retirement date alone leaves no costly date, the worker is told the one that they'd have
+  without it. That comes with no last chance, and one who leaves may turn out to lose less.
 - Every costly date comes with the hours to exceed, and the first day for working them. That's the
   start of the plan year that ends on the costly date, or the day after the as-of date if it's later.
 - Those hours are the most that could be worked from then through the costly date with that year still
   a break, supposing no other hours or leaves. They may be 0, and are given even if too few days are
   left or the worker would need a rehire.
+- The last chance protects only what the worker had when told. An early rehire can bring new pension
+  that's frozen before the costly date, and a statement after the rehire gives that earlier date.
 - Hours alone make a break, even for a worker who is still employed.
 - Pension from the first year of a run of breaks isn't frozen by that run.
-- Only service vests a worker, for now. Retirement age, death, disability and changes to the plan are
-  left to the caller.
+- Full vesting applies from the earliest of these that the plan has, a tie going to the first: a day
+  employed on or after the retirement date, a disability while employed, or a death while employed.
+- The retirement date is the birthday at the plan's age or, if later, the anniversary of the very first
+  hire, even one whose service was erased. A worker needs a birth for it once they're hired.
+- Full vesting gives 100% even if the schedule stops short of that. Nothing is frozen at the top of such
+  a schedule, so it then covers the pension from before a long absence too.
+- Breaks still suspend the service and hold the entries of a worker who is fully vested.
+- A retirement date that's still to come changes no warning about an entry, since the worker could
+  leave before it and come back.
+- A disability ends nothing, and a worker may have several. One between employments never vests.
+- A death is the last day of any employment that hasn't ended, and no event may come on a later day.
+- Every statement after a death is that day's, so its year stays open unless it ended on that day.
+  It has no forecast and warns about no entry. Its JSON keeps `eligible_on`, even if that's later.
+- Changes to the plan are left to the caller.
 - A correction of earlier events may lower a percentage or take back an entry, even by adding hours.
 - Hours are checked a record at a time.
 - Vesting and breaks are measured over plan years, never over years from the hire.
@@ -61,4 +80,5 @@
 - Events after the as-of date change no answer, but are still checked against the others.
 - Spaces around a worker's name, and how its accents are encoded, don't matter. Its case does.
 - A worker can't be rehired on the day of a termination, which is a day of employment.
-- A statement is refused if it or its forecast needs a date outside the years 0 to 9999.
+- A statement is refused if it or its forecast needs a date outside the years 0 to 9999. It always
+  needs the retirement date of a worker who has one.
