@@ -10,7 +10,7 @@ import ./pension/plans { Hours, Plan }
 pub fn parse_plan(text: Str) -> Plan { json.decode_strict<Plan>(text) }
 
 type WorkerName = Text where not unicode.trim(it).is_empty(), "can't be blank"
-type EventName = birth | hire | rehire | leave | hours | termination
+type EventName = birth | hire | rehire | leave | hours | termination | disability | death
 
 data Line { worker: WorkerName, date: Date, event: EventName, hours: Hours? }
 Line is csv.Csv
@@ -57,5 +57,7 @@ fn Line.kind(self) -> EventKind? {
     :leave => :leave(try @hours)
     :hours => :hours(try @hours)
     :termination => :termination
+    :disability => :disability
+    :death => :death
   }
 }

@@ -30,6 +30,11 @@ test "events are gathered by worker" {
   expect found.get("Bo") == [on("2020-01-06", :hire), on("2020-01-31", :hours(7.25))]
 }
 
+test "a disability and a death are events" {
+  expect parse_events(header + "Al,2020-01-06,disability,\nAl,2020-01-07,death,\n").get("Al")
+    == [on("2020-01-06", :disability), on("2020-01-07", :death)]
+}
+
 test "a name is one worker, however its accents and the spaces around it were typed" {
   name = each("Jose\u{301}", "Jos\u{e9}\u{a0}", "\u{3000}Jos\u{e9}")
   found = parse_events(header + "Jos\u{e9},2018-01-01,hire,\n{name},2020-01-01,hire,\n")
@@ -55,6 +60,12 @@ test "a bad cell is refused, with its line" {
 }
 
 test "hours go with work and leave, and nothing else" {
-  line = each("Al,2020-01-06,hire,8", "Al,2020-01-06,hours,", "Al,2020-01-06,leave,")
+  line = each(
+    "Al,2020-01-06,hire,8",
+    "Al,2020-01-06,hours,",
+    "Al,2020-01-06,leave,",
+    "Al,2020-01-06,disability,8",
+    "Al,2020-01-06,death,8",
+  )
   expect parse_events(header + line) fails MisplacedHours { line: 2 }
 }

@@ -14,6 +14,8 @@ pub type EventKind =
   | leave(Hours)  // A protected leave begins, in which the worker would have worked these hours.
   | hours(Hours)  // All of these count on this date, which is usually the end of a pay period.
   | termination   // The last day of an employment.
+  | disability    // It ends nothing.
+  | death         // The last day of any employment that hasn't ended.
 
 pub data Employment { hired: Date, terminated: Date? }
 pub data DatedHours { date: Date, hours: Hours }
@@ -23,12 +25,19 @@ pub type History {
   pub readonly employments: List<Employment> = [],
   pub readonly worked: List<DatedHours> = [],
   pub readonly leaves: List<DatedHours> = [],
+  pub readonly disabilities: List<Date> = [],
+  pub readonly death: Date? = none,
 }
-  // Each list is in order of date, and all hours and leaves are dated within an employment.
+  // Employments, hours and leaves are in order of date, and the last two are within an employment.
   claim are_apart(@employments)
   claim are_in_order(@worked), are_in_order(@leaves)
   claim every record in @worked { is_employed_on(@employments, record.date) }
   claim every leave in @leaves { is_employed_on(@employments, leave.date) }
+
+  // No employment outlasts a death.
+  claim if @death is some(died_on) {
+    every job in @employments { job.terminated is some(last_day) and last_day <= died_on }
+  }
 
 // Each employment ends before the next begins.
 pub spec fn are_apart(employments: [Employment]) -> Bool {
@@ -61,6 +70,8 @@ pub spec fn History.has(self, event: Event) -> Bool {
     :leave(hours) => @leaves.has(DatedHours { date, hours })
     :hours(hours) => @worked.has(DatedHours { date, hours })
     :termination => any job in @employments { job.terminated == date }
+    :disability => @disabilities.has(date)
+    :death => @death == date
   }
 }
 
@@ -71,7 +82,9 @@ pub spec fn History.is_from(self, events: [Event]) -> Bool {
       any event in events { event.date == job.hired and event.kind is :hire | :rehire }
     })
     and (every job in @employments {
-      if job.terminated is some(date) { events.has(Event { date, kind: :termination }) }
+      if job.terminated is some(date) {
+        @death == date or events.has(Event { date, kind: :termination })
+      }
     })
     and (every work in @worked {
       events.has(Event { date: work.date, kind: :hours(work.hours) })
@@ -79,6 +92,8 @@ pub spec fn History.is_from(self, events: [Event]) -> Bool {
     and (every leave in @leaves {
       events.has(Event { date: leave.date, kind: :leave(leave.hours) })
     })
+    and (every date in @disabilities { events.has(Event { date, kind: :disability }) })
+    and (if @death is some(date) { events.has(Event { date, kind: :death }) })
 }
 
 pub table Conflict | message: Str {
@@ -87,6 +102,8 @@ pub table Conflict | message: Str {
   already_employed | "hired while still employed"
   never_employed   | "rehired, but the earlier employment is missing"
   not_employed     | "the worker wasn't employed on this day"
+  not_hired        | "the worker hadn't been hired by this day"
+  after_death      | "the worker had died before this day"
 }
 
 pub data InvalidHistory { date: Date, conflict: Conflict }
@@ -130,7 +147,7 @@ pub fn History.new(events: [Event]) -> History {
   history
 }
 
-// Within a day, work comes after a hire and before a termination.
+// Within a day, work comes after a hire and before a termination, and a death comes last.
 fn position(event: Event) -> (Date, Int) {
   rank = match event.kind {
     :birth => 0
@@ -138,6 +155,8 @@ fn position(event: Event) -> (Date, Int) {
     :leave(_) => 2
     :hours(_) => 3
     :termination => 4
+    :disability => 5
+    :death => 6
   }
 
   (event.date, rank)
@@ -147,7 +166,9 @@ fn position(event: Event) -> (Date, Int) {
 spec fn History.is_before(self, event: Event) -> Bool {
   (every job in @employments {
     position(Event { date: job.hired, kind: :hire }) < position(event)
-      and (if job.terminated is some(date) { date < event.date })
+      and (if job.terminated is some(date) {
+        position(Event { date, kind: :termination }) < position(event)
+      })
   })
     and (every work in @worked {
       position(Event { date: work.date, kind: :hours(work.hours) }) < position(event)
@@ -159,6 +180,8 @@ spec fn History.is_before(self, event: Event) -> Bool {
 
 fn History.add(edit self, event: Event) {
   proved require @is_before(event)
+
+  if @death is not none { fail Conflict.after_death }
 
   date = event.date
   is_employed = @employments.last() is some(latest) and latest.terminated is none
@@ -172,6 +195,12 @@ fn History.add(edit self, event: Event) {
     :leave(hours) => @leaves.push(DatedHours { date, hours })
     :hours(hours) => @worked.push(DatedHours { date, hours })
     :termination => @employments[@employments.size - 1].terminated = date
+    :disability | :death if @employments.is_empty() => fail Conflict.not_hired
+    :disability => @disabilities.push(date)
+    :death => {
+      if is_employed { @employments[@employments.size - 1].terminated = date }
+      @death = date
+    }
   }
 }
 
@@ -180,7 +209,8 @@ pub fn History.through(self, day: Date) -> History {
   claim result.employments.is_empty() == @employments.all(job => job.hired > day)
   claim result.worked == @worked.filter(record => record.date <= day)
   claim result.leaves == @leaves.filter(leave => leave.date <= day)
-  claim result.birth == @birth
+  claim result.disabilities == @disabilities.filter(date => date <= day)
+  claim result.birth == @birth, result.death == @death_by(day)
 
   // It has the hires and the terminations through that day, and no later ones.
   claim result.employments == employments_through(day, self)
@@ -201,7 +231,14 @@ pub fn History.through(self, day: Date) -> History {
     employments,
     worked: @worked.filter(record => record.date <= day),
     leaves: @leaves.filter(leave => leave.date <= day),
+    disabilities: @disabilities.filter(date => date <= day),
+    death: @death_by(day),
   }
+}
+
+// Returns the day of the worker's death, unless they outlived this one.
+pub fn History.death_by(self, day: Date) -> Date? {
+  if @death is some(died_on) and died_on <= day { died_on } else { none }
 }
 
 pub spec fn Employment.through(self, day: Date) -> Employment {
@@ -215,7 +252,9 @@ pub spec fn Employment.through(self, day: Date) -> Employment {
 pub spec fn History.ends_by(self, day: Date) -> Bool {
   (every job in @employments { job.hired <= day and (job.terminated else day) <= day })
     and (every record in @worked { record.date <= day })
-    and every leave in @leaves { leave.date <= day }
+    and (every leave in @leaves { leave.date <= day })
+    and (every date in @disabilities { date <= day })
+    and (@death else day) <= day
 }
 
 // The hundredths of an hour that were worked after a day.
@@ -229,6 +268,8 @@ pub spec fn agree_through(day: Date, a: History, b: History) -> Bool {
     and employments_through(day, a) == employments_through(day, b)
     and dated_through(day, a.worked) == dated_through(day, b.worked)
     and dated_through(day, a.leaves) == dated_through(day, b.leaves)
+    and a.disabilities.filter(date => date <= day) == b.disabilities.filter(date => date <= day)
+    and a.death_by(day) == b.death_by(day)
 }
 
 pub spec fn employments_through(day: Date, history: History) -> [Employment] {
