@@ -18,6 +18,7 @@ data Report {
   participation: ParticipationReport,
   service: Service,
   frozen: List<FrozenShare>,
+  died_on: Date?,
   absence: Forecast,
   rows: List<Row>,
 }
@@ -29,7 +30,7 @@ Report is Json
 
 // Returns one line.
 pub fn as_json(worker: Str, plan: Plan, statement: Statement) -> Text {
-  Statement { as_of, participation, service, frozen, absence, rows } = statement
+  Statement { as_of, participation, service, frozen, died_on, absence, rows } = statement
   entries = participation.entries.map(entry => EntryReport {
     entry: Flat(entry),
     breaks_could_delay: statement.breaks_could_delay(plan, entry),
@@ -46,6 +47,7 @@ pub fn as_json(worker: Str, plan: Plan, statement: Statement) -> Text {
     },
     service,
     frozen,
+    died_on,
     absence,
     rows,
   }) + "\n"
@@ -55,8 +57,12 @@ pub fn as_text(worker: Str, plan: Plan, statement: Statement) -> Text {
   title = "{printf.replace_control_chars(worker)}, as of {statement.as_of}\n"
   if statement.rows.is_empty() { return title + "Not hired yet.\n\n" }
 
-  lines =
-    entry_lines(plan, statement) + ownership_lines(statement) + absence_lines(statement.absence)
+  owned = ownership_lines(statement)
+  lines = match statement.died_on {
+    none => entry_lines(plan, statement) + owned + absence_lines(statement.absence)
+    some(date) => entered_lines(statement) + owned + ["Died on {date}."]
+  }
+
   title + year_table(statement.rows) + lines.join("\n") + "\n\n"
 }
 
@@ -113,6 +119,13 @@ fn entry_lines(plan: Plan, statement: Statement) -> List<Text> {
   }
 
   lines
+}
+
+// Nothing is promised to a worker who has died, so these leave out any entry that's held.
+fn entered_lines(statement: Statement) -> List<Text> {
+  made = statement.participation.entries.filter(entry => entry.status == :entered)
+  if made.is_empty() { return ["Never entered the plan."] }
+  made.map(entry => entry_line(entry, statement.as_of))
 }
 
 fn entry_line(entry: Entry, as_of: Date) -> Text {

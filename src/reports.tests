@@ -1,7 +1,9 @@
 import ./pension/histories { Event, History }
 import ./pension/plans { BreakRules, EntryRules, Hours, Step }
 import ./pension/random_workers { Sample }
-import ./pension/samples { cal_rehired, day, eve, eve_plan, example_plan, graded_plan, on, yearly }
+import ./pension/samples {
+  cal, cal_rehired, day, eve, eve_plan, example_plan, graded_plan, jo, on, yearly,
+}
 
 fn text_after(worker: Str, hours: [Hours]) -> Text {
   as_of = day("{2000 + hours.size}-12-31")
@@ -158,4 +160,24 @@ test "with no costly date, there's nothing to avoid" {
   line = json_on("2023-06-30", eve_plan(), events)
   expect not line.contains("to_avoid")
   expect line.contains(`[{"date":"2021-07-01","status":"entered","breaks_could_delay":false}]`)
+}
+
+test "a death replaces the forecast" {
+  expect text_on("2030-12-31", example_plan(), jo()).ends_with(
+    "20%\nEntered the plan on 2021-07-01, through 2022-04-20.\nOwns 20% of the pension.\nDied on 2022-04-20.\n\n"
+  )
+
+  line = json_on("2030-12-31", example_plan(), jo())
+  expect line.contains(`"frozen":[],"died_on":"2022-04-20","absence":{},`)
+  expect not line.contains("costly")
+}
+
+test "no entry is promised to a worker who has died, or warned about" {
+  away = cal() + [on("2020-03-01", :death)]
+  back = away + [on("2020-02-03", :rehire)]
+  expect text_on("2030-12-31", example_plan(), each(away, back))
+    .ends_with("0%\nNever entered the plan.\nOwns 0% of the pension.\nDied on 2020-03-01.\n\n")
+  expect json_on("2030-12-31", example_plan(), back).contains(
+    `[{"date":"2020-02-03","through":"2020-03-01","status":"held","breaks_could_delay":false}]`
+  )
 }

@@ -241,6 +241,9 @@ pub fn History.death_by(self, day: Date) -> Date? {
   if @death is some(died_on) and died_on <= day { died_on } else { none }
 }
 
+// Returns the last day that a statement covers, since a death closes the record.
+pub fn History.closing_day(self, as_of: Date) -> Date { @death_by(as_of) else as_of }
+
 pub spec fn Employment.through(self, day: Date) -> Employment {
   Employment {
     hired: @hired,

@@ -44,6 +44,18 @@ pub fn cal_rehired() -> List<Event> {
   cal() + [on("2022-10-17", :rehire), on("2022-11-15", :hours(180.5))]
 }
 
+// Jo dies at work, with two years of service.
+pub fn jo() -> List<Event> {
+  [
+    on("1980-02-01", :birth),
+    on("2020-01-06", :hire),
+    on("2020-12-31", :hours(2000)),
+    on("2021-12-31", :hours(2000)),
+    on("2022-04-20", :hours(600)),
+    on("2022-04-20", :death),
+  ]
+}
+
 // Eve owns half of her pension, and begins a leave that her second year has no need for.
 pub fn eve() -> List<Event> {
   [

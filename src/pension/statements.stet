@@ -17,15 +17,23 @@ pub data Statement {
   participation: Participation,
   service: Service,
   frozen: List<FrozenShare>,
+  died_on: Date?,
   absence: Forecast,  // What would follow if the worker worked no more hours.
   rows: List<Row>,    // One for each plan year since the first hire.
 }
 
 pub Statement is Json
 
-// Events after `as_of` are ignored, so one history answers for any day.
+// Events after `as_of` are ignored, so one history answers for any day. A death closes the record,
+// so every later statement is that day's, apart from its `as_of`.
 pub fn replay(plan: Plan, history: History, as_of: Date) -> Statement {
-  claim if succeeds { result.as_of == as_of }
+  spec last_day = history.closing_day(as_of)
+
+  claim if succeeds {
+    result.as_of == as_of and result.died_on == history.death_by(as_of)
+  }
+
+  claim if succeeds and result.died_on is not none { result.absence == Forecast {} }
 
   // A percentage that a worker already owns never falls. over_time.stet compares two statements.
   claim if succeeds { vesting.never_falls(result.rows) }
@@ -39,7 +47,7 @@ pub fn replay(plan: Plan, history: History, as_of: Date) -> Statement {
 
   // Leave can prevent a break, but only work earns a year of service.
   claim if succeeds {
-    every row in result.rows { years.has_right_kind(row.year, plan.hours, as_of) }
+    every row in result.rows { years.has_right_kind(row.year, plan.hours, last_day) }
   }
 
   claim if succeeds {
@@ -48,17 +56,17 @@ pub fn replay(plan: Plan, history: History, as_of: Date) -> Statement {
   }
 
   claim if succeeds {
-    every row in result.rows { years.wastes_no_leave(row.year, plan, history, as_of) }
+    every row in result.rows { years.wastes_no_leave(row.year, plan, history, last_day) }
   }
 
   // Each year's days, work, leave and kind all follow from the plan and the history.
   claim if succeeds {
-    every row in result.rows { years.is_right(row.year, plan, history, as_of) }
+    every row in result.rows { years.is_right(row.year, plan, history, last_day) }
   }
 
   // No hour is counted twice: each plan year has one row, with just the hours that are dated in it.
   claim if succeeds {
-    every row in result.rows { years.has_own_hours(row.year, plan, history, as_of) }
+    every row in result.rows { years.has_own_hours(row.year, plan, history, last_day) }
   }
 
   claim if succeeds {
@@ -67,12 +75,12 @@ pub fn replay(plan: Plan, history: History, as_of: Date) -> Statement {
 
   // Nor is any hour left out.
   claim if succeeds {
-    result.rows.is_empty() == history.employments.all(job => job.hired > as_of)
+    result.rows.is_empty() == history.employments.all(job => job.hired > last_day)
   }
 
   claim if succeeds and not result.rows.is_empty() {
     result.rows.sum(row => row.year.worked.units)
-      == history.worked.filter(record => record.date <= as_of).sum(record => record.hours.units)
+      == history.worked.filter(record => record.date <= last_day).sum(record => record.hours.units)
   }
 
   // Service is erased only by the rule of parity, and suspended service comes back whole.
@@ -87,7 +95,7 @@ pub fn replay(plan: Plan, history: History, as_of: Date) -> Statement {
   claim if succeeds { result.service == vesting.latest_service(plan, result.rows) }
 
   // Together, these leave only one choice of rows.
-  claim if succeeds { vesting.is_replay(plan, history, as_of, result.rows) }
+  claim if succeeds { vesting.is_replay(plan, history, last_day, result.rows) }
 
   // A share is frozen just if a long enough run of breaks finds pension that isn't frozen yet.
   claim if succeeds { result.has_right_shares(plan) }
@@ -107,8 +115,8 @@ pub fn replay(plan: Plan, history: History, as_of: Date) -> Statement {
   // day.
   claim if succeeds {
     result.participation.is_right(
-      Facts { plan, known: history.through(as_of), rows: result.rows },
-      as_of,
+      Facts { plan, known: history.through(last_day), rows: result.rows },
+      last_day,
     )
   }
 
@@ -116,37 +124,38 @@ pub fn replay(plan: Plan, history: History, as_of: Date) -> Statement {
   claim if succeeds {
     every entry in result.participation.entries {
       if entry.status == :entered {
-        entry.date <= as_of and histories.is_employed_on(history.employments, entry.date)
+        entry.date <= last_day and histories.is_employed_on(history.employments, entry.date)
       }
     }
   }
 
   // over_time.stet proves from this that the costly date comes true.
-  claim if succeeds {
+  claim if succeeds and result.died_on is none {
     result.absence.is_right(
       plan,
-      history.through(as_of),
-      as_of,
+      history.through(last_day),
+      last_day,
       result.service,
       result.participation,
     )
   }
 
   // Every costly date comes with a last chance, and over_time.stet proves that it's exact.
-  claim if succeeds {
-    result.absence.has_right_last_chance(plan, history.through(as_of), as_of)
+  claim if succeeds and result.died_on is none {
+    result.absence.has_right_last_chance(plan, history.through(last_day), last_day)
   }
 
-  rows = vesting.rows_through(plan, history, as_of)
-  prove every row in rows { years.is_right(row.year, plan, history, as_of) }
-  prove every row in rows { years.wastes_no_leave(row.year, plan, history, as_of) } by {
-    years.right_year_wastes_no_leave(row.year, plan, history, as_of)
+  day = history.closing_day(as_of)
+  rows = vesting.rows_through(plan, history, day)
+  prove every row in rows { years.is_right(row.year, plan, history, day) }
+  prove every row in rows { years.wastes_no_leave(row.year, plan, history, day) } by {
+    years.right_year_wastes_no_leave(row.year, plan, history, day)
   }
 
   service = rows.last()?.service else Service.new(plan)
-  proof years_are_all_placed(plan, as_of, rows)
-  known = history.through(as_of)
-  member = participation.replay(plan, known, rows, as_of)
+  proof years_are_all_placed(plan, day, rows)
+  known = history.through(day)
+  member = participation.replay(plan, known, rows, day)
   shares = vesting.frozen_shares(plan, rows)
   frozen = shares.filter(share => participation.have_earned(member.entries, share, shares))
   prove every share in shares {
@@ -154,8 +163,14 @@ pub fn replay(plan: Plan, history: History, as_of: Date) -> Statement {
   }
 
   prove vesting.are_rising(frozen)
-  absence = absences.forecast(plan, known, as_of, service, member)
-  statement = Statement { as_of, participation: member, service, frozen, absence, rows }
+  died_on = known.death
+  absence = if died_on is none {
+    absences.forecast(plan, known, day, service, member)
+  } else {
+    Forecast {}
+  }
+
+  statement = Statement { as_of, participation: member, service, frozen, died_on, absence, rows }
   proof no_share_is_idle(plan, statement)
   proof no_pension_escapes(plan, statement)
   statement
@@ -169,7 +184,10 @@ pub fn Statement.percent_owned(self, earned_on: Date) -> Percent {
 // Says whether breaks could still hold or drop one of the statement's entries, for a worker who is
 // employed on its date and, if it's held, earns a year of service.
 pub fn Statement.breaks_could_delay(self, plan: Plan, entry: Entry) -> Bool {
-  if entry.status == :entered or not plan.entry.needs_service() { return false }
+  if entry.status == :entered or @died_on is not none or not plan.entry.needs_service() {
+    return false
+  }
+
   can_erase = plan.breaks.erase_after is not none and @service.percent == 0
   if entry.status == :held and can_erase { return true }
   if not plan.breaks.suspend and not can_erase { return false }

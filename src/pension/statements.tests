@@ -1,5 +1,5 @@
 import ./plans { BreakRules, EntryRules, Hours }
-import ./samples { day, graded_plan, on, yearly }
+import ./samples { cal, day, example_plan, graded_plan, jo, on, yearly }
 
 fn after_years(hours: [Hours]) -> Statement {
   replay(graded_plan(), History.new(yearly(hours)), day("{2000 + hours.size}-12-31"))
@@ -55,4 +55,28 @@ test "only a rule that could act before an upcoming entry can delay it" {
   plan = Plan { ..graded_plan(), breaks, entry: EntryRules { years, age: 21 } }
   statement = replay(plan, history, day("2001-12-31"))
   expect statement.breaks_could_delay(plan, statement.participation.entries[0]) == could_delay
+}
+
+test "every statement after a death is that day's, and none before it is changed" {
+  (plan, history) = (example_plan(), History.new(jo()))
+  closed = replay(plan, history, day("2022-04-20"))
+  expect closed.died_on == day("2022-04-20") and closed.absence == Forecast {}
+  expect closed.rows.map(row => row.year.kind) == [:service, :service, :open]
+  expect closed.service.percent == 20 and closed.frozen == []
+
+  as_of = day(each("2022-04-21", "2030-12-31", "9999-12-31"))
+  expect replay(plan, history, as_of) == Statement { ..closed, as_of }
+
+  alive = History.new(jo().filter(event => event.kind != :death))
+  expect replay(plan, history, day("2022-04-19")) == replay(plan, alive, day("2022-04-19"))
+}
+
+test "breaks end with a death, though a year that ends on its day is over" {
+  (died_on, last_year, service) = each(
+    ("2020-03-01", 2020, Service { suspended: 1, breaks_in_a_row: 2, percent: 0 }),
+    ("2022-12-30", 2022, Service { suspended: 1, breaks_in_a_row: 4, percent: 0 }),
+    ("2022-12-31", 2022, Service { erased: 1, breaks_in_a_row: 5, percent: 0 }),
+  )
+  statement = replay(example_plan(), History.new(cal() + [on(died_on, :death)]), day("2030-12-31"))
+  expect statement.rows.last()?.year.number == last_year and statement.service == service
 }
