@@ -1,5 +1,5 @@
 import ./pension/plans { EntryRules, Step }
-import ./pension/samples { graded_plan, on }
+import ./pension/samples { full_plan, graded_plan, on }
 
 const example_plan: Str = embed "../example/plan.json"
 const header = "worker,date,event,hours\n"
@@ -20,6 +20,21 @@ test "a plan that's misspelled or makes no sense is refused" {
     (`"year_start_month": 1`, `"year_start_month": 13`),
   )
   expect parse_plan(example_plan.replace(right, wrong)) fails json.Error { .. }
+}
+
+fn with_full_vesting(rules: Str) -> Text {
+  example_plan.replace(`"vesting":`, `"full_vesting":` + rules + `,"vesting":`)
+}
+
+test "full vesting is off unless it's given, and years from hire need a retirement age" {
+  expect parse_plan(with_full_vesting(`{}`)) == parse_plan(example_plan)
+  expect parse_plan(
+    with_full_vesting(`{"retirement_age":65,"years_from_hire":5,"disability":true,"death":true}`)
+  ) == full_plan(5)
+
+  wrong =
+    each(`{"years_from_hire":5}`, `{"years_from_hire":0}`, `{"retirement_age":-1}`, `{"age":65}`)
+  expect parse_plan(with_full_vesting(wrong)) fails json.Error { .. }
 }
 
 test "events are gathered by worker" {

@@ -244,6 +244,14 @@ pub fn History.death_by(self, day: Date) -> Date? {
 // Returns the last day that a statement covers, since a death closes the record.
 pub fn History.closing_day(self, as_of: Date) -> Date { @death_by(as_of) else as_of }
 
+// Returns the first day of employment that's on or after a day.
+pub fn History.first_day_employed(self, day: Date) -> Date? {
+  job = try @employments.first_where(job => day <= (job.terminated else day))
+  max(job.hired, day)
+}
+
+pub fn History.employs_on(self, day: Date) -> Bool { @first_day_employed(day) == day }
+
 pub spec fn Employment.through(self, day: Date) -> Employment {
   Employment {
     hired: @hired,

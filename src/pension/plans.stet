@@ -15,6 +15,7 @@ pub data Plan {
   entry: EntryRules = EntryRules {},
   breaks: BreakRules = BreakRules {},
   vesting: Schedule,
+  full_vesting: FullVestingRules = FullVestingRules {},
 }
 
 pub Plan is Json
@@ -71,6 +72,18 @@ pub data BreakRules {
   // percentage that the worker owns of what was earned before them.
   freeze_after: BreakCount? = none,
 }
+
+// What makes a worker who is employed own everything, whatever their service. A rule that the plan
+// leaves out doesn't apply.
+pub data FullVestingRules {
+  retirement_age: Size? = none,
+  // The retirement date is no sooner than this after the first hire.
+  years_from_hire: Size? = none,
+  disability: Bool = false,
+  death: Bool = false,
+}
+  where years_from_hire is none or retirement_age is not none,
+    "years_from_hire needs a retirement_age"
 
 // A worker with at least this many years of service owns this much.
 pub data Step { years: Size, percent: Percent }

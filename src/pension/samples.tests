@@ -1,7 +1,7 @@
 // Short ways to write the plans and histories that tests use.
 import time { Date }
 import ./histories { Event, EventKind }
-import ./plans { BreakRules, EntryRules, Hours, Plan, Step, Thresholds }
+import ./plans { BreakRules, EntryRules, FullVestingRules, Hours, Plan, Step, Thresholds }
 
 pub fn day(text: Str) -> Date { Date.parse(text) else panic("a test's date is valid") }
 pub fn on(date: Str, kind: EventKind) -> Event { Event { date: day(date), kind } }
@@ -28,6 +28,28 @@ pub fn cliff_plan(years: Size) -> Plan {
 
 // The same as example/plan.json.
 pub fn example_plan() -> Plan { Plan { ..graded_plan(), entry: EntryRules { age: 21 } } }
+
+// The example's plan, with full vesting at 65, and for disability and death.
+pub fn full_plan(years_from_hire: Size? = none) -> Plan {
+  full_vesting = FullVestingRules {
+    retirement_age: 65,
+    years_from_hire,
+    disability: true,
+    death: true,
+  }
+
+  Plan { ..example_plan(), full_vesting }
+}
+
+// Hal has two years of service, and turns 65 on 2023-03-15.
+pub fn hal() -> List<Event> {
+  [
+    on("1958-03-15", :birth),
+    on("2021-01-04", :hire),
+    on("2021-12-31", :hours(1800)),
+    on("2022-12-31", :hours(1800)),
+  ]
+}
 
 // Cal leaves with one year of service, which the example's plan erases on 2022-12-31.
 pub fn cal() -> List<Event> {

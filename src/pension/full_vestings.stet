@@ -1,0 +1,53 @@
+// Finds the day from which a worker owns everything, whatever their service.
+import time { Date }
+import ./calendar { have_passed }
+import ./histories { History, is_employed_on }
+import ./plans { Plan }
+
+pub table Cause  | words: Str {
+  retirement_age | "retirement age"
+  disability     | "disability"
+  death          | "death"
+}
+
+pub data FullVesting { from: Date, cause: Cause }
+
+pub data MissingBirth {}
+
+pub MissingBirth is Shown {
+  fn text(self) -> Text { "the plan has a retirement age, so it needs a date of birth" }
+}
+
+// Returns the full vesting that applies by the end of a day. Later events are ignored.
+pub fn find(plan: Plan, history: History, as_of: Date) -> FullVesting? {
+  if history.employments.all(job => job.hired > as_of) { return none }
+
+  rules = plan.full_vesting
+  var found = List<FullVesting>()
+  if retirement_date(plan, history) is some(date)
+      and history.first_day_employed(date) is some(from) {
+    found.push(FullVesting { from, cause: :retirement_age })
+  }
+
+  if rules.disability
+      and history.disabilities.first_where(date => history.employs_on(date)) is some(from) {
+    found.push(FullVesting { from, cause: :disability })
+  }
+
+  if rules.death and history.death is some(from) and history.employs_on(from) {
+    found.push(FullVesting { from, cause: :death })
+  }
+
+  // A tie goes to the first that was found.
+  earliest = try found.min_by(each => each.from)
+  if earliest.from <= as_of { earliest } else { none }
+}
+
+// It's the birthday at the plan's age or, if that's later, an anniversary of the very first hire.
+fn retirement_date(plan: Plan, history: History) -> Date? {
+  age = try plan.full_vesting.retirement_age
+  hired = try history.employments.first()?.hired
+  birthday = calendar.anniversary(history.birth else fail MissingBirth {}, age)
+  years = plan.full_vesting.years_from_hire else return birthday
+  max(birthday, calendar.anniversary(hired, years))
+}
