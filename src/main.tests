@@ -131,3 +131,54 @@ test "a date or a count that runs off the calendar is refused" with scenarios {
 test "the date is required" with scenarios {
   with_example(() => { expect run_command("plan events").exit_code == 2 })
 }
+
+const jo_events = """
+  Jo,1980-02-01,birth,
+  Jo,2020-01-06,hire,
+  Jo,2020-12-31,hours,2000
+  Jo,2021-12-31,hours,2000
+  Jo,2022-04-20,hours,600
+  Jo,2022-04-20,death,
+  """
+
+fn plan_with_full_vesting(rules: Str) -> Text {
+  example_plan.replace(`"vesting":`, `"full_vesting":` + rules + `,"vesting":`)
+}
+
+test "an event after a death or before a hire, or a missing birth, refuses only that worker"
+    with scenarios {
+  with_example(() => {
+    plan = plan_with_full_vesting(`{"retirement_age":65,"disability":true,"death":true}`)
+    write_file("plan", plan.replace(`"age": 21`, `"age": 0`))
+    arguments = "plan events --as-of 2021-06-30"
+    others = run_command(arguments).stdout
+    expect others.starts_with("Ana, as of")
+
+    too_late = "Jo: 2022-04-21: the worker had died before this day"
+    (lines, reason) = each(
+      ("{jo_events}\nJo,2022-04-21,hours,8", too_late),
+      ("{jo_events}\nJo,2022-04-21,termination,", too_late),
+      ("{jo_events}\nJo,2022-04-21,death,", too_late),
+      (
+        "{jo_events}\nJo,2020-01-05,disability,",
+        "Jo: 2020-01-05: the worker hadn't been hired by this day",
+      ),
+      ("Hal,2021-01-04,hire,", "Hal: the plan has a retirement age, so it needs a date of birth"),
+    )
+    write_file("events", example_events + lines)
+    expect run_command(arguments)
+      == CommandResult { exit_code: 1, stdout: others, stderr: "pension: {reason}\n" }
+  })
+}
+
+test "a death with hours, or years from hire with no retirement age, stops the run" with scenarios {
+  with_example(() => {
+    (name, contents) = each(
+      ("events", example_events + jo_events + "8"),
+      ("plan", plan_with_full_vesting(`{"years_from_hire":5}`)),
+    )
+    write_file(name, contents)
+    outcome = run_command(example_arguments)
+    expect outcome.exit_code == 2 and outcome.stdout == ""
+  })
+}

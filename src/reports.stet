@@ -5,6 +5,7 @@ import printf
 import time { Date }
 import unicode
 import ./pension/absences { Forecast }
+import ./pension/full_vestings { FullVesting }
 import ./pension/participation { Entry }
 import ./pension/plans { Plan, TotalHours }
 import ./pension/statements { Statement }
@@ -18,6 +19,7 @@ data Report {
   participation: ParticipationReport,
   service: Service,
   frozen: List<FrozenShare>,
+  full_vesting: FullVesting?,
   died_on: Date?,
   absence: Forecast,
   rows: List<Row>,
@@ -30,7 +32,8 @@ Report is Json
 
 // Returns one line.
 pub fn as_json(worker: Str, plan: Plan, statement: Statement) -> Text {
-  Statement { as_of, participation, service, frozen, died_on, absence, rows } = statement
+  Statement { as_of, participation, service, frozen, full_vesting, died_on, absence, rows } =
+    statement
   entries = participation.entries.map(entry => EntryReport {
     entry: Flat(entry),
     breaks_could_delay: statement.breaks_could_delay(plan, entry),
@@ -47,6 +50,7 @@ pub fn as_json(worker: Str, plan: Plan, statement: Statement) -> Text {
     },
     service,
     frozen,
+    full_vesting,
     died_on,
     absence,
     rows,
@@ -57,7 +61,7 @@ pub fn as_text(worker: Str, plan: Plan, statement: Statement) -> Text {
   title = "{printf.replace_control_chars(worker)}, as of {statement.as_of}\n"
   if statement.rows.is_empty() { return title + "Not hired yet.\n\n" }
 
-  owned = ownership_lines(statement)
+  owned = ownership_lines(statement) + full_vesting_lines(statement)
   lines = match statement.died_on {
     none => entry_lines(plan, statement) + owned + absence_lines(statement.absence)
     some(date) => entered_lines(statement) + owned + ["Died on {date}."]
@@ -150,6 +154,11 @@ fn ownership_lines(statement: Statement) -> List<Text> {
 
   rest = if since is some(date) { " earned since {date}" } else { "" }
   lines + ["Owns {statement.service.percent}% of the pension{rest}."]
+}
+
+fn full_vesting_lines(statement: Statement) -> List<Text> {
+  full = statement.full_vesting else return []
+  ["Full vesting applies from {full.from}, for {full.cause.words}."]
 }
 
 fn absence_lines(absence: Forecast) -> List<Text> {

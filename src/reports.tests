@@ -1,8 +1,8 @@
-import ./pension/histories { Event, History }
+import ./pension/histories { Event, EventKind, History }
 import ./pension/plans { BreakRules, EntryRules, Hours, Step }
 import ./pension/random_workers { Sample }
 import ./pension/samples {
-  cal, cal_rehired, day, eve, eve_plan, example_plan, graded_plan, jo, on, yearly,
+  cal, cal_rehired, day, eve, eve_plan, example_plan, full_plan, graded_plan, hal, jo, on, yearly,
 }
 
 fn text_after(worker: Str, hours: [Hours]) -> Text {
@@ -178,6 +178,53 @@ test "no entry is promised to a worker who has died, or warned about" {
   expect text_on("2030-12-31", example_plan(), each(away, back))
     .ends_with("0%\nNever entered the plan.\nOwns 0% of the pension.\nDied on 2020-03-01.\n\n")
   expect json_on("2030-12-31", example_plan(), back).contains(
+    `[{"date":"2020-02-03","through":"2020-03-01","status":"held","breaks_could_delay":false}]`
+  )
+}
+
+test "full vesting follows the percentages, with its day and its cause" {
+  text = text_on("2023-03-15", full_plan(), hal())
+  expect text.contains(
+    "\nOwns 100% of the pension.\nFull vesting applies from 2023-03-15, for retirement age.\nWith no more hours:\n"
+  )
+  expect text.ends_with("\nAn absence would take nothing more for good.\n\n")
+  expect json_on("2023-03-15", full_plan(), hal())
+    .contains(`"full_vesting":{"from":"2023-03-15","cause":"retirement_age"},"absence":`)
+
+  left = hal() + [on("2023-03-14", :termination)]
+  expect not text_on("2023-03-14", full_plan(), left).contains("Full vesting")
+  expect not json_on("2023-03-14", full_plan(), left).contains("full_vesting")
+}
+
+test "a death at work vests in full, with or without a termination or a disability on its day" {
+  (kinds, cause) =
+    each((List<EventKind>(), "death"), ([:termination], "death"), ([:disability], "disability"))
+  events = jo() + kinds.map(kind => on("2022-04-20", kind))
+  expect text_on("2030-12-31", full_plan(), events).ends_with(
+    """
+      2022-01-01     600      0  open           2   100%
+      Entered the plan on 2021-07-01, through 2022-04-20.
+      Owns 100% of the pension.
+      Full vesting applies from 2022-04-20, for {cause}.
+      Died on 2022-04-20.
+      """
+      + "\n\n"
+  )
+
+  alive = jo().filter(event => event.kind != :death)
+  expect text_on("2022-04-19", full_plan(), events) == text_on("2022-04-19", full_plan(), alive)
+  expect text_on("2022-04-19", full_plan(), events).contains("\nOwns 20% of the pension.\n")
+}
+
+test "a death vests only a worker who is employed, even one who never entered" {
+  away = cal() + [on("2020-03-01", :death)]
+  expect text_on("2030-12-31", full_plan(), away) == text_on("2030-12-31", example_plan(), away)
+
+  back = away + [on("2020-02-03", :rehire)]
+  expect text_on("2030-12-31", full_plan(), back).contains(
+    "\nNever entered the plan.\nOwns 100% of the pension.\nFull vesting applies from 2020-03-01, for death.\n"
+  )
+  expect json_on("2030-12-31", full_plan(), back).contains(
     `[{"date":"2020-02-03","through":"2020-03-01","status":"held","breaks_could_delay":false}]`
   )
 }

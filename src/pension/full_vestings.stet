@@ -18,8 +18,39 @@ pub MissingBirth is Shown {
   fn text(self) -> Text { "the plan has a retirement age, so it needs a date of birth" }
 }
 
+pub spec fn has_retirement_age(plan: Plan, history: History, day: Date) -> Bool {
+  rules = plan.full_vesting
+  rules.retirement_age is some(age)
+    and history.birth is some(born)
+    and history.employments.first() is some(job)
+    and have_passed(age, born, day)
+    and (if rules.years_from_hire is some(years) { have_passed(years, job.hired, day) })
+}
+
+// Says whether a cause vests the worker on a day, if nothing has yet.
+pub spec fn vests_on(plan: Plan, history: History, cause: Cause, day: Date) -> Bool {
+  is_employed_on(history.employments, day) and match cause {
+    :retirement_age => has_retirement_age(plan, history, day)
+    :disability => plan.full_vesting.disability and history.disabilities.has(day)
+    :death => plan.full_vesting.death and history.death == day
+  }
+}
+
+pub spec fn applies_by(plan: Plan, history: History, day: Date) -> Bool {
+  opaque
+  any earlier: Date {
+    any cause: Cause { earlier <= day and vests_on(plan, history, cause, earlier) }
+  }
+}
+
 // Returns the full vesting that applies by the end of a day. Later events are ignored.
 pub fn find(plan: Plan, history: History, as_of: Date) -> FullVesting? {
+  claim if succeeds {
+    every day: Date {
+      (result is some(full) and full.from <= day) == applies_by(plan, history, min(day, as_of))
+    }
+  }
+
   if history.employments.all(job => job.hired > as_of) { return none }
 
   rules = plan.full_vesting

@@ -5,6 +5,7 @@ import json { Json }
 import time { Date }
 import ./absences { Forecast }
 import ./entry_rules { Facts }
+import ./full_vestings { FullVesting }
 import ./histories { History }
 import ./participation { Entry, Participation }
 import ./plans { Percent, Plan }
@@ -17,6 +18,7 @@ pub data Statement {
   participation: Participation,
   service: Service,
   frozen: List<FrozenShare>,
+  full_vesting: FullVesting?,
   died_on: Date?,
   absence: Forecast,  // What would follow if the worker worked no more hours.
   rows: List<Row>,    // One for each plan year since the first hire.
@@ -42,7 +44,7 @@ pub fn replay(plan: Plan, history: History, as_of: Date) -> Statement {
   }
 
   claim if succeeds {
-    result.service.percent == plan.percent_for(result.service.kept())
+    result.service.owns_its_due(plan, result.full_vesting is not none)
   }
 
   // Leave can prevent a break, but only work earns a year of service.
@@ -170,7 +172,17 @@ pub fn replay(plan: Plan, history: History, as_of: Date) -> Statement {
     Forecast {}
   }
 
-  statement = Statement { as_of, participation: member, service, frozen, died_on, absence, rows }
+  statement = Statement {
+    as_of,
+    participation: member,
+    service,
+    frozen,
+    full_vesting: full_vestings.find(plan, history, day),
+    died_on,
+    absence,
+    rows,
+  }
+
   proof no_share_is_idle(plan, statement)
   proof no_pension_escapes(plan, statement)
   statement

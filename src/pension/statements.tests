@@ -1,5 +1,5 @@
-import ./plans { BreakRules, EntryRules, Hours }
-import ./samples { cal, day, example_plan, graded_plan, jo, on, yearly }
+import ./plans { BreakRules, EntryRules, Hours, Step }
+import ./samples { cal, day, example_plan, full_plan, graded_plan, hal, jo, on, yearly }
 
 fn after_years(hours: [Hours]) -> Statement {
   replay(graded_plan(), History.new(yearly(hours)), day("{2000 + hours.size}-12-31"))
@@ -79,4 +79,73 @@ test "breaks end with a death, though a year that ends on its day is over" {
   )
   statement = replay(example_plan(), History.new(cal() + [on(died_on, :death)]), day("2030-12-31"))
   expect statement.rows.last()?.year.number == last_year and statement.service == service
+}
+
+fn with_full_vesting(events: [histories.Event], as_of: Str) -> Statement {
+  replay(full_plan(), History.new(events), day(as_of))
+}
+
+test "full vesting gives 100% from its day, in that year's row, and earns no service" {
+  (as_of, percent) = each(("2023-03-14", 20), ("2023-03-15", 100))
+  statement = with_full_vesting(hal(), as_of)
+  expect statement.rows.map(row => Int(row.service.percent)) == [0, 20, percent]
+  expect statement.service.counted == 2
+}
+
+test "a later year of service leaves a fully vested worker at 100%" {
+  expect with_full_vesting(hal() + [on("2024-12-31", :hours(1800))], "2024-12-31").service
+    == Service { counted: 3, percent: 100 }
+}
+
+test "after full vesting, breaks suspend service but freeze nothing" {
+  retired = with_full_vesting(hal() + [on("2023-03-15", :termination)], "2030-12-31")
+  expect retired.service == Service { suspended: 2, breaks_in_a_row: 8, percent: 100 }
+  expect retired.frozen == []
+
+  left = hal() + [on("2023-03-14", :termination)]
+  expect with_full_vesting(left, "2023-03-14").absence.costly_on() == day("2027-12-31")
+  expect with_full_vesting(left, "2030-12-31").service.percent == 20
+}
+
+test "full vesting stops a freeze on its own day, and leaves an earlier one as it is" {
+  left = hal() + [on("2023-03-14", :termination)]
+  in_time = with_full_vesting(left + [on("2027-12-31", :rehire)], "2028-06-30")
+  expect in_time.full_vesting?.from == day("2027-12-31") and in_time.frozen == []
+  expect in_time.participation.entries.map(entry => entry.status) == [:entered, :held]
+
+  late = with_full_vesting(left + [on("2028-01-01", :rehire)], "2028-06-30")
+  expect late.full_vesting?.from == day("2028-01-01")
+  expect late.frozen
+    == [FrozenShare { earned_before: day("2023-01-01"), percent: 20, frozen_on: day("2027-12-31") }]
+  expect late.percent_owned(day("2022-12-31")) == 20
+    and late.percent_owned(day("2023-01-01")) == 100
+}
+
+test "a disability at work keeps service from being erased" {
+  disabled = cal() + [on("2017-05-31", :disability)]
+  expect with_full_vesting(disabled, "2023-12-31").service
+    == Service { suspended: 1, breaks_in_a_row: 6, percent: 100 }
+
+  too_late = with_full_vesting(cal() + [on("2017-06-01", :disability)], "2023-12-31")
+  rules = plans.FullVestingRules { retirement_age: 65, death: true }
+  uncovered =
+    replay(Plan { ..full_plan(), full_vesting: rules }, History.new(disabled), day("2023-12-31"))
+  for statement in [too_late, uncovered] {
+    expect statement.service == Service { erased: 1, breaks_in_a_row: 6, percent: 0 }
+    expect statement.rows.first_where(row => row.change == some(:erased(1)))?.year.period.last
+      == day("2022-12-31")
+  }
+}
+
+test "full vesting stops an erasure on its own day, and brings back none from before" {
+  (date, erased) = each(("2022-12-31", 0), ("2023-01-01", 1))
+  service =
+    with_full_vesting(cal() + [on(date, :rehire), on(date, :disability)], "2030-12-31").service
+  expect service.erased == erased and service.kept() == 1 - erased and service.percent == 100
+}
+
+test "full vesting gives 100% under a schedule that stops short of it" {
+  plan = Plan { ..full_plan(), vesting: [Step { years: 2, percent: 80 }] }
+  history = History.new(hal() + [on("2023-03-14", :termination), on("2030-01-01", :rehire)])
+  expect replay(plan, history, day("2030-01-01")).percent_owned(day("2022-12-31")) == 100
 }

@@ -3,6 +3,7 @@ part proofs/vesting
 
 import time { Date }
 import ./calendar
+import ./full_vestings
 import ./histories { History }
 import ./plans { BreakRules, Percent, Plan }
 import ./years { Year, YearKind }
@@ -37,17 +38,24 @@ pub fn rows_through(plan: Plan, history: History, as_of: Date) -> List<Row> {
       == history.worked.filter(record => record.date <= as_of).sum(record => record.hours.units)
   }
 
-  replay(plan, years.classify(plan, history, as_of))
+  replay(plan, years.classify(plan, history, as_of), full_vestings.find(plan, history, as_of)?.from)
 }
 
-pub fn replay(plan: Plan, classified: [Year]) -> List<Row> {
+// Full vesting applies from `vested_from`, if that's given.
+pub fn replay(plan: Plan, classified: [Year], vested_from: Date? = none) -> List<Row> {
+  proved require every at in 1..classified.size {
+    classified[at - 1].period.last <= classified[at].period.last
+  }
+
   claim result.map(row => row.year) == classified
   claim never_falls(result)
   claim is_fair(plan, result)
   claim follows_rules(plan, result)
   claim every row in result { obeys_plan(plan.breaks, row) }
   claim every at, row in result { row.service.breaks_in_a_row <= at + 1 }
-  claim every row in result { row.service.percent == plan.percent_for(row.service.kept()) }
+  claim every row in result {
+    row.service.owns_its_due(plan, vested_from is some(day) and day <= row.year.period.last)
+  }
 
   // Each year of service is in exactly one place.
   claim if result.last() is some(row) {
@@ -60,6 +68,9 @@ pub fn replay(plan: Plan, classified: [Year]) -> List<Row> {
     invariant service.kept() + service.erased
       == classified[..at].count(done => done.kind == :service)
 
+    // Erasures and freezes come on a year's last day, so full vesting on any of its days stops
+    // them.
+    if vested_from is some(day) and day <= year.period.last { service.percent = 100 }
     change = service.advance(plan, year.kind)
     rows.push(Row { year, change, service })
   }
@@ -78,8 +89,21 @@ pub spec fn is_replay(plan: Plan, history: History, as_of: Date, rows: [Row]) ->
     })
     and (if rows.last() is some(row) { row.year.number == calendar.year_of(as_of, start_month) })
     and (every row in rows { years.is_right(row.year, plan, history, as_of) })
+    and (every row in rows { row.owns_its_due(plan, history, as_of) })
     and follows_rules(plan, rows)
     and never_falls(rows)
+}
+
+pub spec fn Service.owns_its_due(self, plan: Plan, is_fully_vested: Bool) -> Bool {
+  @percent == if is_fully_vested { 100 } else { plan.percent_for(@kept()) }
+}
+
+// Full vesting shows in the row of the year in which it applies, and in all later ones.
+pub spec fn Row.owns_its_due(self, plan: Plan, history: History, as_of: Date) -> Bool {
+  @service.owns_its_due(
+    plan,
+    full_vestings.applies_by(plan, history, min(@year.period.last, as_of)),
+  )
 }
 
 // The rows are for consecutive plan years.
@@ -153,11 +177,12 @@ pub spec fn follows_rules(plan: Plan, rows: [Row]) -> Bool {
   every at, row in rows { is_next(plan, service_before(plan, rows, at), row) }
 }
 
-// The service before a year, and the year's kind, decide all of the rest of its row.
+// The service before a year, the year's kind and whether the worker is fully vested decide all of
+// the rest of its row. `owns_its_due` says which of the two percentages it has.
 spec fn is_next(plan: Plan, before: Service, row: Row) -> Bool {
   (kind, after, kept) = (row.year.kind, row.service, before.kept())
   is_erased = kind == :break_in_service
-    and before.percent == 0
+    and after.percent == 0
     and plan.breaks.erase_after is some(needed)
     and after.breaks_in_a_row == max(needed, kept)
   is_suspended =
@@ -176,12 +201,13 @@ spec fn is_next(plan: Plan, before: Service, row: Row) -> Bool {
     and after.kept() == (if is_erased { 0 } else { kept + Int(kind == :service) })
     and after.suspended
       == (if is_suspended { kept } else if is_erased or is_restored { 0 } else { before.suspended })
-    and after.percent == plan.percent_for(after.kept())
+    and after.percent >= before.percent
+    and (after.percent == 100 or after.percent == plan.percent_for(after.kept()))
 }
 
 fn Service.advance(edit self, plan: Plan, kind: YearKind) -> Change? {
-  proved require @percent == plan.percent_for(@kept())
-  claim @percent == plan.percent_for(@kept()) and @percent >= old @percent
+  proved require @percent == 100 or @percent == plan.percent_for(@kept())
+  claim @owns_its_due(plan, old @percent == 100) and @percent >= old @percent
   claim @kept() + @erased
     == (old self).kept() + old @erased + (if kind == :service { 1 } else { 0 })
   claim is_fair_step(plan.breaks, old self, kind, self)
@@ -201,7 +227,7 @@ fn Service.earn_year(edit self, plan: Plan) -> Change? {
   @counted += restored + 1
   @suspended = 0
   @breaks_in_a_row = 0
-  @percent = plan.percent_for(@counted)
+  @percent = max(@percent, plan.percent_for(@counted))  // Full vesting may have given more.
   if restored > 0 { :restored(restored) } else { none }
 }
 
