@@ -20,6 +20,7 @@ data Report {
   service: Service,
   frozen: List<FrozenShare>,
   full_vesting: FullVesting?,
+  full_vesting_due: Date?,
   died_on: Date?,
   absence: Forecast,
   rows: List<Row>,
@@ -32,8 +33,18 @@ Report is Json
 
 // Returns one line.
 pub fn as_json(worker: Str, plan: Plan, statement: Statement) -> Text {
-  Statement { as_of, participation, service, frozen, full_vesting, died_on, absence, rows } =
-    statement
+  Statement {
+    as_of,
+    participation,
+    service,
+    frozen,
+    full_vesting,
+    full_vesting_due,
+    died_on,
+    absence,
+    rows,
+  } = statement
+
   entries = participation.entries.map(entry => EntryReport {
     entry: Flat(entry),
     breaks_could_delay: statement.breaks_could_delay(plan, entry),
@@ -51,6 +62,7 @@ pub fn as_json(worker: Str, plan: Plan, statement: Statement) -> Text {
     service,
     frozen,
     full_vesting,
+    full_vesting_due,
     died_on,
     absence,
     rows,
@@ -63,7 +75,7 @@ pub fn as_text(worker: Str, plan: Plan, statement: Statement) -> Text {
 
   owned = ownership_lines(statement) + full_vesting_lines(statement)
   lines = match statement.died_on {
-    none => entry_lines(plan, statement) + owned + absence_lines(statement.absence)
+    none => entry_lines(plan, statement) + owned + absence_lines(statement)
     some(date) => entered_lines(statement) + owned + ["Died on {date}."]
   }
 
@@ -157,16 +169,26 @@ fn ownership_lines(statement: Statement) -> List<Text> {
 }
 
 fn full_vesting_lines(statement: Statement) -> List<Text> {
+  if statement.full_vesting_due is some(due) {
+    return ["Full vesting will apply from {due}, for retirement age, if still employed."]
+  }
+
   full = statement.full_vesting else return []
   ["Full vesting applies from {full.from}, for {full.cause.words}."]
 }
 
-fn absence_lines(absence: Forecast) -> List<Text> {
+fn absence_lines(statement: Statement) -> List<Text> {
+  absence = statement.absence
   var lines: List<Text> = ["With no more hours:"]
   if absence.break_on is some(date) { lines.push("  next break on {date}") }
   if absence.suspended_on is some(date) { lines.push("  service suspended on {date}") }
   if absence.erased_on is some(date) { lines.push("  service erased on {date}") }
   if absence.frozen_on is some(date) { lines.push("  percentage frozen on {date}") }
+  if absence.costly_if_leaving is some(date) {
+    due = statement.full_vesting_due else panic("only a retirement date makes leaving costly")
+    return lines + ["If employment ends before {due}, an absence could become costly on {date}."]
+  }
+
   costly_on =
     absence.costly_on() else return lines + ["An absence would take nothing more for good."]
 

@@ -228,3 +228,23 @@ test "a death vests only a worker who is employed, even one who never entered" {
     `[{"date":"2020-02-03","through":"2020-03-01","status":"held","breaks_could_delay":false}]`
   )
 }
+
+test "before the retirement date, a worker is told when it is and what leaving could cost" {
+  expect text_on("2023-03-14", full_plan(), hal()).ends_with(
+    """
+      Owns 20% of the pension.
+      Full vesting will apply from 2023-03-15, for retirement age, if still employed.
+      With no more hours:
+        next break on 2023-12-31
+        service suspended on 2023-12-31
+      If employment ends before 2023-03-15, an absence could become costly on 2027-12-31.
+      """
+      + "\n\n"
+  )
+
+  line = json_on("2023-03-14", full_plan(), hal())
+  expect line.contains(
+    `"frozen":[],"full_vesting_due":"2023-03-15","absence":{"break_on":"2023-12-31","suspended_on":"2023-12-31","costly_if_leaving":"2027-12-31"},`
+  )
+  expect not line.contains(`"costly_on"`)
+}

@@ -16,6 +16,8 @@ pub data Forecast {
   erased_on: Date? = none,
   frozen_on: Date? = none,
   to_avoid: LastChance? = none,  // It's there just if there's a costly date.
+  // If only reaching the retirement date leaves no costly date, it's the one there would have been.
+  costly_if_leaving: Date? = none,
 }
 
 // To avoid the costly date, a worker has to work more than these hours from this day through it.
@@ -100,6 +102,22 @@ pub fn forecast(
   costly_on = found.costly_on() else return found
   proof cost_comes_with_a_break(plan, known, last_day, rows, member, as_of, costly_on)
   Forecast { ..found, to_avoid: last_chance(plan, known, as_of, rows, costly_on) }
+}
+
+// The same, for a worker whose retirement date is still to come, and who could leave before it.
+pub fn forecast_before_retirement(
+  plan: Plan,
+  known: History,
+  as_of: Date,
+  service: Service,
+  member: Participation,
+) -> Forecast {
+  proved require known.ends_by(as_of)
+
+  staying = forecast(plan, known, as_of, service, member)
+  if staying.costly_on() is not none { return staying }
+  otherwise = forecast(plan.without_full_vesting(), known, as_of, service, member)
+  Forecast { ..staying, costly_if_leaving: otherwise.costly_on() }
 }
 
 // A cost comes only as a break ends, so it's avoided if that year isn't one.

@@ -1,7 +1,8 @@
 import ./histories { Event }
 import ./plans { BreakRules, Step, Thresholds }
 import ./samples {
-  cal, cal_rehired, cliff_plan, day, eve, eve_plan, example_plan, graded_plan, on, yearly,
+  cal, cal_rehired, cliff_plan, day, eve, eve_plan, example_plan, full_plan, graded_plan, hal, on,
+  yearly,
 }
 import ./statements
 
@@ -158,4 +159,42 @@ test "a leave lowers the hours to exceed only once it has begun, and only up to 
 test "the hours to exceed may be none at all" {
   events = cal_rehired() + [on("2022-11-16", :leave(319.5))]
   expect absence(example_plan(), events, "2022-11-30").to_avoid == chance("2022-12-01", 0)
+}
+
+test "a worker who is employed reaches the retirement date, and is told the cost of leaving" {
+  expect absence(full_plan(), hal(), "2023-03-14") == Forecast {
+    break_on: day("2023-12-31"),
+    suspended_on: day("2023-12-31"),
+    costly_if_leaving: day("2027-12-31"),
+  }
+
+  expect absence(full_plan(), hal(), "2023-03-15").costly_if_leaving is none
+}
+
+test "a retirement date that comes too late leaves the costly date and its last chance" {
+  found = absence(full_plan(7), hal(), "2026-01-03")
+  expect found.costly_on() == day("2027-12-31") and found.to_avoid == chance("2027-01-01", 500)
+  expect found.costly_if_leaving is none
+}
+
+test "a retirement date on the costly date is in time, and one on the next day isn't" {
+  (born, is_in_time) = each(("1962-12-31", true), ("1963-01-01", false))
+  found = absence(full_plan(), [on(born, :birth)] + hal()[1..], "2023-03-14")
+  expect found.costly_on() == if is_in_time { none } else { day("2027-12-31") }
+  expect found.costly_if_leaving == if is_in_time { day("2027-12-31") } else { none }
+}
+
+test "leaving isn't costly for a worker who would lose nothing anyway" {
+  plan = Plan { ..full_plan(), vesting: [Step { years: 2, percent: 100 }] }
+  found = absence(plan, hal(), "2023-03-14")
+  expect found.costly_on() is none and found.costly_if_leaving is none
+}
+
+test "service that the retirement date saves from erasure is forecast to be suspended" {
+  plan = Plan { ..full_plan(), breaks: BreakRules { suspend: true, erase_after: 1 } }
+  expect absence(plan, hal()[..3] + [on("2022-12-31", :hours(600))], "2023-03-14") == Forecast {
+    break_on: day("2023-12-31"),
+    suspended_on: day("2023-12-31"),
+    costly_if_leaving: day("2023-12-31"),
+  }
 }

@@ -74,6 +74,13 @@ pub fn find(plan: Plan, history: History, as_of: Date) -> FullVesting? {
   if earliest.from <= as_of { earliest } else { none }
 }
 
+// Returns the retirement date of a worker whose employment hasn't ended. `known` is the history
+// through a day by which no full vesting applies.
+pub fn due_on(plan: Plan, known: History) -> Date? {
+  latest = try known.employments.last()
+  if latest.terminated is none { retirement_date(plan, known) } else { none }
+}
+
 // It's the birthday at the plan's age or, if that's later, an anniversary of the very first hire.
 fn retirement_date(plan: Plan, history: History) -> Date? {
   age = try plan.full_vesting.retirement_age

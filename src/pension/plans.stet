@@ -85,6 +85,10 @@ pub data FullVestingRules {
   where years_from_hire is none or retirement_age is not none,
     "years_from_hire needs a retirement_age"
 
+pub fn Plan.without_full_vesting(self) -> Plan {
+  Plan { ..self, full_vesting: FullVestingRules {} }
+}
+
 // A worker with at least this many years of service owns this much.
 pub data Step { years: Size, percent: Percent }
 

@@ -19,6 +19,7 @@ pub data Statement {
   service: Service,
   frozen: List<FrozenShare>,
   full_vesting: FullVesting?,
+  full_vesting_due: Date?,  // The retirement date, until full vesting applies or employment ends.
   died_on: Date?,
   absence: Forecast,  // What would follow if the worker worked no more hours.
   rows: List<Row>,    // One for each plan year since the first hire.
@@ -166,10 +167,14 @@ pub fn replay(plan: Plan, history: History, as_of: Date) -> Statement {
 
   prove vesting.are_rising(frozen)
   died_on = known.death
-  absence = if died_on is none {
-    absences.forecast(plan, known, day, service, member)
-  } else {
+  full_vesting = full_vestings.find(plan, history, day)
+  full_vesting_due = if full_vesting is none { full_vestings.due_on(plan, known) } else { none }
+  absence = if died_on is not none {
     Forecast {}
+  } else if full_vesting_due is not none {
+    absences.forecast_before_retirement(plan, known, day, service, member)
+  } else {
+    absences.forecast(plan, known, day, service, member)
   }
 
   statement = Statement {
@@ -177,7 +182,8 @@ pub fn replay(plan: Plan, history: History, as_of: Date) -> Statement {
     participation: member,
     service,
     frozen,
-    full_vesting: full_vestings.find(plan, history, day),
+    full_vesting,
+    full_vesting_due,
     died_on,
     absence,
     rows,

@@ -149,3 +149,15 @@ test "full vesting gives 100% under a schedule that stops short of it" {
   history = History.new(hal() + [on("2023-03-14", :termination), on("2030-01-01", :rehire)])
   expect replay(plan, history, day("2030-01-01")).percent_owned(day("2022-12-31")) == 100
 }
+
+test "full vesting is due on the retirement date, until it applies or employment ends" {
+  waiting = replay(full_plan(5), History.new(hal()), day("2026-01-03"))
+  expect waiting.full_vesting_due == day("2026-01-04") and waiting.service.percent == 20
+  expect replay(full_plan(7), History.new(hal()), day("2026-01-03")).full_vesting_due
+    == day("2028-01-04")
+
+  events = hal() + [on("2023-01-31", each(histories.EventKind.termination, :disability, :death))]
+  expect with_full_vesting(events, "2023-01-30").full_vesting_due == day("2023-03-15")
+  expect with_full_vesting(events, "2023-01-31").full_vesting_due is none
+  expect with_full_vesting(hal(), "2021-01-03").full_vesting_due is none
+}
