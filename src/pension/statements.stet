@@ -4,6 +4,7 @@ part proofs/statements
 import json { Json }
 import time { Date }
 import ./absences { Forecast }
+import ./calendar { year_of }
 import ./entry_rules { Facts }
 import ./full_vestings { FullVesting }
 import ./histories { History }
@@ -210,6 +211,11 @@ pub fn Statement.breaks_could_delay(self, plan: Plan, entry: Entry) -> Bool {
   if entry.status == :held and can_erase { return true }
   if not plan.breaks.suspend and not can_erase { return false }
 
+  // The retirement date may keep an erasure out of the forecast, but the worker could leave first.
+  if not plan.breaks.suspend and @full_vesting_due is not none {
+    return @could_be_erased_before(plan, entry.date)
+  }
+
   // A run that has already erased forecasts no erasure, but a new run could still bring one.
   soonest = if plan.breaks.suspend {
     @absence.break_on
@@ -218,6 +224,17 @@ pub fn Statement.breaks_could_delay(self, plan: Plan, entry: Entry) -> Bool {
   }
 
   soonest is some(day) and day < entry.date
+}
+
+// Says whether enough breaks for an erasure could end before a day. Once the forecast's breaks
+// begin, every year is one. If their run has already erased, any break is taken to be enough.
+fn Statement.could_be_erased_before(self, plan: Plan, day: Date) -> Bool {
+  needed = max(plan.breaks.erase_after else return false, @service.kept())
+  first = year_of(@absence.break_on else return false, plan.year_start_month)
+  latest = @rows[@rows.size - 1].year
+  next_to_end = latest.number + Int(latest.period.last <= @as_of)
+  so_far = if first == next_to_end { @service.breaks_in_a_row } else { 0 }
+  year_of(day, plan.year_start_month) - first >= max(needed - so_far, 1)
 }
 
 pub spec fn Statement.has_right_shares(self, plan: Plan) -> Bool {

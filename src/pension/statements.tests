@@ -1,4 +1,4 @@
-import ./plans { BreakRules, EntryRules, Hours, Step }
+import ./plans { BreakCount, BreakRules, EntryRules, Hours, Step }
 import ./samples { cal, day, example_plan, full_plan, graded_plan, hal, jo, on, yearly }
 
 fn after_years(hours: [Hours]) -> Statement {
@@ -160,4 +160,25 @@ test "full vesting is due on the retirement date, until it applies or employment
   expect with_full_vesting(events, "2023-01-30").full_vesting_due == day("2023-03-15")
   expect with_full_vesting(events, "2023-01-31").full_vesting_due is none
   expect with_full_vesting(hal(), "2021-01-03").full_vesting_due is none
+}
+
+test "a retirement date that's still to come changes no warning about an entry" {
+  // The worker comes of age as 2007 begins, and would be fully vested two years sooner.
+  hours = each(List<Hours>(), [0], [700], [0, 700], [0, 0])
+  leaves = each(List<histories.Event>(), [on("2003-03-01", :leave(600))])
+  history = History.new(yearly([2000] + hours) + leaves + [on("1984-01-01", :birth)])
+  plan = Plan {
+    ..graded_plan(),
+    breaks: BreakRules { erase_after: BreakCount(each(3..=6)) },
+    entry: EntryRules { age: 23 },
+    full_vesting: plans.FullVestingRules { retirement_age: 21 },
+  }
+
+  as_of = day(each("2002-06-30", "2002-12-31", "2003-06-30", "2003-12-31"))
+  (told, plain) =
+    (replay(plan, history, as_of), replay(plan.without_full_vesting(), history, as_of))
+  entry = told.participation.entries[0]
+  expect told.full_vesting_due == day("2005-01-01") and entry.status == :upcoming
+  expect told.breaks_could_delay(plan, entry)
+    == plain.breaks_could_delay(plan.without_full_vesting(), entry)
 }
