@@ -44,6 +44,7 @@ test "a worker who meets the terms of a promised entry gets it, unless warned of
   history = sample.history()
   all = sample.statement_dates().map(as_of => statements.replay(sample.plan, history, as_of))
   for at, told in all {
+    if told.died_on is not none { break }  // Nothing is promised from then on.
     for entry in told.participation.entries.filter(entry => entry.status != :entered) {
       text = as_text("Al", sample.plan, told)
       line = text.lines()

@@ -1,6 +1,8 @@
 // A plain model of the rules, which goes forward a day at a time as a clerk would. It calls none of
 // the library's logic.
 import time { Date }
+import ./absences { Forecast }
+import ./full_vestings { FullVesting }
 import ./participation { Entry }
 import ./plans { Plan, TotalHours }
 import ./random_workers { Sample, WorkDay }
@@ -13,6 +15,9 @@ data Tally { began: Date, worked: TotalHours = 0 }
 data Clerk {
   plan: Plan,
   born: Date,
+  first_hired: Date,
+  is_staying: Bool = false,  // The employment goes on past today.
+  died_on: Date? = none,
 
   // For vesting.
   year: Tally,
@@ -25,6 +30,7 @@ data Clerk {
   run_of_breaks: List<Date> = [],  // The day on which each began.
   breaks: List<Date> = [],
   frozen: List<FrozenShare> = [],
+  full_vesting: FullVesting? = none,
 
   // For entry.
   hires: List<Tally> = [],
@@ -41,10 +47,28 @@ fn whole_years(since: Date, today: Date) -> Int {
 fn Clerk.new(sample: Sample, hired: Date) -> Clerk {
   var began = Date { year: hired.year, month: sample.plan.year_start_month, day: 1 }
   if began > hired { began.year -= 1 }
-  Clerk { plan: sample.plan, born: sample.born, year: Tally { began } }
+  Clerk { plan: sample.plan, born: sample.born, first_hired: hired, year: Tally { began } }
+}
+
+fn Clerk.could_retire(self, today: Date) -> Bool {
+  rules = @plan.full_vesting
+  whole_years(@born, today) >= (rules.retirement_age else return false)
+    and whole_years(@first_hired, today) >= (rules.years_from_hire else 0)
+}
+
+fn Clerk.vest(edit self, day: WorkDay) {
+  if @full_vesting is not none or not day.is_employed { return }
+  if @could_retire(day.date) {
+    @full_vesting = FullVesting { from: day.date, cause: :retirement_age }
+  } else if day.is_disabled and @plan.full_vesting.disability {
+    @full_vesting = FullVesting { from: day.date, cause: :disability }
+  } else if day.is_death and @plan.full_vesting.death {
+    @full_vesting = FullVesting { from: day.date, cause: :death }
+  }
 }
 
 fn Clerk.percent(self) -> Int {
+  if @full_vesting is not none { return 100 }
   @plan.vesting.last_where(step => step.years <= @years)?.percent else 0
 }
 
@@ -59,10 +83,13 @@ fn Tally.add(edit self, day: WorkDay, needed: TotalHours) -> Bool {
 
 fn Clerk.take_day(edit self, day: WorkDay, tomorrow: Date) {
   if day.is_hired { @hires.push(Tally { began: day.date }) }
+  @is_staying = day.is_employed and not day.is_terminated and not day.is_death
+  if day.is_death { @died_on = day.date }
+  @vest(day)
   @admit(day)
   if day.leave > 0 { @leaves.push(min(day.leave, @plan.hours.leave_cap)) }
   if day.worked > 0 { @take_hours(day) }
-  if day.is_terminated { @end_entry(day.date) }
+  if not @is_staying { @end_entry(day.date) }
 
   if @hires.first() is some(first)
       and @is_served(first)
@@ -166,7 +193,7 @@ fn Clerk.take_break(edit self, day: WorkDay) {
   if @plan.entry.years == 0 { return }
 
   // Only an employment that goes on past today counts toward the next entry.
-  @hires = copy @hires.last_items(Int(day.is_employed and not day.is_terminated))
+  @hires = copy @hires.last_items(Int(@is_staying))
   @entries.retain(entry => entry.status != :held)
   @end_entry(day.date)
   @entry_years = 0
@@ -212,8 +239,24 @@ fn Clerk.check_last_chance(self, statement: Statement) {
   expect not @would_break(costly_on, chance.more_than + 0.01)
 }
 
+fn Clerk.check_full_vesting(self, statement: Statement) {
+  expect statement.full_vesting == @full_vesting
+  is_due = @is_staying and @full_vesting is none and @plan.full_vesting.retirement_age is not none
+  expect (statement.full_vesting_due is not none) == is_due
+
+  due = statement.full_vesting_due else return
+  expect @could_retire(due) and not @could_retire(due.plus_days(-1) else panic("it's after a hire"))
+}
+
 fn Clerk.check(self, statement: Statement) {
-  closed = statement.rows.map(row => row.year).filter(year => year.period.last <= statement.as_of)
+  today = @died_on else statement.as_of
+  expect statement.died_on == @died_on
+  if @died_on is not none {
+    expect statement.absence == Forecast {}
+    expect statement.participation.entries == @entries
+  }
+
+  closed = statement.rows.map(row => row.year).filter(year => year.period.last <= today)
   expect closed.map(year => (year.worked, year.leave)) == @closed_years
 
   breaks = statement.rows.filter(row => row.year.kind == :break_in_service)
@@ -225,11 +268,12 @@ fn Clerk.check(self, statement: Statement) {
 
   // The clerk doesn't look ahead.
   member = statement.participation
-  expect member.entries.filter(entry => entry.date <= statement.as_of) == @entries
+  expect member.entries.filter(entry => entry.date <= today) == @entries
   expect @eligible_on
-    == if member.eligible_on is some(date) and date <= statement.as_of { date } else { none }
+    == if member.eligible_on is some(date) and date <= today { date } else { none }
   expect statement.frozen == @shares_with_pension()
   @check_last_chance(statement)
+  @check_full_vesting(statement)
 }
 
 test "on any day, the statement agrees with a clerk" (seed: u64) {
@@ -239,7 +283,7 @@ test "on any day, the statement agrees with a clerk" (seed: u64) {
   var clerk = Clerk.new(sample, sample.days[hired].date)
   for at in hired..sample.days.size - 1 {
     day = sample.days[at]
-    clerk.take_day(day, sample.days[at + 1].date)
+    if clerk.died_on is none { clerk.take_day(day, sample.days[at + 1].date) }
     if day.has_statement {
       clerk.check(statements.replay(sample.plan, history, day.date))
     }

@@ -58,6 +58,14 @@ fn holdings(statement: Statement, today: Statement) -> Holdings {
   }
 }
 
+// Returns today's holdings as a later statement should have them. Reaching the retirement date
+// raises all that isn't frozen to 100%, and nothing else changes them.
+fn holdings_kept(today: Statement, later_day: Date) -> Holdings {
+  var kept = copy today
+  if today.full_vesting_due is some(due) and due <= later_day { kept.service.percent = 100 }
+  holdings(kept, today)
+}
+
 // Checks that something first shows in a statement on the date that was forecast, or never does.
 fn expect_first_on(
   forecast: Date?,
@@ -80,7 +88,7 @@ test "a worker who stays away loses something on the costly date, and nothing so
     today = statements.replay(sample.plan, history, dates[at])
     away = history.through(today.as_of)
     expect_first_on(today.absence.costly_on(), sample.plan, away, today.as_of, later => {
-      holdings(later, today) != holdings(today, today)
+      holdings(later, today) != holdings_kept(today, later.as_of)
     })
   }
 }

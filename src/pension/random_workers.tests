@@ -2,7 +2,9 @@
 import random
 import time { Date }
 import ./histories { Event, History }
-import ./plans { BreakCount, BreakRules, EntryDates, EntryRules, Hours, Plan, Step, Thresholds }
+import ./plans {
+  BreakCount, BreakRules, EntryDates, EntryRules, FullVestingRules, Hours, Plan, Step, Thresholds,
+}
 
 pub data WorkDay {
   date: Date,
@@ -11,6 +13,8 @@ pub data WorkDay {
   is_terminated: Bool = false,
   worked: Hours = 0,
   leave: Hours = 0,
+  is_disabled: Bool = false,
+  is_death: Bool = false,
   has_statement: Bool = false,  // A replay for every day would be too slow, so tests use these.
 }
 
@@ -48,7 +52,10 @@ pub fn Sample.new(seed: u64) -> Sample {
   }
 
   choose_statements(edit rng, plan, edit days)
-  Sample { plan, born, days }
+  if rng.below(2) == 0 { return Sample { plan, born, days } }
+
+  add_misfortunes(edit rng, edit days)
+  Sample { plan: Plan { ..plan, full_vesting: random_full_vesting(edit rng) }, born, days }
 }
 
 fn pick<T: Copy>(edit rng: random.Rng, choices: [T]) -> T { choices[rng.below(choices.size)] }
@@ -110,6 +117,31 @@ fn choose_statements(edit rng: random.Rng, plan: Plan, edit days: [WorkDay]) {
   }
 }
 
+// Disabilities and a death fall on days that have statements, since those are the eventful ones.
+fn add_misfortunes(edit rng: random.Rng, edit days: [WorkDay]) {
+  hired = days.find_where(day => day.is_hired) else return
+  eventful =
+    List.filled_by(days.size, at => at).filter(at => at >= hired and days[at].has_statement)
+  if eventful.is_empty() { return }
+  for _ in 0..rng.below(3) { days[pick(edit rng, eventful)].is_disabled = true }
+  if rng.below(2) == 0 { return }
+
+  last = pick(edit rng, eventful)
+  days[last].is_death = true
+  days[last].is_disabled = rng.below(4) == 0
+  for edit day in days[last + 1..] {
+    day = WorkDay { date: day.date, is_employed: false, has_statement: day.has_statement }
+  }
+}
+
+// The workers are 16 to 20 as they begin, so these ages come early, late and never.
+fn random_full_vesting(edit rng: random.Rng) -> FullVestingRules {
+  rules = FullVestingRules { disability: rng.below(3) > 0, death: rng.below(3) > 0 }
+  if rng.below(5) == 0 { return rules }
+  years_from_hire = Size.of(rng.below(20) - 8)
+  FullVestingRules { ..rules, retirement_age: 18 + rng.below(30), years_from_hire }
+}
+
 fn random_plan(edit rng: random.Rng) -> Plan {
   first_step = rng.below(8)
   (service_at_least, break_at_most) = pick(edit rng, service_and_break_hours)
@@ -154,6 +186,8 @@ pub fn Sample.events(self) -> List<Event> {
     if day.is_terminated { events.push(Event { date, kind: :termination }) }
     if day.leave > 0 { events.push(Event { date, kind: :leave(day.leave) }) }
     if day.worked > 0 { events.push(Event { date, kind: :hours(day.worked) }) }
+    if day.is_disabled { events.push(Event { date, kind: :disability }) }
+    if day.is_death { events.push(Event { date, kind: :death }) }
   }
 
   events
