@@ -1,6 +1,8 @@
 import ./histories { Event }
 import ./plans { FullVestingRules }
+import ./random_workers { Sample }
 import ./samples { cal, day, full_plan, graded_plan, hal, jo, on }
+import ./statements { Statement }
 
 fn found(plan: Plan, events: [Event], as_of: Str = "2030-12-31") -> FullVesting? {
   find(plan, History.new(events), day(as_of))
@@ -66,4 +68,58 @@ test "a retirement age needs a birth, once the worker is hired" {
   expect found(full_plan(), events, "2021-01-03") is none
   expect found(full_plan(), events, "2021-01-04") fails MissingBirth {}
   expect found(plan_with(FullVestingRules { disability: true, death: true }), events) is none
+}
+
+test "full vesting earns no service, changes no earlier year, and then nothing is taken" (
+  seed: u64,
+) {
+  sample = Sample.new(seed)
+  (plan, history, dates) = (sample.plan, sample.history(), sample.statement_dates())
+  for at in 0..dates.size by 5 {
+    later = statements.replay(plan, history, dates[at])
+    full = later.full_vesting else continue
+    plain = statements.replay(plan.without_full_vesting(), history, dates[at])
+    expect later.rows.map(row => row.year) == plain.rows.map(row => row.year)
+    expect later.service.kept() + later.service.erased
+      == plain.service.kept() + plain.service.erased
+    for index, row in later.rows {
+      if row.year.period.last < full.from {
+        expect row == plain.rows[index]
+      } else {
+        expect row.service.percent == 100 and row.change is not some(:erased(_))
+      }
+    }
+
+    eve = statements.replay(
+      plan,
+      history,
+      full.from.plus_days(-1) else panic("it's on the calendar"),
+    )
+    expect later.frozen == eve.frozen and later.service.erased == eve.service.erased
+    for row in later.rows {
+      earned_on = row.year.period.first
+      was_frozen = eve.frozen.any(share => earned_on < share.earned_before)
+      expect later.percent_owned(earned_on)
+        == if was_frozen { eve.percent_owned(earned_on) } else { 100 }
+    }
+  }
+}
+
+test "until it applies, full vesting changes only the forecast, and no warning" (seed: u64) {
+  sample = Sample.new(seed)
+  (plan, history, dates) = (sample.plan, sample.history(), sample.statement_dates())
+  plain_plan = plan.without_full_vesting()
+  for at in 0..dates.size by 2 {
+    told = statements.replay(plan, history, dates[at])
+    if told.full_vesting_due is none { continue }
+    plain = statements.replay(plain_plan, history, dates[at])
+    expect Statement { ..told, full_vesting_due: none, absence: plain.absence } == plain
+
+    (costly_on, if_leaving) = (told.absence.costly_on(), told.absence.costly_if_leaving)
+    expect costly_on is none or if_leaving is none
+    expect (costly_on else if_leaving) == plain.absence.costly_on()
+    for entry in told.participation.entries {
+      expect told.breaks_could_delay(plan, entry) == plain.breaks_could_delay(plain_plan, entry)
+    }
+  }
 }

@@ -134,6 +134,26 @@ fn day_between(edit rng: random.Rng, first: Date, last: Date) -> Date {
   first.plus_days([0, days, rng.below(days + 1)][rng.below(3)]) else panic("it's on the calendar")
 }
 
+test "a worker who leaves loses nothing before the date that they were told, or ever" (seed: u64) {
+  sample = Sample.new(seed)
+  (plan, events, dates) = (sample.plan, sample.events(), sample.statement_dates())
+  var rng = random.new(seed)
+  for at in 0..dates.size by 5 {
+    known = events.filter(event => event.date <= dates[at])
+    history = History.new(known)
+    if (history.employments.last() else continue).terminated is not none { continue }
+
+    told = statements.replay(plan, history, dates[at])
+    far_off = calendar.anniversary(told.as_of, 30)
+    left_on = day_between(edit rng, told.as_of, told.full_vesting_due?.plus_days(-1) else far_off)
+    warned_of = told.absence.costly_on() else told.absence.costly_if_leaving
+    gone = History.new(known + [Event { date: left_on, kind: :termination }])
+    later = statements.replay(plan, gone, warned_of?.plus_days(-1) else far_off)
+    expect later.service.kept() == told.service.kept() and later.frozen == told.frozen
+    expect later.participation.years == told.participation.years
+  }
+}
+
 // The worker does these hours in one or two records from `first` through `last`.
 fn random_work(edit rng: random.Rng, hours: Hours, first: Date, last: Date) -> List<Event> {
   date = day_between(edit rng, first, last)
