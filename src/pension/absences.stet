@@ -39,13 +39,14 @@ pub fn forecast(
   proved require known.ends_by(as_of)
   claim if succeeds { result.is_right(plan, known, as_of, service, member) }
   claim if succeeds { result.has_right_last_chance(plan, known, as_of) }
+  claim if succeeds { result.costly_if_leaving is none }
 
   last_day = horizon(plan, as_of, service)
   rows = vesting.rows_through(plan, known, last_day)
 
   var found = Forecast {}
   for at, row in rows {
-    invariant found.frozen_on is none
+    invariant found.frozen_on is none and found.costly_if_leaving is none
     invariant every done in rows[..at] {
       if done.year.period.last > as_of and erases_something(done, member) {
         is_by(found.erased_on, done.year.period.last)
@@ -113,6 +114,11 @@ pub fn forecast_before_retirement(
   member: Participation,
 ) -> Forecast {
   proved require known.ends_by(as_of)
+  claim if succeeds { result.is_right(plan, known, as_of, service, member) }
+  claim if succeeds { result.has_right_last_chance(plan, known, as_of) }
+  claim if succeeds {
+    result.has_right_cost_of_leaving(plan, known, as_of, service, member)
+  }
 
   staying = forecast(plan, known, as_of, service, member)
   if staying.costly_on() is not none { return staying }
@@ -141,9 +147,33 @@ fn last_chance(
 
 fn keep_earliest(edit earliest: Date?, day: Date) { earliest = min(earliest else day, day) }
 
-// The costly date is the first on which there's a cost, in rows that go far enough to show any.
 pub spec fn Forecast.is_right(
   self,
+  plan: Plan,
+  known: History,
+  as_of: Date,
+  service: Service,
+  member: Participation,
+) -> Bool {
+  is_costly_date(@costly_on(), plan, known, as_of, service, member)
+}
+
+// Where there's no costly date, it's the one that there would be without full vesting.
+pub spec fn Forecast.has_right_cost_of_leaving(
+  self,
+  plan: Plan,
+  known: History,
+  as_of: Date,
+  service: Service,
+  member: Participation,
+) -> Bool {
+  if @costly_on() is not none { return @costly_if_leaving is none }
+  is_costly_date(@costly_if_leaving, plan.without_full_vesting(), known, as_of, service, member)
+}
+
+// The costly date is the first on which there's a cost, in rows that go far enough to show any.
+pub spec fn is_costly_date(
+  costly_on: Date?,
   plan: Plan,
   known: History,
   as_of: Date,
@@ -155,7 +185,7 @@ pub spec fn Forecast.is_right(
       is_far_enough(plan, as_of, service, last_day)
         and vesting.is_replay(plan, known, last_day, rows)
         and every day: Date {
-          is_by(@costly_on(), day) == has_cost(plan, rows, member, as_of, day)
+          is_by(costly_on, day) == has_cost(plan, rows, member, as_of, day)
         }
     }
   }

@@ -34,10 +34,12 @@ pub type History {
   claim every record in @worked { is_employed_on(@employments, record.date) }
   claim every leave in @leaves { is_employed_on(@employments, leave.date) }
 
-  // No employment outlasts a death.
+  // Nothing comes after a death, and no employment outlasts it.
   claim if @death is some(died_on) {
     every job in @employments { job.terminated is some(last_day) and last_day <= died_on }
   }
+
+  claim every date in @disabilities { date <= (@death else date) }
 
 // Each employment ends before the next begins.
 pub spec fn are_apart(employments: [Employment]) -> Bool {
@@ -77,6 +79,7 @@ pub spec fn History.has(self, event: Event) -> Bool {
 
 // Says whether each record comes from an event of its own kind.
 pub spec fn History.is_from(self, events: [Event]) -> Bool {
+  opaque
   (if @birth is some(date) { events.has(Event { date, kind: :birth }) })
     and (every job in @employments {
       any event in events { event.date == job.hired and event.kind is :hire | :rehire }
@@ -141,9 +144,12 @@ pub fn History.new(events: [Event]) -> History {
     }
 
     prove every done in in_order[..at] { position(done) < position(event) }
+    proof comes_before_later_event(history, in_order[..at], event)
+    proof more_events_are_a_source(history, in_order[..at], in_order[..at + 1])
     history.add(event) catch conflict { fail InvalidHistory { date: event.date, conflict } }
   }
 
+  proof more_events_are_a_source(history, in_order, events)
   history
 }
 
@@ -164,6 +170,7 @@ fn position(event: Event) -> (Date, Int) {
 
 // Says whether all of the history's work and employments come before an event.
 spec fn History.is_before(self, event: Event) -> Bool {
+  opaque
   (every job in @employments {
     position(Event { date: job.hired, kind: :hire }) < position(event)
       and (if job.terminated is some(date) {
@@ -176,10 +183,32 @@ spec fn History.is_before(self, event: Event) -> Bool {
     and (every leave in @leaves {
       position(Event { date: leave.date, kind: :leave(leave.hours) }) < position(event)
     })
+    and every date in @disabilities { date <= event.date }
 }
 
 fn History.add(edit self, event: Event) {
   proved require @is_before(event)
+  claim if succeeds { @has(event) }
+  claim if succeeds {
+    every other: Event {
+      if (old self).has(other) { @has(other) }
+    }
+  }
+
+  claim if succeeds {
+    every events: List<Event> {
+      if (old self).is_from(events) and events.has(event) { @is_from(events) }
+    }
+  }
+
+  claim if succeeds {
+    @worked
+      == if event.kind is :hours(hours) {
+        old @worked + [DatedHours { date: event.date, hours }]
+      } else {
+        old @worked
+      }
+  }
 
   if @death is not none { fail Conflict.after_death }
 
@@ -246,11 +275,22 @@ pub fn History.closing_day(self, as_of: Date) -> Date { @death_by(as_of) else as
 
 // Returns the first day of employment that's on or after a day.
 pub fn History.first_day_employed(self, day: Date) -> Date? {
+  claim if result is some(first) { day <= first and is_employed_on(@employments, first) }
+  claim every other: Date {
+    if day <= other and is_employed_on(@employments, other) {
+      result is some(first) and first <= other
+    }
+  }
+
   job = try @employments.first_where(job => day <= (job.terminated else day))
   max(job.hired, day)
 }
 
-pub fn History.employs_on(self, day: Date) -> Bool { @first_day_employed(day) == day }
+pub fn History.employs_on(self, day: Date) -> Bool {
+  claim result == is_employed_on(@employments, day)
+
+  @first_day_employed(day) == day
+}
 
 pub spec fn Employment.through(self, day: Date) -> Employment {
   Employment {

@@ -10,6 +10,7 @@ import ./participation { Participation }
 import ./plans { Plan }
 import ./statements { Statement, replay }
 import ./vesting
+import ./full_vestings
 
 // A percentage that a worker already owns never falls, whichever day's pension it's of, and whether
 // or not that has been frozen.
@@ -28,13 +29,16 @@ pub proof fn owned_percentages_never_fall(
       and earlier.percent_owned(earned_on) <= later.percent_owned(earned_on)
   }
 
-  if replay(plan, history, day) returns earlier
+  if history.death_by(day) is not none {
+    death_closes_the_record(plan, history, day, later_history, later_day)
+  } else if replay(plan, history, day) returns earlier
       and replay(plan, later_history, later_day) returns later {
+    last_day = later_history.closing_day(later_day)
     facts = Facts { plan, known: history.through(day), rows: earlier.rows }
-    later_facts = Facts { plan, known: later_history.through(later_day), rows: later.rows }
-    entry_rules.facts_lead_on(facts, history, day, later_facts, later_history, later_day)
+    later_facts = Facts { plan, known: later_history.through(last_day), rows: later.rows }
+    entry_rules.facts_lead_on(facts, history, day, later_facts, later_history, last_day)
     past_entries_stand(
-      earlier.participation, facts, day, later.participation, later_facts, later_day,
+      earlier.participation, facts, day, later.participation, later_facts, last_day,
     )
     no_share_takes_back(plan, earlier, day, later, earned_on)
   }
@@ -56,9 +60,12 @@ pub proof fn closed_years_stand(
     }
   }
 
-  if replay(plan, history, day) returns earlier
+  if history.death_by(day) is not none {
+    death_closes_the_record(plan, history, day, later_history, later_day)
+  } else if replay(plan, history, day) returns earlier
       and replay(plan, later_history, later_day) returns later {
-    vesting.rows_stand(plan, history, day, earlier.rows, later_history, later_day, later.rows)
+    last_day = later_history.closing_day(later_day)
+    vesting.rows_stand(plan, history, day, earlier.rows, later_history, last_day, later.rows)
   }
 }
 
@@ -76,13 +83,16 @@ pub proof fn entry_dates_stand(
     keeps_entries(earlier.participation, later.participation)
   }
 
-  if replay(plan, history, day) returns earlier
+  if history.death_by(day) is not none {
+    death_closes_the_record(plan, history, day, later_history, later_day)
+  } else if replay(plan, history, day) returns earlier
       and replay(plan, later_history, later_day) returns later {
+    last_day = later_history.closing_day(later_day)
     facts = Facts { plan, known: history.through(day), rows: earlier.rows }
-    later_facts = Facts { plan, known: later_history.through(later_day), rows: later.rows }
-    entry_rules.facts_lead_on(facts, history, day, later_facts, later_history, later_day)
+    later_facts = Facts { plan, known: later_history.through(last_day), rows: later.rows }
+    entry_rules.facts_lead_on(facts, history, day, later_facts, later_history, last_day)
     past_entries_stand(
-      earlier.participation, facts, day, later.participation, later_facts, later_day,
+      earlier.participation, facts, day, later.participation, later_facts, last_day,
     )
   }
 }
@@ -93,6 +103,25 @@ pub spec fn keeps_entries(earlier: Participation, later: Participation) -> Bool 
       any kept in later.entries { kept.date == entry.date and kept.status == :entered }
     }
   }
+}
+
+// Once a worker has died, every later statement is the same, apart from its date.
+pub proof fn death_closes_the_record(
+  plan: Plan,
+  history: History,
+  day: Date,
+  later_history: History,
+  later_day: Date,
+) {
+  require day <= later_day,
+    agree_through(day, history, later_history),
+    history.death_by(day) is not none
+  claim if replay(plan, history, day) returns earlier
+      and replay(plan, later_history, later_day) returns later {
+    later == Statement { ..earlier, as_of: later_day }
+  }
+
+  histories.closed_histories_are_one(history, day, later_history)
 }
 
 // A worker who has no more events loses nothing for good before the costly date that they were
@@ -107,21 +136,35 @@ pub proof fn costly_date_comes_true(plan: Plan, history: History, day: Date, lat
       == (if told.absence.costly_on() is some(costly_on) { later_day < costly_on })
   }
 
-  if replay(plan, history, day) returns told and replay(plan, away, later_day) returns later {
+  histories.view_agrees(history, day)
+  if history.death_by(day) is not none {
+    death_closes_the_record(plan, history, day, away, later_day)
+  } else if replay(plan, history, day) returns told
+      and replay(plan, away, later_day) returns later {
     // The worker's history has ended, so each later view of it is the same.
     histories.view_ends_by_its_day(history, day)
     histories.ended_history_stands(away, day)
     histories.ended_history_stands(away, later_day)
     vesting.later_events_change_no_row(plan, history, day, told.rows, away)
     absences.forecast_comes_true(
-      told.absence, plan, away, day, told.rows, told.participation, later_day, later.rows,
+      told.absence.costly_on(),
+      plan,
+      away,
+      day,
+      told.rows,
+      told.participation,
+      later_day,
+      later.rows,
     )
+    full_vestings.later_events_change_no_cause(plan, history, day, away)
+    full_vestings.it_goes_on_applying(plan, away, day, later_day)
     only_a_cost_is_a_loss(plan, away, day, told, later_day, later)
   }
 }
 
-// The years that aren't erased, the entries' dates and the percentages are all as they were. A
-// suspension or a hold doesn't count, since coming back undoes it.
+// The years that aren't erased, the entries' dates and the percentages are all as they were, unless
+// full vesting has raised the last. A suspension or a hold doesn't count, since coming back undoes
+// it.
 pub spec fn loses_nothing(earlier: Statement, later: Statement) -> Bool {
   keeps_service(earlier, later) and keeps_shares(earlier, later)
 }
@@ -138,13 +181,17 @@ spec fn keeps_shares(earlier: Statement, later: Statement) -> Bool {
   (every share in later.frozen { earlier.frozen.has(share) })
     and (every share in earlier.frozen { later.frozen.has(share) })
     and every earned_on: Date {
-      later.percent_owned(earned_on) == earlier.percent_owned(earned_on)
+      is_raised = later.full_vesting is not none
+        and earlier.frozen.all(share => share.earned_before <= earned_on)
+      later.percent_owned(earned_on)
+        == if is_raised { 100 } else { earlier.percent_owned(earned_on) }
     }
 }
 
 // A worker is told their last chance on one day. They have no more leaves, and work only in the
-// days that they were told, whenever they're rehired. The costly year is then a break just if they
-// work no more than the hours that they were told. If they work more, they keep what they had.
+// days that they were told, whenever they're rehired. If they live to its end, the costly year is
+// then a break just if they work no more than the hours that they were told. If they work more,
+// they keep what they had.
 pub proof fn last_chance_is_exact(plan: Plan, history: History, day: Date) {
   require every leave in history.leaves { leave.date <= day }
 
@@ -152,6 +199,7 @@ pub proof fn last_chance_is_exact(plan: Plan, history: History, day: Date) {
       and told.absence.costly_on() is some(costly_on)
       and told.absence.to_avoid is some(chance)
       and history.worked.all(work => work.date <= day or chance.from <= work.date <= costly_on)
+      and (history.death else costly_on) >= costly_on
       and replay(plan, history, costly_on) returns later {
     is_enough = history.hundredths_after(day) > chance.more_than.units
     ends_with_break(later) == not is_enough and (if is_enough { takes_nothing(plan, told, later) })
@@ -161,6 +209,7 @@ pub proof fn last_chance_is_exact(plan: Plan, history: History, day: Date) {
       and told.absence.costly_on() is some(costly_on)
       and told.absence.to_avoid is some(chance)
       and history.worked.all(work => work.date <= day or chance.from <= work.date <= costly_on)
+      and (history.death else costly_on) >= costly_on
       and replay(plan, history, costly_on) returns later {
     away = history.through(day)
     histories.ended_leaves_stand(history, day)

@@ -49,6 +49,19 @@ pub fn replay(plan: Plan, history: History, as_of: Date) -> Statement {
     result.service.owns_its_due(plan, result.full_vesting is not none)
   }
 
+  // Full vesting applies just from the first day that the plan gives, and until then it may be due.
+  claim if succeeds {
+    full_vestings.is_right(result.full_vesting, plan, history, last_day)
+  }
+
+  claim if succeeds {
+    if result.full_vesting is none {
+      full_vestings.is_due_on(result.full_vesting_due, plan, history.through(last_day))
+    } else {
+      result.full_vesting_due is none
+    }
+  }
+
   // Leave can prevent a break, but only work earns a year of service.
   claim if succeeds {
     every row in result.rows { years.has_right_kind(row.year, plan.hours, last_day) }
@@ -147,6 +160,21 @@ pub fn replay(plan: Plan, history: History, as_of: Date) -> Statement {
   // Every costly date comes with a last chance, and over_time.stet proves that it's exact.
   claim if succeeds and result.died_on is none {
     result.absence.has_right_last_chance(plan, history.through(last_day), last_day)
+  }
+
+  // Only a retirement date that's to come makes leaving costly.
+  claim if succeeds {
+    if result.full_vesting_due is none {
+      result.absence.costly_if_leaving is none
+    } else {
+      result.absence.has_right_cost_of_leaving(
+        plan,
+        history.through(last_day),
+        last_day,
+        result.service,
+        result.participation,
+      )
+    }
   }
 
   day = history.closing_day(as_of)

@@ -2,7 +2,7 @@
 part of absences
 
 pub proof fn forecast_comes_true(
-  found: Forecast,
+  costly_on: Date?,
   plan: Plan,
   away: History,
   today: Date,
@@ -15,11 +15,11 @@ pub proof fn forecast_comes_true(
 
   require today <= later_day,
     away.ends_by(today),
-    found.is_right(plan, away, today, service, member)
+    is_costly_date(costly_on, plan, away, today, service, member)
   require vesting.is_replay(plan, away, today, rows),
     vesting.is_replay(plan, away, later_day, later)
 
-  claim is_by(found.costly_on(), later_day) == has_cost(plan, later, member, today, later_day)
+  claim is_by(costly_on, later_day) == has_cost(plan, later, member, today, later_day)
 
   prove every last_day: Date {
     every future: List<Row> {
@@ -127,7 +127,8 @@ proof fn cost_comes_with_a_break(
   histories.ended_history_stands(away, last_day)
 }
 
-// Rows that part from the forecast only in the costly year have no cost, unless that's a break.
+// Years that part from the forecast only in the costly one have no cost, unless that's a break.
+// Their rows are the forecast's until they reach 100%, and from then on nothing is taken.
 proof fn no_cost_without_last_break(
   plan: Plan,
   future: [Row],
@@ -138,20 +139,59 @@ proof fn no_cost_without_last_break(
 ) {
   spec end = later.size - 1
 
-  require 0 < later.size <= future.size, every at in 0..end { later[at] == future[at] }
+  require 0 < later.size <= future.size, every at in 0..end { later[at].year == future[at].year }
   require vesting.are_plan_years(plan, later), vesting.are_plan_years(plan, future)
-  require vesting.follows_rules(plan, later)
+  require vesting.follows_rules(plan, later), vesting.follows_rules(plan, future)
+  require vesting.never_falls(later), vesting.never_falls(future)
   require later[end].year.period.last == costly_on, later[end].year.kind != :break_in_service
   require every day: Date {
-    if day < costly_on { not has_cost(plan, future, member, today, day) }
+    (costly_on <= day) == has_cost(plan, future, member, today, day)
   }
 
   claim not has_cost(plan, later, member, today, costly_on)
 
-  if end > 0 {
-    eve = later[end - 1].year.period.last
-    same_past_has_same_cost(plan, later[..end], member, today, eve, future)
-    same_past_has_same_cost(plan, later[..end], member, today, eve, later)
+  vesting.full_rows_take_nothing(plan, later)
+  cost_comes_short_of_everything(plan, future, member, today, costly_on)
+  count = later[..end].find_where(row => row.service.percent == 100) else end
+  prove every at in 0..count {
+    future[at].service.percent < 100 and later[at].service.percent < 100
+  }
+
+  vesting.same_years_give_same_rows(plan, future, later, count)
+  prove every at in count..later.size {
+    later[at].change is not some(:erased(_)) and vesting.share_frozen_at(plan, later, at) is none
+  }
+
+  if count > 0 {
+    eve = later[count - 1].year.period.last
+    same_past_has_same_cost(plan, later[..count], member, today, eve, future)
+    same_past_has_same_cost(plan, later[..count], member, today, eve, later)
+    prove not has_cost(plan, later, member, today, eve)
+  }
+}
+
+proof fn cost_comes_short_of_everything(
+  plan: Plan,
+  rows: [Row],
+  member: Participation,
+  today: Date,
+  costly_on: Date,
+) {
+  require vesting.follows_rules(plan, rows), vesting.are_plan_years(plan, rows)
+  require every day: Date {
+    (costly_on <= day) == has_cost(plan, rows, member, today, day)
+  }
+
+  claim any row in rows {
+    row.year.period.last == costly_on and row.service.percent < 100
+  }
+
+  vesting.full_rows_take_nothing(plan, rows)
+  prove has_cost(plan, rows, member, today, costly_on)
+  prove every row in rows {
+    if row.year.period.last < costly_on {
+      not has_cost(plan, rows, member, today, row.year.period.last)
+    }
   }
 }
 

@@ -65,3 +65,29 @@ pub proof fn ended_leaves_stand(history: History, day: Date) {
   require every leave in history.leaves { leave.date <= day }
   claim history.through(day).leaves == history.leaves
 }
+
+// A history has nothing after a death, so two that agree through one are the same.
+pub proof fn closed_histories_are_one(history: History, day: Date, other: History) {
+  require agree_through(day, history, other), history.death_by(day) is not none
+  claim history == other, history.through(day) == history
+
+  ended_history_stands(history, day)
+  ended_history_stands(other, day)
+}
+
+pub proof fn view_agrees(history: History, day: Date) {
+  claim agree_through(day, history, history.through(day))
+
+  view_ends_by_its_day(history, day)
+  ended_history_stands(history.through(day), day)
+}
+
+proof fn comes_before_later_event(history: History, done: [Event], event: Event) {
+  require history.is_from(done), every earlier in done { position(earlier) < position(event) }
+  claim history.is_before(event)
+}
+
+proof fn more_events_are_a_source(history: History, events: [Event], more: [Event]) {
+  require history.is_from(events), every event in events { more.has(event) }
+  claim history.is_from(more)
+}

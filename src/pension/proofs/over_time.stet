@@ -78,7 +78,7 @@ proof fn no_share_takes_back(
 spec fn is_statement(plan: Plan, known: History, day: Date, statement: Statement) -> Bool {
   vesting.is_replay(plan, known, day, statement.rows)
     and statement.service == vesting.latest_service(plan, statement.rows)
-    and statement.service.percent == plan.percent_for(statement.service.kept())
+    and statement.service.owns_its_due(plan, statement.full_vesting is not none)
     and statement.participation.is_right(Facts { plan, known, rows: statement.rows }, day)
     and statement.has_right_shares(plan)
     and statement.owns_least_share()
@@ -102,6 +102,7 @@ proof fn only_a_cost_is_a_loss(
     away.ends_by(day),
     is_statement(plan, away, day, told),
     is_statement(plan, away, later_day, later)
+  require told.full_vesting is none or later.full_vesting is not none
   claim loses_nothing(told, later)
     == not absences.has_cost(plan, later.rows, told.participation, day, later_day)
 
@@ -171,7 +172,8 @@ proof fn has_just_the_right_entries(member: Participation, facts: Facts, as_of: 
 
 proof fn only_freeze_changes_shares(plan: Plan, told: Statement, day: Date, later: Statement) {
   require vesting.are_continued(told.rows, day, later.rows), keeps_service(told, later)
-  require later.service.percent == told.service.percent
+  require later.service.percent
+    == if later.full_vesting is none { told.service.percent } else { 100 }
   require keeps_days(told.participation, later.participation)
   require told.has_right_shares(plan), told.owns_least_share()
   require later.has_right_shares(plan), later.owns_least_share()

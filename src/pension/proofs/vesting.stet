@@ -30,6 +30,7 @@ pub proof fn rows_stand(
   claim are_continued(rows, day, later)
 
   years_line_up(plan, history, day, rows, later_history, later_day, later)
+  full_vestings.later_events_change_no_cause(plan, history, day, later_history)
   prove follows_rules(plan, rows), follows_rules(plan, later)
   prove every at in 0..rows.size { is_continued(rows[at], day, later[at]) } by {
     years.year_stands(plan, history, day, rows[at].year, later_history, later_day, later[at].year)
@@ -37,7 +38,18 @@ pub proof fn rows_stand(
       rows[at - 1].year.period.last <= day and is_continued(rows[at - 1], day, later[at - 1])
     }
 
-    same_kind_gives_same_row(plan, service_before(plan, rows, at), rows[at], later[at])
+    end = rows[at].year.period.last
+    full_vestings.it_goes_on_applying(plan, later_history, min(end, day), min(end, later_day))
+    prove rows[at].owns_its_due(plan, history, day),
+      later[at].owns_its_due(plan, later_history, later_day)
+    same_kind_gives_same_row(
+      plan,
+      service_before(plan, rows, at),
+      rows[at],
+      later[at],
+      full_vestings.applies_by(plan, history, min(end, day)),
+      full_vestings.applies_by(plan, later_history, min(end, later_day)),
+    )
   }
 }
 
@@ -61,14 +73,26 @@ proof fn years_line_up(
   histories.earlier_employments_stand(later_history, day)
 }
 
-proof fn same_kind_gives_same_row(plan: Plan, before: Service, row: Row, other: Row) {
+proof fn same_kind_gives_same_row(
+  plan: Plan,
+  before: Service,
+  row: Row,
+  other: Row,
+  is_vested: Bool,
+  is_other_vested: Bool,
+) {
   require is_next(plan, before, row), is_next(plan, before, other)
-  require before.percent == plan.percent_for(before.kept())
-  claim if row.year.kind == other.year.kind {
+  require before.percent == 100 or before.percent == plan.percent_for(before.kept())
+  require row.service.owns_its_due(plan, is_vested),
+    other.service.owns_its_due(plan, is_other_vested)
+  require is_other_vested or not is_vested
+  claim if row.year.kind == other.year.kind and is_vested == is_other_vested {
     row.service == other.service and row.change == other.change
   }
 
-  claim if row.year.kind == :open { other.service.percent >= row.service.percent }
+  claim if row.year.kind == :open or row.year.kind == other.year.kind {
+    other.service.percent >= row.service.percent
+  }
 }
 
 pub proof fn frozen_shares_stand(plan: Plan, rows: [Row], day: Date, later: [Row], at: Int) {
@@ -161,6 +185,7 @@ pub proof fn later_events_change_no_row(
   require histories.agree_through(day, history, other), is_replay(plan, history, day, rows)
   claim is_replay(plan, other, day, rows)
 
+  full_vestings.later_events_change_no_cause(plan, history, day, other)
   histories.earlier_employments_stand(history, day)
   histories.earlier_employments_stand(other, day)
 }
@@ -295,7 +320,7 @@ pub proof fn gained_work_decides_last_row(
 
   claim 0 < later.size <= rows.size
   claim later[later.size - 1].year.period.last == later_day
-  claim every at in 0..later.size - 1 { later[at] == rows[at] }
+  claim every at in 0..later.size - 1 { later[at].year == rows[at].year }
   claim (later[later.size - 1].year.kind == :break_in_service)
     == (years.available_to(plan, away, number) + added <= plan.hours.break_at_most.units)
 
@@ -330,19 +355,30 @@ pub proof fn gained_work_decides_last_row(
     number,
     added,
   )
-  same_years_give_same_rows(plan, rows, later, end)
 }
 
-proof fn same_years_give_same_rows(plan: Plan, rows: [Row], other: [Row], count: Int) {
+pub proof fn same_years_give_same_rows(plan: Plan, rows: [Row], other: [Row], count: Int) {
   require follows_rules(plan, rows), follows_rules(plan, other)
   require 0 <= count <= min(rows.size, other.size)
   require every at in 0..count { other[at].year == rows[at].year }
+  require every at in 0..count {
+    rows[at].service.owns_its_due(plan, false) and other[at].service.owns_its_due(plan, false)
+  }
+
   decreases count
   claim every at in 0..count { other[at] == rows[at] }
 
   if count > 0 {
     at = count - 1
     same_years_give_same_rows(plan, rows, other, at)
+    same_kind_gives_same_row(
+      plan,
+      service_before(plan, rows, at),
+      rows[at],
+      other[at],
+      false,
+      false,
+    )
   }
 }
 
@@ -365,5 +401,15 @@ pub proof fn years_stand_unless_erased(
 
   if count > rows.size {
     years_stand_unless_erased(plan, rows, today, later, count - 1)
+  }
+}
+
+// Nothing is erased or frozen in a year that leaves the worker with everything.
+pub proof fn full_rows_take_nothing(plan: Plan, rows: [Row]) {
+  require follows_rules(plan, rows)
+  claim every at, row in rows {
+    if row.service.percent == 100 or row.year.kind != :break_in_service {
+      row.change is not some(:erased(_)) and share_frozen_at(plan, rows, at) is none
+    }
   }
 }
