@@ -124,6 +124,76 @@ pub proof fn death_closes_the_record(
   histories.closed_histories_are_one(history, day, later_history)
 }
 
+// Once full vesting applies, every later statement has it from the same day, and has nothing more
+// erased or frozen.
+pub proof fn full_vesting_stands(
+  plan: Plan,
+  history: History,
+  day: Date,
+  later_history: History,
+  later_day: Date,
+) {
+  require day <= later_day, agree_through(day, history, later_history)
+  claim if replay(plan, history, day) returns earlier
+      and earlier.full_vesting is not none
+      and replay(plan, later_history, later_day) returns later {
+    later.full_vesting == earlier.full_vesting and keeps_all(earlier, later)
+  }
+
+  if history.death_by(day) is not none {
+    death_closes_the_record(plan, history, day, later_history, later_day)
+  } else if replay(plan, history, day) returns earlier
+      and earlier.full_vesting is not none
+      and replay(plan, later_history, later_day) returns later {
+    last_day = later_history.closing_day(later_day)
+    full_vestings.it_stands(
+      plan, history, day, earlier.full_vesting, later_history, last_day, later.full_vesting,
+    )
+    facts = Facts { plan, known: history.through(day), rows: earlier.rows }
+    later_facts = Facts { plan, known: later_history.through(last_day), rows: later.rows }
+    entry_rules.facts_lead_on(facts, history, day, later_facts, later_history, last_day)
+    past_entries_stand(
+      earlier.participation, facts, day, later.participation, later_facts, last_day,
+    )
+    prove vesting.follows_rules(plan, earlier.rows), vesting.are_plan_years(plan, later.rows)
+    vesting.years_stand_unless_erased(plan, earlier.rows, day, later.rows, later.rows.size)
+    past_shares_stand(plan, earlier, day, later)
+  }
+}
+
+// No more service has been erased, toward vesting or entry, and there's no new frozen share.
+pub spec fn keeps_all(earlier: Statement, later: Statement) -> Bool {
+  later.service.kept() >= earlier.service.kept()
+    and later.service.erased == earlier.service.erased
+    and not erases_something(earlier, earlier.as_of, later)
+    and every share in later.frozen { earlier.frozen.has(share) }
+}
+
+// Beside the same plan without it, full vesting earns no year of service, and changes no row of a
+// year that ended before it applied.
+pub proof fn full_vesting_changes_no_earlier_year(plan: Plan, history: History, day: Date) {
+  claim if replay(plan, history, day) returns told
+      and replay(plan.without_full_vesting(), history, day) returns plain {
+    told.service.kept() + told.service.erased == plain.service.kept() + plain.service.erased
+      and told.rows.map(row => row.year) == plain.rows.map(row => row.year)
+      and every at, row in told.rows {
+        row == plain.rows[at] or absences.is_by(told.full_vesting?.from, row.year.period.last)
+      }
+  }
+
+  if replay(plan, history, day) returns told
+      and replay(plan.without_full_vesting(), history, day) returns plain {
+    vesting.full_vesting_changes_no_earlier_row(
+      plan,
+      history,
+      history.closing_day(day),
+      told.rows,
+      plain.rows,
+    )
+    same_years_earn_alike(plan.hours.service_at_least, told.rows, plain.rows)
+  }
+}
+
 // A worker who has no more events loses nothing for good before the costly date that they were
 // told, or ever, if they were told none. From that date on, they have lost something.
 pub proof fn costly_date_comes_true(plan: Plan, history: History, day: Date, later_day: Date) {

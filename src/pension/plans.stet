@@ -130,3 +130,7 @@ pub proof fn more_service_never_owns_less(plan: Plan, fewer: Int, more: Int) {
   require fewer <= more
   claim plan.percent_for(fewer) <= plan.percent_for(more)
 }
+
+pub spec fn differ_only_in_full_vesting(plan: Plan, other: Plan) -> Bool {
+  other == Plan { ..plan, full_vesting: other.full_vesting }
+}

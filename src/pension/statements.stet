@@ -62,6 +62,9 @@ pub fn replay(plan: Plan, history: History, as_of: Date) -> Statement {
     }
   }
 
+  // From that day on, nothing is erased or frozen.
+  claim if succeeds { result.honors_full_vesting() }
+
   // Leave can prevent a break, but only work earns a year of service.
   claim if succeeds {
     every row in result.rows { years.has_right_kind(row.year, plan.hours, last_day) }
@@ -220,6 +223,7 @@ pub fn replay(plan: Plan, history: History, as_of: Date) -> Statement {
 
   proof no_share_is_idle(plan, statement)
   proof no_pension_escapes(plan, statement)
+  proof full_vesting_is_honored(plan, history, day, statement)
   statement
 }
 
@@ -310,4 +314,20 @@ pub spec fn Statement.owns_least_share(self) -> Bool {
       and (owned == @service.percent
         or any share in @frozen { earned_on < share.earned_before and owned == share.percent })
   }
+}
+
+// The worker owns all of the pension that wasn't frozen before full vesting applied, and no year
+// that ends on that day or later erases any service.
+pub spec fn Statement.honors_full_vesting(self) -> Bool {
+  opaque
+  full = @full_vesting else return true
+  (every share in @frozen { share.frozen_on < full.from })
+    and (every earned_on: Date {
+      @percent_owned(earned_on) == 100 or any share in @frozen { earned_on < share.earned_before }
+    })
+    and every row in @rows {
+      if row.year.period.last >= full.from {
+        row.service.percent == 100 and row.change is not some(:erased(_))
+      }
+    }
 }

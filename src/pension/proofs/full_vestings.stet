@@ -40,3 +40,31 @@ pub proof fn it_goes_on_applying(plan: Plan, history: History, day: Date, later_
   require day <= later_day
   claim if applies_by(plan, history, day) { applies_by(plan, history, later_day) }
 }
+
+pub proof fn it_needs_a_rule(plan: Plan, history: History) {
+  require plan.full_vesting == plans.FullVestingRules {}
+  claim every day: Date { not applies_by(plan, history, day) }
+}
+
+pub proof fn it_stands(
+  plan: Plan,
+  history: History,
+  day: Date,
+  found: FullVesting?,
+  later_history: History,
+  later_day: Date,
+  later: FullVesting?,
+) {
+  require day <= later_day, histories.agree_through(day, history, later_history), found is not none
+  require is_right(found, plan, history, day), is_right(later, plan, later_history, later_day)
+  claim later == found
+
+  later_events_change_no_cause(plan, history, day, later_history)
+  if found is some(full) {
+    prove applies_by(plan, later_history, min(full.from, later_day))
+    if later is some(other) {
+      prove applies_by(plan, history, min(other.from, day))
+      prove other.from == full.from
+    }
+  }
+}

@@ -214,3 +214,34 @@ proof fn no_cost_takes_nothing(plan: Plan, told: Statement, later: Statement) {
 
   vesting.years_stand_unless_erased(plan, told.rows, told.as_of, later.rows, later.rows.size)
 }
+
+// A later statement finds no new share among the years that were over.
+proof fn past_shares_stand(plan: Plan, earlier: Statement, day: Date, later: Statement) {
+  require vesting.are_continued(earlier.rows, day, later.rows),
+    vesting.are_plan_years(plan, later.rows)
+  require earlier.has_right_shares(plan), later.has_right_shares(plan)
+  require every date: Date {
+    if date <= day and later.participation.is_in_plan_on(date) {
+      earlier.participation.is_in_plan_on(date)
+    }
+  }
+
+  claim every share in later.frozen { share.frozen_on > day or earlier.frozen.has(share) } by {
+    prove every at in 0..later.rows.size {
+      if vesting.share_frozen_at(plan, later.rows, at) == share {
+        share.frozen_on > day or earlier.frozen.has(share)
+      }
+    } by {
+      vesting.frozen_shares_stand(plan, earlier.rows, day, later.rows, at)
+      vesting.share_is_of_its_row(plan, later.rows, at)
+    }
+  }
+
+  vesting.past_freezes_stand(plan, earlier.rows, day, later.rows)
+}
+
+proof fn same_years_earn_alike(needed: plans.Hours, rows: [vesting.Row], other: [vesting.Row]) {
+  require rows.map(row => row.year) == other.map(row => row.year)
+  claim rows.count(row => row.year.worked >= needed)
+    == other.count(row => row.year.worked >= needed)
+}

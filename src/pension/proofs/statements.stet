@@ -72,3 +72,19 @@ proof fn years_are_all_placed(plan: Plan, as_of: Date, rows: [Row]) {
 
   if rows.size > 0 { years_are_all_placed(plan, as_of, rows[..rows.size - 1]) }
 }
+
+proof fn full_vesting_is_honored(plan: Plan, history: History, day: Date, statement: Statement) {
+  require vesting.is_replay(plan, history, day, statement.rows), statement.has_right_shares(plan)
+  require full_vestings.is_right(statement.full_vesting, plan, history, day)
+  require statement.service.owns_its_due(plan, statement.full_vesting is not none)
+  claim statement.honors_full_vesting()
+
+  vesting.full_rows_take_nothing(plan, statement.rows)
+  if statement.full_vesting is some(full) {
+    prove every row in statement.rows {
+      if row.year.period.last >= full.from { row.service.percent == 100 }
+    } by {
+      prove row.owns_its_due(plan, history, day)
+    }
+  }
+}

@@ -413,3 +413,59 @@ pub proof fn full_rows_take_nothing(plan: Plan, rows: [Row]) {
     }
   }
 }
+
+pub proof fn same_schedule_gives_same_rules(plan: Plan, other: Plan, rows: [Row]) {
+  require plans.differ_only_in_full_vesting(plan, other)
+  claim every count: Int { plan.percent_for(count) == other.percent_for(count) }
+  claim follows_rules(plan, rows) == follows_rules(other, rows)
+  claim every at in 0..rows.size {
+    share_frozen_at(plan, rows, at) == share_frozen_at(other, rows, at)
+  }
+
+  prove every count: Int { plan.percent_for(count) == other.percent_for(count) }
+  prove every percent: Percent { plan.can_raise(percent) == other.can_raise(percent) }
+}
+
+// Under a plan without full vesting, the years are the same, and so are the rows until it applies.
+pub proof fn full_vesting_changes_no_earlier_row(
+  plan: Plan,
+  history: History,
+  day: Date,
+  rows: [Row],
+  plain: [Row],
+) {
+  spec plain_plan = plan.without_full_vesting()
+
+  require is_replay(plan, history, day, rows), is_replay(plain_plan, history, day, plain)
+
+  claim rows.map(row => row.year) == plain.map(row => row.year)
+  claim every at, row in rows {
+    if not full_vestings.applies_by(plan, history, min(row.year.period.last, day)) {
+      row == plain[at]
+    }
+  } by {
+    prove every earlier in 0..at + 1 {
+      rows[earlier].service.owns_its_due(plan, false)
+        and plain[earlier].service.owns_its_due(plan, false)
+    } by {
+      full_vestings.it_goes_on_applying(
+        plan,
+        history,
+        min(rows[earlier].year.period.last, day),
+        min(row.year.period.last, day),
+      )
+      prove rows[earlier].owns_its_due(plan, history, day),
+        plain[earlier].owns_its_due(plain_plan, history, day)
+    }
+
+    same_years_give_same_rows(plan, rows, plain, at + 1)
+  }
+
+  full_vestings.it_needs_a_rule(plain_plan, history)
+  same_schedule_gives_same_rules(plan, plain_plan, plain)
+  prove rows.size == plain.size, follows_rules(plan, rows), follows_rules(plan, plain)
+  prove every at in 0..rows.size { rows[at].year == plain[at].year } by {
+    years.full_vesting_changes_no_year(plan, plain_plan, history, day, rows[at].year)
+    prove years.is_right(plain[at].year, plain_plan, history, day)
+  }
+}
