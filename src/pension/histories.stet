@@ -308,6 +308,13 @@ pub spec fn History.ends_by(self, day: Date) -> Bool {
     and (@death else day) <= day
 }
 
+// After a day, the worker has no hours, leave or rehire. Employment may end, in any way.
+pub spec fn History.only_leaves_after(self, day: Date) -> Bool {
+  (every job in @employments { job.hired <= day })
+    and (every record in @worked { record.date <= day })
+    and every leave in @leaves { leave.date <= day }
+}
+
 // The hundredths of an hour that were worked after a day.
 pub spec fn History.hundredths_after(self, day: Date) -> Int {
   @worked.filter(work => work.date > day).sum(work => work.hours.units)

@@ -258,6 +258,42 @@ spec fn keeps_shares(earlier: Statement, later: Statement) -> Bool {
     }
 }
 
+// A worker who works no more hours may leave on any later day. Nothing of theirs is erased or
+// frozen before the date that they were told, whether for staying or for leaving, or ever, if there
+// was none.
+pub proof fn leaving_takes_nothing_untold(
+  plan: Plan,
+  history: History,
+  day: Date,
+  gone: History,
+  later_day: Date,
+) {
+  require day <= later_day, agree_through(day, history, gone), gone.only_leaves_after(day)
+  claim if replay(plan, history, day) returns told
+      and not absences.is_by(
+        told.absence.costly_on() else told.absence.costly_if_leaving,
+        later_day,
+      )
+      and replay(plan, gone, later_day) returns later {
+    keeps_all(told, later)
+  }
+
+  if history.death_by(day) is not none {
+    death_closes_the_record(plan, history, day, gone, later_day)
+  } else if replay(plan, history, day) returns told
+      and replay(plan, gone, later_day) returns later {
+    if told.full_vesting is not none {
+      full_vesting_stands(plan, history, day, gone, later_day)
+    } else {
+      last_day = gone.closing_day(later_day)
+      leaving_has_no_untold_cost(plan, history, told, gone, last_day, later.rows)
+      if not absences.has_cost(plan, later.rows, told.participation, day, last_day) {
+        no_cost_keeps_all(plan, history, told, gone, last_day, later)
+      }
+    }
+  }
+}
+
 // A worker is told their last chance on one day. They have no more leaves, and work only in the
 // days that they were told, whenever they're rehired. If they live to its end, the costly year is
 // then a break just if they work no more than the hours that they were told. If they work more,

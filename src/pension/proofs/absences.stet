@@ -1,6 +1,8 @@
 // Lemmas that compare a forecast with what happens to a worker who stays away.
 part of absences
 
+import ../full_vestings
+
 pub proof fn forecast_comes_true(
   costly_on: Date?,
   plan: Plan,
@@ -261,4 +263,149 @@ pub proof fn last_chance_comes_true(
       no_cost_without_last_break(plan, future, member, today, costly_on, later)
     }
   }
+}
+
+// A worker who leaves has no cost sooner than one who stays and is never fully vested. `plain` is a
+// plan under which they never would be.
+pub proof fn leaving_costs_no_sooner(
+  costly_on: Date?,
+  plain: Plan,
+  plan: Plan,
+  away: History,
+  today: Date,
+  rows: [Row],
+  member: Participation,
+  gone: History,
+  later_day: Date,
+  later: [Row],
+) {
+  require plans.differ_only_in_full_vesting(plan, plain), histories.have_same_hours(away, gone)
+  require away.ends_by(today), every day: Date { not full_vestings.applies_by(plain, away, day) }
+  require is_costly_date(costly_on, plain, away, today, vesting.latest_service(plain, rows), member)
+  require vesting.is_replay(plain, away, today, rows),
+    vesting.is_replay(plan, gone, later_day, later)
+  claim is_by(costly_on, later_day) or not has_cost(plan, later, member, today, later_day)
+
+  prove vesting.follows_rules(plan, later),
+    vesting.are_plan_years(plan, later),
+    vesting.never_falls(later)
+  prove every at in 0..later.size {
+    if today < later[at].year.period.last <= later_day and later[at].service.percent < 100 {
+      is_by(costly_on, later_day)
+        or not has_cost(plan, later, member, today, later[at].year.period.last)
+    }
+  } by {
+    end = later[at].year.period.last
+    vesting.unvested_rows_need_only_hours(plan, gone, later_day, later, at + 1, plain, away, end)
+    forecast_comes_true(costly_on, plain, away, today, rows, member, end, later[..at + 1])
+    same_schedule_has_same_cost(plan, plain, later[..at + 1], member, today, end)
+    same_past_has_same_cost(plan, later[..at + 1], member, today, end, later)
+  }
+
+  cost_has_a_row(plan, later, member, today, later_day)
+}
+
+proof fn cost_has_a_row(plan: Plan, rows: [Row], member: Participation, today: Date, day: Date) {
+  require vesting.follows_rules(plan, rows)
+  claim if has_cost(plan, rows, member, today, day) {
+    any row in rows {
+      today < row.year.period.last <= day
+        and row.service.percent < 100
+        and has_cost(plan, rows, member, today, row.year.period.last)
+    }
+  }
+
+  vesting.full_rows_take_nothing(plan, rows)
+}
+
+proof fn same_schedule_has_same_cost(
+  plan: Plan,
+  other: Plan,
+  rows: [Row],
+  member: Participation,
+  today: Date,
+  day: Date,
+) {
+  require plans.differ_only_in_full_vesting(plan, other)
+  claim has_cost(plan, rows, member, today, day) == has_cost(other, rows, member, today, day)
+
+  vesting.same_schedule_gives_same_rules(plan, other, rows)
+}
+
+// Nobody is fully vested before their costly date, so leaving can't bring it forward.
+pub proof fn leaving_costs_no_sooner_than_staying(
+  costly_on: Date,
+  plan: Plan,
+  away: History,
+  today: Date,
+  service: Service,
+  member: Participation,
+  gone: History,
+  later_day: Date,
+  later: [Row],
+) {
+  require today <= later_day < costly_on, away.ends_by(today), histories.have_same_hours(away, gone)
+  require is_costly_date(costly_on, plan, away, today, service, member),
+    vesting.is_replay(plan, gone, later_day, later)
+  claim not has_cost(plan, later, member, today, later_day)
+
+  prove every last_day: Date {
+    every future: List<Row> {
+      if vesting.is_replay(plan, away, last_day, future) and every day: Date {
+        (costly_on <= day) == has_cost(plan, future, member, today, day)
+      } {
+        not has_cost(plan, later, member, today, later_day)
+      }
+    }
+  } by {
+    cost_comes_with_a_break(plan, away, last_day, future, member, today, costly_on)
+    vesting.same_hours_give_same_years(plan, away, today, last_day, future, gone, later_day, later)
+    prove vesting.follows_rules(plan, later),
+      vesting.are_plan_years(plan, later),
+      vesting.never_falls(later)
+    prove vesting.follows_rules(plan, future),
+      vesting.are_plan_years(plan, future),
+      vesting.never_falls(future)
+    same_years_cost_no_sooner(plan, future, member, today, costly_on, later, later_day)
+  }
+}
+
+proof fn same_years_cost_no_sooner(
+  plan: Plan,
+  future: [Row],
+  member: Participation,
+  today: Date,
+  costly_on: Date,
+  later: [Row],
+  later_day: Date,
+) {
+  require later_day < costly_on, later.size <= future.size
+  require every at, row in later {
+    if row.year.period.last <= later_day { row.year == future[at].year }
+  }
+
+  require vesting.are_plan_years(plan, later), vesting.are_plan_years(plan, future)
+  require vesting.follows_rules(plan, later), vesting.follows_rules(plan, future)
+  require vesting.never_falls(later), vesting.never_falls(future)
+  require every day: Date {
+    (costly_on <= day) == has_cost(plan, future, member, today, day)
+  }
+
+  claim not has_cost(plan, later, member, today, later_day)
+
+  cost_comes_short_of_everything(plan, future, member, today, costly_on)
+  prove every at in 0..later.size {
+    if later[at].year.period.last <= later_day and later[at].service.percent < 100 {
+      not has_cost(plan, later, member, today, later[at].year.period.last)
+    }
+  } by {
+    end = later[at].year.period.last
+    prove later[at].year == future[at].year, future[at].service.percent < 100
+    prove every earlier in 0..at + 1 { later[earlier].year.period.last <= later_day }
+    vesting.same_years_give_same_rows(plan, future, later, at + 1)
+    same_past_has_same_cost(plan, later[..at + 1], member, today, end, future)
+    same_past_has_same_cost(plan, later[..at + 1], member, today, end, later)
+  }
+
+  cost_has_a_row(plan, later, member, today, later_day)
 }

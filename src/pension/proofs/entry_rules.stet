@@ -154,7 +154,7 @@ proof fn past_day_admits_alike(facts: Facts, today: Date, later: Facts, after: D
 }
 
 proof fn first_hire_stands(facts: Facts, today: Date, later: Facts, after: Date?) {
-  require histories.is_view_of(facts.known, today, later.known), is_between(after, today, none)
+  require histories.is_view_of(facts.known, today, later.known), (after else today) <= today
   claim facts.first_hire(after)
     == if later.first_hire(after) is some(hired) and hired <= today { hired } else { none }
 }
@@ -423,4 +423,62 @@ proof fn absence_counts_alike(
       prove if first_year_end(facts.plan, facts.known, hired) is some(end) { end <= day }
     }
   }
+}
+
+pub spec fn Facts.only_leave(self, today: Date, later: Facts) -> Bool {
+  @lead_to(today, later)
+    and later.known.worked == @known.worked
+    and later.known.only_leaves_after(today)
+    and vesting.have_same_service(@rows, later.rows)
+}
+
+// A worker who only leaves gains no entry.
+pub proof fn leaving_adds_no_entry(facts: Facts, today: Date, later: Facts, day: Date) {
+  require facts.only_leave(today, later)
+  claim if later.has_entry(day) { facts.has_entry(day) }
+
+  if day <= today {
+    past_entry_stands(facts, today, later, day)
+  } else {
+    after = later.erased_before(day)
+    is_new = after is some(erased_on) and erased_on > today
+    prove every date: Date {
+      later.admits(after, date) == (facts.admits(after, date) and not is_new)
+    } by {
+      leaving_admits_alike(facts, today, later, after, date)
+    }
+
+    if not is_new { erasure_stands(facts, today, later, day) }
+    prove if histories.is_employed_on(later.known.employments, day) {
+      histories.is_employed_on(facts.known.employments, day)
+    }
+
+    prove if later.enters_on(day) { facts.enters_on(day) }
+  }
+}
+
+proof fn leaving_admits_alike(facts: Facts, today: Date, later: Facts, after: Date?, day: Date) {
+  require facts.only_leave(today, later)
+  require if after is some(erased_on) {
+    any row in later.rows {
+      erases(facts.plan, row) and row.year.period.last == erased_on
+    }
+  }
+
+  claim later.admits(after, day) == (facts.admits(after, day) and (after else today) <= today)
+
+  if later.first_hire(after) is some(hired) {
+    rows_count_alike(facts.rows, later.rows, hired, after, day)
+    prove first_year_end(facts.plan, later.known, hired)
+      == first_year_end(facts.plan, facts.known, hired)
+    prove later.years_served(hired, after, day) == facts.years_served(hired, after, day)
+    if after is some(erased_on) and erased_on > today {
+      prove any job in facts.known.employments { job.hired == hired }
+      prove every row in facts.rows { not is_later_year(row, hired, after, day) }
+      prove if first_year_end(facts.plan, facts.known, hired) is some(end) { end <= erased_on }
+      prove later.years_served(hired, after, day) == 0
+    }
+  }
+
+  if (after else today) <= today { first_hire_stands(facts, today, later, after) }
 }

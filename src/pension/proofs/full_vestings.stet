@@ -68,3 +68,13 @@ pub proof fn it_stands(
     }
   }
 }
+
+// With no more events, only a retirement date that's due can bring full vesting.
+pub proof fn it_has_to_be_due(plan: Plan, away: History, today: Date) {
+  require away.ends_by(today), not applies_by(plan, away, today), is_due_on(none, plan, away)
+  claim every day: Date { not applies_by(plan, away, day) }
+
+  prove every day: Date {
+    every cause: Cause { not vests_on(plan, away, cause, day) }
+  }
+}

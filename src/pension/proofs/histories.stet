@@ -91,3 +91,26 @@ proof fn more_events_are_a_source(history: History, events: [Event], more: [Even
   require history.is_from(events), every event in events { more.has(event) }
   claim history.is_from(more)
 }
+
+pub spec fn have_same_hours(a: History, b: History) -> Bool {
+  a.worked == b.worked
+    and a.leaves == b.leaves
+    and a.employments.first()?.hired == b.employments.first()?.hired
+}
+
+pub proof fn leaving_adds_no_hours(history: History, day: Date, gone: History, later_day: Date) {
+  spec away = history.through(day)
+
+  require day <= later_day, agree_through(day, history, gone), gone.only_leaves_after(day)
+
+  claim have_same_hours(away, gone), away.ends_by(day)
+  claim gone.through(later_day).worked == away.worked,
+    gone.through(later_day).only_leaves_after(day)
+
+  view_ends_by_its_day(history, day)
+  earlier_employments_stand(gone, day)
+  earlier_employments_stand(gone, later_day)
+  prove dated_through(day, gone.worked) == gone.worked,
+    dated_through(later_day, gone.worked) == gone.worked
+  prove dated_through(day, gone.leaves) == gone.leaves
+}

@@ -245,3 +245,122 @@ proof fn same_years_earn_alike(needed: plans.Hours, rows: [vesting.Row], other: 
   claim rows.count(row => row.year.worked >= needed)
     == other.count(row => row.year.worked >= needed)
 }
+
+proof fn leaving_has_no_untold_cost(
+  plan: Plan,
+  history: History,
+  told: Statement,
+  gone: History,
+  later_day: Date,
+  later: [vesting.Row],
+) {
+  spec day = told.as_of
+  spec away = history.through(day)
+  spec (absence, member) = (told.absence, told.participation)
+
+  require day <= later_day, agree_through(day, history, gone), gone.only_leaves_after(day)
+  require vesting.is_replay(plan, history, day, told.rows),
+    vesting.is_replay(plan, gone, later_day, later)
+  require told.service == vesting.latest_service(plan, told.rows)
+  require full_vestings.is_right(none, plan, history, day),
+    full_vestings.is_due_on(told.full_vesting_due, plan, away)
+  require absence.is_right(plan, away, day, told.service, member)
+  require told.full_vesting_due is none
+    or absence.has_right_cost_of_leaving(plan, away, day, told.service, member)
+
+  claim absences.is_by(absence.costly_on() else absence.costly_if_leaving, later_day)
+    or not absences.has_cost(plan, later, member, day, later_day)
+
+  histories.leaving_adds_no_hours(history, day, gone, later_day)
+  histories.view_agrees(history, day)
+  vesting.later_events_change_no_row(plan, history, day, told.rows, away)
+  full_vestings.later_events_change_no_cause(plan, history, day, away)
+  prove not full_vestings.applies_by(plan, away, day)
+  if absence.costly_on() is some(costly_on) {
+    if later_day < costly_on {
+      absences.leaving_costs_no_sooner_than_staying(
+        costly_on, plan, away, day, told.service, member, gone, later_day, later,
+      )
+    }
+  } else if told.full_vesting_due is none {
+    full_vestings.it_has_to_be_due(plan, away, day)
+    absences.leaving_costs_no_sooner(
+      none, plan, plan, away, day, told.rows, member, gone, later_day, later,
+    )
+  } else {
+    plain = plan.without_full_vesting()
+    full_vestings.it_needs_a_rule(plain, away)
+    vesting.same_schedule_gives_same_rules(plan, plain, told.rows)
+    prove every row in told.rows { row.service.owns_its_due(plan, false) } by {
+      prove row.owns_its_due(plan, history, day)
+    }
+
+    vesting.unvested_rows_need_only_hours(
+      plan, away, day, told.rows, told.rows.size, plain, away, day,
+    )
+    absences.leaving_costs_no_sooner(
+      absence.costly_if_leaving, plain, plan, away, day, told.rows, member, gone, later_day, later,
+    )
+  }
+}
+
+proof fn no_cost_keeps_all(
+  plan: Plan,
+  history: History,
+  told: Statement,
+  gone: History,
+  later_day: Date,
+  later: Statement,
+) {
+  spec day = told.as_of
+  spec facts = Facts { plan, known: history.through(day), rows: told.rows }
+  spec later_facts = Facts { plan, known: gone.through(later_day), rows: later.rows }
+
+  require day <= later_day, agree_through(day, history, gone), gone.only_leaves_after(day)
+  require vesting.is_replay(plan, history, day, told.rows),
+    vesting.is_replay(plan, gone, later_day, later.rows)
+  require told.service == vesting.latest_service(plan, told.rows)
+  require later.service == vesting.latest_service(plan, later.rows)
+  require told.participation.is_right(facts, day),
+    later.participation.is_right(later_facts, later_day)
+  require told.has_right_shares(plan), later.has_right_shares(plan)
+  require not absences.has_cost(plan, later.rows, told.participation, day, later_day)
+
+  claim keeps_all(told, later)
+
+  histories.leaving_adds_no_hours(history, day, gone, later_day)
+  histories.view_agrees(history, day)
+  vesting.later_events_change_no_row(plan, history, day, told.rows, facts.known)
+  vesting.absence_earns_no_year(plan, facts.known, day, told.rows, gone, later_day, later.rows)
+  entry_rules.facts_lead_on(facts, history, day, later_facts, gone, later_day)
+  leaving_adds_no_day(told.participation, facts, day, later.participation, later_facts, later_day)
+  vesting.breaks_are_over(plan, gone, later_day, later.rows)
+  prove vesting.follows_rules(plan, told.rows),
+    vesting.follows_rules(plan, later.rows),
+    vesting.are_plan_years(plan, later.rows)
+  vesting.years_stand_unless_erased(plan, told.rows, day, later.rows, later.rows.size)
+  past_shares_stand(plan, told, day, later)
+  prove every share in later.frozen {
+    share.frozen_on <= later_day and told.participation.has_pension_in(plan, later.rows, share)
+  }
+}
+
+proof fn leaving_adds_no_day(
+  earlier: Participation,
+  facts: Facts,
+  day: Date,
+  later: Participation,
+  later_facts: Facts,
+  later_day: Date,
+) {
+  require facts.only_leave(day, later_facts)
+  require earlier.is_right(facts, day), later.is_right(later_facts, later_day)
+  claim every date: Date {
+    if later.is_in_plan_on(date) { earlier.is_in_plan_on(date) }
+  }
+
+  entry_rules.past_ends_stand(facts, day, later_facts)
+  prove every entry in later.entries { earlier.has_entry(entry.date) } by {
+    entry_rules.leaving_adds_no_entry(facts, day, later_facts, entry.date)
+  }
+}

@@ -196,16 +196,18 @@ pub spec fn have_same_service(rows: [Row], later: [Row]) -> Bool {
   }
 }
 
-proof fn absence_earns_no_year(
+pub proof fn absence_earns_no_year(
   plan: Plan,
   away: History,
   today: Date,
   rows: [Row],
+  gone: History,
   later_day: Date,
   later: [Row],
 ) {
   require today <= later_day, away.ends_by(today)
-  require is_replay(plan, away, today, rows), is_replay(plan, away, later_day, later)
+  require histories.have_same_hours(away, gone)
+  require is_replay(plan, away, today, rows), is_replay(plan, gone, later_day, later)
   claim have_same_service(rows, later)
 
   prove every at, row in later {
@@ -237,7 +239,7 @@ pub proof fn absence_adds_no_service(
 
   claim latest_service(plan, later).kept() == if erase_years_after(today, later) { 0 } else { kept }
 
-  absence_earns_no_year(plan, away, today, rows, later_day, later)
+  absence_earns_no_year(plan, away, today, rows, away, later_day, later)
   rows_stand(plan, away, today, rows, away, later_day, later)
   only_erasure_changes_years(plan, rows, today, later, later.size)
 }
@@ -467,5 +469,61 @@ pub proof fn full_vesting_changes_no_earlier_row(
   prove every at in 0..rows.size { rows[at].year == plain[at].year } by {
     years.full_vesting_changes_no_year(plan, plain_plan, history, day, rows[at].year)
     prove years.is_right(plain[at].year, plain_plan, history, day)
+  }
+}
+
+// The rows of a worker who isn't fully vested follow from the schedule and the hours alone. `day`
+// is the end of the last of them, or else the day of their statement.
+pub proof fn unvested_rows_need_only_hours(
+  plan: Plan,
+  history: History,
+  as_of: Date,
+  rows: [Row],
+  count: Int,
+  plain: Plan,
+  away: History,
+  day: Date,
+) {
+  require is_replay(plan, history, as_of, rows), 0 <= count <= rows.size
+  require plans.differ_only_in_full_vesting(plan, plain), histories.have_same_hours(away, history)
+  require day == as_of and count == rows.size
+    or count > 0 and day == rows[count - 1].year.period.last and day <= as_of
+  require away.ends_by(day), every date: Date { not full_vestings.applies_by(plain, away, date) }
+  require every at in 0..count { rows[at].service.owns_its_due(plan, false) }
+  claim is_replay(plain, away, day, rows[..count])
+
+  same_schedule_gives_same_rules(plan, plain, rows[..count])
+  histories.ended_history_stands(away, day)
+  histories.ended_history_stands(away, as_of)
+  prove follows_rules(plan, rows), are_plan_years(plan, rows), never_falls(rows)
+  prove follows_rules(plan, rows[..count])
+  prove every at in 0..count { years.is_right(rows[at].year, plain, away, day) } by {
+    prove years.is_right(rows[at].year, plan, history, as_of)
+    prove years.is_right(rows[at].year, plan, away, day)
+    years.full_vesting_changes_no_year(plan, plain, away, day, rows[at].year)
+  }
+
+  prove every row in rows[..count] { row.owns_its_due(plain, away, day) }
+}
+
+pub proof fn same_hours_give_same_years(
+  plan: Plan,
+  away: History,
+  today: Date,
+  last_day: Date,
+  rows: [Row],
+  gone: History,
+  day: Date,
+  other: [Row],
+) {
+  require today <= day <= last_day, away.ends_by(today), histories.have_same_hours(away, gone)
+  require is_replay(plan, away, last_day, rows), is_replay(plan, gone, day, other)
+  claim other.size <= rows.size
+  claim every at, row in other {
+    if row.year.period.last <= day { row.year == rows[at].year }
+  } by {
+    prove years.is_right(row.year, plan, gone, day),
+      years.is_right(rows[at].year, plan, away, last_day)
+    years.year_stands(plan, away, day, row.year, away, last_day, rows[at].year)
   }
 }
