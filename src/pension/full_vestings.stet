@@ -42,6 +42,16 @@ pub fn find(plan: Plan, history: History, as_of: Date) -> FullVesting? {
     found.push(FullVesting { from, cause: :death })
   }
 
+  // Each cause is listed with its first day, if it has one.
+  prove every each in found { vests_on(plan, history, each.cause, each.from) }
+  prove every day: Date {
+    every cause: Cause {
+      if vests_on(plan, history, cause, day) {
+        any each in found { each.cause == cause and each.from <= day }
+      }
+    }
+  }
+
   // A tie goes to the first that was found.
   earliest = try found.min_by(each => each.from)
   if earliest.from <= as_of { earliest } else { none }

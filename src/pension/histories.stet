@@ -282,7 +282,7 @@ pub fn History.first_day_employed(self, day: Date) -> Date? {
     }
   }
 
-  job = try @employments.first_where(job => day <= (job.terminated else day))
+  job = try @employments.get(@employments.partition_point(job => (job.terminated else day) < day))
   max(job.hired, day)
 }
 
