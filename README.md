@@ -1,9 +1,9 @@
 # Pension Breaks in Service
 
 A library that replays a worker's hires, hours, leaves and rehires under a pension plan. It
-classifies each year, and suspends, restores or erases earlier service. It returns entry dates, owned
-percentages, the date on which another absence would become costly, and the hours that would avoid
-that. A small command drives it.
+classifies each year, suspends, restores or erases earlier service, and vests a worker in full at
+retirement age, disability or death. It returns entry dates, owned percentages, the date on which
+another absence would become costly, and the hours that would avoid that. A small command drives it.
 
 ## The command
 
@@ -29,6 +29,9 @@ A plan is JSON, as in [example/plan.json](example/plan.json). Only `vesting` is 
 | `breaks.suspend` | false | A break suspends earlier service until the next year of service. An entry meanwhile is held, and then backdated |
 | `breaks.erase_after` | never | This many breaks in a row, or as many as the years of service if that's more, erase the service of a worker who owns nothing |
 | `breaks.freeze_after` | never | After this many breaks in a row, later service no longer raises the percentage of what was earned before them |
+| `full_vesting.retirement_age` | off | Vests in full on the first day employed on or after the retirement date, which is this birthday |
+| `full_vesting.years_from_hire` | off | Makes the retirement date this anniversary of the very first hire, if that's later. It needs a `retirement_age` |
+| `full_vesting.disability`, `full_vesting.death` | false | One on a day of employment vests in full |
 
 Each year is one of `service`, `neutral` (between the thresholds), `protected` (a break but for
 leave), a break, or still `open`. A leave is credited to the year in which it begins if it prevents
@@ -41,6 +44,15 @@ the worker has to exceed, and the first day for working them: a line in the text
 `absence.to_avoid` in the JSON and the library. They allow for the work and the leave that the costly
 year already has. They may be 0, and are given even if too few days are left or a rehire is needed.
 
+From the day that full vesting applies, the worker owns all of the pension that isn't frozen yet, and
+nothing more is erased or frozen. The statement gives that day and its cause as `full_vesting`. Until
+then, a worker who is still employed gets the retirement date as `full_vesting_due`, and the forecast
+supposes that they reach it. If that alone leaves no costly date, `absence.costly_if_leaving` is the
+one that they'd otherwise have.
+
+A death closes the record. Every later statement is that day's, apart from its as-of date. It has
+`died_on` and no forecast, and it promises no entry and warns about none.
+
 ### The events
 Events are CSV, in any order, with the columns `worker`, `date`, `event` and `hours`, as in
 [example/events.csv](example/events.csv). A worker can have each kind of event only once a day, so
@@ -48,11 +60,13 @@ that a payroll file that's loaded twice is refused.
 
 | Event | Its date | Its hours |
 |-|-|-|
-| `birth` | Needed only if the plan has an entry age | |
+| `birth` | Needed only if the plan has an entry age or a retirement age | |
 | `hire`, `rehire` | The first day employed. A `rehire` needs an earlier employment | |
 | `termination` | The last day employed | |
 | `hours` | A day of employment, on which they all count. Date final pay on the last day | Worked: 0 to 8784, to two places |
 | `leave` | The day of employment on which a protected leave begins | Missed, in the same range |
+| `disability` | Any day from the first hire on. It ends nothing | |
+| `death` | Any day from the first hire on, and the last of any employment that hasn't ended. No event may come on a later day | |
 
 Give hours by pay period if you can. Totals for each plan year are exact for vesting, but can't show
 which hours fell in the first twelve months, and so may delay an entry.
@@ -70,10 +84,15 @@ its entries don't have that warning.
 ## What's proved, and what's tested
 **Proved of every `History`.** It has all of the events that it was given and no others, so leave
 never becomes work. Each record of hours or leave is there once, in order, within an employment.
+Nothing comes after a death, and no employment outlasts it.
 
-**Proved of every statement that the library returns** (statements.stet):
-- The owned percentage is what the schedule gives for the years that haven't been erased, and never
-  falls from one year to a later one.
+**Proved of every statement that the library returns** (statements.stet). After a death, read the day
+of the death for the as-of date.
+- The owned percentage is 100 from the year in which full vesting applies. Until then it's what the
+  schedule gives for the years that haven't been erased. It never falls from one year to a later one.
+- Full vesting has just the day and the cause that the plan gives. Nothing is erased or frozen on that
+  day or after, and the worker owns all of the pension that no earlier share covers. Until then it's
+  due on the retirement date, just if the worker has one and their employment hasn't ended.
 - Each hour worked through the as-of date is counted in exactly one plan year, the one that it's
   dated in. The counted, suspended and erased years add up to the years earned.
 - Only hours that were worked earn a year of service. A year is a break just when its twelve months
@@ -91,19 +110,28 @@ never becomes work. Each record of hours or leave is there once, in order, withi
   weren't employed.
 - There's a `to_avoid` just if there's a costly date. Its days are those of the costly year that come
   after the as-of date.
+- There's a `costly_if_leaving` only if full vesting is due and there's no costly date. It's then the
+  costly date that the plan gives without full vesting. A worker who has died has an empty forecast.
 
-**Proved of two days' statements under one plan** ([over_time.stet](src/pension/over_time.stet)):
+**Proved of two statements** ([over_time.stet](src/pension/over_time.stet)):
 - The later one lowers no percentage, frozen or not, takes back no date on which the worker entered,
   and changes no year that was over. Any events may be added between them, if they're dated after
   the first. A correction to earlier events isn't covered.
+- Once full vesting applies, the later one has the same day and cause, no more erased service and no
+  new frozen share. Once the worker has died, it differs only in its as-of date.
+- Compared with the same plan without it, full vesting changes no year's hours or kind, earns no year
+  of service, and changes no row of a year that ended before it applied.
 - A worker who has no more events, not even a termination, loses nothing for good before the costly
   date, or ever if there's none. Their unerased years toward vesting and entry, their entries' dates,
-  their frozen shares and their percentages all stay the same. From the costly date on, one of those
-  has changed.
-- For a worker who has no more leaves, and works only in the days of `to_avoid`, the costly year is a
-  break just if they work no more than its hours. If they work more, then through the costly date none
-  of their years is erased, and none of the time in the plan that they had is newly frozen. That holds
-  whenever they're rehired, though an early rehire can bring new pension that's frozen sooner (NOTES.md).
+  their frozen shares and their percentages all stay the same, except that full vesting raises what
+  isn't frozen to 100%. From the costly date on, one of those has changed.
+- A worker who has no more hours, leaves or rehires may leave on any later day. They have no service
+  erased and no new frozen share before the costly date or `costly_if_leaving`, or ever with neither.
+- For a worker who has no more leaves, lives to the costly date and works only in the days of
+  `to_avoid`, the costly year is a break just if they work no more than its hours. If they work more,
+  then through the costly date none of their years is erased, and none of the time in the plan that
+  they had is newly frozen. That holds whenever they're rehired, though an early rehire can bring new
+  pension that's frozen sooner (NOTES.md).
 
 **Only tested.** The proofs would allow a library that refused everything. These are checked by
 examples, and most also on generated careers, against a model that goes a day at a time:
@@ -111,6 +139,8 @@ examples, and most also on generated careers, against a model that goes a day at
 - `eligible_on`, and that entries and frozen shares are each listed once and in order.
 - A forecast's separate dates for a break, a suspension, an erasure and a freeze.
 - An upcoming or held entry comes true, unless the worker was warned that breaks could delay it.
+  A retirement date that's still to come changes no such warning, and a death ends them all.
+- A worker who leaves on the as-of date itself is as safe as one who leaves later.
 - A worker who exceeds the hours of `to_avoid` keeps the dates of their upcoming and held entries, and
   has no new frozen share at all unless they were rehired before its first day.
 - Reading the files, and printing, including that the text and the JSON warn about the same entries.
@@ -119,4 +149,4 @@ examples, and most also on generated careers, against a model that goes a day at
 arithmetic as they run.
 
 The claims, the model and the code share one reading of the rules, which hasn't been compared with an
-outside reference. [NOTES.md](NOTES.md) has the finer rules and an open question.
+outside reference. [NOTES.md](NOTES.md) has the finer rules.
