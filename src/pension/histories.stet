@@ -133,6 +133,7 @@ pub fn History.new(events: [Event]) -> History {
   in_order = events.sorted_by(position)
   var history = History {}
   for at, event in in_order {
+    // The history has the events so far, and no others.
     invariant every done in in_order[..at] { history.has(done) }
     invariant history.is_from(in_order[..at])
     invariant history.worked.sum(record => record.hours.units)
@@ -143,13 +144,11 @@ pub fn History.new(events: [Event]) -> History {
       fail InvalidHistory { date: event.date, conflict: :repeated }
     }
 
-    prove every done in in_order[..at] { position(done) < position(event) }
     proof comes_before_later_event(history, in_order[..at], event)
     proof more_events_are_a_source(history, in_order[..at], in_order[..at + 1])
     history.add(event) catch conflict { fail InvalidHistory { date: event.date, conflict } }
   }
 
-  proof more_events_are_a_source(history, in_order, events)
   history
 }
 

@@ -155,20 +155,13 @@ proof fn no_cost_without_last_break(
   vesting.full_rows_take_nothing(plan, later)
   cost_comes_short_of_everything(plan, future, member, today, costly_on)
   count = later[..end].find_where(row => row.service.percent == 100) else end
-  prove every at in 0..count {
-    future[at].service.percent < 100 and later[at].service.percent < 100
-  }
 
   vesting.same_years_give_same_rows(plan, future, later, count)
-  prove every at in count..later.size {
-    later[at].change is not some(:erased(_)) and vesting.share_frozen_at(plan, later, at) is none
-  }
 
   if count > 0 {
     eve = later[count - 1].year.period.last
     same_past_has_same_cost(plan, later[..count], member, today, eve, future)
     same_past_has_same_cost(plan, later[..count], member, today, eve, later)
-    prove not has_cost(plan, later, member, today, eve)
   }
 }
 
@@ -255,7 +248,6 @@ pub proof fn last_chance_comes_true(
     }
   } by {
     cost_comes_with_a_break(plan, away, last_day, future, member, today, costly_on)
-    prove away.employments.size > 0
     vesting.gained_work_decides_last_row(
       plan, away, last_day, future, back, costly_on, later, added,
     )
@@ -314,8 +306,6 @@ proof fn cost_has_a_row(plan: Plan, rows: [Row], member: Participation, today: D
         and has_cost(plan, rows, member, today, row.year.period.last)
     }
   }
-
-  vesting.full_rows_take_nothing(plan, rows)
 }
 
 proof fn same_schedule_has_same_cost(
@@ -360,12 +350,6 @@ pub proof fn leaving_costs_no_sooner_than_staying(
   } by {
     cost_comes_with_a_break(plan, away, last_day, future, member, today, costly_on)
     vesting.same_hours_give_same_years(plan, away, today, last_day, future, gone, later_day, later)
-    prove vesting.follows_rules(plan, later),
-      vesting.are_plan_years(plan, later),
-      vesting.never_falls(later)
-    prove vesting.follows_rules(plan, future),
-      vesting.are_plan_years(plan, future),
-      vesting.never_falls(future)
     same_years_cost_no_sooner(plan, future, member, today, costly_on, later, later_day)
   }
 }

@@ -452,8 +452,6 @@ pub proof fn leaving_adds_no_entry(facts: Facts, today: Date, later: Facts, day:
     prove if histories.is_employed_on(later.known.employments, day) {
       histories.is_employed_on(facts.known.employments, day)
     }
-
-    prove if later.enters_on(day) { facts.enters_on(day) }
   }
 }
 
@@ -469,14 +467,10 @@ proof fn leaving_admits_alike(facts: Facts, today: Date, later: Facts, after: Da
 
   if later.first_hire(after) is some(hired) {
     rows_count_alike(facts.rows, later.rows, hired, after, day)
-    prove first_year_end(facts.plan, later.known, hired)
-      == first_year_end(facts.plan, facts.known, hired)
     prove later.years_served(hired, after, day) == facts.years_served(hired, after, day)
     if after is some(erased_on) and erased_on > today {
       prove any job in facts.known.employments { job.hired == hired }
       prove every row in facts.rows { not is_later_year(row, hired, after, day) }
-      prove if first_year_end(facts.plan, facts.known, hired) is some(end) { end <= erased_on }
-      prove later.years_served(hired, after, day) == 0
     }
   }
 

@@ -29,21 +29,12 @@ pub proof fn later_events_change_no_cause(plan: Plan, history: History, day: Dat
     if date <= day {
       history.disabilities.has(date) == other.disabilities.has(date)
     }
-  } by {
-    prove history.disabilities.has(date)
-      == history.disabilities.filter(each => each <= day).has(date)
-    prove other.disabilities.has(date) == other.disabilities.filter(each => each <= day).has(date)
   }
 }
 
 pub proof fn it_goes_on_applying(plan: Plan, history: History, day: Date, later_day: Date) {
   require day <= later_day
   claim if applies_by(plan, history, day) { applies_by(plan, history, later_day) }
-}
-
-pub proof fn it_needs_a_rule(plan: Plan, history: History) {
-  require plan.full_vesting == plans.FullVestingRules {}
-  claim every day: Date { not applies_by(plan, history, day) }
 }
 
 pub proof fn it_stands(
@@ -60,21 +51,10 @@ pub proof fn it_stands(
   claim later == found
 
   later_events_change_no_cause(plan, history, day, later_history)
-  if found is some(full) {
-    prove applies_by(plan, later_history, min(full.from, later_day))
-    if later is some(other) {
-      prove applies_by(plan, history, min(other.from, day))
-      prove other.from == full.from
-    }
-  }
 }
 
 // With no more events, only a retirement date that's due can bring full vesting.
 pub proof fn it_has_to_be_due(plan: Plan, away: History, today: Date) {
   require away.ends_by(today), not applies_by(plan, away, today), is_due_on(none, plan, away)
   claim every day: Date { not applies_by(plan, away, day) }
-
-  prove every day: Date {
-    every cause: Cause { not vests_on(plan, away, cause, day) }
-  }
 }

@@ -78,7 +78,6 @@ pub proof fn closed_histories_are_one(history: History, day: Date, other: Histor
 pub proof fn view_agrees(history: History, day: Date) {
   claim agree_through(day, history, history.through(day))
 
-  view_ends_by_its_day(history, day)
   ended_history_stands(history.through(day), day)
 }
 
@@ -107,10 +106,8 @@ pub proof fn leaving_adds_no_hours(history: History, day: Date, gone: History, l
   claim gone.through(later_day).worked == away.worked,
     gone.through(later_day).only_leaves_after(day)
 
-  view_ends_by_its_day(history, day)
   earlier_employments_stand(gone, day)
   earlier_employments_stand(gone, later_day)
   prove dated_through(day, gone.worked) == gone.worked,
     dated_through(later_day, gone.worked) == gone.worked
-  prove dated_through(day, gone.leaves) == gone.leaves
 }

@@ -233,7 +233,6 @@ proof fn past_shares_stand(plan: Plan, earlier: Statement, day: Date, later: Sta
       }
     } by {
       vesting.frozen_shares_stand(plan, earlier.rows, day, later.rows, at)
-      vesting.share_is_of_its_row(plan, later.rows, at)
     }
   }
 
@@ -275,7 +274,6 @@ proof fn leaving_has_no_untold_cost(
   histories.view_agrees(history, day)
   vesting.later_events_change_no_row(plan, history, day, told.rows, away)
   full_vestings.later_events_change_no_cause(plan, history, day, away)
-  prove not full_vestings.applies_by(plan, away, day)
   if absence.costly_on() is some(costly_on) {
     if later_day < costly_on {
       absences.leaving_costs_no_sooner_than_staying(
@@ -289,8 +287,6 @@ proof fn leaving_has_no_untold_cost(
     )
   } else {
     plain = plan.without_full_vesting()
-    full_vestings.it_needs_a_rule(plain, away)
-    vesting.same_schedule_gives_same_rules(plan, plain, told.rows)
     prove every row in told.rows { row.service.owns_its_due(plan, false) } by {
       prove row.owns_its_due(plan, history, day)
     }
@@ -335,9 +331,6 @@ proof fn no_cost_keeps_all(
   entry_rules.facts_lead_on(facts, history, day, later_facts, gone, later_day)
   leaving_adds_no_day(told.participation, facts, day, later.participation, later_facts, later_day)
   vesting.breaks_are_over(plan, gone, later_day, later.rows)
-  prove vesting.follows_rules(plan, told.rows),
-    vesting.follows_rules(plan, later.rows),
-    vesting.are_plan_years(plan, later.rows)
   vesting.years_stand_unless_erased(plan, told.rows, day, later.rows, later.rows.size)
   past_shares_stand(plan, told, day, later)
   prove every share in later.frozen {

@@ -79,12 +79,9 @@ proof fn full_vesting_is_honored(plan: Plan, history: History, day: Date, statem
   require statement.service.owns_its_due(plan, statement.full_vesting is not none)
   claim statement.honors_full_vesting()
 
-  vesting.full_rows_take_nothing(plan, statement.rows)
   if statement.full_vesting is some(full) {
     prove every row in statement.rows {
       if row.year.period.last >= full.from { row.service.percent == 100 }
-    } by {
-      prove row.owns_its_due(plan, history, day)
     }
   }
 }

@@ -373,14 +373,6 @@ pub proof fn same_years_give_same_rows(plan: Plan, rows: [Row], other: [Row], co
   if count > 0 {
     at = count - 1
     same_years_give_same_rows(plan, rows, other, at)
-    same_kind_gives_same_row(
-      plan,
-      service_before(plan, rows, at),
-      rows[at],
-      other[at],
-      false,
-      false,
-    )
   }
 }
 
@@ -423,9 +415,6 @@ pub proof fn same_schedule_gives_same_rules(plan: Plan, other: Plan, rows: [Row]
   claim every at in 0..rows.size {
     share_frozen_at(plan, rows, at) == share_frozen_at(other, rows, at)
   }
-
-  prove every count: Int { plan.percent_for(count) == other.percent_for(count) }
-  prove every percent: Percent { plan.can_raise(percent) == other.can_raise(percent) }
 }
 
 // Under a plan without full vesting, the years are the same, and so are the rows until it applies.
@@ -463,8 +452,6 @@ pub proof fn full_vesting_changes_no_earlier_row(
     same_years_give_same_rows(plan, rows, plain, at + 1)
   }
 
-  full_vestings.it_needs_a_rule(plain_plan, history)
-  same_schedule_gives_same_rules(plan, plain_plan, plain)
   prove rows.size == plain.size, follows_rules(plan, rows), follows_rules(plan, plain)
   prove every at in 0..rows.size { rows[at].year == plain[at].year } by {
     years.full_vesting_changes_no_year(plan, plain_plan, history, day, rows[at].year)
@@ -522,8 +509,6 @@ pub proof fn same_hours_give_same_years(
   claim every at, row in other {
     if row.year.period.last <= day { row.year == rows[at].year }
   } by {
-    prove years.is_right(row.year, plan, gone, day),
-      years.is_right(rows[at].year, plan, away, last_day)
     years.year_stands(plan, away, day, row.year, away, last_day, rows[at].year)
   }
 }

@@ -203,23 +203,6 @@ pub proof fn gained_work_decides_its_year(
   }
 }
 
-proof fn full_vesting_moves_no_leave(
-  plan: Plan,
-  other: Plan,
-  worked: [DatedHours],
-  all_leaves: [DatedHours],
-  number: Int,
-) {
-  require plans.differ_only_in_full_vesting(plan, other)
-  decreases number + 1
-  claim carried_into(plan, worked, all_leaves, number)
-    == carried_into(other, worked, all_leaves, number)
-
-  if number >= 0 {
-    full_vesting_moves_no_leave(plan, other, worked, all_leaves, number - 1)
-  }
-}
-
 pub proof fn full_vesting_changes_no_year(
   plan: Plan,
   other: Plan,
@@ -229,9 +212,4 @@ pub proof fn full_vesting_changes_no_year(
 ) {
   require plans.differ_only_in_full_vesting(plan, other), is_right(year, plan, history, as_of)
   claim is_right(year, other, history, as_of)
-
-  (worked, all_leaves) =
-    (dated_through(as_of, history.worked), dated_through(as_of, history.leaves))
-  full_vesting_moves_no_leave(plan, other, worked, all_leaves, year.number)
-  full_vesting_moves_no_leave(plan, other, worked, all_leaves, year.number + 1)
 }
