@@ -182,6 +182,9 @@ pub fn replay(plan: Plan, history: History, as_of: Date) -> Statement {
 
   day = history.closing_day(as_of)
   rows = vesting.rows_through(plan, history, day)
+
+  // Each row's year follows from the history, which most of the claims above rest on.
+  prove every row in rows { years.is_right(row.year, plan, history, day) }
   prove every row in rows { years.wastes_no_leave(row.year, plan, history, day) } by {
     years.right_year_wastes_no_leave(row.year, plan, history, day)
   }
