@@ -1,7 +1,9 @@
 # Notes
 
 ## Open questions for the owner
-None.
+- **Should a later schedule that gives less lower a percentage?** Here, no. Its steps take over, but
+  rule 1 outranks that. A worker who owns 40% and moves to a five-year cliff keeps 40%, of later pension
+  too, until the cliff gives more. The old steps raise it no further.
 
 ## Rules that must always hold
 1. For the same earlier events, a percentage that I already own never falls.
@@ -24,6 +26,8 @@ None.
     applied.
 13. If I'm told that an absence would take nothing more for good, then leaving, with no more hours,
     gets none of my service erased and none of my pension frozen.
+14. Once I'm hired, a schedule that's later than the one I'm on changes nothing in my statement.
+15. A change of schedule never earns me a year of service, and alters no plan year that ended before it.
 
 ## Other rules
 - The rules are the hours method of US plans (ERISA sections 202 and 203), with every number taken
@@ -55,7 +59,18 @@ None.
 - A death is the last day of any employment that hasn't ended, and no event may come on a later day.
 - Every statement after a death is that day's, so its year stays open unless it ended on that day.
   It has no forecast and warns about no entry. Its JSON keeps `eligible_on`, even if that's later.
-- Changes to the plan are left to the caller.
+- Only the vesting schedule can change by date. Each change is from the first day of a plan year, and
+  is later than the one before.
+- A worker starts on the schedule in force at their very first hire. On any later day with more than 0
+  hours worked, they move to the one then in force. Leave or a rehire alone moves nobody.
+- From a move, all unerased years count under the new steps, suspended or not, in that plan year's row
+  and later ones. So a move in a break can stop that year's erasure, and raises what it freezes.
+- The forecast keeps a worker on the schedule that they have. So the hours of a last chance are those
+  that avoid the break, even where fewer would move the worker to a schedule that saves their service.
+- A freeze needs a higher step in the schedule that the worker is then on. With none, nothing is frozen,
+  and a later schedule can raise the pension from before that absence too.
+- Until the first hire, the percentage in the JSON and the library is the least that any of the plan's
+  schedules gives for no service, so that the hire can't lower it.
 - A correction of earlier events may lower a percentage or take back an entry, even by adding hours.
 - Hours are checked a record at a time.
 - Vesting and breaks are measured over plan years, never over years from the hire.
