@@ -1,5 +1,5 @@
-import ./pension/plans { EntryRules, Step }
-import ./pension/samples { full_plan, graded_plan, on }
+import ./pension/plans { EntryRules, Step, VestingChange }
+import ./pension/samples { day, full_plan, graded_plan, on }
 
 const example_plan: Str = embed "../example/plan.json"
 const header = "worker,date,event,hours\n"
@@ -35,6 +35,15 @@ test "full vesting is off unless it's given, and years from hire need a retireme
   wrong =
     each(`{"years_from_hire":5}`, `{"years_from_hire":0}`, `{"retirement_age":-1}`, `{"age":65}`)
   expect parse_plan(with_full_vesting(wrong)) fails json.Error { .. }
+}
+
+test "changes of schedule are read, and an empty list is the same as none" {
+  with_changes = example_plan.replace(`"vesting":`, `"vesting_changes":LIST,"vesting":`)
+  expect parse_plan(with_changes.replace("LIST", "[]")) == parse_plan(example_plan)
+
+  list = `[{"from":"2007-01-01","vesting":[{"years":3,"percent":100}]}]`
+  expect parse_plan(with_changes.replace("LIST", list)).vesting_changes
+    == [VestingChange { from: day("2007-01-01"), vesting: [Step { years: 3, percent: 100 }] }]
 }
 
 test "events are gathered by worker" {

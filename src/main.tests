@@ -182,3 +182,35 @@ test "a death with hours, or years from hire with no retirement age, stops the r
     expect outcome.exit_code == 2 and outcome.stdout == ""
   })
 }
+
+fn plan_with_changes(dates: [Text], steps: Str = `{"years":3,"percent":100}`) -> Text {
+  changes = dates.map(date => `{"from":"` + date + `","vesting":[` + steps + "]}")
+  example_plan.replace(`"vesting":`, `"vesting_changes":[` + changes.join(",") + `],"vesting":`)
+}
+
+fn from_july(plan: Str) -> Text {
+  plan.replace(`"year_start_month": 1`, `"year_start_month": 7`)
+}
+
+test "a change needs good steps, and the first day of a later plan year" with scenarios {
+  with_example(() => {
+    write_file("plan", from_july(plan_with_changes(["2007-07-01"])))
+    expect run_command(example_arguments).exit_code == 0
+
+    (plan, reason) = each(
+      (plan_with_changes(["2007-07-01"]), "the first day of a plan year"),
+      (plan_with_changes(["2007-01-02"]), "the first day of a plan year"),
+      (from_july(plan_with_changes(["2007-01-01"])), "the first day of a plan year"),
+      (plan_with_changes(["2007-01-01", "2007-01-01"]), "a later day than the one before"),
+      (plan_with_changes(["2010-01-01", "2007-01-01"]), "a later day than the one before"),
+      (plan_with_changes(["2007-01-01"], ""), "needs one or more steps"),
+      (
+        plan_with_changes(["2007-01-01"]).replace(`"from"`, `"hours":{},"from"`),
+        "isn't allowed here",
+      ),
+    )
+    write_file("plan", plan)
+    outcome = run_command(example_arguments)
+    expect outcome.exit_code == 2 and outcome.stdout == "" and outcome.stderr.contains(reason)
+  })
+}

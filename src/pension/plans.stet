@@ -1,4 +1,4 @@
-// What a plan supplies: hour thresholds, rules for entry and for breaks, and a vesting schedule.
+// What a plan supplies: hour thresholds, rules for entry and for breaks, and vesting schedules.
 import json { Json }
 import time { Date, Month }
 import ./calendar { OutsideCalendar }
@@ -14,9 +14,13 @@ pub data Plan {
   hours: Thresholds = Thresholds {},
   entry: EntryRules = EntryRules {},
   breaks: BreakRules = BreakRules {},
-  vesting: Schedule,
+  vesting: Schedule,  // It's in force until the first change.
+  vesting_changes: VestingChanges = [],
   full_vesting: FullVestingRules = FullVestingRules {},
 }
+  where vesting_changes.all(
+    change => change.from.month == year_start_month and change.from.day == 1
+  ), "each of vesting_changes must be from the first day of a plan year"
 
 pub Plan is Json
 
@@ -100,6 +104,26 @@ fn is_rising(steps: [Step]) -> Bool {
   steps.size > 0 and every at in 1..steps.size {
     steps[at - 1].years < steps[at].years and steps[at - 1].percent <= steps[at].percent
   }
+}
+
+// A later schedule, which is in force from a day until the next change.
+pub data VestingChange { from: Date, vesting: Schedule }
+
+pub type VestingChanges = List<VestingChange>
+  where are_in_order(it), "each has to be from a later day than the one before"
+
+fn are_in_order(changes: [VestingChange]) -> Bool {
+  every at in 1..changes.size { changes[at - 1].from < changes[at].from }
+}
+
+// Returns the change that's in force on a day, or none if the first schedule still is.
+pub fn Plan.change_on(self, day: Date) -> read VestingChange? {
+  claim if result is some(change) { change.from <= day and @vesting_changes.has(change) }
+  claim every other in @vesting_changes {
+    if other.from <= day { result is some(change) and other.from <= change.from }
+  }
+
+  @vesting_changes.get(@vesting_changes.partition_point(change => change.from <= day) - 1)
 }
 
 // Returns the percentage that this many years of service own.

@@ -1,7 +1,9 @@
 // Short ways to write the plans and histories that tests use.
 import time { Date }
 import ./histories { Event, EventKind }
-import ./plans { BreakRules, EntryRules, FullVestingRules, Hours, Plan, Step, Thresholds }
+import ./plans {
+  BreakRules, EntryRules, FullVestingRules, Hours, Plan, Schedule, Step, Thresholds, VestingChange,
+}
 
 pub fn day(text: Str) -> Date { Date.parse(text) else panic("a test's date is valid") }
 pub fn on(date: Str, kind: EventKind) -> Event { Event { date: day(date), kind } }
@@ -39,6 +41,21 @@ pub fn full_plan(years_from_hire: Size? = none) -> Plan {
   }
 
   Plan { ..example_plan(), full_vesting }
+}
+
+// The example's plan, but with a five-year cliff until its own steps take over in 2007.
+pub fn amended_plan() -> Plan {
+  Plan {
+    ..example_plan(),
+    vesting: cliff_plan(5).vesting,
+    vesting_changes: [VestingChange { from: day("2007-01-01"), vesting: example_plan().vesting }],
+  }
+}
+
+// The same, with a second change in 2010.
+pub fn twice_amended_plan(vesting: Schedule) -> Plan {
+  second = VestingChange { from: day("2010-01-01"), vesting }
+  Plan { ..amended_plan(), vesting_changes: amended_plan().vesting_changes + [second] }
 }
 
 // Hal has two years of service, and turns 65 on 2023-03-15.
