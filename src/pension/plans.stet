@@ -126,33 +126,52 @@ pub fn Plan.change_on(self, day: Date) -> read VestingChange? {
   @vesting_changes.get(@vesting_changes.partition_point(change => change.from <= day) - 1)
 }
 
-// Returns the percentage that this many years of service own.
-pub fn Plan.percent_for(self, years: Int) -> Percent {
+// Returns the steps that are in force on a day. With no day, they're the plan's first.
+pub fn Plan.schedule_on(self, day: Date?) -> [Step] {
+  change = @change_on(day else return @vesting) else return @vesting
+  change.vesting
+}
+
+// Returns the percentage that this many years of service own, under the schedule of a day.
+pub fn Plan.percent_for(self, years: Int, day: Date? = none) -> Percent {
+  spec steps = @schedule_on(day)
+
   // It's the best of the steps that were reached, and nothing before the first.
-  claim every step in @vesting {
+  claim every step in steps {
     if step.years <= years { step.percent <= result }
   }
 
-  claim result == 0 or any step in @vesting { step.years <= years and step.percent == result }
+  claim result == 0 or any step in steps { step.years <= years and step.percent == result }
 
   var best: Percent = 0
-  for step in @vesting {
+  for step in @schedule_on(day) {
     if step.years <= years { best = max(best, step.percent) }
   }
 
   best
 }
 
-// Says whether any amount of service owns more than a percentage.
-pub fn Plan.can_raise(self, percent: Percent) -> Bool {
-  claim result == any years: Size { @percent_for(years) > percent }
+// Returns the least that a worker can own on being hired, whichever schedule they start on.
+pub fn Plan.least_percent(self) -> Percent {
+  claim every day: Date? { result <= @percent_for(0, day) }
+  claim result == @percent_for(0)
+    or any change in @vesting_changes { result == @percent_for(0, change.from) }
 
-  @vesting.any(step => step.percent > percent)
+  var least = @percent_for(0)
+  for change in @vesting_changes { least = min(least, @percent_for(0, change.from)) }
+  least
 }
 
-pub proof fn more_service_never_owns_less(plan: Plan, fewer: Int, more: Int) {
+// Says whether any amount of service owns more than a percentage, under the schedule of a day.
+pub fn Plan.can_raise(self, percent: Percent, day: Date? = none) -> Bool {
+  claim result == any years: Size { @percent_for(years, day) > percent }
+
+  @schedule_on(day).any(step => step.percent > percent)
+}
+
+pub proof fn more_service_never_owns_less(plan: Plan, day: Date?, fewer: Int, more: Int) {
   require fewer <= more
-  claim plan.percent_for(fewer) <= plan.percent_for(more)
+  claim plan.percent_for(fewer, day) <= plan.percent_for(more, day)
 }
 
 pub spec fn differ_only_in_full_vesting(plan: Plan, other: Plan) -> Bool {

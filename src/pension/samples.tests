@@ -113,3 +113,22 @@ pub fn eve_plan() -> Plan {
     vesting: [Step { years: 2, percent: 50 }, Step { years: 3, percent: 100 }],
   }
 }
+
+// Ann has three years of service when the amended plan's schedule changes.
+pub fn ann() -> List<Event> {
+  [on("1970-01-01", :birth), on("2004-01-05", :hire)]
+    + [2004, 2005, 2006].map(year => on("{year}-12-31", :hours(2000)))
+}
+
+// Bob leaves with two years of service, which the amended plan erases on 2007-12-31.
+pub fn bob() -> List<Event> {
+  [
+    on("1970-01-01", :birth),
+    on("2001-01-08", :hire),
+    on("2001-12-31", :hours(2000)),
+    on("2002-12-31", :hours(2000)),
+    on("2002-12-31", :termination),
+  ]
+}
+
+pub fn back_for_a_day(date: Str) -> List<Event> { [on(date, :rehire), on(date, :hours(8))] }

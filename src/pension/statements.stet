@@ -45,9 +45,9 @@ pub fn replay(plan: Plan, history: History, as_of: Date) -> Statement {
     every row in result.rows { row.service.percent <= result.service.percent }
   }
 
-  claim if succeeds {
-    result.service.owns_its_due(plan, result.full_vesting is not none)
-  }
+  // It's 100 from the year of full vesting, and until then it follows the worker's schedule.
+  claim if succeeds and result.full_vesting is not none { result.service.percent == 100 }
+  claim if succeeds { result.follows_schedules(plan) }
 
   // Full vesting applies just from the first day that the plan gives, and until then it may be due.
   claim if succeeds {
@@ -271,6 +271,14 @@ fn Statement.could_be_erased_before(self, plan: Plan, day: Date) -> Bool {
   year_of(day, plan.year_start_month) - first >= max(needed - so_far, 1)
 }
 
+spec fn Statement.follows_schedules(self, plan: Plan) -> Bool {
+  opaque
+  every at, row in @rows {
+    absences.is_by(@full_vesting?.from, row.year.period.last)
+      or vesting.follows_schedule(plan, @rows, at)
+  }
+}
+
 pub spec fn Statement.has_right_shares(self, plan: Plan) -> Bool {
   (every share in @frozen {
     @participation.has_pension_in(plan, @rows, share)
@@ -284,10 +292,17 @@ pub spec fn Statement.has_right_shares(self, plan: Plan) -> Bool {
     }
 }
 
-// More service could have raised the share's percentage, and the worker was in the plan on a day
-// that it covers and no earlier share does.
+// The schedule that the worker was on could have raised the share's percentage, and they were in
+// the plan on a day that it covers and no earlier share does.
 spec fn Statement.holds_something_down(self, plan: Plan, share: FrozenShare) -> Bool {
-  (any step in plan.vesting { step.percent > share.percent }) and any day: Date {
+  could_rise = any at, row in @rows {
+    row.year.period.last == share.frozen_on
+      and any step in plan.schedule_on(vesting.schedule_day(@rows, at)) {
+        step.percent > share.percent
+      }
+  }
+
+  could_rise and any day: Date {
     day < share.earned_before
       and @participation.is_in_plan_on(day)
       and every other in @frozen { not (day < other.earned_before < share.earned_before) }

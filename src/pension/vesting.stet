@@ -24,8 +24,8 @@ pub type Change = suspended(Size) | restored(Size) | erased(Size)
 // One plan year, and the service as that year left it.
 pub data Row { year: Year, change: Change?, service: Service }
 
-// The service of a worker who has just been hired.
-pub fn Service.new(plan: Plan) -> Service { Service { percent: plan.percent_for(0) } }
+// The service of a worker who has yet to be hired, and so to start on a schedule.
+pub fn Service.new(plan: Plan) -> Service { Service { percent: plan.least_percent() } }
 
 // The years that haven't been erased.
 pub fn Service.kept(self) -> Int { @counted + @suspended }
@@ -53,8 +53,8 @@ pub fn replay(plan: Plan, classified: [Year], vested_from: Date? = none) -> List
   claim follows_rules(plan, result)
   claim every row in result { obeys_plan(plan.breaks, row) }
   claim every at, row in result { row.service.breaks_in_a_row <= at + 1 }
-  claim every row in result {
-    row.service.owns_its_due(plan, vested_from is some(day) and day <= row.year.period.last)
+  claim every at, row in result {
+    owns_its_due(plan, result, at, vested_from is some(day) and day <= row.year.period.last)
   }
 
   // Each year of service is in exactly one place.
@@ -71,12 +71,17 @@ pub fn replay(plan: Plan, classified: [Year], vested_from: Date? = none) -> List
     // Erasures and freezes come on a year's last day, so full vesting on any of its days stops
     // them.
     if vested_from is some(day) and day <= year.period.last { service.percent = 100 }
-    change = service.advance(plan, year.kind)
+    if sets_schedule(at, year) { service.vest(plan, year) }
+    change = service.advance(plan.breaks, year.kind)
     rows.push(Row { year, change, service })
   }
 
   rows
 }
+
+// The first hire, and any work, put a worker on the schedule that's in force. A plan year has only
+// one, since a change is from its first day.
+fn sets_schedule(at: Int, year: Year) -> Bool { at == 0 or year.worked > 0 }
 
 // The rows are all that a history gives through a day. Only one list of rows can be.
 pub spec fn is_replay(plan: Plan, history: History, as_of: Date, rows: [Row]) -> Bool {
@@ -89,21 +94,50 @@ pub spec fn is_replay(plan: Plan, history: History, as_of: Date, rows: [Row]) ->
     })
     and (if rows.last() is some(row) { row.year.number == calendar.year_of(as_of, start_month) })
     and (every row in rows { years.is_right(row.year, plan, history, as_of) })
-    and (every row in rows { row.owns_its_due(plan, history, as_of) })
+    and (every at, row in rows {
+      owns_its_due(plan, rows, at, row.is_fully_vested(plan, history, as_of))
+    })
     and follows_rules(plan, rows)
     and never_falls(rows)
 }
 
-pub spec fn Service.owns_its_due(self, plan: Plan, is_fully_vested: Bool) -> Bool {
-  @percent == if is_fully_vested { 100 } else { plan.percent_for(@kept()) }
+pub spec fn owns_its_due(plan: Plan, rows: [Row], at: Int, is_fully_vested: Bool) -> Bool {
+  row = rows.get(at) else return false
+  scheduled = scheduled_percent(plan, service_before(plan, rows, at), row.year, at == 0)
+  row.service.percent == if is_fully_vested { 100 } else { scheduled }
+}
+
+// Only the year of the first hire, or one with work, can raise a percentage by a schedule.
+spec fn scheduled_percent(plan: Plan, before: Service, year: Year, is_first: Bool) -> Int {
+  if year.worked == 0 and not is_first { return before.percent }
+  unerased = before.kept() + Int(year.kind == :service)
+  max(before.percent, plan.percent_for(unerased, year.period.first))
 }
 
 // Full vesting shows in the row of the year in which it applies, and in all later ones.
-pub spec fn Row.owns_its_due(self, plan: Plan, history: History, as_of: Date) -> Bool {
-  @service.owns_its_due(
-    plan,
-    full_vestings.applies_by(plan, history, min(@year.period.last, as_of)),
-  )
+pub spec fn Row.is_fully_vested(self, plan: Plan, history: History, as_of: Date) -> Bool {
+  full_vestings.applies_by(plan, history, min(@year.period.last, as_of))
+}
+
+// In a row, the worker is on the schedule of this day. It begins their latest year with any work,
+// or else the year of their first hire.
+pub spec fn schedule_day(rows: [Row], at: Int) -> Date? {
+  decreases at + 1
+
+  year = rows.get(at)?.year else return none
+  if at == 0 or year.worked > 0 { year.period.first } else { schedule_day(rows, at - 1) }
+}
+
+// A row owns what the worker's schedule gives for all of their unerased years. It owns more only if
+// they have left the schedule that they started on, and then just what they already had.
+pub spec fn follows_schedule(plan: Plan, rows: [Row], at: Int) -> Bool {
+  opaque
+  service = rows.get(at)?.service else return false
+  day = schedule_day(rows, at) else return false
+  scheduled = plan.percent_for(service.kept(), day)
+  has_moved = plan.vesting_changes.any(change => rows[0].year.period.first < change.from <= day)
+  service.percent
+    == if has_moved { max(scheduled, service_before(plan, rows, at).percent) } else { scheduled }
 }
 
 // The rows are for consecutive plan years.
@@ -174,12 +208,12 @@ pub spec fn obeys_plan(rules: BreakRules, row: Row) -> Bool {
 }
 
 pub spec fn follows_rules(plan: Plan, rows: [Row]) -> Bool {
-  every at, row in rows { is_next(plan, service_before(plan, rows, at), row) }
+  every at, row in rows { is_next(plan, service_before(plan, rows, at), row, at == 0) }
 }
 
-// The service before a year, the year's kind and whether the worker is fully vested decide all of
+// The service before a year, the year itself and whether the worker is fully vested decide all of
 // the rest of its row. `owns_its_due` says which of the two percentages it has.
-spec fn is_next(plan: Plan, before: Service, row: Row) -> Bool {
+spec fn is_next(plan: Plan, before: Service, row: Row, is_first: Bool) -> Bool {
   (kind, after, kept) = (row.year.kind, row.service, before.kept())
   is_erased = kind == :break_in_service
     and after.percent == 0
@@ -202,19 +236,26 @@ spec fn is_next(plan: Plan, before: Service, row: Row) -> Bool {
     and after.suspended
       == (if is_suspended { kept } else if is_erased or is_restored { 0 } else { before.suspended })
     and after.percent >= before.percent
-    and (after.percent == 100 or after.percent == plan.percent_for(after.kept()))
+    and (after.percent == 100
+      or after.percent == scheduled_percent(plan, before, row.year, is_first))
 }
 
-fn Service.advance(edit self, plan: Plan, kind: YearKind) -> Change? {
-  proved require @percent == 100 or @percent == plan.percent_for(@kept())
-  claim @owns_its_due(plan, old @percent == 100) and @percent >= old @percent
+// Counts the unerased years, and any that this one earns, under this year's schedule. Full vesting
+// or an earlier schedule may have given more, and the worker keeps that.
+fn Service.vest(edit self, plan: Plan, year: Year) {
+  unerased = @kept() + Int(year.kind == :service)
+  @percent = max(@percent, plan.percent_for(unerased, year.period.first))
+}
+
+fn Service.advance(edit self, rules: BreakRules, kind: YearKind) -> Change? {
+  claim @percent == old @percent
   claim @kept() + @erased
     == (old self).kept() + old @erased + (if kind == :service { 1 } else { 0 })
-  claim is_fair_step(plan.breaks, old self, kind, self)
+  claim is_fair_step(rules, old self, kind, self)
 
   match kind {
-    :service => return @earn_year(plan)
-    :break_in_service => return @take_break(plan.breaks)
+    :service => return @earn_year()
+    :break_in_service => return @take_break(rules)
     :neutral | :protected => @breaks_in_a_row = 0
     :open => {}
   }
@@ -222,12 +263,11 @@ fn Service.advance(edit self, plan: Plan, kind: YearKind) -> Change? {
   none
 }
 
-fn Service.earn_year(edit self, plan: Plan) -> Change? {
+fn Service.earn_year(edit self) -> Change? {
   restored = @suspended
   @counted += restored + 1
   @suspended = 0
   @breaks_in_a_row = 0
-  @percent = max(@percent, plan.percent_for(@counted))  // Full vesting may have given more.
   if restored > 0 { :restored(restored) } else { none }
 }
 
@@ -253,13 +293,13 @@ fn Service.take_break(edit self, rules: BreakRules) -> Change? {
 pub data FrozenShare { earned_before: Date, percent: Percent, frozen_on: Date }
 
 // The break that makes a run long enough freezes what was earned before the run, at all that the
-// worker owns on that day, unless no service could raise it.
+// worker owns on that day, unless no service could raise it under the schedule that they're on.
 pub spec fn share_frozen_at(plan: Plan, rows: [Row], at: Int) -> FrozenShare? {
   opaque
   row = rows.get(at) else return none
   (breaks, percent) = (row.service.breaks_in_a_row, row.service.percent)
   if row.year.kind != :break_in_service or plan.breaks.freeze_after != breaks { return none }
-  if not plan.can_raise(percent) or breaks > at { return none }
+  if not plan.can_raise(percent, schedule_day(rows, at)) or breaks > at { return none }
   FrozenShare {
     earned_before: rows[at + 1 - breaks].year.period.first,
     percent,
@@ -307,17 +347,19 @@ pub fn frozen_shares(plan: Plan, rows: [Row]) -> List<FrozenShare> {
   claim if never_falls(rows) { are_rising(result) }
 
   needed = plan.breaks.freeze_after else return []
-  var shares = List<FrozenShare>()
+  var shares = List<FrozenShare>(), day: Date? = none
   for at, row in rows {
+    invariant day == schedule_day(rows, at - 1)
     invariant every share in shares {
       any done in 0..at { share_frozen_at(plan, rows, done) == share }
     }
 
+    if sets_schedule(at, row.year) { day = row.year.period.first }
     if row.year.kind != :break_in_service or row.service.breaks_in_a_row != needed { continue }
 
     // There's nothing to freeze if the worker owns all that they can, or began with these breaks.
     first_break = at + 1 - needed
-    if not plan.can_raise(row.service.percent) or first_break == 0 { continue }
+    if not plan.can_raise(row.service.percent, day) or first_break == 0 { continue }
     shares.push(FrozenShare {
       earned_before: rows[first_break].year.period.first,
       percent: row.service.percent,

@@ -78,7 +78,7 @@ proof fn no_share_takes_back(
 spec fn is_statement(plan: Plan, known: History, day: Date, statement: Statement) -> Bool {
   vesting.is_replay(plan, known, day, statement.rows)
     and statement.service == vesting.latest_service(plan, statement.rows)
-    and statement.service.owns_its_due(plan, statement.full_vesting is not none)
+    and (statement.full_vesting is none or statement.service.percent == 100)
     and statement.participation.is_right(Facts { plan, known, rows: statement.rows }, day)
     and statement.has_right_shares(plan)
     and statement.owns_least_share()
@@ -287,8 +287,8 @@ proof fn leaving_has_no_untold_cost(
     )
   } else {
     plain = plan.without_full_vesting()
-    prove every row in told.rows { row.service.owns_its_due(plan, false) } by {
-      prove row.owns_its_due(plan, history, day)
+    prove every at in 0..told.rows.size { vesting.owns_its_due(plan, told.rows, at, false) } by {
+      prove not told.rows[at].is_fully_vested(plan, history, day)
     }
 
     vesting.unvested_rows_need_only_hours(

@@ -76,7 +76,7 @@ proof fn years_are_all_placed(plan: Plan, as_of: Date, rows: [Row]) {
 proof fn full_vesting_is_honored(plan: Plan, history: History, day: Date, statement: Statement) {
   require vesting.is_replay(plan, history, day, statement.rows), statement.has_right_shares(plan)
   require full_vestings.is_right(statement.full_vesting, plan, history, day)
-  require statement.service.owns_its_due(plan, statement.full_vesting is not none)
+  require statement.full_vesting is none or statement.service.percent == 100
   claim statement.honors_full_vesting()
 
   if statement.full_vesting is some(full) {

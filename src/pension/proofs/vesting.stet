@@ -40,15 +40,13 @@ pub proof fn rows_stand(
 
     end = rows[at].year.period.last
     full_vestings.it_goes_on_applying(plan, later_history, min(end, day), min(end, later_day))
-    prove rows[at].owns_its_due(plan, history, day),
-      later[at].owns_its_due(plan, later_history, later_day)
-    same_kind_gives_same_row(
+    same_year_gives_same_row(
       plan,
-      service_before(plan, rows, at),
-      rows[at],
-      later[at],
-      full_vestings.applies_by(plan, history, min(end, day)),
-      full_vestings.applies_by(plan, later_history, min(end, later_day)),
+      rows,
+      later,
+      at,
+      rows[at].is_fully_vested(plan, history, day),
+      later[at].is_fully_vested(plan, later_history, later_day),
     )
   }
 }
@@ -73,24 +71,28 @@ proof fn years_line_up(
   histories.earlier_employments_stand(later_history, day)
 }
 
-proof fn same_kind_gives_same_row(
+proof fn same_year_gives_same_row(
   plan: Plan,
-  before: Service,
-  row: Row,
-  other: Row,
+  rows: [Row],
+  others: [Row],
+  at: Int,
   is_vested: Bool,
   is_other_vested: Bool,
 ) {
-  require is_next(plan, before, row), is_next(plan, before, other)
-  require before.percent == 100 or before.percent == plan.percent_for(before.kept())
-  require row.service.owns_its_due(plan, is_vested),
-    other.service.owns_its_due(plan, is_other_vested)
-  require is_other_vested or not is_vested
-  claim if row.year.kind == other.year.kind and is_vested == is_other_vested {
-    row.service == other.service and row.change == other.change
-  }
+  require 0 <= at < min(rows.size, others.size)
 
-  claim if row.year.kind == :open or row.year.kind == other.year.kind {
+  spec (row, other) = (rows[at], others[at])
+
+  require follows_rules(plan, rows), follows_rules(plan, others)
+  require service_before(plan, rows, at) == service_before(plan, others, at)
+  require owns_its_due(plan, rows, at, is_vested), owns_its_due(plan, others, at, is_other_vested)
+  require is_other_vested or not is_vested
+
+  claim if row.year == other.year and is_vested == is_other_vested { row == other }
+
+  claim if row.year.period == other.year.period
+      and row.year.worked <= other.year.worked
+      and (row.year.kind != :service or other.year.kind == :service) {
     other.service.percent >= row.service.percent
   }
 }
@@ -293,7 +295,7 @@ pub proof fn absence_is_one_run(
   } by {
     if at > 0 {
       years.year_away_is_empty(plan, away, today, later_day, later[at - 1].year)
-      prove is_next(plan, later[at - 1].service, later[at])
+      prove is_next(plan, later[at - 1].service, later[at], false)
     }
   }
 }
@@ -364,7 +366,7 @@ pub proof fn same_years_give_same_rows(plan: Plan, rows: [Row], other: [Row], co
   require 0 <= count <= min(rows.size, other.size)
   require every at in 0..count { other[at].year == rows[at].year }
   require every at in 0..count {
-    rows[at].service.owns_its_due(plan, false) and other[at].service.owns_its_due(plan, false)
+    owns_its_due(plan, rows, at, false) and owns_its_due(plan, other, at, false)
   }
 
   decreases count
@@ -410,7 +412,12 @@ pub proof fn full_rows_take_nothing(plan: Plan, rows: [Row]) {
 
 pub proof fn same_schedule_gives_same_rules(plan: Plan, other: Plan, rows: [Row]) {
   require plans.differ_only_in_full_vesting(plan, other)
-  claim every count: Int { plan.percent_for(count) == other.percent_for(count) }
+  claim every count: Int {
+    every day: Date? {
+      plan.percent_for(count, day) == other.percent_for(count, day)
+    }
+  }
+
   claim follows_rules(plan, rows) == follows_rules(other, rows)
   claim every at in 0..rows.size {
     share_frozen_at(plan, rows, at) == share_frozen_at(other, rows, at)
@@ -436,8 +443,7 @@ pub proof fn full_vesting_changes_no_earlier_row(
     }
   } by {
     prove every earlier in 0..at + 1 {
-      rows[earlier].service.owns_its_due(plan, false)
-        and plain[earlier].service.owns_its_due(plan, false)
+      owns_its_due(plan, rows, earlier, false) and owns_its_due(plan, plain, earlier, false)
     } by {
       full_vestings.it_goes_on_applying(
         plan,
@@ -445,8 +451,8 @@ pub proof fn full_vesting_changes_no_earlier_row(
         min(rows[earlier].year.period.last, day),
         min(row.year.period.last, day),
       )
-      prove rows[earlier].owns_its_due(plan, history, day),
-        plain[earlier].owns_its_due(plain_plan, history, day)
+      prove not rows[earlier].is_fully_vested(plan, history, day),
+        not plain[earlier].is_fully_vested(plain_plan, history, day)
     }
 
     same_years_give_same_rows(plan, rows, plain, at + 1)
@@ -476,7 +482,7 @@ pub proof fn unvested_rows_need_only_hours(
   require day == as_of and count == rows.size
     or count > 0 and day == rows[count - 1].year.period.last and day <= as_of
   require away.ends_by(day), every date: Date { not full_vestings.applies_by(plain, away, date) }
-  require every at in 0..count { rows[at].service.owns_its_due(plan, false) }
+  require every at in 0..count { owns_its_due(plan, rows, at, false) }
   claim is_replay(plain, away, day, rows[..count])
 
   same_schedule_gives_same_rules(plan, plain, rows[..count])
@@ -490,7 +496,7 @@ pub proof fn unvested_rows_need_only_hours(
     years.full_vesting_changes_no_year(plan, plain, away, day, rows[at].year)
   }
 
-  prove every row in rows[..count] { row.owns_its_due(plain, away, day) }
+  prove every at in 0..count { owns_its_due(plain, rows[..count], at, false) }
 }
 
 pub proof fn same_hours_give_same_years(

@@ -1,0 +1,131 @@
+// The rules for a plan whose vesting schedule changes.
+import ./histories { Event, EventKind, History }
+import ./plans { FullVestingRules, Plan, Schedule, Step, VestingChange }
+import ./samples { amended_plan, ann, back_for_a_day, bob, day, on, twice_amended_plan }
+import ./statements { Statement }
+import ./vesting { FrozenShare, Service }
+
+fn told(events: [Event], as_of: Str, plan: Plan = amended_plan()) -> Statement {
+  statements.replay(plan, History.new(events), day(as_of))
+}
+
+fn percents(statement: Statement) -> List<Int> {
+  statement.rows.map(row => Int(row.service.percent))
+}
+
+fn step(years: Size, percent: plans.Percent) -> Step { Step { years, percent } }
+
+// The amended plan, with other steps before and after its change in 2007.
+fn changing(before: Schedule, after: Schedule) -> Plan {
+  vesting_changes = [VestingChange { from: day("2007-01-01"), vesting: after }]
+  Plan { ..amended_plan(), vesting: before, vesting_changes }
+}
+
+test "a worker moves on their first day of work after a change, and their forecast with them" {
+  events = ann() + [on("2007-01-31", :hours(160))]
+  before = told(events, "2007-01-30")
+  expect before.service.percent == 0 and before.absence.erased_on == day("2011-12-31")
+
+  after = told(events, "2007-01-31")
+  expect percents(after) == [0, 0, 0, 40]
+  expect after.absence.frozen_on == day("2011-12-31") and after.absence.erased_on is none
+}
+
+test "later years of service climb the new steps" {
+  events = ann() + [
+    on("2007-01-31", :hours(160)),
+    on("2007-12-31", :hours(1840)),
+    on("2008-12-31", :hours(2000)),
+  ]
+  expect percents(told(events, "2008-12-31")) == [0, 0, 0, 60, 80]
+}
+
+test "any work moves a worker with their suspended years, but no hours or a leave doesn't" {
+  (kind, percent) = each((EventKind.hours(0), 0), (:leave(960), 0), (:hours(0.01), 40))
+  statement = told(ann() + [on("2007-01-31", kind)], "2007-12-31")
+  expect statement.service.percent == percent
+  expect statement.service.suspended == if kind is :leave(_) { 0 } else { 3 }
+}
+
+test "a change does nothing for a worker who has left, or is only rehired" {
+  events = bob() + each(List<Event>(), [on("2007-12-03", :rehire)])
+  statement = told(events, "2008-06-30")
+  expect statement == told(events, "2008-06-30", Plan { ..amended_plan(), vesting_changes: [] })
+  expect statement.service.percent == 0 and statement.service.erased == 2
+}
+
+test "a move in the year of an erasure stops it, and raises what's frozen" {
+  statement = told(bob() + back_for_a_day(each("2007-12-03", "2007-12-31")), "2008-06-30")
+  expect statement.service == Service { suspended: 2, breaks_in_a_row: 5, percent: 20 }
+  expect statement.frozen
+    == [FrozenShare { earned_before: day("2003-01-01"), percent: 20, frozen_on: day("2007-12-31") }]
+}
+
+test "a move brings back no erased year, and raises no frozen share" {
+  events = bob()
+    + [on("2008-01-07", :rehire), on("2008-12-31", :hours(2000)), on("2009-12-31", :hours(2000))]
+  statement = told(events, "2009-12-31")
+  expect statement.service == Service { counted: 2, erased: 2, percent: 20 }
+  expect statement.percent_owned(day("2002-12-31")) == 0
+  expect statement.percent_owned(day("2003-01-01")) == 20
+}
+
+fn gus() -> List<Event> {
+  [
+    on("1970-01-01", :birth),
+    on("2005-01-03", :hire),
+    on("2005-12-31", :hours(2000)),
+    on("2005-12-31", :termination),
+  ] + back_for_a_day("2010-03-01")
+}
+
+test "a worker moves straight to the schedule that's in force" {
+  plan = twice_amended_plan([step(1, 50), step(2, 100)])
+  away = told(gus(), "2010-02-28", plan)
+  expect away.service.percent == 0 and away.absence.costly_on() == day("2010-12-31")
+
+  back = told(gus(), "2010-03-01", plan)
+  expect back.service.percent == 50 and back.absence.costly_on() is none
+}
+
+test "a schedule that a worker was never on gives them nothing" {
+  plan = twice_amended_plan([step(5, 100)])
+  events = ann() + [on("2010-03-01", :hours(8))]
+  expect told(events, "2010-03-01", plan).service.percent == 0
+}
+
+test "a schedule that gives less takes nothing away, and the old one gives no more" {
+  plan = changing(samples.graded_plan().vesting, [step(6, 100)])
+  events = ann() + [2007, 2008, 2009].map(year => on("{year}-12-31", :hours(2000)))
+  expect percents(told(events, "2009-12-31", plan)) == [0, 20, 40, 40, 40, 100]
+
+  // What they kept still stops an erasure, and is what a long absence freezes.
+  gone = told(ann() + [on("2007-01-31", :hours(8))], "2020-12-31", plan)
+  expect gone.service.erased == 0 and gone.frozen.map(share => share.percent) == [40]
+}
+
+test "a worker starts on the schedule of their first hire, which lowers no percentage" {
+  plan = changing([step(0, 50)], [step(0, 10), step(3, 100)])
+  (hired, percent) = each(("2006-12-31", 50), ("2007-01-01", 10))
+  events = [on("1970-01-01", :birth), on(hired, :hire)]
+  expect told(events, "2006-12-30", plan).service.percent == 10
+  expect told(events, "2007-06-30", plan).service.percent == percent
+}
+
+test "only a higher step of the worker's own schedule makes a freeze" {
+  (short, full) = ([step(2, 80)], [step(2, 80), step(4, 100)])
+  (before, after, stays, moves) = each((short[..], full[..], 0, 1), (full[..], short[..], 1, 0))
+  plan = changing(copy before, copy after)
+  expect told(bob(), "2007-12-31", plan).frozen.size == stays
+  expect told(bob() + back_for_a_day("2007-12-03"), "2007-12-31", plan).frozen.size == moves
+
+  // A move after the fifth break neither adds a share nor takes one away.
+  expect told(bob() + back_for_a_day("2008-01-01"), "2020-12-31", plan).frozen.size == stays
+}
+
+test "full vesting gives 100% before a move and after it" {
+  plan = Plan { ..amended_plan(), full_vesting: FullVestingRules { disability: true } }
+  (disabled_on, owned) = each(("2006-06-01", [0, 0, 100, 100]), ("2007-06-01", [0, 0, 0, 100]))
+  events = ann() + [on("2007-01-31", :hours(160)), on(disabled_on, :disability)]
+  expect percents(told(events, "2007-12-31", plan)) == owned
+}
