@@ -19,6 +19,7 @@ data Report {
   participation: ParticipationReport,
   service: Service,
   frozen: List<FrozenShare>,
+  schedule_from: Date?,
   full_vesting: FullVesting?,
   full_vesting_due: Date?,
   died_on: Date?,
@@ -38,6 +39,7 @@ pub fn as_json(worker: Str, plan: Plan, statement: Statement) -> Text {
     participation,
     service,
     frozen,
+    schedule_from,
     full_vesting,
     full_vesting_due,
     died_on,
@@ -61,6 +63,7 @@ pub fn as_json(worker: Str, plan: Plan, statement: Statement) -> Text {
     },
     service,
     frozen,
+    schedule_from,
     full_vesting,
     full_vesting_due,
     died_on,
@@ -73,7 +76,7 @@ pub fn as_text(worker: Str, plan: Plan, statement: Statement) -> Text {
   title = "{printf.replace_control_chars(worker)}, as of {statement.as_of}\n"
   if statement.rows.is_empty() { return title + "Not hired yet.\n\n" }
 
-  owned = ownership_lines(statement) + full_vesting_lines(statement)
+  owned = ownership_lines(statement) + schedule_lines(statement) + full_vesting_lines(statement)
   lines = match statement.died_on {
     none => entry_lines(plan, statement) + owned + absence_lines(statement)
     some(date) => entered_lines(statement) + owned + ["Died on {date}."]
@@ -166,6 +169,11 @@ fn ownership_lines(statement: Statement) -> List<Text> {
 
   rest = if since is some(date) { " earned since {date}" } else { "" }
   lines + ["Owns {statement.service.percent}% of the pension{rest}."]
+}
+
+fn schedule_lines(statement: Statement) -> List<Text> {
+  from = statement.schedule_from else return []
+  ["Vests under the schedule from {from}."]
 }
 
 fn full_vesting_lines(statement: Statement) -> List<Text> {

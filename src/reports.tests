@@ -2,7 +2,8 @@ import ./pension/histories { Event, EventKind, History }
 import ./pension/plans { BreakRules, EntryRules, Hours, Step }
 import ./pension/random_workers { Sample }
 import ./pension/samples {
-  cal, cal_rehired, day, eve, eve_plan, example_plan, full_plan, graded_plan, hal, jo, on, yearly,
+  amended_plan, ann, back_for_a_day, bob, cal, cal_rehired, day, eve, eve_plan, example_plan,
+  full_plan, graded_plan, hal, jo, on, yearly,
 }
 
 fn text_after(worker: Str, hours: [Hours]) -> Text {
@@ -248,4 +249,27 @@ test "before the retirement date, a worker is told when it is and what leaving c
     `"frozen":[],"full_vesting_due":"2023-03-15","absence":{"break_on":"2023-12-31","suspended_on":"2023-12-31","costly_if_leaving":"2027-12-31"},`
   )
   expect not line.contains(`"costly_on"`)
+}
+
+test "a later schedule follows the percentages" {
+  events = bob() + back_for_a_day("2007-12-03")
+  expect text_on("2008-06-30", amended_plan(), events).contains("""
+    Owns 20% of the pension earned before 2003-01-01, frozen on 2007-12-31.
+    Owns 20% of the pension earned since 2003-01-01.
+    Vests under the schedule from 2007-01-01.
+    With no more hours:
+    """)
+  expect json_on("2008-06-30", amended_plan(), events)
+    .contains(`}],"schedule_from":"2007-01-01","absence":`)
+
+  expect not text_on("2007-12-02", amended_plan(), events).contains("schedule")
+  expect not json_on("2007-12-02", amended_plan(), events).contains("schedule")
+}
+
+test "a later schedule comes before full vesting, and stays after a death" {
+  plan = Plan { ..amended_plan(), full_vesting: full_plan().full_vesting }
+  events = ann() + [on("2007-01-31", :hours(160)), on("2007-02-01", :death)]
+  (as_of, rest) = each(("2007-01-31", "will apply from 2035"), ("2030-12-31", "applies from 2007"))
+  expect text_on(as_of, plan, events)
+    .contains("% of the pension.\nVests under the schedule from 2007-01-01.\nFull vesting {rest}")
 }

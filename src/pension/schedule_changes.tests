@@ -25,9 +25,10 @@ test "a worker moves on their first day of work after a change, and their foreca
   events = ann() + [on("2007-01-31", :hours(160))]
   before = told(events, "2007-01-30")
   expect before.service.percent == 0 and before.absence.erased_on == day("2011-12-31")
+  expect before.schedule_from is none
 
   after = told(events, "2007-01-31")
-  expect percents(after) == [0, 0, 0, 40]
+  expect percents(after) == [0, 0, 0, 40] and after.schedule_from == day("2007-01-01")
   expect after.absence.frozen_on == day("2011-12-31") and after.absence.erased_on is none
 }
 
@@ -44,6 +45,7 @@ test "any work moves a worker with their suspended years, but no hours or a leav
   (kind, percent) = each((EventKind.hours(0), 0), (:leave(960), 0), (:hours(0.01), 40))
   statement = told(ann() + [on("2007-01-31", kind)], "2007-12-31")
   expect statement.service.percent == percent
+  expect statement.schedule_from == if percent == 0 { none } else { day("2007-01-01") }
   expect statement.service.suspended == if kind is :leave(_) { 0 } else { 3 }
 }
 
@@ -86,6 +88,7 @@ test "a worker moves straight to the schedule that's in force" {
 
   back = told(gus(), "2010-03-01", plan)
   expect back.service.percent == 50 and back.absence.costly_on() is none
+  expect back.schedule_from == day("2010-01-01")
 }
 
 test "a schedule that a worker was never on gives them nothing" {
@@ -110,6 +113,13 @@ test "a worker starts on the schedule of their first hire, which lowers no perce
   events = [on("1970-01-01", :birth), on(hired, :hire)]
   expect told(events, "2006-12-30", plan).service.percent == 10
   expect told(events, "2007-06-30", plan).service.percent == percent
+}
+
+test "a first hire needs no hours to put a worker on a later schedule" {
+  dee = [on("1970-01-01", :birth)]
+  expect told(dee + [on("2007-01-01", :hire)], "2007-01-01").schedule_from == day("2007-01-01")
+  expect told(dee + [on("2006-12-31", :hire)], "2007-01-01").schedule_from is none
+  expect told(dee + [on("2007-01-02", :hire)], "2007-01-01").schedule_from is none
 }
 
 test "only a higher step of the worker's own schedule makes a freeze" {

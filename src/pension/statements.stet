@@ -19,6 +19,7 @@ pub data Statement {
   participation: Participation,
   service: Service,
   frozen: List<FrozenShare>,
+  schedule_from: Date?,  // It's none on the plan's first schedule, and before the first hire.
   full_vesting: FullVesting?,
   full_vesting_due: Date?,  // The retirement date, until full vesting applies or employment ends.
   died_on: Date?,
@@ -216,6 +217,7 @@ pub fn replay(plan: Plan, history: History, as_of: Date) -> Statement {
     participation: member,
     service,
     frozen,
+    schedule_from: vesting.schedule_from(plan, rows),
     full_vesting,
     full_vesting_due,
     died_on,

@@ -83,6 +83,16 @@ pub fn replay(plan: Plan, classified: [Year], vested_from: Date? = none) -> List
 // one, since a change is from its first day.
 fn sets_schedule(at: Int, year: Year) -> Bool { at == 0 or year.worked > 0 }
 
+// Returns the day from which the schedule that the rows leave the worker on is in force, or none if
+// it's the plan's first.
+pub fn schedule_from(plan: Plan, rows: [Row]) -> Date? {
+  for at, row in reverse rows {
+    if sets_schedule(at, row.year) { return plan.change_on(row.year.period.first)?.from }
+  }
+
+  none
+}
+
 // The rows are all that a history gives through a day. Only one list of rows can be.
 pub spec fn is_replay(plan: Plan, history: History, as_of: Date, rows: [Row]) -> Bool {
   opaque
