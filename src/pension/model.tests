@@ -4,7 +4,7 @@ import time { Date }
 import ./absences { Forecast }
 import ./full_vestings { FullVesting }
 import ./participation { Entry }
-import ./plans { Plan, TotalHours }
+import ./plans { Plan, Schedule, TotalHours }
 import ./random_workers { Sample, WorkDay }
 import ./statements { Statement }
 import ./vesting { FrozenShare }
@@ -31,6 +31,9 @@ data Clerk {
   breaks: List<Date> = [],
   frozen: List<FrozenShare> = [],
   full_vesting: FullVesting? = none,
+  schedule: Schedule,
+  schedule_from: Date? = none,
+  owned_at_move: Int = 0,
 
   // For entry.
   hires: List<Tally> = [],
@@ -47,7 +50,24 @@ fn whole_years(since: Date, today: Date) -> Int {
 fn Clerk.new(sample: Sample, hired: Date) -> Clerk {
   var began = Date { year: hired.year, month: sample.plan.year_start_month, day: 1 }
   if began > hired { began.year -= 1 }
-  Clerk { plan: sample.plan, born: sample.born, first_hired: hired, year: Tally { began } }
+  plan = sample.plan
+  change = plan.vesting_changes.last_where(change => change.from <= hired)
+  Clerk {
+    plan,
+    born: sample.born,
+    first_hired: hired,
+    year: Tally { began },
+    schedule: change?.vesting else plan.vesting,
+    schedule_from: change?.from,
+  }
+}
+
+fn Clerk.move_schedule(edit self, today: Date) {
+  change = @plan.vesting_changes.last_where(change => change.from <= today) else return
+  if change.from == @schedule_from { return }
+  @owned_at_move = @percent()
+  @schedule = change.vesting
+  @schedule_from = change.from
 }
 
 fn Clerk.could_retire(self, today: Date) -> Bool {
@@ -69,7 +89,7 @@ fn Clerk.vest(edit self, day: WorkDay) {
 
 fn Clerk.percent(self) -> Int {
   if @full_vesting is not none { return 100 }
-  @plan.vesting.last_where(step => step.years <= @years)?.percent else 0
+  max(@owned_at_move, @schedule.last_where(step => step.years <= @years)?.percent else 0)
 }
 
 fn Clerk.is_served(self, tally: Tally) -> Bool { tally.worked >= @plan.hours.service_at_least }
@@ -131,6 +151,7 @@ fn Clerk.end_entry(edit self, today: Date) {
 }
 
 fn Clerk.take_hours(edit self, day: WorkDay) {
+  @move_schedule(day.date)
   needed = @plan.hours.service_at_least
   if @year.add(day, needed) {
     @years += 1
@@ -178,7 +199,7 @@ fn Clerk.take_break(edit self, day: WorkDay) {
   @run_of_breaks.push(@year.began)
   @is_suspended = rules.suspend
   @is_held_out = rules.suspend and @plan.entry.years > 0
-  most = @plan.vesting[@plan.vesting.size - 1].percent
+  most = @schedule[@schedule.size - 1].percent
   if rules.freeze_after == @run_of_breaks.size and @percent() < most {
     @frozen.push(FrozenShare {
       earned_before: @run_of_breaks[0],
@@ -265,6 +286,7 @@ fn Clerk.check(self, statement: Statement) {
   expect statement.service.suspended == if @is_suspended { @years } else { 0 }
   expect statement.service.erased == @erased
   expect statement.service.percent == @percent()
+  expect statement.schedule_from == @schedule_from
 
   // The clerk doesn't look ahead.
   member = statement.participation

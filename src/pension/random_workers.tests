@@ -3,7 +3,8 @@ import random
 import time { Date }
 import ./histories { Event, History }
 import ./plans {
-  BreakCount, BreakRules, EntryDates, EntryRules, FullVestingRules, Hours, Plan, Step, Thresholds,
+  BreakCount, BreakRules, EntryDates, EntryRules, FullVestingRules, Hours, Plan, Schedule, Step,
+  Thresholds, VestingChange,
 }
 
 pub data WorkDay {
@@ -38,7 +39,7 @@ const service_and_break_hours: List<(Hours, Hours)> = [
 
 pub fn Sample.new(seed: u64) -> Sample {
   var rng = random.new(seed), days = List<WorkDay>(), next = Date { year: 2001, month: 1, day: 1 }
-  plan = random_plan(edit rng)
+  var plan = random_plan(edit rng)
   born = random_day(edit rng, next, -12 * 16 - rng.below(48))
   while next.year < 2026 {
     last = max(next, random_end(edit rng, plan, next))
@@ -52,10 +53,13 @@ pub fn Sample.new(seed: u64) -> Sample {
   }
 
   choose_statements(edit rng, plan, edit days)
-  if rng.below(2) == 0 { return Sample { plan, born, days } }
+  if rng.below(2) > 0 {
+    add_misfortunes(edit rng, edit days)
+    plan.full_vesting = random_full_vesting(edit rng)
+  }
 
-  add_misfortunes(edit rng, edit days)
-  Sample { plan: Plan { ..plan, full_vesting: random_full_vesting(edit rng) }, born, days }
+  if rng.below(2) > 0 { plan = with_random_changes(edit rng, plan) }
+  Sample { plan, born, days }
 }
 
 fn pick<T: Copy>(edit rng: random.Rng, choices: [T]) -> T { choices[rng.below(choices.size)] }
@@ -164,6 +168,28 @@ fn random_plan(edit rng: random.Rng) -> Plan {
       Step { years: first_step + 4, percent: pick(edit rng, [100, 100, 100, 80]) },
     ],
   }
+}
+
+// The changes may come before the first hire, a year apart, and in the years of the last forecasts.
+fn with_random_changes(edit rng: random.Rng, plan: Plan) -> Plan {
+  odds = pick(edit rng, [2, 5, 12])
+  var vesting_changes = List<VestingChange>()
+  for year in 2000..2035 {
+    if rng.below(odds) > 0 { continue }
+    from = Date { year, month: plan.year_start_month, day: 1 }
+    vesting_changes.push(VestingChange { from, vesting: random_schedule(edit rng) })
+  }
+
+  Plan { ..plan, vesting_changes }
+}
+
+// It may give more or less than the one before, and may stop well short of 100%.
+fn random_schedule(edit rng: random.Rng) -> Schedule {
+  years = rng.below(12)
+  [
+    Step { years, percent: pick(edit rng, [0, 10, 30, 50]) },
+    Step { years: years + 1 + rng.below(4), percent: pick(edit rng, [50, 60, 100, 100]) },
+  ]
 }
 
 fn random_count(edit rng: random.Rng) -> BreakCount? { BreakCount.of(rng.below(6)) }

@@ -1,6 +1,7 @@
 // The rules for a plan whose vesting schedule changes.
 import ./histories { Event, EventKind, History }
 import ./plans { FullVestingRules, Plan, Schedule, Step, VestingChange }
+import ./random_workers { Sample }
 import ./samples { amended_plan, ann, back_for_a_day, bob, day, on, twice_amended_plan }
 import ./statements { Statement }
 import ./vesting { FrozenShare, Service }
@@ -138,4 +139,38 @@ test "full vesting gives 100% before a move and after it" {
   (disabled_on, owned) = each(("2006-06-01", [0, 0, 100, 100]), ("2007-06-01", [0, 0, 0, 100]))
   events = ann() + [on("2007-01-31", :hours(160)), on(disabled_on, :disability)]
   expect percents(told(events, "2007-12-31", plan)) == owned
+}
+
+test "once a worker is hired, a later schedule than theirs changes nothing" (seed: u64) {
+  sample = Sample.new(seed)
+  (plan, history, dates) = (sample.plan, sample.history(), sample.statement_dates())
+  if plan.vesting_changes.is_empty() { return }
+  for at in 0..dates.size by 3 {
+    statement = statements.replay(plan, history, dates[at])
+    if statement.rows.is_empty() { continue }
+
+    vesting_changes = plan.vesting_changes.filter(
+      change => statement.schedule_from is some(from) and change.from <= from
+    )
+    without_later = Plan { ..plan, vesting_changes }
+    expect statements.replay(without_later, history, dates[at]) == statement
+  }
+}
+
+test "a change earns no year of service, and alters no year that ended before it" (seed: u64) {
+  sample = Sample.new(seed)
+  (plan, history) = (sample.plan, sample.history())
+  as_of = sample.statement_dates().last() else return
+  amended = statements.replay(plan, history, as_of)
+  for at, change in plan.vesting_changes {
+    earlier = Plan { ..plan, vesting_changes: copy plan.vesting_changes[..at] }
+    plain = statements.replay(earlier, history, as_of)
+    expect amended.rows.map(row => row.year) == plain.rows.map(row => row.year)
+    expect amended.service.kept() + amended.service.erased
+      == plain.service.kept() + plain.service.erased
+    expect amended.rows.filter(row => row.year.period.last < change.from)
+      == plain.rows.filter(row => row.year.period.last < change.from)
+    expect amended.frozen.filter(share => share.frozen_on < change.from)
+      == plain.frozen.filter(share => share.frozen_on < change.from)
+  }
 }
