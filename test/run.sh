@@ -75,3 +75,20 @@ awk 'BEGIN {
 }' > disabilities.csv
 "$PROGRAM" plan.json disabilities.csv --as-of 9999-12-31 --json > out
 expect_lines 1 '"full_vesting":{"from":"9960-01-01","cause":"death"},"died_on":"9960-01-01"'
+
+# The schedule changes in every plan year. For the years of the worker who comes back every second
+# one, it gives 1% more each century.
+awk 'BEGIN {
+  printf "{\"breaks\":{\"freeze_after\":1},\"vesting\":[{\"years\":9000,\"percent\":100}],"
+  printf "\"vesting_changes\":["
+  for (year = 0; year <= 9999; year++) {
+    printf "%s{\"from\":\"%04d-01-01\",\"vesting\":", year ? "," : "", year
+    printf "[{\"years\":%d,\"percent\":%d},{\"years\":9000,\"percent\":100}]}\n", year / 2 + 1, year / 100
+  }
+  print "]}"
+}' > plan.json
+"$PROGRAM" plan.json shares.csv --as-of 9989-12-31 > out
+expect_lines 50 '^Owns 42% .* frozen on'
+expect_lines 1 '^Vests under the schedule from 9980-01-01.$'
+"$PROGRAM" plan.json payroll.csv --as-of 2024-12-31 --json > out
+expect_lines 2000 '"schedule_from":"2024-01-01"'
