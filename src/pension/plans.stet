@@ -158,7 +158,19 @@ pub fn Plan.least_percent(self) -> Percent {
     or any change in @vesting_changes { result == @percent_for(0, change.from) }
 
   var least = @percent_for(0)
-  for change in @vesting_changes { least = min(least, @percent_for(0, change.from)) }
+  for at, change in @vesting_changes {
+    invariant least <= @percent_for(0)
+    invariant every done in @vesting_changes[..at] { least <= @percent_for(0, done.from) }
+
+    least = min(least, @percent_for(0, change.from))
+  }
+
+  prove every day: Date { least <= @percent_for(0, day) } by {
+    if @change_on(day) is some(change) {
+      same_changes_give_same_steps(self, day, self, change.from)
+    }
+  }
+
   least
 }
 
@@ -176,4 +188,34 @@ pub proof fn more_service_never_owns_less(plan: Plan, day: Date?, fewer: Int, mo
 
 pub spec fn differ_only_in_full_vesting(plan: Plan, other: Plan) -> Bool {
   other == Plan { ..plan, full_vesting: other.full_vesting }
+}
+
+pub spec fn Plan.has_change_by(self, change: VestingChange, day: Date) -> Bool {
+  change.from <= day and @vesting_changes.has(change)
+}
+
+pub proof fn same_changes_give_same_steps(plan: Plan, day: Date, other: Plan, other_day: Date) {
+  require plan.vesting == other.vesting
+  require every change in plan.vesting_changes {
+    if change.from <= day { other.has_change_by(change, other_day) }
+  }
+
+  require every change in other.vesting_changes {
+    if change.from <= other_day { plan.has_change_by(change, day) }
+  }
+
+  claim plan.change_on(day)?.from == other.change_on(other_day)?.from
+  claim plan.schedule_on(day) == other.schedule_on(other_day)
+  claim every years: Int {
+    plan.percent_for(years, day) == other.percent_for(years, other_day)
+  }
+
+  changes_rise(plan)
+}
+
+proof fn changes_rise(plan: Plan) {
+  spec changes = plan.vesting_changes
+  claim every later in 0..changes.size {
+    every earlier in 0..later { changes[earlier].from < changes[later].from }
+  }
 }

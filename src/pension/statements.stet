@@ -227,6 +227,7 @@ pub fn replay(plan: Plan, history: History, as_of: Date) -> Statement {
 
   proof no_share_is_idle(plan, statement)
   proof no_pension_escapes(plan, statement)
+  proof schedules_are_followed(plan, history, day, statement)
   proof full_vesting_is_honored(plan, history, day, statement)
   statement
 }

@@ -133,6 +133,10 @@ pub spec fn Row.is_fully_vested(self, plan: Plan, history: History, as_of: Date)
 // or else the year of their first hire.
 pub spec fn schedule_day(rows: [Row], at: Int) -> Date? {
   decreases at + 1
+  claim (result is not none) == (0 <= at < rows.size)
+  claim if result is some(day) {
+    any moved in 0..at + 1 { rows[moved].year.period.first == day }
+  }
 
   year = rows.get(at)?.year else return none
   if at == 0 or year.worked > 0 { year.period.first } else { schedule_day(rows, at - 1) }

@@ -78,6 +78,7 @@ proof fn no_share_takes_back(
 spec fn is_statement(plan: Plan, known: History, day: Date, statement: Statement) -> Bool {
   vesting.is_replay(plan, known, day, statement.rows)
     and statement.service == vesting.latest_service(plan, statement.rows)
+    and (statement.full_vesting is not none) == full_vestings.applies_by(plan, known, day)
     and (statement.full_vesting is none or statement.service.percent == 100)
     and statement.participation.is_right(Facts { plan, known, rows: statement.rows }, day)
     and statement.has_right_shares(plan)
@@ -108,6 +109,10 @@ proof fn only_a_cost_is_a_loss(
 
   only_erasure_loses_service(plan, away, day, told, later_day, later)
   vesting.breaks_are_over(plan, away, later_day, later.rows)
+  if later.full_vesting is none {
+    vesting.absence_keeps_percent(plan, away, day, told.rows, later_day, later.rows)
+  }
+
   if keeps_service(told, later) {
     vesting.rows_stand(plan, away, day, told.rows, away, later_day, later.rows)
     only_freeze_changes_shares(plan, told, day, later)

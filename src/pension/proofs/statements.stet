@@ -85,3 +85,20 @@ proof fn full_vesting_is_honored(plan: Plan, history: History, day: Date, statem
     }
   }
 }
+
+proof fn schedules_are_followed(plan: Plan, history: History, day: Date, statement: Statement) {
+  spec rows = statement.rows
+
+  require vesting.is_replay(plan, history, day, rows)
+  require full_vestings.is_right(statement.full_vesting, plan, history, day)
+
+  claim statement.follows_schedules(plan)
+
+  prove every at in 0..rows.size {
+    rows[at].is_fully_vested(plan, history, day) or vesting.follows_schedule(plan, rows, at)
+  } by {
+    if not rows[at].is_fully_vested(plan, history, day) {
+      vesting.unvested_row_follows_schedule(plan, history, day, rows, at)
+    }
+  }
+}

@@ -246,6 +246,47 @@ pub proof fn absence_adds_no_service(
   only_erasure_changes_years(plan, rows, today, later, later.size)
 }
 
+// A worker who stays away stays on their schedule, so only full vesting changes their percentage.
+pub proof fn absence_keeps_percent(
+  plan: Plan,
+  away: History,
+  today: Date,
+  rows: [Row],
+  later_day: Date,
+  later: [Row],
+) {
+  require today <= later_day,
+    away.ends_by(today),
+    not full_vestings.applies_by(plan, away, later_day)
+  require is_replay(plan, away, today, rows), is_replay(plan, away, later_day, later)
+  claim latest_service(plan, later).percent == latest_service(plan, rows).percent
+
+  absence_earns_no_year(plan, away, today, rows, away, later_day, later)
+  rows_stand(plan, away, today, rows, away, later_day, later)
+  years_line_up(plan, away, today, rows, away, later_day, later)
+  prove rows.is_empty() == later.is_empty()
+  prove every at in 0..later.size {
+    owns_its_due(plan, later, at, false)
+      and later[at].year.worked == if at < rows.size { rows[at].year.worked } else { 0 }
+  } by {
+    full_vestings.it_goes_on_applying(
+      plan,
+      away,
+      min(later[at].year.period.last, later_day),
+      later_day,
+    )
+    years.year_away_is_empty(plan, away, today, later_day, later[at].year)
+    if at < rows.size { prove years.is_right(rows[at].year, plan, away, today) }
+  }
+
+  if rows.last() is some(row) {
+    full_vestings.it_goes_on_applying(plan, away, min(row.year.period.last, today), later_day)
+    prove owns_its_due(plan, rows, rows.size - 1, false)
+    prove later[rows.size - 1].service.percent == row.service.percent
+    prove every at in rows.size - 1..later.size { later[at].service.percent == row.service.percent }
+  }
+}
+
 pub spec fn erase_years_after(day: Date, rows: [Row]) -> Bool {
   any row in rows {
     row.year.period.last > day and row.change is some(:erased(lost)) and lost > 0
@@ -517,4 +558,56 @@ pub proof fn same_hours_give_same_years(
   } by {
     years.year_stands(plan, away, day, row.year, away, last_day, rows[at].year)
   }
+}
+
+pub proof fn unvested_row_follows_schedule(
+  plan: Plan,
+  history: History,
+  as_of: Date,
+  rows: [Row],
+  at: Int,
+) {
+  require is_replay(plan, history, as_of, rows), 0 <= at < rows.size
+  require not rows[at].is_fully_vested(plan, history, as_of)
+  decreases at
+  claim follows_schedule(plan, rows, at)
+
+  row = rows[at]
+  prove are_plan_years(plan, rows), follows_rules(plan, rows), owns_its_due(plan, rows, at, false)
+  prove years.is_right(row.year, plan, history, as_of)
+  if at > 0 {
+    full_vestings.it_goes_on_applying(
+      plan,
+      history,
+      min(rows[at - 1].year.period.last, as_of),
+      min(row.year.period.last, as_of),
+    )
+    unvested_row_follows_schedule(plan, history, as_of, rows, at - 1)
+  }
+
+  next_row_follows_schedule(plan, rows, at)
+}
+
+proof fn next_row_follows_schedule(plan: Plan, rows: [Row], at: Int) {
+  require 0 <= at < rows.size
+
+  spec (row, before) = (rows[at], service_before(plan, rows, at))
+
+  require are_plan_years(plan, rows), is_next(plan, before, row, at == 0)
+  require owns_its_due(plan, rows, at, false), row.year.kind != :service or row.year.worked > 0
+  require at == 0 or follows_schedule(plan, rows, at - 1)
+
+  claim follows_schedule(plan, rows, at)
+
+  first = row.year.period.first
+  if schedule_day(rows, at - 1) is some(day) {
+    prove rows[0].year.period.first <= day <= first
+    plans.more_service_never_owns_less(plan, day, 0, before.kept())
+    if plan.vesting_changes.all(change => not (day < change.from <= first)) {
+      plans.same_changes_give_same_steps(plan, day, plan, first)
+    }
+  }
+
+  plans.more_service_never_owns_less(plan, first, 0, before.kept())
+  plans.more_service_never_owns_less(plan, first, before.kept(), before.kept() + 1)
 }

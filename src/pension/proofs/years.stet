@@ -19,7 +19,7 @@ pub proof fn year_stands(
   require day <= later_day, histories.agree_through(day, history, later_history)
   require is_right(year, plan, history, day), is_right(later, plan, later_history, later_day)
   require later.number == year.number
-  claim later.period == year.period
+  claim later.period == year.period, later.worked >= year.worked
   claim if year.kind == :service { later.kind == :service }
   claim if year.period.last <= day { later == year } else { year.kind is :open | :service }
 
