@@ -50,6 +50,15 @@ pub fn replay(plan: Plan, history: History, as_of: Date) -> Statement {
   claim if succeeds and result.full_vesting is not none { result.service.percent == 100 }
   claim if succeeds { result.follows_schedules(plan) }
 
+  // The worker is on the schedule of their first hire or their latest work, as their last row is.
+  claim if succeeds {
+    vesting.is_schedule_from(result.schedule_from, plan, history, last_day)
+  }
+
+  claim if succeeds {
+    result.schedule_from == vesting.schedule_in(plan, result.rows, result.rows.size - 1)
+  }
+
   // Full vesting applies just from the first day that the plan gives, and until then it may be due.
   claim if succeeds {
     full_vestings.is_right(result.full_vesting, plan, history, last_day)
@@ -227,6 +236,7 @@ pub fn replay(plan: Plan, history: History, as_of: Date) -> Statement {
 
   proof no_share_is_idle(plan, statement)
   proof no_pension_escapes(plan, statement)
+  proof vesting.last_row_has_latest_schedule(plan, history, day, statement.rows)
   proof schedules_are_followed(plan, history, day, statement)
   proof full_vesting_is_honored(plan, history, day, statement)
   statement

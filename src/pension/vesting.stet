@@ -86,7 +86,11 @@ fn sets_schedule(at: Int, year: Year) -> Bool { at == 0 or year.worked > 0 }
 // Returns the day from which the schedule that the rows leave the worker on is in force, or none if
 // it's the plan's first.
 pub fn schedule_from(plan: Plan, rows: [Row]) -> Date? {
+  claim result == schedule_in(plan, rows, rows.size - 1)
+
   for at, row in reverse rows {
+    invariant schedule_day(rows, at - 1) == schedule_day(rows, rows.size - 1)
+
     if sets_schedule(at, row.year) { return plan.change_on(row.year.period.first)?.from }
   }
 
@@ -140,6 +144,30 @@ pub spec fn schedule_day(rows: [Row], at: Int) -> Date? {
 
   year = rows.get(at)?.year else return none
   if at == 0 or year.worked > 0 { year.period.first } else { schedule_day(rows, at - 1) }
+}
+
+// The day from which a row's schedule is in force, unless it's the plan's first.
+pub spec fn schedule_in(plan: Plan, rows: [Row], at: Int) -> Date? {
+  day = schedule_day(rows, at) else return none
+  plan.change_on(day)?.from
+}
+
+// A worker has reached the schedule of a day if, on that day or later, they were first hired or
+// worked more than 0 hours.
+pub spec fn has_reached(history: History, from: Date, as_of: Date) -> Bool {
+  (history.employments.first() is some(job) and from <= job.hired <= as_of)
+    or any work in history.worked { work.hours > 0 and from <= work.date <= as_of }
+}
+
+// It's the day of the latest change that the worker has reached, or none if they have reached none.
+pub spec fn is_schedule_from(found: Date?, plan: Plan, history: History, as_of: Date) -> Bool {
+  opaque
+  (if found is some(day) {
+    any change in plan.vesting_changes { change.from == day }
+  })
+    and every change in plan.vesting_changes {
+      (found is some(day) and change.from <= day) == has_reached(history, change.from, as_of)
+    }
 }
 
 // A row owns what the worker's schedule gives for all of their unerased years. It owns more only if

@@ -611,3 +611,61 @@ proof fn next_row_follows_schedule(plan: Plan, rows: [Row], at: Int) {
   plans.more_service_never_owns_less(plan, first, 0, before.kept())
   plans.more_service_never_owns_less(plan, first, before.kept(), before.kept() + 1)
 }
+
+// A row's schedule is that of a year that's the first or has work, and of no earlier such year.
+proof fn schedule_day_is_latest(plan: Plan, rows: [Row], at: Int) {
+  require are_plan_years(plan, rows), 0 <= at < rows.size
+  decreases at
+  claim any moved in 0..at + 1 {
+    schedule_day(rows, at) == rows[moved].year.period.first
+      and (moved == 0 or rows[moved].year.worked > 0)
+      and every later in moved + 1..at + 1 { rows[later].year.worked == 0 }
+  }
+
+  if at > 0 { schedule_day_is_latest(plan, rows, at - 1) }
+}
+
+proof fn reached_year_has_a_row(
+  plan: Plan,
+  history: History,
+  as_of: Date,
+  rows: [Row],
+  from: Date,
+) {
+  require is_replay(plan, history, as_of, rows), from.month == plan.year_start_month, from.day == 1
+  claim has_reached(history, from, as_of) == any at, row in rows {
+    (at == 0 or row.year.worked > 0) and from <= row.year.period.first
+  }
+
+  prove are_plan_years(plan, rows)
+  prove every row in rows {
+    if row.year.worked > 0 and from <= row.year.period.first { has_reached(history, from, as_of) }
+  } by {
+    years.work_has_a_record(row.year, plan, history, as_of)
+  }
+
+  if history.worked.first_where(work => work.hours > 0 and from <= work.date <= as_of)
+      is some(work) {
+    prove histories.is_employed_on(history.employments, work.date)
+    prove history.employments[0].hired <= work.date, rows.size > 0
+    at = calendar.year_of(work.date, plan.year_start_month) - rows[0].year.number
+    prove 0 <= at < rows.size
+    years.work_has_a_record(rows[at].year, plan, history, as_of)
+    prove rows[at].year.worked > 0, from <= rows[at].year.period.first
+  }
+}
+
+pub proof fn last_row_has_latest_schedule(plan: Plan, history: History, as_of: Date, rows: [Row]) {
+  require is_replay(plan, history, as_of, rows)
+  claim is_schedule_from(schedule_in(plan, rows, rows.size - 1), plan, history, as_of)
+
+  prove are_plan_years(plan, rows)
+
+  if rows.size > 0 { schedule_day_is_latest(plan, rows, rows.size - 1) }
+  prove every change in plan.vesting_changes {
+    has_reached(history, change.from, as_of)
+      == (schedule_day(rows, rows.size - 1) is some(day) and change.from <= day)
+  } by {
+    reached_year_has_a_row(plan, history, as_of, rows, change.from)
+  }
+}

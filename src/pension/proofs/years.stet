@@ -213,3 +213,19 @@ pub proof fn full_vesting_changes_no_year(
   require plans.differ_only_in_full_vesting(plan, other), is_right(year, plan, history, as_of)
   claim is_right(year, other, history, as_of)
 }
+
+pub proof fn work_has_a_record(year: Year, plan: Plan, history: History, as_of: Date) {
+  require is_right(year, plan, history, as_of)
+  claim (year.worked > 0) == any work in history.worked {
+    work.hours > 0
+      and work.date <= as_of
+      and year_of(work.date, plan.year_start_month) == year.number
+  }
+
+  hundredths_have_a_record(dated_through(as_of, history.worked), plan.year_start_month, year.number)
+}
+
+proof fn hundredths_have_a_record(records: [DatedHours], start_month: Month, number: Int) {
+  claim (hundredths_in(records, start_month, number) > 0)
+    == any work in records { work.hours > 0 and year_of(work.date, start_month) == number }
+}
