@@ -194,6 +194,30 @@ pub proof fn full_vesting_changes_no_earlier_year(plan: Plan, history: History, 
   }
 }
 
+// Two plans are the same, but for changes of schedule after `eve`. Those earn no year of service,
+// and alter no row of a year that ended before them.
+pub proof fn schedule_changes_alter_no_earlier_year(
+  plan: Plan,
+  other: Plan,
+  eve: Date,
+  history: History,
+  day: Date,
+) {
+  require plans.differ_only_in_changes(plan, other), plans.have_same_changes(eve, plan, other)
+  claim if replay(plan, history, day) returns told and replay(other, history, day) returns plain {
+    told.service.kept() + told.service.erased == plain.service.kept() + plain.service.erased
+      and told.rows.map(row => row.year) == plain.rows.map(row => row.year)
+      and every at, row in told.rows { row == plain.rows[at] or row.year.period.last > eve }
+  }
+
+  if replay(plan, history, day) returns told and replay(other, history, day) returns plain {
+    last_day = history.closing_day(day)
+    vesting.changes_alter_no_year(plan, other, history, last_day, told.rows, plain.rows)
+    vesting.changes_alter_no_earlier_row(plan, other, eve, history, last_day, told.rows, plain.rows)
+    same_years_earn_alike(plan.hours.service_at_least, told.rows, plain.rows)
+  }
+}
+
 // A worker who has no more events loses nothing for good before the costly date that they were
 // told, or ever, if they were told none. From that date on, they have lost something.
 pub proof fn costly_date_comes_true(plan: Plan, history: History, day: Date, later_day: Date) {

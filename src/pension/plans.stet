@@ -190,6 +190,21 @@ pub spec fn differ_only_in_full_vesting(plan: Plan, other: Plan) -> Bool {
   other == Plan { ..plan, full_vesting: other.full_vesting }
 }
 
+pub spec fn differ_only_in_changes(plan: Plan, other: Plan) -> Bool {
+  other.year_start_month == plan.year_start_month
+    and other == Plan { ..plan, vesting_changes: other.vesting_changes }
+}
+
+// Two plans have the same changes of schedule through a day, whatever comes after it.
+pub spec fn have_same_changes(day: Date, plan: Plan, other: Plan) -> Bool {
+  (every change in plan.vesting_changes {
+    if change.from <= day { other.vesting_changes.has(change) }
+  })
+    and every change in other.vesting_changes {
+      if change.from <= day { plan.vesting_changes.has(change) }
+    }
+}
+
 pub spec fn Plan.has_change_by(self, change: VestingChange, day: Date) -> Bool {
   change.from <= day and @vesting_changes.has(change)
 }

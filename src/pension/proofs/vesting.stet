@@ -669,3 +669,101 @@ pub proof fn last_row_has_latest_schedule(plan: Plan, history: History, as_of: D
     reached_year_has_a_row(plan, history, as_of, rows, change.from)
   }
 }
+
+pub proof fn changes_alter_no_year(
+  plan: Plan,
+  other: Plan,
+  history: History,
+  as_of: Date,
+  rows: [Row],
+  others: [Row],
+) {
+  require plans.differ_only_in_changes(plan, other)
+  require is_replay(plan, history, as_of, rows), is_replay(other, history, as_of, others)
+  claim rows.size == others.size, every at in 0..rows.size { rows[at].year == others[at].year }
+  claim rows.map(row => row.year) == others.map(row => row.year)
+
+  prove rows.size == others.size
+  prove every at in 0..rows.size { rows[at].year == others[at].year } by {
+    years.changes_alter_no_year(plan, other, history, as_of, rows[at].year)
+    prove years.is_right(others[at].year, other, history, as_of)
+  }
+}
+
+// Two plans have the same schedule in each of the first years that puts the worker on one.
+spec fn have_same_schedules(plan: Plan, other: Plan, rows: [Row], count: Int) -> Bool {
+  plans.differ_only_in_changes(plan, other) and every at, row in rows {
+    if at < count and (at == 0 or row.year.worked > 0) {
+      plans.have_same_changes(row.year.period.first, plan, other)
+    }
+  }
+}
+
+proof fn same_schedules_give_same_rows(
+  plan: Plan,
+  other: Plan,
+  history: History,
+  as_of: Date,
+  rows: [Row],
+  others: [Row],
+  count: Int,
+) {
+  require is_replay(plan, history, as_of, rows), is_replay(other, history, as_of, others)
+  require 0 <= count <= rows.size, have_same_schedules(plan, other, rows, count)
+  decreases count
+  claim rows.size == others.size, every at in 0..count { rows[at] == others[at] }
+
+  changes_alter_no_year(plan, other, history, as_of, rows, others)
+  if count > 0 {
+    at = count - 1
+    same_schedules_give_same_rows(plan, other, history, as_of, rows, others, at)
+    is_vested = rows[at].is_fully_vested(plan, history, as_of)
+    prove others[at].is_fully_vested(other, history, as_of) == is_vested
+    prove follows_rules(plan, rows), follows_rules(other, others)
+    prove owns_its_due(plan, rows, at, is_vested), owns_its_due(other, others, at, is_vested)
+    same_schedule_gives_same_row(plan, other, rows, others, at, is_vested)
+  }
+}
+
+proof fn same_schedule_gives_same_row(
+  plan: Plan,
+  other: Plan,
+  rows: [Row],
+  others: [Row],
+  at: Int,
+  is_vested: Bool,
+) {
+  require 0 <= at < min(rows.size, others.size), have_same_schedules(plan, other, rows, at + 1)
+  require rows[at].year == others[at].year, at == 0 or rows[at - 1] == others[at - 1]
+  require follows_rules(plan, rows), follows_rules(other, others)
+  require owns_its_due(plan, rows, at, is_vested), owns_its_due(other, others, at, is_vested)
+  claim rows[at] == others[at]
+
+  first = rows[at].year.period.first
+  if at == 0 or rows[at].year.worked > 0 {
+    plans.same_changes_give_same_steps(plan, first, other, first)
+    plans.more_service_never_owns_less(plan, first, 0, 1)
+  }
+
+  prove rows[at].service.percent == others[at].service.percent
+}
+
+pub proof fn changes_alter_no_earlier_row(
+  plan: Plan,
+  other: Plan,
+  eve: Date,
+  history: History,
+  as_of: Date,
+  rows: [Row],
+  others: [Row],
+) {
+  require plans.differ_only_in_changes(plan, other), plans.have_same_changes(eve, plan, other)
+  require is_replay(plan, history, as_of, rows), is_replay(other, history, as_of, others)
+  claim every at, row in rows {
+    if row.year.period.last <= eve { others.get(at) == row }
+  } by {
+    prove are_plan_years(plan, rows)
+    prove every earlier in 0..at + 1 { rows[earlier].year.period.first <= eve }
+    same_schedules_give_same_rows(plan, other, history, as_of, rows, others, at + 1)
+  }
+}

@@ -229,3 +229,14 @@ proof fn hundredths_have_a_record(records: [DatedHours], start_month: Month, num
   claim (hundredths_in(records, start_month, number) > 0)
     == any work in records { work.hours > 0 and year_of(work.date, start_month) == number }
 }
+
+pub proof fn changes_alter_no_year(
+  plan: Plan,
+  other: Plan,
+  history: History,
+  as_of: Date,
+  year: Year,
+) {
+  require plans.differ_only_in_changes(plan, other), is_right(year, plan, history, as_of)
+  claim is_right(year, other, history, as_of)
+}
