@@ -134,6 +134,21 @@ test "only a higher step of the worker's own schedule makes a freeze" {
   expect told(bob() + back_for_a_day("2008-01-01"), "2020-12-31", plan).frozen.size == stays
 }
 
+test "a move that stops an erasure keeps a held entry, and the share that was frozen of it" {
+  plan = Plan {
+    ..samples.graded_plan(),
+    breaks: plans.BreakRules { suspend: true, erase_after: 5, freeze_after: 3 },
+    vesting_changes: [VestingChange { from: day("2008-01-01"), vesting: [step(1, 50)] }],
+  }
+
+  held = samples.yearly([2000])
+    + [on("2001-12-31", :termination), on("2003-01-01", :rehire), on("2003-12-31", :hours(700))]
+  frozen = told(held, "2007-12-31", plan).frozen
+  expect frozen.map(share => (share.frozen_on, share.percent)) == [(day("2006-12-31"), 0)]
+  expect told(held, "2008-12-31", plan).frozen == []
+  expect told(held + [on("2008-06-02", :hours(8))], "2008-12-31", plan).frozen == frozen
+}
+
 test "full vesting gives 100% before a move and after it" {
   plan = Plan { ..amended_plan(), full_vesting: FullVestingRules { disability: true } }
   (disabled_on, owned) = each(("2006-06-01", [0, 0, 100, 100]), ("2007-06-01", [0, 0, 0, 100]))
@@ -170,7 +185,9 @@ test "a change earns no year of service, and alters no year that ended before it
       == plain.service.kept() + plain.service.erased
     expect amended.rows.filter(row => row.year.period.last < change.from)
       == plain.rows.filter(row => row.year.period.last < change.from)
-    expect amended.frozen.filter(share => share.frozen_on < change.from)
-      == plain.frozen.filter(share => share.frozen_on < change.from)
+
+    eve = change.from.plus_days(-1) else panic("it's on the calendar")
+    until_then = statements.replay(plan, history, eve)
+    expect until_then.rows.is_empty() or until_then == statements.replay(earlier, history, eve)
   }
 }
