@@ -6,7 +6,7 @@ import ./calendar
 import ./histories { History }
 import ./participation { Participation }
 import ./plans { Hours, Plan }
-import ./vesting { Row, Service }
+import ./vesting { FrozenShare, Row, Service }
 import ./years
 
 // Each date is the last day of a plan year. It's none if that wouldn't happen, or already has.
@@ -43,6 +43,32 @@ pub fn forecast(
 
   last_day = horizon(plan, as_of, service)
   rows = vesting.rows_through(plan, known, last_day)
+  found = first_dates(plan, as_of, member, rows, vesting.frozen_shares(plan, rows))
+  costly_on = found.costly_on() else return found
+  proof cost_comes_with_a_break(plan, known, last_day, rows, member, as_of, costly_on)
+  Forecast { ..found, to_avoid: last_chance(plan, known, as_of, rows, costly_on) }
+}
+
+// Finds the first break, suspension, erasure and freeze that the rows have after `as_of`.
+fn first_dates(
+  plan: Plan,
+  as_of: Date,
+  member: Participation,
+  rows: [Row],
+  shares: [FrozenShare],
+) -> Forecast {
+  proved require every share in shares {
+    any at in 0..rows.size { vesting.share_frozen_at(plan, rows, at) == share }
+  }
+
+  proved require every at in 0..rows.size {
+    if vesting.share_frozen_at(plan, rows, at) is some(share) { shares.has(share) }
+  }
+
+  claim result.to_avoid is none and result.costly_if_leaving is none
+  claim every day: Date {
+    is_by(result.costly_on(), day) == has_cost(plan, rows, member, as_of, day)
+  }
 
   var found = Forecast {}
   for at, row in rows {
@@ -68,7 +94,6 @@ pub fn forecast(
     }
   }
 
-  shares = vesting.frozen_shares(plan, rows)
   for at, share in shares {
     invariant every done in shares[..at] {
       if done.frozen_on > as_of and member.has_pension_in(plan, rows, done) {
@@ -96,13 +121,7 @@ pub fn forecast(
     is_by(found.costly_on(), day) == (is_by(found.erased_on, day) or is_by(found.frozen_on, day))
   }
 
-  prove every day: Date {
-    is_by(found.costly_on(), day) == has_cost(plan, rows, member, as_of, day)
-  }
-
-  costly_on = found.costly_on() else return found
-  proof cost_comes_with_a_break(plan, known, last_day, rows, member, as_of, costly_on)
-  Forecast { ..found, to_avoid: last_chance(plan, known, as_of, rows, costly_on) }
+  found
 }
 
 // The same, for a worker whose retirement date is still to come, and who could leave before it.

@@ -194,6 +194,26 @@ pub proof fn full_vesting_changes_no_earlier_year(plan: Plan, history: History, 
   }
 }
 
+// A worker who has been hired gets the same statement from a plan that has no later schedule than
+// the one that they're on.
+pub proof fn later_schedules_change_nothing(plan: Plan, other: Plan, history: History, day: Date) {
+  require plans.differ_only_in_changes(plan, other)
+  claim if replay(plan, history, day) returns told
+      and not told.rows.is_empty()
+      and other.vesting_changes == plan.changes_through(told.schedule_from)
+      and replay(other, history, day) returns plain {
+    told == plain
+  }
+
+  if replay(plan, history, day) returns told
+      and not told.rows.is_empty()
+      and other.vesting_changes == plan.changes_through(told.schedule_from) {
+    last_day = history.closing_day(day)
+    prove vesting.has_reached_changes(other, plan, history, last_day)
+    statements.unreached_changes_alter_nothing(plan, other, history, day)
+  }
+}
+
 // Two plans are the same, but for changes of schedule after `eve`. Those earn no year of service,
 // and alter no row of a year that ended before them.
 pub proof fn schedule_changes_alter_no_earlier_year(

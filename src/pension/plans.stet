@@ -195,6 +195,11 @@ pub spec fn differ_only_in_changes(plan: Plan, other: Plan) -> Bool {
     and other == Plan { ..plan, vesting_changes: other.vesting_changes }
 }
 
+// With no day, there are none.
+pub spec fn Plan.changes_through(self, day: Date?) -> [VestingChange] {
+  @vesting_changes.filter(change => day is some(last_day) and change.from <= last_day)
+}
+
 // Two plans have the same changes of schedule through a day, whatever comes after it.
 pub spec fn have_same_changes(day: Date, plan: Plan, other: Plan) -> Bool {
   (every change in plan.vesting_changes {

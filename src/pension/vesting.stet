@@ -349,6 +349,15 @@ pub spec fn share_frozen_at(plan: Plan, rows: [Row], at: Int) -> FrozenShare? {
   }
 }
 
+// The shares that the rows before one have frozen, in order.
+pub spec fn shares_before(plan: Plan, rows: [Row], at: Int) -> [FrozenShare] {
+  decreases at
+
+  if at <= 0 { return [] }
+  earlier = shares_before(plan, rows, at - 1)
+  if share_frozen_at(plan, rows, at - 1) is some(share) { earlier + [share] } else { earlier }
+}
+
 // Says whether the pension of one day was frozen before another.
 pub spec fn was_frozen(plan: Plan, rows: [Row], earned_on: Date, before: Date) -> Bool {
   any at in 0..rows.size {
@@ -387,11 +396,12 @@ pub fn frozen_shares(plan: Plan, rows: [Row]) -> List<FrozenShare> {
   }
 
   claim if never_falls(rows) { are_rising(result) }
+  claim result == shares_before(plan, rows, rows.size)
 
   needed = plan.breaks.freeze_after else return []
   var shares = List<FrozenShare>(), day: Date? = none
   for at, row in rows {
-    invariant day == schedule_day(rows, at - 1)
+    invariant day == schedule_day(rows, at - 1), shares == shares_before(plan, rows, at)
     invariant every share in shares {
       any done in 0..at { share_frozen_at(plan, rows, done) == share }
     }

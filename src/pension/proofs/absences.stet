@@ -393,3 +393,23 @@ proof fn same_years_cost_no_sooner(
 
   cost_has_a_row(plan, later, member, today, later_day)
 }
+
+// With no more hours, a worker reaches no more changes of schedule.
+pub proof fn unreached_changes_alter_no_forecast(
+  plan: Plan,
+  other: Plan,
+  known: History,
+  as_of: Date,
+  service: Service,
+  member: Participation,
+) {
+  require known.ends_by(as_of), vesting.has_reached_changes(other, plan, known, as_of)
+  claim if forecast(plan, known, as_of, service, member) returns found
+      and forecast(other, known, as_of, service, member) returns plain {
+    found == plain
+  }
+
+  if horizon(plan, as_of, service) returns last_day {
+    vesting.unreached_changes_alter_no_row(plan, other, known, last_day)
+  }
+}

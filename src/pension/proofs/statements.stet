@@ -102,3 +102,46 @@ proof fn schedules_are_followed(plan: Plan, history: History, day: Date, stateme
     }
   }
 }
+
+pub proof fn unreached_changes_alter_nothing(
+  plan: Plan,
+  other: Plan,
+  history: History,
+  as_of: Date,
+) {
+  spec day = history.closing_day(as_of)
+
+  require vesting.has_reached_changes(other, plan, history, day)
+
+  claim if replay(plan, history, as_of) returns told
+      and not told.rows.is_empty()
+      and replay(other, history, as_of) returns plain {
+    told == plain
+  }
+
+  if replay(plan, history, as_of) returns told
+      and not told.rows.is_empty()
+      and replay(other, history, as_of) returns plain {
+    known = history.through(day)
+    histories.view_ends_by_its_day(history, day)
+    histories.earlier_employments_stand(history, day)
+    vesting.unreached_changes_alter_no_row(plan, other, history, day)
+    prove told.rows == plain.rows, told.service == plain.service
+    prove told.participation == plain.participation
+    prove told.frozen == plain.frozen, told.schedule_from == plain.schedule_from
+    prove told.full_vesting == plain.full_vesting, told.full_vesting_due == plain.full_vesting_due
+    prove vesting.has_reached_changes(other, plan, known, day)
+    absences.unreached_changes_alter_no_forecast(
+      plan, other, known, day, told.service, told.participation,
+    )
+    absences.unreached_changes_alter_no_forecast(
+      plan.without_full_vesting(),
+      other.without_full_vesting(),
+      known,
+      day,
+      told.service,
+      told.participation,
+    )
+    prove told.absence == plain.absence
+  }
+}

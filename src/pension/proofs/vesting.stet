@@ -767,3 +767,59 @@ pub proof fn changes_alter_no_earlier_row(
     same_schedules_give_same_rows(plan, other, history, as_of, rows, others, at + 1)
   }
 }
+
+proof fn same_schedules_give_same_shares(plan: Plan, other: Plan, rows: [Row], count: Int) {
+  require have_same_schedules(plan, other, rows, rows.size), are_plan_years(plan, rows)
+  require 0 <= count <= rows.size
+  decreases count
+  claim shares_before(plan, rows, count) == shares_before(other, rows, count)
+  claim schedule_in(plan, rows, count - 1) == schedule_in(other, rows, count - 1)
+
+  if schedule_day(rows, count - 1) is some(day) {
+    same_schedules_give_same_shares(plan, other, rows, count - 1)
+    schedule_day_is_latest(plan, rows, count - 1)
+    plans.same_changes_give_same_steps(plan, day, other, day)
+    prove share_frozen_at(plan, rows, count - 1) == share_frozen_at(other, rows, count - 1)
+  }
+}
+
+// `other` is `plan` without some changes that the worker hasn't reached.
+pub spec fn has_reached_changes(other: Plan, plan: Plan, history: History, as_of: Date) -> Bool {
+  plans.differ_only_in_changes(plan, other)
+    and (every change in other.vesting_changes { plan.vesting_changes.has(change) })
+    and every change in plan.vesting_changes {
+      if has_reached(history, change.from, as_of) { other.vesting_changes.has(change) }
+    }
+}
+
+pub proof fn unreached_changes_alter_no_row(
+  plan: Plan,
+  other: Plan,
+  history: History,
+  as_of: Date,
+) {
+  require has_reached_changes(other, plan, history, as_of)
+  claim if rows_through(plan, history, as_of) returns rows
+      and rows_through(other, history, as_of) returns others {
+    rows == others
+      and shares_before(plan, rows, rows.size) == shares_before(other, rows, rows.size)
+      and schedule_from(plan, rows) == schedule_from(other, others)
+  }
+
+  if rows_through(plan, history, as_of) returns rows
+      and rows_through(other, history, as_of) returns others {
+    prove every change in plan.vesting_changes {
+      every at, row in rows {
+        if (at == 0 or row.year.worked > 0) and change.from <= row.year.period.first {
+          other.vesting_changes.has(change)
+        }
+      }
+    } by {
+      reached_year_has_a_row(plan, history, as_of, rows, change.from)
+    }
+
+    same_schedules_give_same_rows(plan, other, history, as_of, rows, others, rows.size)
+    same_schedules_give_same_shares(plan, other, rows, rows.size)
+    prove rows == others
+  }
+}
