@@ -159,7 +159,16 @@ fn careers(plan: Plan, rows: [Row]) -> List<Career> {
   claim result.last() is some(latest) and latest.through is none
 
   var found = List<Career>(), after: Date? = none
-  for row in rows {
+  for at, row in rows {
+    invariant every career in found { career.is_right(plan, rows) }
+    invariant if after is some(day) {
+      any done in rows[..at] { erases(plan, done) and done.year.period.last == day }
+    }
+
+    invariant every done in rows[..at] {
+      if erases(plan, done) { after is some(day) and done.year.period.last <= day }
+    }
+
     if plan.entry.needs_service() and row.change is some(:erased(_)) {
       found.push(Career { after, through: row.year.period.last })
       after = row.year.period.last

@@ -234,6 +234,7 @@ pub fn replay(plan: Plan, history: History, as_of: Date) -> Statement {
     rows,
   }
 
+  proof first_share_is_least(statement)
   proof no_share_is_idle(plan, statement)
   proof no_pension_escapes(plan, statement)
   proof vesting.last_row_has_latest_schedule(plan, history, day, statement.rows)

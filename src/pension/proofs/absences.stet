@@ -202,6 +202,22 @@ proof fn same_past_has_same_cost(
   claim has_cost(plan, rows, member, today, day) == has_cost(plan, later, member, today, day)
 
   vesting.past_freezes_stand(plan, rows, day, later)
+
+  prove every at in 0..rows.size {
+    if vesting.share_frozen_at(plan, rows, at) is some(share) {
+      vesting.share_frozen_at(plan, later, at) == share
+    }
+  } by {
+    vesting.frozen_shares_stand(plan, rows, day, later, at)
+  }
+
+  prove every at in 0..later.size {
+    if vesting.share_frozen_at(plan, later, at) is some(share) and share.frozen_on <= day {
+      at < rows.size and vesting.share_frozen_at(plan, rows, at) == share
+    }
+  } by {
+    vesting.frozen_shares_stand(plan, rows, day, later, at)
+  }
 }
 
 pub proof fn last_chance_comes_true(
@@ -412,4 +428,29 @@ pub proof fn unreached_changes_alter_no_forecast(
   if horizon(plan, as_of, service) returns last_day {
     vesting.unreached_changes_alter_no_row(plan, other, known, last_day)
   }
+}
+
+pub proof fn unreached_changes_alter_no_cost_of_leaving(
+  plan: Plan,
+  other: Plan,
+  known: History,
+  as_of: Date,
+  service: Service,
+  member: Participation,
+) {
+  require known.ends_by(as_of), vesting.has_reached_changes(other, plan, known, as_of)
+  claim if forecast_before_retirement(plan, known, as_of, service, member) returns found
+      and forecast_before_retirement(other, known, as_of, service, member) returns plain {
+    found == plain
+  }
+
+  unreached_changes_alter_no_forecast(plan, other, known, as_of, service, member)
+  unreached_changes_alter_no_forecast(
+    plan.without_full_vesting(),
+    other.without_full_vesting(),
+    known,
+    as_of,
+    service,
+    member,
+  )
 }

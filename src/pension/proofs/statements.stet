@@ -134,14 +134,16 @@ pub proof fn unreached_changes_alter_nothing(
     absences.unreached_changes_alter_no_forecast(
       plan, other, known, day, told.service, told.participation,
     )
-    absences.unreached_changes_alter_no_forecast(
-      plan.without_full_vesting(),
-      other.without_full_vesting(),
-      known,
-      day,
-      told.service,
-      told.participation,
+    absences.unreached_changes_alter_no_cost_of_leaving(
+      plan, other, known, day, told.service, told.participation,
     )
     prove told.absence == plain.absence
   }
+}
+
+// Saying so here spares `replay` a long search.
+proof fn first_share_is_least(statement: Statement) {
+  require vesting.are_rising(statement.frozen)
+  require every share in statement.frozen { share.percent <= statement.service.percent }
+  claim statement.owns_least_share()
 }

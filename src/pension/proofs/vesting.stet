@@ -117,6 +117,14 @@ pub proof fn past_freezes_stand(plan: Plan, rows: [Row], day: Date, later: [Row]
       }
     }
   }
+
+  prove every at in 0..later.size {
+    share = share_frozen_at(plan, later, at)
+    share_frozen_at(plan, rows, at)
+      == if share is some(frozen) and frozen.frozen_on <= day { share } else { none }
+  } by {
+    frozen_shares_stand(plan, rows, day, later, at)
+  }
 }
 
 // Only a break erases, and only a year that's over is a break.
