@@ -90,7 +90,8 @@
   no more hours will be worked.
 - Leaves that begin in one year may prevent its break together. Any that the year can spare go to
   the next, the latest first. No leave is carried further than that.
-- A held entry counts as time in the plan that can be frozen, until an erasure drops it.
+- A held entry counts as time in the plan that can be frozen, until an erasure drops it. So a move that
+  stops the erasure also keeps any share that was frozen of that entry.
 - Without `freeze_after`, one percentage covers all of a pension, even from before an erasure.
 - Events after the as-of date change no answer, but are still checked against the others.
 - Spaces around a worker's name, and how its accents are encoded, don't matter. Its case does.

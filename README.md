@@ -1,9 +1,10 @@
 # Pension Breaks in Service
 
 A library that replays a worker's hires, hours, leaves and rehires under a pension plan. It
-classifies each year, suspends, restores or erases earlier service, and vests a worker in full at
-retirement age, disability or death. It returns entry dates, owned percentages, the date on which
-another absence would become costly, and the hours that would avoid that. A small command drives it.
+classifies each year, suspends, restores or erases earlier service, follows changes of the vesting
+schedule, and vests a worker in full at retirement age, disability or death. It returns entry dates,
+owned percentages, the date on which another absence would become costly, and the hours that would
+avoid that. A small command drives it.
 
 ## The command
 
@@ -20,6 +21,7 @@ A plan is JSON, as in [example/plan.json](example/plan.json). Only `vesting` is 
 | Setting | Default | Meaning |
 |-|-|-|
 | `vesting` | | Steps, each with the `years` of service that own a whole `percent` |
+| `vesting_changes` | none | Later schedules, each with its own `vesting` and a `from`. That's the first day of a plan year, and later than the one before |
 | `year_start_month` | 1 | The month in which a plan year begins |
 | `hours.service_at_least` | 1000 | Working this much earns a year of service |
 | `hours.break_at_most` | 500 | A year with no more than this is a break |
@@ -43,6 +45,12 @@ The costly date is the day of the loss, and not a date to be back by. So it come
 the worker has to exceed, and the first day for working them: a line in the text, and
 `absence.to_avoid` in the JSON and the library. They allow for the work and the leave that the costly
 year already has. They may be 0, and are given even if too few days are left or a rehire is needed.
+
+A worker starts on the schedule in force at their very first hire. On any later day with more than 0
+hours worked, they move to the one then in force, and all of their unerased years count under its
+steps. If those give less than the worker already owns, they keep what they own until the steps give
+more. The forecast keeps them on the schedule that they have. A worker on a later schedule gets its
+date in a line of the text, and as `schedule_from` in the JSON and the library.
 
 From the day that full vesting applies, the worker owns all of the pension that isn't frozen yet, and
 nothing more is erased or frozen. The statement gives that day and its cause as `full_vesting`. Until
@@ -79,7 +87,8 @@ It's in src/pension/, and uses no files and no clock. Check a worker's events wi
 and pass the result to `statements.replay(plan, history, as_of)`.
 [example/demo.stet](example/demo.stet) is a whole program that does so. Before you promise an entry
 to a worker, ask the statement's `breaks_could_delay`. If you encode a `Statement` as JSON yourself,
-its entries don't have that warning.
+its entries don't have that warning. A plan's `percent_for` and `can_raise` answer for its first
+schedule, unless you also pass a date, such as a statement's `schedule_from`.
 
 ## What's proved, and what's tested
 **Proved of every `History`.** It has all of the events that it was given and no others, so leave
@@ -88,8 +97,11 @@ Nothing comes after a death, and no employment outlasts it.
 
 **Proved of every statement that the library returns** (statements.stet). After a death, read the day
 of the death for the as-of date.
-- The owned percentage is 100 from the year in which full vesting applies. Until then it's what the
-  schedule gives for the years that haven't been erased. It never falls from one year to a later one.
+- `schedule_from` is the date of the latest change on or before the first hire or a day with more than
+  0 hours worked. With no such change, there's none.
+- The owned percentage is 100 from the year in which full vesting applies. Until then, each year's is
+  what the schedule that the worker was then on gives for the years that haven't been erased. One who
+  has moved to it keeps the year before's if that's more. It never falls from one year to a later one.
 - Full vesting has just the day and the cause that the plan gives. Nothing is erased or frozen on that
   day or after, and the worker owns all of the pension that no earlier share covers. Until then it's
   due on the retirement date, just if the worker has one and their employment hasn't ended.
@@ -102,9 +114,9 @@ of the death for the as-of date.
   nothing, and the breaks in a row have reached both the plan's number and the worker's years. A year
   of service restores all that were suspended.
 - A long enough run of breaks freezes the pension from before it, at all that the worker then owned.
-  It does so just if they had a day in the plan that wasn't frozen yet, and more service could have
-  raised their percentage. `percent_owned` gives the least share that covers a day, or else the
-  owned percentage.
+  It does so just if they had a day in the plan that wasn't frozen yet, and the schedule that they
+  were on has a step above their percentage. `percent_owned` gives the least share that covers a day,
+  or else the owned percentage.
 - The entries have just the first days, last days and statuses that
   [the rules of entry](src/pension/entry_rules.stet) give. Nobody has entered on a day when they
   weren't employed.
@@ -121,6 +133,10 @@ of the death for the as-of date.
   new frozen share. Once the worker has died, it differs only in its as-of date.
 - Compared with the same plan without it, full vesting changes no year's hours or kind, earns no year
   of service, and changes no row of a year that ended before it applied.
+- Once a worker is hired, their whole statement, with its forecast, is the same under a plan that
+  leaves out every later schedule than the one they're on.
+- Compared with the same plan without it, a change of schedule alters no year's hours or kind, earns
+  no year of service, and changes no row of a year that ended before it.
 - A worker who has no more events, not even a termination, loses nothing for good before the costly
   date, or ever if there's none. Their unerased years toward vesting and entry, their entries' dates,
   their frozen shares and their percentages all stay the same, except that full vesting raises what
@@ -143,7 +159,8 @@ examples, and most also on generated careers, against a model that goes a day at
 - A worker who leaves on the as-of date itself is as safe as one who leaves later.
 - A worker who exceeds the hours of `to_avoid` keeps the dates of their upcoming and held entries, and
   has no new frozen share at all unless they were rehired before its first day.
-- Reading the files, and printing, including that the text and the JSON warn about the same entries.
+- Reading the files, refusing a bad plan, and printing, including that the text and the JSON warn
+  about the same entries.
 
 **Checked at run time.** Ranges and contradictory events are checked as they're read, and indexes and
 arithmetic as they run.
