@@ -208,8 +208,6 @@ pub proof fn later_schedules_change_nothing(plan: Plan, other: Plan, history: Hi
   if replay(plan, history, day) returns told
       and not told.rows.is_empty()
       and other.vesting_changes == plan.changes_through(told.schedule_from) {
-    last_day = history.closing_day(day)
-    prove vesting.has_reached_changes(other, plan, history, last_day)
     statements.unreached_changes_alter_nothing(plan, other, history, day)
   }
 }

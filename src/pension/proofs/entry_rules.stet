@@ -469,10 +469,7 @@ proof fn leaving_admits_alike(facts: Facts, today: Date, later: Facts, after: Da
     rows_count_alike(facts.rows, later.rows, hired, after, day)
     prove later.years_served(hired, after, day) == facts.years_served(hired, after, day)
     if after is some(erased_on) and erased_on > today {
-      prove any job in facts.known.employments { job.hired == hired }
       prove every row in facts.rows { not is_later_year(row, hired, after, day) }
     }
   }
-
-  if (after else today) <= today { first_hire_stands(facts, today, later, after) }
 }

@@ -78,12 +78,6 @@ proof fn full_vesting_is_honored(plan: Plan, history: History, day: Date, statem
   require full_vestings.is_right(statement.full_vesting, plan, history, day)
   require statement.full_vesting is none or statement.service.percent == 100
   claim statement.honors_full_vesting()
-
-  if statement.full_vesting is some(full) {
-    prove every row in statement.rows {
-      if row.year.period.last >= full.from { row.service.percent == 100 }
-    }
-  }
 }
 
 proof fn schedules_are_followed(plan: Plan, history: History, day: Date, statement: Statement) {
@@ -123,14 +117,12 @@ pub proof fn unreached_changes_alter_nothing(
       and not told.rows.is_empty()
       and replay(other, history, as_of) returns plain {
     known = history.through(day)
-    histories.view_ends_by_its_day(history, day)
     histories.earlier_employments_stand(history, day)
     vesting.unreached_changes_alter_no_row(plan, other, history, day)
     prove told.rows == plain.rows, told.service == plain.service
     prove told.participation == plain.participation
     prove told.frozen == plain.frozen, told.schedule_from == plain.schedule_from
     prove told.full_vesting == plain.full_vesting, told.full_vesting_due == plain.full_vesting_due
-    prove vesting.has_reached_changes(other, plan, known, day)
     absences.unreached_changes_alter_no_forecast(
       plan, other, known, day, told.service, told.participation,
     )

@@ -31,12 +31,8 @@ pub proof fn rows_stand(
 
   years_line_up(plan, history, day, rows, later_history, later_day, later)
   full_vestings.later_events_change_no_cause(plan, history, day, later_history)
-  prove follows_rules(plan, rows), follows_rules(plan, later)
   prove every at in 0..rows.size { is_continued(rows[at], day, later[at]) } by {
     years.year_stands(plan, history, day, rows[at].year, later_history, later_day, later[at].year)
-    prove if at > 0 {
-      rows[at - 1].year.period.last <= day and is_continued(rows[at - 1], day, later[at - 1])
-    }
 
     end = rows[at].year.period.last
     full_vestings.it_goes_on_applying(plan, later_history, min(end, day), min(end, later_day))
@@ -288,7 +284,6 @@ pub proof fn absence_keeps_percent(
   }
 
   if rows.last() is some(row) {
-    full_vestings.it_goes_on_applying(plan, away, min(row.year.period.last, today), later_day)
     prove owns_its_due(plan, rows, rows.size - 1, false)
     prove later[rows.size - 1].service.percent == row.service.percent
     prove every at in rows.size - 1..later.size { later[at].service.percent == row.service.percent }
@@ -541,7 +536,6 @@ pub proof fn unvested_rows_need_only_hours(
   prove follows_rules(plan, rows[..count])
   prove every at in 0..count { years.is_right(rows[at].year, plain, away, day) } by {
     prove years.is_right(rows[at].year, plan, history, as_of)
-    prove years.is_right(rows[at].year, plan, away, day)
     years.full_vesting_changes_no_year(plan, plain, away, day, rows[at].year)
   }
 
@@ -581,15 +575,8 @@ pub proof fn unvested_row_follows_schedule(
   claim follows_schedule(plan, rows, at)
 
   row = rows[at]
-  prove are_plan_years(plan, rows), follows_rules(plan, rows), owns_its_due(plan, rows, at, false)
   prove years.is_right(row.year, plan, history, as_of)
   if at > 0 {
-    full_vestings.it_goes_on_applying(
-      plan,
-      history,
-      min(rows[at - 1].year.period.last, as_of),
-      min(row.year.period.last, as_of),
-    )
     unvested_row_follows_schedule(plan, history, as_of, rows, at - 1)
   }
 
@@ -609,8 +596,6 @@ proof fn next_row_follows_schedule(plan: Plan, rows: [Row], at: Int) {
 
   first = row.year.period.first
   if schedule_day(rows, at - 1) is some(day) {
-    prove rows[0].year.period.first <= day <= first
-    plans.more_service_never_owns_less(plan, day, 0, before.kept())
     if plan.vesting_changes.all(change => not (day < change.from <= first)) {
       plans.same_changes_give_same_steps(plan, day, plan, first)
     }
@@ -654,20 +639,14 @@ proof fn reached_year_has_a_row(
 
   if history.worked.first_where(work => work.hours > 0 and from <= work.date <= as_of)
       is some(work) {
-    prove histories.is_employed_on(history.employments, work.date)
-    prove history.employments[0].hired <= work.date, rows.size > 0
     at = calendar.year_of(work.date, plan.year_start_month) - rows[0].year.number
-    prove 0 <= at < rows.size
     years.work_has_a_record(rows[at].year, plan, history, as_of)
-    prove rows[at].year.worked > 0, from <= rows[at].year.period.first
   }
 }
 
 pub proof fn last_row_has_latest_schedule(plan: Plan, history: History, as_of: Date, rows: [Row]) {
   require is_replay(plan, history, as_of, rows)
   claim is_schedule_from(schedule_in(plan, rows, rows.size - 1), plan, history, as_of)
-
-  prove are_plan_years(plan, rows)
 
   if rows.size > 0 { schedule_day_is_latest(plan, rows, rows.size - 1) }
   prove every change in plan.vesting_changes {
@@ -691,7 +670,6 @@ pub proof fn changes_alter_no_year(
   claim rows.size == others.size, every at in 0..rows.size { rows[at].year == others[at].year }
   claim rows.map(row => row.year) == others.map(row => row.year)
 
-  prove rows.size == others.size
   prove every at in 0..rows.size { rows[at].year == others[at].year } by {
     years.changes_alter_no_year(plan, other, history, as_of, rows[at].year)
     prove years.is_right(others[at].year, other, history, as_of)
@@ -727,8 +705,6 @@ proof fn same_schedules_give_same_rows(
     same_schedules_give_same_rows(plan, other, history, as_of, rows, others, at)
     is_vested = rows[at].is_fully_vested(plan, history, as_of)
     prove others[at].is_fully_vested(other, history, as_of) == is_vested
-    prove follows_rules(plan, rows), follows_rules(other, others)
-    prove owns_its_due(plan, rows, at, is_vested), owns_its_due(other, others, at, is_vested)
     same_schedule_gives_same_row(plan, other, rows, others, at, is_vested)
   }
 }
@@ -750,10 +726,7 @@ proof fn same_schedule_gives_same_row(
   first = rows[at].year.period.first
   if at == 0 or rows[at].year.worked > 0 {
     plans.same_changes_give_same_steps(plan, first, other, first)
-    plans.more_service_never_owns_less(plan, first, 0, 1)
   }
-
-  prove rows[at].service.percent == others[at].service.percent
 }
 
 pub proof fn changes_alter_no_earlier_row(
@@ -771,7 +744,6 @@ pub proof fn changes_alter_no_earlier_row(
     if row.year.period.last <= eve { others.get(at) == row }
   } by {
     prove are_plan_years(plan, rows)
-    prove every earlier in 0..at + 1 { rows[earlier].year.period.first <= eve }
     same_schedules_give_same_rows(plan, other, history, as_of, rows, others, at + 1)
   }
 }
@@ -828,6 +800,5 @@ pub proof fn unreached_changes_alter_no_row(
 
     same_schedules_give_same_rows(plan, other, history, as_of, rows, others, rows.size)
     same_schedules_give_same_shares(plan, other, rows, rows.size)
-    prove rows == others
   }
 }

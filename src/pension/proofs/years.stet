@@ -221,13 +221,6 @@ pub proof fn work_has_a_record(year: Year, plan: Plan, history: History, as_of: 
       and work.date <= as_of
       and year_of(work.date, plan.year_start_month) == year.number
   }
-
-  hundredths_have_a_record(dated_through(as_of, history.worked), plan.year_start_month, year.number)
-}
-
-proof fn hundredths_have_a_record(records: [DatedHours], start_month: Month, number: Int) {
-  claim (hundredths_in(records, start_month, number) > 0)
-    == any work in records { work.hours > 0 and year_of(work.date, start_month) == number }
 }
 
 pub proof fn changes_alter_no_year(
