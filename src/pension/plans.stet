@@ -128,6 +128,15 @@ pub fn Plan.change_on(self, day: Date) -> read VestingChange? {
 
 // Returns the steps that are in force on a day. With no day, they're the plan's first.
 pub fn Plan.schedule_on(self, day: Date?) -> [Step] {
+  spec begun = @changes_through(day)
+  claim if begun.is_empty() {
+    result == @vesting
+  } else {
+    any latest in begun {
+      result == latest.vesting and begun.all(other => other.from <= latest.from)
+    }
+  }
+
   change = @change_on(day else return @vesting) else return @vesting
   change.vesting
 }
