@@ -285,6 +285,8 @@ spec fn is_next(plan: Plan, before: Service, row: Row, is_first: Bool) -> Bool {
 // Counts the unerased years, and any that this one earns, under this year's schedule. Full vesting
 // or an earlier schedule may have given more, and the worker keeps that.
 fn Service.vest(edit self, plan: Plan, year: Year) {
+  claim @percent == scheduled_percent(plan, old self, year, true) and @percent >= old @percent
+
   unerased = @kept() + Int(year.kind == :service)
   @percent = max(@percent, plan.percent_for(unerased, year.period.first))
 }
