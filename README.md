@@ -95,59 +95,62 @@ schedule, unless you also pass a date, such as a statement's `schedule_from`.
 never becomes work. Each record of hours or leave is there once, in order, within an employment.
 Nothing comes after a death, and no employment outlasts it.
 
-**Proved of every statement that the library returns** (statements.stet). After a death, read the day
-of the death for the as-of date.
-- `schedule_from` is the date of the latest change on or before the first hire or a day with more than
-  0 hours worked. With no such change, there's none.
-- The owned percentage is 100 from the year in which full vesting applies. Until then, each year's is
-  what the schedule that the worker was then on gives for the years that haven't been erased. One who
-  has moved to it keeps the year before's if that's more. It never falls from one year to a later one.
-- Full vesting has just the day and the cause that the plan gives. Nothing is erased or frozen on that
-  day or after, and the worker owns all of the pension that no earlier share covers. Until then it's
-  due on the retirement date, just if the worker has one and their employment hasn't ended.
-- Each hour worked through the as-of date is counted in exactly one plan year, the one that it's
-  dated in. The counted, suspended and erased years add up to the years earned.
-- Only hours that were worked earn a year of service. A year is a break just when its twelve months
-  are over, and its work and leave together fall short. A leave is credited, up to the cap, to the
-  year in which it begins or to the next, and no year is a break that its own leaves could have saved.
-- Service is suspended and erased just when the plan says. It's erased only if the worker owns
+**Proved of every statement that the library returns** (statements.stet). For a worker who has died,
+these hold as of the day of the death.
+- Each hour worked through the as-of date counts toward vesting once, in the plan year that it's dated
+  in. The counted, suspended and erased years add up to the years earned.
+- Only hours that were worked earn a year of service. A year is a break exactly when it's over, and
+  its work and leave together fall short. A leave is credited, up to the cap, to the year in which it
+  begins or to the next. No year is a break if its own leaves could have saved it.
+- Service is suspended and erased exactly when the plan says. It's erased only if the worker owns
   nothing, and the breaks in a row have reached both the plan's number and the worker's years. A year
-  of service restores all that were suspended.
-- A long enough run of breaks freezes the pension from before it, at all that the worker then owned.
-  It does so just if they had a day in the plan that wasn't frozen yet, and the schedule that they
-  were on has a step above their percentage. `percent_owned` gives the least share that covers a day,
-  or else the owned percentage.
-- The entries have just the first days, last days and statuses that
-  [the rules of entry](src/pension/entry_rules.stet) give. Nobody has entered on a day when they
-  weren't employed.
-- There's a `to_avoid` just if there's a costly date. Its days are those of the costly year that come
-  after the as-of date.
+  of service restores all of the suspended years.
+- A worker is on the schedule that was in force at their first hire or, if that's later, on their last
+  day with more than 0 hours worked. `schedule_from` is its date, or none for the plan's first.
+- Each year's percentage is what the worker's schedule in that year gives for their unerased years. A
+  worker who has changed schedules keeps the year before's percentage if that's more. It's 100 from
+  the year of full vesting, and it never falls from one year to a later one.
+- Full vesting has the day and the cause that the plan gives. From that day nothing is erased or
+  frozen, and the worker owns all of the pension that wasn't frozen before. Until then, it's shown as
+  due exactly when the worker has a retirement date and their employment hasn't ended.
+- A long enough run of breaks freezes the pension from before it, at the percentage that the worker
+  owns on the day of the freeze. That happens exactly when their schedule has a higher step, and they
+  have time in the plan from before the run that isn't frozen yet. A held entry counts as such time.
+  If an erasure later drops that entry, a share that froze nothing else is no longer listed.
+- `percent_owned` gives the lowest frozen percentage that covers a day, or else the owned percentage.
+- The entries have the first days, last days and statuses that
+  [the rules of entry](src/pension/entry_rules.stet) give, and none is missing. Nobody has entered on
+  a day when they weren't employed.
+- Every costly date comes with a `to_avoid`, and there's none without one. Its days are those of the
+  costly year that come after the as-of date.
 - There's a `costly_if_leaving` only if full vesting is due and there's no costly date. It's then the
   costly date that the plan gives without full vesting. A worker who has died has an empty forecast.
 
-**Proved of two statements** ([over_time.stet](src/pension/over_time.stet)):
-- The later one lowers no percentage, frozen or not, takes back no date on which the worker entered,
-  and changes no year that was over. Any events may be added between them, if they're dated after
-  the first. A correction to earlier events isn't covered.
-- Once full vesting applies, the later one has the same day and cause, no more erased service and no
-  new frozen share. Once the worker has died, it differs only in its as-of date.
-- Compared with the same plan without it, full vesting changes no year's hours or kind, earns no year
-  of service, and changes no row of a year that ended before it applied.
-- Once a worker is hired, their whole statement, with its forecast, is the same under a plan that
-  leaves out every later schedule than the one they're on.
-- Compared with the same plan without it, a change of schedule alters no year's hours or kind, earns
-  no year of service, and changes no row of a year that ended before it.
+**Proved of a later statement** ([over_time.stet](src/pension/over_time.stet)). These all need the same
+plan, and the same events through the first statement's date. They don't cover a correction to either,
+which can lower a percentage. Adding a change of schedule from a past date is such a correction.
+- Whatever events come in between, the later statement lowers no percentage, frozen or not. It takes
+  back no date on which the worker entered, and changes no year that was over.
+- Once full vesting applies, its day and cause stay the same, and nothing more is erased or frozen.
+  Once the worker has died, only the as-of date changes.
 - A worker who has no more events, not even a termination, loses nothing for good before the costly
   date, or ever if there's none. Their unerased years toward vesting and entry, their entries' dates,
   their frozen shares and their percentages all stay the same, except that full vesting raises what
   isn't frozen to 100%. From the costly date on, one of those has changed.
-- A worker who has no more hours, leaves or rehires may leave on any later day. They have no service
-  erased and no new frozen share before the costly date or `costly_if_leaving`, or ever with neither.
-- For a worker who has no more leaves, lives to the costly date and works only in the days of
-  `to_avoid`, the costly year is a break just if they work no more than its hours. If they work more,
-  then through the costly date none of their years is erased, and none of the time in the plan that
-  they had is newly frozen. That holds whenever they're rehired, though an early rehire can bring new
-  pension that's frozen sooner (NOTES.md).
+- A worker who has no more hours, leaves or rehires may quit on any later day. Nothing is erased or
+  frozen before the date that they were told, which is the costly date or `costly_if_leaving`. If they
+  were told neither, nothing ever is.
+- The hours of `to_avoid` are exact, for a worker who works only in its days, has no more leaves and
+  lives to the costly date. Working those hours or fewer leaves that year a break, and working more
+  doesn't. With more, none of their years is erased through the costly date, and none of the time that
+  they already had in the plan is newly frozen. That holds whenever they're rehired, though an early
+  rehire can bring new pension that's frozen sooner (NOTES.md).
+
+**Proved of one worker under two plans,** on the same day (also over_time.stet):
+- Adding full vesting or a change of schedule to a plan earns no year of service, and alters no year's
+  hours or kind. It changes no row of a year that ended before it applied.
+- Once a worker is hired, removing all of the schedules that are later than theirs changes nothing in
+  their statement or its forecast.
 
 **Only tested.** The proofs would allow a library that refused everything. These are checked by
 examples, and most also on generated careers, against a model that goes a day at a time:
