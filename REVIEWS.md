@@ -47,3 +47,51 @@ steps, a "cliff" is 100% at 5 years, and a year is 2000 hours unless it says oth
    - The example's events, less their last 3 bytes, give Ben 13 hours and a break in 2023. It exits with 0.
    - If one record says `ann` for `Ann`, or has an invisible byte-order mark before the name, that name
      is refused and it exits with 1. But Ann's statement is printed without those hours, and unmarked.
+
+## 2027-01-08, a second review, at 226381f
+**No bug found.** I looked where the review above didn't, and its eight gaps are still open.
+
+### What I tried
+- The build from before changes of schedule (a4129f1), on 72,000 random workers under 480 plans. With
+  no `vesting_changes`, or an empty list, today's text and JSON were the same as its own.
+- The same workers, one run against another, with no model. Many plans erase or freeze after 1 or 2
+  breaks. Later events changed no statement, leaving on the as-of date brought no earlier cost, and
+  full vesting lowered nothing. About 2,900 upcoming entries with no warning came true, and 16,400 last
+  chances that were taken kept every year, share and entry date. Leave did lower some shares (gap 1).
+- A caller of the library: a plan and 6,000 statements through JSON and back, `History.through`,
+  `percent_owned`, `percent_for` and an empty history.
+- About 50 odd files and options, mostly as spreadsheets and payroll systems write them: extra columns,
+  other encodings, placeholder dates, names like `NA` and `#12`, and two files joined. None panicked.
+- 100 workers who are each hired on 14,600 days (2 s), 2 million workers (21 s), and a 4.5 GB file (7 s).
+
+### For the owner to decide
+I saw each of these, and none breaks a stated rule. Unless it says otherwise, the plan is the
+example's, the worker is born in 1970, and a year is 2000 hours.
+
+1. **Protected leave can lower what's owned.** A worker has 2001 and 2002, works 300 hours in 2003,
+   leaves on 2003-04-01, and comes back for 2010. She owns 40% of 2003's pension. With a leave of 960
+   on 2003-03-01 as well, she owns 20% of it. It's gap 6 above, but brought on by the leave alone.
+2. **The order of two leaves can decide an erasure.** A worker has 2001, works 200 hours in 2002, leaves
+   at its end, and comes back for 2008. With leaves in 2002 of 350 and then 960, she owns 20%. With 960
+   and then 350, her year is erased and she owns 0%, though they could have protected both years.
+3. **"Eligible from …, but has to be employed to enter the plan" never warns about breaks.** A worker is
+   hired on 2001-01-08, has 2001, and leaves on 2002-01-31. He's told that on 2006-06-30, along with his
+   costly date. He's rehired on 2006-10-01, works 480 hours and then all of 2007, and enters only on
+   2008-01-01.
+4. **A death leaves a held entry held for ever, and the text doesn't show it.** The plan vests at death.
+   A worker has 2001 and 2002, leaves, is rehired on 2004-01-05, works 900 hours and dies on 2004-06-01.
+   The text says "Owns 100%", with no time in the plan after 2002. Only the JSON has the entry of 2004.
+5. **Yearly totals can delay an entry, and the statement doesn't say so.** With monthly entry, a worker is
+   hired on 2001-09-01 and has 680 hours in 2001. With 1330 on 2002-08-31 and 670 on 2002-12-31, he
+   enters on 2002-09-01. With 2000 on 2002-12-31, he enters on 2003-01-01. README.md warns of this.
+6. **More mistakes in the events give a statement, and exit with 0.**
+   - Where the plan has a retirement age of 65, a placeholder birth of 1900-01-01 gives 100% at the hire.
+   - Hours of `1.500`, as 1500 is written in much of Europe, count as 1.5.
+   - With a fifth column, the row `A,2005-12-31,hours,1,900` counts as 1 hour.
+   - With a column of notes, a lone `"` as a ditto mark on two rows drops the second row's hours.
+   - `Ann Lee` with a no-break space is another worker than `Ann Lee`. If her records under that name
+     begin with a `hire`, she gets two statements that look as if they had the same name.
+7. **`percent_for` can give a caller less than the worker owns,** even with `schedule_from`. A worker
+   with 40% moves to a five-year cliff and has 4 years. The statement says 40%, and `percent_for` says 0.
+8. **A first line with spaces is refused with a misleading message.** `worker, date, event, hours` gets
+   "the first line has to name the column date", though spaces around the other lines' cells are fine.
