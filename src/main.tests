@@ -214,3 +214,35 @@ test "a change needs good steps, and the first day of a later plan year" with sc
     expect outcome.exit_code == 2 and outcome.stdout == "" and outcome.stderr.contains(reason)
   })
 }
+
+// Al's hours for 2006 are on line 5, and those for 2007 are on line 6.
+fn al_events(note_for_2006: Str, note_for_2007: Str) -> Text {
+  """
+    worker,date,event,hours,note
+    Al,1970-01-01,birth,,
+    Al,2005-01-03,hire,,
+    Al,2005-12-31,hours,2000,full time
+    Al,2006-12-31,hours,2000,{note_for_2006}
+    Al,2007-12-31,hours,2000,{note_for_2007}
+    """
+}
+
+test "a line break in a cell stops the run, and the record's first line is named" with scenarios {
+  with_example(() => {
+    events = each(al_events(`"`, `"`), al_events("\"nights,\nB shift\"", ""))
+    write_file("events", events.replace("\n", each("\n", "\r\n")))
+    expect run_command("plan events --as-of 2008-01-01") == CommandResult {
+      exit_code: 2,
+      stderr: "pension: can't read the events: line 5: a record has to be one line, "
+        + "but a quoted cell has a line break in it\n",
+    }
+  })
+}
+
+test "a quoted note can have commas and quotes" with scenarios {
+  with_example(() => {
+    write_file("events", al_events(`"nights, ""B"" shift"`, ""))
+    outcome = run_command("plan events --as-of 2008-01-01")
+    expect outcome.exit_code == 0 and outcome.stdout.contains("\nOwns 40% of the pension.\n")
+  })
+}
