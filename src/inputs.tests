@@ -93,3 +93,47 @@ test "hours go with work and leave, and nothing else" {
   )
   expect parse_events(header + line) fails MisplacedHours { line: 2 }
 }
+
+// What someone might type in a column of notes. One that's whole begins and ends on its own line.
+table Note      | text: Str             | is_whole: Bool {
+  empty         | ""                    | true
+  plain         | "full time"           | true
+  quoted        | `"nights, ""B"" too"` | true
+  quoted_ditto  | `""""`                | true
+  ditto         | `"`                   | false
+  opening       | `"nights`             | false
+  closing       | `shift"`              | false
+  split_by_lf   | "\"a\nb\""            | false
+  split_by_crlf | "\"a\r\nb\""          | false
+  split_by_cr   | "\"a\rb\""            | false
+}
+
+data NotedLine { note: Note, follows_blank_line: Bool }
+type NotedLines = List<NotedLine> where 1 <= it.size <= 6
+
+fn line_named_by_refusal(events: Str) -> Int? {
+  _ = parse_events(events) catch e {
+    (_, rest) = "{e}".cut_text("line ")
+    return unicode.split_prefix_where(try rest, c => c.is_digit()).0.to_int()
+  }
+
+  none
+}
+
+test "each line is read as a record, or the first that isn't one is named" (lines: NotedLines) {
+  (line_end, is_note_first) = (each("\n", "\r\n"), each(false, true))
+  var rows = List<Text>(), first_broken: Int? = none
+  for at, line in lines {
+    if line.follows_blank_line { rows.push("") }
+    cells = if at == 0 { header.trim() } else { "Al,2020-01-0{at},hours,{at}" }
+    note = line.note.text
+    rows.push(if is_note_first { "{note},{cells}" } else { "{cells},{note}" })
+    if not line.note.is_whole { first_broken = first_broken else rows.size }
+  }
+
+  events = rows.join(line_end)
+  expect line_named_by_refusal(events) == first_broken
+  if first_broken is none {
+    expect (parse_events(events).get("Al") else []).size == lines.size - 1
+  }
+}
