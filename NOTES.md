@@ -28,6 +28,7 @@
     gets none of my service erased and none of my pension frozen.
 14. Once I'm hired, a schedule that's later than the one I'm on changes nothing in my statement.
 15. A change of schedule never earns me a year of service, and alters no plan year that ended before it.
+16. Each line of my hours is read as a record of its own, or the file is refused.
 
 ## Other rules
 - The rules are the hours method of US plans (ERISA sections 202 and 203), with every number taken
@@ -73,6 +74,7 @@
   schedules gives for no service, so that the hire can't lower it.
 - A correction of earlier events may lower a percentage or take back an entry, even by adding hours.
 - Hours are checked a record at a time.
+- A line break in a cell is an LF or a CR, and is refused in the header and in unused columns too.
 - Vesting and breaks are measured over plan years, never over years from the hire.
 - The plan year of the first hire is a break if it has too few hours, however late the hire was.
 - A neutral or protected year ends a run of breaks, but doesn't restore suspended service.

@@ -66,6 +66,9 @@ Events are CSV, in any order, with the columns `worker`, `date`, `event` and `ho
 [example/events.csv](example/events.csv). A worker can have each kind of event only once a day, so
 that a payroll file that's loaded twice is refused.
 
+A record has to be one line, so that a stray quote, such as a ditto mark, can't hide the records after
+it. A file with a line break inside any cell is refused, with the line on which that record begins.
+
 | Event | Its date | Its hours |
 |-|-|-|
 | `birth` | Needed only if the plan has an entry age or a retirement age | |

@@ -29,14 +29,26 @@ pub MisplacedHours is Shown {
   }
 }
 
+pub data LineBreakInCell { line: Int }
+
+pub LineBreakInCell is Shown {
+  fn text(self) -> Text {
+    "line {@line}: a record has to be one line, but a quoted cell has a line break in it"
+  }
+}
+
 // Returns each worker's events, with the workers in the order that they first appear.
 pub fn parse_events(text: Str) -> Map<Text, List<Event>> {
+  // The header has to be one line too, and a named reader would take it unchecked.
+  var header_reader = csv.reader(text, ',')
+  _ = next_record(edit header_reader)
+
   var by_worker = Map<Text, List<Event>>(), reader = csv.named_reader(text, ',')
   for name in csv.column_names<Line>() {
     if not reader.names.has(name) { fail MissingColumn { name } }
   }
 
-  while reader.next() {
+  while next_record(edit reader) {
     line = reader.decode<Line>(csv.RecordOptions { trim_cells: true })
     kind = line.kind() else fail MisplacedHours { line: reader.line }
 
@@ -46,6 +58,23 @@ pub fn parse_events(text: Str) -> Map<Text, List<Event>> {
   }
 
   by_worker
+}
+
+const line_breaks = ascii_set("\r\n")
+
+// CSV lets a quoted cell run over several lines, so a stray quote could swallow later records.
+fn next_record(edit reader: csv.Reader) -> Bool {
+  has_record = reader.next() catch e {
+    // If the mistake is on a later line than the record began on, a line break came first.
+    if e.line > reader.line { fail LineBreakInCell { line: reader.line } }
+    fail e
+  }
+
+  if has_record and reader.row.any(cell => cell.bytes.find_in(line_breaks) is not none) {
+    fail LineBreakInCell { line: reader.line }
+  }
+
+  has_record
 }
 
 fn Line.kind(self) -> EventKind? {

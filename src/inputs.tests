@@ -137,3 +137,14 @@ test "each line is read as a record, or the first that isn't one is named" (line
     expect (parse_events(events).get("Al") else []).size == lines.size - 1
   }
 }
+
+test "a ditto mark is blamed for its own line, even if it runs into a later quoted note" {
+  lines = ["worker,date,event,hours,note", `Al,2020-01-06,hire,,"`, `Al,2020-01-07,hours,8,"late"`]
+  expect parse_events(lines.join("\n")) fails LineBreakInCell { line: 2 }
+}
+
+test "a line break in the header can't hide the first record" {
+  expect parse_events(
+    "worker,date,event,hours,\"\nAl,2020-01-06,hours,8,\"\n"
+  ) fails LineBreakInCell { line: 1 }
+}
