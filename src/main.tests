@@ -246,3 +246,61 @@ test "a quoted note can have commas and quotes" with scenarios {
     expect outcome.exit_code == 0 and outcome.stdout.contains("\nOwns 40% of the pension.\n")
   })
 }
+
+// Ann Lee leaves with two years of service, and earns a third under a name that may be typed
+// otherwise. This returns the title and the percentage of each statement.
+fn statements_of_ann(later_name: Str, is_reversed: Bool = false) -> List<Text> {
+  var records: List<Text> = [
+    "Ann Lee,2001-01-08,hire,",
+    "Ann Lee,2001-12-31,hours,2000",
+    "Ann Lee,2002-12-31,hours,2000",
+    "Ann Lee,2002-12-31,termination,",
+    "{later_name},2003-01-06,hire,",
+    "{later_name},2003-12-31,hours,2000",
+  ]
+  if is_reversed { records.reverse() }
+  write_file("plan", example_plan.replace(`"age": 21`, `"age": 0`))
+  write_file("events", "worker,date,event,hours\n" + records.join("\n"))
+  outcome = run_command("plan events --as-of 2004-01-01")
+  expect outcome.exit_code == 0
+  outcome.stdout.lines()
+    .filter(line => line.contains(", as of") or line.starts_with("Owns"))
+    .map(line => "{line}")
+}
+
+test "no kind of space and no invisible mark splits a worker" with scenarios {
+  with_example(() => {
+    name = each(
+      "Ann\u{a0}Lee",
+      "Ann  Lee",
+      "Ann\tLee",
+      "\u{feff}Ann Lee",
+      "Ann Lee\u{200b}",
+      "Ann \u{200b} Lee",
+    )
+    expect statements_of_ann(name, is_reversed: each(false, true))
+      == ["Ann Lee, as of 2004-01-01", "Owns 40% of the pension."]
+  })
+}
+
+test "a name in another case, or without its space, is another worker" with scenarios {
+  with_example(() => {
+    name = each("ann lee", "AnnLee")
+    expect statements_of_ann(name) == [
+      "Ann Lee, as of 2004-01-01",
+      "Owns 20% of the pension.",
+      "{name}, as of 2004-01-01",
+      "Owns 0% of the pension.",
+    ]
+  })
+}
+
+test "a name that's only an invisible mark stops the run, as a blank one does" with scenarios {
+  with_example(() => {
+    write_file("events", "worker,date,event,hours\n{each("", "\u{200b}")},2001-01-08,hire,\n")
+    expect run_command(example_arguments) == CommandResult {
+      exit_code: 2,
+      stderr: "pension: can't read the events: worker: can't be blank, on line 2\n",
+    }
+  })
+}
