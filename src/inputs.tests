@@ -1,3 +1,4 @@
+import random
 import ./pension/plans { EntryRules, Step, VestingChange }
 import ./pension/samples { day, full_plan, graded_plan, on }
 
@@ -147,4 +148,54 @@ test "a line break in the header can't hide the first record" {
   expect parse_events(
     "worker,date,event,hours,\"\nAl,2020-01-06,hours,8,\"\n"
   ) fails LineBreakInCell { line: 1 }
+}
+
+// These are all of Unicode's white space, but for the LF and the CR that end a record.
+const spaces = "\t\u{b}\u{c} \u{85}\u{a0}\u{1680}\u{2000}\u{2001}\u{2002}\u{2003}\u{2004}\u{2005}"
+  + "\u{2006}\u{2007}\u{2008}\u{2009}\u{200a}\u{2028}\u{2029}\u{202f}\u{205f}\u{3000}"
+
+const marks = "\u{ad}\u{200b}\u{200e}\u{200f}\u{2060}\u{feff}"
+
+fn random_run(edit rng: random.Rng, choices: Str, at_least: Int) -> Text {
+  var run = ""
+  for _ in 0..at_least + rng.below(3) {
+    run.push_char(rng.choice(choices.char_list()) else panic("there are choices"))
+  }
+
+  run
+}
+
+// Puts marks anywhere, even between a letter and its accent, and any spaces around each word.
+fn retyped(edit rng: random.Rng, name: Str) -> Text {
+  var typed = random_run(edit rng, spaces + marks, 0)
+  for c in unicode.nfd(name).chars {
+    if c == ' ' {
+      typed.add(random_run(edit rng, spaces, 1) + random_run(edit rng, spaces + marks, 0))
+    } else {
+      typed.push_char(c)
+    }
+
+    typed.add(random_run(edit rng, marks, 0))
+  }
+
+  typed + random_run(edit rng, spaces + marks, 0)
+}
+
+test "however a name's spaces and marks are typed, it's that worker and no other" (seed: u64) {
+  // The last has a zero-width non-joiner, which is part of how some names are spelled.
+  names: List<Text> = [
+    "Ann Lee",
+    "ann lee",
+    "AnnLee",
+    "An n Lee",
+    "Jos\u{e9} de la Cruz",
+    "Ann\u{200c}Lee",
+  ]
+  var rng = random.new(seed), events = header + ""
+  for name in names + names { events.add("{retyped(edit rng, name)},2020-01-06,hire,\n") }
+  found = parse_events(events)
+  expect found.keys() == names and found.all((_, hires) => hires.size == 2)
+
+  blank = retyped(edit rng, "")
+  expect parse_events("{header}{blank},2020-01-06,hire,") fails csv.RecordError { line: 2, .. }
 }
