@@ -29,6 +29,8 @@
 14. Once I'm hired, a schedule that's later than the one I'm on changes nothing in my statement.
 15. A change of schedule never earns me a year of service, and alters no plan year that ended before it.
 16. Each line of my hours is read as a record of its own, or the file is refused.
+17. Names that differ only in the kind or length of their spaces, or in the invisible marks that
+    README.md lists, are one worker.
 
 ## Other rules
 - The rules are the hours method of US plans (ERISA sections 202 and 203), with every number taken
@@ -96,7 +98,7 @@
   stops the erasure also keeps any share that was frozen of that entry.
 - Without `freeze_after`, one percentage covers all of a pension, even from before an erasure.
 - Events after the as-of date change no answer, but are still checked against the others.
-- Spaces around a worker's name, and how its accents are encoded, don't matter. Its case does.
+- Spaces around a worker's name, and how its accents are encoded, don't matter.
 - A worker can't be rehired on the day of a termination, which is a day of employment.
 - A statement is refused if it or its forecast needs a date outside the years 0 to 9999. It always
   needs the retirement date of a worker who has one.

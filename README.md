@@ -69,6 +69,11 @@ that a payroll file that's loaded twice is refused.
 A record has to be one line, so that a stray quote, such as a ditto mark, can't hide the records after
 it. A file with a line break inside any cell is refused, with the line on which that record begins.
 
+Names are matched and printed in one form. The invisible marks U+00AD, U+200B, U+200E, U+200F, U+2060
+and U+FEFF are dropped, and then each run of white space within the name, of any kind, counts as one
+ordinary space. A name with nothing left is blank, and the file is refused. A name that's misspelled or
+in another case is another worker.
+
 | Event | Its date | Its hours |
 |-|-|-|
 | `birth` | Needed only if the plan has an entry age or a retirement age | |

@@ -9,7 +9,7 @@ import ./pension/plans { Hours, Plan }
 // Unknown names are refused, since a misspelled break rule would otherwise be turned off.
 pub fn parse_plan(text: Str) -> Plan { json.decode_strict<Plan>(text) }
 
-type WorkerName = Text where not unicode.trim(it).is_empty(), "can't be blank"
+type WorkerName = Text where not is_blank(it), "can't be blank"
 type EventName = birth | hire | rehire | leave | hours | termination | disability | death
 
 data Line { worker: WorkerName, date: Date, event: EventName, hours: Hours? }
@@ -52,8 +52,8 @@ pub fn parse_events(text: Str) -> Map<Text, List<Event>> {
     line = reader.decode<Line>(csv.RecordOptions { trim_cells: true })
     kind = line.kind() else fail MisplacedHours { line: reader.line }
 
-    // Neither a stray space nor the way an accent is encoded may split one worker's history in two.
-    worker = unicode.nfc(unicode.trim(line.worker))
+    // Most records repeat a name that's known to be plain, and looking it up is quicker.
+    worker = if by_worker.has(line.worker) { line.worker } else { plain_name(line.worker) }
     by_worker.get_or_insert(worker, []).push(Event { date: line.date, kind })
   }
 
@@ -75,6 +75,20 @@ fn next_record(edit reader: csv.Reader) -> Bool {
   }
 
   has_record
+}
+
+// No kind of space, invisible mark or encoding of an accent may split one worker's history in two.
+// The marks go first, since one may stand between two spaces, or between a letter and its accent.
+fn plain_name(typed: Str) -> Text {
+  visible = unicode.split_where(typed, c => is_invisible(c)).join("")
+  unicode.nfc(unicode.words(visible).join(" "))
+}
+
+fn is_blank(name: Str) -> Bool { name.chars.all(c => c.is_space() or is_invisible(c)) }
+
+// A soft hyphen, a zero-width space, a mark of direction, a word joiner or a byte-order mark.
+fn is_invisible(c: Char) -> Bool {
+  c is '\u{ad}' | '\u{200b}' | '\u{200e}' | '\u{200f}' | '\u{2060}' | '\u{feff}'
 }
 
 fn Line.kind(self) -> EventKind? {
