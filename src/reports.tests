@@ -273,3 +273,66 @@ test "a later schedule comes before full vesting, and stays after a death" {
   expect text_on(as_of, plan, events)
     .contains("% of the pension.\nVests under the schedule from 2007-01-01.\nFull vesting {rest}")
 }
+
+// Cy leaves with the service to enter, but before his entry date.
+fn cy(born: Str = "1970-01-01") -> List<Event> {
+  [
+    on(born, :birth),
+    on("2001-01-08", :hire),
+    on("2001-12-31", :hours(2000)),
+    on("2002-01-31", :termination),
+  ]
+}
+
+fn with_breaks(breaks: BreakRules) -> Plan { Plan { ..example_plan(), breaks } }
+
+test "a former worker is warned if being employed may not be enough to enter" {
+  (plan, as_of) = each(
+    (example_plan(), "2002-02-01"),
+    (example_plan(), "2006-06-30"),
+    (with_breaks(BreakRules { erase_after: 5 }), "2006-06-30"),
+  )
+  expect text_on(as_of, plan, cy()).contains(
+    "\nEligible from 2002-07-01, but has to be employed to enter the plan. Breaks could delay that.\n"
+  )
+  expect json_on(as_of, plan, cy()).contains(
+    `"participation":{"years":1,"eligible_on":"2002-07-01","entries":[],"breaks_could_delay":true},`
+  )
+}
+
+test "after a rehire, only the entry has the warning" {
+  events = cy() + [on("2003-03-03", :rehire)]
+  expect not text_on("2003-03-03", example_plan(), events).contains("Eligible from")
+  expect json_on("2003-03-03", example_plan(), events)
+    .contains(`"entries":[{"date":"2003-03-03","status":"held","breaks_could_delay":true}]},`)
+}
+
+fn owns_too_much_to_erase() -> Plan {
+  Plan {
+    ..with_breaks(BreakRules { erase_after: 5 }),
+    vesting: [Step { years: 1, percent: 20 }, Step { years: 5, percent: 100 }],
+  }
+}
+
+test "a former worker isn't warned if no break can delay their entry" {
+  (plan, born, eligible_on) = each(
+    (with_breaks(BreakRules { freeze_after: 5 }), "1970-01-01", "2002-07-01"),
+    (owns_too_much_to_erase(), "1970-01-01", "2002-07-01"),
+    (
+      Plan { ..example_plan(), entry: EntryRules { years: 0, age: 21 } },
+      "1982-03-01",
+      "2003-07-01",
+    ),
+  )
+  expect text_on("2006-06-30", plan, cy(born))
+    .contains("\nEligible from {eligible_on}, but has to be employed to enter the plan.\n")
+  expect not json_on("2006-06-30", plan, cy(born)).contains("breaks_could_delay")
+  expect text_on("2020-03-02", plan, cy(born) + [on("2020-03-02", :rehire)])
+    .contains("\nEntered the plan on 2020-03-02.\n")
+}
+
+test "a former worker who has died isn't warned" {
+  events = cy() + [on("2006-06-01", :death)]
+  expect not text_on("2006-06-30", example_plan(), events).contains("Breaks could delay")
+  expect not json_on("2006-06-30", example_plan(), events).contains("breaks_could_delay")
+}
