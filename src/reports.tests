@@ -1,3 +1,4 @@
+import random
 import ./pension/histories { Event, EventKind, History }
 import ./pension/plans { BreakRules, EntryRules, Hours, Step }
 import ./pension/random_workers { Sample }
@@ -59,6 +60,33 @@ test "a worker who meets the terms of a promised entry gets it, unless warned of
         made => made.date == entry.date and made.status == :entered
       )
     }
+  }
+}
+
+test "a worker who is told only to be employed enters on any lasting rehire" (seed: u64) {
+  sample = Sample.new(seed)
+  (plan, events, history) = (sample.plan, sample.events(), sample.history())
+  var rng = random.new(seed)
+  for as_of in sample.statement_dates() {
+    told = statements.replay(plan, history, as_of)
+    if not as_text("Al", plan, told).contains("has to be employed to enter the plan.\n") {
+      continue
+    }
+
+    eligible_on = told.participation.eligible_on else panic("the line gives that date")
+
+    // The rehire is within days, years or decades, and may bring a year of service or no hours.
+    days_away = 1 + rng.below([3, 1000, 11_000][rng.below(3)])
+    back_on = as_of.plus_days(days_away) else panic("it's on the calendar")
+    back = History.new(
+      events.filter(event => event.date <= as_of) + [
+        Event { date: back_on, kind: :rehire },
+        Event { date: back_on, kind: :hours(Hours(rng.below(3) * 800)) },
+      ]
+    )
+    due = max(back_on, eligible_on)
+    entry = statements.replay(plan, back, due).participation.entries.last()
+    expect entry?.date == due and entry?.status == some(:entered)
   }
 }
 
