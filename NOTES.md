@@ -31,6 +31,8 @@
 16. Each line of my hours is read as a record of its own, or the file is refused.
 17. Names that differ only in the kind or length of their spaces, or in the invisible marks that
     README.md lists, are one worker.
+18. If I'm told that I have to be employed, with no warning, any lasting rehire puts me in the plan on
+    that day, or on my eligible date if that's later.
 
 ## Other rules
 - The rules are the hours method of US plans (ERISA sections 202 and 203), with every number taken

@@ -41,6 +41,11 @@ a break there, and otherwise to the next. An absence is *costly* once it erases 
 An entry that's upcoming or held isn't certain, and the text says so if breaks could still delay it.
 In the command's JSON, every entry has `breaks_could_delay`, which is true just when the text warns.
 
+A former worker may be eligible, but have to be employed to enter. A rehire could come at any time, so
+that line has the same warning just when the plan asks for service toward entry, and either it suspends
+service, or it erases service and the worker owns 0%. The JSON's `participation` then has
+`"breaks_could_delay":true`, and otherwise leaves it out.
+
 The costly date is the day of the loss, and not a date to be back by. So it comes with the hours that
 the worker has to exceed, and the first day for working them: a line in the text, and
 `absence.to_avoid` in the JSON and the library. They allow for the work and the leave that the costly
@@ -94,9 +99,10 @@ counts twice if it's given under two dates.
 It's in src/pension/, and uses no files and no clock. Check a worker's events with `History.new`,
 and pass the result to `statements.replay(plan, history, as_of)`.
 [example/demo.stet](example/demo.stet) is a whole program that does so. Before you promise an entry
-to a worker, ask the statement's `breaks_could_delay`. If you encode a `Statement` as JSON yourself,
-its entries don't have that warning. A plan's `percent_for` and `can_raise` answer for its first
-schedule, unless you also pass a date, such as a statement's `schedule_from`.
+to a worker, ask the statement's `breaks_could_delay`. For a former worker who has to be employed to
+enter, `eligible_if_rehired` gives the date, and `breaks_could_delay_on_rehire` the warning. If you
+encode a `Statement` as JSON yourself, it has neither warning. A plan's `percent_for` and `can_raise`
+answer for its first schedule, unless you also pass a date, such as a statement's `schedule_from`.
 
 ## What's proved, and what's tested
 **Proved of every `History`.** It has all of the events that it was given and no others, so leave
@@ -167,6 +173,8 @@ examples, and most also on generated careers, against a model that goes a day at
 - A forecast's separate dates for a break, a suspension, an erasure and a freeze.
 - An upcoming or held entry comes true, unless the worker was warned that breaks could delay it.
   A retirement date that's still to come changes no such warning, and a death ends them all.
+- A worker who is told that they have to be employed, with no warning, enters on the day of any lasting
+  rehire, or on their eligible date if that's later.
 - A worker who leaves on the as-of date itself is as safe as one who leaves later.
 - A worker who exceeds the hours of `to_avoid` keeps the dates of their upcoming and held entries, and
   has no new frozen share at all unless they were rehired before its first day.

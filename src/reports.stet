@@ -27,7 +27,13 @@ data Report {
   rows: List<Row>,
 }
 
-data ParticipationReport { years: Size, eligible_on: Date?, entries: List<EntryReport> }
+data ParticipationReport {
+  years: Size,
+  eligible_on: Date?,
+  entries: List<EntryReport>,
+  breaks_could_delay: Bool?,  // It's left out unless it's true.
+}
+
 data EntryReport { entry: Flat<Entry>, breaks_could_delay: Bool }
 
 Report is Json
@@ -60,6 +66,7 @@ pub fn as_json(worker: Str, plan: Plan, statement: Statement) -> Text {
       years: participation.years,
       eligible_on: participation.eligible_on,
       entries,
+      breaks_could_delay: if statement.breaks_could_delay_on_rehire(plan) { true } else { none },
     },
     service,
     frozen,
@@ -121,23 +128,20 @@ fn change_text(change: Change) -> Text {
 fn entry_lines(plan: Plan, statement: Statement) -> List<Text> {
   member = statement.participation
   var lines = member.entries.map(entry => {
-    warning = if statement.breaks_could_delay(plan, entry) {
-      " Breaks could delay that."
-    } else {
-      ""
-    }
-
-    entry_line(entry, statement.as_of) + warning
+    entry_line(entry, statement.as_of) + warning(statement.breaks_could_delay(plan, entry))
   })
 
-  match member.eligible_on {
-    none => lines.push("Needs more service to enter the plan.")
-    some(date) => if member.entries.all(entry => entry.date < date) {
-      lines.push("Eligible from {date}, but has to be employed to enter the plan.")
-    }
+  if member.eligible_on is none { lines.push("Needs more service to enter the plan.") }
+  if statement.eligible_if_rehired() is some(date) {
+    line = "Eligible from {date}, but has to be employed to enter the plan."
+    lines.push(line + warning(statement.breaks_could_delay_on_rehire(plan)))
   }
 
   lines
+}
+
+fn warning(could_delay: Bool) -> Str {
+  if could_delay { " Breaks could delay that." } else { "" }
 }
 
 // Nothing is promised to a worker who has died, so these leave out any entry that's held.

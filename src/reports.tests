@@ -166,6 +166,12 @@ test "the JSON has the whole statement, and warns about the same entries as the 
       if entry.at("breaks_could_delay").bool() { warned.push(entry.at("date").text()) }
     }
 
+    member = report.at("participation")
+    if member.at("breaks_could_delay").opt_bool() is some(is_warned) {
+      expect is_warned
+      warned.push("Eligible from {member.at("eligible_on").text()}")
+    }
+
     warnings = text.lines().filter(each => each.ends_with(" Breaks could delay that."))
     expect warnings.size == warned.size
     for index, date in warned { expect warnings[index].contains(date) }

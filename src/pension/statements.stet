@@ -255,7 +255,7 @@ pub fn Statement.breaks_could_delay(self, plan: Plan, entry: Entry) -> Bool {
     return false
   }
 
-  can_erase = plan.breaks.erase_after is not none and @service.percent == 0
+  can_erase = @could_be_erased(plan)
   if entry.status == :held and can_erase { return true }
   if not plan.breaks.suspend and not can_erase { return false }
 
@@ -272,6 +272,25 @@ pub fn Statement.breaks_could_delay(self, plan: Plan, entry: Entry) -> Bool {
   }
 
   soonest is some(day) and day < entry.date
+}
+
+// Returns the day from which a former worker is eligible, if they have to be rehired to enter.
+pub fn Statement.eligible_if_rehired(self) -> Date? {
+  date = try @participation.eligible_on
+  has_entry = @participation.entries.any(entry => entry.date >= date)
+  if has_entry or @died_on is not none { none } else { date }
+}
+
+// Says whether there's such a day, and breaks could keep a rehire from bringing the entry. A rehire
+// could come at any time, so the forecast's dates don't matter.
+pub fn Statement.breaks_could_delay_on_rehire(self, plan: Plan) -> Bool {
+  @eligible_if_rehired() is not none
+    and plan.entry.needs_service()
+    and (plan.breaks.suspend or @could_be_erased(plan))
+}
+
+fn Statement.could_be_erased(self, plan: Plan) -> Bool {
+  plan.breaks.erase_after is not none and @service.percent == 0
 }
 
 // Says whether enough breaks for an erasure could end before a day. Once the forecast's breaks
