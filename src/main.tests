@@ -304,3 +304,56 @@ test "a name that's only an invisible mark stops the run, as a blank one does" w
     }
   })
 }
+
+// The example's plan, with these ages. An entry age of 0 is none.
+fn plan_with_ages(entry_age: Int, retirement_age: Int?) -> Text {
+  rules = if retirement_age is some(age) { `{"retirement_age":` + "{age}}" } else { "\{}" }
+  plan_with_full_vesting(rules).replace(`"age": 21`, `"age": ` + "{entry_age}")
+}
+
+fn dot_events(born: Str) -> Text {
+  "Dot,{born},birth,\nDot,2005-01-03,hire,\nDot,2005-12-31,hours,2000\n"
+}
+
+test "a placeholder birth refuses only that worker, if the plan has either age" with scenarios {
+  with_example(() => {
+    write_file(
+      "plan",
+      each(plan_with_ages(21, 65), plan_with_ages(21, none), plan_with_ages(0, 65)),
+    )
+    arguments = "plan events --as-of 2006-01-01"
+    others = run_command(arguments).stdout
+    expect others.starts_with("Ana, as of")
+
+    born = each("1900-01-01", "1899-12-30")
+    write_file(
+      "events",
+      example_events.replace("event,hours\n", "event,hours\n" + dot_events(born)),
+    )
+    expect run_command(arguments) == CommandResult {
+      exit_code: 1,
+      stdout: others,
+      stderr: "pension: Dot: the date of birth {born} is a placeholder, and the plan needs a real one\n",
+    }
+  })
+}
+
+test "a placeholder birth does no harm until it's needed, and a later one is believed"
+    with scenarios {
+  with_example(() => {
+    (plan, born, as_of, lines) = each(
+      (plan_with_ages(21, 65), "1900-01-01", "2004-01-01", "Not hired yet."),
+      (plan_with_ages(0, none), "1900-01-01", "2006-01-01", "Owns 0% of the pension."),
+      (
+        plan_with_ages(21, 65),
+        "1900-01-02",
+        "2006-01-01",
+        "Owns 100% of the pension.\nFull vesting applies from 2005-01-03, for retirement age.",
+      ),
+    )
+    write_file("plan", plan)
+    write_file("events", "worker,date,event,hours\n" + dot_events(born))
+    outcome = run_command("plan events --as-of {as_of}")
+    expect outcome.exit_code == 0 and outcome.stdout.contains("\n{lines}\n")
+  })
+}
