@@ -75,6 +75,13 @@ pub fn replay(plan: Plan, history: History, as_of: Date) -> Statement {
   // From that day on, nothing is erased or frozen.
   claim if succeeds { result.honors_full_vesting() }
 
+  // Under a plan that goes by age, no hired worker's statement rests on a birth that isn't known.
+  claim if succeeds and not result.rows.is_empty() {
+    if plan.entry.age > 0 or plan.full_vesting.retirement_age is not none {
+      history.birth is some(born) and born > Date { year: 1900, month: 1, day: 1 }
+    }
+  }
+
   // Leave can prevent a break, but only work earns a year of service.
   claim if succeeds {
     every row in result.rows { years.has_right_kind(row.year, plan.hours, last_day) }
