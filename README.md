@@ -89,6 +89,9 @@ in another case is another worker.
 | `disability` | Any day from the first hire on. It ends nothing | |
 | `death` | Any day from the first hire on, and the last of any employment that hasn't ended. No event may come on a later day | |
 
+A birth on 1900-01-01 or earlier is taken for a placeholder. It refuses a worker wherever a missing
+birth does, in the library too, and the message gives its date. Any later birth is believed.
+
 Give hours by pay period if you can. Totals for each plan year are exact for vesting, but can't show
 which hours fell in the first twelve months, and so may delay an entry.
 
@@ -127,6 +130,8 @@ these hold as of the day of the death.
 - Full vesting has the day and the cause that the plan gives. From that day nothing is erased or
   frozen, and the worker owns all of the pension that wasn't frozen before. Until then, it's shown as
   due exactly when the worker has a retirement date and their employment hasn't ended.
+- Under a plan with an entry age or a retirement age, a worker who has been hired has a birth, and it's
+  after 1900-01-01.
 - A long enough run of breaks freezes the pension from before it, at the percentage that the worker
   owns on the day of the freeze. That happens exactly when their schedule has a higher step, and they
   have time in the plan from before the run that isn't frozen yet. A held entry counts as such time.
@@ -169,6 +174,7 @@ which can lower a percentage. Adding a change of schedule from a past date is su
 **Only tested.** The proofs would allow a library that refused everything. These are checked by
 examples, and most also on generated careers, against a model that goes a day at a time:
 - Consistent events are accepted and get a statement, and contradictory ones are refused.
+- A placeholder birth changes nothing where a missing one isn't refused.
 - `eligible_on`, and that entries and frozen shares are each listed once and in order.
 - A forecast's separate dates for a break, a suspension, an erasure and a freeze.
 - An upcoming or held entry comes true, unless the worker was warned that breaks could delay it.

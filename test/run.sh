@@ -53,19 +53,25 @@ expect_lines 4990 '^Owns 0% .* frozen on'
 "$PROGRAM" plan.json shares.csv --as-of 9980-12-31 --json > out
 expect_lines 1 '"to_avoid":{"from":"9981-01-01","more_than":500.00}'
 
+# A retirement age needs a real birth, so this leaves out a worker's events from before one.
+born_in_1901() {
+  awk -F, 'NR == 1 { print; print "w,1901-01-01,birth," } NR > 1 && $2 >= "1901"' "$1"
+}
+
 # The same worker is fully vested on a late rehire. Until then, the retirement date is still to come.
 echo '{ "breaks": { "freeze_after": 1 }, "vesting": [{ "years": 9000, "percent": 100 }],
-  "full_vesting": { "retirement_age": 9971, "disability": true, "death": true } }' > plan.json
-printf 'w,0000-01-01,birth,\nw,9970-06-01,hours,600\n' >> shares.csv
-"$PROGRAM" plan.json shares.csv --as-of 9970-06-30 > out
+  "full_vesting": { "retirement_age": 8070, "disability": true, "death": true } }' > plan.json
+echo 'w,9970-06-01,hours,600' >> shares.csv
+born_in_1901 shares.csv > retiring.csv
+"$PROGRAM" plan.json retiring.csv --as-of 9970-06-30 > out
 expect_lines 1 '^If employment ends before 9971-01-01, an absence could become costly on 9971-12-31.$'
-"$PROGRAM" plan.json shares.csv --as-of 9989-12-31 > out
-expect_lines 4985 '^Owns 0% .* frozen on'
+"$PROGRAM" plan.json retiring.csv --as-of 9989-12-31 > out
+expect_lines 4034 '^Owns 0% .* frozen on'
 expect_lines 1 '^Full vesting applies from 9972-01-01, for retirement age.$'
 
 # Another is employed for one day of each month, is disabled on each of the next three, and dies.
 awk 'BEGIN {
-  print "worker,date,event,hours\nw,0000-01-01,birth,"
+  print "worker,date,event,hours"
   for (month = 0; month < 9960 * 12; month++) {
     prefix = sprintf("w,%04d-%02d", month / 12, month % 12 + 1)
     printf "%s-01,hire,\n%s-01,termination,\n", prefix, prefix
@@ -73,8 +79,11 @@ awk 'BEGIN {
   }
   print "w,9960-01-01,hire,\nw,9960-01-01,death,"
 }' > disabilities.csv
-"$PROGRAM" plan.json disabilities.csv --as-of 9999-12-31 --json > out
-expect_lines 1 '"full_vesting":{"from":"9960-01-01","cause":"death"},"died_on":"9960-01-01"'
+born_in_1901 disabilities.csv > with_birth.csv
+sed 's/"retirement_age": 8070,//' plan.json > no_age.json
+"$PROGRAM" plan.json with_birth.csv --as-of 9999-12-31 --json > out
+"$PROGRAM" no_age.json disabilities.csv --as-of 9999-12-31 --json >> out
+expect_lines 2 '"full_vesting":{"from":"9960-01-01","cause":"death"},"died_on":"9960-01-01"'
 
 # The schedule changes in every plan year. For the years of the worker who comes back every second
 # one, it gives 1% more each century.

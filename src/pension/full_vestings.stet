@@ -23,6 +23,9 @@ pub MissingBirth is Shown {
 // Returns the full vesting that applies by the end of a day. Later events are ignored.
 pub fn find(plan: Plan, history: History, as_of: Date) -> FullVesting? {
   claim if succeeds { is_right(result, plan, history, as_of) }
+  claim if succeeds and plan.full_vesting.retirement_age is not none {
+    history.has_real_birth() or history.employments.all(job => job.hired > as_of)
+  }
 
   if history.employments.all(job => job.hired > as_of) { return none }
 
@@ -76,7 +79,7 @@ fn retirement_date(plan: Plan, history: History) -> Date? {
 
   age = try plan.full_vesting.retirement_age
   hired = try history.employments.first()?.hired
-  birthday = calendar.anniversary(history.birth else fail MissingBirth {}, age)
+  birthday = calendar.anniversary(history.real_birth() else fail MissingBirth {}, age)
   years = plan.full_vesting.years_from_hire else return birthday
   max(birthday, calendar.anniversary(hired, years))
 }

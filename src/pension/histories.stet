@@ -264,6 +264,27 @@ pub fn History.through(self, day: Date) -> History {
   }
 }
 
+// Employers' records have this day, or an earlier one, where a birth is unknown.
+const latest_placeholder = Date { year: 1900, month: 1, day: 1 }
+
+pub data PlaceholderBirth { date: Date }
+
+pub PlaceholderBirth is Shown {
+  fn text(self) -> Text {
+    "the date of birth {@date} is a placeholder, and the plan needs a real one"
+  }
+}
+
+// Returns the birth, for a rule that goes by the worker's age.
+pub fn History.real_birth(self) -> Date? {
+  if @birth is some(date) and date <= latest_placeholder { fail PlaceholderBirth { date } }
+  @birth
+}
+
+pub spec fn History.has_real_birth(self) -> Bool {
+  @birth is some(date) and date > latest_placeholder
+}
+
 // Returns the day of the worker's death, unless they outlived this one.
 pub fn History.death_by(self, day: Date) -> Date? {
   if @death is some(died_on) and died_on <= day { died_on } else { none }

@@ -111,6 +111,9 @@ spec fn Entry.is_right(self, facts: Facts, as_of: Date) -> Bool {
 pub fn replay(plan: Plan, known: History, rows: [Row], as_of: Date) -> Participation {
   proved require vesting.are_plan_years(plan, rows)
   claim if succeeds { result.is_right(Facts { plan, known, rows }, as_of) }
+  claim if succeeds and plan.entry.age > 0 {
+    known.has_real_birth() or known.employments.is_empty()
+  }
 
   spec facts = Facts { plan, known, rows }
   found = careers(plan, rows)
@@ -129,6 +132,9 @@ fn replay_career(
   proved require vesting.are_plan_years(plan, rows), career.is_right(plan, rows)
   spec facts = Facts { plan, known, rows }
   claim if succeeds { result.is_right_for(facts, as_of, career) }
+  claim if succeeds and plan.entry.age > 0 {
+    known.has_real_birth() or known.employments.all(job => not career.has(job.hired))
+  }
 
   proof career_begins_with_first_hire(facts, career)
   proof no_entry_unless_admitted(facts, career)
@@ -222,7 +228,7 @@ fn qualifying_years(
 // Returns the day on which the worker reaches the entry age, if the plan has one.
 fn of_age_date(plan: Plan, known: History) -> Date? {
   if plan.entry.age == 0 { return none }
-  calendar.anniversary(known.birth else fail MissingBirth {}, plan.entry.age)
+  calendar.anniversary(known.real_birth() else fail MissingBirth {}, plan.entry.age)
 }
 
 // Returns the end of the first break that no year of service has followed in this career. For

@@ -1,4 +1,5 @@
 import ./plans { BreakCount, BreakRules, EntryRules, Hours, Step }
+import ./random_workers { Sample }
 import ./samples { cal, day, example_plan, full_plan, graded_plan, hal, jo, on, yearly }
 
 fn after_years(hours: [Hours]) -> Statement {
@@ -181,4 +182,21 @@ test "a retirement date that's still to come changes no warning about an entry" 
   expect told.full_vesting_due == day("2005-01-01") and entry.status == :upcoming
   expect told.breaks_could_delay(plan, entry)
     == plain.breaks_could_delay(plan.without_full_vesting(), entry)
+}
+
+test "a placeholder birth refuses a worker just where a missing one does" (seed: u64) {
+  sample = Sample.new(seed)
+  (plan, dates) = (sample.plan, sample.statement_dates())
+  events = sample.events().filter(event => event.kind != :birth)
+  date = day(each("1900-01-01", "0000-01-01"))
+  unknown = History.new(events + [histories.Event { date, kind: :birth }])
+  missing = History.new(events)
+  for at in 0..dates.size by 25 {
+    told = replay(plan, missing, dates[at]) catch _ {
+      expect replay(plan, unknown, dates[at]) fails histories.PlaceholderBirth { date }
+      continue
+    }
+
+    expect replay(plan, unknown, dates[at]) == told
+  }
 }
