@@ -357,3 +357,29 @@ test "a placeholder birth does no harm until it's needed, and a later one is bel
     expect outcome.exit_code == 0 and outcome.stdout.contains("\n{lines}\n")
   })
 }
+
+fn run_with_ed(event_and_hours: Str) -> CommandResult {
+  lines = "Ed,1970-01-01,birth,\nEd,2005-01-03,hire,\nEd,2005-12-31,{event_and_hours}\n"
+  write_file("events", "worker,date,event,hours\n" + lines)
+  run_command("plan events --as-of 2005-12-31 --json")
+}
+
+test "hours with three digits after the point stop the run" with scenarios {
+  with_example(() => {
+    cells = each("hours,1.500", `hours,"1.500"`, "hours,80.000", "leave,1.040")
+    expect run_with_ed(cells) == CommandResult {
+      exit_code: 2,
+      stderr: "pension: can't read the events: line 4: "
+        + "hours can't have three digits after the point, since 1.500 may mean 1500 or 1.5\n",
+    }
+  })
+}
+
+test "hours with more digits after the point, or fewer, are read" with scenarios {
+  with_example(() => {
+    (written, worked) =
+      each(("1500", "1500.00"), ("1.5", "1.50"), ("1.50", "1.50"), ("80.0000", "80.00"))
+    outcome = run_with_ed("hours,{written}")
+    expect outcome.exit_code == 0 and outcome.stdout.contains(`"worked":` + "{worked},")
+  })
+}
