@@ -199,3 +199,22 @@ test "however a name's spaces and marks are typed, it's that worker and no other
   blank = retyped(edit rng, "")
   expect parse_events("{header}{blank},2020-01-06,hire,") fails csv.RecordError { line: 2, .. }
 }
+
+// How a cell may be wrapped without changing its number.
+const wrappings: List<(Text, Text)> = [("", ""), (" ", "\t"), (`"`, `"`), (`" `, ` "`), ("+0", "")]
+
+test "hours are read as written, unless a point could be a mark of thousands" (hours: Hours) {
+  (before, after) = wrappings[each(0..wrappings.size)]
+  (event, kind) = each(("hours", EventKind.hours(hours)), ("leave", EventKind.leave(hours)))
+
+  // The number has as few places as it needs, and then up to three zeros.
+  shortest = hours.text().without_trailing_zeros()
+  (whole, fraction) = shortest.cut('.')
+  digits = "{fraction else ""}{"0".repeat(each(0..=3))}"
+  events = "{header}Al,2020-01-06,{event},{before}{whole}.{digits}{after}\n"
+  if digits.size == 3 {
+    expect line_named_by_refusal(events) == 2
+  } else {
+    expect parse_events(events).get("Al") == [on("2020-01-06", kind)]
+  }
+}
