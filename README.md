@@ -98,6 +98,10 @@ which hours fell in the first twelve months, and so may delay an entry.
 Hours are checked a record at a time. A year may add up to more hours than it has, and the same work
 counts twice if it's given under two dates.
 
+A file is refused, with the line's number, if hours of work or leave are written with exactly three
+digits after the point, since `1.500` is how much of Europe writes 1500. A file that's cut short, or an
+unquoted `1,900` that spills into an unused column, can go unnoticed.
+
 ## The library
 It's in src/pension/, and uses no files and no clock. Check a worker's events with `History.new`,
 and pass the result to `statements.replay(plan, history, as_of)`.
@@ -184,8 +188,9 @@ examples, and most also on generated careers, against a model that goes a day at
 - A worker who leaves on the as-of date itself is as safe as one who leaves later.
 - A worker who exceeds the hours of `to_avoid` keeps the dates of their upcoming and held entries, and
   has no new frozen share at all unless they were rehired before its first day.
-- Reading the files, refusing a bad plan, and printing, including that the text and the JSON warn
-  about the same entries.
+- Reading the files, including that each line is a record, that a name is one worker however its spaces
+  and marks are typed, and that hours with three places are refused.
+- Refusing a bad plan, and printing, including that the text and the JSON give the same warnings.
 
 **Checked at run time.** Ranges and contradictory events are checked as they're read, and indexes and
 arithmetic as they run.

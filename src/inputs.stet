@@ -29,6 +29,14 @@ pub MisplacedHours is Shown {
   }
 }
 
+pub data AmbiguousHours { line: Int }
+
+pub AmbiguousHours is Shown {
+  fn text(self) -> Text {
+    "line {@line}: hours can't have three digits after the point, since 1.500 may mean 1500 or 1.5"
+  }
+}
+
 pub data LineBreakInCell { line: Int }
 
 pub LineBreakInCell is Shown {
@@ -51,6 +59,9 @@ pub fn parse_events(text: Str) -> Map<Text, List<Event>> {
   while next_record(edit reader) {
     line = reader.decode<Line>(csv.RecordOptions { trim_cells: true })
     kind = line.kind() else fail MisplacedHours { line: reader.line }
+    if reader.get("hours") is some(written) and has_three_places(written) {
+      fail AmbiguousHours { line: reader.line }
+    }
 
     // Most records repeat a name that's known to be plain, and looking it up is quicker.
     worker = if by_worker.has(line.worker) { line.worker } else { plain_name(line.worker) }
@@ -75,6 +86,11 @@ fn next_record(edit reader: csv.Reader) -> Bool {
   }
 
   has_record
+}
+
+fn has_three_places(number: Str) -> Bool {
+  (_, fraction) = number.trim().cut('.')
+  fraction?.size == 3
 }
 
 // No kind of space, invisible mark or encoding of an accent may split one worker's history in two.
