@@ -1,12 +1,10 @@
 # Notes
 
 ## Open questions for the owner
-- **Should a later schedule that gives less lower a percentage?** Here, no. Its steps take over, but
-  rule 1 outranks that. A worker who owns 40% and moves to a five-year cliff keeps 40%, of later pension
-  too, until the cliff gives more. The old steps raise it no further.
+None.
 
 ## Rules that must always hold
-1. For the same earlier events, a percentage that I already own never falls.
+1. For the same plan and the same earlier events, a percentage that I already own never falls.
 2. Hours credited for my protected leave can prevent a break, but never earn a year of service.
 3. None of my hours is counted twice toward vesting, and none is left out.
 4. My service is erased only if I own nothing, and only after as many breaks in a row as the plan
@@ -33,6 +31,8 @@
     README.md lists, are one worker.
 18. If I'm told that I have to be employed, with no warning, any lasting rehire puts me in the plan on
     that day, or on my eligible date if that's later.
+19. A later schedule never lowers my percentage. I keep what I own, of later pension too, and the old
+    steps raise it no further.
 
 ## Other rules
 - The rules are the hours method of US plans (ERISA sections 202 and 203), with every number taken

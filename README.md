@@ -53,9 +53,10 @@ year already has. They may be 0, and are given even if too few days are left or 
 
 A worker starts on the schedule in force at their very first hire. On any later day with more than 0
 hours worked, they move to the one then in force, and all of their unerased years count under its
-steps. If those give less than the worker already owns, they keep what they own until the steps give
-more. The forecast keeps them on the schedule that they have. A worker on a later schedule gets its
-date in a line of the text, and as `schedule_from` in the JSON and the library.
+steps. If those give less than the worker already owns, they keep what they own, of later pension too,
+until the new steps give more. The old steps raise it no further, and a worker can't elect to keep the
+old schedule. The forecast keeps them on the schedule that they have. A worker on a later schedule gets
+its date in a line of the text, and as `schedule_from` in the JSON and the library.
 
 From the day that full vesting applies, the worker owns all of the pension that isn't frozen yet, and
 nothing more is erased or frozen. The statement gives that day and its cause as `full_vesting`. Until
