@@ -155,6 +155,9 @@ plan, and the same events through the first statement's date. They don't cover a
 which can lower a percentage. Adding a change of schedule from a past date is such a correction.
 - Whatever events come in between, the later statement lowers no percentage, frozen or not. It takes
   back no date on which the worker entered, and changes no year that was over.
+- If a statement has an `eligible_if_rehired` date and no `breaks_could_delay_on_rehire`, no later one
+  holds an entry, and no later year erases service toward entry. That the rehire then brings an entry
+  on the right day is only tested.
 - Once full vesting applies, its day and cause stay the same, and nothing more is erased or frozen.
   Once the worker has died, only the as-of date changes.
 - A worker who has no more events, not even a termination, loses nothing for good before the costly

@@ -105,6 +105,37 @@ pub spec fn keeps_entries(earlier: Participation, later: Participation) -> Bool 
   }
 }
 
+// A former worker is told that they have to be employed to enter, with no warning. However long
+// they stay away, none of their entries is ever held, and no later year erases service toward one.
+pub proof fn unwarned_entry_escapes_breaks(
+  plan: Plan,
+  history: History,
+  day: Date,
+  later_history: History,
+  later_day: Date,
+) {
+  require day <= later_day, agree_through(day, history, later_history)
+  claim if replay(plan, history, day) returns told
+      and told.eligible_if_rehired() is not none
+      and not told.breaks_could_delay_on_rehire(plan)
+      and replay(plan, later_history, later_day) returns later {
+    (every entry in later.participation.entries { entry.status != :held })
+      and every row in later.rows {
+        if row.year.period.last > day { not entry_rules.erases(plan, row) }
+      }
+  }
+
+  if history.death_by(day) is none
+      and replay(plan, history, day) returns told
+      and replay(plan, later_history, later_day) returns later {
+    last_day = later_history.closing_day(later_day)
+    vesting.rows_stand(plan, history, day, told.rows, later_history, last_day, later.rows)
+    vesting.owner_is_never_erased(plan, told.rows, day, later.rows)
+    facts = Facts { plan, known: later_history.through(last_day), rows: later.rows }
+    participation.only_suspension_holds(later.participation, facts, last_day)
+  }
+}
+
 // Once a worker has died, every later statement is the same, apart from its date.
 pub proof fn death_closes_the_record(
   plan: Plan,

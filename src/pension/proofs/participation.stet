@@ -341,3 +341,12 @@ proof fn held_after_last_service(
     facts.has_served_since(day, career.after) == (day <= last_served)
   }
 }
+
+pub proof fn only_suspension_holds(member: Participation, facts: Facts, as_of: Date) {
+  require member.is_right(facts, as_of)
+  claim every entry in member.entries {
+    if entry.status == :held {
+      facts.plan.breaks.suspend and facts.plan.entry.needs_service()
+    }
+  }
+}

@@ -444,6 +444,16 @@ pub proof fn years_stand_unless_erased(
   }
 }
 
+// A later year erases only if the plan does, and the worker owns nothing today.
+pub proof fn owner_is_never_erased(plan: Plan, rows: [Row], day: Date, later: [Row]) {
+  require are_continued(rows, day, later), follows_rules(plan, later), never_falls(later)
+  claim every row in later {
+    if row.year.period.last > day and row.change is some(:erased(_)) {
+      plan.breaks.erase_after is not none and latest_service(plan, rows).percent == 0
+    }
+  }
+}
+
 // Nothing is erased or frozen in a year that leaves the worker with everything.
 pub proof fn full_rows_take_nothing(plan: Plan, rows: [Row]) {
   require follows_rules(plan, rows)
