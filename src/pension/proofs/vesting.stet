@@ -584,8 +584,6 @@ pub proof fn unvested_row_follows_schedule(
   decreases at
   claim follows_schedule(plan, rows, at)
 
-  row = rows[at]
-  prove years.is_right(row.year, plan, history, as_of)
   if at > 0 {
     unvested_row_follows_schedule(plan, history, as_of, rows, at - 1)
   }
@@ -610,9 +608,6 @@ proof fn next_row_follows_schedule(plan: Plan, rows: [Row], at: Int) {
       plans.same_changes_give_same_steps(plan, day, plan, first)
     }
   }
-
-  plans.more_service_never_owns_less(plan, first, 0, before.kept())
-  plans.more_service_never_owns_less(plan, first, before.kept(), before.kept() + 1)
 }
 
 // A row's schedule is that of a year that's the first or has work, and of no earlier such year.
