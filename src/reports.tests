@@ -3,31 +3,31 @@ import ./pension/histories { Event, EventKind, History }
 import ./pension/plans { BreakRules, EntryRules, Hours, Step }
 import ./pension/random_workers { Sample }
 import ./pension/samples {
-  amended_plan, ann, back_for_a_day, bob, cal, cal_rehired, day, eve, eve_plan, example_plan,
-  full_plan, graded_plan, hal, jo, on, yearly,
+  after_years, amended_plan, ann, back_for_a_day, bob, cal, cal_rehired, eve, eve_plan,
+  example_plan, full_plan, graded_plan, hal, jo, on, statement_on,
 }
 
-fn text_after(worker: Str, hours: [Hours]) -> Text {
-  as_of = day("{2000 + hours.size}-12-31")
-  as_text(
-    worker,
-    graded_plan(),
-    statements.replay(graded_plan(), History.new(yearly(hours)), as_of),
-  )
+fn text_on(plan: Plan, events: [Event], as_of: Str) -> Text {
+  as_text("Al", plan, statement_on(plan, events, as_of))
+}
+
+fn json_on(plan: Plan, events: [Event], as_of: Str) -> Text {
+  as_json("Al", plan, statement_on(plan, events, as_of))
 }
 
 test "a second frozen share begins where the first ends" {
-  expect text_after("Al", [2000, 2000, 0, 0, 0, 0, 0, 2000, 0, 0, 0, 0, 0]).contains(
+  statement = after_years([2000, 2000, 0, 0, 0, 0, 0, 2000, 0, 0, 0, 0, 0])
+  expect as_text("Al", graded_plan(), statement).contains(
     "Owns 40% of the pension earned since 2003-01-01 and before 2009-01-01, frozen on 2013-12-31."
   )
 }
 
 test "an erasure with no years of service has no count" {
-  expect text_after("Al", [700, 0, 0, 0, 0, 0]).contains("0%  erased\n")
+  expect as_text("Al", graded_plan(), after_years([700, 0, 0, 0, 0, 0])).contains("0%  erased\n")
 }
 
 test "a worker's name can't control the terminal" {
-  expect text_after("Al\u{1b}[2J", []).starts_with("Al\u{fffd}[2J, as of")
+  expect as_text("Al\u{1b}[2J", graded_plan(), after_years([])).starts_with("Al\u{fffd}[2J, as of")
 }
 
 fn years_earned(statement: Statement) -> Int { statement.service.kept() + statement.service.erased }
@@ -90,10 +90,6 @@ test "a worker who is told only to be employed enters on any lasting rehire" (se
   }
 }
 
-fn text_on(as_of: Str, plan: Plan, events: [Event]) -> Text {
-  as_text("Al", plan, statements.replay(plan, History.new(events), day(as_of)))
-}
-
 test "an entry that a new run of breaks could take is warned about" {
   // Flo's first run has already erased, so no erasure is forecast.
   plan = Plan {
@@ -102,17 +98,17 @@ test "an entry that a new run of breaks could take is warned about" {
     vesting: [Step { years: 3, percent: 100 }],
   }
 
-  flo = [
+  flo: List<Event> = [
     on("2005-03-01", :birth),
     on("2021-07-01", :hire),
     on("2021-12-31", :hours(500)),
     on("2022-06-30", :hours(500)),
   ]
-  expect text_on("2022-12-31", plan, flo)
+  expect text_on(plan, flo, "2022-12-31")
     .contains("\nWill enter the plan on 2026-07-01, if still employed. Breaks could delay that.\n")
 
-  later = History.new(flo + [on("2023-12-31", :hours(600))])
-  expect statements.replay(plan, later, day("2026-07-01")).participation.entries == []
+  later = flo + [on("2023-12-31", :hours(600))]
+  expect statement_on(plan, later, "2026-07-01").participation.entries == []
 }
 
 // This worker has the service to enter by the end of 2022, and is waiting to turn 21.
@@ -134,11 +130,7 @@ test "a break can't delay an entry on its own last day, but can delay one on the
       "Will enter the plan on 2024-01-01, if still employed. Breaks could delay that.",
     ),
   )
-  expect text_on("2022-12-31", plan, waiting_to_enter(born)).contains("\n{line}\n")
-}
-
-fn json_on(as_of: Str, plan: Plan, events: [Event]) -> Text {
-  as_json("Al", plan, statements.replay(plan, History.new(events), day(as_of)))
+  expect text_on(plan, waiting_to_enter(born), "2022-12-31").contains("\n{line}\n")
 }
 
 test "the JSON says whether breaks could delay an entry" {
@@ -148,7 +140,7 @@ test "the JSON says whether breaks could delay an entry" {
     ("2023-12-31", 400, `"status":"held","breaks_could_delay":true`),
   )
   di = waiting_to_enter("2003-03-01") + [on("2023-12-31", :hours(Hours(hours_in_2023)))]
-  expect json_on(as_of, example_plan(), di)
+  expect json_on(example_plan(), di, as_of)
     .contains(`"entries":[{"date":"2024-07-01",` + members + "}]")
 }
 
@@ -179,31 +171,31 @@ test "the JSON has the whole statement, and warns about the same entries as the 
 }
 
 test "a costly date comes with the last chance to avoid it" {
-  expect text_on("2022-11-15", example_plan(), cal_rehired()).ends_with(
+  expect text_on(example_plan(), cal_rehired(), "2022-11-15").ends_with(
     "\nAn absence would become costly on 2022-12-31.\n"
       + "The last chance to avoid that is to work more than 319.5 hours from 2022-11-16 through 2022-12-31.\n\n"
   )
-  expect json_on("2022-11-15", example_plan(), cal_rehired())
+  expect json_on(example_plan(), cal_rehired(), "2022-11-15")
     .contains(`,"to_avoid":{"from":"2022-11-16","more_than":319.50}},"rows":`)
 }
 
 test "with no costly date, there's nothing to avoid" {
   events = eve() + [on("2023-06-30", :hours(1000))]
-  text = text_on("2023-06-30", eve_plan(), events)
+  text = text_on(eve_plan(), events, "2023-06-30")
   expect text.contains("\nOwns 100% of the pension.\n")
   expect text.ends_with("\nAn absence would take nothing more for good.\n\n")
 
-  line = json_on("2023-06-30", eve_plan(), events)
+  line = json_on(eve_plan(), events, "2023-06-30")
   expect not line.contains("to_avoid")
   expect line.contains(`[{"date":"2021-07-01","status":"entered","breaks_could_delay":false}]`)
 }
 
 test "a death replaces the forecast" {
-  expect text_on("2030-12-31", example_plan(), jo()).ends_with(
+  expect text_on(example_plan(), jo(), "2030-12-31").ends_with(
     "20%\nEntered the plan on 2021-07-01, through 2022-04-20.\nOwns 20% of the pension.\nDied on 2022-04-20.\n\n"
   )
 
-  line = json_on("2030-12-31", example_plan(), jo())
+  line = json_on(example_plan(), jo(), "2030-12-31")
   expect line.contains(`"frozen":[],"died_on":"2022-04-20","absence":{},`)
   expect not line.contains("costly")
 }
@@ -211,32 +203,32 @@ test "a death replaces the forecast" {
 test "no entry is promised to a worker who has died, or warned about" {
   away = cal() + [on("2020-03-01", :death)]
   back = away + [on("2020-02-03", :rehire)]
-  expect text_on("2030-12-31", example_plan(), each(away, back))
+  expect text_on(example_plan(), each(away, back), "2030-12-31")
     .ends_with("0%\nNever entered the plan.\nOwns 0% of the pension.\nDied on 2020-03-01.\n\n")
-  expect json_on("2030-12-31", example_plan(), back).contains(
+  expect json_on(example_plan(), back, "2030-12-31").contains(
     `[{"date":"2020-02-03","through":"2020-03-01","status":"held","breaks_could_delay":false}]`
   )
 }
 
 test "full vesting follows the percentages, with its day and its cause" {
-  text = text_on("2023-03-15", full_plan(), hal())
+  text = text_on(full_plan(), hal(), "2023-03-15")
   expect text.contains(
     "\nOwns 100% of the pension.\nFull vesting applies from 2023-03-15, for retirement age.\nWith no more hours:\n"
   )
   expect text.ends_with("\nAn absence would take nothing more for good.\n\n")
-  expect json_on("2023-03-15", full_plan(), hal())
+  expect json_on(full_plan(), hal(), "2023-03-15")
     .contains(`"full_vesting":{"from":"2023-03-15","cause":"retirement_age"},"absence":`)
 
   left = hal() + [on("2023-03-14", :termination)]
-  expect not text_on("2023-03-14", full_plan(), left).contains("Full vesting")
-  expect not json_on("2023-03-14", full_plan(), left).contains("full_vesting")
+  expect not text_on(full_plan(), left, "2023-03-14").contains("Full vesting")
+  expect not json_on(full_plan(), left, "2023-03-14").contains("full_vesting")
 }
 
 test "a death at work vests in full, with or without a termination or a disability on its day" {
   (kinds, cause) =
     each((List<EventKind>(), "death"), ([:termination], "death"), ([:disability], "disability"))
   events = jo() + kinds.map(kind => on("2022-04-20", kind))
-  expect text_on("2030-12-31", full_plan(), events).ends_with(
+  expect text_on(full_plan(), events, "2030-12-31").ends_with(
     """
       2022-01-01     600      0  open           2   100%
       Entered the plan on 2021-07-01, through 2022-04-20.
@@ -248,25 +240,25 @@ test "a death at work vests in full, with or without a termination or a disabili
   )
 
   alive = jo().filter(event => event.kind != :death)
-  expect text_on("2022-04-19", full_plan(), events) == text_on("2022-04-19", full_plan(), alive)
-  expect text_on("2022-04-19", full_plan(), events).contains("\nOwns 20% of the pension.\n")
+  expect text_on(full_plan(), events, "2022-04-19") == text_on(full_plan(), alive, "2022-04-19")
+  expect text_on(full_plan(), events, "2022-04-19").contains("\nOwns 20% of the pension.\n")
 }
 
 test "a death vests only a worker who is employed, even one who never entered" {
   away = cal() + [on("2020-03-01", :death)]
-  expect text_on("2030-12-31", full_plan(), away) == text_on("2030-12-31", example_plan(), away)
+  expect text_on(full_plan(), away, "2030-12-31") == text_on(example_plan(), away, "2030-12-31")
 
   back = away + [on("2020-02-03", :rehire)]
-  expect text_on("2030-12-31", full_plan(), back).contains(
+  expect text_on(full_plan(), back, "2030-12-31").contains(
     "\nNever entered the plan.\nOwns 100% of the pension.\nFull vesting applies from 2020-03-01, for death.\n"
   )
-  expect json_on("2030-12-31", full_plan(), back).contains(
+  expect json_on(full_plan(), back, "2030-12-31").contains(
     `[{"date":"2020-02-03","through":"2020-03-01","status":"held","breaks_could_delay":false}]`
   )
 }
 
 test "before the retirement date, a worker is told when it is and what leaving could cost" {
-  expect text_on("2023-03-14", full_plan(), hal()).ends_with(
+  expect text_on(full_plan(), hal(), "2023-03-14").ends_with(
     """
       Owns 20% of the pension.
       Full vesting will apply from 2023-03-15, for retirement age, if still employed.
@@ -278,7 +270,7 @@ test "before the retirement date, a worker is told when it is and what leaving c
       + "\n\n"
   )
 
-  line = json_on("2023-03-14", full_plan(), hal())
+  line = json_on(full_plan(), hal(), "2023-03-14")
   expect line.contains(
     `"frozen":[],"full_vesting_due":"2023-03-15","absence":{"break_on":"2023-12-31","suspended_on":"2023-12-31","costly_if_leaving":"2027-12-31"},`
   )
@@ -287,24 +279,24 @@ test "before the retirement date, a worker is told when it is and what leaving c
 
 test "a later schedule follows the percentages" {
   events = bob() + back_for_a_day("2007-12-03")
-  expect text_on("2008-06-30", amended_plan(), events).contains("""
+  expect text_on(amended_plan(), events, "2008-06-30").contains("""
     Owns 20% of the pension earned before 2003-01-01, frozen on 2007-12-31.
     Owns 20% of the pension earned since 2003-01-01.
     Vests under the schedule from 2007-01-01.
     With no more hours:
     """)
-  expect json_on("2008-06-30", amended_plan(), events)
+  expect json_on(amended_plan(), events, "2008-06-30")
     .contains(`}],"schedule_from":"2007-01-01","absence":`)
 
-  expect not text_on("2007-12-02", amended_plan(), events).contains("schedule")
-  expect not json_on("2007-12-02", amended_plan(), events).contains("schedule")
+  expect not text_on(amended_plan(), events, "2007-12-02").contains("schedule")
+  expect not json_on(amended_plan(), events, "2007-12-02").contains("schedule")
 }
 
 test "a later schedule comes before full vesting, and stays after a death" {
   plan = Plan { ..amended_plan(), full_vesting: full_plan().full_vesting }
   events = ann() + [on("2007-01-31", :hours(160)), on("2007-02-01", :death)]
   (as_of, rest) = each(("2007-01-31", "will apply from 2035"), ("2030-12-31", "applies from 2007"))
-  expect text_on(as_of, plan, events)
+  expect text_on(plan, events, as_of)
     .contains("% of the pension.\nVests under the schedule from 2007-01-01.\nFull vesting {rest}")
 }
 
@@ -326,18 +318,18 @@ test "a former worker is warned if being employed may not be enough to enter" {
     (example_plan(), "2006-06-30"),
     (with_breaks(BreakRules { erase_after: 5 }), "2006-06-30"),
   )
-  expect text_on(as_of, plan, cy()).contains(
+  expect text_on(plan, cy(), as_of).contains(
     "\nEligible from 2002-07-01, but has to be employed to enter the plan. Breaks could delay that.\n"
   )
-  expect json_on(as_of, plan, cy()).contains(
+  expect json_on(plan, cy(), as_of).contains(
     `"participation":{"years":1,"eligible_on":"2002-07-01","entries":[],"breaks_could_delay":true},`
   )
 }
 
 test "after a rehire, only the entry has the warning" {
   events = cy() + [on("2003-03-03", :rehire)]
-  expect not text_on("2003-03-03", example_plan(), events).contains("Eligible from")
-  expect json_on("2003-03-03", example_plan(), events)
+  expect not text_on(example_plan(), events, "2003-03-03").contains("Eligible from")
+  expect json_on(example_plan(), events, "2003-03-03")
     .contains(`"entries":[{"date":"2003-03-03","status":"held","breaks_could_delay":true}]},`)
 }
 
@@ -358,15 +350,15 @@ test "a former worker isn't warned if no break can delay their entry" {
       "2003-07-01",
     ),
   )
-  expect text_on("2006-06-30", plan, cy(born))
+  expect text_on(plan, cy(born), "2006-06-30")
     .contains("\nEligible from {eligible_on}, but has to be employed to enter the plan.\n")
-  expect not json_on("2006-06-30", plan, cy(born)).contains("breaks_could_delay")
-  expect text_on("2020-03-02", plan, cy(born) + [on("2020-03-02", :rehire)])
+  expect not json_on(plan, cy(born), "2006-06-30").contains("breaks_could_delay")
+  expect text_on(plan, cy(born) + [on("2020-03-02", :rehire)], "2020-03-02")
     .contains("\nEntered the plan on 2020-03-02.\n")
 }
 
 test "a former worker who has died isn't warned" {
   events = cy() + [on("2006-06-01", :death)]
-  expect not text_on("2006-06-30", example_plan(), events).contains("Breaks could delay")
-  expect not json_on("2006-06-30", example_plan(), events).contains("breaks_could_delay")
+  expect not text_on(example_plan(), events, "2006-06-30").contains("Breaks could delay")
+  expect not json_on(example_plan(), events, "2006-06-30").contains("breaks_could_delay")
 }

@@ -2,18 +2,14 @@ import ./histories { Event }
 import ./plans { BreakRules, Step, Thresholds }
 import ./samples {
   cal, cal_rehired, cliff_plan, day, eve, eve_plan, example_plan, full_plan, graded_plan, hal, on,
-  yearly,
+  statement_on, yearly,
 }
 import ./statements
-
-fn absence(plan: Plan, events: [Event], as_of: Str) -> Forecast {
-  statements.replay(plan, History.new(events), day(as_of)).absence
-}
 
 fn chance(from: Str, more_than: Hours) -> LastChance { LastChance { from: day(from), more_than } }
 
 test "a worker who owns nothing stands to lose it all" {
-  expect absence(graded_plan(), yearly([2000, 700]), "2002-12-31") == Forecast {
+  expect statement_on(graded_plan(), yearly([2000, 700]), "2002-12-31").absence == Forecast {
     break_on: day("2003-12-31"),
     suspended_on: day("2003-12-31"),
     erased_on: day("2007-12-31"),
@@ -24,18 +20,19 @@ test "a worker who owns nothing stands to lose it all" {
 
 test "breaks already taken count, until the cost has been paid" {
   events = yearly([2000, 2000])
-  expect absence(graded_plan(), events, each("2004-06-01", "2007-12-30")).costly_on()
+  expect statement_on(graded_plan(), events, each("2004-06-01", "2007-12-30")).absence.costly_on()
     == day("2007-12-31")
-  expect absence(graded_plan(), events, "2007-12-31") == Forecast { break_on: day("2008-12-31") }
+  expect statement_on(graded_plan(), events, "2007-12-31").absence
+    == Forecast { break_on: day("2008-12-31") }
 }
 
 test "leave puts the date off by a year" {
   events = yearly([2000, 2000]) + [on("2002-12-01", :leave(600))]
-  expect absence(graded_plan(), events, "2002-12-31").costly_on() == day("2008-12-31")
+  expect statement_on(graded_plan(), events, "2002-12-31").absence.costly_on() == day("2008-12-31")
 }
 
 test "long service puts off an erasure, but not a freeze" {
-  found = absence(cliff_plan(10), yearly(List.filled(8, 2000)), "2008-12-31")
+  found = statement_on(cliff_plan(10), yearly(List.filled(8, 2000)), "2008-12-31").absence
   expect found.erased_on == day("2016-12-31") and found.costly_on() == day("2013-12-31")
 }
 
@@ -46,7 +43,7 @@ test "a year that counts only toward entry is worth keeping" {
     on("2002-05-31", :hours(600)),
     on("2002-05-31", :termination),
   ]
-  expect absence(graded_plan(), events, "2002-06-01") == Forecast {
+  expect statement_on(graded_plan(), events, "2002-06-01").absence == Forecast {
     break_on: day("2003-12-31"),
     erased_on: day("2007-12-31"),
     to_avoid: chance("2007-01-01", 500),
@@ -59,21 +56,21 @@ test "no freeze is forecast for a held entry that an erasure would drop first" {
     + [on("2001-12-31", :termination), on("2003-01-01", :rehire), on("2003-12-31", :hours(700))]
   freeze_after = each(4, 5, 6)
   plan = Plan { ..graded_plan(), breaks: BreakRules { ..graded_plan().breaks, freeze_after } }
-  found = absence(plan, events, "2003-12-31")
+  found = statement_on(plan, events, "2003-12-31").absence
   expect found.erased_on == day("2008-12-31")
   expect found.frozen_on == if freeze_after == 4 { day("2007-12-31") } else { none }
 
-  later = statements.replay(plan, History.new(events), day("{2003 + freeze_after}-12-31"))
+  later = statement_on(plan, events, "{2003 + freeze_after}-12-31")
   expect later.frozen.first()?.frozen_on == found.frozen_on
 }
 
 test "no absence is costly with full vesting, nothing to lose, or no rule that takes anything" {
-  expect absence(cliff_plan(2), yearly([2000, 2000]), "2002-12-31").costly_on() is none
-  expect absence(graded_plan(), yearly([700]), "2001-12-31").costly_on() is none
-  expect absence(graded_plan(), [], "2001-12-31") == Forecast {}
+  expect statement_on(cliff_plan(2), yearly([2000, 2000]), "2002-12-31").absence.costly_on() is none
+  expect statement_on(graded_plan(), yearly([700]), "2001-12-31").absence.costly_on() is none
+  expect statement_on(graded_plan(), [], "2001-12-31").absence == Forecast {}
 
   lenient = Plan { ..graded_plan(), breaks: BreakRules { suspend: true } }
-  expect absence(lenient, yearly([2000]), "2001-12-31").costly_on() is none
+  expect statement_on(lenient, yearly([2000]), "2001-12-31").absence.costly_on() is none
 }
 
 test "no absence is costly for a worker whose whole pension is already frozen" {
@@ -86,23 +83,21 @@ test "no absence is costly for a worker whose whole pension is already frozen" {
     on("2010-07-30", :hours(700)),
     on("2010-07-30", :termination),
   ]
-  expect absence(graded_plan(), events, "2010-12-31") == Forecast { break_on: day("2011-12-31") }
+  expect statement_on(graded_plan(), events, "2010-12-31").absence
+    == Forecast { break_on: day("2011-12-31") }
 
-  later = statements.replay(graded_plan(), History.new(events), day("2015-12-31"))
+  later = statement_on(graded_plan(), events, "2015-12-31")
   expect later.frozen.map(share => share.frozen_on) == [day("2007-12-31")]
 }
 
 test "no absence is costly at the top of a schedule that stops short of 100%" {
   plan = Plan { ..graded_plan(), vesting: [Step { years: 2, percent: 80 }] }
-  expect absence(plan, yearly([2000, 2000]), "2002-12-31").costly_on() is none
+  expect statement_on(plan, yearly([2000, 2000]), "2002-12-31").absence.costly_on() is none
 }
 
 test "a forecast that would run off the calendar is refused" {
-  expect absence(
-    graded_plan(),
-    [on("9997-01-01", :hire)],
-    "9997-06-01",
-  ) fails calendar.OutsideCalendar {}
+  events = [on("9997-01-01", :hire)]
+  expect statement_on(graded_plan(), events, "9997-06-01") fails calendar.OutsideCalendar {}
 }
 
 test "the last chance begins with the costly year, or tomorrow if that's later" {
@@ -113,18 +108,17 @@ test "the last chance begins with the costly year, or tomorrow if that's later" 
     ("2022-06-30", "2022-07-01"),
     ("2022-12-30", "2022-12-31"),  // One day is too few, and Cal would need a rehire.
   )
-  found = absence(example_plan(), cal(), as_of)
+  found = statement_on(example_plan(), cal(), as_of).absence
   expect found.costly_on() == day("2022-12-31") and found.to_avoid == chance(from, 500)
 }
 
 // Returns the statement for the end of 2022, with these hours on its last day.
 fn after_working(hours: Hours, events: [Event]) -> statements.Statement {
-  history = History.new(events + [on("2022-12-31", :hours(hours))])
-  statements.replay(example_plan(), history, day("2022-12-31"))
+  statement_on(example_plan(), events + [on("2022-12-31", :hours(hours))], "2022-12-31")
 }
 
 test "the hours to exceed allow for those already worked" {
-  expect absence(example_plan(), cal_rehired(), "2022-11-15").to_avoid
+  expect statement_on(example_plan(), cal_rehired(), "2022-11-15").absence.to_avoid
     == chance("2022-11-16", 319.5)
   expect after_working(319.5, cal_rehired()).rows.last()?.change == some(:erased(1))
 
@@ -135,7 +129,7 @@ test "the hours to exceed allow for those already worked" {
 
 test "the hours to exceed allow for a leave that the year's row doesn't show yet" {
   events = cal_rehired() + [on("2022-11-16", :leave(200))]
-  told = statements.replay(example_plan(), History.new(events), day("2022-11-30"))
+  told = statement_on(example_plan(), events, "2022-11-30")
   expect told.rows.last()?.year.leave == some(0)
   expect told.absence.to_avoid == chance("2022-12-01", 119.5)
   expect after_working(119.5, events).rows.last()?.year.kind == some(:break_in_service)
@@ -145,56 +139,58 @@ test "the hours to exceed allow for a leave that the year's row doesn't show yet
 }
 
 test "the hours to exceed allow for a leave from the year before" {
-  found = absence(eve_plan(), eve(), "2022-05-31")
+  found = statement_on(eve_plan(), eve(), "2022-05-31").absence
   expect found.costly_on() == day("2023-06-30") and found.to_avoid == chance("2022-07-01", 135)
 }
 
 test "a leave lowers the hours to exceed only once it has begun, and only up to the cap" {
   plan = Plan { ..example_plan(), hours: Thresholds { leave_cap: 100 } }
   events = cal_rehired() + [on("2022-11-16", :leave(900)), on("2022-11-17", :leave(19.5))]
-  expect absence(plan, events, "2022-11-15").to_avoid == chance("2022-11-16", 319.5)
-  expect absence(plan, events, "2022-11-17").to_avoid == chance("2022-11-18", 200)
+  expect statement_on(plan, events, "2022-11-15").absence.to_avoid == chance("2022-11-16", 319.5)
+  expect statement_on(plan, events, "2022-11-17").absence.to_avoid == chance("2022-11-18", 200)
 }
 
 test "the hours to exceed may be none at all" {
   events = cal_rehired() + [on("2022-11-16", :leave(319.5))]
-  expect absence(example_plan(), events, "2022-11-30").to_avoid == chance("2022-12-01", 0)
+  expect statement_on(example_plan(), events, "2022-11-30").absence.to_avoid
+    == chance("2022-12-01", 0)
 }
 
 test "a worker who is employed reaches the retirement date, and is told the cost of leaving" {
-  expect absence(full_plan(), hal(), "2023-03-14") == Forecast {
+  expect statement_on(full_plan(), hal(), "2023-03-14").absence == Forecast {
     break_on: day("2023-12-31"),
     suspended_on: day("2023-12-31"),
     costly_if_leaving: day("2027-12-31"),
   }
 
-  expect absence(full_plan(), hal(), "2023-03-15").costly_if_leaving is none
+  expect statement_on(full_plan(), hal(), "2023-03-15").absence.costly_if_leaving is none
 }
 
 test "a retirement date that comes too late leaves the costly date and its last chance" {
-  found = absence(full_plan(7), hal(), "2026-01-03")
+  found = statement_on(full_plan(7), hal(), "2026-01-03").absence
   expect found.costly_on() == day("2027-12-31") and found.to_avoid == chance("2027-01-01", 500)
   expect found.costly_if_leaving is none
 }
 
 test "a retirement date on the costly date is in time, and one on the next day isn't" {
   (born, is_in_time) = each(("1962-12-31", true), ("1963-01-01", false))
-  found = absence(full_plan(), [on(born, :birth)] + hal()[1..], "2023-03-14")
+  found = statement_on(full_plan(), [on(born, :birth)] + hal()[1..], "2023-03-14").absence
   expect found.costly_on() == if is_in_time { none } else { day("2027-12-31") }
   expect found.costly_if_leaving == if is_in_time { day("2027-12-31") } else { none }
 }
 
 test "leaving isn't costly for a worker who would lose nothing anyway" {
   plan = Plan { ..full_plan(), vesting: [Step { years: 2, percent: 100 }] }
-  found = absence(plan, hal(), "2023-03-14")
+  found = statement_on(plan, hal(), "2023-03-14").absence
   expect found.costly_on() is none and found.costly_if_leaving is none
 }
 
 test "service that the retirement date saves from erasure is forecast to be suspended" {
   plan = Plan { ..full_plan(), breaks: BreakRules { suspend: true, erase_after: 1 } }
-  expect absence(plan, hal()[..3] + [on("2022-12-31", :hours(600))], "2023-03-14") == Forecast {
-    break_on: day("2023-12-31"),
-    suspended_on: day("2023-12-31"),
-    costly_if_leaving: day("2023-12-31"),
-  }
+  expect statement_on(plan, hal()[..3] + [on("2022-12-31", :hours(600))], "2023-03-14").absence
+    == Forecast {
+      break_on: day("2023-12-31"),
+      suspended_on: day("2023-12-31"),
+      costly_if_leaving: day("2023-12-31"),
+    }
 }

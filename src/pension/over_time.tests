@@ -5,7 +5,7 @@ import ./calendar
 import ./histories { Event, History }
 import ./plans { BreakRules, Hours, Plan }
 import ./random_workers { Sample }
-import ./samples { cliff_plan, day, on }
+import ./samples { cliff_plan, day, on, statement_on }
 import ./statements { Statement }
 import ./vesting { FrozenShare }
 
@@ -206,20 +206,19 @@ test "more than the hours that were told loses nothing, and just those leave a b
 test "an early rehire can bring new pension that's frozen before the costly date" {
   // The worker leaves a month before entering, so has nothing to freeze until the rehire.
   plan = Plan { ..cliff_plan(3), breaks: BreakRules { erase_after: 5, freeze_after: 2 } }
-  history = History.new([
+  events = [
     on("2020-03-01", :hire),
     on("2020-12-31", :hours(1200)),
     on("2021-05-31", :hours(600)),
     on("2021-05-31", :termination),
     on("2021-10-01", :rehire),
     on("2026-12-31", :hours(501)),
-  ])
-  told = statements.replay(plan, history, day("2021-06-30"))
+  ]
+  told = statement_on(plan, events, "2021-06-30")
   expect told.absence.costly_on() == day("2026-12-31")
 
-  later = statements.replay(plan, history, day("2026-12-31"))
+  later = statement_on(plan, events, "2026-12-31")
   expect_all_kept(told, later)
   expect later.frozen.map(share => share.frozen_on) == [day("2023-12-31")]
-  expect statements.replay(plan, history, day("2021-10-01")).absence.costly_on()
-    == day("2023-12-31")
+  expect statement_on(plan, events, "2021-10-01").absence.costly_on() == day("2023-12-31")
 }

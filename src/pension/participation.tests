@@ -1,11 +1,9 @@
 import ./histories { Event }
 import ./plans { BreakRules, EntryDates, EntryRules, Hours, Thresholds }
-import ./samples { day, graded_plan, on, yearly }
-import ./statements
+import ./samples { graded_plan, on, statement_on, yearly }
 
 fn entries(plan: Plan, events: [Event], as_of: Str) -> List<Text> {
-  statement = statements.replay(plan, History.new(events), day(as_of))
-  statement.participation.entries.map(entry => match entry.through {
+  statement_on(plan, events, as_of).participation.entries.map(entry => match entry.through {
     some(last_day) => "{entry.status.name} {entry.date} to {last_day}"
     none => "{entry.status.name} {entry.date}"
   })

@@ -1,18 +1,28 @@
-// Short ways to write the plans and histories that tests use.
+// Short ways to write the plans, histories and statements that tests use.
 import time { Date }
-import ./histories { Event, EventKind }
+import ./histories { Event, EventKind, History }
 import ./plans {
   BreakRules, EntryRules, FullVestingRules, Hours, Plan, Schedule, Step, Thresholds, VestingChange,
 }
+import ./statements { Statement }
 
 pub fn day(text: Str) -> Date { Date.parse(text) else panic("a test's date is valid") }
 pub fn on(date: Str, kind: EventKind) -> Event { Event { date: day(date), kind } }
+
+pub fn statement_on(plan: Plan, events: [Event], as_of: Str) -> Statement {
+  statements.replay(plan, History.new(events), day(as_of))
+}
 
 // A worker who is hired as 2001 begins, and works these hours in that year and the following ones.
 pub fn yearly(hours: [Hours]) -> List<Event> {
   var events: List<Event> = [on("2001-01-01", :hire)]
   for at, worked in hours { events.push(on("{2001 + at}-12-31", :hours(worked))) }
   events
+}
+
+// Returns that worker's statement under the graded plan, as the last of those years ends.
+pub fn after_years(hours: [Hours]) -> Statement {
+  statement_on(graded_plan(), yearly(hours), "{2000 + hours.size}-12-31")
 }
 
 // Vests 20% after two years, and 20% more after each of the next four. It has every break rule.

@@ -1,9 +1,7 @@
 import ./plans { BreakCount, BreakRules, EntryRules, Hours, Step }
 import ./random_workers { Sample }
-import ./samples { cal, day, example_plan, full_plan, graded_plan, hal, jo, on, yearly }
-
-fn after_years(hours: [Hours]) -> Statement {
-  replay(graded_plan(), History.new(yearly(hours)), day("{2000 + hours.size}-12-31"))
+import ./samples {
+  after_years, cal, day, example_plan, full_plan, graded_plan, hal, jo, on, statement_on, yearly,
 }
 
 test "each long absence leaves what came before it at its own percentage" {
@@ -31,12 +29,11 @@ test "a second absence freezes even one day in the plan that the first left out"
   (terminated, shares) = each(("2002-12-31", 1), ("2003-01-01", 2))
   events = yearly([2000, 700])
     + [on(terminated, :termination), on("2010-03-01", :rehire), on("2010-07-30", :hours(700))]
-  expect replay(graded_plan(), History.new(events), day("2015-12-31")).frozen.size == shares
+  expect statement_on(graded_plan(), events, "2015-12-31").frozen.size == shares
 }
 
 test "the open year after a freeze doesn't freeze again" {
-  history = History.new(yearly([2000, 2000]))
-  expect replay(graded_plan(), history, day("2008-06-01")).frozen.size == 1
+  expect statement_on(graded_plan(), yearly([2000, 2000]), "2008-06-01").frozen.size == 1
 }
 
 test "a worker who hasn't been hired has no service" {
@@ -45,7 +42,7 @@ test "a worker who hasn't been hired has no service" {
 
 test "only a rule that could act before an upcoming entry can delay it" {
   // The worker comes of age as 2005 begins, after three years that could be breaks.
-  history = History.new(yearly([2000]) + [on("1984-01-01", :birth)])
+  events = yearly([2000]) + [on("1984-01-01", :birth)]
   (breaks, years, could_delay) = each(
     (BreakRules {}, 1, false),
     (BreakRules { suspend: true }, 1, true),
@@ -54,7 +51,7 @@ test "only a rule that could act before an upcoming entry can delay it" {
     (BreakRules { erase_after: 4 }, 1, false),
   )
   plan = Plan { ..graded_plan(), breaks, entry: EntryRules { years, age: 21 } }
-  statement = replay(plan, history, day("2001-12-31"))
+  statement = statement_on(plan, events, "2001-12-31")
   expect statement.breaks_could_delay(plan, statement.participation.entries[0]) == could_delay
 }
 
@@ -78,43 +75,39 @@ test "breaks end with a death, though a year that ends on its day is over" {
     ("2022-12-30", 2022, Service { suspended: 1, breaks_in_a_row: 4, percent: 0 }),
     ("2022-12-31", 2022, Service { erased: 1, breaks_in_a_row: 5, percent: 0 }),
   )
-  statement = replay(example_plan(), History.new(cal() + [on(died_on, :death)]), day("2030-12-31"))
+  statement = statement_on(example_plan(), cal() + [on(died_on, :death)], "2030-12-31")
   expect statement.rows.last()?.year.number == last_year and statement.service == service
-}
-
-fn with_full_vesting(events: [histories.Event], as_of: Str) -> Statement {
-  replay(full_plan(), History.new(events), day(as_of))
 }
 
 test "full vesting gives 100% from its day, in that year's row, and earns no service" {
   (as_of, percent) = each(("2023-03-14", 20), ("2023-03-15", 100))
-  statement = with_full_vesting(hal(), as_of)
+  statement = statement_on(full_plan(), hal(), as_of)
   expect statement.rows.map(row => Int(row.service.percent)) == [0, 20, percent]
   expect statement.service.counted == 2
 }
 
 test "a later year of service leaves a fully vested worker at 100%" {
-  expect with_full_vesting(hal() + [on("2024-12-31", :hours(1800))], "2024-12-31").service
+  expect statement_on(full_plan(), hal() + [on("2024-12-31", :hours(1800))], "2024-12-31").service
     == Service { counted: 3, percent: 100 }
 }
 
 test "after full vesting, breaks suspend service but freeze nothing" {
-  retired = with_full_vesting(hal() + [on("2023-03-15", :termination)], "2030-12-31")
+  retired = statement_on(full_plan(), hal() + [on("2023-03-15", :termination)], "2030-12-31")
   expect retired.service == Service { suspended: 2, breaks_in_a_row: 8, percent: 100 }
   expect retired.frozen == []
 
   left = hal() + [on("2023-03-14", :termination)]
-  expect with_full_vesting(left, "2023-03-14").absence.costly_on() == day("2027-12-31")
-  expect with_full_vesting(left, "2030-12-31").service.percent == 20
+  expect statement_on(full_plan(), left, "2023-03-14").absence.costly_on() == day("2027-12-31")
+  expect statement_on(full_plan(), left, "2030-12-31").service.percent == 20
 }
 
 test "full vesting stops a freeze on its own day, and leaves an earlier one as it is" {
   left = hal() + [on("2023-03-14", :termination)]
-  in_time = with_full_vesting(left + [on("2027-12-31", :rehire)], "2028-06-30")
+  in_time = statement_on(full_plan(), left + [on("2027-12-31", :rehire)], "2028-06-30")
   expect in_time.full_vesting?.from == day("2027-12-31") and in_time.frozen == []
   expect in_time.participation.entries.map(entry => entry.status) == [:entered, :held]
 
-  late = with_full_vesting(left + [on("2028-01-01", :rehire)], "2028-06-30")
+  late = statement_on(full_plan(), left + [on("2028-01-01", :rehire)], "2028-06-30")
   expect late.full_vesting?.from == day("2028-01-01")
   expect late.frozen
     == [FrozenShare { earned_before: day("2023-01-01"), percent: 20, frozen_on: day("2027-12-31") }]
@@ -124,13 +117,12 @@ test "full vesting stops a freeze on its own day, and leaves an earlier one as i
 
 test "a disability at work keeps service from being erased" {
   disabled = cal() + [on("2017-05-31", :disability)]
-  expect with_full_vesting(disabled, "2023-12-31").service
+  expect statement_on(full_plan(), disabled, "2023-12-31").service
     == Service { suspended: 1, breaks_in_a_row: 6, percent: 100 }
 
-  too_late = with_full_vesting(cal() + [on("2017-06-01", :disability)], "2023-12-31")
+  too_late = statement_on(full_plan(), cal() + [on("2017-06-01", :disability)], "2023-12-31")
   rules = plans.FullVestingRules { retirement_age: 65, death: true }
-  uncovered =
-    replay(Plan { ..full_plan(), full_vesting: rules }, History.new(disabled), day("2023-12-31"))
+  uncovered = statement_on(Plan { ..full_plan(), full_vesting: rules }, disabled, "2023-12-31")
   for statement in [too_late, uncovered] {
     expect statement.service == Service { erased: 1, breaks_in_a_row: 6, percent: 0 }
     expect statement.rows.first_where(row => row.change == some(:erased(1)))?.year.period.last
@@ -140,27 +132,29 @@ test "a disability at work keeps service from being erased" {
 
 test "full vesting stops an erasure on its own day, and brings back none from before" {
   (date, erased) = each(("2022-12-31", 0), ("2023-01-01", 1))
-  service =
-    with_full_vesting(cal() + [on(date, :rehire), on(date, :disability)], "2030-12-31").service
+  service = statement_on(
+    full_plan(),
+    cal() + [on(date, :rehire), on(date, :disability)],
+    "2030-12-31",
+  ).service
   expect service.erased == erased and service.kept() == 1 - erased and service.percent == 100
 }
 
 test "full vesting gives 100% under a schedule that stops short of it" {
   plan = Plan { ..full_plan(), vesting: [Step { years: 2, percent: 80 }] }
-  history = History.new(hal() + [on("2023-03-14", :termination), on("2030-01-01", :rehire)])
-  expect replay(plan, history, day("2030-01-01")).percent_owned(day("2022-12-31")) == 100
+  events = hal() + [on("2023-03-14", :termination), on("2030-01-01", :rehire)]
+  expect statement_on(plan, events, "2030-01-01").percent_owned(day("2022-12-31")) == 100
 }
 
 test "full vesting is due on the retirement date, until it applies or employment ends" {
-  waiting = replay(full_plan(5), History.new(hal()), day("2026-01-03"))
+  waiting = statement_on(full_plan(5), hal(), "2026-01-03")
   expect waiting.full_vesting_due == day("2026-01-04") and waiting.service.percent == 20
-  expect replay(full_plan(7), History.new(hal()), day("2026-01-03")).full_vesting_due
-    == day("2028-01-04")
+  expect statement_on(full_plan(7), hal(), "2026-01-03").full_vesting_due == day("2028-01-04")
 
   events = hal() + [on("2023-01-31", each(histories.EventKind.termination, :disability, :death))]
-  expect with_full_vesting(events, "2023-01-30").full_vesting_due == day("2023-03-15")
-  expect with_full_vesting(events, "2023-01-31").full_vesting_due is none
-  expect with_full_vesting(hal(), "2021-01-03").full_vesting_due is none
+  expect statement_on(full_plan(), events, "2023-01-30").full_vesting_due == day("2023-03-15")
+  expect statement_on(full_plan(), events, "2023-01-31").full_vesting_due is none
+  expect statement_on(full_plan(), hal(), "2021-01-03").full_vesting_due is none
 }
 
 test "a retirement date that's still to come changes no warning about an entry" {
