@@ -1,12 +1,10 @@
 import random
-import ./pension/plans { EntryRules, Step, VestingChange }
-import ./pension/samples { day, full_plan, graded_plan, on }
-
-const example_plan: Str = embed "../example/plan.json"
-const header = "worker,date,event,hours\n"
+import ./pension/plans { Step, VestingChange }
+import ./pension/samples { day, example_plan, full_plan, on }
+import ./sample_files { header, plan_file, plan_file_with }
 
 test "a plan is read whole, and needs only its schedule" {
-  expect parse_plan(example_plan) == Plan { ..graded_plan(), entry: EntryRules { age: 21 } }
+  expect parse_plan(plan_file) == example_plan()
   expect parse_plan(`{"vesting": [{"years": 3, "percent": 100}]}`)
     == Plan { vesting: [Step { years: 3, percent: 100 }] }
 }
@@ -20,30 +18,25 @@ test "a plan that's misspelled or makes no sense is refused" {
     (`"percent": 100`, `"percent": 101`),
     (`"year_start_month": 1`, `"year_start_month": 13`),
   )
-  expect parse_plan(example_plan.replace(right, wrong)) fails json.Error { .. }
-}
-
-fn with_full_vesting(rules: Str) -> Text {
-  example_plan.replace(`"vesting":`, `"full_vesting":` + rules + `,"vesting":`)
+  expect parse_plan(plan_file.replace(right, wrong)) fails json.Error { .. }
 }
 
 test "full vesting is off unless it's given, and years from hire need a retirement age" {
-  expect parse_plan(with_full_vesting(`{}`)) == parse_plan(example_plan)
-  expect parse_plan(
-    with_full_vesting(`{"retirement_age":65,"years_from_hire":5,"disability":true,"death":true}`)
-  ) == full_plan(5)
+  expect parse_plan(plan_file_with("full_vesting", `{}`)) == parse_plan(plan_file)
+
+  rules = `{"retirement_age":65,"years_from_hire":5,"disability":true,"death":true}`
+  expect parse_plan(plan_file_with("full_vesting", rules)) == full_plan(5)
 
   wrong =
     each(`{"years_from_hire":5}`, `{"years_from_hire":0}`, `{"retirement_age":-1}`, `{"age":65}`)
-  expect parse_plan(with_full_vesting(wrong)) fails json.Error { .. }
+  expect parse_plan(plan_file_with("full_vesting", wrong)) fails json.Error { .. }
 }
 
 test "changes of schedule are read, and an empty list is the same as none" {
-  with_changes = example_plan.replace(`"vesting":`, `"vesting_changes":LIST,"vesting":`)
-  expect parse_plan(with_changes.replace("LIST", "[]")) == parse_plan(example_plan)
+  expect parse_plan(plan_file_with("vesting_changes", "[]")) == parse_plan(plan_file)
 
   list = `[{"from":"2007-01-01","vesting":[{"years":3,"percent":100}]}]`
-  expect parse_plan(with_changes.replace("LIST", list)).vesting_changes
+  expect parse_plan(plan_file_with("vesting_changes", list)).vesting_changes
     == [VestingChange { from: day("2007-01-01"), vesting: [Step { years: 3, percent: 100 }] }]
 }
 

@@ -1,7 +1,7 @@
 // These tests run the real main on a simulated machine.
 import server/scenarios { CommandResult, run_command, start_command, write_file }
+import ./sample_files { header, plan_file, plan_file_with }
 
-const example_plan: Str = embed "../example/plan.json"
 const example_events: Str = embed "../example/events.csv"
 const example_statements: Str = embed "../example/statements.txt"
 const example_json: Str = embed "../example/statements.jsonl"
@@ -11,7 +11,7 @@ fn with_example(scene: fn()) {
   scenarios.run(
     main,
     autostart: false,
-    files: [("plan", example_plan), ("events", example_events)],
+    files: [("plan", plan_file), ("events", example_events)],
     scene,
   )
 }
@@ -122,7 +122,7 @@ test "a date or a count that runs off the calendar is refused" with scenarios {
     expect run_command("plan events --as-of 9999-12-31") == refusal
 
     for setting in [`"age": 21`, `"erase_after": 5`, `"freeze_after": 5`] {
-      write_file("plan", example_plan.replace(setting, "{setting}000000000000000"))
+      write_file("plan", plan_file.replace(setting, "{setting}000000000000000"))
       expect run_command(example_arguments) == refusal
     }
   })
@@ -141,14 +141,10 @@ const jo_events = """
   Jo,2022-04-20,death,
   """
 
-fn plan_with_full_vesting(rules: Str) -> Text {
-  example_plan.replace(`"vesting":`, `"full_vesting":` + rules + `,"vesting":`)
-}
-
 test "an event after a death or before a hire, or a missing birth, refuses only that worker"
     with scenarios {
   with_example(() => {
-    plan = plan_with_full_vesting(`{"retirement_age":65,"disability":true,"death":true}`)
+    plan = plan_file_with("full_vesting", `{"retirement_age":65,"disability":true,"death":true}`)
     write_file("plan", plan.replace(`"age": 21`, `"age": 0`))
     arguments = "plan events --as-of 2021-06-30"
     others = run_command(arguments).stdout
@@ -175,7 +171,7 @@ test "a death with hours, or years from hire with no retirement age, stops the r
   with_example(() => {
     (name, contents) = each(
       ("events", example_events + jo_events + "8"),
-      ("plan", plan_with_full_vesting(`{"years_from_hire":5}`)),
+      ("plan", plan_file_with("full_vesting", `{"years_from_hire":5}`)),
     )
     write_file(name, contents)
     outcome = run_command(example_arguments)
@@ -183,9 +179,9 @@ test "a death with hours, or years from hire with no retirement age, stops the r
   })
 }
 
-fn plan_with_changes(dates: [Text], steps: Str = `{"years":3,"percent":100}`) -> Text {
+fn plan_file_with_changes(dates: [Text], steps: Str = `{"years":3,"percent":100}`) -> Text {
   changes = dates.map(date => `{"from":"` + date + `","vesting":[` + steps + "]}")
-  example_plan.replace(`"vesting":`, `"vesting_changes":[` + changes.join(",") + `],"vesting":`)
+  plan_file_with("vesting_changes", "[{changes.join(",")}]")
 }
 
 fn from_july(plan: Str) -> Text {
@@ -194,18 +190,18 @@ fn from_july(plan: Str) -> Text {
 
 test "a change needs good steps, and the first day of a later plan year" with scenarios {
   with_example(() => {
-    write_file("plan", from_july(plan_with_changes(["2007-07-01"])))
+    write_file("plan", from_july(plan_file_with_changes(["2007-07-01"])))
     expect run_command(example_arguments).exit_code == 0
 
     (plan, reason) = each(
-      (plan_with_changes(["2007-07-01"]), "the first day of a plan year"),
-      (plan_with_changes(["2007-01-02"]), "the first day of a plan year"),
-      (from_july(plan_with_changes(["2007-01-01"])), "the first day of a plan year"),
-      (plan_with_changes(["2007-01-01", "2007-01-01"]), "a later day than the one before"),
-      (plan_with_changes(["2010-01-01", "2007-01-01"]), "a later day than the one before"),
-      (plan_with_changes(["2007-01-01"], ""), "needs one or more steps"),
+      (plan_file_with_changes(["2007-07-01"]), "the first day of a plan year"),
+      (plan_file_with_changes(["2007-01-02"]), "the first day of a plan year"),
+      (from_july(plan_file_with_changes(["2007-01-01"])), "the first day of a plan year"),
+      (plan_file_with_changes(["2007-01-01", "2007-01-01"]), "a later day than the one before"),
+      (plan_file_with_changes(["2010-01-01", "2007-01-01"]), "a later day than the one before"),
+      (plan_file_with_changes(["2007-01-01"], ""), "needs one or more steps"),
       (
-        plan_with_changes(["2007-01-01"]).replace(`"from"`, `"hours":{},"from"`),
+        plan_file_with_changes(["2007-01-01"]).replace(`"from"`, `"hours":{},"from"`),
         "isn't allowed here",
       ),
     )
@@ -259,8 +255,8 @@ fn statements_of_ann(later_name: Str, is_reversed: Bool = false) -> List<Text> {
     "{later_name},2003-12-31,hours,2000",
   ]
   if is_reversed { records.reverse() }
-  write_file("plan", example_plan.replace(`"age": 21`, `"age": 0`))
-  write_file("events", "worker,date,event,hours\n" + records.join("\n"))
+  write_file("plan", plan_file.replace(`"age": 21`, `"age": 0`))
+  write_file("events", header + records.join("\n"))
   outcome = run_command("plan events --as-of 2004-01-01")
   expect outcome.exit_code == 0
   outcome.stdout.lines()
@@ -297,7 +293,7 @@ test "a name in another case, or without its space, is another worker" with scen
 
 test "a name that's only an invisible mark stops the run, as a blank one does" with scenarios {
   with_example(() => {
-    write_file("events", "worker,date,event,hours\n{each("", "\u{200b}")},2001-01-08,hire,\n")
+    write_file("events", "{header}{each("", "\u{200b}")},2001-01-08,hire,\n")
     expect run_command(example_arguments) == CommandResult {
       exit_code: 2,
       stderr: "pension: can't read the events: worker: can't be blank, on line 2\n",
@@ -306,9 +302,9 @@ test "a name that's only an invisible mark stops the run, as a blank one does" w
 }
 
 // The example's plan, with these ages. An entry age of 0 is none.
-fn plan_with_ages(entry_age: Int, retirement_age: Int?) -> Text {
+fn plan_file_with_ages(entry_age: Int, retirement_age: Int?) -> Text {
   rules = if retirement_age is some(age) { `{"retirement_age":` + "{age}}" } else { "\{}" }
-  plan_with_full_vesting(rules).replace(`"age": 21`, `"age": ` + "{entry_age}")
+  plan_file_with("full_vesting", rules).replace(`"age": 21`, `"age": ` + "{entry_age}")
 }
 
 fn dot_events(born: Str) -> Text {
@@ -319,7 +315,7 @@ test "a placeholder birth refuses only that worker, if the plan has either age" 
   with_example(() => {
     write_file(
       "plan",
-      each(plan_with_ages(21, 65), plan_with_ages(21, none), plan_with_ages(0, 65)),
+      each(plan_file_with_ages(21, 65), plan_file_with_ages(21, none), plan_file_with_ages(0, 65)),
     )
     arguments = "plan events --as-of 2006-01-01"
     others = run_command(arguments).stdout
@@ -342,17 +338,17 @@ test "a placeholder birth does no harm until it's needed, and a later one is bel
     with scenarios {
   with_example(() => {
     (plan, born, as_of, lines) = each(
-      (plan_with_ages(21, 65), "1900-01-01", "2004-01-01", "Not hired yet."),
-      (plan_with_ages(0, none), "1900-01-01", "2006-01-01", "Owns 0% of the pension."),
+      (plan_file_with_ages(21, 65), "1900-01-01", "2004-01-01", "Not hired yet."),
+      (plan_file_with_ages(0, none), "1900-01-01", "2006-01-01", "Owns 0% of the pension."),
       (
-        plan_with_ages(21, 65),
+        plan_file_with_ages(21, 65),
         "1900-01-02",
         "2006-01-01",
         "Owns 100% of the pension.\nFull vesting applies from 2005-01-03, for retirement age.",
       ),
     )
     write_file("plan", plan)
-    write_file("events", "worker,date,event,hours\n" + dot_events(born))
+    write_file("events", header + dot_events(born))
     outcome = run_command("plan events --as-of {as_of}")
     expect outcome.exit_code == 0 and outcome.stdout.contains("\n{lines}\n")
   })
@@ -360,7 +356,7 @@ test "a placeholder birth does no harm until it's needed, and a later one is bel
 
 fn run_with_ed(event_and_hours: Str) -> CommandResult {
   lines = "Ed,1970-01-01,birth,\nEd,2005-01-03,hire,\nEd,2005-12-31,{event_and_hours}\n"
-  write_file("events", "worker,date,event,hours\n" + lines)
+  write_file("events", header + lines)
   run_command("plan events --as-of 2005-12-31 --json")
 }
 
