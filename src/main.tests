@@ -16,6 +16,8 @@ fn with_example(scene: fn()) {
   )
 }
 
+// Printing statements.
+
 test "the example prints its statements" with scenarios {
   with_example(() => {
     expect run_command(example_arguments) == CommandResult { stdout: example_statements }
@@ -70,22 +72,10 @@ test "an entry that a break would delay isn't promised outright" with scenarios 
   })
 }
 
-test "workers with bad histories are named, and the others still get statements" with scenarios {
-  with_example(() => {
-    write_file(
-      "events",
-      example_events.replace(
-        "event,hours\n",
-        "event,hours\nCy,2020-01-31,hours,8\nDi,2020-01-06,hire,\n",
-      ),
-    )
-    expect run_command(example_arguments) == CommandResult {
-      exit_code: 1,
-      stdout: example_statements,
-      stderr: "pension: Cy: 2020-01-31: the worker wasn't employed on this day\n"
-        + "pension: Di: the plan has an entry age, so it needs a date of birth\n",
-    }
-  })
+// Options, files and output.
+
+test "the date is required" with scenarios {
+  with_example(() => { expect run_command("plan events").exit_code == 2 })
 }
 
 test "a file that can't be read stops the run" with scenarios {
@@ -111,25 +101,24 @@ test "lost output isn't reported as success" with scenarios {
   })
 }
 
-test "a date or a count that runs off the calendar is refused" with scenarios {
+// Refusing one worker, and going on with the rest.
+
+test "workers with bad histories are named, and the others still get statements" with scenarios {
   with_example(() => {
-    reason = "the answer needs a date outside the years 0 to 9999"
-    refusal = CommandResult {
+    write_file(
+      "events",
+      example_events.replace(
+        "event,hours\n",
+        "event,hours\nCy,2020-01-31,hours,8\nDi,2020-01-06,hire,\n",
+      ),
+    )
+    expect run_command(example_arguments) == CommandResult {
       exit_code: 1,
-      stderr: "pension: Ana: {reason}\npension: Ben: {reason}\n",
-    }
-
-    expect run_command("plan events --as-of 9999-12-31") == refusal
-
-    for setting in [`"age": 21`, `"erase_after": 5`, `"freeze_after": 5`] {
-      write_file("plan", plan_file.replace(setting, "{setting}000000000000000"))
-      expect run_command(example_arguments) == refusal
+      stdout: example_statements,
+      stderr: "pension: Cy: 2020-01-31: the worker wasn't employed on this day\n"
+        + "pension: Di: the plan has an entry age, so it needs a date of birth\n",
     }
   })
-}
-
-test "the date is required" with scenarios {
-  with_example(() => { expect run_command("plan events").exit_code == 2 })
 }
 
 const jo_events = """
@@ -166,6 +155,78 @@ test "an event after a death or before a hire, or a missing birth, refuses only 
       == CommandResult { exit_code: 1, stdout: others, stderr: "pension: {reason}\n" }
   })
 }
+
+// The example's plan, with these ages. An entry age of 0 is none.
+fn plan_file_with_ages(entry_age: Int, retirement_age: Int?) -> Text {
+  rules = if retirement_age is some(age) { `{"retirement_age":` + "{age}}" } else { "\{}" }
+  plan_file_with("full_vesting", rules).replace(`"age": 21`, `"age": ` + "{entry_age}")
+}
+
+fn dot_events(born: Str) -> Text {
+  "Dot,{born},birth,\nDot,2005-01-03,hire,\nDot,2005-12-31,hours,2000\n"
+}
+
+test "a placeholder birth refuses only that worker, if the plan has either age" with scenarios {
+  with_example(() => {
+    write_file(
+      "plan",
+      each(plan_file_with_ages(21, 65), plan_file_with_ages(21, none), plan_file_with_ages(0, 65)),
+    )
+    arguments = "plan events --as-of 2006-01-01"
+    others = run_command(arguments).stdout
+    expect others.starts_with("Ana, as of")
+
+    born = each("1900-01-01", "1899-12-30")
+    write_file(
+      "events",
+      example_events.replace("event,hours\n", "event,hours\n" + dot_events(born)),
+    )
+    expect run_command(arguments) == CommandResult {
+      exit_code: 1,
+      stdout: others,
+      stderr: "pension: Dot: the date of birth {born} is a placeholder, and the plan needs a real one\n",
+    }
+  })
+}
+
+test "a placeholder birth does no harm until it's needed, and a later one is believed"
+    with scenarios {
+  with_example(() => {
+    (plan, born, as_of, lines) = each(
+      (plan_file_with_ages(21, 65), "1900-01-01", "2004-01-01", "Not hired yet."),
+      (plan_file_with_ages(0, none), "1900-01-01", "2006-01-01", "Owns 0% of the pension."),
+      (
+        plan_file_with_ages(21, 65),
+        "1900-01-02",
+        "2006-01-01",
+        "Owns 100% of the pension.\nFull vesting applies from 2005-01-03, for retirement age.",
+      ),
+    )
+    write_file("plan", plan)
+    write_file("events", header + dot_events(born))
+    outcome = run_command("plan events --as-of {as_of}")
+    expect outcome.exit_code == 0 and outcome.stdout.contains("\n{lines}\n")
+  })
+}
+
+test "a date or a count that runs off the calendar is refused" with scenarios {
+  with_example(() => {
+    reason = "the answer needs a date outside the years 0 to 9999"
+    refusal = CommandResult {
+      exit_code: 1,
+      stderr: "pension: Ana: {reason}\npension: Ben: {reason}\n",
+    }
+
+    expect run_command("plan events --as-of 9999-12-31") == refusal
+
+    for setting in [`"age": 21`, `"erase_after": 5`, `"freeze_after": 5`] {
+      write_file("plan", plan_file.replace(setting, "{setting}000000000000000"))
+      expect run_command(example_arguments) == refusal
+    }
+  })
+}
+
+// Refusing a setting or an event that makes no sense.
 
 test "a death with hours, or years from hire with no retirement age, stops the run" with scenarios {
   with_example(() => {
@@ -211,6 +272,8 @@ test "a change needs good steps, and the first day of a later plan year" with sc
   })
 }
 
+// Reading the lines of the events.
+
 // Al's hours for 2006 are on line 5, and those for 2007 are on line 6.
 fn al_events(note_for_2006: Str, note_for_2007: Str) -> Text {
   """
@@ -242,6 +305,8 @@ test "a quoted note can have commas and quotes" with scenarios {
     expect outcome.exit_code == 0 and outcome.stdout.contains("\nOwns 40% of the pension.\n")
   })
 }
+
+// Reading names.
 
 // Ann Lee leaves with two years of service, and earns a third under a name that may be typed
 // otherwise. This returns the title and the percentage of each statement.
@@ -301,58 +366,7 @@ test "a name that's only an invisible mark stops the run, as a blank one does" w
   })
 }
 
-// The example's plan, with these ages. An entry age of 0 is none.
-fn plan_file_with_ages(entry_age: Int, retirement_age: Int?) -> Text {
-  rules = if retirement_age is some(age) { `{"retirement_age":` + "{age}}" } else { "\{}" }
-  plan_file_with("full_vesting", rules).replace(`"age": 21`, `"age": ` + "{entry_age}")
-}
-
-fn dot_events(born: Str) -> Text {
-  "Dot,{born},birth,\nDot,2005-01-03,hire,\nDot,2005-12-31,hours,2000\n"
-}
-
-test "a placeholder birth refuses only that worker, if the plan has either age" with scenarios {
-  with_example(() => {
-    write_file(
-      "plan",
-      each(plan_file_with_ages(21, 65), plan_file_with_ages(21, none), plan_file_with_ages(0, 65)),
-    )
-    arguments = "plan events --as-of 2006-01-01"
-    others = run_command(arguments).stdout
-    expect others.starts_with("Ana, as of")
-
-    born = each("1900-01-01", "1899-12-30")
-    write_file(
-      "events",
-      example_events.replace("event,hours\n", "event,hours\n" + dot_events(born)),
-    )
-    expect run_command(arguments) == CommandResult {
-      exit_code: 1,
-      stdout: others,
-      stderr: "pension: Dot: the date of birth {born} is a placeholder, and the plan needs a real one\n",
-    }
-  })
-}
-
-test "a placeholder birth does no harm until it's needed, and a later one is believed"
-    with scenarios {
-  with_example(() => {
-    (plan, born, as_of, lines) = each(
-      (plan_file_with_ages(21, 65), "1900-01-01", "2004-01-01", "Not hired yet."),
-      (plan_file_with_ages(0, none), "1900-01-01", "2006-01-01", "Owns 0% of the pension."),
-      (
-        plan_file_with_ages(21, 65),
-        "1900-01-02",
-        "2006-01-01",
-        "Owns 100% of the pension.\nFull vesting applies from 2005-01-03, for retirement age.",
-      ),
-    )
-    write_file("plan", plan)
-    write_file("events", header + dot_events(born))
-    outcome = run_command("plan events --as-of {as_of}")
-    expect outcome.exit_code == 0 and outcome.stdout.contains("\n{lines}\n")
-  })
-}
+// Reading hours.
 
 fn run_with_ed(event_and_hours: Str) -> CommandResult {
   lines = "Ed,1970-01-01,birth,\nEd,2005-01-03,hire,\nEd,2005-12-31,{event_and_hours}\n"
