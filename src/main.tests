@@ -162,6 +162,21 @@ fn plan_file_with_ages(entry_age: Int, retirement_age: Int?) -> Text {
   plan_file_with("full_vesting", rules).replace(`"age": 21`, `"age": ` + "{entry_age}")
 }
 
+test "under both ages, a missing birth is blamed on the retirement age, from the hire on"
+    with scenarios {
+  with_example(() => {
+    write_file("plan", plan_file_with_ages(21, 65))
+    write_file("events", header + "Kit,2021-01-04,hire,\n")
+    expect run_command("plan events --as-of 2021-06-30") == CommandResult {
+      exit_code: 1,
+      stderr: "pension: Kit: the plan has a retirement age, so it needs a date of birth\n",
+    }
+
+    expect run_command("plan events --as-of 2021-01-03")
+      == CommandResult { stdout: "Kit, as of 2021-01-03\nNot hired yet.\n\n" }
+  })
+}
+
 fn dot_events(born: Str) -> Text {
   "Dot,{born},birth,\nDot,2005-01-03,hire,\nDot,2005-12-31,hours,2000\n"
 }
@@ -274,6 +289,24 @@ test "a change needs good steps, and the first day of a later plan year" with sc
 
 // Reading the lines of the events.
 
+test "the columns may be in any order" with scenarios {
+  with_example(() => {
+    lines = example_events.lines().map(line => line.split(',').list().reversed().join(","))
+    write_file("events", lines.join("\n"))
+    expect run_command(example_arguments) == CommandResult { stdout: example_statements }
+  })
+}
+
+test "spaces around the names of the columns stop the run" with scenarios {
+  with_example(() => {
+    write_file("events", example_events.replace(header, "worker, date, event, hours\n"))
+    expect run_command(example_arguments) == CommandResult {
+      exit_code: 2,
+      stderr: "pension: can't read the events: the first line has to name the column date\n",
+    }
+  })
+}
+
 // Al's hours for 2006 are on line 5, and those for 2007 are on line 6.
 fn al_events(note_for_2006: Str, note_for_2007: Str) -> Text {
   """
@@ -381,6 +414,18 @@ test "hours with three digits after the point stop the run" with scenarios {
       exit_code: 2,
       stderr: "pension: can't read the events: line 4: "
         + "hours can't have three digits after the point, since 1.500 may mean 1500 or 1.5\n",
+    }
+  })
+}
+
+test "hours that don't belong on their line are refused for that, however they're written"
+    with scenarios {
+  with_example(() => {
+    write_file("events", header + "Al,2020-01-06,hire,1.500\n")
+    expect run_command(example_arguments) == CommandResult {
+      exit_code: 2,
+      stderr: "pension: can't read the events: line 2: "
+        + "give hours for the events hours and leave, and for no others\n",
     }
   })
 }

@@ -1,9 +1,9 @@
 import random
 import ./pension/histories { Event, EventKind, History }
-import ./pension/plans { BreakRules, EntryRules, Hours, Step }
+import ./pension/plans { BreakRules, EntryRules, FullVestingRules, Hours, Step }
 import ./pension/random_workers { Sample }
 import ./pension/samples {
-  after_years, amended_plan, ann, back_for_a_day, bob, cal, cal_rehired, eve, eve_plan,
+  after_years, amended_plan, ann, back_for_a_day, bob, born_on, cal, cal_rehired, eve, eve_plan,
   example_plan, full_plan, graded_plan, hal, jo, on, statement_on,
 }
 
@@ -14,6 +14,8 @@ fn text_on(plan: Plan, events: [Event], as_of: Str) -> Text {
 fn json_on(plan: Plan, events: [Event], as_of: Str) -> Text {
   as_json("Al", plan, statement_on(plan, events, as_of))
 }
+
+fn with_breaks(breaks: BreakRules) -> Plan { Plan { ..example_plan(), breaks } }
 
 // The title and the table of years.
 
@@ -47,6 +49,40 @@ test "a break can't delay an entry on its own last day, but can delay one on the
     ),
   )
   expect text_on(plan, waiting_to_enter(born), "2022-12-31").contains("\n{line}\n")
+}
+
+fn with_or_without_retirement(plan: Plan) -> Plan {
+  Plan { ..plan, full_vesting: each(FullVestingRules {}, FullVestingRules { retirement_age: 65 }) }
+}
+
+test "long service puts off the erasure that could delay an entry" {
+  plan = with_or_without_retirement(Plan {
+    ..with_breaks(BreakRules { erase_after: 2 }),
+    vesting: [Step { years: 10, percent: 100 }],
+  })
+
+  (born, line) = each(
+    ("1985-06-01", "Will enter the plan on 2006-07-01, if still employed."),
+    (
+      "1986-06-01",
+      "Will enter the plan on 2007-07-01, if still employed. Breaks could delay that.",
+    ),
+  )
+  text = text_on(plan, born_on(born, [2000, 2000, 2000]), "2003-12-31")
+  expect text.contains("\n{line}\n")
+  expect text.contains("\nAn absence would become costly on 2006-12-31.\n")
+}
+
+test "a run that has already erased can't delay an entry that comes before its next break" {
+  plan = with_or_without_retirement(with_breaks(BreakRules { erase_after: 1 }))
+  ida = [
+    on("1970-01-01", :birth),
+    on("2021-07-01", :hire),
+    on("2021-12-31", :hours(500)),
+    on("2022-06-30", :hours(500)),
+  ]
+  expect text_on(plan, ida, "2022-06-30")
+    .contains("\nWill enter the plan on 2022-07-01, if still employed.\n")
 }
 
 test "an entry that a new run of breaks could take is warned about" {
@@ -126,8 +162,6 @@ fn cy(born: Str = "1970-01-01") -> List<Event> {
   ]
 }
 
-fn with_breaks(breaks: BreakRules) -> Plan { Plan { ..example_plan(), breaks } }
-
 test "a former worker is warned if being employed may not be enough to enter" {
   (plan, as_of) = each(
     (example_plan(), "2002-02-01"),
@@ -139,6 +173,23 @@ test "a former worker is warned if being employed may not be enough to enter" {
   )
   expect json_on(plan, cy(), as_of).contains(
     `"participation":{"years":1,"eligible_on":"2002-07-01","entries":[],"breaks_could_delay":true},`
+  )
+}
+
+test "a former worker who has entered before is warned only about the next entry" {
+  fay = born_on("1970-01-01", [2000]) + [
+    on("2002-01-31", :termination),
+    on("2008-01-07", :rehire),
+    on("2008-12-31", :hours(2000)),
+    on("2009-01-31", :termination),
+  ]
+  expect text_on(example_plan(), fay, "2009-02-01").contains(
+    "\nEntered the plan on 2002-01-01, through 2002-01-31.\n"
+      + "Eligible from 2009-07-01, but has to be employed to enter the plan. Breaks could delay that.\n"
+  )
+  expect json_on(example_plan(), fay, "2009-02-01").contains(
+    `"entries":[{"date":"2002-01-01","through":"2002-01-31","status":"entered",`
+      + `"breaks_could_delay":false}],"breaks_could_delay":true},`
   )
 }
 

@@ -25,6 +25,9 @@ pub fn after_years(hours: [Hours]) -> Statement {
   statement_on(graded_plan(), yearly(hours), "{2000 + hours.size}-12-31")
 }
 
+// The worker of `yearly`, with a birth for a plan that needs one.
+pub fn born_on(date: Str, hours: [Hours]) -> List<Event> { [on(date, :birth)] + yearly(hours) }
+
 // Vests 20% after two years, and 20% more after each of the next four. It has every break rule.
 pub fn graded_plan() -> Plan {
   Plan {

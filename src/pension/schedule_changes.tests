@@ -111,6 +111,22 @@ test "a schedule that gives less takes nothing away, and the old one gives no mo
   expect gone.service.erased == 0 and gone.frozen.map(share => share.percent) == [40]
 }
 
+test "a change that's added from a past date can lower a percentage, and its step is lower still" {
+  lu = [
+    on("1970-01-01", :birth),
+    on("2005-01-03", :hire),
+    on("2005-12-31", :hours(2000)),
+    on("2006-12-31", :hours(2000)),
+    on("2007-06-30", :hours(1000)),
+  ]
+  expect statement_on(samples.example_plan(), lu, "2007-06-30").service.percent == 40
+
+  plan = changing(samples.example_plan().vesting, [step(5, 100)])
+  statement = statement_on(plan, lu, "2007-06-30")
+  expect statement.service == Service { counted: 3, percent: 20 }
+  expect plan.percent_for(3, statement.schedule_from) == 0 and plan.percent_for(3) == 40
+}
+
 test "a worker starts on the schedule of their first hire, which lowers no percentage" {
   plan = changing([step(0, 50)], [step(0, 10), step(3, 100)])
   (hired, percent) = each(("2006-12-31", 50), ("2007-01-01", 10))

@@ -1,7 +1,8 @@
 import ./plans { BreakCount, BreakRules, EntryRules, Hours, Step }
 import ./random_workers { Sample }
 import ./samples {
-  after_years, cal, day, example_plan, full_plan, graded_plan, hal, jo, on, statement_on, yearly,
+  after_years, born_on, cal, day, example_plan, full_plan, graded_plan, hal, jo, on, statement_on,
+  yearly,
 }
 
 test "each long absence leaves what came before it at its own percentage" {
@@ -34,6 +35,49 @@ test "a second absence freezes even one day in the plan that the first left out"
 
 test "the open year after a freeze doesn't freeze again" {
   expect statement_on(graded_plan(), yearly([2000, 2000]), "2008-06-01").frozen.size == 1
+}
+
+test "a leave can put off a freeze, which then covers more of the pension" {
+  leave: List<histories.Event> = [on("2003-03-01", :leave(960))]
+  (leaves, earned_before, frozen_on) = each(
+    (List<histories.Event>(), day("2003-01-01"), day("2007-12-31")),
+    (leave, day("2004-01-01"), day("2008-12-31")),
+  )
+  mo = born_on("1970-01-01", [2000, 2000]) + leaves + [
+    on("2003-04-01", :hours(300)),
+    on("2003-04-01", :termination),
+    on("2010-01-04", :rehire),
+    on("2010-12-31", :hours(2000)),
+  ]
+  statement = statement_on(example_plan(), mo, "2010-12-31")
+  expect statement.frozen == [FrozenShare { earned_before, percent: 20, frozen_on }]
+  expect statement.service.percent == 40
+}
+
+// Nan begins two leaves in her second year, is away for five more, and comes back for 2008.
+fn nan_after(first_leave: Hours, second_leave: Hours) -> Statement {
+  nan = born_on("1970-01-01", [2000, 200]) + [
+    on("2002-03-01", :leave(first_leave)),
+    on("2002-09-02", :leave(second_leave)),
+    on("2002-12-31", :termination),
+    on("2008-01-07", :rehire),
+    on("2008-12-31", :hours(2000)),
+  ]
+  statement_on(example_plan(), nan, "2008-12-31")
+}
+
+test "the order of two leaves in a year can decide an erasure" {
+  kept = nan_after(350, 960)
+  expect kept.service == Service { counted: 2, percent: 20 } and kept.frozen == []
+  expect kept.participation.entries.last()
+    == Entry { date: day("2008-01-07"), through: none, status: :entered }
+
+  lost = nan_after(960, 350)
+  expect lost.service == Service { counted: 1, erased: 1, percent: 0 }
+  expect lost.rows.first_where(row => row.change == some(:erased(1)))?.year.period.last
+    == day("2007-12-31")
+  expect lost.participation.entries.last()
+    == Entry { date: day("2009-07-01"), through: none, status: :upcoming }
 }
 
 test "a worker who hasn't been hired has no service" {
