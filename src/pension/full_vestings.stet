@@ -14,12 +14,6 @@ pub table Cause  | words: Str {
 
 pub data FullVesting { from: Date, cause: Cause }
 
-pub data MissingBirth {}
-
-pub MissingBirth is Shown {
-  fn text(self) -> Text { "the plan has a retirement age, so it needs a date of birth" }
-}
-
 // Returns the full vesting that applies by the end of a day. Later events are ignored.
 pub fn find(plan: Plan, history: History, as_of: Date) -> FullVesting? {
   claim if succeeds { is_right(result, plan, history, as_of) }
@@ -79,7 +73,7 @@ fn retirement_date(plan: Plan, history: History) -> Date? {
 
   age = try plan.full_vesting.retirement_age
   hired = try history.employments.first()?.hired
-  birthday = calendar.anniversary(history.real_birth() else fail MissingBirth {}, age)
+  birthday = calendar.anniversary(history.birth_for(:retirement), age)
   years = plan.full_vesting.years_from_hire else return birthday
   max(birthday, calendar.anniversary(hired, years))
 }

@@ -1,4 +1,4 @@
-import ./histories { Event }
+import ./histories { Event, MissingBirth }
 import ./plans { FullVestingRules }
 import ./random_workers { Sample }
 import ./samples { cal, day, full_plan, graded_plan, hal, jo, on }
@@ -66,7 +66,7 @@ test "the earliest cause wins, and a tie goes to age, then disability, then deat
 test "a retirement age needs a birth, once the worker is hired" {
   events = [on("2021-01-04", :hire)]
   expect found(full_plan(), events, "2021-01-03") is none
-  expect found(full_plan(), events, "2021-01-04") fails MissingBirth {}
+  expect found(full_plan(), events, "2021-01-04") fails MissingBirth { rule: :retirement }
   expect found(plan_with(FullVestingRules { disability: true, death: true }), events) is none
 }
 

@@ -267,6 +267,18 @@ pub fn History.through(self, day: Date) -> History {
 // Employers' records have this day, or an earlier one, where a birth is unknown.
 const latest_placeholder = Date { year: 1900, month: 1, day: 1 }
 
+// The rules of a plan that go by the worker's age, and so need a real birth.
+pub table AgeRule | words: Str {
+  entry           | "an entry age"
+  retirement      | "a retirement age"
+}
+
+pub data MissingBirth { rule: AgeRule }
+
+pub MissingBirth is Shown {
+  fn text(self) -> Text { "the plan has {@rule.words}, so it needs a date of birth" }
+}
+
 pub data PlaceholderBirth { date: Date }
 
 pub PlaceholderBirth is Shown {
@@ -275,10 +287,14 @@ pub PlaceholderBirth is Shown {
   }
 }
 
-// Returns the birth, for a rule that goes by the worker's age.
-pub fn History.real_birth(self) -> Date? {
-  if @birth is some(date) and date <= latest_placeholder { fail PlaceholderBirth { date } }
-  @birth
+// Returns the birth that a rule needs, and fails if it isn't known.
+pub fn History.birth_for(self, rule: AgeRule) -> Date {
+  claim succeeds == @has_real_birth()
+  claim if succeeds { @birth == result }
+
+  date = @birth else fail MissingBirth { rule }
+  if date <= latest_placeholder { fail PlaceholderBirth { date } }
+  date
 }
 
 pub spec fn History.has_real_birth(self) -> Bool {

@@ -43,12 +43,6 @@ pub type EntryStatus =
   | upcoming  // The worker will enter if they're employed on the date, unless breaks delay it.
   | held      // Service is suspended. The entry is backdated to this date if it's restored.
 
-pub data MissingBirth {}
-
-pub MissingBirth is Shown {
-  fn text(self) -> Text { "the plan has an entry age, so it needs a date of birth" }
-}
-
 // The time between two erasures, in which a worker has to qualify just once. The first career has
 // no start, and the latest has no end.
 type Career { after: Date?, through: Date? }
@@ -228,7 +222,7 @@ fn qualifying_years(
 // Returns the day on which the worker reaches the entry age, if the plan has one.
 fn of_age_date(plan: Plan, known: History) -> Date? {
   if plan.entry.age == 0 { return none }
-  calendar.anniversary(known.real_birth() else fail MissingBirth {}, plan.entry.age)
+  calendar.anniversary(known.birth_for(:entry), plan.entry.age)
 }
 
 // Returns the end of the first break that no year of service has followed in this career. For

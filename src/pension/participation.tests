@@ -1,4 +1,4 @@
-import ./histories { Event }
+import ./histories { Event, MissingBirth }
 import ./plans { BreakRules, EntryDates, EntryRules, Hours, Thresholds }
 import ./samples { graded_plan, on, statement_on, yearly }
 
@@ -61,7 +61,7 @@ test "a young worker waits for the entry age" {
   plan = with_entry(EntryRules { age: 21, dates: :immediate })
   events = yearly([2000, 2000, 2000, 2000])
   expect entries(plan, events + [on("1984-02-29", :birth)], "2005-03-01") == ["entered 2005-03-01"]
-  expect entries(plan, events, "2005-03-01") fails MissingBirth {}
+  expect entries(plan, events, "2005-03-01") fails MissingBirth { rule: :entry }
 }
 
 test "a worker who comes of age waits for the plan's next entry date" {
