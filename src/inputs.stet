@@ -47,28 +47,28 @@ pub LineBreakInCell is Shown {
 
 // Returns each worker's events, with the workers in the order that they first appear.
 pub fn parse_events(text: Str) -> Map<Text, List<Event>> {
-  // The header has to be one line too, and a named reader would take it unchecked.
-  var header_reader = csv.reader(text, ',')
-  _ = next_record(edit header_reader)
+  var by_worker = Map<Text, List<Event>>(), reader = reader_after_header(text)
+  while next_record(edit reader) {
+    (name, event) = decode_record(reader)
+    add_event(edit by_worker, name, event)
+  }
 
-  var by_worker = Map<Text, List<Event>>(), reader = csv.named_reader(text, ',')
+  by_worker
+}
+
+// Checks the header, and returns a reader of the records that follow it.
+fn reader_after_header(text: Str) -> csv.Reader {
+  // The header has to be one line too. A named reader takes it unchecked, and if it fails, doesn't
+  // say on which line the header began. So a plain reader has to look at it first.
+  var plain_reader = csv.reader(text, ',')
+  _ = next_record(edit plain_reader)
+
+  reader = csv.named_reader(text, ',')
   for name in csv.column_names<Line>() {
     if not reader.names.has(name) { fail MissingColumn { name } }
   }
 
-  while next_record(edit reader) {
-    line = reader.decode<Line>(csv.RecordOptions { trim_cells: true })
-    kind = line.kind() else fail MisplacedHours { line: reader.line }
-    if reader.get("hours") is some(written) and has_three_places(written) {
-      fail AmbiguousHours { line: reader.line }
-    }
-
-    // Most records repeat a name that's known to be plain, and looking it up is quicker.
-    worker = if by_worker.has(line.worker) { line.worker } else { plain_name(line.worker) }
-    by_worker.get_or_insert(worker, []).push(Event { date: line.date, kind })
-  }
-
-  by_worker
+  reader
 }
 
 const line_breaks = ascii_set("\r\n")
@@ -88,23 +88,15 @@ fn next_record(edit reader: csv.Reader) -> Bool {
   has_record
 }
 
-fn has_three_places(number: Str) -> Bool {
-  (_, fraction) = number.trim().cut('.')
-  fraction?.size == 3
-}
+// Checks the cells of the reader's record, and returns its name as it was typed, and its event.
+fn decode_record(reader: csv.Reader) -> (Text, Event) {
+  line = reader.decode<Line>(csv.RecordOptions { trim_cells: true })
+  kind = line.kind() else fail MisplacedHours { line: reader.line }
+  if reader.get("hours") is some(written) and has_three_places(written) {
+    fail AmbiguousHours { line: reader.line }
+  }
 
-// No kind of space, invisible mark or encoding of an accent may split one worker's history in two.
-// The marks go first, since one may stand between two spaces, or between a letter and its accent.
-fn plain_name(typed: Str) -> Text {
-  visible = unicode.split_where(typed, c => is_invisible(c)).join("")
-  unicode.nfc(unicode.words(visible).join(" "))
-}
-
-fn is_blank(name: Str) -> Bool { name.chars.all(c => c.is_space() or is_invisible(c)) }
-
-// A soft hyphen, a zero-width space, a mark of direction, a word joiner or a byte-order mark.
-fn is_invisible(c: Char) -> Bool {
-  c is '\u{ad}' | '\u{200b}' | '\u{200e}' | '\u{200f}' | '\u{2060}' | '\u{feff}'
+  (line.worker, Event { date: line.date, kind })
 }
 
 fn Line.kind(self) -> EventKind? {
@@ -119,4 +111,32 @@ fn Line.kind(self) -> EventKind? {
     :disability => :disability
     :death => :death
   }
+}
+
+fn has_three_places(number: Str) -> Bool {
+  (_, fraction) = number.trim().cut('.')
+  fraction?.size == 3
+}
+
+fn add_event(edit by_worker: Map<Text, List<Event>>, typed_name: Str, event: Event) {
+  // Most records repeat a name that's known to be plain, and looking it up is quicker.
+  if edit by_worker.get(typed_name) is some(events) {
+    events.push(event)
+  } else {
+    by_worker.get_or_insert(plain_name(typed_name), []).push(event)
+  }
+}
+
+// No kind of space, invisible mark or encoding of an accent may split one worker's history in two.
+// The marks go first, since one may stand between two spaces, or between a letter and its accent.
+fn plain_name(typed: Str) -> Text {
+  visible = unicode.split_where(typed, c => is_invisible(c)).join("")
+  unicode.nfc(unicode.words(visible).join(" "))
+}
+
+fn is_blank(name: Str) -> Bool { name.chars.all(c => c.is_space() or is_invisible(c)) }
+
+// A soft hyphen, a zero-width space, a mark of direction, a word joiner or a byte-order mark.
+fn is_invisible(c: Char) -> Bool {
+  c is '\u{ad}' | '\u{200b}' | '\u{200e}' | '\u{200f}' | '\u{2060}' | '\u{feff}'
 }
