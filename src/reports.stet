@@ -11,7 +11,9 @@ import ./pension/plans { Plan, TotalHours }
 import ./pension/statements { Statement }
 import ./pension/vesting { Change, FrozenShare, Row, Service }
 
-// A statement, with the answers that a library caller would get from its methods.
+// A statement, with the answers that a library caller would get from its methods. The warnings go
+// inside `participation`, so this can't be a `Flat<Statement>`, and has to repeat the other fields.
+// A test reads the JSON back as a Statement, to see that none is left out.
 data Report {
   worker: Text,
   costly_on: Date?,
@@ -40,43 +42,33 @@ Report is Json
 
 // Returns one line.
 pub fn as_json(worker: Str, plan: Plan, statement: Statement) -> Text {
-  Statement {
-    as_of,
-    participation,
-    service,
-    frozen,
-    schedule_from,
-    full_vesting,
-    full_vesting_due,
-    died_on,
-    absence,
-    rows,
-  } = statement
-
-  entries = participation.entries.map(entry => EntryReport {
-    entry: Flat(entry),
-    breaks_could_delay: statement.breaks_could_delay(plan, entry),
-  })
-
   json.encode(Report {
     worker,
-    costly_on: absence.costly_on(),
-    as_of,
-    participation: ParticipationReport {
-      years: participation.years,
-      eligible_on: participation.eligible_on,
-      entries,
-      breaks_could_delay: if statement.breaks_could_delay_on_rehire(plan) { true } else { none },
-    },
-    service,
-    frozen,
-    schedule_from,
-    full_vesting,
-    full_vesting_due,
-    died_on,
-    absence,
-    rows,
+    costly_on: statement.absence.costly_on(),
+    as_of: statement.as_of,
+    participation: participation_report(plan, statement),
+    service: statement.service,
+    frozen: statement.frozen,
+    schedule_from: statement.schedule_from,
+    full_vesting: statement.full_vesting,
+    full_vesting_due: statement.full_vesting_due,
+    died_on: statement.died_on,
+    absence: statement.absence,
+    rows: statement.rows,
   }) + "\n"
+}
+
+fn participation_report(plan: Plan, statement: Statement) -> ParticipationReport {
+  member = statement.participation
+  ParticipationReport {
+    years: member.years,
+    eligible_on: member.eligible_on,
+    entries: member.entries.map(entry => EntryReport {
+      entry: Flat(entry),
+      breaks_could_delay: statement.breaks_could_delay(plan, entry),
+    }),
+    breaks_could_delay: if statement.breaks_could_delay_on_rehire(plan) { true } else { none },
+  }
 }
 
 pub fn as_text(worker: Str, plan: Plan, statement: Statement) -> Text {
@@ -85,8 +77,8 @@ pub fn as_text(worker: Str, plan: Plan, statement: Statement) -> Text {
 
   owned = ownership_lines(statement) + schedule_lines(statement) + full_vesting_lines(statement)
   lines = match statement.died_on {
-    none => entry_lines(plan, statement) + owned + absence_lines(statement)
-    some(date) => entered_lines(statement) + owned + ["Died on {date}."]
+    none => participation_lines(plan, statement) + owned + absence_lines(statement)
+    some(date) => participation_lines_after_death(statement) + owned + ["Died on {date}."]
   }
 
   title + year_table(statement.rows) + lines.join("\n") + "\n\n"
@@ -125,10 +117,11 @@ fn change_text(change: Change) -> Text {
   }
 }
 
-fn entry_lines(plan: Plan, statement: Statement) -> List<Text> {
+// Describes each entry, with any warning, and then what the worker needs for their next one.
+fn participation_lines(plan: Plan, statement: Statement) -> List<Text> {
   member = statement.participation
   var lines = member.entries.map(entry => {
-    entry_line(entry, statement.as_of) + warning(statement.breaks_could_delay(plan, entry))
+    describe_entry(entry, statement.as_of) + warning(statement.breaks_could_delay(plan, entry))
   })
 
   if member.eligible_on is none { lines.push("Needs more service to enter the plan.") }
@@ -145,13 +138,13 @@ fn warning(could_delay: Bool) -> Str {
 }
 
 // Nothing is promised to a worker who has died, so these leave out any entry that's held.
-fn entered_lines(statement: Statement) -> List<Text> {
+fn participation_lines_after_death(statement: Statement) -> List<Text> {
   made = statement.participation.entries.filter(entry => entry.status == :entered)
   if made.is_empty() { return ["Never entered the plan."] }
-  made.map(entry => entry_line(entry, statement.as_of))
+  made.map(entry => describe_entry(entry, statement.as_of))
 }
 
-fn entry_line(entry: Entry, as_of: Date) -> Text {
+fn describe_entry(entry: Entry, as_of: Date) -> Text {
   ending = if entry.through is some(last_day) { ", through {last_day}" } else { "" }
   condition = if entry.date > as_of { ", if still employed" } else { "" }
   match entry.status {
