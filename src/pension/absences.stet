@@ -7,7 +7,7 @@ import ./histories { History }
 import ./participation { Participation }
 import ./plans { Hours, Plan }
 import ./vesting { FrozenShare, Row, Service }
-import ./years
+import ./years { YearKind }
 
 // Each date is the last day of a plan year. It's none if that wouldn't happen, or already has.
 pub data Forecast {
@@ -145,6 +145,24 @@ pub fn forecast_before_retirement(
   Forecast { ..staying, costly_if_leaving: otherwise.costly_on() }
 }
 
+// Returns the first plan year that could erase the service of a worker who owns nothing.
+// `erased_on` supposes that they reach any retirement date, but they could leave before it and come
+// back. So this takes their service on from the statement's `rows`, with no full vesting.
+internal fn Forecast.soonest_erasure(self, plan: Plan, rows: [Row], as_of: Date) -> Int? {
+  first_break = calendar.year_of(try @break_on, plan.year_start_month)
+  latest = try rows.last()
+  next_to_end = latest.year.number + Int(latest.year.period.last <= as_of)
+  var service = latest.service
+  for year in next_to_end..=horizon_year(plan, as_of, latest.service) {
+    // Once the forecast's breaks begin, every year is one. A year before them only ends a run.
+    kind: YearKind = if year < first_break { :neutral } else { :break_in_service }
+    if service.advance(plan.breaks, kind) is some(:erased(_)) { return year }
+  }
+
+  // This run has already erased, but a new one could. Any break is taken to be enough for that.
+  first_break
+}
+
 // A cost comes only as a break ends, so it's avoided if that year isn't one.
 fn last_chance(
   plan: Plan,
@@ -270,13 +288,17 @@ spec fn is_far_enough(plan: Plan, as_of: Date, service: Service, last_day: Date)
     }
 }
 
-// Returns a day by which every break rule has run its course. This year may not be a break, and
-// leave may protect the next, but all later years are breaks.
+// Returns a day by which every break rule has run its course.
 fn horizon(plan: Plan, as_of: Date, service: Service) -> Date {
   claim if succeeds { is_far_enough(plan, as_of, service, result) }
 
+  calendar.plan_year(horizon_year(plan, as_of, service), plan.year_start_month).last
+}
+
+// This year may not be a break, and leave may protect the next, but all later years are breaks.
+fn horizon_year(plan: Plan, as_of: Date, service: Service) -> Int {
   to_erase = plan.breaks.erase_after.map(needed => max(needed, service.kept())) else 1
   to_freeze = plan.breaks.freeze_after else 1
   next_year = calendar.year_of(as_of, plan.year_start_month) + 1
-  calendar.plan_year(next_year + max(to_erase, to_freeze), plan.year_start_month).last
+  next_year + max(to_erase, to_freeze)
 }

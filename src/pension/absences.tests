@@ -1,5 +1,6 @@
 import ./histories { Event }
 import ./plans { BreakRules, Step, Thresholds }
+import ./random_workers { Sample }
 import ./samples {
   cal, cal_rehired, cliff_plan, day, eve, eve_plan, example_plan, full_plan, graded_plan, hal, on,
   statement_on, yearly,
@@ -193,4 +194,22 @@ test "service that the retirement date saves from erasure is forecast to be susp
       suspended_on: day("2023-12-31"),
       costly_if_leaving: day("2023-12-31"),
     }
+}
+
+test "the soonest erasure is the one that's forecast without full vesting, or else the next break" (
+  seed: u64,
+) {
+  sample = Sample.new(seed)
+  (plan, history, dates) = (sample.plan, sample.history(), sample.statement_dates())
+  if plan.breaks.erase_after is none { return }
+  for at in 0..dates.size by 3 {
+    told = statements.replay(plan, history, dates[at])
+    if told.service.percent > 0 or told.participation.years == 0 { continue }
+
+    plain = statements.replay(plan.without_full_vesting(), history, dates[at]).absence
+    expect told.absence.soonest_erasure(plan, told.rows, told.as_of)
+      == (plain.erased_on else plain.break_on).map(
+        date => calendar.year_of(date, plan.year_start_month)
+      )
+  }
 }

@@ -258,27 +258,12 @@ pub fn Statement.percent_owned(self, earned_on: Date) -> Percent {
 // Says whether breaks could still hold or drop one of the statement's entries, for a worker who is
 // employed on its date and, if it's held, earns a year of service.
 pub fn Statement.breaks_could_delay(self, plan: Plan, entry: Entry) -> Bool {
-  if entry.status == :entered or @died_on is not none or not plan.entry.needs_service() {
-    return false
-  }
-
-  can_erase = @could_be_erased(plan)
-  if entry.status == :held and can_erase { return true }
-  if not plan.breaks.suspend and not can_erase { return false }
-
-  // The retirement date may keep an erasure out of the forecast, but the worker could leave first.
-  if not plan.breaks.suspend and @full_vesting_due is not none {
-    return @could_be_erased_before(plan, entry.date)
-  }
-
-  // A run that has already erased forecasts no erasure, but a new run could still bring one.
-  soonest = if plan.breaks.suspend {
-    @absence.break_on
-  } else {
-    @absence.erased_on else @absence.break_on
-  }
-
-  soonest is some(day) and day < entry.date
+  // A break holds only an entry that comes after it. An erasure drops any that isn't made yet, and
+  // a held one waits for a year of service, which could come at any time.
+  made_on = if entry.status == :held { none } else { entry.date }
+  entry.status != :entered
+    and @died_on is none
+    and (@could_hold(plan, before: entry.date) or @could_erase(plan, before: made_on))
 }
 
 // Returns the day from which a former worker is eligible, if they have to be rehired to enter.
@@ -288,27 +273,29 @@ pub fn Statement.eligible_if_rehired(self) -> Date? {
   if has_entry or @died_on is not none { none } else { date }
 }
 
-// Says whether there's such a day, and breaks could keep a rehire from bringing the entry. A rehire
-// could come at any time, so the forecast's dates don't matter.
+// Says whether there's such a day, and breaks could keep a rehire from bringing the entry. It's the
+// same rule, for an entry that could come at any time.
 pub fn Statement.breaks_could_delay_on_rehire(self, plan: Plan) -> Bool {
   @eligible_if_rehired() is not none
-    and plan.entry.needs_service()
-    and (plan.breaks.suspend or @could_be_erased(plan))
+    and (@could_hold(plan, before: none) or @could_erase(plan, before: none))
 }
 
-fn Statement.could_be_erased(self, plan: Plan) -> Bool {
-  plan.breaks.erase_after is not none and @service.percent == 0
+// Says whether a break could suspend service toward entry before a day or, with none, ever.
+fn Statement.could_hold(self, plan: Plan, before: Date?) -> Bool {
+  if not plan.entry.needs_service() or not plan.breaks.suspend { return false }
+  day = before else return true
+  @absence.break_on is some(break_on) and break_on < day
 }
 
-// Says whether enough breaks for an erasure could end before a day. Once the forecast's breaks
-// begin, every year is one. If their run has already erased, any break is taken to be enough.
-fn Statement.could_be_erased_before(self, plan: Plan, day: Date) -> Bool {
-  needed = max(plan.breaks.erase_after else return false, @service.kept())
-  first = year_of(@absence.break_on else return false, plan.year_start_month)
-  latest = @rows[@rows.size - 1].year
-  next_to_end = latest.number + Int(latest.period.last <= @as_of)
-  so_far = if first == next_to_end { @service.breaks_in_a_row } else { 0 }
-  year_of(day, plan.year_start_month) - first >= max(needed - so_far, 1)
+// Says whether breaks could erase service toward entry before a day or, with none, ever.
+fn Statement.could_erase(self, plan: Plan, before: Date?) -> Bool {
+  if not plan.entry.needs_service() or plan.breaks.erase_after is none or @service.percent > 0 {
+    return false
+  }
+
+  day = before else return true
+  @absence.soonest_erasure(plan, @rows, @as_of) is some(year)
+    and year < year_of(day, plan.year_start_month)
 }
 
 spec fn Statement.follows_schedules(self, plan: Plan) -> Bool {

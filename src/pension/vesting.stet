@@ -291,7 +291,8 @@ fn Service.vest(edit self, plan: Plan, year: Year) {
   @percent = max(@percent, plan.percent_for(unerased, year.period.first))
 }
 
-fn Service.advance(edit self, rules: BreakRules, kind: YearKind) -> Change? {
+// Applies the rules for breaks to one more year.
+internal fn Service.advance(edit self, rules: BreakRules, kind: YearKind) -> Change? {
   claim @percent == old @percent
   claim @kept() + @erased
     == (old self).kept() + old @erased + (if kind == :service { 1 } else { 0 })
