@@ -27,9 +27,32 @@ pub data LastChance { from: Date, more_than: Hours }
 // The first day on which the worker would lose something that coming back can't restore.
 pub fn Forecast.costly_on(self) -> Date? { [@erased_on, @frozen_on].filter_map(day => day).min() }
 
-// `known` is the history through `as_of`. It's replayed into the future by the same code as the
-// past, so a forecast follows every rule, such as a leave that protects next year.
+// `known` is the history through `as_of`, and `due` is the worker's retirement date if they have
+// yet to reach it. The forecast supposes that they do, and says what leaving first could cost.
 pub fn forecast(
+  plan: Plan,
+  known: History,
+  as_of: Date,
+  service: Service,
+  member: Participation,
+  due: Date?,
+) -> Forecast {
+  proved require known.ends_by(as_of)
+  claim if succeeds { result.is_right(plan, known, as_of, service, member) }
+  claim if succeeds { result.has_right_last_chance(plan, known, as_of) }
+  claim if succeeds {
+    result.has_right_cost_of_leaving(plan, known, as_of, service, member, due)
+  }
+
+  staying = look_ahead(plan, known, as_of, service, member)
+  if due is none or staying.costly_on() is not none { return staying }
+  leaving = look_ahead(plan.without_full_vesting(), known, as_of, service, member)
+  Forecast { ..staying, costly_if_leaving: leaving.costly_on() }
+}
+
+// Replays the history into the future by the same code as the past, so a forecast follows every
+// rule, such as a leave that protects next year.
+fn look_ahead(
   plan: Plan,
   known: History,
   as_of: Date,
@@ -47,6 +70,21 @@ pub fn forecast(
   costly_on = found.costly_on() else return found
   proof cost_comes_with_a_break(plan, known, last_day, rows, member, as_of, costly_on)
   Forecast { ..found, to_avoid: last_chance(plan, known, as_of, rows, costly_on) }
+}
+
+// Returns a day by which every break rule has run its course.
+fn horizon(plan: Plan, as_of: Date, service: Service) -> Date {
+  claim if succeeds { is_far_enough(plan, as_of, service, result) }
+
+  calendar.plan_year(horizon_year(plan, as_of, service), plan.year_start_month).last
+}
+
+// This year may not be a break, and leave may protect the next, but all later years are breaks.
+fn horizon_year(plan: Plan, as_of: Date, service: Service) -> Int {
+  to_erase = plan.breaks.erase_after.map(needed => max(needed, service.kept())) else 1
+  to_freeze = plan.breaks.freeze_after else 1
+  next_year = calendar.year_of(as_of, plan.year_start_month) + 1
+  next_year + max(to_erase, to_freeze)
 }
 
 // Finds the first break, suspension, erasure and freeze that the rows have after `as_of`.
@@ -124,45 +162,6 @@ fn first_dates(
   found
 }
 
-// The same, for a worker whose retirement date is still to come, and who could leave before it.
-pub fn forecast_before_retirement(
-  plan: Plan,
-  known: History,
-  as_of: Date,
-  service: Service,
-  member: Participation,
-) -> Forecast {
-  proved require known.ends_by(as_of)
-  claim if succeeds { result.is_right(plan, known, as_of, service, member) }
-  claim if succeeds { result.has_right_last_chance(plan, known, as_of) }
-  claim if succeeds {
-    result.has_right_cost_of_leaving(plan, known, as_of, service, member)
-  }
-
-  staying = forecast(plan, known, as_of, service, member)
-  if staying.costly_on() is not none { return staying }
-  otherwise = forecast(plan.without_full_vesting(), known, as_of, service, member)
-  Forecast { ..staying, costly_if_leaving: otherwise.costly_on() }
-}
-
-// Returns the first plan year that could erase the service of a worker who owns nothing.
-// `erased_on` supposes that they reach any retirement date, but they could leave before it and come
-// back. So this takes their service on from the statement's `rows`, with no full vesting.
-internal fn Forecast.soonest_erasure(self, plan: Plan, rows: [Row], as_of: Date) -> Int? {
-  first_break = calendar.year_of(try @break_on, plan.year_start_month)
-  latest = try rows.last()
-  next_to_end = latest.year.number + Int(latest.year.period.last <= as_of)
-  var service = latest.service
-  for year in next_to_end..=horizon_year(plan, as_of, latest.service) {
-    // Once the forecast's breaks begin, every year is one. A year before them only ends a run.
-    kind: YearKind = if year < first_break { :neutral } else { :break_in_service }
-    if service.advance(plan.breaks, kind) is some(:erased(_)) { return year }
-  }
-
-  // This run has already erased, but a new one could. Any break is taken to be enough for that.
-  first_break
-}
-
 // A cost comes only as a break ends, so it's avoided if that year isn't one.
 fn last_chance(
   plan: Plan,
@@ -184,6 +183,24 @@ fn last_chance(
 
 fn keep_earliest(edit earliest: Date?, day: Date) { earliest = min(earliest else day, day) }
 
+// Returns the first plan year that could erase the service of a worker who owns nothing.
+// `erased_on` supposes that they reach any retirement date, but they could leave before it and come
+// back. So this takes their service on from the statement's `rows`, with no full vesting.
+internal fn Forecast.soonest_erasure(self, plan: Plan, rows: [Row], as_of: Date) -> Int? {
+  first_break = calendar.year_of(try @break_on, plan.year_start_month)
+  latest = try rows.last()
+  next_to_end = latest.year.number + Int(latest.year.period.last <= as_of)
+  var service = latest.service
+  for year in next_to_end..=horizon_year(plan, as_of, latest.service) {
+    // Once the forecast's breaks begin, every year is one. A year before them only ends a run.
+    kind: YearKind = if year < first_break { :neutral } else { :break_in_service }
+    if service.advance(plan.breaks, kind) is some(:erased(_)) { return year }
+  }
+
+  // This run has already erased, but a new one could. Any break is taken to be enough for that.
+  first_break
+}
+
 pub spec fn Forecast.is_right(
   self,
   plan: Plan,
@@ -195,7 +212,8 @@ pub spec fn Forecast.is_right(
   is_costly_date(@costly_on(), plan, known, as_of, service, member)
 }
 
-// Where there's no costly date, it's the one that there would be without full vesting.
+// Where full vesting is due and there's no costly date, it's the one that there would be without
+// it.
 pub spec fn Forecast.has_right_cost_of_leaving(
   self,
   plan: Plan,
@@ -203,8 +221,9 @@ pub spec fn Forecast.has_right_cost_of_leaving(
   as_of: Date,
   service: Service,
   member: Participation,
+  due: Date?,
 ) -> Bool {
-  if @costly_on() is not none { return @costly_if_leaving is none }
+  if due is none or @costly_on() is not none { return @costly_if_leaving is none }
   is_costly_date(@costly_if_leaving, plan.without_full_vesting(), known, as_of, service, member)
 }
 
@@ -286,19 +305,4 @@ spec fn is_far_enough(plan: Plan, as_of: Date, service: Service, last_day: Date)
         day <= last_day
       }
     }
-}
-
-// Returns a day by which every break rule has run its course.
-fn horizon(plan: Plan, as_of: Date, service: Service) -> Date {
-  claim if succeeds { is_far_enough(plan, as_of, service, result) }
-
-  calendar.plan_year(horizon_year(plan, as_of, service), plan.year_start_month).last
-}
-
-// This year may not be a break, and leave may protect the next, but all later years are breaks.
-fn horizon_year(plan: Plan, as_of: Date, service: Service) -> Int {
-  to_erase = plan.breaks.erase_after.map(needed => max(needed, service.kept())) else 1
-  to_freeze = plan.breaks.freeze_after else 1
-  next_year = calendar.year_of(as_of, plan.year_start_month) + 1
-  next_year + max(to_erase, to_freeze)
 }

@@ -184,17 +184,14 @@ pub fn replay(plan: Plan, history: History, as_of: Date) -> Statement {
 
   // Only a retirement date that's to come makes leaving costly.
   claim if succeeds {
-    if result.full_vesting_due is none {
-      result.absence.costly_if_leaving is none
-    } else {
-      result.absence.has_right_cost_of_leaving(
-        plan,
-        history.through(last_day),
-        last_day,
-        result.service,
-        result.participation,
-      )
-    }
+    result.absence.has_right_cost_of_leaving(
+      plan,
+      history.through(last_day),
+      last_day,
+      result.service,
+      result.participation,
+      result.full_vesting_due,
+    )
   }
 
   day = history.closing_day(as_of)
@@ -222,10 +219,8 @@ pub fn replay(plan: Plan, history: History, as_of: Date) -> Statement {
   full_vesting_due = if full_vesting is none { full_vestings.due_on(plan, known) } else { none }
   absence = if died_on is not none {
     Forecast {}
-  } else if full_vesting_due is not none {
-    absences.forecast_before_retirement(plan, known, day, service, member)
   } else {
-    absences.forecast(plan, known, day, service, member)
+    absences.forecast(plan, known, day, service, member, full_vesting_due)
   }
 
   statement = Statement {

@@ -411,7 +411,7 @@ proof fn same_years_cost_no_sooner(
 }
 
 // With no more hours, a worker reaches no more changes of schedule.
-pub proof fn unreached_changes_alter_no_forecast(
+proof fn unreached_changes_alter_nothing_ahead(
   plan: Plan,
   other: Plan,
   known: History,
@@ -420,8 +420,8 @@ pub proof fn unreached_changes_alter_no_forecast(
   member: Participation,
 ) {
   require known.ends_by(as_of), vesting.has_reached_changes(other, plan, known, as_of)
-  claim if forecast(plan, known, as_of, service, member) returns found
-      and forecast(other, known, as_of, service, member) returns plain {
+  claim if look_ahead(plan, known, as_of, service, member) returns found
+      and look_ahead(other, known, as_of, service, member) returns plain {
     found == plain
   }
 
@@ -430,22 +430,23 @@ pub proof fn unreached_changes_alter_no_forecast(
   }
 }
 
-pub proof fn unreached_changes_alter_no_cost_of_leaving(
+pub proof fn unreached_changes_alter_no_forecast(
   plan: Plan,
   other: Plan,
   known: History,
   as_of: Date,
   service: Service,
   member: Participation,
+  due: Date?,
 ) {
   require known.ends_by(as_of), vesting.has_reached_changes(other, plan, known, as_of)
-  claim if forecast_before_retirement(plan, known, as_of, service, member) returns found
-      and forecast_before_retirement(other, known, as_of, service, member) returns plain {
+  claim if forecast(plan, known, as_of, service, member, due) returns found
+      and forecast(other, known, as_of, service, member, due) returns plain {
     found == plain
   }
 
-  unreached_changes_alter_no_forecast(plan, other, known, as_of, service, member)
-  unreached_changes_alter_no_forecast(
+  unreached_changes_alter_nothing_ahead(plan, other, known, as_of, service, member)
+  unreached_changes_alter_nothing_ahead(
     plan.without_full_vesting(),
     other.without_full_vesting(),
     known,

@@ -269,8 +269,9 @@ proof fn leaving_has_no_untold_cost(
   require full_vestings.is_right(none, plan, history, day),
     full_vestings.is_due_on(told.full_vesting_due, plan, away)
   require absence.is_right(plan, away, day, told.service, member)
-  require told.full_vesting_due is none
-    or absence.has_right_cost_of_leaving(plan, away, day, told.service, member)
+  require absence.has_right_cost_of_leaving(
+    plan, away, day, told.service, member, told.full_vesting_due,
+  )
 
   claim absences.is_by(absence.costly_on() else absence.costly_if_leaving, later_day)
     or not absences.has_cost(plan, later, member, day, later_day)

@@ -124,10 +124,7 @@ pub proof fn unreached_changes_alter_nothing(
     prove told.frozen == plain.frozen, told.schedule_from == plain.schedule_from
     prove told.full_vesting == plain.full_vesting, told.full_vesting_due == plain.full_vesting_due
     absences.unreached_changes_alter_no_forecast(
-      plan, other, known, day, told.service, told.participation,
-    )
-    absences.unreached_changes_alter_no_cost_of_leaving(
-      plan, other, known, day, told.service, told.participation,
+      plan, other, known, day, told.service, told.participation, told.full_vesting_due,
     )
     prove told.absence == plain.absence
   }
