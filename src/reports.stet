@@ -5,11 +5,12 @@ import printf
 import time { Date }
 import unicode
 import ./pension/absences { Forecast }
+import ./pension/freezes { FrozenShare }
 import ./pension/full_vestings { FullVesting }
 import ./pension/participation { Entry }
 import ./pension/plans { Plan, TotalHours }
 import ./pension/statements { Statement }
-import ./pension/vesting { Change, FrozenShare, Row, Service }
+import ./pension/vesting { Change, Row, Service }
 
 // A statement, with the answers that a library caller would get from its methods. The warnings go
 // inside `participation`, so this can't be a `Flat<Statement>`, and has to repeat the other fields.

@@ -3,10 +3,11 @@ part proofs/absences
 
 import time { Date }
 import ./calendar
+import ./freezes { FrozenShare }
 import ./histories { History }
 import ./participation { Participation }
 import ./plans { Hours, Plan }
-import ./vesting { FrozenShare, Row, Service }
+import ./vesting { Row, Service }
 import ./years { YearKind }
 
 // Each date is the last day of a plan year. It's none if that wouldn't happen, or already has.
@@ -66,7 +67,7 @@ fn look_ahead(
 
   last_day = horizon(plan, as_of, service)
   rows = vesting.rows_through(plan, known, last_day)
-  found = first_dates(plan, as_of, member, rows, vesting.frozen_shares(plan, rows))
+  found = first_dates(plan, as_of, member, rows, freezes.frozen_shares(plan, rows))
   costly_on = found.costly_on() else return found
   proof cost_comes_with_a_break(plan, known, last_day, rows, member, as_of, costly_on)
   Forecast { ..found, to_avoid: last_chance(plan, known, as_of, rows, costly_on) }
@@ -96,11 +97,11 @@ fn first_dates(
   shares: [FrozenShare],
 ) -> Forecast {
   proved require every share in shares {
-    any at in 0..rows.size { vesting.share_frozen_at(plan, rows, at) == share }
+    any at in 0..rows.size { freezes.share_frozen_at(plan, rows, at) == share }
   }
 
   proved require every at in 0..rows.size {
-    if vesting.share_frozen_at(plan, rows, at) is some(share) { shares.has(share) }
+    if freezes.share_frozen_at(plan, rows, at) is some(share) { shares.has(share) }
   }
 
   claim result.to_avoid is none and result.costly_if_leaving is none
@@ -285,7 +286,7 @@ pub spec fn has_cost(
     as_of < row.year.period.last <= day and erases_something(row, member)
   })
     or any at in 0..rows.size {
-      vesting.share_frozen_at(plan, rows, at) is some(share)
+      freezes.share_frozen_at(plan, rows, at) is some(share)
         and as_of < share.frozen_on <= day
         and member.has_pension_in(plan, rows, share)
     }

@@ -2,12 +2,12 @@
 // the library's logic.
 import time { Date }
 import ./absences { Forecast }
+import ./freezes { FrozenShare }
 import ./full_vestings { FullVesting }
 import ./participation { Entry }
 import ./plans { Plan, Schedule, TotalHours }
 import ./random_workers { Sample, WorkDay }
 import ./statements { Statement }
-import ./vesting { FrozenShare }
 
 // The hours that have been worked so far in twelve months.
 data Tally { began: Date, worked: TotalHours = 0 }

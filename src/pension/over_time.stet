@@ -5,12 +5,13 @@ part proofs/over_time
 import time { Date }
 import ./absences
 import ./entry_rules { Facts }
+import ./freezes
+import ./full_vestings
 import ./histories { History, agree_through }
 import ./participation { Participation }
 import ./plans { Plan }
 import ./statements { Statement, replay }
 import ./vesting
-import ./full_vestings
 
 // A percentage that a worker already owns never falls, whichever day's pension it's of, and whether
 // or not that has been frozen.

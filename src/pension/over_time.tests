@@ -2,12 +2,12 @@
 import random
 import time { Date }
 import ./calendar
+import ./freezes { FrozenShare }
 import ./histories { Event, History }
 import ./plans { BreakRules, Hours, Plan }
 import ./random_workers { Sample }
 import ./samples { cliff_plan, day, on, statement_on }
 import ./statements { Statement }
-import ./vesting { FrozenShare }
 
 fn entry_dates(statement: Statement) -> List<Date> {
   statement.participation.entries.filter(entry => entry.status == :entered).map(entry => entry.date)

@@ -4,9 +4,10 @@ part proofs/participation
 import time { Date }
 import ./calendar { Period }
 import ./entry_rules { Facts, erases, is_between, lasts_past }
+import ./freezes { FrozenShare }
 import ./histories { Employment, History, dated_in }
 import ./plans { Plan }
-import ./vesting { FrozenShare, Row }
+import ./vesting { Row }
 
 pub data Participation {
   years: Size = 0,  // The years of service that count toward entry, up to as many as it needs.
@@ -82,7 +83,7 @@ pub spec fn Participation.has_pension_in(
   any day: Date {
     @is_in_plan_on(day)
       and day < share.earned_before
-      and not vesting.was_frozen(plan, rows, day, share.frozen_on)
+      and not freezes.was_frozen(plan, rows, day, share.frozen_on)
   }
 }
 
@@ -101,8 +102,8 @@ spec fn Entry.is_right(self, facts: Facts, as_of: Date) -> Bool {
   }
 }
 
-// `known` is the history through `as_of`, and `rows` are its replay for vesting.
-pub fn replay(plan: Plan, known: History, rows: [Row], as_of: Date) -> Participation {
+// `known` is the history through `as_of`, and `rows` are its years of vesting.
+pub fn decide(plan: Plan, known: History, rows: [Row], as_of: Date) -> Participation {
   proved require vesting.are_plan_years(plan, rows)
   claim if succeeds { result.is_right(Facts { plan, known, rows }, as_of) }
   claim if succeeds and plan.entry.age > 0 {
@@ -111,12 +112,12 @@ pub fn replay(plan: Plan, known: History, rows: [Row], as_of: Date) -> Participa
 
   spec facts = Facts { plan, known, rows }
   found = careers(plan, rows)
-  all = found.map(career => replay_career(plan, known, rows, as_of, career))
+  all = found.map(career => decide_career(plan, known, rows, as_of, career))
   proof careers_add_up(facts, as_of, found, all)
   Participation { ..all[all.size - 1], entries: all.flat_map(career => career.entries) }
 }
 
-fn replay_career(
+fn decide_career(
   plan: Plan,
   known: History,
   rows: [Row],

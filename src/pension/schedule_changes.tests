@@ -1,4 +1,5 @@
 // The rules for a plan whose vesting schedule changes.
+import ./freezes { FrozenShare }
 import ./histories { Event, EventKind, History }
 import ./plans { FullVestingRules, Plan, Schedule, Step, VestingChange }
 import ./random_workers { Sample }
@@ -6,7 +7,7 @@ import ./samples {
   amended_plan, ann, back_for_a_day, bob, day, on, statement_on, twice_amended_plan,
 }
 import ./statements { Statement }
-import ./vesting { FrozenShare, Service }
+import ./vesting { Service }
 
 fn percents(statement: Statement) -> List<Int> {
   statement.rows.map(row => Int(row.service.percent))

@@ -6,11 +6,12 @@ import time { Date }
 import ./absences { Forecast }
 import ./calendar { year_of }
 import ./entry_rules { Facts }
+import ./freezes { FrozenShare }
 import ./full_vestings { FullVesting }
 import ./histories { History }
 import ./participation { Entry, Participation }
 import ./plans { Percent, Plan }
-import ./vesting { FrozenShare, Row, Service }
+import ./vesting { Row, Service }
 import ./years
 
 // Where a worker stands at the end of a day.
@@ -206,14 +207,14 @@ pub fn replay(plan: Plan, history: History, as_of: Date) -> Statement {
   service = rows.last()?.service else Service.new(plan)
   proof years_are_all_placed(plan, day, rows)
   known = history.through(day)
-  member = participation.replay(plan, known, rows, day)
-  shares = vesting.frozen_shares(plan, rows)
+  member = participation.decide(plan, known, rows, day)
+  shares = freezes.frozen_shares(plan, rows)
   frozen = shares.filter(share => participation.have_earned(member.entries, share, shares))
   prove every share in shares {
     if member.has_pension_in(plan, rows, share) { frozen.has(share) }
   }
 
-  prove vesting.are_rising(frozen)
+  prove freezes.are_rising(frozen)
   died_on = known.death
   full_vesting = full_vestings.find(plan, history, day)
   full_vesting_due = if full_vesting is none { full_vestings.due_on(plan, known) } else { none }
@@ -304,10 +305,10 @@ spec fn Statement.follows_schedules(self, plan: Plan) -> Bool {
 pub spec fn Statement.has_right_shares(self, plan: Plan) -> Bool {
   (every share in @frozen {
     @participation.has_pension_in(plan, @rows, share)
-      and any at in 0..@rows.size { vesting.share_frozen_at(plan, @rows, at) == share }
+      and any at in 0..@rows.size { freezes.share_frozen_at(plan, @rows, at) == share }
   })
     and every at in 0..@rows.size {
-      if vesting.share_frozen_at(plan, @rows, at) is some(share)
+      if freezes.share_frozen_at(plan, @rows, at) is some(share)
           and @participation.has_pension_in(plan, @rows, share) {
         @frozen.has(share)
       }
@@ -335,7 +336,7 @@ spec fn Statement.freezes_all_pension(self, plan: Plan) -> Bool {
   every at in 0..@rows.size {
     every day: Date {
       if @participation.is_in_plan_on(day)
-          and vesting.share_frozen_at(plan, @rows, at) is some(share)
+          and freezes.share_frozen_at(plan, @rows, at) is some(share)
           and day < share.earned_before {
         any kept in @frozen { day < kept.earned_before and kept.percent <= share.percent }
       }

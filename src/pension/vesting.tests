@@ -11,7 +11,7 @@ table hours_for(letter: u8) -> Hours {
 // A career has a letter for each year from 2001: S for service, n for neutral and - for a break.
 fn rows_of(plan: Plan, career: Str) -> List<Row> {
   history = History.new(yearly(career.bytes.map(hours_for)))
-  replay(plan, years.classify(plan, history, day("{2000 + career.size}-12-31")))
+  rows_for(plan, years.classify(plan, history, day("{2000 + career.size}-12-31")))
 }
 
 fn service_after(plan: Plan, career: Str) -> Service {

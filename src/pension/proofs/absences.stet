@@ -86,7 +86,7 @@ proof fn nothing_is_past_the_horizon(
   // By then, the run of breaks is longer than the one that erases or freezes.
   prove every at, row in later {
     if row.year.period.last > last_day {
-      row.change is not some(:erased(_)) and vesting.share_frozen_at(plan, later, at) is none
+      row.change is not some(:erased(_)) and freezes.share_frozen_at(plan, later, at) is none
     }
   }
 }
@@ -201,22 +201,22 @@ proof fn same_past_has_same_cost(
   require vesting.are_continued(rows, day, later)
   claim has_cost(plan, rows, member, today, day) == has_cost(plan, later, member, today, day)
 
-  vesting.past_freezes_stand(plan, rows, day, later)
+  freezes.past_freezes_stand(plan, rows, day, later)
 
   prove every at in 0..rows.size {
-    if vesting.share_frozen_at(plan, rows, at) is some(share) {
-      vesting.share_frozen_at(plan, later, at) == share
+    if freezes.share_frozen_at(plan, rows, at) is some(share) {
+      freezes.share_frozen_at(plan, later, at) == share
     }
   } by {
-    vesting.frozen_shares_stand(plan, rows, day, later, at)
+    freezes.frozen_shares_stand(plan, rows, day, later, at)
   }
 
   prove every at in 0..later.size {
-    if vesting.share_frozen_at(plan, later, at) is some(share) and share.frozen_on <= day {
-      at < rows.size and vesting.share_frozen_at(plan, rows, at) == share
+    if freezes.share_frozen_at(plan, later, at) is some(share) and share.frozen_on <= day {
+      at < rows.size and freezes.share_frozen_at(plan, rows, at) == share
     }
   } by {
-    vesting.frozen_shares_stand(plan, rows, day, later, at)
+    freezes.frozen_shares_stand(plan, rows, day, later, at)
   }
 }
 

@@ -59,17 +59,17 @@ proof fn no_share_takes_back(
   claim earlier.percent_owned(earned_on) <= later.percent_owned(earned_on)
 
   vesting.later_rows_own_as_much(plan, earlier.rows, day, later.rows)
-  vesting.past_freezes_stand(plan, earlier.rows, day, later.rows)
+  freezes.past_freezes_stand(plan, earlier.rows, day, later.rows)
   prove every share in later.frozen {
     earlier.frozen.has(share) or share.percent >= earlier.service.percent
   } by {
     prove every at in 0..later.rows.size {
-      if vesting.share_frozen_at(plan, later.rows, at) == share {
+      if freezes.share_frozen_at(plan, later.rows, at) == share {
         earlier.frozen.has(share) or share.percent >= earlier.service.percent
       }
     } by {
-      vesting.frozen_shares_stand(plan, earlier.rows, day, later.rows, at)
-      vesting.share_is_of_its_row(plan, later.rows, at)
+      freezes.frozen_shares_stand(plan, earlier.rows, day, later.rows, at)
+      freezes.share_is_of_its_row(plan, later.rows, at)
     }
   }
 }
@@ -184,17 +184,17 @@ proof fn only_freeze_changes_shares(plan: Plan, told: Statement, day: Date, late
   require later.has_right_shares(plan), later.owns_least_share()
 
   spec is_frozen = any at in 0..later.rows.size {
-    vesting.share_frozen_at(plan, later.rows, at) is some(share)
+    freezes.share_frozen_at(plan, later.rows, at) is some(share)
       and day < share.frozen_on
       and told.participation.has_pension_in(plan, later.rows, share)
   }
 
   claim keeps_shares(told, later) == not is_frozen
 
-  vesting.past_freezes_stand(plan, told.rows, day, later.rows)
+  freezes.past_freezes_stand(plan, told.rows, day, later.rows)
   prove every at in 0..later.rows.size {
-    share = vesting.share_frozen_at(plan, later.rows, at)
-    vesting.share_frozen_at(plan, told.rows, at)
+    share = freezes.share_frozen_at(plan, later.rows, at)
+    freezes.share_frozen_at(plan, told.rows, at)
         == (if absences.is_by(share?.frozen_on, day) { share } else { none })
       and (at < told.rows.size or not absences.is_by(share?.frozen_on, day))
   }
@@ -233,15 +233,15 @@ proof fn past_shares_stand(plan: Plan, earlier: Statement, day: Date, later: Sta
 
   claim every share in later.frozen { share.frozen_on > day or earlier.frozen.has(share) } by {
     prove every at in 0..later.rows.size {
-      if vesting.share_frozen_at(plan, later.rows, at) == share {
+      if freezes.share_frozen_at(plan, later.rows, at) == share {
         share.frozen_on > day or earlier.frozen.has(share)
       }
     } by {
-      vesting.frozen_shares_stand(plan, earlier.rows, day, later.rows, at)
+      freezes.frozen_shares_stand(plan, earlier.rows, day, later.rows, at)
     }
   }
 
-  vesting.past_freezes_stand(plan, earlier.rows, day, later.rows)
+  freezes.past_freezes_stand(plan, earlier.rows, day, later.rows)
 }
 
 proof fn same_years_earn_alike(needed: plans.Hours, rows: [vesting.Row], other: [vesting.Row]) {

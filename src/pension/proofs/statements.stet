@@ -20,17 +20,17 @@ proof fn share_covers_day(plan: Plan, statement: Statement, at: Int, day: Date) 
   require statement.has_right_shares(plan), statement.participation.is_in_plan_on(day)
   decreases at
 
-  claim if vesting.share_frozen_at(plan, rows, at) is some(share) and day < share.earned_before {
+  claim if freezes.share_frozen_at(plan, rows, at) is some(share) and day < share.earned_before {
     any kept in statement.frozen { day < kept.earned_before and kept.percent <= share.percent }
   }
 
   if range_list(0, at).first_where(
-    earlier => vesting.share_frozen_at(plan, rows, earlier) is some(other)
+    earlier => freezes.share_frozen_at(plan, rows, earlier) is some(other)
       and day < other.earned_before
   ) is some(earlier) {
     share_covers_day(plan, statement, earlier, day)
-  } else if vesting.share_frozen_at(plan, rows, at) is some(share) and day < share.earned_before {
-    prove not vesting.was_frozen(plan, rows, day, share.frozen_on)
+  } else if freezes.share_frozen_at(plan, rows, at) is some(share) and day < share.earned_before {
+    prove not freezes.was_frozen(plan, rows, day, share.frozen_on)
 
     // No earlier share has the day, so it's pension in this one.
     prove statement.participation.has_pension_in(plan, rows, share)
@@ -49,7 +49,7 @@ proof fn no_pension_escapes(plan: Plan, statement: Statement) {
   prove every at in 0..rows.size {
     every day: Date {
       if statement.participation.is_in_plan_on(day)
-          and vesting.share_frozen_at(plan, rows, at) is some(share)
+          and freezes.share_frozen_at(plan, rows, at) is some(share)
           and day < share.earned_before {
         any kept in statement.frozen { day < kept.earned_before and kept.percent <= share.percent }
       }
@@ -132,7 +132,7 @@ pub proof fn unreached_changes_alter_nothing(
 
 // Saying so here spares `replay` a long search.
 proof fn first_share_is_least(statement: Statement) {
-  require vesting.are_rising(statement.frozen)
+  require freezes.are_rising(statement.frozen)
   require every share in statement.frozen { share.percent <= statement.service.percent }
   claim statement.owns_least_share()
 }

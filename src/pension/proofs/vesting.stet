@@ -1,6 +1,8 @@
 // Lemmas that compare the rows of two days' statements.
 part of vesting
 
+import ../freezes
+
 // The later rows keep each year that was over by this day, and each year of service.
 pub spec fn are_continued(rows: [Row], day: Date, later: [Row]) -> Bool {
   rows.size <= later.size
@@ -93,36 +95,6 @@ proof fn same_year_gives_same_row(
   }
 }
 
-pub proof fn frozen_shares_stand(plan: Plan, rows: [Row], day: Date, later: [Row], at: Int) {
-  require are_continued(rows, day, later)
-  claim if share_frozen_at(plan, rows, at) is some(share) {
-    share_frozen_at(plan, later, at) == share and share.frozen_on <= day
-  }
-
-  claim if share_frozen_at(plan, later, at) is some(share) and share.frozen_on <= day {
-    at < rows.size and share_frozen_at(plan, rows, at) == share
-  }
-}
-
-pub proof fn past_freezes_stand(plan: Plan, rows: [Row], day: Date, later: [Row]) {
-  require are_continued(rows, day, later)
-  claim every before: Date {
-    every earned_on: Date {
-      if before <= day {
-        was_frozen(plan, later, earned_on, before) == was_frozen(plan, rows, earned_on, before)
-      }
-    }
-  }
-
-  prove every at in 0..later.size {
-    share = share_frozen_at(plan, later, at)
-    share_frozen_at(plan, rows, at)
-      == if share is some(frozen) and frozen.frozen_on <= day { share } else { none }
-  } by {
-    frozen_shares_stand(plan, rows, day, later, at)
-  }
-}
-
 // Only a break erases, and only a year that's over is a break.
 pub proof fn breaks_are_over(plan: Plan, history: History, day: Date, rows: [Row]) {
   require is_replay(plan, history, day, rows)
@@ -149,15 +121,6 @@ pub proof fn open_year_ends_first(
   require is_replay(plan, history, day, rows), is_replay(plan, later_history, later_day, later)
   claim every row in rows {
     every other in later { not (day < other.year.period.last < row.year.period.last) }
-  }
-}
-
-pub proof fn share_is_of_its_row(plan: Plan, rows: [Row], at: Int) {
-  require are_plan_years(plan, rows), 0 <= at < rows.size
-  claim if share_frozen_at(plan, rows, at) is some(share) {
-    share.earned_before <= share.frozen_on
-      and share.frozen_on == rows[at].year.period.last
-      and share.percent == rows[at].service.percent
   }
 }
 
@@ -459,7 +422,7 @@ pub proof fn full_rows_take_nothing(plan: Plan, rows: [Row]) {
   require follows_rules(plan, rows)
   claim every at, row in rows {
     if row.service.percent == 100 or row.year.kind != :break_in_service {
-      row.change is not some(:erased(_)) and share_frozen_at(plan, rows, at) is none
+      row.change is not some(:erased(_)) and freezes.share_frozen_at(plan, rows, at) is none
     }
   }
 }
@@ -474,7 +437,7 @@ pub proof fn same_schedule_gives_same_rules(plan: Plan, other: Plan, rows: [Row]
 
   claim follows_rules(plan, rows) == follows_rules(other, rows)
   claim every at in 0..rows.size {
-    share_frozen_at(plan, rows, at) == share_frozen_at(other, rows, at)
+    freezes.share_frozen_at(plan, rows, at) == freezes.share_frozen_at(other, rows, at)
   }
 }
 
@@ -757,14 +720,15 @@ proof fn same_schedules_give_same_shares(plan: Plan, other: Plan, rows: [Row], c
   require have_same_schedules(plan, other, rows, rows.size), are_plan_years(plan, rows)
   require 0 <= count <= rows.size
   decreases count
-  claim shares_before(plan, rows, count) == shares_before(other, rows, count)
+  claim freezes.shares_before(plan, rows, count) == freezes.shares_before(other, rows, count)
   claim schedule_in(plan, rows, count - 1) == schedule_in(other, rows, count - 1)
 
   if schedule_day(rows, count - 1) is some(day) {
     same_schedules_give_same_shares(plan, other, rows, count - 1)
     schedule_day_is_latest(plan, rows, count - 1)
     plans.same_changes_give_same_steps(plan, day, other, day)
-    prove share_frozen_at(plan, rows, count - 1) == share_frozen_at(other, rows, count - 1)
+    prove freezes.share_frozen_at(plan, rows, count - 1)
+      == freezes.share_frozen_at(other, rows, count - 1)
   }
 }
 
@@ -787,7 +751,8 @@ pub proof fn unreached_changes_alter_no_row(
   claim if rows_through(plan, history, as_of) returns rows
       and rows_through(other, history, as_of) returns others {
     rows == others
-      and shares_before(plan, rows, rows.size) == shares_before(other, rows, rows.size)
+      and freezes.shares_before(plan, rows, rows.size)
+        == freezes.shares_before(other, rows, rows.size)
       and schedule_from(plan, rows) == schedule_from(other, others)
   }
 
