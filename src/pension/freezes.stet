@@ -3,6 +3,7 @@ part proofs/freezes
 
 import time { Date }
 import ./plans { Percent, Plan }
+import ./schedules
 import ./vesting { Row }
 
 // Of what was earned before a long run of breaks, the worker owns this percentage for good.
@@ -31,12 +32,12 @@ pub fn frozen_shares(plan: Plan, rows: [Row]) -> List<FrozenShare> {
   needed = plan.breaks.freeze_after else return []
   var shares = List<FrozenShare>(), day: Date? = none
   for at, row in rows {
-    invariant day == vesting.schedule_day(rows, at - 1), shares == shares_before(plan, rows, at)
+    invariant day == schedules.schedule_day(rows, at - 1), shares == shares_before(plan, rows, at)
     invariant every share in shares {
       any done in 0..at { share_frozen_at(plan, rows, done) == share }
     }
 
-    if vesting.sets_schedule(at, row.year) { day = row.year.period.first }
+    if schedules.sets_schedule(at, row.year) { day = row.year.period.first }
     if row.year.kind != :break_in_service or row.service.breaks_in_a_row != needed { continue }
 
     // There's nothing to freeze if the worker owns all that they can, or began with these breaks.
@@ -64,7 +65,7 @@ pub spec fn share_frozen_at(plan: Plan, rows: [Row], at: Int) -> FrozenShare? {
   row = rows.get(at) else return none
   (breaks, percent) = (row.service.breaks_in_a_row, row.service.percent)
   if row.year.kind != :break_in_service or plan.breaks.freeze_after != breaks { return none }
-  if not plan.can_raise(percent, vesting.schedule_day(rows, at)) or breaks > at { return none }
+  if not plan.can_raise(percent, schedules.schedule_day(rows, at)) or breaks > at { return none }
   FrozenShare {
     earned_before: rows[at + 1 - breaks].year.period.first,
     percent,

@@ -10,6 +10,7 @@ import ./full_vestings
 import ./histories { History, agree_through }
 import ./participation { Participation }
 import ./plans { Plan }
+import ./schedules
 import ./statements { Statement, replay }
 import ./vesting
 
@@ -262,8 +263,10 @@ pub proof fn schedule_changes_alter_no_earlier_year(
 
   if replay(plan, history, day) returns told and replay(other, history, day) returns plain {
     last_day = history.closing_day(day)
-    vesting.changes_alter_no_year(plan, other, history, last_day, told.rows, plain.rows)
-    vesting.changes_alter_no_earlier_row(plan, other, eve, history, last_day, told.rows, plain.rows)
+    schedules.changes_alter_no_year(plan, other, history, last_day, told.rows, plain.rows)
+    schedules.changes_alter_no_earlier_row(
+      plan, other, eve, history, last_day, told.rows, plain.rows,
+    )
     same_years_earn_alike(plan.hours.service_at_least, told.rows, plain.rows)
   }
 }

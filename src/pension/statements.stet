@@ -11,6 +11,7 @@ import ./full_vestings { FullVesting }
 import ./histories { History }
 import ./participation { Entry, Participation }
 import ./plans { Percent, Plan }
+import ./schedules
 import ./vesting { Row, Service }
 import ./years
 
@@ -53,11 +54,11 @@ pub fn replay(plan: Plan, history: History, as_of: Date) -> Statement {
 
   // The worker is on the schedule of their first hire or their latest work, as their last row is.
   claim if succeeds {
-    vesting.is_schedule_from(result.schedule_from, plan, history, last_day)
+    schedules.is_schedule_from(result.schedule_from, plan, history, last_day)
   }
 
   claim if succeeds {
-    result.schedule_from == vesting.schedule_in(plan, result.rows, result.rows.size - 1)
+    result.schedule_from == schedules.schedule_in(plan, result.rows, result.rows.size - 1)
   }
 
   // Full vesting applies just from the first day that the plan gives, and until then it may be due.
@@ -229,7 +230,7 @@ pub fn replay(plan: Plan, history: History, as_of: Date) -> Statement {
     participation: member,
     service,
     frozen,
-    schedule_from: vesting.schedule_from(plan, rows),
+    schedule_from: schedules.schedule_from(plan, rows),
     full_vesting,
     full_vesting_due,
     died_on,
@@ -240,7 +241,7 @@ pub fn replay(plan: Plan, history: History, as_of: Date) -> Statement {
   proof first_share_is_least(statement)
   proof no_share_is_idle(plan, statement)
   proof no_pension_escapes(plan, statement)
-  proof vesting.last_row_has_latest_schedule(plan, history, day, statement.rows)
+  proof schedules.last_row_has_latest_schedule(plan, history, day, statement.rows)
   proof schedules_are_followed(plan, history, day, statement)
   proof full_vesting_is_honored(plan, history, day, statement)
   statement
@@ -298,7 +299,7 @@ spec fn Statement.follows_schedules(self, plan: Plan) -> Bool {
   opaque
   every at, row in @rows {
     absences.is_by(@full_vesting?.from, row.year.period.last)
-      or vesting.follows_schedule(plan, @rows, at)
+      or schedules.follows_schedule(plan, @rows, at)
   }
 }
 
@@ -320,7 +321,7 @@ pub spec fn Statement.has_right_shares(self, plan: Plan) -> Bool {
 spec fn Statement.holds_something_down(self, plan: Plan, share: FrozenShare) -> Bool {
   could_rise = any at, row in @rows {
     row.year.period.last == share.frozen_on
-      and any step in plan.schedule_on(vesting.schedule_day(@rows, at)) {
+      and any step in plan.schedule_on(schedules.schedule_day(@rows, at)) {
         step.percent > share.percent
       }
   }

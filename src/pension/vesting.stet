@@ -6,6 +6,7 @@ import ./calendar
 import ./full_vestings
 import ./histories { History }
 import ./plans { BreakRules, Percent, Plan }
+import ./schedules
 import ./years { Year, YearKind }
 
 // Where each of a worker's years of service stands, and how much the worker owns.
@@ -45,8 +46,8 @@ pub fn rows_through(plan: Plan, history: History, as_of: Date) -> List<Row> {
   )
 }
 
-// Full vesting applies from `vested_from`, if that's given.
-pub fn rows_for(plan: Plan, classified: [Year], vested_from: Date? = none) -> List<Row> {
+// Returns a row for each year. Full vesting applies from `vested_from`, if that's given.
+fn rows_for(plan: Plan, classified: [Year], vested_from: Date? = none) -> List<Row> {
   proved require every at in 1..classified.size {
     classified[at - 1].period.last <= classified[at].period.last
   }
@@ -75,215 +76,12 @@ pub fn rows_for(plan: Plan, classified: [Year], vested_from: Date? = none) -> Li
     // Erasures and freezes come on a year's last day, so full vesting on any of its days stops
     // them.
     if vested_from is some(day) and day <= year.period.last { service.percent = 100 }
-    if sets_schedule(at, year) { service.vest(plan, year) }
+    if schedules.sets_schedule(at, year) { service.vest(plan, year) }
     change = service.advance(plan.breaks, year.kind)
     rows.push(Row { year, change, service })
   }
 
   rows
-}
-
-// The first hire, and any work, put a worker on the schedule that's in force. A plan year has only
-// one, since a change is from its first day.
-pub fn sets_schedule(at: Int, year: Year) -> Bool { at == 0 or year.worked > 0 }
-
-// Returns the day from which the schedule that the rows leave the worker on is in force, or none if
-// it's the plan's first.
-pub fn schedule_from(plan: Plan, rows: [Row]) -> Date? {
-  claim result == schedule_in(plan, rows, rows.size - 1)
-
-  for at, row in reverse rows {
-    invariant schedule_day(rows, at - 1) == schedule_day(rows, rows.size - 1)
-
-    if sets_schedule(at, row.year) { return plan.change_on(row.year.period.first)?.from }
-  }
-
-  none
-}
-
-// The rows are all that a history gives through a day. Only one list of rows can be.
-pub spec fn is_replay(plan: Plan, history: History, as_of: Date, rows: [Row]) -> Bool {
-  opaque
-  start_month = plan.year_start_month
-  are_plan_years(plan, rows)
-    and rows.is_empty() == history.employments.all(job => job.hired > as_of)
-    and (if rows.first() is some(row) {
-      row.year.number == calendar.year_of(history.employments[0].hired, start_month)
-    })
-    and (if rows.last() is some(row) { row.year.number == calendar.year_of(as_of, start_month) })
-    and (every row in rows { years.is_right(row.year, plan, history, as_of) })
-    and (every at, row in rows {
-      owns_its_due(plan, rows, at, row.is_fully_vested(plan, history, as_of))
-    })
-    and follows_rules(plan, rows)
-    and never_falls(rows)
-}
-
-pub spec fn owns_its_due(plan: Plan, rows: [Row], at: Int, is_fully_vested: Bool) -> Bool {
-  row = rows.get(at) else return false
-  scheduled = scheduled_percent(plan, service_before(plan, rows, at), row.year, at == 0)
-  row.service.percent == if is_fully_vested { 100 } else { scheduled }
-}
-
-// Only the year of the first hire, or one with work, can raise a percentage by a schedule.
-spec fn scheduled_percent(plan: Plan, before: Service, year: Year, is_first: Bool) -> Int {
-  if year.worked == 0 and not is_first { return before.percent }
-  unerased = before.kept() + Int(year.kind == :service)
-  max(before.percent, plan.percent_for(unerased, year.period.first))
-}
-
-// Full vesting shows in the row of the year in which it applies, and in all later ones.
-pub spec fn Row.is_fully_vested(self, plan: Plan, history: History, as_of: Date) -> Bool {
-  full_vestings.applies_by(plan, history, min(@year.period.last, as_of))
-}
-
-// In a row, the worker is on the schedule of this day. It begins their latest year with any work,
-// or else the year of their first hire.
-pub spec fn schedule_day(rows: [Row], at: Int) -> Date? {
-  decreases at + 1
-  claim (result is not none) == (0 <= at < rows.size)
-  claim if result is some(day) {
-    any moved in 0..at + 1 { rows[moved].year.period.first == day }
-  }
-
-  year = rows.get(at)?.year else return none
-  if at == 0 or year.worked > 0 { year.period.first } else { schedule_day(rows, at - 1) }
-}
-
-// The day from which a row's schedule is in force, unless it's the plan's first.
-pub spec fn schedule_in(plan: Plan, rows: [Row], at: Int) -> Date? {
-  day = schedule_day(rows, at) else return none
-  plan.change_on(day)?.from
-}
-
-// A worker has reached the schedule of a day if, on that day or later, they were first hired or
-// worked more than 0 hours.
-pub spec fn has_reached(history: History, from: Date, as_of: Date) -> Bool {
-  (history.employments.first() is some(job) and from <= job.hired <= as_of)
-    or any work in history.worked { work.hours > 0 and from <= work.date <= as_of }
-}
-
-// It's the day of the latest change that the worker has reached, or none if they have reached none.
-pub spec fn is_schedule_from(found: Date?, plan: Plan, history: History, as_of: Date) -> Bool {
-  opaque
-  (if found is some(day) {
-    any change in plan.vesting_changes { change.from == day }
-  })
-    and every change in plan.vesting_changes {
-      (found is some(day) and change.from <= day) == has_reached(history, change.from, as_of)
-    }
-}
-
-// A row owns what the worker's schedule gives for all of their unerased years. It owns more only if
-// they have left the schedule that they started on, and then just what they already had.
-pub spec fn follows_schedule(plan: Plan, rows: [Row], at: Int) -> Bool {
-  opaque
-  service = rows.get(at)?.service else return false
-  day = schedule_day(rows, at) else return false
-  scheduled = plan.percent_for(service.kept(), day)
-  has_moved = plan.vesting_changes.any(change => rows[0].year.period.first < change.from <= day)
-  service.percent
-    == if has_moved { max(scheduled, service_before(plan, rows, at).percent) } else { scheduled }
-}
-
-// The rows are for consecutive plan years.
-pub spec fn are_plan_years(plan: Plan, rows: [Row]) -> Bool {
-  every at, row in rows {
-    row.year.number == rows[0].year.number + at
-      and calendar.is_plan_year(row.year.period, row.year.number, plan.year_start_month)
-  }
-}
-
-pub spec fn never_falls(rows: [Row]) -> Bool {
-  every later in 0..rows.size {
-    every earlier in 0..later { rows[earlier].service.percent <= rows[later].service.percent }
-  }
-}
-
-pub spec fn is_fair(plan: Plan, rows: [Row]) -> Bool {
-  every at, row in rows {
-    is_fair_step(plan.breaks, service_before(plan, rows, at), row.year.kind, row.service)
-  }
-}
-
-pub spec fn latest_service(plan: Plan, rows: [Row]) -> Service {
-  service_before(plan, rows, rows.size)
-}
-
-spec fn service_before(plan: Plan, rows: [Row], at: Int) -> Service {
-  if 0 < at <= rows.size { rows[at - 1].service } else { Service.new(plan) }
-}
-
-// Service is lost only as the rule of parity allows, and a year of service brings back all the
-// rest.
-spec fn is_fair_step(rules: BreakRules, before: Service, kind: YearKind, after: Service) -> Bool {
-  may_erase = kind == :break_in_service
-    and before.percent == 0
-    and after.breaks_in_a_row >= before.kept()
-    and rules.erase_after is some(needed)
-    and after.breaks_in_a_row >= needed
-  breaks = match kind {
-    :break_in_service => before.breaks_in_a_row + 1
-    :open => before.breaks_in_a_row
-    :service | :neutral | :protected => 0
-  }
-
-  after.breaks_in_a_row == breaks
-    and (may_erase or after.kept() >= before.kept() and after.erased == before.erased)
-    and (kind == :break_in_service or after.counted >= before.counted)
-    and (kind != :service or after.counted == before.kept() + 1 and after.suspended == 0)
-}
-
-// Service is suspended or erased only under a plan that says so, and then as soon as it says.
-pub spec fn obeys_plan(rules: BreakRules, row: Row) -> Bool {
-  service = row.service
-  suspends = if rules.suspend {
-    service.breaks_in_a_row == 0 or service.counted == 0
-  } else {
-    service.suspended == 0
-  }
-
-  erases = match rules.erase_after {
-    some(needed) => service.percent > 0
-      or service.kept() == 0
-      or service.breaks_in_a_row < max(needed, service.kept())
-    none => service.erased == 0
-  }
-
-  suspends and erases
-}
-
-pub spec fn follows_rules(plan: Plan, rows: [Row]) -> Bool {
-  every at, row in rows { is_next(plan, service_before(plan, rows, at), row, at == 0) }
-}
-
-// The service before a year, the year itself and whether the worker is fully vested decide all of
-// the rest of its row. `owns_its_due` says which of the two percentages it has.
-spec fn is_next(plan: Plan, before: Service, row: Row, is_first: Bool) -> Bool {
-  (kind, after, kept) = (row.year.kind, row.service, before.kept())
-  is_erased = kind == :break_in_service
-    and after.percent == 0
-    and plan.breaks.erase_after is some(needed)
-    and after.breaks_in_a_row == max(needed, kept)
-  is_suspended =
-    kind == :break_in_service and plan.breaks.suspend and before.counted > 0 and not is_erased
-  is_restored = kind == :service and before.suspended > 0
-  is_reported = match row.change {
-    some(:erased(count)) => is_erased and count == kept
-    some(:suspended(count)) => is_suspended and count == kept
-    some(:restored(count)) => is_restored and count == before.suspended
-    none => not (is_erased or is_suspended or is_restored)
-  }
-
-  is_reported
-    and is_fair_step(plan.breaks, before, kind, after)
-    and after.erased == before.erased + (if is_erased { kept } else { 0 })
-    and after.kept() == (if is_erased { 0 } else { kept + Int(kind == :service) })
-    and after.suspended
-      == (if is_suspended { kept } else if is_erased or is_restored { 0 } else { before.suspended })
-    and after.percent >= before.percent
-    and (after.percent == 100
-      or after.percent == scheduled_percent(plan, before, row.year, is_first))
 }
 
 // Counts the unerased years, and any that this one earns, under this year's schedule. Full vesting
@@ -336,4 +134,142 @@ fn Service.take_break(edit self, rules: BreakRules) -> Change? {
   @suspended = kept
   @counted = 0
   :suspended(kept)
+}
+
+// The rest of this file is for claims. It says what the rows have to be, without the code above.
+
+// The rows are all that a history gives through a day. Only one list of rows can be.
+pub spec fn is_replay(plan: Plan, history: History, as_of: Date, rows: [Row]) -> Bool {
+  opaque
+  start_month = plan.year_start_month
+  are_plan_years(plan, rows)
+    and rows.is_empty() == history.employments.all(job => job.hired > as_of)
+    and (if rows.first() is some(row) {
+      row.year.number == calendar.year_of(history.employments[0].hired, start_month)
+    })
+    and (if rows.last() is some(row) { row.year.number == calendar.year_of(as_of, start_month) })
+    and (every row in rows { years.is_right(row.year, plan, history, as_of) })
+    and (every at, row in rows {
+      owns_its_due(plan, rows, at, row.is_fully_vested(plan, history, as_of))
+    })
+    and follows_rules(plan, rows)
+    and never_falls(rows)
+}
+
+pub spec fn owns_its_due(plan: Plan, rows: [Row], at: Int, is_fully_vested: Bool) -> Bool {
+  row = rows.get(at) else return false
+  scheduled = scheduled_percent(plan, service_before(plan, rows, at), row.year, at == 0)
+  row.service.percent == if is_fully_vested { 100 } else { scheduled }
+}
+
+// Only the year of the first hire, or one with work, can raise a percentage by a schedule.
+spec fn scheduled_percent(plan: Plan, before: Service, year: Year, is_first: Bool) -> Int {
+  if year.worked == 0 and not is_first { return before.percent }
+  unerased = before.kept() + Int(year.kind == :service)
+  max(before.percent, plan.percent_for(unerased, year.period.first))
+}
+
+// Full vesting shows in the row of the year in which it applies, and in all later ones.
+pub spec fn Row.is_fully_vested(self, plan: Plan, history: History, as_of: Date) -> Bool {
+  full_vestings.applies_by(plan, history, min(@year.period.last, as_of))
+}
+
+// The rows are for consecutive plan years.
+pub spec fn are_plan_years(plan: Plan, rows: [Row]) -> Bool {
+  every at, row in rows {
+    row.year.number == rows[0].year.number + at
+      and calendar.is_plan_year(row.year.period, row.year.number, plan.year_start_month)
+  }
+}
+
+pub spec fn never_falls(rows: [Row]) -> Bool {
+  every later in 0..rows.size {
+    every earlier in 0..later { rows[earlier].service.percent <= rows[later].service.percent }
+  }
+}
+
+pub spec fn is_fair(plan: Plan, rows: [Row]) -> Bool {
+  every at, row in rows {
+    is_fair_step(plan.breaks, service_before(plan, rows, at), row.year.kind, row.service)
+  }
+}
+
+pub spec fn latest_service(plan: Plan, rows: [Row]) -> Service {
+  service_before(plan, rows, rows.size)
+}
+
+pub spec fn service_before(plan: Plan, rows: [Row], at: Int) -> Service {
+  if 0 < at <= rows.size { rows[at - 1].service } else { Service.new(plan) }
+}
+
+// Service is lost only as the rule of parity allows, and a year of service brings back all the
+// rest.
+spec fn is_fair_step(rules: BreakRules, before: Service, kind: YearKind, after: Service) -> Bool {
+  may_erase = kind == :break_in_service
+    and before.percent == 0
+    and after.breaks_in_a_row >= before.kept()
+    and rules.erase_after is some(needed)
+    and after.breaks_in_a_row >= needed
+  breaks = match kind {
+    :break_in_service => before.breaks_in_a_row + 1
+    :open => before.breaks_in_a_row
+    :service | :neutral | :protected => 0
+  }
+
+  after.breaks_in_a_row == breaks
+    and (may_erase or after.kept() >= before.kept() and after.erased == before.erased)
+    and (kind == :break_in_service or after.counted >= before.counted)
+    and (kind != :service or after.counted == before.kept() + 1 and after.suspended == 0)
+}
+
+// Service is suspended or erased only under a plan that says so, and then as soon as it says.
+pub spec fn obeys_plan(rules: BreakRules, row: Row) -> Bool {
+  service = row.service
+  suspends = if rules.suspend {
+    service.breaks_in_a_row == 0 or service.counted == 0
+  } else {
+    service.suspended == 0
+  }
+
+  erases = match rules.erase_after {
+    some(needed) => service.percent > 0
+      or service.kept() == 0
+      or service.breaks_in_a_row < max(needed, service.kept())
+    none => service.erased == 0
+  }
+
+  suspends and erases
+}
+
+pub spec fn follows_rules(plan: Plan, rows: [Row]) -> Bool {
+  every at, row in rows { is_next(plan, service_before(plan, rows, at), row, at == 0) }
+}
+
+// The service before a year, the year itself and whether the worker is fully vested decide all of
+// the rest of its row. `owns_its_due` says which of the two percentages it has.
+pub spec fn is_next(plan: Plan, before: Service, row: Row, is_first: Bool) -> Bool {
+  (kind, after, kept) = (row.year.kind, row.service, before.kept())
+  is_erased = kind == :break_in_service
+    and after.percent == 0
+    and plan.breaks.erase_after is some(needed)
+    and after.breaks_in_a_row == max(needed, kept)
+  is_suspended =
+    kind == :break_in_service and plan.breaks.suspend and before.counted > 0 and not is_erased
+  is_restored = kind == :service and before.suspended > 0
+  is_reported = match row.change {
+    some(:erased(count)) => is_erased and count == kept
+    some(:suspended(count)) => is_suspended and count == kept
+    some(:restored(count)) => is_restored and count == before.suspended
+    none => not (is_erased or is_suspended or is_restored)
+  }
+
+  is_reported
+    and is_fair_step(plan.breaks, before, kind, after)
+    and after.erased == before.erased + (if is_erased { kept } else { 0 })
+    and after.kept() == (if is_erased { 0 } else { kept + Int(kind == :service) })
+    and after.suspended
+      == (if is_suspended { kept } else if is_erased or is_restored { 0 } else { before.suspended })
+    and after.percent >= before.percent
+    and (after.percent == 100
+      or after.percent == scheduled_percent(plan, before, row.year, is_first))
 }

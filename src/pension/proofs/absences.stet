@@ -2,6 +2,7 @@
 part of absences
 
 import ../full_vestings
+import ../schedules
 
 pub proof fn forecast_comes_true(
   costly_on: Date?,
@@ -419,14 +420,14 @@ proof fn unreached_changes_alter_nothing_ahead(
   service: Service,
   member: Participation,
 ) {
-  require known.ends_by(as_of), vesting.has_reached_changes(other, plan, known, as_of)
+  require known.ends_by(as_of), schedules.has_reached_changes(other, plan, known, as_of)
   claim if look_ahead(plan, known, as_of, service, member) returns found
       and look_ahead(other, known, as_of, service, member) returns plain {
     found == plain
   }
 
   if horizon(plan, as_of, service) returns last_day {
-    vesting.unreached_changes_alter_no_row(plan, other, known, last_day)
+    schedules.unreached_changes_alter_no_row(plan, other, known, last_day)
   }
 }
 
@@ -439,7 +440,7 @@ pub proof fn unreached_changes_alter_no_forecast(
   member: Participation,
   due: Date?,
 ) {
-  require known.ends_by(as_of), vesting.has_reached_changes(other, plan, known, as_of)
+  require known.ends_by(as_of), schedules.has_reached_changes(other, plan, known, as_of)
   claim if forecast(plan, known, as_of, service, member, due) returns found
       and forecast(other, known, as_of, service, member, due) returns plain {
     found == plain

@@ -89,10 +89,10 @@ proof fn schedules_are_followed(plan: Plan, history: History, day: Date, stateme
   claim statement.follows_schedules(plan)
 
   prove every at in 0..rows.size {
-    rows[at].is_fully_vested(plan, history, day) or vesting.follows_schedule(plan, rows, at)
+    rows[at].is_fully_vested(plan, history, day) or schedules.follows_schedule(plan, rows, at)
   } by {
     if not rows[at].is_fully_vested(plan, history, day) {
-      vesting.unvested_row_follows_schedule(plan, history, day, rows, at)
+      schedules.unvested_row_follows_schedule(plan, history, day, rows, at)
     }
   }
 }
@@ -105,7 +105,7 @@ pub proof fn unreached_changes_alter_nothing(
 ) {
   spec day = history.closing_day(as_of)
 
-  require vesting.has_reached_changes(other, plan, history, day)
+  require schedules.has_reached_changes(other, plan, history, day)
 
   claim if replay(plan, history, as_of) returns told
       and not told.rows.is_empty()
@@ -118,7 +118,7 @@ pub proof fn unreached_changes_alter_nothing(
       and replay(other, history, as_of) returns plain {
     known = history.through(day)
     histories.earlier_employments_stand(history, day)
-    vesting.unreached_changes_alter_no_row(plan, other, history, day)
+    schedules.unreached_changes_alter_no_row(plan, other, history, day)
     prove told.rows == plain.rows, told.service == plain.service
     prove told.participation == plain.participation
     prove told.frozen == plain.frozen, told.schedule_from == plain.schedule_from
