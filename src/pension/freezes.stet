@@ -30,19 +30,25 @@ pub fn frozen_shares(plan: Plan, rows: [Row]) -> List<FrozenShare> {
   claim result == shares_before(plan, rows, rows.size)
 
   needed = plan.breaks.freeze_after else return []
-  var shares = List<FrozenShare>(), day: Date? = none
+  var shares = List<FrozenShare>(), schedule: Date? = none
   for at, row in rows {
-    invariant day == schedules.schedule_day(rows, at - 1), shares == shares_before(plan, rows, at)
+    invariant schedule == schedules.schedule_in(plan, rows, at - 1)
+    invariant shares == shares_before(plan, rows, at)
     invariant every share in shares {
       any done in 0..at { share_frozen_at(plan, rows, done) == share }
     }
 
-    if schedules.sets_schedule(at, row.year) { day = row.year.period.first }
+    invariant every done in 0..at {
+      if share_frozen_at(plan, rows, done) is some(share) { shares.has(share) }
+    }
+
+    schedule = schedules.schedule_after(plan, rows, at, schedule)
+    proof schedules.schedule_is_known_by_its_day(plan, rows, at)
     if row.year.kind != :break_in_service or row.service.breaks_in_a_row != needed { continue }
 
     // There's nothing to freeze if the worker owns all that they can, or began with these breaks.
     first_break = at + 1 - needed
-    if not plan.can_raise(row.service.percent, day) or first_break == 0 { continue }
+    if not plan.can_raise(row.service.percent, schedule) or first_break == 0 { continue }
     shares.push(FrozenShare {
       earned_before: rows[first_break].year.period.first,
       percent: row.service.percent,

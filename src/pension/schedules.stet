@@ -1,4 +1,5 @@
-// Decides which of a plan's vesting schedules a worker is on.
+// Decides which of a plan's vesting schedules a worker is on. A schedule is known by the day from
+// which it's in force, or by none if it's the plan's first.
 part proofs/schedules
 
 import time { Date }
@@ -11,18 +12,28 @@ import ./years { Year }
 // one, since a change is from its first day.
 pub fn sets_schedule(at: Int, year: Year) -> Bool { at == 0 or year.worked > 0 }
 
-// Returns the day from which the schedule that the rows leave the worker on is in force, or none if
-// it's the plan's first.
+// Returns the schedule that the row `at` leaves the worker on, given the one that they had before
+// it.
+pub fn schedule_after(plan: Plan, rows: [Row], at: Int, before: Date?) -> Date? {
+  proved require 0 <= at < rows.size, before == schedule_in(plan, rows, at - 1)
+  claim result == schedule_in(plan, rows, at)
+
+  year = rows[at].year
+  if sets_schedule(at, year) { plan.change_on(year.period.first)?.from } else { before }
+}
+
+// Returns the schedule that the last of the rows leaves the worker on.
 pub fn schedule_from(plan: Plan, rows: [Row]) -> Date? {
   claim result == schedule_in(plan, rows, rows.size - 1)
 
-  for at, row in reverse rows {
-    invariant schedule_day(rows, at - 1) == schedule_day(rows, rows.size - 1)
+  var schedule: Date? = none
+  for at in 0..rows.size {
+    invariant schedule == schedule_in(plan, rows, at - 1)
 
-    if sets_schedule(at, row.year) { return plan.change_on(row.year.period.first)?.from }
+    schedule = schedule_after(plan, rows, at, schedule)
   }
 
-  none
+  schedule
 }
 
 // In a row, the worker is on the schedule of this day. It begins their latest year with any work,

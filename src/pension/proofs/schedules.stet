@@ -43,6 +43,15 @@ proof fn next_row_follows_schedule(plan: Plan, rows: [Row], at: Int) {
   }
 }
 
+// The day from which a schedule is in force gives the same steps as any of its other days.
+pub proof fn schedule_is_known_by_its_day(plan: Plan, rows: [Row], at: Int) {
+  claim plan.schedule_on(schedule_in(plan, rows, at)) == plan.schedule_on(schedule_day(rows, at))
+
+  if schedule_day(rows, at) is some(day) and plan.change_on(day) is some(change) {
+    plans.same_changes_give_same_steps(plan, day, plan, change.from)
+  }
+}
+
 // A row's schedule is that of a year that's the first or has work, and of no earlier such year.
 proof fn schedule_day_is_latest(plan: Plan, rows: [Row], at: Int) {
   require vesting.are_plan_years(plan, rows), 0 <= at < rows.size
