@@ -179,6 +179,7 @@ pub proof fn full_vesting_stands(
       and earlier.full_vesting is not none
       and replay(plan, later_history, later_day) returns later {
     last_day = later_history.closing_day(later_day)
+    statements.full_vesting_stops_losses(plan, later_history, later_day)
     full_vestings.it_stands(
       plan, history, day, earlier.full_vesting, later_history, last_day, later.full_vesting,
     )
@@ -357,6 +358,9 @@ pub proof fn leaving_takes_nothing_untold(
 
   if history.death_by(day) is not none {
     death_closes_the_record(plan, history, day, gone, later_day)
+    if replay(plan, history, day) returns told {
+      vesting.breaks_are_over(plan, history, history.closing_day(day), told.rows)
+    }
   } else if replay(plan, history, day) returns told
       and replay(plan, gone, later_day) returns later {
     if told.full_vesting is not none {

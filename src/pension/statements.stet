@@ -1,5 +1,8 @@
 // The library's front door: replays a worker's history under a plan.
-part proofs/statements
+//
+// The claims on `replay` begin with SPEC.md's three rules. The other proved rules each have a name:
+// safeguards.stet has those about one statement, and over_time.stet those that compare two.
+part safeguards, proofs/statements
 
 import json { Json }
 import time { Date }
@@ -36,55 +39,14 @@ pub Statement is Json
 pub fn replay(plan: Plan, history: History, as_of: Date) -> Statement {
   spec last_day = history.closing_day(as_of)
 
-  claim if succeeds {
-    result.as_of == as_of and result.died_on == history.death_by(as_of)
-  }
-
-  claim if succeeds and result.died_on is not none { result.absence == Forecast {} }
-
-  // A percentage that a worker already owns never falls. over_time.stet compares two statements.
+  // SPEC.md's first rule: a percentage that a worker already owns never falls. This is within one
+  // statement, and `owned_percentages_never_fall` in over_time.stet compares two.
   claim if succeeds { vesting.never_falls(result.rows) }
   claim if succeeds {
     every row in result.rows { row.service.percent <= result.service.percent }
   }
 
-  // It's 100 from the year of full vesting, and until then it follows the worker's schedule.
-  claim if succeeds and result.full_vesting is not none { result.service.percent == 100 }
-  claim if succeeds { result.follows_schedules(plan) }
-
-  // The worker is on the schedule of their first hire or their latest work, as their last row is.
-  claim if succeeds {
-    schedules.is_schedule_from(result.schedule_from, plan, history, last_day)
-  }
-
-  claim if succeeds {
-    result.schedule_from == schedules.schedule_in(plan, result.rows, result.rows.size - 1)
-  }
-
-  // Full vesting applies just from the first day that the plan gives, and until then it may be due.
-  claim if succeeds {
-    full_vestings.is_right(result.full_vesting, plan, history, last_day)
-  }
-
-  claim if succeeds {
-    if result.full_vesting is none {
-      full_vestings.is_due_on(result.full_vesting_due, plan, history.through(last_day))
-    } else {
-      result.full_vesting_due is none
-    }
-  }
-
-  // From that day on, nothing is erased or frozen.
-  claim if succeeds { result.honors_full_vesting() }
-
-  // Under a plan that goes by age, no hired worker's statement rests on a birth that isn't known.
-  claim if succeeds and not result.rows.is_empty() {
-    if plan.entry.age > 0 or plan.full_vesting.retirement_age is not none {
-      history.birth is some(born) and born > Date { year: 1900, month: 1, day: 1 }
-    }
-  }
-
-  // Leave can prevent a break, but only work earns a year of service.
+  // Its second: leave can prevent a break, but only work earns a year of service.
   claim if succeeds {
     every row in result.rows { years.has_right_kind(row.year, plan.hours, last_day) }
   }
@@ -94,16 +56,7 @@ pub fn replay(plan: Plan, history: History, as_of: Date) -> Statement {
       == result.rows.count(row => row.year.worked >= plan.hours.service_at_least)
   }
 
-  claim if succeeds {
-    every row in result.rows { years.wastes_no_leave(row.year, plan, history, last_day) }
-  }
-
-  // Each year's days, work, leave and kind all follow from the plan and the history.
-  claim if succeeds {
-    every row in result.rows { years.is_right(row.year, plan, history, last_day) }
-  }
-
-  // No hour is counted twice: each plan year has one row, with just the hours that are dated in it.
+  // Its third: no hour is counted twice. Each plan year has one row, with just its own hours.
   claim if succeeds {
     every row in result.rows { years.has_own_hours(row.year, plan, history, last_day) }
   }
@@ -122,36 +75,23 @@ pub fn replay(plan: Plan, history: History, as_of: Date) -> Statement {
       == history.worked.filter(record => record.date <= last_day).sum(record => record.hours.units)
   }
 
-  // Service is erased only by the rule of parity, and suspended service comes back whole.
-  claim if succeeds { vesting.is_fair(plan, result.rows) }
-
-  // Service is suspended, restored and erased just when the plan says, and each row reports it.
-  claim if succeeds { vesting.follows_rules(plan, result.rows) }
-  claim if succeeds {
-    every row in result.rows { vesting.obeys_plan(plan.breaks, row) }
+  // Under a plan that goes by age, no hired worker's statement rests on a birth that isn't known.
+  claim if succeeds and not result.rows.is_empty() {
+    if plan.entry.age > 0 or plan.full_vesting.retirement_age is not none {
+      history.birth is some(born) and born > Date { year: 1900, month: 1, day: 1 }
+    }
   }
 
+  // The other claims say what each field has to be. safeguards.stet proves what follows from them.
+  claim if succeeds {
+    result.as_of == as_of and result.died_on == history.death_by(as_of)
+  }
+
+  // The rows are the only ones that the plan and the history allow, and the service is the last's.
+  claim if succeeds { vesting.is_replay(plan, history, last_day, result.rows) }
   claim if succeeds { result.service == vesting.latest_service(plan, result.rows) }
 
-  // Together, these leave only one choice of rows.
-  claim if succeeds { vesting.is_replay(plan, history, last_day, result.rows) }
-
-  // A share is frozen just if a long enough run of breaks finds pension that isn't frozen yet.
-  claim if succeeds { result.has_right_shares(plan) }
-
-  // No freeze is idle, so none makes an absence costly for a worker with nothing to lose.
-  claim if succeeds {
-    every share in result.frozen { result.holds_something_down(plan, share) }
-  }
-
-  // Nor does any pension from before a long enough run of breaks escape its freeze.
-  claim if succeeds { result.freezes_all_pension(plan) }
-
-  // The worker owns the least share that covers a day, or else all that their service gives.
-  claim if succeeds { result.owns_least_share() }
-
-  // The entries are just those that the rules of entry give, each with its right status and last
-  // day.
+  // The entries are just those that the rules of entry give, with their statuses and last days.
   claim if succeeds {
     result.participation.is_right(
       Facts { plan, known: history.through(last_day), rows: result.rows },
@@ -159,52 +99,42 @@ pub fn replay(plan: Plan, history: History, as_of: Date) -> Statement {
     )
   }
 
-  // Nobody has entered on a day that's still to come, or on which they weren't employed.
+  // A share is frozen just if a long enough run of breaks finds pension that isn't frozen yet. The
+  // worker owns the least share that covers a day, or else all that their service gives.
+  claim if succeeds { result.has_right_shares(plan) }
+  claim if succeeds { result.owns_least_share() }
+
+  // The worker is on the schedule of their first hire or their latest work, as their last row is.
   claim if succeeds {
-    every entry in result.participation.entries {
-      if entry.status == :entered {
-        entry.date <= last_day and histories.is_employed_on(history.employments, entry.date)
-      }
+    schedules.is_schedule_from(result.schedule_from, plan, history, last_day)
+  }
+
+  claim if succeeds {
+    result.schedule_from == schedules.schedule_in(plan, result.rows, result.rows.size - 1)
+  }
+
+  // Full vesting gives 100% just from the first day that the plan says. Until then it may be due.
+  claim if succeeds {
+    full_vestings.is_right(result.full_vesting, plan, history, last_day)
+  }
+
+  claim if succeeds {
+    if result.full_vesting is none {
+      full_vestings.is_due_on(result.full_vesting_due, plan, history.through(last_day))
+    } else {
+      result.full_vesting_due is none and result.service.percent == 100
     }
   }
 
-  // over_time.stet proves from this that the costly date comes true.
-  claim if succeeds and result.died_on is none {
-    result.absence.is_right(
-      plan,
-      history.through(last_day),
-      last_day,
-      result.service,
-      result.participation,
-    )
-  }
-
-  // Every costly date comes with a last chance, and over_time.stet proves that it's exact.
-  claim if succeeds and result.died_on is none {
-    result.absence.has_right_last_chance(plan, history.through(last_day), last_day)
-  }
-
-  // Only a retirement date that's to come makes leaving costly.
+  // A worker who is alive has the right costly date, last chance and cost of leaving, which
+  // over_time.stet proves to come true. One who has died has no forecast.
   claim if succeeds {
-    result.absence.has_right_cost_of_leaving(
-      plan,
-      history.through(last_day),
-      last_day,
-      result.service,
-      result.participation,
-      result.full_vesting_due,
-    )
+    result.has_right_forecast(plan, history.through(last_day), last_day)
   }
 
   day = history.closing_day(as_of)
   rows = vesting.rows_through(plan, history, day)
-
-  // Each row's year follows from the history, which most of the claims above rest on.
   prove every row in rows { years.is_right(row.year, plan, history, day) }
-  prove every row in rows { years.wastes_no_leave(row.year, plan, history, day) } by {
-    years.right_year_wastes_no_leave(row.year, plan, history, day)
-  }
-
   service = rows.last()?.service else Service.new(plan)
   proof years_are_all_placed(plan, day, rows)
   known = history.through(day)
@@ -239,11 +169,7 @@ pub fn replay(plan: Plan, history: History, as_of: Date) -> Statement {
   }
 
   proof first_share_is_least(statement)
-  proof no_share_is_idle(plan, statement)
-  proof no_pension_escapes(plan, statement)
   proof schedules.last_row_has_latest_schedule(plan, history, day, statement.rows)
-  proof schedules_are_followed(plan, history, day, statement)
-  proof full_vesting_is_honored(plan, history, day, statement)
   statement
 }
 
@@ -295,14 +221,6 @@ fn Statement.could_erase(self, plan: Plan, before: Date?) -> Bool {
     and year < year_of(day, plan.year_start_month)
 }
 
-spec fn Statement.follows_schedules(self, plan: Plan) -> Bool {
-  opaque
-  every at, row in @rows {
-    absences.is_by(@full_vesting?.from, row.year.period.last)
-      or schedules.follows_schedule(plan, @rows, at)
-  }
-}
-
 pub spec fn Statement.has_right_shares(self, plan: Plan) -> Bool {
   (every share in @frozen {
     @participation.has_pension_in(plan, @rows, share)
@@ -314,35 +232,6 @@ pub spec fn Statement.has_right_shares(self, plan: Plan) -> Bool {
         @frozen.has(share)
       }
     }
-}
-
-// The schedule that the worker was on could have raised the share's percentage, and they were in
-// the plan on a day that it covers and no earlier share does.
-spec fn Statement.holds_something_down(self, plan: Plan, share: FrozenShare) -> Bool {
-  could_rise = any at, row in @rows {
-    row.year.period.last == share.frozen_on
-      and any step in plan.schedule_on(schedules.schedule_day(@rows, at)) {
-        step.percent > share.percent
-      }
-  }
-
-  could_rise and any day: Date {
-    day < share.earned_before
-      and @participation.is_in_plan_on(day)
-      and every other in @frozen { not (day < other.earned_before < share.earned_before) }
-  }
-}
-
-spec fn Statement.freezes_all_pension(self, plan: Plan) -> Bool {
-  every at in 0..@rows.size {
-    every day: Date {
-      if @participation.is_in_plan_on(day)
-          and freezes.share_frozen_at(plan, @rows, at) is some(share)
-          and day < share.earned_before {
-        any kept in @frozen { day < kept.earned_before and kept.percent <= share.percent }
-      }
-    }
-  }
 }
 
 pub spec fn Statement.owns_least_share(self) -> Bool {
@@ -357,18 +246,11 @@ pub spec fn Statement.owns_least_share(self) -> Bool {
   }
 }
 
-// The worker owns all of the pension that wasn't frozen before full vesting applied, and no year
-// that ends on that day or later erases any service.
-pub spec fn Statement.honors_full_vesting(self) -> Bool {
-  opaque
-  full = @full_vesting else return true
-  (every share in @frozen { share.frozen_on < full.from })
-    and (every earned_on: Date {
-      @percent_owned(earned_on) == 100 or any share in @frozen { earned_on < share.earned_before }
-    })
-    and every row in @rows {
-      if row.year.period.last >= full.from {
-        row.service.percent == 100 and row.change is not some(:erased(_))
-      }
-    }
+pub spec fn Statement.has_right_forecast(self, plan: Plan, known: History, day: Date) -> Bool {
+  if @died_on is not none { return @absence == Forecast {} and @full_vesting_due is none }
+  @absence.is_right(plan, known, day, @service, @participation)
+    and @absence.has_right_last_chance(plan, known, day)
+    and @absence.has_right_cost_of_leaving(
+      plan, known, day, @service, @participation, @full_vesting_due,
+    )
 }

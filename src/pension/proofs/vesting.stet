@@ -95,6 +95,14 @@ proof fn same_year_gives_same_row(
   }
 }
 
+pub proof fn rules_obey_plan(plan: Plan, rows: [Row], count: Int) {
+  require follows_rules(plan, rows), 0 <= count <= rows.size
+  decreases count
+  claim every at in 0..count { obeys_plan(plan.breaks, rows[at]) }
+
+  if count > 0 { rules_obey_plan(plan, rows, count - 1) }
+}
+
 // Only a break erases, and only a year that's over is a break.
 pub proof fn breaks_are_over(plan: Plan, history: History, day: Date, rows: [Row]) {
   require is_replay(plan, history, day, rows)
