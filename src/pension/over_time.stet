@@ -10,7 +10,6 @@ import ./full_vestings
 import ./histories { History, agree_through }
 import ./participation { Participation }
 import ./plans { Plan }
-import ./schedules
 import ./statements { Statement, replay }
 import ./vesting
 
@@ -170,7 +169,7 @@ pub proof fn full_vesting_stands(
   claim if replay(plan, history, day) returns earlier
       and earlier.full_vesting is not none
       and replay(plan, later_history, later_day) returns later {
-    later.full_vesting == earlier.full_vesting and keeps_all(earlier, later)
+    later.full_vesting == earlier.full_vesting and erases_and_freezes_nothing(earlier, later)
   }
 
   if history.death_by(day) is not none {
@@ -196,80 +195,11 @@ pub proof fn full_vesting_stands(
 }
 
 // No more service has been erased, toward vesting or entry, and there's no new frozen share.
-pub spec fn keeps_all(earlier: Statement, later: Statement) -> Bool {
+pub spec fn erases_and_freezes_nothing(earlier: Statement, later: Statement) -> Bool {
   later.service.kept() >= earlier.service.kept()
     and later.service.erased == earlier.service.erased
-    and not erases_something(earlier, earlier.as_of, later)
+    and not has_erasure_after(earlier, earlier.as_of, later)
     and every share in later.frozen { earlier.frozen.has(share) }
-}
-
-// Beside the same plan without it, full vesting earns no year of service, and changes no row of a
-// year that ended before it applied.
-pub proof fn full_vesting_changes_no_earlier_year(plan: Plan, history: History, day: Date) {
-  claim if replay(plan, history, day) returns told
-      and replay(plan.without_full_vesting(), history, day) returns plain {
-    told.service.kept() + told.service.erased == plain.service.kept() + plain.service.erased
-      and told.rows.map(row => row.year) == plain.rows.map(row => row.year)
-      and every at, row in told.rows {
-        row == plain.rows[at] or absences.is_by(told.full_vesting?.from, row.year.period.last)
-      }
-  }
-
-  if replay(plan, history, day) returns told
-      and replay(plan.without_full_vesting(), history, day) returns plain {
-    vesting.full_vesting_changes_no_earlier_row(
-      plan,
-      history,
-      history.closing_day(day),
-      told.rows,
-      plain.rows,
-    )
-    same_years_earn_alike(plan.hours.service_at_least, told.rows, plain.rows)
-  }
-}
-
-// A worker who has been hired gets the same statement from a plan that has no later schedule than
-// the one that they're on.
-pub proof fn later_schedules_change_nothing(plan: Plan, other: Plan, history: History, day: Date) {
-  require plans.differ_only_in_changes(plan, other)
-  claim if replay(plan, history, day) returns told
-      and not told.rows.is_empty()
-      and other.vesting_changes == plan.changes_through(told.schedule_from)
-      and replay(other, history, day) returns plain {
-    told == plain
-  }
-
-  if replay(plan, history, day) returns told
-      and not told.rows.is_empty()
-      and other.vesting_changes == plan.changes_through(told.schedule_from) {
-    statements.unreached_changes_alter_nothing(plan, other, history, day)
-  }
-}
-
-// Two plans are the same, but for changes of schedule after `eve`. Those earn no year of service,
-// and alter no row of a year that ended before them.
-pub proof fn schedule_changes_alter_no_earlier_year(
-  plan: Plan,
-  other: Plan,
-  eve: Date,
-  history: History,
-  day: Date,
-) {
-  require plans.differ_only_in_changes(plan, other), plans.have_same_changes(eve, plan, other)
-  claim if replay(plan, history, day) returns told and replay(other, history, day) returns plain {
-    told.service.kept() + told.service.erased == plain.service.kept() + plain.service.erased
-      and told.rows.map(row => row.year) == plain.rows.map(row => row.year)
-      and every at, row in told.rows { row == plain.rows[at] or row.year.period.last > eve }
-  }
-
-  if replay(plan, history, day) returns told and replay(other, history, day) returns plain {
-    last_day = history.closing_day(day)
-    schedules.changes_alter_no_year(plan, other, history, last_day, told.rows, plain.rows)
-    schedules.changes_alter_no_earlier_row(
-      plan, other, eve, history, last_day, told.rows, plain.rows,
-    )
-    same_years_earn_alike(plan.hours.service_at_least, told.rows, plain.rows)
-  }
 }
 
 // A worker who has no more events loses nothing for good before the costly date that they were
@@ -280,7 +210,7 @@ pub proof fn costly_date_comes_true(plan: Plan, history: History, day: Date, lat
   require day <= later_day
 
   claim if replay(plan, history, day) returns told and replay(plan, away, later_day) returns later {
-    loses_nothing(told, later)
+    has_same_holdings(told, later)
       == (if told.absence.costly_on() is some(costly_on) { later_day < costly_on })
   }
 
@@ -313,7 +243,7 @@ pub proof fn costly_date_comes_true(plan: Plan, history: History, day: Date, lat
 // The years that aren't erased, the entries' dates and the percentages are all as they were, unless
 // full vesting has raised the last. A suspension or a hold doesn't count, since coming back undoes
 // it.
-pub spec fn loses_nothing(earlier: Statement, later: Statement) -> Bool {
+pub spec fn has_same_holdings(earlier: Statement, later: Statement) -> Bool {
   keeps_service(earlier, later) and keeps_shares(earlier, later)
 }
 
@@ -353,7 +283,7 @@ pub proof fn leaving_takes_nothing_untold(
         later_day,
       )
       and replay(plan, gone, later_day) returns later {
-    keeps_all(told, later)
+    erases_and_freezes_nothing(told, later)
   }
 
   if history.death_by(day) is not none {
@@ -369,7 +299,7 @@ pub proof fn leaving_takes_nothing_untold(
       last_day = gone.closing_day(later_day)
       leaving_has_no_untold_cost(plan, history, told, gone, last_day, later.rows)
       if not absences.has_cost(plan, later.rows, told.participation, day, last_day) {
-        no_cost_keeps_all(plan, history, told, gone, last_day, later)
+        no_cost_erases_or_freezes_nothing(plan, history, told, gone, last_day, later)
       }
     }
   }
@@ -389,7 +319,8 @@ pub proof fn last_chance_is_exact(plan: Plan, history: History, day: Date) {
       and (history.death else costly_on) >= costly_on
       and replay(plan, history, costly_on) returns later {
     is_enough = history.hundredths_after(day) > chance.more_than.units
-    ends_with_break(later) == not is_enough and (if is_enough { takes_nothing(plan, told, later) })
+    ends_with_break(later) == not is_enough
+      and (if is_enough { spares_what_was_earned(plan, told, later) })
   }
 
   if replay(plan, history, day) returns told
@@ -407,7 +338,7 @@ pub proof fn last_chance_is_exact(plan: Plan, history: History, day: Date) {
     if history.hundredths_after(day) > chance.more_than.units {
       vesting.rows_stand(plan, history, day, told.rows, history, costly_on, later.rows)
       vesting.breaks_are_over(plan, history, costly_on, later.rows)
-      no_cost_takes_nothing(plan, told, later)
+      no_cost_spares_what_was_earned(plan, told, later)
     }
   }
 }
@@ -419,11 +350,11 @@ pub spec fn ends_with_break(statement: Statement) -> Bool {
 }
 
 // No year of service is erased, toward vesting or entry, and no new share freezes any of the time
-// in the plan that the earlier statement had.
-pub spec fn takes_nothing(plan: Plan, earlier: Statement, later: Statement) -> Bool {
+// in the plan that the earlier statement had. Time that a rehire has brought since may be frozen.
+pub spec fn spares_what_was_earned(plan: Plan, earlier: Statement, later: Statement) -> Bool {
   later.service.kept() >= earlier.service.kept()
     and later.service.erased == earlier.service.erased
-    and not erases_something(earlier, earlier.as_of, later)
+    and not has_erasure_after(earlier, earlier.as_of, later)
     and every share in later.frozen {
       share.frozen_on <= earlier.as_of
         or not earlier.participation.has_pension_in(plan, later.rows, share)

@@ -1,7 +1,8 @@
 // The library's front door: replays a worker's history under a plan.
 //
 // The claims on `replay` begin with SPEC.md's three rules. The other proved rules each have a name:
-// safeguards.stet has those about one statement, and over_time.stet those that compare two.
+// safeguards.stet has those about one statement, over_time.stet those that compare two days, and
+// across_plans.stet those that compare two plans.
 part safeguards, proofs/statements
 
 import json { Json }

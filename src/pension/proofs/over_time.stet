@@ -85,7 +85,7 @@ spec fn is_statement(plan: Plan, known: History, day: Date, statement: Statement
     and statement.owns_least_share()
 }
 
-spec fn erases_something(told: Statement, day: Date, later: Statement) -> Bool {
+spec fn has_erasure_after(told: Statement, day: Date, later: Statement) -> Bool {
   any row in later.rows {
     day < row.year.period.last and absences.erases_something(row, told.participation)
   }
@@ -104,7 +104,7 @@ proof fn only_a_cost_is_a_loss(
     is_statement(plan, away, day, told),
     is_statement(plan, away, later_day, later)
   require told.full_vesting is none or later.full_vesting is not none
-  claim loses_nothing(told, later)
+  claim has_same_holdings(told, later)
     == not absences.has_cost(plan, later.rows, told.participation, day, later_day)
 
   only_erasure_loses_service(plan, away, day, told, later_day, later)
@@ -131,7 +131,7 @@ proof fn only_erasure_loses_service(
     away.ends_by(day),
     is_statement(plan, away, day, told),
     is_statement(plan, away, later_day, later)
-  claim keeps_service(told, later) == not erases_something(told, day, later)
+  claim keeps_service(told, later) == not has_erasure_after(told, day, later)
   claim if keeps_service(told, later) { keeps_days(told.participation, later.participation) }
 
   histories.ended_history_stands(away, day)
@@ -205,7 +205,7 @@ proof fn only_freeze_changes_shares(plan: Plan, told: Statement, day: Date, late
   }
 }
 
-proof fn no_cost_takes_nothing(plan: Plan, told: Statement, later: Statement) {
+proof fn no_cost_spares_what_was_earned(plan: Plan, told: Statement, later: Statement) {
   require vesting.are_continued(told.rows, told.as_of, later.rows), later.has_right_shares(plan)
   require vesting.follows_rules(plan, told.rows), vesting.follows_rules(plan, later.rows)
   require told.service == vesting.latest_service(plan, told.rows)
@@ -215,7 +215,7 @@ proof fn no_cost_takes_nothing(plan: Plan, told: Statement, later: Statement) {
   }
 
   require not absences.has_cost(plan, later.rows, told.participation, told.as_of, later.as_of)
-  claim takes_nothing(plan, told, later)
+  claim spares_what_was_earned(plan, told, later)
 
   vesting.years_stand_unless_erased(plan, told.rows, told.as_of, later.rows, later.rows.size)
 }
@@ -242,12 +242,6 @@ proof fn past_shares_stand(plan: Plan, earlier: Statement, day: Date, later: Sta
   }
 
   freezes.past_freezes_stand(plan, earlier.rows, day, later.rows)
-}
-
-proof fn same_years_earn_alike(needed: plans.Hours, rows: [vesting.Row], other: [vesting.Row]) {
-  require rows.map(row => row.year) == other.map(row => row.year)
-  claim rows.count(row => row.year.worked >= needed)
-    == other.count(row => row.year.worked >= needed)
 }
 
 proof fn leaving_has_no_untold_cost(
@@ -306,7 +300,7 @@ proof fn leaving_has_no_untold_cost(
   }
 }
 
-proof fn no_cost_keeps_all(
+proof fn no_cost_erases_or_freezes_nothing(
   plan: Plan,
   history: History,
   told: Statement,
@@ -328,7 +322,7 @@ proof fn no_cost_keeps_all(
   require told.has_right_shares(plan), later.has_right_shares(plan)
   require not absences.has_cost(plan, later.rows, told.participation, day, later_day)
 
-  claim keeps_all(told, later)
+  claim erases_and_freezes_nothing(told, later)
 
   histories.leaving_adds_no_hours(history, day, gone, later_day)
   histories.view_agrees(history, day)
