@@ -133,8 +133,10 @@ pub fn History.new(events: [Event]) -> History {
   in_order = events.sorted_by(position)
   var history = History {}
   for at, event in in_order {
-    // The history has the events so far, and no others.
+    // The history has the events so far.
     invariant every done in in_order[..at] { history.has(done) }
+
+    // It has no others.
     invariant history.is_from(in_order[..at])
     invariant history.worked.sum(record => record.hours.units)
       == in_order[..at].sum(done => if done.kind is :hours(hours) { hours.units } else { 0 })

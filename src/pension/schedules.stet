@@ -27,11 +27,7 @@ pub fn schedule_from(plan: Plan, rows: [Row]) -> Date? {
   claim result == schedule_in(plan, rows, rows.size - 1)
 
   var schedule: Date? = none
-  for at in 0..rows.size {
-    invariant schedule == schedule_in(plan, rows, at - 1)
-
-    schedule = schedule_after(plan, rows, at, schedule)
-  }
+  for at in 0..rows.size { schedule = schedule_after(plan, rows, at, schedule) }
 
   schedule
 }

@@ -169,7 +169,6 @@ pub fn replay(plan: Plan, history: History, as_of: Date) -> Statement {
     rows,
   }
 
-  proof first_share_is_least(statement)
   proof schedules.last_row_has_latest_schedule(plan, history, day, statement.rows)
   statement
 }

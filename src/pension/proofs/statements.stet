@@ -129,10 +129,3 @@ pub proof fn unreached_changes_alter_nothing(
     prove told.absence == plain.absence
   }
 }
-
-// Saying so here spares `replay` a long search.
-proof fn first_share_is_least(statement: Statement) {
-  require freezes.are_rising(statement.frozen)
-  require every share in statement.frozen { share.percent <= statement.service.percent }
-  claim statement.owns_least_share()
-}
